@@ -1,0 +1,33 @@
+// These tests break each rule on purpose. The routes never do, so nothing else would notice if a
+// rule were weakened or removed.
+
+// A building "b", whose superintendent is Sam.
+fn sample() -> State {
+  var state = State {}
+  state.buildings.put("b", Building { name: "Elm Court", superintendent: "sam" })
+  state
+}
+
+// Returns the name of the rule that refuses this edit of the sample, or "" if none does.
+fn broken_rule(user_id: Str, make_edit: fn(edit State)) -> Text {
+  before = sample()
+  var after = copy before, tx = saved_state.fake_tx(user_id, Moment.epoch())
+  make_edit(edit after)
+  saved_state.run_rules(before, after, edit tx)
+  if tx.broken_rule is some(rule) { "{rule.text()}" } else { "" }
+}
+
+test "a building can't be taken over or removed" {
+  rule = "a building stays with the superintendent who added it"
+  taken = Building { name: "Mine", superintendent: "eve" }
+  expect broken_rule("eve", state => state.buildings.put("c", taken)) == ""
+  expect broken_rule("eve", state => state.buildings.put("b", taken)) == rule
+  expect broken_rule("sam", state => state.buildings.put("c", taken)) == rule
+  expect broken_rule("sam", state => state.buildings.remove("b")) == rule
+}
+
+test "a superintendent has at most 100 buildings" {
+  var state = State {}, tx = saved_state.fake_tx("sam", Moment.epoch())
+  for _ in 0..100 { _ = state.add_building(edit tx, "Elm Court") }
+  expect state.add_building(edit tx, "One more") fails error.Error { status: 409, .. }
+}
