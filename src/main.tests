@@ -2,14 +2,21 @@
 import server/access_test { Customer }
 import server/request_search
 import server/scenarios
-import ./scenes { log_in, sign_up, with_server }
+import ./scenes { elm_court, log_in, new_superintendent, with_server }
 
 with scenarios
 
 // A customer is a building's people.
 fn set_up_customer(name: Str) -> Customer {
-  (owner, spare) = (sign_up(name), log_in(name))
-  Customer { people: [owner], leavers: [(spare, spare.new_request("POST", "/logout", ""))] }
+  (superintendent, spare) = (new_superintendent(name), log_in(name))
+
+  // A leak is recognized by the customer's name.
+  plan = elm_court.replace("boiler", "{name} boiler").replace(`"power"`, `"heat":"riser A","power"`)
+  expect superintendent.put("/plan", plan).status() == 204
+  Customer {
+    people: [superintendent.client],
+    leavers: [(spare, spare.new_request("POST", "/logout", ""))],
+  }
 }
 
 test "each route keeps buildings apart" {

@@ -1,5 +1,6 @@
 // Helpers for tests that run the real server on a simulated network, disk and clock.
-import server/scenarios { TestClient, anonymous, as_user }
+import json
+import server/scenarios { Reply, TestClient, anonymous, as_user }
 import ./main
 
 pub fn with_server(scene: fn()) { scenarios.run(main.main, scene) }
@@ -11,4 +12,38 @@ pub fn sign_up(name: Str) -> TestClient {
 pub fn log_in(name: Str) -> TestClient {
   as_user(name)
     .with_login(anonymous().post("/login", "name={name}&password={name}+password", :form))
+}
+
+// The boiler heats water from the main, and sends it up a riser for each line of apartments.
+pub const elm_court = """
+  \{"parts":[
+    \{"name":"main"},
+    \{"name":"panel"},
+    \{"name":"boiler","fed_by":["main"]},
+    \{"name":"riser A","fed_by":["boiler"]},
+    \{"name":"riser B","fed_by":["boiler"]}
+  ],"apartments":[
+    \{"name":"1A","hot_water":"riser A","cold_water":"main","power":"panel"},
+    \{"name":"2A","hot_water":"riser A","cold_water":"main","power":"panel"},
+    \{"name":"3A","hot_water":"riser A","cold_water":"main","power":"panel"},
+    \{"name":"1B","hot_water":"riser B","cold_water":"main","power":"panel"},
+    \{"name":"2B","hot_water":"riser B","cold_water":"main","power":"panel"},
+    \{"name":"3B","hot_water":"riser B","cold_water":"main","power":"panel"}
+  ]}
+  """
+
+// Someone who is signed in, and the path of their building.
+pub data Person { client: TestClient, building: Text }
+
+pub fn Person.get(self, path: Str) -> Reply { @client.get("{@building}{path}") }
+pub fn Person.post(self, path: Str, body: Str) -> Reply { @client.post("{@building}{path}", body) }
+pub fn Person.put(self, path: Str, body: Str) -> Reply { @client.put("{@building}{path}", body) }
+
+// Signs up the superintendent of a new building that's laid out like Elm Court.
+pub fn new_superintendent(name: Str = "sam") -> Person {
+  client = sign_up(name)
+  id = client.post("/buildings", json.object().put("name", "{name} court").finish()).text_at("id")
+  superintendent = Person { client, building: "/buildings/{id}" }
+  expect superintendent.put("/plan", elm_court).status() == 204
+  superintendent
 }

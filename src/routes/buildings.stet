@@ -2,10 +2,17 @@
 import json { Json }
 import server/http { Created, Reply, Request, Response, SignedIn }
 import server/verbs { Verbs }
-import ../logic/plan { Name }
+import ../logic/plan { Name, Plan }
 import ../state/state { database }
 
-pub fn add_routes(edit router: http.Router<Text>) { router.write("POST /buildings", add_building) }
+pub fn add_routes(edit router: http.Router<Text>) {
+  router.write("POST /buildings", add_building)
+  router.read("GET /buildings/:building/plan", show_plan)
+  router.with(http.Options { max_body: 2_000_000 }, group => {
+    // allow(mass-assignment): the superintendent writes the whole plan.
+    group.write("PUT /buildings/:building/plan", set_plan)
+  })
+}
 
 data NewBuilding is Json { name: Name }
 data BuildingView is Json { id: Text, name: Text }
@@ -14,5 +21,16 @@ fn add_building(caller: SignedIn<Text>, request: Request, new: NewBuilding) -> R
   database.write(request, caller, (state, tx) => {
     id = state.add_building(edit tx, new.name)
     Created(BuildingView { id, name: new.name }).respond()
+  })
+}
+
+fn show_plan(caller: SignedIn<Text>, request: Request, building: Str) -> Plan {
+  database.read(request, state => state.plan(state.superintendent(caller, building)))
+}
+
+fn set_plan(caller: SignedIn<Text>, request: Request, building: Str, plan: Plan) -> Response {
+  database.write(request, caller, (state, _) => {
+    state.set_plan(state.superintendent(caller, building), plan)
+    http.empty(204)
   })
 }

@@ -20,5 +20,19 @@ pub fn State.add_building(edit self, edit tx: Tx, name: Name) -> Text {
 
   id = tx.new_id()
   @buildings.insert(id, Building { name, superintendent: tx.user_id })
+  @plans.insert(id, Plan { parts: [], apartments: [] })
   id
+}
+
+pub fn State.plan(self, superintendent: Superintendent) -> Plan {
+  @plan_of(superintendent.building)
+}
+
+fn State.plan_of(self, building: Str) -> Plan {
+  @plans.get(building) else panic("every building has a plan")
+}
+
+pub fn State.set_plan(edit self, superintendent: Superintendent, plan: Plan) {
+  _ = Layout.of(plan)
+  @plans.put(superintendent.building, plan)
 }

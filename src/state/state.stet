@@ -1,14 +1,16 @@
 // The stored data. Its tables are private to this module and its parts, so routes can reach a row
 // only through a function that asks who wants it.
-part buildings, rules
+part access, buildings, rules
 
 import error
+import server/http { SignedIn }
 import server/saved_state { Tx }
 import server/store
-import ../logic/plan { Name }
+import ../logic/plan { Layout, Name, Plan }
 
 pub type State {
   buildings: store.Table<Text, Building, store.InMemory, BuildingIndexes> = store.Table(),
+  plans: store.Table<Text, Plan> = store.Table(),  // by building
 }
 
 pub State is store.Tables

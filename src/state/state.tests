@@ -31,3 +31,10 @@ test "a superintendent has at most 100 buildings" {
   for _ in 0..100 { _ = state.add_building(edit tx, "Elm Court") }
   expect state.add_building(edit tx, "One more") fails error.Error { status: 409, .. }
 }
+
+test "only its superintendent changes a building's plan" {
+  plan = Plan { parts: [], apartments: [] }
+  expect broken_rule("sam", state => state.plans.put("b", plan)) == ""
+  expect broken_rule("eve", state => state.plans.put("b", plan))
+    == "only its superintendent changes a building's plan"
+}
