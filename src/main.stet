@@ -11,11 +11,13 @@ import server/members
 import server/saved_state
 import ./routes/accounts
 import ./routes/buildings
+import ./routes/tenants
 import ./state/state { database }
 
 fn add_routes(edit router: http.Router<Text>) {
   accounts.add_routes(edit router)
   buildings.add_routes(edit router)
+  tenants.add_routes(edit router)
   router.health("/healthz", () => true)
 }
 

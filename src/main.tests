@@ -2,26 +2,31 @@
 import server/access_test { Customer }
 import server/request_search
 import server/scenarios
-import ./scenes { elm_court, log_in, new_superintendent, with_server }
+import ./scenes { elm_court, new_superintendent, with_server }
 
 with scenarios
 
 // A customer is a building's people.
 fn set_up_customer(name: Str) -> Customer {
-  (superintendent, spare) = (new_superintendent(name), log_in(name))
+  superintendent = new_superintendent(name)
 
   // A leak is recognized by the customer's name.
   plan = elm_court.replace("boiler", "{name} boiler").replace(`"power"`, `"heat":"riser A","power"`)
   expect superintendent.put("/plan", plan).status() == 204
+  (tenant, leaver) = (superintendent.new_tenant("1A", name), superintendent.new_tenant("2A", name))
+  removal = superintendent.client.new_request("DELETE", superintendent.removal_path("2A"), "")
   Customer {
-    people: [superintendent.client],
-    leavers: [(spare, spare.new_request("POST", "/logout", ""))],
+    people: [superintendent.client, tenant.client],
+    refused: [(tenant.client, "/buildings/:building/*")],
+    leavers: [(leaver.client, removal)],
   }
 }
 
 test "each route keeps buildings apart" {
   set_time_limit(5m)
-  access_test.run(with_server, set_up_customer)
+
+  // A code works for whoever the superintendent hands it to.
+  access_test.run(with_server, set_up_customer, [:shared_input("POST /move-in", "code")])
 }
 
 test "no sequence of requests breaks a rule" (seed: request_search.Seed) {

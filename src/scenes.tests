@@ -47,3 +47,33 @@ pub fn new_superintendent(name: Str = "sam") -> Person {
   expect superintendent.put("/plan", elm_court).status() == 204
   superintendent
 }
+
+// Returns a code for the apartment.
+pub fn Person.invite(self, apartment: Str) -> Text {
+  @post("/invitations", json.object().put("apartment", apartment).finish()).text_at("code")
+}
+
+pub fn use_code(client: TestClient, code: Str) -> Reply {
+  client.post("/move-in", json.object().put("code", code).finish())
+}
+
+pub fn Person.new_tenant(self, apartment: Str, name: Str = "tenant") -> Person {
+  client = sign_up("{name}{apartment}")
+  expect use_code(client, @invite(apartment)).status() == 201
+  Person { client, building: @building }
+}
+
+pub fn Person.removal_path(self, apartment: Str) -> Text {
+  listed = @get("/tenants")
+  for i in 0..listed.int_at("tenants.size") {
+    if listed.text_at("tenants.{i}.apartment") == apartment {
+      return "{@building}/tenants/{listed.text_at("tenants.{i}.id")}"
+    }
+  }
+
+  panic("nobody lives there")
+}
+
+pub fn Person.remove_tenant(self, apartment: Str) {
+  expect @client.delete(@removal_path(apartment)).status() == 204
+}

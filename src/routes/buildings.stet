@@ -3,10 +3,11 @@ import json { Json }
 import server/http { Created, Reply, Request, Response, SignedIn }
 import server/verbs { Verbs }
 import ../logic/plan { Name, Plan }
-import ../state/state { database }
+import ../state/state { database, Role }
 
 pub fn add_routes(edit router: http.Router<Text>) {
   router.write("POST /buildings", add_building)
+  router.read("GET /buildings", list_buildings)
   router.read("GET /buildings/:building/plan", show_plan)
   router.with(http.Options { max_body: 2_000_000 }, group => {
     // allow(mass-assignment): the superintendent writes the whole plan.
@@ -15,13 +16,22 @@ pub fn add_routes(edit router: http.Router<Text>) {
 }
 
 data NewBuilding is Json { name: Name }
-data BuildingView is Json { id: Text, name: Text }
+data BuildingView is Json { id: Text, name: Text, role: Role }
 
 fn add_building(caller: SignedIn<Text>, request: Request, new: NewBuilding) -> Response {
   database.write(request, caller, (state, tx) => {
     id = state.add_building(edit tx, new.name)
-    Created(BuildingView { id, name: new.name }).respond()
+    Created(BuildingView { id, name: new.name, role: :superintendent }).respond()
   })
+}
+
+data BuildingList is Json { buildings: List<BuildingView> }
+
+fn list_buildings(caller: SignedIn<Text>, request: Request) -> BuildingList {
+  found = database.read(request, state => state.memberships(caller))
+  BuildingList {
+    buildings: found.map(it => BuildingView { id: it.building, name: it.name, role: it.role }),
+  }
 }
 
 fn show_plan(caller: SignedIn<Text>, request: Request, building: Str) -> Plan {

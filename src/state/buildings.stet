@@ -24,6 +24,21 @@ pub fn State.add_building(edit self, edit tx: Tx, name: Name) -> Text {
   id
 }
 
+pub type Role = superintendent | tenant
+pub data Membership { building: Text, name: Text, role: Role }
+
+// The buildings that the caller runs or lives in. One is listed twice if they do both.
+pub fn State.memberships(self, caller: SignedIn<Text>) -> List<Membership> {
+  run = @buildings.all_with_key(it => it.superintendent, caller.id).keys()
+  homes = @tenancies.all_by(it => it.user_and_building).under(caller.id).keys()
+  run.map(id => @membership(id, :superintendent)) + homes.map(home => @membership(home.0, :tenant))
+}
+
+fn State.membership(self, building: Str, role: Role) -> Membership {
+  row = @buildings.get(building) else panic("buildings are never removed")
+  Membership { building, name: row.name, role }
+}
+
 pub fn State.plan(self, superintendent: Superintendent) -> Plan {
   @plan_of(superintendent.building)
 }
@@ -33,6 +48,6 @@ fn State.plan_of(self, building: Str) -> Plan {
 }
 
 pub fn State.set_plan(edit self, superintendent: Superintendent, plan: Plan) {
-  _ = Layout.of(plan)
+  @keep_apartments(superintendent.building, Layout.of(plan))
   @plans.put(superintendent.building, plan)
 }

@@ -1,8 +1,10 @@
 // The stored data. Its tables are private to this module and its parts, so routes can reach a row
 // only through a function that asks who wants it.
-part access, buildings, rules
+part access, buildings, rules, tenants
 
+import codec
 import error
+import sha256
 import server/http { SignedIn }
 import server/saved_state { Tx }
 import server/store
@@ -11,6 +13,11 @@ import ../logic/plan { Layout, Name, Plan }
 pub type State {
   buildings: store.Table<Text, Building, store.InMemory, BuildingIndexes> = store.Table(),
   plans: store.Table<Text, Plan> = store.Table(),  // by building
+
+  // These are by building and apartment.
+  invitations: store.Table<(Text, Text), Invitation, store.InMemory, InvitationIndexes> =
+    store.Table(),
+  tenancies: store.Table<(Text, Text), Tenancy, store.InMemory, TenancyIndexes> = store.Table(),
 }
 
 pub State is store.Tables

@@ -1,10 +1,12 @@
 // These tests break each rule on purpose. The routes never do, so nothing else would notice if a
 // rule were weakened or removed.
 
-// A building "b", whose superintendent is Sam.
+// A building "b", whose superintendent is Sam. Ann lives in 1A, and there's a code for 2A.
 fn sample() -> State {
   var state = State {}
   state.buildings.put("b", Building { name: "Elm Court", superintendent: "sam" })
+  state.tenancies.put(("b", "1A"), Tenancy { user_id: "ann" })
+  state.invitations.put(("b", "2A"), Invitation { code_hash: [0; 32], expires_at: Moment.epoch() })
   state
 }
 
@@ -37,4 +39,20 @@ test "only its superintendent changes a building's plan" {
   expect broken_rule("sam", state => state.plans.put("b", plan)) == ""
   expect broken_rule("eve", state => state.plans.put("b", plan))
     == "only its superintendent changes a building's plan"
+}
+
+test "only its superintendent invites a building's tenants" {
+  invitation = Invitation { code_hash: [1; 32], expires_at: Moment.epoch() }
+  expect broken_rule("sam", state => state.invitations.put(("b", "3A"), invitation)) == ""
+  expect broken_rule("ann", state => state.invitations.put(("b", "3A"), invitation))
+    == "only its superintendent invites a building's tenants"
+}
+
+test "nobody moves in uninvited, or puts a neighbor out" {
+  rule = "a tenant uses up an invitation, and stays until they're removed"
+  apartment = each("1A", "2A", "3A")
+  eve = Tenancy { user_id: "eve" }
+  expect broken_rule("eve", state => state.tenancies.put(("b", apartment), eve)) == rule
+  expect broken_rule("eve", state => state.tenancies.remove(("b", "1A"))) == rule
+  expect broken_rule("sam", state => state.tenancies.remove(("b", "1A"))) == ""
 }
