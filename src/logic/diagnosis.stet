@@ -1,0 +1,248 @@
+// Decides what each open complaint is blamed on, from all that's known about a building.
+import ./network { Network }
+
+pub const freshness = 30m
+
+pub fn is_fresh(at: Moment, now: Moment) -> Bool { now < at + freshness }
+
+// Weak service is lukewarm water, low pressure, a cool radiator or flickering lights.
+pub type Symptom = out | weak
+
+// An open complaint.
+pub data Trouble {
+  apartment: Text,
+  supply: Int?,  // The part that brings the service to the apartment.
+  symptom: Symptom,
+  at: Moment,
+  is_inside: Bool = false,  // The tenant's own checks found the fault in the apartment.
+}
+
+// A report that service was working normally at a part.
+pub data Working { part: Int, at: Moment, is_inspection: Bool = false }
+
+pub data Evidence {
+  network: Network,
+  apartments_fed: List<Int>,  // by part
+  troubles: List<Trouble>,
+  working: List<Working>,
+  now: Moment,
+}
+
+pub type Cause =
+  | outage(Int)   // Nothing gets through this part.
+  | partial(Int)  // This part is failing, but some service gets through.
+  | local
+  | unknown
+
+pub fn Cause.part(self) -> Int? {
+  match self {
+    :outage(part) | :partial(part) => part
+    :local | :unknown => none
+  }
+}
+
+pub fn Evidence.is_downstream(self, trouble: Trouble, part: Int) -> Bool {
+  trouble.supply is some(supply) and @network.feeds(part, supply)
+}
+
+// Returns a cause for each trouble, in the same order.
+pub fn diagnose(evidence: Evidence) -> List<Cause> {
+  claim result.size == evidence.troubles.size
+
+  // A total outage is never blamed on a part with a fresh sign of any service downstream.
+  claim every cause in result {
+    if cause is :outage(part) {
+      not works_downstream(evidence, part) and not is_weak_downstream(evidence, part)
+    }
+  }
+
+  // Nor does calling the fault partial get around that, for a tenant who has no service at all.
+  claim every i in 0..result.size {
+    if result[i].part() is some(part) and evidence.troubles[i].symptom is :out {
+      not works_downstream(evidence, part)
+    }
+  }
+
+  // Nobody's trouble is put down to a part that doesn't feed them.
+  claim every i in 0..result.size {
+    if result[i].part() is some(part) { evidence.is_downstream(evidence.troubles[i], part) }
+  }
+
+  standings = evidence.standings()
+  blamed = evidence.troubles.map(trouble => evidence.likeliest_part(standings, trouble))
+  is_partial = evidence.partial_parts(blamed)
+  var causes = List<Cause>()
+  for done, trouble in evidence.troubles {
+    invariant causes.size == done
+    invariant every i in 0..done {
+      causes[i].part() == blamed[i] and if causes[i] is :outage(part) { not is_partial[part] }
+    }
+
+    causes.push(match blamed[done] {
+      some(part) => if is_partial[part] { :partial(part) } else { :outage(part) }
+      none => if evidence.is_local(standings, trouble) { :local } else { :unknown }
+    })
+  }
+
+  causes
+}
+
+spec fn works_downstream(evidence: Evidence, part: Int) -> Bool {
+  any report in evidence.working {
+    evidence.now < report.at + 30m and evidence.network.feeds(part, report.part)
+  }
+}
+
+spec fn is_weak_downstream(evidence: Evidence, part: Int) -> Bool {
+  any trouble in evidence.troubles {
+    trouble.symptom is :weak
+      and evidence.now < trouble.at + 30m
+      and trouble.supply is some(supply)
+      and evidence.network.feeds(part, supply)
+  }
+}
+
+// What the evidence says about one part.
+data Standing {
+  last_working: Moment?,
+  is_mostly_weak: Bool,
+  depth: Int,
+  support: Int = 0,  // How many troubles it could explain, or 0 if they're all in one apartment.
+}
+
+fn Evidence.standings(self) -> List<Standing> {
+  claim result.size == @network.size()
+  claim every part in 0..result.size { knows_fresh_reports(self, part, result[part]) }
+
+  var standings = List<Standing>()
+  for done in 0..@network.size() {
+    invariant standings.size == done
+    invariant every part in 0..done { knows_fresh_reports(self, part, standings[part]) }
+
+    standings.push(@standing(done))
+  }
+
+  standings
+}
+
+spec fn knows_fresh_reports(evidence: Evidence, part: Int, standing: Standing) -> Bool {
+  if works_downstream(evidence, part) {
+    standing.last_working is some(at) and evidence.now < at + 30m
+  }
+}
+
+fn Evidence.standing(self, part: Int) -> Standing {
+  claim knows_fresh_reports(self, part, result)
+
+  var standing = Standing {
+    last_working: @last_working(part),
+    is_mostly_weak: @is_mostly_weak(part),
+    depth: @network.depth(part),
+  }
+
+  first = @troubles.first_where(it => @could_explain(part, standing, it)) else return standing
+  if @troubles.any(it => @could_explain(part, standing, it) and it.apartment != first.apartment) {
+    standing.support = @troubles.count(it => @could_explain(part, standing, it))
+  }
+
+  standing
+}
+
+// When service was last seen working at this part, or downstream of it.
+fn Evidence.last_working(self, part: Int) -> Moment? {
+  claim every report in @working {
+    if @network.feeds(part, report.part) { result is some(last) and report.at <= last }
+  }
+
+  var latest: Moment? = none
+  for report in @working {
+    if @network.feeds(part, report.part) { latest = max(report.at, latest else report.at) }
+  }
+
+  latest
+}
+
+// A failing pump may starve only the top floors. So weak service can be blamed on a part that works
+// for others, if the complaints outnumber them and the superintendent hasn't found it sound since.
+fn Evidence.is_mostly_weak(self, part: Int) -> Bool {
+  times = @troubles.filter_map(trouble => {
+    is_counted =
+      trouble.symptom is :weak and not trouble.is_inside and @is_downstream(trouble, part)
+    if is_counted { some(trouble.at) } else { none }
+  })
+
+  since = times.min() else return false
+  reports = @working.filter(report => report.at >= since and @network.feeds(part, report.part))
+  times.size > reports.size and not reports.any(report => report.is_inspection)
+}
+
+// A part that worked after a complaint was made stays cleared of it, however old that report gets.
+// Otherwise two unrelated faults would turn into a failed boiler every half hour.
+fn has_worked_since(last_working: Moment?, since: Moment) -> Bool {
+  last_working is some(at) and at >= since
+}
+
+fn Evidence.could_explain(self, part: Int, standing: Standing, trouble: Trouble) -> Bool {
+  if trouble.is_inside or not @is_downstream(trouble, part) { return false }
+  is_cleared = has_worked_since(standing.last_working, trouble.at)
+  match trouble.symptom {
+    :out => not is_cleared and not (standing.last_working is some(at) and is_fresh(at, @now))
+    :weak => not is_cleared or standing.is_mostly_weak
+  }
+}
+
+// The part that explains the most troubles. Of those that tie, it's the furthest downstream.
+fn Evidence.likeliest_part(self, standings: [Standing], trouble: Trouble) -> Int? {
+  claim if result is some(part) {
+    0 <= part < standings.size and @could_explain(part, standings[part], trouble)
+  }
+
+  var best: Int? = none, best_rank = (0, 0)
+  for part, standing in standings {
+    rank = (standing.support, standing.depth)
+    if standing.support > 0 and rank > best_rank and @could_explain(part, standing, trouble) {
+      best = part
+      best_rank = rank
+    }
+  }
+
+  best
+}
+
+// For each part, whether weak service is blamed on it, or has just been reported downstream of it.
+fn Evidence.partial_parts(self, blamed: [Int?]) -> List<Bool> {
+  require blamed.size == @troubles.size
+  claim result.size == @network.size()
+  claim every part in 0..result.size {
+    if is_weak_downstream(self, part) { result[part] }
+  }
+
+  claim every i in 0..blamed.size {
+    if blamed[i] is some(part) and 0 <= part < result.size and @troubles[i].symptom is :weak {
+      result[part]
+    }
+  }
+
+  var is_partial = List.filled(@network.size(), false)
+  for i, trouble in @troubles {
+    if trouble.symptom is :out { continue }
+    if blamed[i] is some(part) { is_partial[part] = true }
+    if not is_fresh(trouble.at, @now) { continue }
+    for part in 0..is_partial.size {
+      if @is_downstream(trouble, part) { is_partial[part] = true }
+    }
+  }
+
+  is_partial
+}
+
+// A fault is local if the tenant found it, or every shared part that feeds them has worked since.
+fn Evidence.is_local(self, standings: [Standing], trouble: Trouble) -> Bool {
+  if trouble.is_inside { return true }
+  for part, standing in standings {
+    is_shared = @apartments_fed[part] > 1 and @is_downstream(trouble, part)
+    if is_shared and not has_worked_since(standing.last_working, trouble.at) { return false }
+  }
+
+  true
+}
