@@ -77,3 +77,10 @@ pub fn Person.removal_path(self, apartment: Str) -> Text {
 pub fn Person.remove_tenant(self, apartment: Str) {
   expect @client.delete(@removal_path(apartment)).status() == 204
 }
+
+pub fn Person.report(self, service: Str, level: Str) -> Reply {
+  @post("/my/reports", json.object().put("service", service).put("level", level).finish())
+}
+
+// Reports that there's no hot water, and returns the complaint's id.
+pub fn Person.complain(self) -> Text { @report("hot_water", "out").text_at("complaint.id") }

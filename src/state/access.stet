@@ -11,3 +11,17 @@ pub fn State.superintendent(self, caller: SignedIn<Text>, building: Str) -> Supe
   if error.found(@buildings.get(building)).superintendent != caller.id { fail error.not_found() }
   Superintendent { building }
 }
+
+// Stands for the right to speak for one apartment.
+pub check Tenant { building: Text, apartment: Text, user_id: Text }
+
+pub fn State.tenant(self, caller: SignedIn<Text>, building: Str) -> Tenant {
+  claim if succeeds {
+    result.user_id == caller.id
+      and result.building == building
+      and @tenancies.row((building, result.apartment))?.user_id == some(caller.id)
+  }
+
+  (home, _) = error.found(@tenancies.find(it => it.user_and_building, (caller.id, building)))
+  Tenant { building, apartment: home.1, user_id: caller.id }
+}

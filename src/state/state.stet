@@ -1,6 +1,6 @@
 // The stored data. Its tables are private to this module and its parts, so routes can reach a row
 // only through a function that asks who wants it.
-part access, buildings, rules, tenants
+part access, buildings, complaints, rules, tenant_view, tenants
 
 import codec
 import error
@@ -8,7 +8,8 @@ import sha256
 import server/http { SignedIn }
 import server/saved_state { Tx }
 import server/store
-import ../logic/plan { Layout, Name, Plan }
+import ../logic/diagnosis { Symptom }
+import ../logic/plan { Layout, Name, Plan, Service }
 
 pub type State {
   buildings: store.Table<Text, Building, store.InMemory, BuildingIndexes> = store.Table(),
@@ -18,6 +19,13 @@ pub type State {
   invitations: store.Table<(Text, Text), Invitation, store.InMemory, InvitationIndexes> =
     store.Table(),
   tenancies: store.Table<(Text, Text), Tenancy, store.InMemory, TenancyIndexes> = store.Table(),
+
+  // When a service was last reported working, by building, apartment and service.
+  working: store.Table<(Text, Text, Text), Moment> = store.Table(),
+
+  // By building and id.
+  complaints: store.Table<(Text, Text), Complaint, store.InMemory, ComplaintIndexes> =
+    store.Table(),
 }
 
 pub State is store.Tables

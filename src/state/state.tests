@@ -2,12 +2,24 @@
 // rule were weakened or removed.
 
 // A building "b", whose superintendent is Sam. Ann lives in 1A, and there's a code for 2A.
+// Ann has made the complaint "c".
 fn sample() -> State {
   var state = State {}
   state.buildings.put("b", Building { name: "Elm Court", superintendent: "sam" })
   state.tenancies.put(("b", "1A"), Tenancy { user_id: "ann" })
   state.invitations.put(("b", "2A"), Invitation { code_hash: [0; 32], expires_at: Moment.epoch() })
+  state.complaints.put(("b", "c"), cold_shower())
   state
+}
+
+fn cold_shower() -> Complaint {
+  Complaint {
+    tenant: "ann",
+    apartment: "1A",
+    service: :hot_water,
+    symptom: :out,
+    reported_at: Moment.epoch(),
+  }
 }
 
 // Returns the name of the rule that refuses this edit of the sample, or "" if none does.
@@ -55,4 +67,17 @@ test "nobody moves in uninvited, or puts a neighbor out" {
   expect broken_rule("eve", state => state.tenancies.put(("b", apartment), eve)) == rule
   expect broken_rule("eve", state => state.tenancies.remove(("b", "1A"))) == rule
   expect broken_rule("sam", state => state.tenancies.remove(("b", "1A"))) == ""
+}
+
+test "only its tenant speaks for an apartment" {
+  (user_id, rule) = each(("ann", ""), ("sam", "only its tenant speaks for an apartment"))
+  reworded = Complaint { ..cold_shower(), symptom: :weak }
+  expect broken_rule(user_id, state => state.complaints.put(("b", "c"), reworded)) == rule
+  expect broken_rule(user_id, state => state.working.put(("b", "1A", "heat"), Moment.epoch()))
+    == rule
+}
+
+test "a complaint is never removed" {
+  expect broken_rule("ann", state => state.complaints.remove(("b", "c")))
+    == "a complaint is never removed"
 }

@@ -13,7 +13,8 @@ InvitationIndexes is store.Indexes<(Text, Text), Invitation> {
   }
 }
 
-pub data Tenancy { user_id: Text }
+pub data Tenancy { user_id: Text, last_report_day: Int = 0, reports_that_day: Int = 0 }
+
 data TenancyIndexes { user_and_building: store.Index<(Text, Text)> }
 
 TenancyIndexes is store.Indexes<(Text, Text), Tenancy> {
@@ -66,10 +67,15 @@ pub fn State.tenants(self, superintendent: Superintendent) -> List<(Text, Tenanc
   @tenancies.all().under(superintendent.building).to_list().map(((key, row)) => (key.1, row))
 }
 
+// Their complaints are closed, since the next tenant can neither see nor answer for them.
 pub fn State.remove_tenant(edit self, edit tx: Tx, superintendent: Superintendent, user_id: Str) {
   building = superintendent.building
   (home, _) = error.found(@tenancies.find(it => it.user_and_building, (user_id, building)))
   @tenancies.remove(home)
+  for key in @complaints.all_by(it => it.open).under(home).keys() {
+    @close_complaint(key, :moved_out)
+  }
+
   tx.withhold_stored_responses(user_id)
 }
 

@@ -1,0 +1,107 @@
+// What tenants say about their apartments. Trouble is kept as a complaint, and working service as
+// the time that it was last seen.
+part of state
+
+const max_reports_per_day = 200
+
+pub type Level = working | weak | out
+pub type Status = open | working_again | moved_out
+
+pub data Complaint {
+  tenant: Text,
+  apartment: Text,
+  service: Service,
+  symptom: Symptom,
+  reported_at: Moment,  // When the tenant last reported it.
+  status: Status = :open,
+}
+
+data ComplaintIndexes {
+  open: store.Index<(Text, Text, Text)>,  // building, apartment and service
+  tenant: store.Index<(Text, Text)>,      // building and tenant
+}
+
+ComplaintIndexes is store.Indexes<(Text, Text), Complaint> {
+  fn add_keys(edit self, key: (Text, Text), complaint: Complaint) {
+    @tenant.add((key.0, complaint.tenant))
+    if complaint.status is :open {
+      @open.add_unique((key.0, complaint.apartment, complaint.service.name))
+    }
+  }
+}
+
+// The key of one service in the tenant's apartment.
+fn Tenant.tap(self, service: Service) -> (Text, Text, Text) {
+  (@building, @apartment, service.name)
+}
+
+// Replaces what the apartment last said about the service. Returns the id of the complaint that
+// this opened, renewed or closed.
+pub fn State.report(
+  edit self,
+  edit tx: Tx,
+  tenant: Tenant,
+  service: Service,
+  level: Level,
+) -> Text? {
+  @count_report(tx, tenant)
+  match level {
+    :working => @report_working(tx, tenant, service)
+    :weak => @report_trouble(edit tx, tenant, service, :weak)
+    :out => @report_trouble(edit tx, tenant, service, :out)
+  }
+}
+
+fn State.report_working(edit self, tx: Tx, tenant: Tenant, service: Service) -> Text? {
+  @working.put(tenant.tap(service), tx.now)
+  (key, _) = try @complaints.find(it => it.open, tenant.tap(service))
+  @close_complaint(key, :working_again)
+  key.1
+}
+
+fn State.report_trouble(
+  edit self,
+  edit tx: Tx,
+  tenant: Tenant,
+  service: Service,
+  symptom: Symptom,
+) -> Text {
+  @working.remove(tenant.tap(service))
+  if @complaints.find(it => it.open, tenant.tap(service)) is some((key, complaint)) {
+    @complaints.put(key, Complaint { ..complaint, symptom, reported_at: tx.now })
+    return key.1
+  }
+
+  id = tx.new_id()
+  complaint = Complaint {
+    tenant: tenant.user_id,
+    apartment: tenant.apartment,
+    service,
+    symptom,
+    reported_at: tx.now,
+  }
+
+  @complaints.insert((tenant.building, id), complaint)
+  id
+}
+
+fn State.close_complaint(edit self, key: (Text, Text), status: Status) {
+  _ = @complaints.update(key, complaint => { complaint.status = status })
+}
+
+// Complaints are kept for good, so this stops one tenant from filling the server.
+fn State.count_report(edit self, tx: Tx, tenant: Tenant) {
+  today = tx.now.seconds().floor_div(86_400)
+  _ = @tenancies.update((tenant.building, tenant.apartment), tenancy => {
+    tenancy.reports_that_day = if tenancy.last_report_day == today {
+      tenancy.reports_that_day + 1
+    } else {
+      1
+    }
+
+    tenancy.last_report_day = today
+    if tenancy.reports_that_day > max_reports_per_day {
+      fail error.new(429, "You have sent too many reports today.", code: "too_many_reports")
+    }
+  })
+}
