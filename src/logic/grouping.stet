@@ -1,0 +1,67 @@
+// Sorts open complaints into groups that have one cause, and decides which of the incidents that
+// they were in carries on as which group. Complaints are numbered from 0.
+import ./diagnosis { Cause }
+
+// Returns each complaint's group, which is the number of the first complaint in it.
+pub fn group(causes: [Cause]) -> List<Int> {
+  claim result.size == causes.size
+  claim every i in 0..causes.size {
+    0 <= result[i] <= i and causes[result[i]].part() == causes[i].part()
+  }
+
+  // Two complaints are together just when the same shared part is blamed for both.
+  claim every i in 0..causes.size {
+    every j in 0..i {
+      (result[i] == result[j])
+        == (causes[i].part() is not none and causes[i].part() == causes[j].part())
+    }
+  }
+
+  var first_for_part = Map<Int, Int>(), groups = List<Int>()
+  for number, cause in causes {
+    if cause.part() is some(part) {
+      if not first_for_part.has(part) { first_for_part[part] = number }
+      groups.push(first_for_part.get(part) else panic("it was just added"))
+    } else {
+      groups.push(number)
+    }
+  }
+
+  groups
+}
+
+// Some complaints that were in one incident, and are now in one group.
+pub data Move { incident: Text, group: Int, count: Int }
+
+// `incidents` has the incident that each complaint was in. The largest moves come first, and in a
+// tie those from the older incident, whose id sorts first.
+pub fn moves(incidents: [Text], groups: [Int]) -> List<Move> {
+  require incidents.size == groups.size
+
+  var counts = Map<(Text, Int), Int>()
+  for number, incident in incidents { counts.increment((incident, groups[number])) }
+  counts
+    .map(((incident, group), count) => Move { incident, group, count })
+    .sorted_by(move => (-move.count, move.incident[..], move.group))
+}
+
+// Returns the incident that carries on as each group. A group that gets none has split off, and an
+// incident that gets no group has been merged.
+pub fn carry_on(largest_first: [Move]) -> Map<Int, Text> {
+  // No incident is given to two groups.
+  claim every group, incident in result {
+    every other_group, other in result {
+      if incident == other { group == other_group }
+    }
+  }
+
+  var kept = Map<Int, Text>(), taken = Set<Text>()
+  for move in largest_first {
+    if not kept.has(move.group) and not taken.has(move.incident) {
+      kept[move.group] = move.incident
+      taken.add(move.incident)
+    }
+  }
+
+  kept
+}
