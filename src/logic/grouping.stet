@@ -19,6 +19,19 @@ pub fn group(causes: [Cause]) -> List<Int> {
 
   var first_for_part = Map<Int, Int>(), groups = List<Int>()
   for number, cause in causes {
+    invariant groups.size == number
+    invariant every part, first in first_for_part {
+      0 <= first < number and causes[first].part() == some(part)
+    }
+
+    invariant every i in 0..number {
+      if causes[i].part() is some(part) {
+        first_for_part.get(part) == some(groups[i])
+      } else {
+        groups[i] == i
+      }
+    }
+
     if cause.part() is some(part) {
       if not first_for_part.has(part) { first_for_part[part] = number }
       groups.push(first_for_part.get(part) else panic("it was just added"))
@@ -48,15 +61,13 @@ pub fn moves(incidents: [Text], groups: [Int]) -> List<Move> {
 // Returns the incident that carries on as each group. A group that gets none has split off, and an
 // incident that gets no group has been merged.
 pub fn carry_on(largest_first: [Move]) -> Map<Int, Text> {
-  // No incident is given to two groups.
-  claim every group, incident in result {
-    every other_group, other in result {
-      if incident == other { group == other_group }
-    }
-  }
+  claim has_no_repeats(result)
 
   var kept = Map<Int, Text>(), taken = Set<Text>()
   for move in largest_first {
+    invariant every _, incident in kept { taken.has(incident) }
+    invariant has_no_repeats(kept)
+
     if not kept.has(move.group) and not taken.has(move.incident) {
       kept[move.group] = move.incident
       taken.add(move.incident)
@@ -64,4 +75,13 @@ pub fn carry_on(largest_first: [Move]) -> Map<Int, Text> {
   }
 
   kept
+}
+
+// No incident is given to two groups.
+spec fn has_no_repeats(kept: Map<Int, Text>) -> Bool {
+  every group, incident in kept {
+    every other_group, other in kept {
+      if incident == other { group == other_group }
+    }
+  }
 }

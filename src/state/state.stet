@@ -30,10 +30,4 @@ pub type State {
 
 pub State is store.Tables
 
-pub State is saved_state.Stored {
-  keeps_members = true
-
-  fn rules(before: State, after: State, edit tx: Tx) { check_rules(before, after, edit tx) }
-}
-
 pub const database = saved_state.Database<State>.new()
