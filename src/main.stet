@@ -12,6 +12,7 @@ import server/saved_state
 import ./routes/accounts
 import ./routes/buildings
 import ./routes/complaints
+import ./routes/incidents
 import ./routes/tenants
 import ./state/state { database }
 
@@ -20,6 +21,7 @@ fn add_routes(edit router: http.Router<Text>) {
   buildings.add_routes(edit router)
   tenants.add_routes(edit router)
   complaints.add_routes(edit router)
+  incidents.add_routes(edit router)
   router.health("/healthz", () => true)
 }
 

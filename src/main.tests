@@ -14,7 +14,7 @@ fn set_up_customer(name: Str) -> Customer {
   plan = elm_court.replace("boiler", "{name} boiler").replace(`"power"`, `"heat":"riser A","power"`)
   expect superintendent.put("/plan", plan).status() == 204
   (tenant, leaver) = (superintendent.new_tenant("1A", name), superintendent.new_tenant("2A", name))
-  for person in [tenant, leaver] { _ = person.complain() }
+  for person in [tenant, leaver] { _ = person.get("/my/complaints/{person.complain()}") }
   removal = superintendent.client.new_request("DELETE", superintendent.removal_path("2A"), "")
   Customer {
     people: [superintendent.client, tenant.client],

@@ -40,7 +40,7 @@ fn Apartment.supply(self, service: Service) -> read Name? {
 // A plan that makes sense, with its parts numbered in the order that it lists them.
 pub type Layout {
   pub readonly network: Network,
-  numbers: Map<Text, Int>,
+  pub readonly part_names: List<Text>,
   supplies: Map<Text, Map<Service, Int>>,  // by apartment
 }
 
@@ -70,7 +70,7 @@ pub fn Layout.of(plan: Plan) -> Layout {
     }
   }
 
-  Layout { network, numbers, supplies }
+  Layout { network, part_names: numbers.keys(), supplies }
 }
 
 fn look_up(numbers: Map<Text, Int>, name: Str, field: Str) -> Int {
@@ -84,4 +84,12 @@ pub fn Layout.has_apartment(self, name: Str) -> Bool { @supplies.has(name) }
 // The part that brings a service to an apartment.
 pub fn Layout.supply(self, apartment: Str, service: Service) -> Int? {
   (try @supplies.get(apartment)).get(service)
+}
+
+// For each part, how many apartments depend on it for any service.
+pub fn Layout.apartments_fed(self) -> List<Int> {
+  supplies = @supplies.map((_, by_service) => by_service.values())
+  List.filled_by(@network.size(), part => {
+    supplies.count(parts => parts.any(supply => @network.feeds(part, supply)))
+  })
 }

@@ -39,8 +39,8 @@ fn show_plan(caller: SignedIn<Text>, request: Request, building: Str) -> Plan {
 }
 
 fn set_plan(caller: SignedIn<Text>, request: Request, building: Str, plan: Plan) -> Response {
-  database.write(request, caller, (state, _) => {
-    state.set_plan(state.superintendent(caller, building), plan)
+  database.write(request, caller, (state, tx) => {
+    state.set_plan(edit tx, state.superintendent(caller, building), plan)
     http.empty(204)
   })
 }

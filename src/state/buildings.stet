@@ -47,7 +47,8 @@ fn State.plan_of(self, building: Str) -> Plan {
   @plans.get(building) else panic("every building has a plan")
 }
 
-pub fn State.set_plan(edit self, superintendent: Superintendent, plan: Plan) {
+pub fn State.set_plan(edit self, edit tx: Tx, superintendent: Superintendent, plan: Plan) {
   @keep_apartments(superintendent.building, Layout.of(plan))
   @plans.put(superintendent.building, plan)
+  @triage(edit tx, superintendent.building)
 }

@@ -14,17 +14,22 @@ pub data Complaint {
   symptom: Symptom,
   reported_at: Moment,  // When the tenant last reported it.
   status: Status = :open,
+  incident: Text,  // A closed complaint stays in the incident that it was closed in.
 }
 
 data ComplaintIndexes {
   open: store.Index<(Text, Text, Text)>,  // building, apartment and service
   tenant: store.Index<(Text, Text)>,      // building and tenant
+  incident: store.Index<(Text, Text)>,
+  open_in_incident: store.Index<(Text, Text)>,
 }
 
 ComplaintIndexes is store.Indexes<(Text, Text), Complaint> {
   fn add_keys(edit self, key: (Text, Text), complaint: Complaint) {
     @tenant.add((key.0, complaint.tenant))
+    @incident.add((key.0, complaint.incident))
     if complaint.status is :open {
+      @open_in_incident.add((key.0, complaint.incident))
       @open.add_unique((key.0, complaint.apartment, complaint.service.name))
     }
   }
@@ -45,11 +50,14 @@ pub fn State.report(
   level: Level,
 ) -> Text? {
   @count_report(tx, tenant)
-  match level {
+  id: Text? = match level {
     :working => @report_working(tx, tenant, service)
     :weak => @report_trouble(edit tx, tenant, service, :weak)
     :out => @report_trouble(edit tx, tenant, service, :out)
   }
+
+  @triage(edit tx, tenant.building)
+  id
 }
 
 fn State.report_working(edit self, tx: Tx, tenant: Tenant, service: Service) -> Text? {
@@ -79,6 +87,7 @@ fn State.report_trouble(
     service,
     symptom,
     reported_at: tx.now,
+    incident: @open_incident(edit tx, tenant.building),  // Triage may merge it at once.
   }
 
   @complaints.insert((tenant.building, id), complaint)

@@ -7,7 +7,7 @@ pub State is saved_state.Stored {
 
   fn rules(before: State, after: State, edit tx: Tx) {
     // A new table won't compile until it's listed here.
-    State { buildings, plans, invitations, tenancies, working, complaints } = after
+    State { buildings, plans, invitations, tenancies, working, complaints, incidents: _ } = after
 
     keeps_superintendent = buildings.all_changes(before.buildings, (_, was, now) => {
       now?.superintendent == some(was?.superintendent else tx.user_id)
@@ -64,4 +64,4 @@ fn State.is_home_of(self, building: Str, apartment: Str, user_id: Str) -> Bool {
 }
 
 // The complaint without the fields that others may change.
-fn Complaint.words(self) -> Complaint { Complaint { ..self, status: :open } }
+fn Complaint.words(self) -> Complaint { Complaint { ..self, status: :open, incident: "" } }

@@ -1,6 +1,6 @@
 // The stored data. Its tables are private to this module and its parts, so routes can reach a row
 // only through a function that asks who wants it.
-part access, buildings, complaints, rules, tenant_view, tenants
+part access, buildings, complaints, incidents, rules, tenant_view, tenants, triage
 
 import codec
 import error
@@ -8,7 +8,8 @@ import sha256
 import server/http { SignedIn }
 import server/saved_state { Tx }
 import server/store
-import ../logic/diagnosis { Symptom }
+import ../logic/diagnosis { Cause, Evidence, Symptom, Trouble, Working }
+import ../logic/grouping
 import ../logic/plan { Layout, Name, Plan, Service }
 
 pub type State {
@@ -26,6 +27,7 @@ pub type State {
   // By building and id.
   complaints: store.Table<(Text, Text), Complaint, store.InMemory, ComplaintIndexes> =
     store.Table(),
+  incidents: store.Table<(Text, Text), Incident, store.InMemory, IncidentIndexes> = store.Table(),
 }
 
 pub State is store.Tables

@@ -2,13 +2,14 @@
 // rule were weakened or removed.
 
 // A building "b", whose superintendent is Sam. Ann lives in 1A, and there's a code for 2A.
-// Ann has made the complaint "c".
+// Ann has made the complaint "c", which is in the incident "i".
 fn sample() -> State {
   var state = State {}
   state.buildings.put("b", Building { name: "Elm Court", superintendent: "sam" })
   state.tenancies.put(("b", "1A"), Tenancy { user_id: "ann" })
   state.invitations.put(("b", "2A"), Invitation { code_hash: [0; 32], expires_at: Moment.epoch() })
   state.complaints.put(("b", "c"), cold_shower())
+  state.incidents.put(("b", "i"), Incident { opened_at: Moment.epoch() })
   state
 }
 
@@ -19,6 +20,7 @@ fn cold_shower() -> Complaint {
     service: :hot_water,
     symptom: :out,
     reported_at: Moment.epoch(),
+    incident: "i",
   }
 }
 

@@ -76,6 +76,7 @@ pub fn State.remove_tenant(edit self, edit tx: Tx, superintendent: Superintenden
     @close_complaint(key, :moved_out)
   }
 
+  @triage(edit tx, building)
   tx.withhold_stored_responses(user_id)
 }
 

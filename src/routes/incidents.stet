@@ -1,0 +1,98 @@
+// What a superintendent sees of his building's faults.
+import json { Json }
+import server/http { Request, SignedIn }
+import server/verbs { Verbs }
+import ../logic/diagnosis { Symptom }
+import ../logic/plan { Service }
+import ../state/state { database, Finding, Status }
+import ./paging { Paging }
+
+pub fn add_routes(edit router: http.Router<Text>) {
+  router.read("GET /buildings/:building/incidents/:id", show_incident)
+  router.read("GET /buildings/:building/complaints", list_complaints)
+}
+
+type IncidentStatus = open | merged | closed
+type CauseView = outage | partial | local | unknown
+
+data IncidentView {
+  id: Text,
+  status: IncidentStatus,
+  cause: CauseView,
+  part: Text?,
+  apartments: List<Text>,
+  opened_at: Moment,
+  ended_at: Moment?,
+  split_from: Text?,
+  merged_into: Text?,
+}
+
+IncidentView is Json { writes_null = true }
+
+fn view(finding: Finding) -> IncidentView {
+  incident = finding.incident
+  IncidentView {
+    id: finding.id,
+    status: match (incident.ended_at, incident.merged_into) {
+      (none, _) => :open
+      (some(_), some(_)) => :merged
+      (some(_), none) => :closed
+    },
+    cause: match incident.blame {
+      :outage(_) => :outage
+      :partial(_) => :partial
+      :local => :local
+      :unknown => :unknown
+    },
+    part: incident.blame.part(),
+    apartments: finding.apartments,
+    opened_at: incident.opened_at,
+    ended_at: incident.ended_at,
+    split_from: incident.split_from,
+    merged_into: incident.merged_into,
+  }
+}
+
+fn show_incident(caller: SignedIn<Text>, request: Request, building: Str, id: Str) -> IncidentView {
+  database.read(request, state => view(state.finding(state.superintendent(caller, building), id)))
+}
+
+data Filter is http.Query { incident: Text? }
+
+data ComplaintRecord is Json {
+  id: Text,
+  incident: Text,
+  apartment: Text,
+  service: Service,
+  symptom: Symptom,
+  reported_at: Moment,
+  status: Status,
+}
+
+data ComplaintRecords { complaints: List<ComplaintRecord>, next: Text? }
+ComplaintRecords is Json { writes_null = true }
+
+fn list_complaints(
+  caller: SignedIn<Text>,
+  request: Request,
+  building: Str,
+  filter: Filter,
+  paging: Paging,
+) -> ComplaintRecords {
+  page = database.read(request, state => {
+    superintendent = state.superintendent(caller, building)
+    state.building_complaints(superintendent, filter.incident, paging.from, paging.limit)
+  })
+
+  complaints = page.items.map(((id, complaint)) => ComplaintRecord {
+    id,
+    incident: complaint.incident,
+    apartment: complaint.apartment,
+    service: complaint.service,
+    symptom: complaint.symptom,
+    reported_at: complaint.reported_at,
+    status: complaint.status,
+  })
+
+  ComplaintRecords { complaints, next: page.next }
+}

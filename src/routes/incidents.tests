@@ -1,0 +1,59 @@
+import server/scenarios { Reply }
+import ../scenes { elm_court, new_superintendent, Person, with_server }
+
+with scenarios
+
+// The incident that a complaint belongs to now.
+fn incident_of(sam: Person, complaint: Str) -> Reply {
+  listed = sam.get("/complaints")
+  for i in 0..listed.int_at("complaints.size") {
+    if listed.text_at("complaints.{i}.id") == complaint {
+      return sam.get("/incidents/{listed.text_at("complaints.{i}.incident")}")
+    }
+  }
+
+  panic("the complaint is lost")
+}
+
+test "incidents merge and split as evidence arrives" {
+  with_server(() => {
+    sam = new_superintendent()
+    (first, other) = (sam.new_tenant("1A").complain(), sam.new_tenant("1B"))
+    expect incident_of(sam, first).text_at("cause") == "unknown"
+    oldest = incident_of(sam, first).text_at("id")
+
+    _ = sam.new_tenant("2A").complain()
+    expect incident_of(sam, first).text_at("part") == "riser A"
+    third = other.complain()
+    merged = incident_of(sam, third)
+    expect merged.text_at("id") == oldest and merged.text_at("part") == "boiler"
+    expect merged.json_at("apartments") == `["1A","1B","2A"]`
+
+    _ = sam.new_tenant("2B").report("hot_water", "working")
+    (riser, alone) = (incident_of(sam, first), incident_of(sam, third))
+    expect riser.text_at("id") == oldest and riser.text_at("part") == "riser A"
+    expect alone.text_at("cause") == "local" and alone.text_at("split_from") == oldest
+    expect sam.get("/complaints?incident={oldest}").int_at("complaints.size") == 2
+
+    _ = other.report("hot_water", "working")
+    expect incident_of(sam, third).text_at("status") == "closed"
+  })
+}
+
+test "a corrected plan merges incidents, and a tenant who leaves takes their word with them" {
+  with_server(() => {
+    sam = new_superintendent()
+    expect sam.put("/plan", elm_court.replace(`,"fed_by":["boiler"]`, "")).status() == 204
+    (first, second) = (sam.new_tenant("1A").complain(), sam.new_tenant("1B").complain())
+    (older, newer) = (incident_of(sam, first).text_at("id"), incident_of(sam, second).text_at("id"))
+    expect older != newer
+
+    expect sam.put("/plan", elm_court).status() == 204
+    merged = sam.get("/incidents/{newer}")
+    expect merged.text_at("status") == "merged" and merged.text_at("merged_into") == older
+    expect incident_of(sam, second).text_at("part") == "boiler"
+
+    sam.remove_tenant("1B")
+    expect incident_of(sam, first).text_at("cause") == "unknown"
+  })
+}

@@ -1,0 +1,134 @@
+// Merging and splitting incidents. Every change to a building's evidence ends by calling `triage`.
+part of state
+
+// A diagnosis.Cause with its part's name, since parts get new numbers when the plan changes.
+pub type Blame = outage(Text) | partial(Text) | local | unknown
+
+pub fn Blame.part(self) -> Text? {
+  match self {
+    :outage(part) | :partial(part) => part
+    :local | :unknown => none
+  }
+}
+
+pub data Incident {
+  blame: Blame = :unknown,
+  opened_at: Moment,
+  split_from: Text? = none,
+  ended_at: Moment? = none,  // An incident ends when it has no open complaints left.
+  merged_into: Text? = none,
+}
+
+data IncidentIndexes { open: store.Index<Text> }  // by building
+
+IncidentIndexes is store.Indexes<(Text, Text), Incident> {
+  fn add_keys(edit self, key: (Text, Text), incident: Incident) {
+    if incident.ended_at is none { @open.add(key.0) }
+  }
+}
+
+// A building as it stands. The evidence has a trouble for each complaint, in the same order.
+data Survey { layout: Layout, ids: List<Text>, complaints: List<Complaint>, evidence: Evidence }
+
+fn State.survey(self, building: Str, now: Moment) -> Survey {
+  layout = Layout.of(@plan_of(building)) catch _ { panic("a plan is checked before it's saved") }
+  open = @complaints.all_by(it => it.open).under(building).to_list()
+  troubles = open.map(((_, complaint)) => Trouble {
+    apartment: complaint.apartment,
+    supply: layout.supply(complaint.apartment, complaint.service),
+    symptom: complaint.symptom,
+    at: complaint.reported_at,
+  })
+
+  var working = List<Working>()
+  for ((_, apartment, service), at) in @working.all().under(building).to_list() {
+    part = layout.supply(apartment, service_named(service)) else continue
+    working.push(Working { part, at })
+  }
+
+  evidence = Evidence {
+    network: layout.network,
+    apartments_fed: layout.apartments_fed(),
+    troubles,
+    working,
+    now,
+  }
+
+  Survey {
+    layout,
+    ids: open.map(((key, _)) => key.1),
+    complaints: open.map(row => row.1),
+    evidence,
+  }
+}
+
+fn service_named(name: Str) -> Service {
+  Service.from_name(name) else panic("a key names a service")
+}
+
+fn Survey.blame(self, cause: Cause) -> Blame {
+  match cause {
+    :outage(part) => :outage(@layout.part_names[part])
+    :partial(part) => :partial(@layout.part_names[part])
+    :local => :local
+    :unknown => :unknown
+  }
+}
+
+// Diagnoses the building's open complaints afresh, and leaves one open incident for each fault.
+fn State.triage(edit self, edit tx: Tx, building: Str) {
+  survey = @survey(building, tx.now)
+  causes = diagnosis.diagnose(survey.evidence)
+  groups = grouping.group(causes)
+  moves = grouping.moves(survey.complaints.map(complaint => complaint.incident), groups)
+
+  var incident_of = grouping.carry_on(moves)
+  for move in moves {
+    if incident_of.has(move.group) { continue }
+    incident_of[move.group] = @open_incident(edit tx, building, split_from: move.incident)
+  }
+
+  for group, id in incident_of { @set_blame((building, id), survey.blame(causes[group])) }
+  for number, id in survey.ids {
+    @assign(building, id, incident_of.get(groups[number]) else panic("each group has an incident"))
+  }
+
+  // An incident that lost its open complaints was merged into the one that took the most.
+  var successors = Map<Text, Text>()
+  for move in reverse moves {
+    successors[move.incident] = incident_of.get(move.group) else panic("each group has an incident")
+  }
+
+  still_open = Set.of(incident_of.values())
+  for key in @incidents.all_with_key(it => it.open, building).keys() {
+    if still_open.has(key.1) { continue }
+    _ = @incidents.update(key, incident => {
+      incident.ended_at = tx.now
+      incident.merged_into = successors.get(key.1)
+    })
+  }
+}
+
+fn State.open_incident(
+  edit self,
+  edit tx: Tx,
+  building: Str,
+  take split_from: Text? = none,
+) -> Text {
+  id = tx.new_id()
+  @incidents.insert((building, id), Incident { opened_at: tx.now, split_from })
+  id
+}
+
+// This and `assign` leave a row alone if it's right, since most are, and each edit is journaled.
+fn State.set_blame(edit self, key: (Text, Text), take blame: Blame) {
+  incident = @incidents.get(key) else panic("a complaint's incident exists")
+  if incident.blame != blame { @incidents.put(key, Incident { ..incident, blame }) }
+}
+
+fn State.assign(edit self, building: Str, id: Str, incident: Str) {
+  complaint = @complaints.get((building, id)) else panic("the survey has just found it")
+  if complaint.incident != incident {
+    @complaints.put((building, id), Complaint { ..complaint, incident })
+  }
+}
