@@ -28,7 +28,7 @@ pub data Apartment is Json {
 
 pub data Plan is Json { parts: Parts, apartments: Apartments }
 
-fn Apartment.supply(self, service: Service) -> read Name? {
+pub fn Apartment.supply(self, service: Service) -> read Name? {
   match service {
     :hot_water => @hot_water
     :cold_water => @cold_water

@@ -7,7 +7,7 @@ pub State is saved_state.Stored {
 
   fn rules(before: State, after: State, edit tx: Tx) {
     // A new table won't compile until it's listed here.
-    State { buildings, plans, invitations, tenancies, working, complaints, incidents: _ } = after
+    State { buildings, plans, invitations, tenancies, working, complaints, incidents } = after
 
     keeps_superintendent = buildings.all_changes(before.buildings, (_, was, now) => {
       now?.superintendent == some(was?.superintendent else tx.user_id)
@@ -52,6 +52,23 @@ pub State is saved_state.Stored {
     none_lost = complaints.all_changes(before.complaints, (_, _, now) => now is not none)
     kept_none_lost = tx.keeps_rule("a complaint is never removed", none_lost)
     proved require kept_none_lost
+
+    // A complaint has one field for its incident, so it can't be in two.
+    in_an_incident = incidents.all_changes(before.incidents, (_, _, now) => now is not none)
+      and complaints.all_changes(before.complaints, (key, _, now) => {
+        complaint = now else return true
+        incidents.get((key.0, complaint.incident)) is some(incident)
+          and (complaint.status is not :open or incident.ended_at is none)
+      })
+      and incidents.all_changes(before.incidents, (key, _, now) => {
+        now?.ended_at is none or complaints.count_by(it => it.open_in_incident, key) == 0
+      })
+
+    tx.guard_rule("every complaint is in an incident, which is open while it is", in_an_incident)
+
+    is_fair =
+      changed_buildings(before, after).all(building => after.blames_fairly(building, tx.now))
+    tx.guard_rule("no outage is blamed on a part with fresh service downstream", is_fair)
   }
 }
 
@@ -65,3 +82,50 @@ fn State.is_home_of(self, building: Str, apartment: Str, user_id: Str) -> Bool {
 
 // The complaint without the fields that others may change.
 fn Complaint.words(self) -> Complaint { Complaint { ..self, status: :open, incident: "" } }
+
+// The buildings whose plan, evidence or incidents changed.
+fn changed_buildings(before: State, after: State) -> Set<Text> {
+  var found = Set<Text>()
+  _ = after.plans.all_changes(before.plans, (building, _, _) => note(edit found, building))
+  _ = after.working.all_changes(before.working, (key, _, _) => note(edit found, key.0))
+  _ = after.complaints.all_changes(before.complaints, (key, _, _) => note(edit found, key.0))
+  _ = after.incidents.all_changes(before.incidents, (key, _, _) => note(edit found, key.0))
+  found
+}
+
+// Returns true, so that `all_changes` goes on to the next row.
+fn note(edit buildings: Set<Text>, building: Str) -> Bool {
+  buildings.add(building)
+  true
+}
+
+// This goes by the saved names, and deliberately shares no logic with the diagnosis. So it also
+// covers the code that gathers the evidence and saves the result, which the proofs don't.
+fn State.blames_fairly(self, building: Str, now: Moment) -> Bool {
+  plan = @plan_of(building)
+  var waiting = List<Text>()
+  for apartment in plan.apartments {
+    for service in Service.all {
+      part = apartment.supply(service) else continue
+      if @has_fresh_service((building, apartment.name, service.name), now) { waiting.push(part) }
+    }
+  }
+
+  feeders = Map.of(plan.parts, part => (part.name, part.fed_by))
+  var cleared = Set<Text>()
+  while waiting.pop() is some(part) {
+    if cleared.has(part) { continue }
+    cleared.add(part)
+    waiting.extend(feeders.get(part) else panic("a plan is checked before it's saved"))
+  }
+
+  open = @incidents.all_with_key(it => it.open, building).values()
+  not open.any(incident => incident.blame is :outage(part) and cleared.has(part))
+}
+
+fn State.has_fresh_service(self, tap: (Text, Text, Text), now: Moment) -> Bool {
+  if @working.get(tap) is some(at) and now - at < 30m { return true }
+  @complaints.find(it => it.open, tap) is some((_, complaint))
+    and complaint.symptom is :weak
+    and now - complaint.reported_at < 30m
+}

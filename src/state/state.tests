@@ -1,11 +1,17 @@
 // These tests break each rule on purpose. The routes never do, so nothing else would notice if a
 // rule were weakened or removed.
+import ../logic/plan { Apartment, Part }
 
 // A building "b", whose superintendent is Sam. Ann lives in 1A, and there's a code for 2A.
 // Ann has made the complaint "c", which is in the incident "i".
 fn sample() -> State {
   var state = State {}
   state.buildings.put("b", Building { name: "Elm Court", superintendent: "sam" })
+  state.plans.put("b", Plan {
+    parts: [Part { name: "boiler" }, Part { name: "riser", fed_by: ["boiler"] }],
+    apartments: [Apartment { name: "1A", hot_water: "riser", heat: "riser" }],
+  })
+
   state.tenancies.put(("b", "1A"), Tenancy { user_id: "ann" })
   state.invitations.put(("b", "2A"), Invitation { code_hash: [0; 32], expires_at: Moment.epoch() })
   state.complaints.put(("b", "c"), cold_shower())
@@ -82,4 +88,35 @@ test "only its tenant speaks for an apartment" {
 test "a complaint is never removed" {
   expect broken_rule("ann", state => state.complaints.remove(("b", "c")))
     == "a complaint is never removed"
+}
+
+test "a complaint can't be left without an incident" {
+  rule = "every complaint is in an incident, which is open while it is"
+  strayed = Complaint { ..cold_shower(), incident: "nowhere" }
+  ended = Incident { opened_at: Moment.epoch(), ended_at: Moment.epoch() }
+  expect broken_rule("ann", state => state.complaints.put(("b", "c"), strayed)) == rule
+  expect broken_rule("ann", state => state.incidents.remove(("b", "i"))) == rule
+  expect broken_rule("ann", state => state.incidents.put(("b", "i"), ended)) == rule
+}
+
+test "an outage can't be blamed on a part with fresh service downstream" {
+  rule = "no outage is blamed on a part with fresh service downstream"
+  blamed = Incident { blame: :outage("boiler"), opened_at: Moment.epoch() }
+  (age, expected) = each((29m, rule), (30m, ""))
+  is_weak = each(false, true)
+  found = broken_rule("ann", state => {
+    state.incidents.put(("b", "i"), blamed)
+    at = Moment.epoch() - age
+    if is_weak {
+      state.complaints.put(("b", "c"), Complaint {
+        ..cold_shower(),
+        symptom: :weak,
+        reported_at: at,
+      })
+    } else {
+      state.working.put(("b", "1A", "heat"), at)
+    }
+  })
+
+  expect found == expected
 }
