@@ -14,7 +14,7 @@ import ./routes/buildings
 import ./routes/complaints
 import ./routes/incidents
 import ./routes/tenants
-import ./state/state { database }
+import ./state/state { database, review_when_due }
 
 fn add_routes(edit router: http.Router<Text>) {
   accounts.add_routes(edit router)
@@ -22,6 +22,7 @@ fn add_routes(edit router: http.Router<Text>) {
   tenants.add_routes(edit router)
   complaints.add_routes(edit router)
   incidents.add_routes(edit router)
+  router.background(review_when_due)
   router.health("/healthz", () => true)
 }
 

@@ -246,3 +246,11 @@ fn Evidence.is_local(self, standings: [Standing], trouble: Trouble) -> Bool {
 
   true
 }
+
+// When the diagnosis may next change with no new evidence, because a report stops being fresh.
+pub fn Evidence.next_expiry(self) -> Moment? {
+  if @troubles.is_empty() { return none }
+  weak = @troubles.filter(trouble => trouble.symptom is :weak)
+  times = @working.map(report => report.at) + weak.map(trouble => trouble.at)
+  (try times.filter(at => is_fresh(at, @now)).min()) + freshness
+}

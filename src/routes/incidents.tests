@@ -1,4 +1,4 @@
-import server/scenarios { Reply }
+import server/scenarios { Reply, power_loss, start, wait }
 import ../scenes { elm_court, new_superintendent, Person, with_server }
 
 with scenarios
@@ -55,5 +55,21 @@ test "a corrected plan merges incidents, and a tenant who leaves takes their wor
 
     sam.remove_tenant("1B")
     expect incident_of(sam, first).text_at("cause") == "unknown"
+  })
+}
+
+test "a part is blamed once the report that cleared it goes stale, even across a restart" {
+  with_server(() => {
+    sam = new_superintendent()
+    (ann, bo, cy) = (sam.new_tenant("1A"), sam.new_tenant("2A"), sam.new_tenant("3A"))
+    _ = cy.report("hot_water", "working")
+    wait(1m)
+    (id, _) = (ann.complain(), bo.complain())
+    power_loss()
+    start([])
+    wait(28m)
+    expect incident_of(sam, id).text_at("cause") == "unknown"
+    wait(2m)
+    expect incident_of(sam, id).text_at("part") == "riser A"
   })
 }

@@ -7,7 +7,8 @@ pub State is saved_state.Stored {
 
   fn rules(before: State, after: State, edit tx: Tx) {
     // A new table won't compile until it's listed here.
-    State { buildings, plans, invitations, tenancies, working, complaints, incidents } = after
+    State { buildings, plans, invitations, tenancies, working, complaints, incidents, reviews: _ } =
+      after
 
     keeps_superintendent = buildings.all_changes(before.buildings, (_, was, now) => {
       now?.superintendent == some(was?.superintendent else tx.user_id)

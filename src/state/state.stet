@@ -6,6 +6,7 @@ import codec
 import error
 import sha256
 import server/http { SignedIn }
+import server/jobs
 import server/saved_state { Tx }
 import server/store
 import ../logic/diagnosis { Cause, Evidence, Symptom, Trouble, Working }
@@ -28,6 +29,9 @@ pub type State {
   complaints: store.Table<(Text, Text), Complaint, store.InMemory, ComplaintIndexes> =
     store.Table(),
   incidents: store.Table<(Text, Text), Incident, store.InMemory, IncidentIndexes> = store.Table(),
+
+  // When each building is next due for triage.
+  reviews: store.Table<Text, Moment, store.InMemory, ReviewIndexes> = store.Table(),
 }
 
 pub State is store.Tables

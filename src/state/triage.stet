@@ -27,6 +27,18 @@ IncidentIndexes is store.Indexes<(Text, Text), Incident> {
   }
 }
 
+data ReviewIndexes { due: store.Due }
+
+ReviewIndexes is store.Indexes<Text, Moment> {
+  fn add_keys(edit self, _building: Text, at: Moment) { @due.add(at) }
+}
+
+// Runs for as long as the server does. A late review only delays the blame, and never misplaces it,
+// since a report that goes stale can't clear anything new.
+pub fn review_when_due() {
+  jobs.when_due(database, state => state.reviews.times(it => it.due), State.triage)
+}
+
 // A building as it stands. The evidence has a trouble for each complaint, in the same order.
 data Survey { layout: Layout, ids: List<Text>, complaints: List<Complaint>, evidence: Evidence }
 
@@ -78,6 +90,15 @@ fn Survey.blame(self, cause: Cause) -> Blame {
 // Diagnoses the building's open complaints afresh, and leaves one open incident for each fault.
 fn State.triage(edit self, edit tx: Tx, building: Str) {
   survey = @survey(building, tx.now)
+  match survey.evidence.next_expiry() {
+    some(at) => @reviews.put(building, at)
+    none => @reviews.remove(building)
+  }
+
+  @regroup(edit tx, building, survey)
+}
+
+fn State.regroup(edit self, edit tx: Tx, building: Str, survey: Survey) {
   causes = diagnosis.diagnose(survey.evidence)
   groups = grouping.group(causes)
   moves = grouping.moves(survey.complaints.map(complaint => complaint.incident), groups)
