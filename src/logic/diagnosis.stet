@@ -254,3 +254,21 @@ pub fn Evidence.next_expiry(self) -> Moment? {
   times = @working.map(report => report.at) + weak.map(trouble => trouble.at)
   (try times.filter(at => is_fresh(at, @now)).min()) + freshness
 }
+
+// Whether this is a shared part that nobody has seen working since then.
+pub fn Evidence.is_in_doubt(self, part: Int, since: Moment) -> Bool {
+  @apartments_fed[part] > 1 and not has_worked_since(@last_working(part), since)
+}
+
+// The shared parts that could be behind all of an incident's troubles, from the nearest to the
+// furthest upstream.
+pub fn Evidence.suspects(self, incident: [Trouble]) -> List<Int> {
+  since = incident.map(trouble => trouble.at).min() else return []
+  var suspects = List<Int>()
+  for part in 0..@network.size() {
+    feeds_all = incident.all(trouble => not trouble.is_inside and @is_downstream(trouble, part))
+    if feeds_all and @is_in_doubt(part, since) { suspects.push(part) }
+  }
+
+  suspects.sorted_by(part => -@network.depth(part))
+}

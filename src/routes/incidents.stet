@@ -1,4 +1,5 @@
 // What a superintendent sees of his building's faults.
+import format
 import json { Json }
 import server/http { Request, SignedIn }
 import server/verbs { Verbs }
@@ -8,6 +9,7 @@ import ../state/state { database, Finding, Status }
 import ./paging { Paging }
 
 pub fn add_routes(edit router: http.Router<Text>) {
+  router.read("GET /buildings/:building/incidents", list_incidents)
   router.read("GET /buildings/:building/incidents/:id", show_incident)
   router.read("GET /buildings/:building/complaints", list_complaints)
 }
@@ -53,8 +55,31 @@ fn view(finding: Finding) -> IncidentView {
   }
 }
 
-fn show_incident(caller: SignedIn<Text>, request: Request, building: Str, id: Str) -> IncidentView {
-  database.read(request, state => view(state.finding(state.superintendent(caller, building), id)))
+data Rounds { visit_first: Text?, incidents: List<IncidentView> }
+Rounds is Json { writes_null = true }
+
+fn list_incidents(caller: SignedIn<Text>, request: Request, building: Str) -> Rounds {
+  database.read(request, state => {
+    incidents = state.rounds(state.superintendent(caller, building)).map(finding => view(finding))
+    Rounds { visit_first: incidents.first()?.part, incidents }
+  })
+}
+
+data IncidentDetail is Json { incident: format.Flat<IncidentView>, also_suspect: List<Text> }
+
+fn show_incident(
+  caller: SignedIn<Text>,
+  request: Request,
+  building: Str,
+  id: Str,
+) -> IncidentDetail {
+  now = Clock.now()
+  database.read(request, state => {
+    superintendent = state.superintendent(caller, building)
+    finding = state.finding(superintendent, id)
+    also_suspect = state.other_suspects(superintendent, finding, now)
+    IncidentDetail { incident: format.Flat(view(finding)), also_suspect }
+  })
 }
 
 data Filter is http.Query { incident: Text? }

@@ -73,3 +73,26 @@ test "a part is blamed once the report that cleared it goes stale, even across a
     expect incident_of(sam, id).text_at("part") == "riser A"
   })
 }
+
+test "the superintendent is sent to the outage that affects the most apartments" {
+  with_server(() => {
+    sam = new_superintendent()
+    (ann, bo, cy) = (sam.new_tenant("1A"), sam.new_tenant("2A"), sam.new_tenant("1B"))
+    _ = cy.report("heat", "out")
+    id = ann.complain()
+    expect sam.get("/incidents").json_at("visit_first") == "null"
+    expect incident_of(sam, id).json_at("also_suspect") == `["riser A","boiler","main"]`
+
+    _ = bo.complain()
+    for tenant in [ann, cy] { _ = tenant.report("power", "weak") }
+    _ = ann.report("cold_water", "working")
+    rounds = sam.get("/incidents")
+    expect rounds.text_at("visit_first") == "riser A"
+      and rounds.text_at("incidents.1.cause") == "partial"
+    expect rounds.text_at("incidents.2.cause") == "local" and rounds.int_at("incidents.size") == 3
+    expect incident_of(sam, id).json_at("also_suspect") == `["boiler"]`
+
+    for tenant in [ann, cy] { _ = tenant.report("power", "out") }
+    expect sam.get("/incidents").text_at("visit_first") == "panel"
+  })
+}

@@ -47,6 +47,10 @@ fn State.plan_of(self, building: Str) -> Plan {
   @plans.get(building) else panic("every building has a plan")
 }
 
+fn State.layout_of(self, building: Str) -> Layout {
+  Layout.of(@plan_of(building)) catch _ { panic("a plan is checked before it's saved") }
+}
+
 pub fn State.set_plan(edit self, edit tx: Tx, superintendent: Superintendent, plan: Plan) {
   @keep_apartments(superintendent.building, Layout.of(plan))
   @plans.put(superintendent.building, plan)

@@ -17,6 +17,39 @@ pub fn State.finding(self, superintendent: Superintendent, id: Str) -> Finding {
   }
 }
 
+// The open incidents, in the order to visit them: total outages, partial ones, faults that aren't
+// placed yet, and local ones. Within those, the part that feeds the most apartments comes first,
+// and then the oldest incident.
+pub fn State.rounds(self, superintendent: Superintendent) -> List<Finding> {
+  layout = @layout_of(superintendent.building)
+  counts = layout.apartments_fed()
+  var fed = Map<Text, Int>()
+  for part, name in layout.part_names { fed[name] = counts[part] }
+
+  open = @incidents.all_with_key(it => it.open, superintendent.building).keys()
+  open.map(key => @finding(superintendent, key.1)).sorted_by(finding => {
+    match finding.incident.blame {
+      :outage(part) => (0, -(fed.get(part) else panic("triage follows each new plan")))
+      :partial(part) => (1, -(fed.get(part) else panic("triage follows each new plan")))
+      :unknown => (2, 0)
+      :local => (3, 0)
+    }
+  })
+}
+
+// The other shared parts that could be behind an incident, nearest first.
+pub fn State.other_suspects(
+  self,
+  superintendent: Superintendent,
+  finding: Finding,
+  now: Moment,
+) -> List<Text> {
+  survey = @survey(superintendent.building, now)
+  suspects = survey.evidence.suspects(survey.troubles_in(finding.id))
+  names = suspects.map(part => survey.layout.part_names[part])
+  names.filter(name => finding.incident.blame.part() != some(name))
+}
+
 // The newest come first. With `incident`, it lists only the complaints that belong to that.
 pub fn State.building_complaints(
   self,

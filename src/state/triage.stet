@@ -43,7 +43,7 @@ pub fn review_when_due() {
 data Survey { layout: Layout, ids: List<Text>, complaints: List<Complaint>, evidence: Evidence }
 
 fn State.survey(self, building: Str, now: Moment) -> Survey {
-  layout = Layout.of(@plan_of(building)) catch _ { panic("a plan is checked before it's saved") }
+  layout = @layout_of(building)
   open = @complaints.all_by(it => it.open).under(building).to_list()
   troubles = open.map(((_, complaint)) => Trouble {
     apartment: complaint.apartment,
@@ -76,6 +76,16 @@ fn State.survey(self, building: Str, now: Moment) -> Survey {
 
 fn service_named(name: Str) -> Service {
   Service.from_name(name) else panic("a key names a service")
+}
+
+// An incident's open complaints.
+fn Survey.troubles_in(self, incident: Str) -> List<Trouble> {
+  var found = List<Trouble>()
+  for number, complaint in @complaints {
+    if complaint.incident == incident { found.push(@evidence.troubles[number]) }
+  }
+
+  found
 }
 
 fn Survey.blame(self, cause: Cause) -> Blame {
