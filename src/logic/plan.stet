@@ -79,6 +79,8 @@ fn look_up(numbers: Map<Text, Int>, name: Str, field: Str) -> Int {
 
 fn refuse(field: Str, message: Literal) { _ = error.check_field<Bool>(field, none, message) }
 
+pub fn Layout.number_of(self, part: Str) -> Int? { @part_names.find_where(name => name == part) }
+
 pub fn Layout.has_apartment(self, name: Str) -> Bool { @supplies.has(name) }
 
 // The part that brings a service to an apartment.

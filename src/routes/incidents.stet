@@ -1,10 +1,10 @@
-// What a superintendent sees of his building's faults.
+// What a superintendent sees of his building's faults, and what he does about them.
 import format
 import json { Json }
-import server/http { Request, SignedIn }
+import server/http { Request, Response, SignedIn }
 import server/verbs { Verbs }
 import ../logic/diagnosis { Symptom }
-import ../logic/plan { Service }
+import ../logic/plan { Name, Service }
 import ../state/state { database, Finding, Status }
 import ./paging { Paging }
 
@@ -12,6 +12,8 @@ pub fn add_routes(edit router: http.Router<Text>) {
   router.read("GET /buildings/:building/incidents", list_incidents)
   router.read("GET /buildings/:building/incidents/:id", show_incident)
   router.read("GET /buildings/:building/complaints", list_complaints)
+  router.write("POST /buildings/:building/incidents/:id/resolve", resolve)
+  router.write("POST /buildings/:building/inspections", inspect)
 }
 
 type IncidentStatus = open | merged | closed
@@ -120,4 +122,28 @@ fn list_complaints(
   })
 
   ComplaintRecords { complaints, next: page.next }
+}
+
+data Resolution is Json { part: Text? }
+
+fn resolve(
+  caller: SignedIn<Text>,
+  request: Request,
+  building: Str,
+  id: Str,
+  sent: Resolution,
+) -> Response {
+  database.write(request, caller, (state, tx) => {
+    state.resolve(edit tx, state.superintendent(caller, building), id, sent.part)
+    http.empty(204)
+  })
+}
+
+data Inspection is Json { part: Name, is_working: Bool }
+
+fn inspect(caller: SignedIn<Text>, request: Request, building: Str, sent: Inspection) -> Response {
+  database.write(request, caller, (state, tx) => {
+    state.inspect(edit tx, state.superintendent(caller, building), sent.part, sent.is_working)
+    http.empty(204)
+  })
 }

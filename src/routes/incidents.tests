@@ -1,4 +1,4 @@
-import server/scenarios { Reply, power_loss, start, wait }
+import server/scenarios { Reply, power_loss, start, stored_rows, wait }
 import ../scenes { elm_court, new_superintendent, Person, with_server }
 
 with scenarios
@@ -94,5 +94,55 @@ test "the superintendent is sent to the outage that affects the most apartments"
 
     for tenant in [ann, cy] { _ = tenant.report("power", "out") }
     expect sam.get("/incidents").text_at("visit_first") == "panel"
+  })
+}
+
+test "resolving an incident closes its complaints, unless its blame has moved" {
+  with_server(() => {
+    sam = new_superintendent()
+    ann = sam.new_tenant("1A")
+    (id, _) = (ann.complain(), sam.new_tenant("2A").complain())
+    unrelated = ann.report("power", "out").text_at("complaint.id")
+    _ = ann.report("cold_water", "working")
+    path = "/incidents/{incident_of(sam, id).text_at("id")}/resolve"
+
+    _ = sam.new_tenant("1B").complain()
+    expect sam.post(path, `{"part":"riser A"}`).text_at("error") == "other_part"
+    expect sam.post(path, `{"part":"boiler"}`).status() == 204
+    expect sam.post(path, `{"part":"boiler"}`).text_at("error") == "ended"
+    expect ann.get("/my/complaints/{id}").text_at("status") == "resolved"
+    expect incident_of(sam, id).text_at("status") == "closed"
+    expect ann.get("/my/complaints/{unrelated}").text_at("status") == "open"
+    expect sam.post("/incidents/{incident_of(sam, unrelated).text_at("id")}/resolve", "\{}")
+        .status()
+      == 204
+  })
+}
+
+test "finding the boiler sound sends the superintendent on to the risers" {
+  with_server(() => {
+    sam = new_superintendent()
+    for apartment in ["1A", "2A", "1B", "2B"] { _ = sam.new_tenant(apartment).complain() }
+    expect sam.post("/inspections", `{"part":"pump","is_working":true}`).status() == 400
+    expect sam.post("/inspections", `{"part":"boiler","is_working":true}`).status() == 204
+    rounds = sam.get("/incidents")
+    expect rounds.text_at("visit_first") == "riser A"
+      and rounds.text_at("incidents.1.part") == "riser B"
+
+    expect sam.post("/inspections", `{"part":"boiler","is_working":false}`).status() == 204
+    expect sam.get("/incidents").text_at("visit_first") == "boiler"
+  })
+}
+
+test "reports go with the apartments and parts that a plan drops" {
+  with_server(() => {
+    sam = new_superintendent()
+    _ = sam.new_tenant("3B").report("hot_water", "working")
+    sam.remove_tenant("3B")
+    _ = sam.post("/inspections", `{"part":"boiler","is_working":true}`)
+    expect stored_rows("working").size == 1 and stored_rows("inspections").size == 1
+    expect sam.put("/plan", elm_court.replace("3B", "4B").replace("boiler", "heater")).status()
+      == 204
+    expect stored_rows("working").is_empty() and stored_rows("inspections").is_empty()
   })
 }

@@ -52,7 +52,20 @@ fn State.layout_of(self, building: Str) -> Layout {
 }
 
 pub fn State.set_plan(edit self, edit tx: Tx, superintendent: Superintendent, plan: Plan) {
-  @keep_apartments(superintendent.building, Layout.of(plan))
-  @plans.put(superintendent.building, plan)
-  @triage(edit tx, superintendent.building)
+  (building, layout) = (superintendent.building, Layout.of(plan))
+  @keep_apartments(building, layout)
+  @forget_dropped(building, layout)
+  @plans.put(building, plan)
+  @triage(edit tx, building)
+}
+
+// Removes the reports about apartments and parts that a new plan doesn't have.
+fn State.forget_dropped(edit self, building: Str, layout: Layout) {
+  for tap in @working.all().under(building).keys() {
+    if not layout.has_apartment(tap.1) { @working.remove(tap) }
+  }
+
+  for key in @inspections.all().under(building).keys() {
+    if layout.number_of(key.1) is none { @inspections.remove(key) }
+  }
 }

@@ -5,7 +5,7 @@ part of state
 const max_reports_per_day = 200
 
 pub type Level = working | weak | out
-pub type Status = open | working_again | moved_out
+pub type Status = open | working_again | resolved | moved_out
 
 pub data Complaint {
   tenant: Text,

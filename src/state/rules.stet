@@ -7,8 +7,17 @@ pub State is saved_state.Stored {
 
   fn rules(before: State, after: State, edit tx: Tx) {
     // A new table won't compile until it's listed here.
-    State { buildings, plans, invitations, tenancies, working, complaints, incidents, reviews: _ } =
-      after
+    State {
+      buildings,
+      plans,
+      invitations,
+      tenancies,
+      working,
+      inspections,
+      complaints,
+      incidents,
+      reviews: _,
+    } = after
 
     keeps_superintendent = buildings.all_changes(before.buildings, (_, was, now) => {
       now?.superintendent == some(was?.superintendent else tx.user_id)
@@ -19,6 +28,10 @@ pub State is saved_state.Stored {
     own_plan =
       plans.all_changes(before.plans, (building, _, _) => after.is_run_by(building, tx.user_id))
     tx.guard_rule("only its superintendent changes a building's plan", own_plan)
+
+    own_parts =
+      inspections.all_changes(before.inspections, (key, _, _) => after.is_run_by(key.0, tx.user_id))
+    tx.guard_rule("only its superintendent inspects a building's parts", own_parts)
 
     own_invitations = invitations.all_changes(before.invitations, (home, _, now) => {
       now is none or after.is_run_by(home.0, tx.user_id)
@@ -37,8 +50,10 @@ pub State is saved_state.Stored {
 
     tx.guard_rule("a tenant uses up an invitation, and stays until they're removed", was_invited)
 
-    own_reports = working.all_changes(before.working, ((building, apartment, _), _, _) => {
+    own_reports = working.all_changes(before.working, ((building, apartment, _), _, now) => {
+      is_cleanup = now is none and not tenancies.has((building, apartment))
       after.is_home_of(building, apartment, tx.user_id)
+        or (is_cleanup and after.is_run_by(building, tx.user_id))
     })
 
     own_complaints = complaints.all_changes(before.complaints, (key, was, now) => {
@@ -89,6 +104,7 @@ fn changed_buildings(before: State, after: State) -> Set<Text> {
   var found = Set<Text>()
   _ = after.plans.all_changes(before.plans, (building, _, _) => note(edit found, building))
   _ = after.working.all_changes(before.working, (key, _, _) => note(edit found, key.0))
+  _ = after.inspections.all_changes(before.inspections, (key, _, _) => note(edit found, key.0))
   _ = after.complaints.all_changes(before.complaints, (key, _, _) => note(edit found, key.0))
   _ = after.incidents.all_changes(before.incidents, (key, _, _) => note(edit found, key.0))
   found
@@ -110,6 +126,10 @@ fn State.blames_fairly(self, building: Str, now: Moment) -> Bool {
       part = apartment.supply(service) else continue
       if @has_fresh_service((building, apartment.name, service.name), now) { waiting.push(part) }
     }
+  }
+
+  for ((_, part), at) in @inspections.all().under(building).to_list() {
+    if now - at < 30m { waiting.push(part) }
   }
 
   feeders = Map.of(plan.parts, part => (part.name, part.fed_by))

@@ -1,6 +1,6 @@
 // The stored data. Its tables are private to this module and its parts, so routes can reach a row
 // only through a function that asks who wants it.
-part access, buildings, complaints, incidents, rules, tenant_view, tenants, triage
+part access, buildings, complaints, incidents, rules, tenant_view, tenants, triage, visits
 
 import codec
 import error
@@ -24,6 +24,9 @@ pub type State {
 
   // When a service was last reported working, by building, apartment and service.
   working: store.Table<(Text, Text, Text), Moment> = store.Table(),
+
+  // When the superintendent last found a part working, by building and part.
+  inspections: store.Table<(Text, Text), Moment> = store.Table(),
 
   // By building and id.
   complaints: store.Table<(Text, Text), Complaint, store.InMemory, ComplaintIndexes> =

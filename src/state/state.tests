@@ -120,3 +120,23 @@ test "an outage can't be blamed on a part with fresh service downstream" {
 
   expect found == expected
 }
+
+test "only its superintendent inspects a building's parts" {
+  (user_id, rule) =
+    each(("sam", ""), ("ann", "only its superintendent inspects a building's parts"))
+  expect broken_rule(user_id, state => state.inspections.put(("b", "riser"), Moment.epoch()))
+    == rule
+}
+
+test "an outage can't be blamed on a part upstream of one that was just found working" {
+  found = broken_rule("sam", state => {
+    state.incidents.put(("b", "i"), Incident {
+      blame: :outage("boiler"),
+      opened_at: Moment.epoch(),
+    })
+
+    state.inspections.put(("b", "riser"), Moment.epoch())
+  })
+
+  expect found == "no outage is blamed on a part with fresh service downstream"
+}

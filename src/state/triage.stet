@@ -58,6 +58,11 @@ fn State.survey(self, building: Str, now: Moment) -> Survey {
     working.push(Working { part, at })
   }
 
+  for ((_, name), at) in @inspections.all().under(building).to_list() {
+    part = layout.number_of(name) else panic("an inspection is removed with its part")
+    working.push(Working { part, at, is_inspection: true })
+  }
+
   evidence = Evidence {
     network: layout.network,
     apartments_fed: layout.apartments_fed(),

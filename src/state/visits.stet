@@ -1,0 +1,42 @@
+// What a superintendent records after a visit.
+part of state
+
+// Closes the incident's open complaints. `part` is what it blamed when he read it, so that mending
+// a riser can't close an incident that has since grown to take in the boiler.
+pub fn State.resolve(edit self, edit tx: Tx, superintendent: Superintendent, id: Str, part: Text?) {
+  key = (superintendent.building, id)
+  incident = error.found(@incidents.get(key))
+  if incident.ended_at is not none {
+    fail error.conflict("That incident has been merged or closed.", code: "ended")
+  }
+
+  if incident.blame.part() != part {
+    fail error.conflict("That isn't the part that the incident blames now.", code: "other_part")
+  }
+
+  for complaint in @complaints.all_with_key(it => it.open_in_incident, key).keys() {
+    @close_complaint(complaint, :resolved)
+  }
+
+  @triage(edit tx, superintendent.building)
+}
+
+// A part that he finds delivering full service counts as a working tap there. If he finds that it
+// isn't, that withdraws his last inspection of it.
+pub fn State.inspect(
+  edit self,
+  edit tx: Tx,
+  superintendent: Superintendent,
+  part: Str,
+  is_working: Bool,
+) {
+  building = superintendent.building
+  _ = error.check_field("part", @layout_of(building).number_of(part), "isn't in the plan")
+  if is_working {
+    @inspections.put((building, part), tx.now)
+  } else {
+    @inspections.remove((building, part))
+  }
+
+  @triage(edit tx, building)
+}
