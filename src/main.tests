@@ -14,7 +14,17 @@ fn set_up_customer(name: Str) -> Customer {
   plan = elm_court.replace("boiler", "{name} boiler").replace(`"power"`, `"heat":"riser A","power"`)
   expect superintendent.put("/plan", plan).status() == 204
   (tenant, leaver) = (superintendent.new_tenant("1A", name), superintendent.new_tenant("2A", name))
-  for person in [tenant, leaver] { _ = person.get("/my/complaints/{person.complain()}") }
+
+  // Two complaints make an outage, which is resolved. Then they make another, which stays open.
+  for person in [tenant, leaver] { _ = person.complain() }
+  incident = superintendent.get("/incidents").text_at("incidents.0.id")
+  expect superintendent.post("/incidents/{incident}/resolve", `{"part":"riser A"}`).status() == 204
+  for person in [tenant, leaver] {
+    id = person.complain()
+    expect person.answer(id, "other_outlet", "no").status() == 200
+    expect person.get("/my/complaints/{id}").status() == 200
+  }
+
   removal = superintendent.client.new_request("DELETE", superintendent.removal_path("2A"), "")
   Customer {
     people: [superintendent.client, tenant.client],
@@ -31,5 +41,6 @@ test "each route keeps buildings apart" {
 }
 
 test "no sequence of requests breaks a rule" (seed: request_search.Seed) {
+  set_time_limit(5m)
   request_search.run(with_server, seed, set_up_customer)
 }

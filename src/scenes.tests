@@ -84,3 +84,8 @@ pub fn Person.report(self, service: Str, level: Str) -> Reply {
 
 // Reports that there's no hot water, and returns the complaint's id.
 pub fn Person.complain(self) -> Text { @report("hot_water", "out").text_at("complaint.id") }
+
+pub fn Person.answer(self, complaint: Str, check: Str, answer: Str) -> Reply {
+  body = json.object().put("check", check).put("answer", answer).finish()
+  @post("/my/complaints/{complaint}/answers", body)
+}

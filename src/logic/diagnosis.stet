@@ -272,3 +272,14 @@ pub fn Evidence.suspects(self, incident: [Trouble]) -> List<Int> {
 
   suspects.sorted_by(part => -@network.depth(part))
 }
+
+// Whether a part that's in doubt feeds both of these, so that trying one says something of the
+// other.
+pub fn Evidence.share_a_doubt(self, first: Int, second: Int, since: Moment) -> Bool {
+  for part in 0..@network.size() {
+    feeds_both = @network.feeds(part, first) and @network.feeds(part, second)
+    if feeds_both and @is_in_doubt(part, since) { return true }
+  }
+
+  false
+}

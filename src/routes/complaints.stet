@@ -2,28 +2,36 @@
 import json { Json }
 import server/http { Request, Response, SignedIn }
 import server/verbs { Verbs }
+import ../logic/checks { Answer, Answered, Check, Verdict }
 import ../logic/diagnosis { Symptom }
 import ../logic/plan { Service }
-import ../state/state { database, Level, OwnComplaint, Status }
+import ../state/state { database, GuidedComplaint, Level, Status }
 import ./paging { Paging }
 
 pub fn add_routes(edit router: http.Router<Text>) {
   router.write("POST /buildings/:building/my/reports", report)
   router.read("GET /buildings/:building/my/complaints", list_complaints)
   router.read("GET /buildings/:building/my/complaints/:id", show_complaint)
+  router.write("POST /buildings/:building/my/complaints/:id/answers", add_answer)
 }
 
+data Question { check: Check, text: Text, answers: List<Answer> }
+
+// This has no incident, since even its id would show when a neighbor complained.
 data ComplaintView {
   id: Text,
   service: Service,
   symptom: Symptom,
   reported_at: Moment,
   status: Status,
+  answers: List<Answered>,
+  verdict: Verdict?,
+  question: Question?,
 }
 
 ComplaintView is Json { writes_null = true }
 
-fn view(own: OwnComplaint) -> ComplaintView {
+fn view(own: GuidedComplaint) -> ComplaintView {
   complaint = own.complaint
   ComplaintView {
     id: own.id,
@@ -31,6 +39,11 @@ fn view(own: OwnComplaint) -> ComplaintView {
     symptom: complaint.symptom,
     reported_at: complaint.reported_at,
     status: complaint.status,
+    answers: complaint.answers,
+    verdict: own.guidance?.verdict,
+    question: own.guidance?.next_check.map(check => {
+      Question { check, text: checks.question(check, complaint.service), answers: check.answers() }
+    }),
   }
 }
 
@@ -42,7 +55,9 @@ fn report(caller: SignedIn<Text>, request: Request, building: Str, sent: Report)
   database.write(request, caller, (state, tx) => {
     tenant = state.tenant(caller, building)
     id = state.report(edit tx, tenant, sent.service, sent.level)
-    http.json_of(200, Reported { complaint: id.map(it => view(state.own_complaint(tenant, it))) })
+    http.json_of(200, Reported {
+      complaint: id.map(it => view(state.guided_complaint(tenant, it, tx.now))),
+    })
   })
 }
 
@@ -55,8 +70,9 @@ fn list_complaints(
   building: Str,
   paging: Paging,
 ) -> ComplaintList {
+  now = Clock.now()
   database.read(request, state => {
-    page = state.own_complaints(state.tenant(caller, building), paging.from, paging.limit)
+    page = state.guided_complaints(state.tenant(caller, building), paging.from, paging.limit, now)
     ComplaintList { complaints: page.items.map(own => view(own)), next: page.next }
   })
 }
@@ -67,5 +83,25 @@ fn show_complaint(
   building: Str,
   id: Str,
 ) -> ComplaintView {
-  database.read(request, state => view(state.own_complaint(state.tenant(caller, building), id)))
+  now = Clock.now()
+  database.read(
+    request,
+    state => view(state.guided_complaint(state.tenant(caller, building), id, now)),
+  )
+}
+
+data NewAnswer is Json { check: Check, answer: Answer }
+
+fn add_answer(
+  caller: SignedIn<Text>,
+  request: Request,
+  building: Str,
+  id: Str,
+  sent: NewAnswer,
+) -> Response {
+  database.write(request, caller, (state, tx) => {
+    tenant = state.tenant(caller, building)
+    state.answer(edit tx, tenant, id, sent.check, sent.answer)
+    http.json_of(200, view(state.guided_complaint(tenant, id, tx.now)))
+  })
 }

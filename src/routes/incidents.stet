@@ -3,6 +3,7 @@ import format
 import json { Json }
 import server/http { Request, Response, SignedIn }
 import server/verbs { Verbs }
+import ../logic/checks { Answered }
 import ../logic/diagnosis { Symptom }
 import ../logic/plan { Name, Service }
 import ../state/state { database, Finding, Status }
@@ -94,6 +95,7 @@ data ComplaintRecord is Json {
   symptom: Symptom,
   reported_at: Moment,
   status: Status,
+  answers: List<Answered>,
 }
 
 data ComplaintRecords { complaints: List<ComplaintRecord>, next: Text? }
@@ -119,6 +121,7 @@ fn list_complaints(
     symptom: complaint.symptom,
     reported_at: complaint.reported_at,
     status: complaint.status,
+    answers: complaint.answers,
   })
 
   ComplaintRecords { complaints, next: page.next }

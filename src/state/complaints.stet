@@ -13,6 +13,7 @@ pub data Complaint {
   service: Service,
   symptom: Symptom,
   reported_at: Moment,  // When the tenant last reported it.
+  answers: List<Answered> = [],
   status: Status = :open,
   incident: Text,  // A closed complaint stays in the incident that it was closed in.
 }
@@ -60,6 +61,40 @@ pub fn State.report(
   id
 }
 
+// Any check may be answered, and not just the one that's being asked, since a neighbor's answer can
+// change that at any moment. A second answer to a check replaces the first.
+pub fn State.answer(edit self, edit tx: Tx, tenant: Tenant, id: Str, check: Check, answer: Answer) {
+  var complaint = @own_complaint(tenant, id)
+  if complaint.status is not :open {
+    fail error.conflict("That complaint is closed.", code: "closed")
+  }
+
+  tried = checks.tried_service(check)
+  error.check(tried != some(complaint.service), "That check isn't for this complaint.")
+  error.check(check.answers().has(answer), "That isn't one of the check's answers.")
+  @count_report(tx, tenant)
+
+  // Another outlet that works shows that the service reaches the apartment.
+  if check is :other_outlet {
+    tap = tenant.tap(complaint.service)
+    if answer is :yes { @working.put(tap, tx.now) } else { @working.remove(tap) }
+  }
+
+  complaint.answers.retain(it => it.check != check)
+  complaint.answers.push(Answered { check, answer })
+  @complaints.put((tenant.building, id), complaint)
+  if tried is some(service) {
+    match answer {
+      :yes => _ = @report_working(tx, tenant, service)
+      :barely => _ = @report_trouble(edit tx, tenant, service, :weak)
+      :no => _ = @report_trouble(edit tx, tenant, service, :out)
+      :skip => {}
+    }
+  }
+
+  @triage(edit tx, tenant.building)
+}
+
 fn State.report_working(edit self, tx: Tx, tenant: Tenant, service: Service) -> Text? {
   @working.put(tenant.tap(service), tx.now)
   (key, _) = try @complaints.find(it => it.open, tenant.tap(service))
@@ -76,7 +111,8 @@ fn State.report_trouble(
 ) -> Text {
   @working.remove(tenant.tap(service))
   if @complaints.find(it => it.open, tenant.tap(service)) is some((key, complaint)) {
-    @complaints.put(key, Complaint { ..complaint, symptom, reported_at: tx.now })
+    // The checks start again, since what they found earlier may no longer be the cause.
+    @complaints.put(key, Complaint { ..complaint, symptom, reported_at: tx.now, answers: [] })
     return key.1
   }
 

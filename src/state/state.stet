@@ -9,6 +9,7 @@ import server/http { SignedIn }
 import server/jobs
 import server/saved_state { Tx }
 import server/store
+import ../logic/checks { Answer, Answered, Check, Verdict }
 import ../logic/diagnosis { Cause, Evidence, Symptom, Trouble, Working }
 import ../logic/grouping
 import ../logic/plan { Layout, Name, Plan, Service }

@@ -1,24 +1,65 @@
-// All that a tenant can read about complaints.
+// All that a tenant can read about complaints: their own, and the guidance on each.
 part of state
 
-pub data OwnComplaint { id: Text, complaint: Complaint }
+// Whatever the neighbors said reaches a tenant only as these cases, which hold no data.
+pub data Guidance { verdict: Verdict, next_check: Check? }
+
+// A closed complaint has no guidance.
+pub data GuidedComplaint { id: Text, complaint: Complaint, guidance: Guidance? }
 
 // A neighbor's complaint gets 404, as does one by the apartment's last tenant.
-pub fn State.own_complaint(self, tenant: Tenant, id: Str) -> OwnComplaint {
-  claim if succeeds { result.complaint.tenant == tenant.user_id }
-
+fn State.own_complaint(self, tenant: Tenant, id: Str) -> Complaint {
   complaint = error.found(@complaints.get((tenant.building, id)))
   if complaint.tenant != tenant.user_id { fail error.not_found() }
-  OwnComplaint { id, complaint }
+  complaint
+}
+
+pub fn State.guided_complaint(self, tenant: Tenant, id: Str, now: Moment) -> GuidedComplaint {
+  claim if succeeds { result.complaint.tenant == tenant.user_id }
+
+  complaint = @own_complaint(tenant, id)
+  guidance = if complaint.status is :open { some(@guidance(tenant, complaint, now)) } else { none }
+  GuidedComplaint { id, complaint, guidance }
 }
 
 // The newest come first.
-pub fn State.own_complaints(
+pub fn State.guided_complaints(
   self,
   tenant: Tenant,
   cursor: Str,
   limit: Int,
-) -> store.Page<OwnComplaint> {
+  now: Moment,
+) -> store.Page<GuidedComplaint> {
+  claim if succeeds {
+    every item in result.items { item.complaint.tenant == tenant.user_id }
+  }
+
   rows = @complaints.all_with_key(it => it.tenant, (tenant.building, tenant.user_id))
-  rows.reversed().page(cursor, limit, (key, _) => @own_complaint(tenant, key.1))
+  rows.reversed().page(cursor, limit, (key, _) => @guided_complaint(tenant, key.1, now))
+}
+
+fn State.guidance(self, tenant: Tenant, complaint: Complaint, now: Moment) -> Guidance {
+  incident = @incidents.get((tenant.building, complaint.incident))
+    else panic("a complaint's incident exists")
+  verdict: Verdict = match incident.blame {
+    :outage(_) | :partial(_) => :shared
+    :local => :just_you
+    :unknown => :unsure
+  }
+
+  // There's no need to ask about a part that anyone has seen working lately, or since the
+  // complaint.
+  survey = @survey(tenant.building, now)
+  since = min(complaint.reported_at, now - diagnosis.freshness)
+  worth_trying = Service.all.filter(service => {
+    failed = survey.layout.supply(tenant.apartment, complaint.service) else return false
+    other = survey.layout.supply(tenant.apartment, service) else return false
+    not @has_open_complaint(tenant, service) and survey.evidence.share_a_doubt(failed, other, since)
+  })
+
+  Guidance { verdict, next_check: checks.next_check(verdict, worth_trying, complaint.answers) }
+}
+
+fn State.has_open_complaint(self, tenant: Tenant, service: Service) -> Bool {
+  @complaints.count_by(it => it.open, tenant.tap(service)) > 0
 }

@@ -50,6 +50,7 @@ fn State.survey(self, building: Str, now: Moment) -> Survey {
     supply: layout.supply(complaint.apartment, complaint.service),
     symptom: complaint.symptom,
     at: complaint.reported_at,
+    is_inside: checks.is_inside(complaint.answers),
   })
 
   var working = List<Working>()
