@@ -14,6 +14,7 @@ import ./routes/buildings
 import ./routes/complaints
 import ./routes/incidents
 import ./routes/tenants
+import ./routes/volunteers
 import ./state/state { database, review_when_due }
 
 fn add_routes(edit router: http.Router<Text>) {
@@ -22,6 +23,7 @@ fn add_routes(edit router: http.Router<Text>) {
   tenants.add_routes(edit router)
   complaints.add_routes(edit router)
   incidents.add_routes(edit router)
+  volunteers.add_routes(edit router)
   router.background(review_when_due)
   router.health("/healthz", () => true)
 }

@@ -89,3 +89,8 @@ pub fn Person.answer(self, complaint: Str, check: Str, answer: Str) -> Reply {
   body = json.object().put("check", check).put("answer", answer).finish()
   @post("/my/complaints/{complaint}/answers", body)
 }
+
+pub fn Person.volunteer(self, is_volunteer: Bool) {
+  body = json.object().put("is_volunteer", is_volunteer).finish()
+  expect @put("/my/volunteering", body).status() == 200
+}

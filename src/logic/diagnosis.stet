@@ -283,3 +283,17 @@ pub fn Evidence.share_a_doubt(self, first: Int, second: Int, since: Moment) -> B
 
   false
 }
+
+// Whether a working tap on this supply would clear a part that's in doubt for any of the troubles.
+pub fn Evidence.could_settle(self, supply: Int, troubles: [Trouble]) -> Bool {
+  for part in 0..@network.size() {
+    if not @network.feeds(part, supply) { continue }
+    times = troubles.filter_map(trouble => {
+      if not trouble.is_inside and @is_downstream(trouble, part) { some(trouble.at) } else { none }
+    })
+
+    if times.max() is some(latest) and @is_in_doubt(part, latest) { return true }
+  }
+
+  false
+}

@@ -50,6 +50,12 @@ pub State is saved_state.Stored {
 
     tx.guard_rule("a tenant uses up an invitation, and stays until they're removed", was_invited)
 
+    own_choice = tenancies.all_changes(before.tenancies, (_, _, now) => {
+      now is none or now?.user_id == some(tx.user_id)
+    })
+
+    tx.guard_rule("nobody is volunteered by someone else", own_choice)
+
     own_reports = working.all_changes(before.working, ((building, apartment, _), _, now) => {
       is_cleanup = now is none and not tenancies.has((building, apartment))
       after.is_home_of(building, apartment, tx.user_id)

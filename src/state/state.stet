@@ -1,6 +1,15 @@
 // The stored data. Its tables are private to this module and its parts, so routes can reach a row
 // only through a function that asks who wants it.
-part access, buildings, complaints, incidents, rules, tenant_view, tenants, triage, visits
+part access
+part buildings
+part complaints
+part incidents
+part rules
+part tenant_view
+part tenants
+part triage
+part visits
+part volunteers
 
 import codec
 import error

@@ -140,3 +140,9 @@ test "an outage can't be blamed on a part upstream of one that was just found wo
 
   expect found == "no outage is blamed on a part with fresh service downstream"
 }
+
+test "nobody is volunteered by someone else" {
+  (user_id, rule) = each(("ann", ""), ("sam", "nobody is volunteered by someone else"))
+  willing = Tenancy { user_id: "ann", is_volunteer: true }
+  expect broken_rule(user_id, state => state.tenancies.put(("b", "1A"), willing)) == rule
+}

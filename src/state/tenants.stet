@@ -13,7 +13,12 @@ InvitationIndexes is store.Indexes<(Text, Text), Invitation> {
   }
 }
 
-pub data Tenancy { user_id: Text, last_report_day: Int = 0, reports_that_day: Int = 0 }
+pub data Tenancy {
+  user_id: Text,
+  is_volunteer: Bool = false,
+  last_report_day: Int = 0,
+  reports_that_day: Int = 0,
+}
 
 data TenancyIndexes { user_and_building: store.Index<(Text, Text)> }
 
