@@ -1,0 +1,209 @@
+// Generated buildings and histories, judged by a plain model that's written from the spec's words.
+import random
+import ../logic/plan { Apartment, Part }
+
+type Number = Int where 0 <= it < 5  // Of a part or an apartment.
+type Tapped = hot | cold
+
+// Five parts, and five apartments that each have hot and cold water.
+data Shape { links: List<(Number, Number)>, hot: [Number; 5], cold: [Number; 5] }
+
+// A link runs from the lower number to the higher, so there are no loops.
+fn Shape.feeders(self, part: Int) -> List<Int> {
+  links = @links.filter(((a, b)) => a != b and max(a, b) == part)
+  Set.of(links.map(((a, b)) => Int(min(a, b)))).keys()
+}
+
+fn Shape.reaches(self, source: Int, part: Int) -> Bool {
+  source == part or @feeders(part).any(feeder => @reaches(source, feeder))
+}
+
+fn Shape.supply(self, apartment: Int, tapped: Tapped) -> Int {
+  if tapped is :hot { @hot[apartment] } else { @cold[apartment] }
+}
+
+fn Shape.plan(self) -> Plan {
+  Plan {
+    parts: List.filled_by(5, i => Part {
+      name: "{i}",
+      fed_by: @feeders(i).map(it => Name("{it}")),
+    }),
+    apartments: List.filled_by(5, i => {
+      Apartment { name: "{i}", hot_water: Name("{@hot[i]}"), cold_water: Name("{@cold[i]}") }
+    }),
+  }
+}
+
+fn Tapped.service(self) -> Service {
+  if self is :hot { :hot_water } else { :cold_water }
+}
+
+fn sam() -> Superintendent { Superintendent { building: "b" } }
+
+fn resident(apartment: Int) -> Tenant {
+  Tenant { building: "b", apartment: "{apartment}", user_id: "tenant {apartment}" }
+}
+
+type World { state: State, now: Moment = Moment.epoch() }
+
+fn World.new(shape: Shape) -> World {
+  var state = State {}
+  state.buildings.put("b", Building { name: "Elm Court", superintendent: "sam" })
+  state.plans.put("b", shape.plan())
+  for i in 0..5 {
+    state.tenancies.put(("b", "{i}"), Tenancy { user_id: resident(i).user_id })
+  }
+
+  World { state }
+}
+
+// Makes a change, which has to pass the store's rules.
+fn World.change(edit self, user_id: Str, make: fn(edit State, edit Tx) fails error.Error) {
+  @now += 1ms
+  before = copy @state
+  var tx = saved_state.fake_tx(user_id, @now)
+  make(edit @state, edit tx)
+  saved_state.run_rules(before, @state, edit tx)
+  expect tx.broken_rule is none
+}
+
+fn World.report(edit self, apartment: Int, tapped: Tapped, level: Level) -> Text? {
+  var id: Text? = none
+  tenant = resident(apartment)
+  @change(tenant.user_id, (state, tx) => {
+    id = state.report(edit tx, tenant, tapped.service(), level)
+  })
+
+  id
+}
+
+type Step =
+  | report(Number, Tapped, Level)
+  | other_outlet_works(Number, Tapped)
+  | inspect(Number)
+  | resolve_first
+  | replan(Shape)
+  | wait_ten_minutes
+  | wait_half_an_hour
+
+// What has been said, and by when: the latest word on each tap, and each inspection.
+type Model {
+  shape: Shape,
+  words: Map<(Int, Tapped), (Level, Moment)> = Map(),
+  inspections: List<(Int, Moment)> = [],
+  complaints: Set<Text> = Set(),
+}
+
+fn Model.shows_working(self, part: Int, now: Moment) -> Bool {
+  @inspections.any(((seen, at)) => now - at < 30m and @shape.reaches(part, seen))
+    or @words.any(((apartment, tapped), (level, at)) => {
+      level is :working
+        and now - at < 30m
+        and @shape.reaches(part, @shape.supply(apartment, tapped))
+    })
+}
+
+fn take_step(edit world: World, edit model: Model, step: Step) {
+  match step {
+    :report(apartment, tapped, level) => {
+      if world.report(apartment, tapped, level) is some(id) { model.complaints.add(id) }
+      model.words[(apartment, tapped)] = (level, world.now)
+    }
+    :other_outlet_works(apartment, tapped) => {
+      id = world.report(apartment, tapped, :out) else panic("trouble is a complaint")
+      tenant = resident(apartment)
+      world.change(
+        tenant.user_id,
+        (state, tx) => state.answer(edit tx, tenant, id, :other_outlet, :yes),
+      )
+      model.complaints.add(id)
+      model.words[(apartment, tapped)] = (:working, world.now)
+    }
+    :inspect(part) => {
+      world.change("sam", (state, tx) => state.inspect(edit tx, sam(), "{part}", true))
+      model.inspections.push((part, world.now))
+    }
+    :resolve_first => {
+      rounds = world.state.rounds(sam())
+      first = rounds.first() else return
+      world.change(
+        "sam",
+        (state, tx) => state.resolve(edit tx, sam(), first.id, first.incident.blame.part()),
+      )
+    }
+    :replan(shape) => {
+      world.change("sam", (state, tx) => state.set_plan(edit tx, sam(), shape.plan()))
+      model.shape = shape
+    }
+    :wait_ten_minutes => world.now += 10m
+    :wait_half_an_hour => world.now += 30m
+  }
+
+  if world.state.reviews.get("b") is some(due) and due <= world.now {
+    world.change("", (state, tx) => state.triage(edit tx, "b"))
+  }
+}
+
+test "through any history, no cleared part is blamed and no complaint is lost" (
+  shape: Shape,
+  steps: List<Step>,
+) {
+  var world = World(shape), model = Model { shape }
+  for step in steps {
+    take_step(edit world, edit model, step)
+
+    rounds = world.state.rounds(sam())
+    blamed = rounds.filter_map(finding => finding.incident.blame.part())
+    expect Set.of(blamed).size == blamed.size
+    for finding in rounds {
+      expect finding.apartments.size >= 1
+      if finding.incident.blame is :outage(part) {
+        expect not model.shows_working(part.to_int() else panic("parts are numbered"), world.now)
+      }
+    }
+
+    // Reading every incident, open or not, finds each complaint once.
+    var found = List<Text>()
+    for ((_, id), incident) in world.state.incidents.all().to_list() {
+      for (complaint_id, complaint) in world.state.building_complaints(sam(), id, "", 200).items {
+        expect complaint.status is not :open or incident.ended_at is none
+        found.push(complaint_id)
+      }
+    }
+
+    expect found.sorted() == model.complaints.keys().sorted()
+  }
+}
+
+// A diagnosis that never blamed anything would pass the test above.
+test "when one part fails and everyone reports truly, it's found" (
+  shape: Shape,
+  failed: Number,
+  seed: u64,
+) {
+  var world = World(shape), taps = List<(Int, Tapped)>(), rng = random.new(seed)
+  for apartment in 0..5 {
+    taps.extend([(apartment, Tapped.hot), (apartment, Tapped.cold)])
+  }
+
+  rng.shuffle(edit taps)
+
+  var affected = Set<Text>()
+  for (apartment, tapped) in taps {
+    is_out = shape.reaches(failed, shape.supply(apartment, tapped))
+    _ = world.report(apartment, tapped, if is_out { :out } else { :working })
+    if is_out { affected.add("{apartment}") }
+  }
+
+  rounds = world.state.rounds(sam())
+  if affected.size < 2 {
+    expect rounds.all(finding => finding.incident.blame.part() is none)
+    return
+  }
+
+  // No report can tell apart two parts that feed the very same taps, so the other is listed too.
+  expect rounds.size == 1 and rounds[0].apartments == affected.keys().sorted()
+  expect rounds[0].incident.blame is :outage(_)
+  expect rounds[0].incident.blame == :outage("{failed}")
+    or world.state.other_suspects(sam(), rounds[0], world.now).has("{failed}")
+}
