@@ -1,8 +1,10 @@
-// Tests that find every route by themselves, including any that's added later.
+// Tests of the whole server. Most find every route by themselves, including any that's added later.
+import tasks
 import server/access_test { Customer }
 import server/request_search
-import server/scenarios
-import ./scenes { elm_court, new_superintendent, with_server }
+import server/scenarios { TestClient, anonymous }
+import server/two_worlds
+import ./scenes { elm_court, new_superintendent, Person, with_server }
 
 with scenarios
 
@@ -25,6 +27,13 @@ fn set_up_customer(name: Str) -> Customer {
     expect person.get("/my/complaints/{id}").status() == 200
   }
 
+  radiator = tenant.report("heat", "weak").text_at("complaint.id")
+  expect tenant.answer(radiator, "try_hot_water", "barely").status() == 200
+
+  // Without a removal to copy, the access test would try that route on the tenants that it needs.
+  _ = superintendent.new_tenant("3A", name)
+  superintendent.remove_tenant("3A")
+
   removal = superintendent.client.new_request("DELETE", superintendent.removal_path("2A"), "")
   Customer {
     people: [superintendent.client, tenant.client],
@@ -43,4 +52,70 @@ test "each route keeps buildings apart" {
 test "no sequence of requests breaks a rule" (seed: request_search.Seed) {
   set_time_limit(5m)
   request_search.run(with_server, seed, set_up_customer)
+}
+
+// Bo has no hot water and Cy volunteers, so each is guided by what the neighbors say. The two
+// worlds differ in ways that leave that guidance the same, and then no reply to them may differ at
+// all.
+fn guided_neighbors(sam: Person) -> List<TestClient> {
+  (bo, cy) = (sam.new_tenant("1A"), sam.new_tenant("1B"))
+  _ = bo.complain()
+  cy.volunteer(true)
+  [bo.client, cy.client, anonymous()]
+}
+
+test "a tenant can't tell which neighbor complained, or of what" {
+  set_time_limit(5m)
+  two_worlds.run(with_server, worlds => {
+    sam = new_superintendent()
+    (outsiders, ann, di) = (guided_neighbors(sam), sam.new_tenant("2A"), sam.new_tenant("3A"))
+    _ = worlds.secretly_either(
+      owner: sam.client,
+      outsiders,
+      () => ann.report("hot_water", "out"),
+      () => di.report("hot_water", "weak"),
+    )
+  })
+}
+
+test "a tenant can't tell how a neighbor answered a check" {
+  set_time_limit(5m)
+  two_worlds.run(with_server, worlds => {
+    sam = new_superintendent()
+    (outsiders, ann) = (guided_neighbors(sam), sam.new_tenant("2A"))
+    id = ann.complain()
+    _ = worlds.secretly_either(
+      owner: ann.client,
+      outsiders,
+      () => ann.answer(id, "other_outlet", "no"),
+      () => ann.answer(id, "shutoff", "skip"),
+    )
+  })
+}
+
+// This runs many times, with the requests in other orders, and with crashes and disk faults.
+test "complaints that arrive together end up in one incident, whatever fails" {
+  set_time_limit(5m)
+  with_server(() => {
+    sam = new_superintendent()
+    people = ["1A", "2A", "1B"].map(apartment => sam.new_tenant(apartment))
+    replies = simulate(() => tasks.map_index(3, i => people[i].report("hot_water", "out")))
+
+    // A call that was cut off has no status, and its sender tries again.
+    saved = sam.get("/complaints")
+    for i, reply in replies {
+      if reply.end is :status(200) {
+        expect saved.contains(reply.text_at("complaint.id"))
+      } else {
+        _ = people[i].complain()
+      }
+    }
+
+    rounds = sam.get("/incidents")
+    expect rounds.int_at("incidents.size") == 1 and rounds.text_at("visit_first") == "boiler"
+    expect sam.get("/complaints").int_at("complaints.size") == 3
+    expect sam.get("/complaints?incident={rounds.text_at("incidents.0.id")}")
+        .int_at("complaints.size")
+      == 3
+  })
 }
