@@ -1,0 +1,116 @@
+#!/usr/bin/env python3
+"""Runs the largest plan that the limits allow through the built server, and prints how long it took.
+
+The parts form one long chain, and every tap is at its far end, so each part feeds every tap.
+TENANTS says how many apartments complain about all four services. slow/full_building.sh fills them all.
+"""
+import http.client
+import json
+import os
+import subprocess
+import time
+
+SERVICES = ["hot_water", "cold_water", "heat", "power"]
+TENANTS = int(os.environ.get("TENANTS", "40"))
+slowest = {}
+
+
+def start():
+    server = subprocess.Popen([os.environ["PROGRAM"]], stdout=subprocess.PIPE, stderr=open("log", "a"))
+    assert server.stdout.readline(), "the server didn't start"
+    return server
+
+
+def call(label, token, method, path, body=None):
+    headers = {"content-type": "application/json"}
+    if token:
+        headers["authorization"] = f"Bearer {token}"
+    connection = http.client.HTTPConnection("127.0.0.1", int(os.environ["PORT"]), timeout=60)
+    began = time.monotonic()
+    connection.request(method, path, None if body is None else json.dumps(body), headers)
+    response = connection.getresponse()
+    text = response.read()
+    connection.close()
+    slowest[label] = max(slowest.get(label, 0), time.monotonic() - began)
+    assert response.status < 300, (label, response.status, text)
+    return json.loads(text) if text else None
+
+
+def join(name):
+    return call("join", None, "POST", "/join", {"name": name, "password": "a long password"})["token"]
+
+
+def restart(server):
+    server.kill()
+    server.wait()
+    return start()
+
+
+def part(number):
+    return f"part {number}".ljust(80, "-")
+
+
+def apartment(number):
+    return f"apartment {number}".ljust(80, "-")
+
+
+server = start()
+try:
+    sam = join("sam")
+    at = "/buildings/" + call("add building", sam, "POST", "/buildings", {"name": "Tower"})["id"]
+    plan = {
+        "parts": [{"name": part(i), "fed_by": [part(j) for j in range(max(0, i - 8), i)]} for i in range(500)],
+        "apartments": [{"name": apartment(i), **{s: part(499) for s in SERVICES}} for i in range(1000)],
+    }
+    call("set plan", sam, "PUT", f"{at}/plan", plan)
+    assert call("read plan", sam, "GET", f"{at}/plan") == plan
+
+    tenants = []
+    for i in range(TENANTS):
+        if i == 500:  # One address gets 600 sign-ups an hour, which are counted in memory.
+            server = restart(server)
+        tenant = join(f"tenant{i}")
+        tenants.append(tenant)
+        code = call("invite", sam, "POST", f"{at}/invitations", {"apartment": apartment(i)})["code"]
+        call("move in", tenant, "POST", "/move-in", {"code": code})
+
+    # The first tenant has no trouble, and volunteers.
+    volunteer, others = tenants[0], tenants[1:]
+    call("volunteer", volunteer, "PUT", f"{at}/my/volunteering", {"is_volunteer": True})
+    for i, tenant in enumerate(others):
+        for service in SERVICES:
+            call("report", tenant, "POST", f"{at}/my/reports", {"service": service, "level": ["out", "weak"][i % 2]})
+
+    def rounds():
+        return call("incidents", sam, "GET", f"{at}/incidents")
+
+    def read_everything():
+        call("incident", sam, "GET", f"{at}/incidents/{rounds()['incidents'][0]['id']}")
+        call("complaints", sam, "GET", f"{at}/complaints?limit=200")
+        call("tenants", sam, "GET", f"{at}/tenants")
+        call("home", volunteer, "GET", f"{at}/my/home")
+        return call("own complaints", others[0], "GET", f"{at}/my/complaints")["complaints"]
+
+    assert rounds()["visit_first"] == part(499)
+    own = read_everything()[0]["id"]
+    call("answer", others[0], "POST", f"{at}/my/complaints/{own}/answers", {"check": "shutoff", "answer": "no"})
+    call("set plan", sam, "PUT", f"{at}/plan", plan)
+
+    # One finding splits every complaint off, and taking it back merges them all again.
+    call("split", sam, "POST", f"{at}/inspections", {"part": part(499), "is_working": True})
+    assert len(rounds()["incidents"]) == 4 * len(others)
+    read_everything()
+    call("merge", sam, "POST", f"{at}/inspections", {"part": part(499), "is_working": False})
+
+    server = restart(server)
+    [incident] = rounds()["incidents"]
+    assert len(incident["apartments"]) == len(others)
+    call("resolve", sam, "POST", f"{at}/incidents/{incident['id']}/resolve", {"part": part(499)})
+    assert rounds()["incidents"] == []
+
+    server.terminate()
+    assert server.wait(30) == 0, "the server didn't stop cleanly"
+finally:
+    server.kill()
+    for label, seconds in slowest.items():
+        print(f"{label}: at most {seconds * 1000:.0f} ms")
