@@ -35,7 +35,10 @@ pub fn State.guided_complaints(
   }
 
   rows = @complaints.all_with_key(it => it.tenant, (tenant.building, tenant.user_id))
-  rows.reversed().page(cursor, limit, (key, _) => @guided_complaint(tenant, key.1, now))
+  ids = rows.reversed().page(cursor, limit, (key, _) => key.1)
+  var items = List<GuidedComplaint>()
+  for id in ids.items { items.push(@guided_complaint(tenant, id, now)) }
+  store.Page { items, next: ids.next }
 }
 
 fn State.guidance(self, tenant: Tenant, complaint: Complaint, now: Moment) -> Guidance {
