@@ -115,12 +115,7 @@ fn Evidence.standings(self) -> List<Standing> {
   claim every part in 0..result.size { knows_fresh_reports(self, part, result[part]) }
 
   var standings = List<Standing>()
-  for done in 0..@network.size() {
-    invariant standings.size == done
-    invariant every part in 0..done { knows_fresh_reports(self, part, standings[part]) }
-
-    standings.push(@standing(done))
-  }
+  for part in 0..@network.size() { standings.push(@standing(part)) }
 
   standings
 }

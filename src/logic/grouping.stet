@@ -66,7 +66,6 @@ pub fn carry_on(largest_first: [Move]) -> Map<Int, Text> {
   var kept = Map<Int, Text>(), taken = Set<Text>()
   for move in largest_first {
     invariant every _, incident in kept { taken.has(incident) }
-    invariant has_no_repeats(kept)
 
     if not kept.has(move.group) and not taken.has(move.incident) {
       kept[move.group] = move.incident

@@ -40,12 +40,13 @@ fn mark_sources(feeders: [List<Int>], part: Int) -> List<Bool> {
   marks[part] = true
   while waiting.pop() is some(next) {
     invariant marks.size == feeders.size and marks[part] and are_marked(waiting, marks)
+
+    // A marked part is either still waiting, or has had its feeders marked. So none is missed.
     invariant every marked in 0..marks.size {
       if marks[marked] { waiting.has(marked) or are_marked(feeders[marked], marks) }
     }
 
     for at, feeder in feeders[next] {
-      invariant marks.size == feeders.size and marks[part] and are_marked(waiting, marks)
       invariant are_marked(feeders[next][..at], marks)
       invariant every marked in 0..marks.size {
         if marks[marked] and marked != next {
