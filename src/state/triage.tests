@@ -57,14 +57,19 @@ fn World.new(shape: Shape) -> World {
   World { state }
 }
 
-// Makes a change, which has to pass the store's rules.
+// Makes a change, which has to pass the store's rules. One that fails saves nothing.
 fn World.change(edit self, user_id: Str, make: fn(edit State, edit Tx) fails error.Error) {
-  @now += 1ms
-  before = copy @state
-  var tx = saved_state.fake_tx(user_id, @now)
-  make(edit @state, edit tx)
-  saved_state.run_rules(before, @state, edit tx)
+  var after = copy @state, tx = saved_state.fake_tx(user_id, @now + 1ms)
+  make(edit after, edit tx)
+  saved_state.run_rules(@state, after, edit tx)
   expect tx.broken_rule is none
+  @state = after
+  @now += 1ms
+}
+
+fn World.find_other_outlet(edit self, apartment: Int, id: Str) {
+  tenant = resident(apartment)
+  @change(tenant.user_id, (state, tx) => state.answer(edit tx, tenant, id, :other_outlet, :yes))
 }
 
 fn World.report(edit self, apartment: Int, tapped: Tapped, level: Level) -> Text? {
@@ -92,6 +97,7 @@ type Model {
   words: Map<(Int, Tapped), (Level, Moment)> = Map(),
   inspections: List<(Int, Moment)> = [],
   complaints: Set<Text> = Set(),
+  sent: Map<(Int, Int), Int> = Map(),  // by apartment and day
 }
 
 fn Model.shows_working(self, part: Int, now: Moment) -> Bool {
@@ -103,21 +109,44 @@ fn Model.shows_working(self, part: Int, now: Moment) -> Bool {
     })
 }
 
+// Counts a report or an answer that's about to be sent. Returns false if it should be refused.
+fn Model.may_send(edit self, apartment: Int, now: Moment) -> Bool {
+  edit count = @sent.get_or_insert((apartment, (now + 1ms).seconds() / 86_400), 0)
+  count += 1
+  count <= 200
+}
+
+fn send_report(
+  edit world: World,
+  edit model: Model,
+  apartment: Int,
+  tapped: Tapped,
+  level: Level,
+) -> Text? {
+  if not model.may_send(apartment, world.now) {
+    expect world.report(apartment, tapped, level) fails error.Error { status: 429, .. }
+    return none
+  }
+
+  id = world.report(apartment, tapped, level)
+  expect level is :working or id is not none
+  if id is some(complaint) { model.complaints.add(complaint) }
+  model.words[(apartment, tapped)] = (level, world.now)
+  id
+}
+
 fn take_step(edit world: World, edit model: Model, step: Step) {
   match step {
-    :report(apartment, tapped, level) => {
-      if world.report(apartment, tapped, level) is some(id) { model.complaints.add(id) }
-      model.words[(apartment, tapped)] = (level, world.now)
-    }
+    :report(apartment, tapped, level) =>
+      _ = send_report(edit world, edit model, apartment, tapped, level)
     :other_outlet_works(apartment, tapped) => {
-      id = world.report(apartment, tapped, :out) else panic("trouble is a complaint")
-      tenant = resident(apartment)
-      world.change(
-        tenant.user_id,
-        (state, tx) => state.answer(edit tx, tenant, id, :other_outlet, :yes),
-      )
-      model.complaints.add(id)
-      model.words[(apartment, tapped)] = (:working, world.now)
+      id = send_report(edit world, edit model, apartment, tapped, :out) else return
+      if model.may_send(apartment, world.now) {
+        world.find_other_outlet(apartment, id)
+        model.words[(apartment, tapped)] = (:working, world.now)
+      } else {
+        expect world.find_other_outlet(apartment, id) fails error.Error { status: 429, .. }
+      }
     }
     :inspect(part) => {
       world.change("sam", (state, tx) => state.inspect(edit tx, sam(), "{part}", true))
@@ -144,10 +173,16 @@ fn take_step(edit world: World, edit model: Model, step: Step) {
   }
 }
 
-test "through any history, no cleared part is blamed and no complaint is lost" (
-  shape: Shape,
-  steps: List<Step>,
-) {
+fn State.all_complaints_in(self, incident: Str) -> List<(Text, Complaint)> {
+  var found = List<(Text, Complaint)>(), cursor = ""
+  loop {
+    page = @building_complaints(sam(), incident, cursor, 200)
+    found.extend(page.items)
+    cursor = page.next else return found
+  }
+}
+
+fn check_history(shape: Shape, steps: [Step]) {
   var world = World(shape), model = Model { shape }
   for step in steps {
     take_step(edit world, edit model, step)
@@ -165,7 +200,7 @@ test "through any history, no cleared part is blamed and no complaint is lost" (
     // Reading every incident, open or not, finds each complaint once.
     var found = List<Text>()
     for ((_, id), incident) in world.state.incidents.all().to_list() {
-      for (complaint_id, complaint) in world.state.building_complaints(sam(), id, "", 200).items {
+      for (complaint_id, complaint) in world.state.all_complaints_in(id) {
         expect complaint.status is not :open or incident.ended_at is none
         found.push(complaint_id)
       }
@@ -175,7 +210,23 @@ test "through any history, no cleared part is blamed and no complaint is lost" (
   }
 }
 
-// A diagnosis that never blamed anything would pass the test above.
+test "through any history, no cleared part is blamed and no complaint is lost" (
+  shape: Shape,
+  steps: List<Step>,
+) {
+  set_time_limit(120s)
+  check_history(shape, steps)
+}
+
+test "a history can use up a tenant's reports for the day" {
+  shape = Shape { links: [], hot: [0; 5], cold: [0; 5] }
+  check_history(
+    shape,
+    [Step.report(0, :cold, :weak)] + List.filled(101, Step.other_outlet_works(0, :hot)),
+  )
+}
+
+// A diagnosis that never blamed anything would pass the tests above.
 test "when one part fails and everyone reports truly, it's found" (
   shape: Shape,
   failed: Number,
