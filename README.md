@@ -85,4 +85,4 @@ rules, and the open questions.
 The proofs cover calls that return, and take the store's word for what it saves. Tests also run
 generated buildings and histories against a plain model, and complaints that arrive together through
 crashes and disk faults. test/largest.py runs the largest plan, and slow/full_building.sh runs it with
-4,000 open complaints, where the slowest request took about 150 ms.
+4,000 open complaints, where the slowest request took 150 to 250 ms.

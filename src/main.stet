@@ -19,11 +19,16 @@ import ./state/state { database, review_when_due }
 
 fn add_routes(edit router: http.Router<Text>) {
   accounts.add_routes(edit router)
-  buildings.add_routes(edit router)
-  tenants.add_routes(edit router)
-  complaints.add_routes(edit router)
-  incidents.add_routes(edit router)
-  volunteers.add_routes(edit router)
+
+  // Triage of the largest building takes nearly all of the usual 250 ms.
+  router.with(http.Options { cpu: 1s }, group => {
+    buildings.add_routes(edit group)
+    tenants.add_routes(edit group)
+    complaints.add_routes(edit group)
+    incidents.add_routes(edit group)
+    volunteers.add_routes(edit group)
+  })
+
   router.background(review_when_due)
   router.health("/healthz", () => true)
 }
