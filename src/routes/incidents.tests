@@ -146,3 +146,115 @@ test "reports go with the apartments and parts that a plan drops" {
     expect stored_rows("working").is_empty() and stored_rows("inspections").is_empty()
   })
 }
+
+// Each open incident's cause, any part that it blames, and its apartments, in alphabetical order.
+fn findings(sam: Person) -> List<Text> {
+  rounds = sam.get("/incidents")
+  found = List.filled_by(rounds.int_at("incidents.size"), i => {
+    part = rounds.json_at("incidents.{i}.part")
+    blame = if part == "null" { "" } else { " of {part}" }
+    "{rounds.text_at("incidents.{i}.cause")}{blame} {rounds.json_at("incidents.{i}.apartments")}"
+  })
+
+  found.map(line => line.replace(`"`, "")).sorted()
+}
+
+fn riser_a_tenants(sam: Person) -> (Person, Person, Person) {
+  (sam.new_tenant("1A"), sam.new_tenant("2A"), sam.new_tenant("3A"))
+}
+
+test "an old local fault stays out of a new outage, and open when that's resolved" {
+  with_server(() => {
+    sam = new_superintendent()
+    (ann, bo, di) = (sam.new_tenant("1A"), sam.new_tenant("2A"), sam.new_tenant("1B"))
+    id = ann.complain()
+    wait(5m)
+    _ = bo.report("hot_water", "working")
+    wait(24h - 5m)
+    _ = bo.complain()
+    expect findings(sam) == ["local [1A]", "unknown [2A]"]
+    expect ann.get("/my/complaints/{id}").text_at("verdict") == "just_you"
+    expect sam.get("/incidents").json_at("visit_first") == "null"
+
+    power_loss()
+    start([])
+    outage = incident_of(sam, di.complain()).text_at("id")
+    expect findings(sam) == ["local [1A]", "outage of boiler [1B,2A]"]
+    expect sam.post("/incidents/{outage}/resolve", `{"part":"boiler"}`).status() == 204
+    expect ann.get("/my/complaints/{id}").text_at("status") == "open"
+    expect findings(sam) == ["local [1A]"]
+  })
+}
+
+test "a report of working service can be taken back for 30 minutes" {
+  with_server(() => {
+    sam = new_superintendent()
+    (ann, bo, cy) = riser_a_tenants(sam)
+    for tenant in [ann, cy] { _ = tenant.complain() }
+    wait(5m)
+    _ = bo.report("hot_water", "working")
+    wait(29m)
+    _ = bo.complain()
+    expect findings(sam) == ["outage of riser A [1A,2A,3A]"]
+  })
+}
+
+test "a report that has stood for 30 minutes clears a complaint until that's reported again" {
+  with_server(() => {
+    sam = new_superintendent()
+    (ann, bo, cy) = riser_a_tenants(sam)
+    for tenant in [ann, cy] { _ = tenant.complain() }
+    wait(5m)
+    _ = bo.report("hot_water", "working")
+    wait(30m)
+    _ = bo.complain()
+    expect findings(sam) == ["local [1A]", "local [3A]", "unknown [2A]"]
+    _ = cy.complain()
+    expect findings(sam) == ["local [1A]", "outage of riser A [2A,3A]"]
+  })
+}
+
+test "taking back today's report leaves yesterday's standing" {
+  with_server(() => {
+    sam = new_superintendent()
+    (ann, bo, cy) = riser_a_tenants(sam)
+    _ = ann.complain()
+    wait(5m)
+    _ = bo.report("hot_water", "working")
+    wait(24h - 5m)
+    _ = cy.complain()
+    wait(5m)
+    _ = bo.report("hot_water", "working")
+    wait(5m)
+    _ = bo.complain()
+    expect findings(sam) == ["local [1A]", "outage of riser A [2A,3A]"]
+  })
+}
+
+test "an answer that another tap is normal stands like any other report" {
+  with_server(() => {
+    sam = new_superintendent()
+    (ann, bo, cy) = riser_a_tenants(sam)
+    _ = ann.complain()
+    wait(1m)
+    id = bo.complain()
+    wait(1m)
+    _ = bo.answer(id, "other_outlet", "yes")
+    wait(24h - 2m)
+    for tenant in [bo, cy] { _ = tenant.complain() }
+    expect findings(sam) == ["local [1A]", "outage of riser A [2A,3A]"]
+  })
+}
+
+test "weak complaints are weighed against each apartment's latest word" {
+  with_server(() => {
+    sam = new_superintendent()
+    (ann, bo, cy) = riser_a_tenants(sam)
+    _ = ann.report("hot_water", "weak")
+    wait(5m)
+    for tenant in [bo, cy] { _ = tenant.report("hot_water", "working") }
+    wait(24h - 5m)
+    _ = bo.report("hot_water", "weak")
+    expect findings(sam) == ["partial of riser A [1A,2A]"]
+  })
+}
