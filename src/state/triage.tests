@@ -38,6 +38,10 @@ fn Tapped.service(self) -> Service {
   if self is :hot { :hot_water } else { :cold_water }
 }
 
+fn Tapped.other(self) -> Tapped {
+  if self is :hot { :cold } else { :hot }
+}
+
 fn sam() -> Superintendent { Superintendent { building: "b" } }
 
 fn resident(apartment: Int) -> Tenant {
@@ -67,9 +71,9 @@ fn World.change(edit self, user_id: Str, make: fn(edit State, edit Tx) fails err
   @now += 1ms
 }
 
-fn World.find_other_outlet(edit self, apartment: Int, id: Str) {
+fn World.answer(edit self, apartment: Int, id: Str, check: Check, answer: Answer) {
   tenant = resident(apartment)
-  @change(tenant.user_id, (state, tx) => state.answer(edit tx, tenant, id, :other_outlet, :yes))
+  @change(tenant.user_id, (state, tx) => state.answer(edit tx, tenant, id, check, answer))
 }
 
 fn World.report(edit self, apartment: Int, tapped: Tapped, level: Level) -> Text? {
@@ -82,19 +86,36 @@ fn World.report(edit self, apartment: Int, tapped: Tapped, level: Level) -> Text
   id
 }
 
+type Reply = yes | no | skip
+
 type Step =
   | report(Number, Tapped, Level)
-  | other_outlet_works(Number, Tapped)
+  | other_outlet_works(Number, Tapped)  // Complains, and then answers the check.
+  | answer_other_outlet(Number, Tapped, Reply)
+  | answer_about(Number, Tapped, Level)  // A check on the complaint about the other tap.
   | inspect(Number)
   | resolve_first
   | replan(Shape)
   | wait_ten_minutes
   | wait_half_an_hour
 
-// What has been said, and by when: the latest word on each tap, and each inspection.
+// An open complaint.
+data Grievance {
+  apartment: Int,
+  tapped: Tapped,
+  id: Text,
+  is_weak: Bool,
+  at: Moment,
+  is_inside: Bool = false,
+}
+
+// What has been said, and by when: the latest word on each tap, every report of working service
+// that hasn't been taken back, and each inspection.
 type Model {
   shape: Shape,
   words: Map<(Int, Tapped), (Level, Moment)> = Map(),
+  reports: List<(Int, Tapped, Moment)> = [],
+  open: List<Grievance> = [],
   inspections: List<(Int, Moment)> = [],
   complaints: Set<Text> = Set(),
   sent: Map<(Int, Int), Int> = Map(),  // by apartment and day
@@ -107,6 +128,68 @@ fn Model.shows_working(self, part: Int, now: Moment) -> Bool {
         and now - at < 30m
         and @shape.reaches(part, @shape.supply(apartment, tapped))
     })
+}
+
+fn Model.hear(edit self, apartment: Int, tapped: Tapped, level: Level, now: Moment) {
+  @words[(apartment, tapped)] = (level, now)
+  if level is :working {
+    @reports.push((apartment, tapped, now))
+  } else {
+    @reports.retain(((who, tap, at)) => who != apartment or tap != tapped or now - at >= 30m)
+  }
+}
+
+fn Model.feeds(self, part: Int, apartment: Int, tapped: Tapped) -> Bool {
+  @shape.reaches(part, @shape.supply(apartment, tapped))
+}
+
+fn Model.was_inspected(self, part: Int, since: Moment) -> Bool {
+  @inspections.any(((seen, at)) => at >= since and @shape.reaches(part, seen))
+}
+
+fn Model.is_cleared(self, part: Int, of: Grievance) -> Bool {
+  @was_inspected(part, of.at)
+    or @reports.any(((apartment, tapped, at)) => at >= of.at and @feeds(part, apartment, tapped))
+}
+
+fn Model.is_mostly_weak(self, part: Int) -> Bool {
+  weak = @open.filter(it => {
+    it.is_weak and not it.is_inside and @feeds(part, it.apartment, it.tapped)
+  })
+
+  since = weak.map(it => it.at).min() else return false
+  working = @words.count(((apartment, tapped), (level, at)) => {
+    level is :working and at >= since and @feeds(part, apartment, tapped)
+  })
+
+  weak.size > working and not @was_inspected(part, since)
+}
+
+fn Model.could_explain(self, part: Int, it: Grievance, now: Moment) -> Bool {
+  if it.is_inside or not @feeds(part, it.apartment, it.tapped) { return false }
+  if it.is_weak { return not @is_cleared(part, it) or @is_mostly_weak(part) }
+  not @is_cleared(part, it) and not @shows_working(part, now)
+}
+
+fn Model.is_shared(self, part: Int) -> Bool {
+  [0, 1, 2, 3, 4].count(apartment => Tapped.all.any(tapped => @feeds(part, apartment, tapped))) > 1
+}
+
+// The model doesn't choose among the parts that may be blamed.
+fn Model.check_blame(self, grievance: Grievance, blame: Blame, now: Moment) {
+  parts = [0, 1, 2, 3, 4].filter(part => @feeds(part, grievance.apartment, grievance.tapped))
+  suspects = parts.filter(part => {
+    @could_explain(part, grievance, now)
+      and @open.any(it => it.apartment != grievance.apartment and @could_explain(part, it, now))
+  })
+
+  if suspects.is_empty() {
+    is_local =
+      grievance.is_inside or parts.all(part => not @is_shared(part) or @is_cleared(part, grievance))
+    expect blame == if is_local { :local } else { :unknown }
+  } else {
+    expect suspects.any(part => blame.part() == some("{part}"))
+  }
 }
 
 // Counts a report or an answer that's about to be sent. Returns false if it should be refused.
@@ -130,9 +213,80 @@ fn send_report(
 
   id = world.report(apartment, tapped, level)
   expect level is :working or id is not none
-  if id is some(complaint) { model.complaints.add(complaint) }
-  model.words[(apartment, tapped)] = (level, world.now)
+  model.note_report(apartment, tapped, level, id, world.now)
   id
+}
+
+// `id` is the complaint that the report is about, if there is one.
+fn Model.note_report(
+  edit self,
+  apartment: Int,
+  tapped: Tapped,
+  level: Level,
+  id: Text?,
+  now: Moment,
+) {
+  @hear(apartment, tapped, level, now)
+  @open.retain(it => it.apartment != apartment or it.tapped != tapped)
+  if level is :working { return }
+  complaint = id else panic("trouble is kept as a complaint")
+  @complaints.add(complaint)
+  @open.push(Grievance { apartment, tapped, id: complaint, is_weak: level is :weak, at: now })
+}
+
+// Answers a check on the apartment's complaint about this tap. Returns false if there's no such
+// complaint, or the answer is refused.
+fn send_answer(
+  edit world: World,
+  edit model: Model,
+  apartment: Int,
+  tapped: Tapped,
+  check: Check,
+  answer: Answer,
+) -> Bool {
+  id = model.open.first_where(it => it.apartment == apartment and it.tapped == tapped)?.id
+    else return false
+  if not model.may_send(apartment, world.now) {
+    expect world.answer(apartment, id, check, answer) fails error.Error { status: 429, .. }
+    return false
+  }
+
+  world.answer(apartment, id, check, answer)
+  true
+}
+
+fn answer_other_outlet(
+  edit world: World,
+  edit model: Model,
+  apartment: Int,
+  tapped: Tapped,
+  reply: Reply,
+) {
+  answer = Answer.from_name(reply.name) else panic("each reply is an answer")
+  if not send_answer(edit world, edit model, apartment, tapped, :other_outlet, answer) { return }
+  model.hear(apartment, tapped, if reply is :yes { :working } else { :out }, world.now)
+  for edit it in model.open {
+    if it.apartment == apartment and it.tapped == tapped { it.is_inside = reply is :yes }
+  }
+}
+
+fn answer_about(
+  edit world: World,
+  edit model: Model,
+  apartment: Int,
+  tapped: Tapped,
+  level: Level,
+) {
+  check: Check = if tapped is :hot { :try_hot_water } else { :try_cold_water }
+  answer: Answer = match level {
+    :working => :yes
+    :weak => :barely
+    :out => :no
+  }
+
+  if not send_answer(edit world, edit model, apartment, tapped.other(), check, answer) { return }
+  opened = world.state.complaints.find(it => it.open, resident(apartment).tap(tapped.service()))
+  model.note_report(apartment, tapped, level, opened.map(((key, _)) => key.1), world.now)
 }
 
 fn take_step(edit world: World, edit model: Model, step: Step) {
@@ -140,14 +294,13 @@ fn take_step(edit world: World, edit model: Model, step: Step) {
     :report(apartment, tapped, level) =>
       _ = send_report(edit world, edit model, apartment, tapped, level)
     :other_outlet_works(apartment, tapped) => {
-      id = send_report(edit world, edit model, apartment, tapped, :out) else return
-      if model.may_send(apartment, world.now) {
-        world.find_other_outlet(apartment, id)
-        model.words[(apartment, tapped)] = (:working, world.now)
-      } else {
-        expect world.find_other_outlet(apartment, id) fails error.Error { status: 429, .. }
-      }
+      _ = send_report(edit world, edit model, apartment, tapped, :out) else return
+      answer_other_outlet(edit world, edit model, apartment, tapped, :yes)
     }
+    :answer_other_outlet(apartment, tapped, reply) =>
+      answer_other_outlet(edit world, edit model, apartment, tapped, reply)
+    :answer_about(apartment, tapped, level) =>
+      answer_about(edit world, edit model, apartment, tapped, level)
     :inspect(part) => {
       world.change("sam", (state, tx) => state.inspect(edit tx, sam(), "{part}", true))
       model.inspections.push((part, world.now))
@@ -155,6 +308,8 @@ fn take_step(edit world: World, edit model: Model, step: Step) {
     :resolve_first => {
       rounds = world.state.rounds(sam())
       first = rounds.first() else return
+      resolved = world.state.all_complaints_in(first.id).map(row => row.0)
+      model.open.retain(it => not resolved.has(it.id))
       world.change(
         "sam",
         (state, tx) => state.resolve(edit tx, sam(), first.id, first.incident.blame.part()),
@@ -197,6 +352,13 @@ fn check_history(shape: Shape, steps: [Step]) {
       }
     }
 
+    for grievance in model.open {
+      complaint = world.state.complaints.get(("b", grievance.id)) else panic("it's lost")
+      expect complaint.status is :open
+      blame = world.state.finding(sam(), complaint.incident).incident.blame
+      model.check_blame(grievance, blame, world.now)
+    }
+
     // Reading every incident, open or not, finds each complaint once.
     var found = List<Text>()
     for ((_, id), incident) in world.state.incidents.all().to_list() {
@@ -216,6 +378,35 @@ test "through any history, no cleared part is blamed and no complaint is lost" (
 ) {
   set_time_limit(120s)
   check_history(shape, steps)
+}
+
+// What one neighbor may go on to say about her hot water.
+type Afterthought = report(Level) | other_outlet(Reply) | check(Level) | wait_ten_minutes
+
+// Few histories are about one tap for long enough that its reports stand, or are taken back.
+test "whatever a neighbor goes on to say, just her reports that stood keep a part cleared" (
+  shape: Shape,
+  my_level: Level,
+  afterthoughts: List<Afterthought>,
+) {
+  set_time_limit(120s)
+  opening: List<Step> = [
+    :report(1, :cold, :weak),  // So that she can be asked about her hot water.
+    :report(0, :hot, my_level),
+    :report(2, :hot, :out),
+    :report(1, :hot, :working),
+    :wait_ten_minutes,
+    :wait_ten_minutes,
+  ]
+
+  later: List<Step> = afterthoughts.map(afterthought => match afterthought {
+    :report(level) => Step.report(1, :hot, level)
+    :other_outlet(reply) => Step.answer_other_outlet(1, :hot, reply)
+    :check(level) => Step.answer_about(1, :hot, level)
+    :wait_ten_minutes => Step.wait_ten_minutes
+  })
+
+  check_history(shape, opening + later)
 }
 
 test "a history can use up a tenant's reports for the day" {
