@@ -18,7 +18,12 @@ pub data Trouble {
 }
 
 // A report that service was working normally at a part.
-pub data Working { part: Int, at: Moment, is_inspection: Bool = false }
+pub data Working {
+  part: Int,
+  at: Moment,
+  is_inspection: Bool = false,
+  is_latest_word: Bool = true,  // False if it stood, but the apartment has had trouble since.
+}
 
 pub data Evidence {
   network: Network,
@@ -159,6 +164,7 @@ fn Evidence.last_working(self, part: Int) -> Moment? {
 
 // A failing pump may starve only the top floors. So weak service can be blamed on a part that works
 // for others, if the complaints outnumber them and the superintendent hasn't found it sound since.
+// Only an apartment's latest word says that it still works for them.
 fn Evidence.is_mostly_weak(self, part: Int) -> Bool {
   times = @troubles.filter_map(trouble => {
     is_counted =
@@ -167,7 +173,10 @@ fn Evidence.is_mostly_weak(self, part: Int) -> Bool {
   })
 
   since = times.min() else return false
-  reports = @working.filter(report => report.at >= since and @network.feeds(part, report.part))
+  reports = @working.filter(report => {
+    report.is_latest_word and report.at >= since and @network.feeds(part, report.part)
+  })
+
   times.size > reports.size and not reports.any(report => report.is_inspection)
 }
 

@@ -91,3 +91,12 @@ test "weak service is blamed on a part until it's outvoted or inspected" {
   expect causes(troubles, [Working { ..works(riser_a, 5), is_inspection: true }])
     == [:local, :local]
 }
+
+test "a report that trouble has followed still clears a part, but outvotes no weak complaint" {
+  followed = Working { ..works(riser_a, 5), is_latest_word: false }
+  troubles = [weak("1A", riser_a), weak("2A", riser_a)]
+  expect causes(troubles, [works(riser_a, 5), followed], now: 60)
+    == List.filled(2, Cause.partial(riser_a))
+  expect causes([out("1A", riser_a), out("2A", riser_a)], [followed], now: 60) == [:local, :local]
+  expect causes([weak("1A", riser_a)], [followed], now: 60) == [:local]
+}

@@ -1,5 +1,5 @@
 // What tenants say about their apartments. Trouble is kept as a complaint, and working service as
-// the time that it was last seen.
+// the times that it was seen.
 part of state
 
 const max_reports_per_day = 200
@@ -41,8 +41,8 @@ fn Tenant.tap(self, service: Service) -> (Text, Text, Text) {
   (@building, @apartment, service.name)
 }
 
-// Replaces what the apartment last said about the service. Returns the id of the complaint that
-// this opened, renewed or closed.
+// Records the apartment's latest word on the service. Returns the id of the complaint that this
+// opened, renewed or closed.
 pub fn State.report(
   edit self,
   edit tx: Tx,
@@ -77,7 +77,7 @@ pub fn State.answer(edit self, edit tx: Tx, tenant: Tenant, id: Str, check: Chec
   // Another outlet that works shows that the service reaches the apartment.
   if check is :other_outlet {
     tap = tenant.tap(complaint.service)
-    if answer is :yes { @working.put(tap, tx.now) } else { @working.remove(tap) }
+    if answer is :yes { @add_sighting(tap, tx.now) } else { @take_back_sightings(tap, tx.now) }
   }
 
   complaint.answers.retain(it => it.check != check)
@@ -96,7 +96,7 @@ pub fn State.answer(edit self, edit tx: Tx, tenant: Tenant, id: Str, check: Chec
 }
 
 fn State.report_working(edit self, tx: Tx, tenant: Tenant, service: Service) -> Text? {
-  @working.put(tenant.tap(service), tx.now)
+  @add_sighting(tenant.tap(service), tx.now)
   (key, _) = try @complaints.find(it => it.open, tenant.tap(service))
   @close_complaint(key, :working_again)
   key.1
@@ -109,7 +109,7 @@ fn State.report_trouble(
   service: Service,
   symptom: Symptom,
 ) -> Text {
-  @working.remove(tenant.tap(service))
+  @take_back_sightings(tenant.tap(service), tx.now)
   if @complaints.find(it => it.open, tenant.tap(service)) is some((key, complaint)) {
     // The checks start again, since what they found earlier may no longer be the cause.
     @complaints.put(key, Complaint { ..complaint, symptom, reported_at: tx.now, answers: [] })
@@ -128,6 +128,14 @@ fn State.report_trouble(
 
   @complaints.insert((tenant.building, id), complaint)
   id
+}
+
+fn State.add_sighting(edit self, tap: (Text, Text, Text), now: Moment) {
+  if not @working.update(tap, it => it.add(now)) { @working.insert(tap, Sightings.of(now)) }
+}
+
+fn State.take_back_sightings(edit self, tap: (Text, Text, Text), now: Moment) {
+  _ = @working.update(tap, it => it.take_back(now))
 }
 
 fn State.close_complaint(edit self, key: (Text, Text), status: Status) {

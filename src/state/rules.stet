@@ -151,7 +151,7 @@ fn State.blames_fairly(self, building: Str, now: Moment) -> Bool {
 }
 
 fn State.has_fresh_service(self, tap: (Text, Text, Text), now: Moment) -> Bool {
-  if @working.get(tap) is some(at) and now - at < 30m { return true }
+  if @working.get(tap)?.last() is some(at) and now - at < 30m { return true }
   @complaints.find(it => it.open, tap) is some((_, complaint))
     and complaint.symptom is :weak
     and now - complaint.reported_at < 30m

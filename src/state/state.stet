@@ -22,6 +22,7 @@ import ../logic/checks { Answer, Answered, Check, Verdict }
 import ../logic/diagnosis { Cause, Evidence, Symptom, Trouble, Working }
 import ../logic/grouping
 import ../logic/plan { Layout, Name, Plan, Service }
+import ../logic/sightings { Sightings }
 
 pub type State {
   buildings: store.Table<Text, Building, store.InMemory, BuildingIndexes> = store.Table(),
@@ -32,8 +33,8 @@ pub type State {
     store.Table(),
   tenancies: store.Table<(Text, Text), Tenancy, store.InMemory, TenancyIndexes> = store.Table(),
 
-  // When a service was last reported working, by building, apartment and service.
-  working: store.Table<(Text, Text, Text), Moment> = store.Table(),
+  // When a service was reported working, by building, apartment and service.
+  working: store.Table<(Text, Text, Text), Sightings> = store.Table(),
 
   // When the superintendent last found a part working, by building and part.
   inspections: store.Table<(Text, Text), Moment> = store.Table(),

@@ -81,8 +81,10 @@ test "only its tenant speaks for an apartment" {
   (user_id, rule) = each(("ann", ""), ("sam", "only its tenant speaks for an apartment"))
   reworded = Complaint { ..cold_shower(), symptom: :weak }
   expect broken_rule(user_id, state => state.complaints.put(("b", "c"), reworded)) == rule
-  expect broken_rule(user_id, state => state.working.put(("b", "1A", "heat"), Moment.epoch()))
-    == rule
+  expect broken_rule(
+    user_id,
+    state => state.working.put(("b", "1A", "heat"), Sightings.of(Moment.epoch())),
+  ) == rule
 }
 
 test "a complaint is never removed" {
@@ -114,7 +116,7 @@ test "an outage can't be blamed on a part with fresh service downstream" {
         reported_at: at,
       })
     } else {
-      state.working.put(("b", "1A", "heat"), at)
+      state.working.put(("b", "1A", "heat"), Sightings.of(at))
     }
   })
 

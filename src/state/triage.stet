@@ -54,9 +54,10 @@ fn State.survey(self, building: Str, now: Moment) -> Survey {
   })
 
   var working = List<Working>()
-  for ((_, apartment, service), at) in @working.all().under(building).to_list() {
+  for ((_, apartment, service), seen) in @working.all().under(building).to_list() {
     part = layout.supply(apartment, service_named(service)) else continue
-    working.push(Working { part, at })
+    at = seen.last() else continue
+    working.push(Working { part, at, is_latest_word: seen.is_latest_word })
   }
 
   for ((_, name), at) in @inspections.all().under(building).to_list() {
