@@ -138,6 +138,7 @@ test "reports go with the apartments and parts that a plan drops" {
   with_server(() => {
     sam = new_superintendent()
     _ = sam.new_tenant("3B").report("hot_water", "working")
+    if each(false, true) { wait(30m) }  // Even one that has stood.
     sam.remove_tenant("3B")
     _ = sam.post("/inspections", `{"part":"boiler","is_working":true}`)
     expect stored_rows("working").size == 1 and stored_rows("inspections").size == 1

@@ -71,6 +71,15 @@ pub State is saved_state.Stored {
 
     tx.guard_rule("only its tenant speaks for an apartment", own_reports and own_complaints)
 
+    // Reports go only with their apartment, when a plan drops it.
+    reports_stand = working.all_changes(before.working, ((building, apartment, _), was, now) => {
+      stood = was?.last_standing(tx.now) else return true
+      seen = now else return not after.plan_of(building).apartments.any(it => it.name == apartment)
+      seen.last_standing(tx.now) is some(at) and at >= stood
+    })
+
+    tx.guard_rule("a report that has stood for 30 minutes is never taken back", reports_stand)
+
     none_lost = complaints.all_changes(before.complaints, (_, _, now) => now is not none)
     kept_none_lost = tx.keeps_rule("a complaint is never removed", none_lost)
     proved require kept_none_lost

@@ -3,7 +3,8 @@
 import ../logic/plan { Apartment, Part }
 
 // A building "b", whose superintendent is Sam. Ann lives in 1A, and there's a code for 2A.
-// Ann has made the complaint "c", which is in the incident "i".
+// Ann has made the complaint "c", which is in the incident "i". She said 30 minutes ago that her
+// power works, and 29 minutes ago that her cold water does.
 fn sample() -> State {
   var state = State {}
   state.buildings.put("b", Building { name: "Elm Court", superintendent: "sam" })
@@ -16,6 +17,8 @@ fn sample() -> State {
   state.invitations.put(("b", "2A"), Invitation { code_hash: [0; 32], expires_at: Moment.epoch() })
   state.complaints.put(("b", "c"), cold_shower())
   state.incidents.put(("b", "i"), Incident { opened_at: Moment.epoch() })
+  state.working.put(("b", "1A", "power"), Sightings.of(Moment.epoch() - 30m))
+  state.working.put(("b", "1A", "cold_water"), Sightings.of(Moment.epoch() - 29m))
   state
 }
 
@@ -85,6 +88,18 @@ test "only its tenant speaks for an apartment" {
     user_id,
     state => state.working.put(("b", "1A", "heat"), Sightings.of(Moment.epoch())),
   ) == rule
+}
+
+test "a report that has stood can't be removed, backdated or replaced by a fresh one" {
+  (service, rule) = each(
+    ("cold_water", ""),
+    ("power", "a report that has stood for 30 minutes is never taken back"),
+  )
+  tap = ("b", "1A", service)
+  expect broken_rule("ann", state => state.working.remove(tap)) == rule
+  for other in [Sightings.of(Moment.epoch() - 1h), Sightings.of(Moment.epoch())] {
+    expect broken_rule("ann", state => state.working.put(tap, other)) == rule
+  }
 }
 
 test "a complaint is never removed" {
