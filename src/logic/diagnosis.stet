@@ -3,7 +3,7 @@ import ./network { Network }
 
 pub const freshness = 30m
 
-pub fn is_fresh(at: Moment, now: Moment) -> Bool { now < at + freshness }
+pub fn is_fresh(at: Moment, now: Moment) -> Bool { now - at < freshness }
 
 // Weak service is lukewarm water, low pressure, a cool radiator or flickering lights.
 pub type Symptom = out | weak
@@ -68,6 +68,16 @@ pub fn diagnose(evidence: Evidence) -> List<Cause> {
     }
   }
 
+  // Nor is that tenant's trouble put on a part that has worked since, however long ago that was,
+  // and whatever has been said after it.
+  claim every i in 0..result.size {
+    if result[i].part() is some(part) and evidence.troubles[i].symptom is :out {
+      every report in evidence.working {
+        if evidence.network.feeds(part, report.part) { report.at < evidence.troubles[i].at }
+      }
+    }
+  }
+
   // Nobody's trouble is put down to a part that doesn't feed them.
   claim every i in 0..result.size {
     if result[i].part() is some(part) { evidence.is_downstream(evidence.troubles[i], part) }
@@ -117,7 +127,7 @@ data Standing {
 
 fn Evidence.standings(self) -> List<Standing> {
   claim result.size == @network.size()
-  claim every part in 0..result.size { knows_fresh_reports(self, part, result[part]) }
+  claim every part in 0..result.size { knows_reports(self, part, result[part]) }
 
   var standings = List<Standing>()
   for part in 0..@network.size() { standings.push(@standing(part)) }
@@ -125,14 +135,16 @@ fn Evidence.standings(self) -> List<Standing> {
   standings
 }
 
-spec fn knows_fresh_reports(evidence: Evidence, part: Int, standing: Standing) -> Bool {
-  if works_downstream(evidence, part) {
-    standing.last_working is some(at) and evidence.now < at + 30m
+spec fn knows_reports(evidence: Evidence, part: Int, standing: Standing) -> Bool {
+  every report in evidence.working {
+    if evidence.network.feeds(part, report.part) {
+      standing.last_working is some(last) and report.at <= last
+    }
   }
 }
 
 fn Evidence.standing(self, part: Int) -> Standing {
-  claim knows_fresh_reports(self, part, result)
+  claim knows_reports(self, part, result)
 
   var standing = Standing {
     last_working: @last_working(part),

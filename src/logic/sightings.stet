@@ -23,7 +23,29 @@ pub Sightings is store.Row {
 
 pub fn Sightings.of(at: Moment) -> Sightings { Sightings { recent: [at], is_latest_word: true } }
 
+// Whether it has a report from that moment or later.
+spec fn shows_since(sightings: Sightings, since: Moment) -> Bool {
+  (sightings.stood is some(at) and at >= since) or any at in sightings.recent { at >= since }
+}
+
+// The same, for a report that has stood for 30 minutes.
+spec fn has_stood_since(sightings: Sightings, since: Moment, now: Moment) -> Bool {
+  (sightings.stood is some(at) and at >= since)
+    or any at in sightings.recent { at >= since and now - at >= 30m }
+}
+
 pub fn Sightings.add(edit self, now: Moment) {
+  // A new report doesn't push out one that has stood, or one that may yet.
+  claim every since: Moment {
+    if has_stood_since(old self, since, now) { has_stood_since(self, since, now) }
+  }
+
+  claim every at in old @recent {
+    if now - at < 30m { @recent.has(at) }
+  }
+
+  claim @recent.has(now)
+
   @settle(now)
   @recent.push(now)
   @is_latest_word = true
@@ -31,6 +53,11 @@ pub fn Sightings.add(edit self, now: Moment) {
 
 // Call this for a word of trouble.
 pub fn Sightings.take_back(edit self, now: Moment) {
+  // Just the reports that have stood are left.
+  claim every since: Moment {
+    shows_since(self, since) == has_stood_since(old self, since, now)
+  }
+
   @settle(now)
   @recent.clear()
   @is_latest_word = false
@@ -44,11 +71,21 @@ fn Sightings.settle(edit self, now: Moment) {
 
 // The last report that can no longer be taken back.
 pub fn Sightings.last_standing(self, now: Moment) -> Moment? {
+  claim every since: Moment {
+    (result is some(at) and at >= since) == has_stood_since(self, since, now)
+  }
+
   later(@stood, @recent.filter(at => not is_fresh(at, now)).max())
 }
 
 // The last report that hasn't been taken back.
-pub fn Sightings.last(self) -> Moment? { later(@stood, @recent.max()) }
+pub fn Sightings.last(self) -> Moment? {
+  claim every since: Moment {
+    (result is some(at) and at >= since) == shows_since(self, since)
+  }
+
+  later(@stood, @recent.max())
+}
 
 fn later(first: Moment?, second: Moment?) -> Moment? {
   max(first else return second, second else return first)
