@@ -2,28 +2,35 @@
 
 ## Open questions about the spec
 
-1. **How long is a report fresh?** The spec doesn't say. Here it's 30 minutes, and an apartment's
-   later word on the same service replaces its earlier one. So if the boiler dies just after someone
-   reported hot water, it isn't blamed until they report again or the 30 minutes are up.
-2. **How much may a tenant infer?** Questions depend on the neighbors' answers, and so does the answer
-   to "is it just my apartment?". A tenant is told only a verdict and what to try next, with no
-   apartment, part, count, time or incident. Someone who knows that they share a pipe with a single
-   neighbor can still guess how that neighbor is doing. Hiding that would take the verdict away.
-3. **Is weak service "working"?** Here it's enough to stop a part being blamed for a total outage,
-   but the part can still be blamed for a partial one.
+1. **Should an old complaint of weak service stay out of a new outage too?** It doesn't always, since
+   weak complaints are weighed against each apartment's latest word. Say 1A is weak on Monday, and only
+   2A reports working. If 2A is out on Tuesday, nobody's latest word is "working", so both go in one
+   partial fault, and resolving that closes 1A's complaint.
 
 ## Rules that must always hold
 
 1. I'm never sent to a shared part for a total outage while a fresh report shows service working
-   downstream of it.
+   downstream of it. Fresh means under 30 minutes old. Fresh weak service rules out a total outage,
+   but not a partial one.
 2. My complaint is never lost or counted twice. It belongs to exactly one incident, through all merges
    and splits.
-3. My neighbors never see my answers.
+3. My neighbors never see my answers. They may have the verdict, the question and the request to try
+   a tap, even where my state can be guessed from those, and nothing more.
 4. Only my building's superintendent sees its incidents or changes its plan, and only someone he let
    in can speak for an apartment.
 5. I'm only asked to try a tap for my neighbors if I volunteered.
+6. If I report no service, and a neighbor's later report that hers works has stood for 30 minutes,
+   nothing she says afterwards puts my complaint on a part that feeds that tap.
 
 ## Other rules
+
+**Reports of working service**
+- A "yes" to a check that shows service working is such a report.
+- One that has stood for 30 minutes or more can't be taken back. It goes on clearing the complaints
+  made before it, even the apartment's own, whatever that apartment says later.
+- A word of trouble takes back the apartment's reports on that service that are under 30 minutes old,
+  and no older ones. Answering "no" or "skip" about another outlet does the same.
+- An apartment's reports outlast its tenant, and go only when a plan drops the apartment.
 
 **Blame**
 - A part needs all of the parts that feed it. Describe twin boilers that back each other up as one part.
@@ -32,9 +39,10 @@
 - A part seen working after a complaint was made stays cleared of that complaint, even once the report
   is stale. Reporting the trouble again starts over, and clears the complaint's answers.
 - Weak service can be blamed on a part that works for others, while the weak complaints outnumber the
-  working reports since the first of them. An inspection there or downstream overrules that.
+  working reports since the first of them. Only an apartment's latest word on a service is counted.
+  An inspection there or downstream overrules that.
 - An inspection that finds a part working counts as a working tap there. One that doesn't only
-  withdraws the last, and overrules no tenant.
+  withdraws the last, however old that is, and overrules no tenant.
 - A complaint is local if the tenant's checks found it, or every shared part that feeds it is cleared.
 - Total outages are visited before partial ones, then the part that feeds most, then the oldest.
 
