@@ -6,6 +6,9 @@
    weak complaints are weighed against each apartment's latest word. Say 1A is weak on Monday, and only
    2A reports working. If 2A is out on Tuesday, nobody's latest word is "working", so both go in one
    partial fault, and resolving that closes 1A's complaint.
+2. **Should an old inspection stand, as a tenant's report does?** It doesn't. Say the boiler is found
+   working on Monday, which makes 1A's complaint local. If it's found dead on Tuesday, Monday's finding
+   is withdrawn, so 1A can be put in the boiler's incident and closed with it.
 
 ## Rules that must always hold
 
@@ -41,8 +44,8 @@
 - Weak service can be blamed on a part that works for others, while the weak complaints outnumber the
   working reports since the first of them. Only an apartment's latest word on a service is counted.
   An inspection there or downstream overrules that.
-- An inspection that finds a part working counts as a working tap there. One that doesn't only
-  withdraws the last, however old that is, and overrules no tenant.
+- An inspection that finds a part working counts as a working tap there, and replaces the last of that
+  part. One that doesn't withdraws it, however old it is, which leaves none. It overrules no tenant.
 - A complaint is local if the tenant's checks found it, or every shared part that feeds it is cleared.
 - Total outages are visited before partial ones, then the part that feeds most, then the oldest.
 

@@ -44,18 +44,19 @@ fn Tapped.other(self) -> Tapped {
 
 fn sam() -> Superintendent { Superintendent { building: "b" } }
 
-fn resident(apartment: Int) -> Tenant {
-  Tenant { building: "b", apartment: "{apartment}", user_id: "tenant {apartment}" }
-}
-
 type World { state: State, now: Moment = Moment.epoch() }
+
+fn World.resident(self, apartment: Int) -> Tenant {
+  tenancy = @state.tenancies.get(("b", "{apartment}")) else panic("nobody lives there")
+  Tenant { building: "b", apartment: "{apartment}", user_id: tenancy.user_id }
+}
 
 fn World.new(shape: Shape) -> World {
   var state = State {}
   state.buildings.put("b", Building { name: "Elm Court", superintendent: "sam" })
   state.plans.put("b", shape.plan())
   for i in 0..5 {
-    state.tenancies.put(("b", "{i}"), Tenancy { user_id: resident(i).user_id })
+    state.tenancies.put(("b", "{i}"), Tenancy { user_id: "tenant {i}" })
   }
 
   World { state }
@@ -72,13 +73,13 @@ fn World.change(edit self, user_id: Str, make: fn(edit State, edit Tx) fails err
 }
 
 fn World.answer(edit self, apartment: Int, id: Str, check: Check, answer: Answer) {
-  tenant = resident(apartment)
+  tenant = @resident(apartment)
   @change(tenant.user_id, (state, tx) => state.answer(edit tx, tenant, id, check, answer))
 }
 
 fn World.report(edit self, apartment: Int, tapped: Tapped, level: Level) -> Text? {
   var id: Text? = none
-  tenant = resident(apartment)
+  tenant = @resident(apartment)
   @change(tenant.user_id, (state, tx) => {
     id = state.report(edit tx, tenant, tapped.service(), level)
   })
@@ -86,14 +87,28 @@ fn World.report(edit self, apartment: Int, tapped: Tapped, level: Level) -> Text
   id
 }
 
+fn World.move_in(edit self, apartment: Int, user_id: Str) {
+  var code = ""
+  @change("sam", (state, tx) => { code = state.invite(edit tx, sam(), "{apartment}") })
+  @change(user_id, (state, tx) => { _ = state.move_in(tx, code) })
+}
+
 type Reply = yes | no | skip
+
+fn Reply.answer(self) -> Answer {
+  Answer.from_name(@name) else panic("each reply is an answer")
+}
 
 type Step =
   | report(Number, Tapped, Level)
   | other_outlet_works(Number, Tapped)  // Complains, and then answers the check.
   | answer_other_outlet(Number, Tapped, Reply)
+  | finds_shutoff(Number, Tapped, Level)  // Reports, and then answers the check if it's trouble.
+  | answer_shutoff(Number, Tapped, Reply)
   | answer_about(Number, Tapped, Level)  // A check on the complaint about the other tap.
   | inspect(Number)
+  | withdraw_inspection(Number)
+  | remove_tenant(Number)  // The apartment is empty until its next report.
   | resolve_first
   | replan(Shape)
   | wait_ten_minutes
@@ -106,8 +121,12 @@ data Grievance {
   id: Text,
   is_weak: Bool,
   at: Moment,
-  is_inside: Bool = false,
+  other_outlet_works: Bool = false,
+  is_shut_off: Bool = false,
+  incident: Text = "",  // Where it was after the last step.
 }
+
+fn Grievance.is_inside(self) -> Bool { @other_outlet_works or @is_shut_off }
 
 // What has been said, and by when: the latest word on each tap, every report of working service
 // that hasn't been taken back, and each inspection.
@@ -117,8 +136,22 @@ type Model {
   reports: List<(Int, Tapped, Moment)> = [],
   open: List<Grievance> = [],
   inspections: List<(Int, Moment)> = [],
-  complaints: Set<Text> = Set(),
-  sent: Map<(Int, Int), Int> = Map(),  // by apartment and day
+  complaints: Map<Text, Text> = Map(),  // Who made each.
+  closed: Map<Text, (Status, Text)> = Map(),  // How each was closed, and in which incident.
+  tenants: List<Text?> = List.filled_by(5, i => some("tenant {i}")),  // by apartment
+  sent: Map<(Text, Int), Int> = Map(),  // by tenant and day
+}
+
+fn Model.tenant(self, apartment: Int) -> Text {
+  @tenants[apartment] else panic("nobody lives there")
+}
+
+fn Model.close(edit self, status: Status, is_closed: fn(Grievance) -> Bool) {
+  for it in @open {
+    if is_closed(it) { @closed[it.id] = (status, it.incident) }
+  }
+
+  @open.retain(it => not is_closed(it))
 }
 
 fn Model.shows_working(self, part: Int, now: Moment) -> Bool {
@@ -154,7 +187,7 @@ fn Model.is_cleared(self, part: Int, of: Grievance) -> Bool {
 
 fn Model.is_mostly_weak(self, part: Int) -> Bool {
   weak = @open.filter(it => {
-    it.is_weak and not it.is_inside and @feeds(part, it.apartment, it.tapped)
+    it.is_weak and not it.is_inside() and @feeds(part, it.apartment, it.tapped)
   })
 
   since = weak.map(it => it.at).min() else return false
@@ -166,7 +199,7 @@ fn Model.is_mostly_weak(self, part: Int) -> Bool {
 }
 
 fn Model.could_explain(self, part: Int, it: Grievance, now: Moment) -> Bool {
-  if it.is_inside or not @feeds(part, it.apartment, it.tapped) { return false }
+  if it.is_inside() or not @feeds(part, it.apartment, it.tapped) { return false }
   if it.is_weak { return not @is_cleared(part, it) or @is_mostly_weak(part) }
   not @is_cleared(part, it) and not @shows_working(part, now)
 }
@@ -184,8 +217,8 @@ fn Model.check_blame(self, grievance: Grievance, blame: Blame, now: Moment) {
   })
 
   if suspects.is_empty() {
-    is_local =
-      grievance.is_inside or parts.all(part => not @is_shared(part) or @is_cleared(part, grievance))
+    is_local = grievance.is_inside()
+      or parts.all(part => not @is_shared(part) or @is_cleared(part, grievance))
     expect blame == if is_local { :local } else { :unknown }
   } else {
     expect suspects.any(part => blame.part() == some("{part}"))
@@ -194,7 +227,8 @@ fn Model.check_blame(self, grievance: Grievance, blame: Blame, now: Moment) {
 
 // Counts a report or an answer that's about to be sent. Returns false if it should be refused.
 fn Model.may_send(edit self, apartment: Int, now: Moment) -> Bool {
-  edit count = @sent.get_or_insert((apartment, (now + 1ms).seconds() / 86_400), 0)
+  tenant = @tenant(apartment)
+  edit count = @sent.get_or_insert((tenant, (now + 1ms).seconds() / 86_400), 0)
   count += 1
   count <= 200
 }
@@ -206,6 +240,12 @@ fn send_report(
   tapped: Tapped,
   level: Level,
 ) -> Text? {
+  if model.tenants[apartment] is none {
+    newcomer = "tenant {apartment} from {world.now}"
+    world.move_in(apartment, newcomer)
+    model.tenants[apartment] = newcomer
+  }
+
   if not model.may_send(apartment, world.now) {
     expect world.report(apartment, tapped, level) fails error.Error { status: 429, .. }
     return none
@@ -227,10 +267,13 @@ fn Model.note_report(
   now: Moment,
 ) {
   @hear(apartment, tapped, level, now)
-  @open.retain(it => it.apartment != apartment or it.tapped != tapped)
-  if level is :working { return }
+  if level is :working {
+    return @close(:working_again, it => it.apartment == apartment and it.tapped == tapped)
+  }
+
   complaint = id else panic("trouble is kept as a complaint")
-  @complaints.add(complaint)
+  @open.retain(it => it.apartment != apartment or it.tapped != tapped)
+  @complaints[complaint] = @tenant(apartment)
   @open.push(Grievance { apartment, tapped, id: complaint, is_weak: level is :weak, at: now })
 }
 
@@ -262,11 +305,25 @@ fn answer_other_outlet(
   tapped: Tapped,
   reply: Reply,
 ) {
-  answer = Answer.from_name(reply.name) else panic("each reply is an answer")
+  answer = reply.answer()
   if not send_answer(edit world, edit model, apartment, tapped, :other_outlet, answer) { return }
   model.hear(apartment, tapped, if reply is :yes { :working } else { :out }, world.now)
   for edit it in model.open {
-    if it.apartment == apartment and it.tapped == tapped { it.is_inside = reply is :yes }
+    if it.apartment == apartment and it.tapped == tapped { it.other_outlet_works = reply is :yes }
+  }
+}
+
+// A valve says nothing of whether the service reaches the apartment, so this isn't a report.
+fn answer_shutoff(
+  edit world: World,
+  edit model: Model,
+  apartment: Int,
+  tapped: Tapped,
+  reply: Reply,
+) {
+  if not send_answer(edit world, edit model, apartment, tapped, :shutoff, reply.answer()) { return }
+  for edit it in model.open {
+    if it.apartment == apartment and it.tapped == tapped { it.is_shut_off = reply is :yes }
   }
 }
 
@@ -285,7 +342,8 @@ fn answer_about(
   }
 
   if not send_answer(edit world, edit model, apartment, tapped.other(), check, answer) { return }
-  opened = world.state.complaints.find(it => it.open, resident(apartment).tap(tapped.service()))
+  tap = world.resident(apartment).tap(tapped.service())
+  opened = world.state.complaints.find(it => it.open, tap)
   model.note_report(apartment, tapped, level, opened.map(((key, _)) => key.1), world.now)
 }
 
@@ -299,17 +357,32 @@ fn take_step(edit world: World, edit model: Model, step: Step) {
     }
     :answer_other_outlet(apartment, tapped, reply) =>
       answer_other_outlet(edit world, edit model, apartment, tapped, reply)
+    :finds_shutoff(apartment, tapped, level) => {
+      _ = send_report(edit world, edit model, apartment, tapped, level)
+      answer_shutoff(edit world, edit model, apartment, tapped, :yes)
+    }
+    :answer_shutoff(apartment, tapped, reply) =>
+      answer_shutoff(edit world, edit model, apartment, tapped, reply)
     :answer_about(apartment, tapped, level) =>
       answer_about(edit world, edit model, apartment, tapped, level)
     :inspect(part) => {
       world.change("sam", (state, tx) => state.inspect(edit tx, sam(), "{part}", true))
       model.inspections.push((part, world.now))
     }
+    :withdraw_inspection(part) => {
+      world.change("sam", (state, tx) => state.inspect(edit tx, sam(), "{part}", false))
+      model.inspections.retain(((seen, _)) => seen != part)
+    }
+    :remove_tenant(apartment) => {
+      leaver = model.tenants[apartment].take() else return
+      world.change("sam", (state, tx) => state.remove_tenant(edit tx, sam(), leaver))
+      model.close(:moved_out, it => it.apartment == apartment)
+    }
     :resolve_first => {
       rounds = world.state.rounds(sam())
       first = rounds.first() else return
       resolved = world.state.all_complaints_in(first.id).map(row => row.0)
-      model.open.retain(it => not resolved.has(it.id))
+      model.close(:resolved, it => resolved.has(it.id))
       world.change(
         "sam",
         (state, tx) => state.resolve(edit tx, sam(), first.id, first.incident.blame.part()),
@@ -337,6 +410,20 @@ fn State.all_complaints_in(self, incident: Str) -> List<(Text, Complaint)> {
   }
 }
 
+fn World.complaint(self, id: Str) -> Complaint {
+  @state.complaints.get(("b", id)) else panic("it's lost")
+}
+
+// The ids on every page of the tenant's list.
+fn World.listed_for(self, apartment: Int) -> List<Text> {
+  var found = List<Text>(), cursor = ""
+  loop {
+    page = @state.guided_complaints(@resident(apartment), cursor, 3, @now)
+    found.extend(page.items.map(item => item.id))
+    cursor = page.next else return found
+  }
+}
+
 fn check_history(shape: Shape, steps: [Step]) {
   var world = World(shape), model = Model { shape }
   for step in steps {
@@ -353,10 +440,22 @@ fn check_history(shape: Shape, steps: [Step]) {
     }
 
     for grievance in model.open {
-      complaint = world.state.complaints.get(("b", grievance.id)) else panic("it's lost")
+      complaint = world.complaint(grievance.id)
       expect complaint.status is :open
       blame = world.state.finding(sam(), complaint.incident).incident.blame
       model.check_blame(grievance, blame, world.now)
+    }
+
+    for edit grievance in model.open { grievance.incident = world.complaint(grievance.id).incident }
+    for id, closing in model.closed {
+      expect (world.complaint(id).status, world.complaint(id).incident) == closing
+    }
+
+    // Each tenant is shown all of their own complaints, and none of the last tenant's.
+    for apartment, tenant in model.tenants {
+      user_id = tenant else continue
+      own = model.complaints.keys().filter(id => model.complaints.get(id) == some(user_id))
+      expect world.listed_for(apartment).sorted() == own.sorted()
     }
 
     // Reading every incident, open or not, finds each complaint once.
@@ -381,7 +480,13 @@ test "through any history, no cleared part is blamed and no complaint is lost" (
 }
 
 // What one neighbor may go on to say about her hot water.
-type Afterthought = report(Level) | other_outlet(Reply) | check(Level) | wait_ten_minutes
+type Afterthought =
+  | report(Level)
+  | other_outlet(Reply)
+  | shutoff(Reply)
+  | check(Level)
+  | move_out
+  | wait_ten_minutes
 
 // Few histories are about one tap for long enough that its reports stand, or are taken back.
 test "whatever a neighbor goes on to say, just her reports that stood keep a part cleared" (
@@ -402,8 +507,31 @@ test "whatever a neighbor goes on to say, just her reports that stood keep a par
   later: List<Step> = afterthoughts.map(afterthought => match afterthought {
     :report(level) => Step.report(1, :hot, level)
     :other_outlet(reply) => Step.answer_other_outlet(1, :hot, reply)
+    :shutoff(reply) => Step.answer_shutoff(1, :hot, reply)
     :check(level) => Step.answer_about(1, :hot, level)
+    :move_out => Step.remove_tenant(1)
     :wait_ten_minutes => Step.wait_ten_minutes
+  })
+
+  check_history(shape, opening + later)
+}
+
+// What the superintendent may go on to do.
+type Visit = inspect(Number) | withdraw(Number) | remove(Number) | wait_half_an_hour
+
+// Few histories withdraw an inspection, or remove a tenant, while the blame hangs on it.
+test "the blame follows inspections that are withdrawn, and tenants who are removed" (
+  shape: Shape,
+  levels: [Level; 5],
+  visits: List<Visit>,
+) {
+  set_time_limit(120s)
+  opening = List.filled_by(5, i => Step.report(Number(i), :hot, levels[i]))
+  later: List<Step> = visits.map(visit => match visit {
+    :inspect(part) => Step.inspect(part)
+    :withdraw(part) => Step.withdraw_inspection(part)
+    :remove(apartment) => Step.remove_tenant(apartment)
+    :wait_half_an_hour => Step.wait_half_an_hour
   })
 
   check_history(shape, opening + later)
