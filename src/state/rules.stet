@@ -97,9 +97,14 @@ pub State is saved_state.Stored {
 
     tx.guard_rule("every complaint is in an incident, which is open while it is", in_an_incident)
 
-    is_fair =
-      changed_buildings(before, after).all(building => after.blames_fairly(building, tx.now))
-    tx.guard_rule("no outage is blamed on a part with fresh service downstream", is_fair)
+    for building in changed_buildings(before, after) {
+      signs = after.signs_of_service(building, tx.now)
+      is_fair = after.blames_outages_fairly(building, signs)
+      tx.guard_rule("no outage is blamed on a part with fresh service downstream", is_fair)
+
+      stays_cleared = after.blames_complaints_fairly(building, signs)
+      tx.guard_rule("a cleared part isn't blamed for a complaint of no service", stays_cleared)
+    }
   }
 }
 
@@ -131,37 +136,71 @@ fn note(edit buildings: Set<Text>, building: Str) -> Bool {
   true
 }
 
+// What's been seen at each part, or downstream of it.
+data Signs { last_working: Map<Text, Moment>, last_weak: Map<Text, Moment>, now: Moment }
+
+fn Signs.is_working(self, part: Str) -> Bool {
+  @last_working.get(part) is some(at) and @now - at < 30m
+}
+
+fn Signs.is_weak(self, part: Str) -> Bool { @last_weak.get(part) is some(at) and @now - at < 30m }
+
+fn State.blames_outages_fairly(self, building: Str, signs: Signs) -> Bool {
+  not @incidents.all_with_key(it => it.open, building).values().any(incident => {
+    incident.blame is :outage(part) and (signs.is_working(part) or signs.is_weak(part))
+  })
+}
+
+// For a tenant with no service, a part is cleared by a fresh report, or by any that followed their
+// complaint. That holds even if its fault is called partial.
+fn State.blames_complaints_fairly(self, building: Str, signs: Signs) -> Bool {
+  @complaints.all_by(it => it.open).under(building).values().all(complaint => {
+    if complaint.symptom is :weak { return true }
+    part = @incidents.get((building, complaint.incident))?.blame.part() else return true
+    worked_at = signs.last_working.get(part) else return true
+    worked_at < complaint.reported_at and not signs.is_working(part)
+  })
+}
+
 // This goes by the saved names, and deliberately shares no logic with the diagnosis. So it also
 // covers the code that gathers the evidence and saves the result, which the proofs don't.
-fn State.blames_fairly(self, building: Str, now: Moment) -> Bool {
+fn State.signs_of_service(self, building: Str, now: Moment) -> Signs {
   plan = @plan_of(building)
-  var waiting = List<Text>()
+  var working = List<(Text, Moment)>(), weak = List<(Text, Moment)>()
   for apartment in plan.apartments {
     for service in Service.all {
       part = apartment.supply(service) else continue
-      if @has_fresh_service((building, apartment.name, service.name), now) { waiting.push(part) }
+      tap = (building, apartment.name, service.name)
+      if @working.get(tap)?.last() is some(at) { working.push((part, at)) }
+      if @complaints.find(it => it.open, tap) is some((_, complaint))
+          and complaint.symptom is :weak {
+        weak.push((part, complaint.reported_at))
+      }
     }
   }
 
-  for ((_, part), at) in @inspections.all().under(building).to_list() {
-    if now - at < 30m { waiting.push(part) }
-  }
+  for ((_, part), at) in @inspections.all().under(building).to_list() { working.push((part, at)) }
 
-  feeders = Map.of(plan.parts, part => (part.name, part.fed_by))
-  var cleared = Set<Text>()
-  while waiting.pop() is some(part) {
-    if cleared.has(part) { continue }
-    cleared.add(part)
-    waiting.extend(feeders.get(part) else panic("a plan is checked before it's saved"))
+  Signs {
+    last_working: last_downstream(plan, working),
+    last_weak: last_downstream(plan, weak),
+    now,
   }
-
-  open = @incidents.all_with_key(it => it.open, building).values()
-  not open.any(incident => incident.blame is :outage(part) and cleared.has(part))
 }
 
-fn State.has_fresh_service(self, tap: (Text, Text, Text), now: Moment) -> Bool {
-  if @working.get(tap)?.last() is some(at) and now - at < 30m { return true }
-  @complaints.find(it => it.open, tap) is some((_, complaint))
-    and complaint.symptom is :weak
-    and now - complaint.reported_at < 30m
+// For each part, the latest of the reports that are at it or downstream of it.
+fn last_downstream(plan: Plan, reports: [(Text, Moment)]) -> Map<Text, Moment> {
+  feeders = Map.of(plan.parts, part => (part.name, part.fed_by))
+
+  // The latest is on top, so it has gone all the way upstream before an earlier one starts.
+  var waiting = reports.sorted_by(((_, at)) => at), last = Map<Text, Moment>()
+  while waiting.pop() is some((part, at)) {
+    if last.has(part) { continue }
+    last[part] = at
+    for feeder in feeders.get(part) else panic("a plan is checked before it's saved") {
+      waiting.push((feeder, at))
+    }
+  }
+
+  last
 }

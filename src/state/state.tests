@@ -138,6 +138,50 @@ test "an outage can't be blamed on a part with fresh service downstream" {
   expect found == expected
 }
 
+const cleared_rule = "a cleared part isn't blamed for a complaint of no service"
+
+// Ann's complaint is `age` old, and so blamed. Her radiator was warm `report_age` ago.
+fn rule_against(blame: Blame, symptom: Symptom, age: Duration, report_age: Duration) -> Text {
+  broken_rule("ann", state => {
+    state.incidents.put(("b", "i"), Incident { blame, opened_at: Moment.epoch() })
+    state.complaints.put(("b", "c"), Complaint {
+      ..cold_shower(),
+      symptom,
+      reported_at: Moment.epoch() - age,
+    })
+
+    state.working.put(("b", "1A", "heat"), Sightings.of(Moment.epoch() - report_age))
+  })
+}
+
+test "no service can't be put down to a part that has worked since, however long ago" {
+  blame = each(Blame.outage("boiler"), Blame.partial("boiler"), Blame.outage("riser"))
+  (report_age, rule) = each((30m, cleared_rule), (24h, cleared_rule), (24h + 1ms, ""))
+  expect rule_against(blame, :out, 24h, report_age) == rule
+}
+
+test "no service can't be put down to a partial fault of a part that has just worked" {
+  expect rule_against(:partial("boiler"), :out, 0s, 30m - 1ms) == cleared_rule
+  expect rule_against(:partial("boiler"), :out, 0s, 30m) == ""
+}
+
+test "weak service can be put down to a part that works for others" {
+  expect rule_against(:partial("boiler"), :weak, 24h, each(1m, 1h)) == ""
+}
+
+test "a part is cleared by its latest report, and not by one upstream of it" {
+  (boiler_age, riser_age) = each((1h, 3h), (3h, 1h))
+  blamed = each("boiler", "riser")
+  before = sample()
+  var after = copy before
+  after.incidents.put(("b", "i"), Incident { blame: :outage(blamed), opened_at: Moment.epoch() })
+  after.inspections.put(("b", "boiler"), Moment.epoch() + 2h - boiler_age)
+  after.inspections.put(("b", "riser"), Moment.epoch() + 2h - riser_age)
+  var tx = saved_state.fake_tx("sam", Moment.epoch() + 2h)
+  saved_state.run_rules(before, after, edit tx)
+  expect (tx.broken_rule is none) == (blamed == "riser" and riser_age == 3h)
+}
+
 test "only its superintendent inspects a building's parts" {
   (user_id, rule) =
     each(("sam", ""), ("ann", "only its superintendent inspects a building's parts"))
