@@ -2,7 +2,7 @@
 import tasks
 import server/access_test { Customer }
 import server/request_search
-import server/scenarios { TestClient, anonymous }
+import server/scenarios { Reply, TestClient, anonymous, wait }
 import server/two_worlds
 import ./scenes { elm_court, new_superintendent, Person, with_server }
 
@@ -91,6 +91,76 @@ test "a tenant can't tell how a neighbor answered a check" {
       () => ann.answer(id, "shutoff", "skip"),
     )
   })
+}
+
+// No route shows a report of working service by itself, and a secret has to show to its owner. So
+// here and below, the report closes a complaint.
+test "a tenant can't tell which neighbor reported working service" {
+  set_time_limit(5m)
+  two_worlds.run(with_server, worlds => {
+    sam = new_superintendent()
+    (outsiders, ann, di) = (guided_neighbors(sam), sam.new_tenant("2A"), sam.new_tenant("3A"))
+    for neighbor in [ann, di] { _ = neighbor.complain() }
+    _ = worlds.secretly_either(
+      owner: sam.client,
+      outsiders,
+      () => ann.report("hot_water", "working"),
+      () => di.report("hot_water", "working"),
+    )
+  })
+}
+
+test "a tenant can't tell that a neighbor's report was taken back" {
+  set_time_limit(5m)
+  two_worlds.run(with_server, worlds => {
+    sam = new_superintendent()
+    (outsiders, ann) = (guided_neighbors(sam), sam.new_tenant("2A"))
+    _ = worlds.secretly_either(
+      owner: ann.client,
+      outsiders,
+      () => {
+        _ = ann.report("hot_water", "working")
+        ann.report("hot_water", "out")
+      },
+      () => ann.report("hot_water", "out"),
+    )
+  })
+}
+
+test "a tenant can't tell that a neighbor volunteers" {
+  set_time_limit(5m)
+  two_worlds.run(with_server, worlds => {
+    sam = new_superintendent()
+    (outsiders, ann) = (guided_neighbors(sam), sam.new_tenant("2A"))
+    _ = worlds.secretly(
+      owner: ann.client,
+      outsiders,
+      () => ann.put("/my/volunteering", `{"is_volunteer":true}`),
+    )
+  })
+}
+
+test "a tenant can't tell when a neighbor complained, or said that it works" {
+  set_time_limit(5m)
+  is_mended = each(false, true)
+  two_worlds.run(with_server, worlds => {
+    sam = new_superintendent()
+    (outsiders, ann) = (guided_neighbors(sam), sam.new_tenant("2A"))
+    _ = worlds.secretly_either(
+      owner: ann.client,
+      outsiders,
+      () => {
+        wait(20m)
+        cold_spell(ann, is_mended)
+      },
+      () => cold_spell(ann, is_mended),
+    )
+  })
+}
+
+fn cold_spell(tenant: Person, is_mended: Bool) -> Reply {
+  complaint = tenant.report("hot_water", "out")
+  if is_mended { tenant.report("hot_water", "working") } else { complaint }
 }
 
 // This runs many times, with the requests in other orders, and with crashes and disk faults.
