@@ -78,7 +78,7 @@ rules, and the open questions.
 |-|-|-|-|
 | No total outage is blamed on a part with a fresh report of service downstream | The diagnosis never does it, for any evidence that it's given, and its idea of downstream misses no chain of links | What's saved obeys it, by a separate check that starts from the stored plan and reports | That a part that has really failed is found, and the order of visits |
 | A report of working service that has stood for 30 minutes keeps earlier complaints of no service off the parts that feed it | A word of trouble takes back just the reports under 30 minutes old, and a new report doesn't push out one that has stood. The diagnosis never puts such a complaint on a part with a later report downstream, for any evidence that it's given | No report that has stood is taken back, unless a plan drops its apartment. No complaint of no service is saved on a part with a later or a fresh report downstream, even as a partial fault | That each report and answer is recorded and reaches the diagnosis, and how weak complaints are weighed |
-| Every complaint belongs to exactly one incident | No route or job removes a complaint. The grouping puts each in one group, together just when the same part is blamed, and gives no incident to two groups | Each complaint's one incident exists, and is open while the complaint is | Which incident carries on, and the record of merges and splits |
+| Every complaint belongs to exactly one incident | No route or job removes a complaint, or leaves one without an incident that's open while it is. The grouping puts each in one group, together just when the same part is blamed, and gives no incident to two groups | Each complaint's one incident exists, and is open while the complaint is | Which incident carries on, and the record of merges and splits |
 | Tenants never see a neighbor's answers | The two functions that give a tenant complaints return only that tenant's | | That no reply shows more. Neighbors' answers do shape the verdict, the question and the request to try a tap |
 | Only the right people see or change a building | The two functions that admit callers admit only a building's superintendent to run it, and only an apartment's tenant to speak for it | Plans, invitations, inspections, tenancies and tenants' words are changed only by those who may | That each route asks for the right one, and that codes expire |
 | Only volunteers are asked to try a tap for others | The function that picks a tap picks none for anyone else | Nobody is volunteered by someone else | That the tap is worth trying |

@@ -50,6 +50,7 @@ pub data Move { incident: Text, group: Int, count: Int }
 // tie those from the older incident, whose id sorts first.
 pub fn moves(incidents: [Text], groups: [Int]) -> List<Move> {
   require incidents.size == groups.size
+  claim every move in result { incidents.has(move.incident) }
 
   var counts = Map<(Text, Int), Int>()
   for number, incident in incidents { counts.increment((incident, groups[number])) }
@@ -62,6 +63,7 @@ pub fn moves(incidents: [Text], groups: [Int]) -> List<Move> {
 // incident that gets no group has been merged.
 pub fn carry_on(largest_first: [Move]) -> Map<Int, Text> {
   claim has_no_repeats(result)
+  claim every _, incident in result { largest_first.any(move => move.incident == incident) }
 
   var kept = Map<Int, Text>(), taken = Set<Text>()
   for move in largest_first {

@@ -97,14 +97,17 @@ pub State is saved_state.Stored {
 
     tx.guard_rule("every complaint is in an incident, which is open while it is", in_an_incident)
 
-    for building in changed_buildings(before, after) {
-      signs = after.signs_of_service(building, tx.now)
-      is_fair = after.blames_outages_fairly(building, signs)
-      tx.guard_rule("no outage is blamed on a part with fresh service downstream", is_fair)
-
-      stays_cleared = after.blames_complaints_fairly(building, signs)
-      tx.guard_rule("a cleared part isn't blamed for a complaint of no service", stays_cleared)
+    // Only a test that breaks a rule on purpose skips these.
+    if not tx.skips_proof {
+      proved require if before.files_every_complaint() { after.files_every_complaint() }
     }
+
+    changed = changed_buildings(before, after).map(it => after.signs_of_service(it, tx.now))
+    is_fair = changed.all(signs => after.blames_outages_fairly(signs))
+    tx.guard_rule("no outage is blamed on a part with fresh service downstream", is_fair)
+
+    stays_cleared = changed.all(signs => after.blames_complaints_fairly(signs))
+    tx.guard_rule("a cleared part isn't blamed for a complaint of no service", stays_cleared)
   }
 }
 
@@ -136,8 +139,13 @@ fn note(edit buildings: Set<Text>, building: Str) -> Bool {
   true
 }
 
-// What's been seen at each part, or downstream of it.
-data Signs { last_working: Map<Text, Moment>, last_weak: Map<Text, Moment>, now: Moment }
+// What's been seen at each of a building's parts, or downstream of it.
+data Signs {
+  building: Text,
+  last_working: Map<Text, Moment>,
+  last_weak: Map<Text, Moment>,
+  now: Moment,
+}
 
 fn Signs.is_working(self, part: Str) -> Bool {
   @last_working.get(part) is some(at) and @now - at < 30m
@@ -145,18 +153,18 @@ fn Signs.is_working(self, part: Str) -> Bool {
 
 fn Signs.is_weak(self, part: Str) -> Bool { @last_weak.get(part) is some(at) and @now - at < 30m }
 
-fn State.blames_outages_fairly(self, building: Str, signs: Signs) -> Bool {
-  not @incidents.all_with_key(it => it.open, building).values().any(incident => {
+fn State.blames_outages_fairly(self, signs: Signs) -> Bool {
+  not @incidents.all_with_key(it => it.open, signs.building).values().any(incident => {
     incident.blame is :outage(part) and (signs.is_working(part) or signs.is_weak(part))
   })
 }
 
 // For a tenant with no service, a part is cleared by a fresh report, or by any that followed their
 // complaint. That holds even if its fault is called partial.
-fn State.blames_complaints_fairly(self, building: Str, signs: Signs) -> Bool {
-  @complaints.all_by(it => it.open).under(building).values().all(complaint => {
+fn State.blames_complaints_fairly(self, signs: Signs) -> Bool {
+  @complaints.all_by(it => it.open).under(signs.building).values().all(complaint => {
     if complaint.symptom is :weak { return true }
-    part = @incidents.get((building, complaint.incident))?.blame.part() else return true
+    part = @incidents.get((signs.building, complaint.incident))?.blame.part() else return true
     worked_at = signs.last_working.get(part) else return true
     worked_at < complaint.reported_at and not signs.is_working(part)
   })
@@ -182,6 +190,7 @@ fn State.signs_of_service(self, building: Str, now: Moment) -> Signs {
   for ((_, part), at) in @inspections.all().under(building).to_list() { working.push((part, at)) }
 
   Signs {
+    building,
     last_working: last_downstream(plan, working),
     last_weak: last_downstream(plan, weak),
     now,

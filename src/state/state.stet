@@ -4,6 +4,7 @@ part access
 part buildings
 part complaints
 part incidents
+part promises
 part rules
 part tenant_view
 part tenants
@@ -20,7 +21,7 @@ import server/saved_state { Tx }
 import server/store
 import ../logic/checks { Answer, Answered, Check, Verdict }
 import ../logic/diagnosis { Cause, Evidence, Symptom, Trouble, Working }
-import ../logic/grouping
+import ../logic/grouping { Move }
 import ../logic/plan { Layout, Name, Plan, Service }
 import ../logic/sightings { Sightings }
 

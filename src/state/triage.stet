@@ -43,6 +43,8 @@ pub fn review_when_due() {
 data Survey { layout: Layout, ids: List<Text>, complaints: List<Complaint>, evidence: Evidence }
 
 fn State.survey(self, building: Str, now: Moment) -> Survey {
+  claim result.lists_open_complaints(self, building)
+
   layout = @layout_of(building)
   open = @complaints.all_by(it => it.open).under(building).to_list()
   troubles = open.map(((_, complaint)) => Trouble {
@@ -81,6 +83,20 @@ fn State.survey(self, building: Str, now: Moment) -> Survey {
   }
 }
 
+// It has each of the building's open complaints, and no others.
+spec fn Survey.lists_open_complaints(self, state: State, building: Str) -> Bool {
+  @ids.size == @complaints.size
+    and (every i in 0..@ids.size {
+      state.complaints.row((building, @ids[i])) == some(@complaints[i])
+        and @complaints[i].status is :open
+    })
+    and every id: Text {
+      if state.complaints.row((building, id)) is some(complaint) and complaint.status is :open {
+        @ids.has(id)
+      }
+    }
+}
+
 fn service_named(name: Str) -> Service {
   Service.from_name(name) else panic("a key names a service")
 }
@@ -106,6 +122,8 @@ fn Survey.blame(self, cause: Cause) -> Blame {
 
 // Diagnoses the building's open complaints afresh, and leaves one open incident for each fault.
 fn State.triage(edit self, edit tx: Tx, building: Str) {
+  claim if (old self).files_every_complaint() { @files_every_complaint() }
+
   survey = @survey(building, tx.now)
   match survey.evidence.next_expiry() {
     some(at) => @reviews.put(building, at)
@@ -116,9 +134,34 @@ fn State.triage(edit self, edit tx: Tx, building: Str) {
 }
 
 fn State.regroup(edit self, edit tx: Tx, building: Str, survey: Survey) {
+  proved require survey.lists_open_complaints(self, building)
+  claim if (old self).files_every_complaint() { @files_every_complaint() }
+
   causes = diagnosis.diagnose(survey.evidence)
   groups = grouping.group(causes)
   moves = grouping.moves(survey.complaints.map(complaint => complaint.incident), groups)
+
+  incident_of = @choose_incidents(edit tx, building, moves)
+  @set_blames(building, incident_of, causes.map(cause => survey.blame(cause)))
+  @assign(building, survey.ids, groups, incident_of)
+  @end_other_incidents(tx, building, moves, incident_of)
+}
+
+spec fn State.is_open(self, building: Str, id: Str) -> Bool {
+  @incidents.row((building, id)) is some(incident) and incident.ended_at is none
+}
+
+// Returns each group's incident, which is a new one if the group has split off.
+fn State.choose_incidents(edit self, edit tx: Tx, building: Str, moves: [Move]) -> Map<Int, Text> {
+  claim every key: (Text, Text) {
+    if key.0 != building or (old @incidents).row(key) is not none {
+      @incidents.row(key) == (old @incidents).row(key)
+    }
+  }
+
+  claim if every move in moves { (old self).is_open(building, move.incident) } {
+    every _, id in result { @is_open(building, id) }
+  }
 
   var incident_of = grouping.carry_on(moves)
   for move in moves {
@@ -126,12 +169,84 @@ fn State.regroup(edit self, edit tx: Tx, building: Str, survey: Survey) {
     incident_of[move.group] = @open_incident(edit tx, building, split_from: move.incident)
   }
 
-  for group, id in incident_of { @set_blame((building, id), survey.blame(causes[group])) }
-  for number, id in survey.ids {
-    @assign(building, id, incident_of.get(groups[number]) else panic("each group has an incident"))
+  incident_of
+}
+
+// This and `assign` leave a row alone if it's right, since most are, and each edit is journaled.
+fn State.set_blames(edit self, building: Str, incident_of: Map<Int, Text>, blames: [Blame]) {
+  claim every key: (Text, Text) {
+    @incidents.row(key)?.ended_at == (old @incidents).row(key)?.ended_at
+      and (@incidents.row(key) is none) == ((old @incidents).row(key) is none)
   }
 
-  // An incident that lost its open complaints was merged into the one that took the most.
+  for group, id in incident_of {
+    incident = @incidents.get((building, id)) else panic("a complaint's incident exists")
+    if incident.blame != blames[group] {
+      @incidents.put((building, id), Incident { ..incident, blame: blames[group] })
+    }
+  }
+}
+
+// Puts each of these complaints in its group's incident.
+fn State.assign(edit self, building: Str, ids: [Text], groups: [Int], incident_of: Map<Int, Text>) {
+  claim every key: (Text, Text) {
+    if key.0 == building and ids.has(key.1) {
+      any i in 0..ids.size {
+        ids[i] == key.1 and @is_assigned(old self, key, groups.get(i), incident_of)
+      }
+    } else {
+      @complaints.row(key) == (old @complaints).row(key)
+    }
+  }
+
+  for number, id in ids {
+    invariant every key: (Text, Text) {
+      if key.0 == building and ids[..number].has(key.1) {
+        any i in 0..number {
+          ids[i] == key.1 and @is_assigned(old self, key, groups.get(i), incident_of)
+        }
+      } else {
+        @complaints.row(key) == (old @complaints).row(key)
+      }
+    }
+
+    incident = incident_of.get(groups[number]) else panic("each group has an incident")
+    complaint = @complaints.get((building, id)) else panic("the survey has just found it")
+    if complaint.incident != incident {
+      @complaints.put((building, id), Complaint { ..complaint, incident })
+    }
+  }
+}
+
+spec fn State.is_assigned(
+  self,
+  before: State,
+  key: (Text, Text),
+  group: Int?,
+  incident_of: Map<Int, Text>,
+) -> Bool {
+  before.complaints.row(key) is some(was)
+    and group is some(number)
+    and incident_of.get(number) is some(incident)
+    and @complaints.row(key) == some(Complaint { ..was, incident })
+}
+
+// An incident that lost its open complaints was merged into the one that took the most.
+fn State.end_other_incidents(
+  edit self,
+  tx: Tx,
+  building: Str,
+  moves: [Move],
+  incident_of: Map<Int, Text>,
+) {
+  claim every key: (Text, Text) {
+    if key.0 != building or incident_of.values().has(key.1) {
+      @incidents.row(key) == (old @incidents).row(key)
+    } else {
+      (@incidents.row(key) is none) == ((old @incidents).row(key) is none)
+    }
+  }
+
   var successors = Map<Text, Text>()
   for move in reverse moves {
     successors[move.incident] = incident_of.get(move.group) else panic("each group has an incident")
@@ -156,17 +271,4 @@ fn State.open_incident(
   id = tx.new_id()
   @incidents.insert((building, id), Incident { opened_at: tx.now, split_from })
   id
-}
-
-// This and `assign` leave a row alone if it's right, since most are, and each edit is journaled.
-fn State.set_blame(edit self, key: (Text, Text), take blame: Blame) {
-  incident = @incidents.get(key) else panic("a complaint's incident exists")
-  if incident.blame != blame { @incidents.put(key, Incident { ..incident, blame }) }
-}
-
-fn State.assign(edit self, building: Str, id: Str, incident: Str) {
-  complaint = @complaints.get((building, id)) else panic("the survey has just found it")
-  if complaint.incident != incident {
-    @complaints.put((building, id), Complaint { ..complaint, incident })
-  }
 }
