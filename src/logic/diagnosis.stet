@@ -104,14 +104,14 @@ pub fn diagnose(evidence: Evidence) -> List<Cause> {
 
 spec fn works_downstream(evidence: Evidence, part: Int) -> Bool {
   any report in evidence.working {
-    evidence.now < report.at + 30m and evidence.network.feeds(part, report.part)
+    evidence.now - report.at < 30m and evidence.network.feeds(part, report.part)
   }
 }
 
 spec fn is_weak_downstream(evidence: Evidence, part: Int) -> Bool {
   any trouble in evidence.troubles {
     trouble.symptom is :weak
-      and evidence.now < trouble.at + 30m
+      and evidence.now - trouble.at < 30m
       and trouble.supply is some(supply)
       and evidence.network.feeds(part, supply)
   }

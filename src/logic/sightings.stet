@@ -24,7 +24,7 @@ pub Sightings is store.Row {
 pub fn Sightings.of(at: Moment) -> Sightings { Sightings { recent: [at], is_latest_word: true } }
 
 // Whether it has a report from that moment or later.
-spec fn shows_since(sightings: Sightings, since: Moment) -> Bool {
+pub spec fn shows_since(sightings: Sightings, since: Moment) -> Bool {
   (sightings.stood is some(at) and at >= since) or any at in sightings.recent { at >= since }
 }
 

@@ -48,6 +48,8 @@ fn State.plan_of(self, building: Str) -> Plan {
 }
 
 fn State.layout_of(self, building: Str) -> Layout {
+  claim @plans.row(building) is some(plan) and result.follows(plan)
+
   Layout.of(@plan_of(building)) catch _ { panic("a plan is checked before it's saved") }
 }
 

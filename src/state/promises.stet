@@ -13,4 +13,31 @@ spec fn State.files_every_complaint(self) -> Bool {
   }
 }
 
+// Whether service has been reported working at that moment or later, at the part or downstream of
+// it, by a tenant who hasn't taken that back or by the superintendent.
+spec fn State.has_worked_since(self, building: Str, part: Str, since: Moment) -> Bool {
+  @plans.row(building) is some(plan)
+    and ((any apartment: Text, service: Service {
+      @working.row((building, apartment, service.name)) is some(seen)
+        and shows_since(seen, since)
+        and plan.feeds_tap(part, apartment, service)
+    })
+      or any inspected: Text {
+        @inspections.row((building, inspected)) is some(at)
+          and at >= since
+          and plan.feeds(part, inspected)
+      })
+}
+
+// The same, for an open complaint of weak service.
+spec fn State.has_been_weak_since(self, building: Str, part: Str, since: Moment) -> Bool {
+  @plans.row(building) is some(plan) and any id: Text {
+    @complaints.row((building, id)) is some(complaint)
+      and complaint.status is :open
+      and complaint.symptom is :weak
+      and complaint.reported_at >= since
+      and plan.feeds_tap(part, complaint.apartment, complaint.service)
+  }
+}
+
 pub proof fn a_new_server_keeps_its_promises() { claim State {}.files_every_complaint() }

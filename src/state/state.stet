@@ -23,7 +23,7 @@ import ../logic/checks { Answer, Answered, Check, Verdict }
 import ../logic/diagnosis { Cause, Evidence, Symptom, Trouble, Working }
 import ../logic/grouping { Move }
 import ../logic/plan { Layout, Name, Plan, Service }
-import ../logic/sightings { Sightings }
+import ../logic/sightings { Sightings, shows_since }
 
 pub type State {
   buildings: store.Table<Text, Building, store.InMemory, BuildingIndexes> = store.Table(),

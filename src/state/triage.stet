@@ -43,11 +43,12 @@ pub fn review_when_due() {
 data Survey { layout: Layout, ids: List<Text>, complaints: List<Complaint>, evidence: Evidence }
 
 fn State.survey(self, building: Str, now: Moment) -> Survey {
-  claim result.lists_open_complaints(self, building)
+  claim @are_open_complaints(building, result.ids, result.complaints)
+  claim result.has_all_evidence(self, building) and result.evidence.now == now
 
   layout = @layout_of(building)
-  open = @complaints.all_by(it => it.open).under(building).to_list()
-  troubles = open.map(((_, complaint)) => Trouble {
+  (ids, complaints) = @open_complaints(building)
+  troubles = complaints.map(complaint => Trouble {
     apartment: complaint.apartment,
     supply: layout.supply(complaint.apartment, complaint.service),
     symptom: complaint.symptom,
@@ -55,44 +56,110 @@ fn State.survey(self, building: Str, now: Moment) -> Survey {
     is_inside: checks.is_inside(complaint.answers),
   })
 
+  evidence = Evidence {
+    network: layout.network,
+    apartments_fed: layout.apartments_fed(),
+    troubles,
+    working: @working_taps(building, layout) + @working_parts(building, layout),
+    now,
+  }
+
+  Survey { layout, ids, complaints, evidence }
+}
+
+fn State.open_complaints(self, building: Str) -> (List<Text>, List<Complaint>) {
+  claim @are_open_complaints(building, result.0, result.1)
+
+  open = @complaints.all_by(it => it.open).under(building).to_list()
+  (open.map(((key, _)) => key.1), open.map(row => row.1))
+}
+
+fn State.working_taps(self, building: Str, layout: Layout) -> List<Working> {
+  claim every apartment: Text, service: Service {
+    if @working.row((building, apartment, service.name)) is some(seen) {
+      has_report(result, layout.supply(apartment, service), seen)
+    }
+  }
+
+  rows = @working.all().under(building).to_list()
   var working = List<Working>()
-  for ((_, apartment, service), seen) in @working.all().under(building).to_list() {
+  for done, ((_, apartment, service), seen) in rows {
+    invariant every (tap, earlier) in rows[..done] {
+      Service.from_name(tap.2) is some(named)
+        and has_report(working, layout.supply(tap.1, named), earlier)
+    }
+
     part = layout.supply(apartment, service_named(service)) else continue
     at = seen.last() else continue
     working.push(Working { part, at, is_latest_word: seen.is_latest_word })
   }
 
-  for ((_, name), at) in @inspections.all().under(building).to_list() {
-    part = layout.number_of(name) else panic("an inspection is removed with its part")
-    working.push(Working { part, at, is_inspection: true })
-  }
+  working
+}
 
-  evidence = Evidence {
-    network: layout.network,
-    apartments_fed: layout.apartments_fed(),
-    troubles,
-    working,
-    now,
-  }
-
-  Survey {
-    layout,
-    ids: open.map(((key, _)) => key.1),
-    complaints: open.map(row => row.1),
-    evidence,
+spec fn has_report(working: [Working], supply: Int?, seen: Sightings) -> Bool {
+  every since: Moment {
+    if supply is some(part) and shows_since(seen, since) {
+      any report in working { report.part == part and report.at >= since }
+    }
   }
 }
 
-// It has each of the building's open complaints, and no others.
-spec fn Survey.lists_open_complaints(self, state: State, building: Str) -> Bool {
-  @ids.size == @complaints.size
-    and (every i in 0..@ids.size {
-      state.complaints.row((building, @ids[i])) == some(@complaints[i])
-        and @complaints[i].status is :open
+fn State.working_parts(self, building: Str, layout: Layout) -> List<Working> {
+  claim every name: Text {
+    if @inspections.row((building, name)) is some(at) {
+      any report in result {
+        report.at == at and layout.part_names.get(report.part) == some(name)
+      }
+    }
+  }
+
+  @inspections.all().under(building).to_list().map((((_, name), at)) => {
+    part = layout.number_of(name) else panic("an inspection is removed with its part")
+    Working { part, at, is_inspection: true }
+  })
+}
+
+// They're all of the building's open complaints, and no others.
+spec fn State.are_open_complaints(
+  self,
+  building: Str,
+  ids: [Text],
+  complaints: [Complaint],
+) -> Bool {
+  ids.size == complaints.size
+    and (every i in 0..ids.size {
+      @complaints.row((building, ids[i])) == some(complaints[i]) and complaints[i].status is :open
     })
     and every id: Text {
-      if state.complaints.row((building, id)) is some(complaint) and complaint.status is :open {
-        @ids.has(id)
+      if @complaints.row((building, id)) is some(complaint) and complaint.status is :open {
+        ids.has(id)
+      }
+    }
+}
+
+// Each complaint reaches the diagnosis, and so does every sign of service downstream of a part.
+spec fn Survey.has_all_evidence(self, state: State, building: Str) -> Bool {
+  @evidence.troubles.size == @complaints.size
+    and (every i, complaint in @complaints {
+      @evidence.troubles[i].symptom == complaint.symptom
+        and @evidence.troubles[i].at == complaint.reported_at
+    })
+    and (every part in 0..@layout.part_names.size, since: Moment {
+      if state.has_worked_since(building, @layout.part_names[part], since) {
+        any report in @evidence.working {
+          report.at >= since and @evidence.network.feeds(part, report.part)
+        }
+      }
+    })
+    and every part in 0..@layout.part_names.size, since: Moment {
+      if state.has_been_weak_since(building, @layout.part_names[part], since) {
+        any trouble in @evidence.troubles {
+          trouble.symptom is :weak
+            and trouble.at >= since
+            and trouble.supply is some(supply)
+            and @evidence.network.feeds(part, supply)
+        }
       }
     }
 }
@@ -134,7 +201,7 @@ fn State.triage(edit self, edit tx: Tx, building: Str) {
 }
 
 fn State.regroup(edit self, edit tx: Tx, building: Str, survey: Survey) {
-  proved require survey.lists_open_complaints(self, building)
+  proved require @are_open_complaints(building, survey.ids, survey.complaints)
   claim if (old self).files_every_complaint() { @files_every_complaint() }
 
   causes = diagnosis.diagnose(survey.evidence)
