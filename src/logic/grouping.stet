@@ -79,7 +79,7 @@ pub fn carry_on(largest_first: [Move]) -> Map<Int, Text> {
 }
 
 // No incident is given to two groups.
-spec fn has_no_repeats(kept: Map<Int, Text>) -> Bool {
+pub spec fn has_no_repeats(kept: Map<Int, Text>) -> Bool {
   every group, incident in kept {
     every other_group, other in kept {
       if incident == other { group == other_group }

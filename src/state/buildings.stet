@@ -54,6 +54,8 @@ fn State.layout_of(self, building: Str) -> Layout {
 }
 
 pub fn State.set_plan(edit self, edit tx: Tx, superintendent: Superintendent, plan: Plan) {
+  claim if succeeds { @is_triaged(old self, superintendent.building, tx.now) }
+
   (building, layout) = (superintendent.building, Layout.of(plan))
   @keep_apartments(building, layout)
   @forget_dropped(building, layout)
@@ -63,6 +65,8 @@ pub fn State.set_plan(edit self, edit tx: Tx, superintendent: Superintendent, pl
 
 // Removes the reports about apartments and parts that a new plan doesn't have.
 fn State.forget_dropped(edit self, building: Str, layout: Layout) {
+  claim @follows_from(old self, building)
+
   for tap in @working.all().under(building).keys() {
     if not layout.has_apartment(tap.1) { @working.remove(tap) }
   }

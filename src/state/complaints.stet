@@ -50,6 +50,8 @@ pub fn State.report(
   service: Service,
   level: Level,
 ) -> Text? {
+  claim if succeeds { @is_triaged(old self, tenant.building, tx.now) }
+
   @count_report(tx, tenant)
   id: Text? = match level {
     :working => @report_working(tx, tenant, service)
@@ -57,6 +59,7 @@ pub fn State.report(
     :out => @report_trouble(edit tx, tenant, service, :out)
   }
 
+  prove @follows_from(old self, tenant.building)
   @triage(edit tx, tenant.building)
   id
 }
@@ -64,6 +67,8 @@ pub fn State.report(
 // Any check may be answered, and not just the one that's being asked, since a neighbor's answer can
 // change that at any moment. A second answer to a check replaces the first.
 pub fn State.answer(edit self, edit tx: Tx, tenant: Tenant, id: Str, check: Check, answer: Answer) {
+  claim if succeeds { @is_triaged(old self, tenant.building, tx.now) }
+
   var complaint = @own_complaint(tenant, id)
   if complaint.status is not :open {
     fail error.conflict("That complaint is closed.", code: "closed")
@@ -83,6 +88,7 @@ pub fn State.answer(edit self, edit tx: Tx, tenant: Tenant, id: Str, check: Chec
   complaint.answers.retain(it => it.check != check)
   complaint.answers.push(Answered { check, answer })
   @complaints.put((tenant.building, id), complaint)
+  prove @follows_from(old self, tenant.building)
   if tried is some(service) {
     match answer {
       :yes => _ = @report_working(tx, tenant, service)
@@ -92,10 +98,13 @@ pub fn State.answer(edit self, edit tx: Tx, tenant: Tenant, id: Str, check: Chec
     }
   }
 
+  prove @follows_from(old self, tenant.building)
   @triage(edit tx, tenant.building)
 }
 
 fn State.report_working(edit self, tx: Tx, tenant: Tenant, service: Service) -> Text? {
+  claim @follows_from(old self, tenant.building)
+
   @add_sighting(tenant.tap(service), tx.now)
   (key, _) = try @complaints.find(it => it.open, tenant.tap(service))
   @close_complaint(key, :working_again)
@@ -109,6 +118,8 @@ fn State.report_trouble(
   service: Service,
   symptom: Symptom,
 ) -> Text {
+  claim @follows_from(old self, tenant.building)
+
   @take_back_sightings(tenant.tap(service), tx.now)
   if @complaints.find(it => it.open, tenant.tap(service)) is some((key, complaint)) {
     // The checks start again, since what they found earlier may no longer be the cause.
@@ -139,6 +150,8 @@ fn State.take_back_sightings(edit self, tap: (Text, Text, Text), now: Moment) {
 }
 
 fn State.close_complaint(edit self, key: (Text, Text), status: Status) {
+  claim if status is not :open { @follows_from(old self, key.0) }
+
   _ = @complaints.update(key, complaint => { complaint.status = status })
 }
 

@@ -13,6 +13,48 @@ spec fn State.files_every_complaint(self) -> Bool {
   }
 }
 
+// None of the building's open incidents blames a part that the saved reports have cleared.
+spec fn State.blames_fairly(self, building: Str, now: Moment) -> Bool {
+  opaque
+  (every id: Text {
+    if @incidents.row((building, id)) is some(incident)
+        and incident.ended_at is none
+        and incident.blame is :outage(part) {
+      @may_be_dead(building, part, now)
+    }
+  })
+    and every id: Text {
+      if @complaints.row((building, id)) is some(complaint)
+          and complaint.status is :open
+          and complaint.symptom is :out
+          and @incidents.row((building, complaint.incident))?.blame.part() is some(part) {
+        @may_have_cut_off(building, part, complaint.reported_at, now)
+      }
+    }
+}
+
+// A total outage needs there to be no fresh sign of any service downstream.
+spec fn State.may_be_dead(self, building: Str, part: Str, now: Moment) -> Bool {
+  every at: Moment {
+    if now - at < 30m {
+      not @has_worked_since(building, part, at) and not @has_been_weak_since(building, part, at)
+    }
+  }
+}
+
+// A complaint of no service needs there to be no later report downstream, and no fresh one.
+spec fn State.may_have_cut_off(
+  self,
+  building: Str,
+  part: Str,
+  reported_at: Moment,
+  now: Moment,
+) -> Bool {
+  every at: Moment {
+    if at >= reported_at or now - at < 30m { not @has_worked_since(building, part, at) }
+  }
+}
+
 // Whether service has been reported working at that moment or later, at the part or downstream of
 // it, by a tenant who hasn't taken that back or by the superintendent.
 spec fn State.has_worked_since(self, building: Str, part: Str, since: Moment) -> Bool {
@@ -40,4 +82,46 @@ spec fn State.has_been_weak_since(self, building: Str, part: Str, since: Moment)
   }
 }
 
-pub proof fn a_new_server_keeps_its_promises() { claim State {}.files_every_complaint() }
+// Whether the two have the same plan, reports, complaints and incidents for this building.
+spec fn State.agrees_on(self, other: State, building: Str) -> Bool {
+  @plans.row(building) == other.plans.row(building)
+    and (every apartment: Text, service: Text {
+      identical(
+        @working.row((building, apartment, service)),
+        other.working.row((building, apartment, service)),
+      )
+    })
+    and every name: Text {
+      @inspections.row((building, name)) == other.inspections.row((building, name))
+        and @complaints.row((building, name)) == other.complaints.row((building, name))
+        and @incidents.row((building, name)) == other.incidents.row((building, name))
+    }
+}
+
+// What each edit of one building keeps true on its way to triage.
+spec fn State.follows_from(self, before: State, building: Str) -> Bool {
+  (every other: Text { other == building or @agrees_on(before, other) })
+    and if before.files_every_complaint() { @files_every_complaint() }
+}
+
+// What's true once triage has run.
+spec fn State.is_triaged(self, before: State, building: Str, now: Moment) -> Bool {
+  @follows_from(before, building)
+    and if before.files_every_complaint() { @blames_fairly(building, now) }
+}
+
+pub proof fn a_new_server_keeps_its_promises(building: Str, now: Moment) {
+  claim State {}.files_every_complaint() and State {}.blames_fairly(building, now)
+}
+
+// So a building's blame is still fair between its changes, unless the clock is set back.
+pub proof fn fair_blame_stays_fair(
+  earlier: State,
+  later: State,
+  building: Str,
+  then: Moment,
+  now: Moment,
+) {
+  require earlier.blames_fairly(building, then), later.agrees_on(earlier, building), then <= now
+  claim later.blames_fairly(building, now)
+}

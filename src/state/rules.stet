@@ -100,6 +100,11 @@ pub State is saved_state.Stored {
     // Only a test that breaks a rule on purpose skips these.
     if not tx.skips_proof {
       proved require if before.files_every_complaint() { after.files_every_complaint() }
+      proved require if before.files_every_complaint() {
+        every building: Text {
+          after.agrees_on(before, building) or after.blames_fairly(building, tx.now)
+        }
+      }
     }
 
     changed = changed_buildings(before, after).map(it => after.signs_of_service(it, tx.now))

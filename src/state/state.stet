@@ -21,7 +21,7 @@ import server/saved_state { Tx }
 import server/store
 import ../logic/checks { Answer, Answered, Check, Verdict }
 import ../logic/diagnosis { Cause, Evidence, Symptom, Trouble, Working }
-import ../logic/grouping { Move }
+import ../logic/grouping { Move, has_no_repeats }
 import ../logic/plan { Layout, Name, Plan, Service }
 import ../logic/sightings { Sightings, shows_since }
 

@@ -74,10 +74,15 @@ pub fn State.tenants(self, superintendent: Superintendent) -> List<(Text, Tenanc
 
 // Their complaints are closed, since the next tenant can neither see nor answer for them.
 pub fn State.remove_tenant(edit self, edit tx: Tx, superintendent: Superintendent, user_id: Str) {
+  claim if succeeds { @is_triaged(old self, superintendent.building, tx.now) }
+
   building = superintendent.building
   (home, _) = error.found(@tenancies.find(it => it.user_and_building, (user_id, building)))
   @tenancies.remove(home)
   for key in @complaints.all_by(it => it.open).under(home).keys() {
+    invariant @follows_from(old self, building)
+
+    prove key.0 == building
     @close_complaint(key, :moved_out)
   }
 

@@ -189,7 +189,8 @@ fn Survey.blame(self, cause: Cause) -> Blame {
 
 // Diagnoses the building's open complaints afresh, and leaves one open incident for each fault.
 fn State.triage(edit self, edit tx: Tx, building: Str) {
-  claim if (old self).files_every_complaint() { @files_every_complaint() }
+  claim @is_triaged(old self, building, tx.now)
+  claim @has_only_regrouped(old self, building)
 
   survey = @survey(building, tx.now)
   match survey.evidence.next_expiry() {
@@ -202,16 +203,58 @@ fn State.triage(edit self, edit tx: Tx, building: Str) {
 
 fn State.regroup(edit self, edit tx: Tx, building: Str, survey: Survey) {
   proved require @are_open_complaints(building, survey.ids, survey.complaints)
-  claim if (old self).files_every_complaint() { @files_every_complaint() }
+  proved require survey.has_all_evidence(self, building) and survey.evidence.now == tx.now
+  claim if (old self).files_every_complaint() {
+    @files_every_complaint() and @blames_fairly(building, tx.now)
+  }
+
+  claim @has_only_regrouped(old self, building)
 
   causes = diagnosis.diagnose(survey.evidence)
+  blames = causes.map(cause => survey.blame(cause))
+  prove every blame in blames {
+    if blame is :outage(part) { @may_be_dead(building, part, tx.now) }
+  }
+
+  prove every i, complaint in survey.complaints {
+    if complaint.symptom is :out and blames[i].part() is some(part) {
+      @may_have_cut_off(building, part, complaint.reported_at, tx.now)
+    }
+  }
+
+  spec before = self
   groups = grouping.group(causes)
   moves = grouping.moves(survey.complaints.map(complaint => complaint.incident), groups)
 
   incident_of = @choose_incidents(edit tx, building, moves)
-  @set_blames(building, incident_of, causes.map(cause => survey.blame(cause)))
+  @set_blames(building, incident_of, blames)
   @assign(building, survey.ids, groups, incident_of)
   @end_other_incidents(tx, building, moves, incident_of)
+
+  // The evidence is as it was.
+  prove @has_only_regrouped(before, building)
+  prove every part: Text, at: Moment {
+    @has_worked_since(building, part, at) == before.has_worked_since(building, part, at)
+  }
+
+  prove every part: Text, at: Moment {
+    if @has_been_weak_since(building, part, at) { before.has_been_weak_since(building, part, at) }
+  }
+}
+
+// Nothing has changed in the other buildings, and in this one a complaint can only have moved.
+spec fn State.has_only_regrouped(self, before: State, building: Str) -> Bool {
+  every key: (Text, Text) {
+    if key.0 != building {
+      @complaints.row(key) == before.complaints.row(key)
+        and @incidents.row(key) == before.incidents.row(key)
+    } else if before.complaints.row(key) is some(was) and was.status is :open {
+      @complaints.row(key) is some(complaint)
+        and complaint == Complaint { ..was, incident: complaint.incident }
+    } else {
+      @complaints.row(key) == before.complaints.row(key)
+    }
+  }
 }
 
 spec fn State.is_open(self, building: Str, id: Str) -> Bool {
@@ -227,7 +270,7 @@ fn State.choose_incidents(edit self, edit tx: Tx, building: Str, moves: [Move]) 
   }
 
   claim if every move in moves { (old self).is_open(building, move.incident) } {
-    every _, id in result { @is_open(building, id) }
+    has_no_repeats(result) and every _, id in result { @is_open(building, id) }
   }
 
   var incident_of = grouping.carry_on(moves)
@@ -241,6 +284,14 @@ fn State.choose_incidents(edit self, edit tx: Tx, building: Str, moves: [Move]) 
 
 // This and `assign` leave a row alone if it's right, since most are, and each edit is journaled.
 fn State.set_blames(edit self, building: Str, incident_of: Map<Int, Text>, blames: [Blame]) {
+  claim every key: (Text, Text) {
+    if key.0 != building { @incidents.row(key) == (old @incidents).row(key) }
+  }
+
+  claim if has_no_repeats(incident_of) {
+    every group, id in incident_of { @incidents.row((building, id))?.blame == blames.get(group) }
+  }
+
   claim every key: (Text, Text) {
     @incidents.row(key)?.ended_at == (old @incidents).row(key)?.ended_at
       and (@incidents.row(key) is none) == ((old @incidents).row(key) is none)
@@ -311,6 +362,7 @@ fn State.end_other_incidents(
       @incidents.row(key) == (old @incidents).row(key)
     } else {
       (@incidents.row(key) is none) == ((old @incidents).row(key) is none)
+        and not @is_open(building, key.1)
     }
   }
 
@@ -320,7 +372,16 @@ fn State.end_other_incidents(
   }
 
   still_open = Set.of(incident_of.values())
-  for key in @incidents.all_with_key(it => it.open, building).keys() {
+  open = @incidents.all_with_key(it => it.open, building).keys()
+  for done, key in open {
+    invariant every other: (Text, Text) {
+      if open[..done].has(other) and not still_open.has(other.1) {
+        @incidents.row(other) is some(incident) and incident.ended_at is not none
+      } else {
+        @incidents.row(other) == (old @incidents).row(other)
+      }
+    }
+
     if still_open.has(key.1) { continue }
     _ = @incidents.update(key, incident => {
       incident.ended_at = tx.now

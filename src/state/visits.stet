@@ -4,6 +4,8 @@ part of state
 // Closes the incident's open complaints. `part` is what it blamed when he read it, so that mending
 // a riser can't close an incident that has since grown to take in the boiler.
 pub fn State.resolve(edit self, edit tx: Tx, superintendent: Superintendent, id: Str, part: Text?) {
+  claim if succeeds { @is_triaged(old self, superintendent.building, tx.now) }
+
   key = (superintendent.building, id)
   incident = error.found(@incidents.get(key))
   if incident.ended_at is not none {
@@ -15,6 +17,9 @@ pub fn State.resolve(edit self, edit tx: Tx, superintendent: Superintendent, id:
   }
 
   for complaint in @complaints.all_with_key(it => it.open_in_incident, key).keys() {
+    invariant @follows_from(old self, superintendent.building)
+
+    prove complaint.0 == superintendent.building
     @close_complaint(complaint, :resolved)
   }
 
@@ -30,6 +35,8 @@ pub fn State.inspect(
   part: Str,
   is_working: Bool,
 ) {
+  claim if succeeds { @is_triaged(old self, superintendent.building, tx.now) }
+
   building = superintendent.building
   _ = error.check_field("part", @layout_of(building).number_of(part), "isn't in the plan")
   if is_working {
