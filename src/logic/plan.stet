@@ -88,6 +88,9 @@ pub spec fn Layout.follows(self, plan: Plan) -> Bool {
 // Fails with a 400 that names the field at fault, if the plan doesn't make sense.
 pub fn Layout.of(plan: Plan) -> Layout {
   claim if succeeds { result.follows(plan) }
+  claim if succeeds {
+    every apartment in plan.apartments { result.has_apartment(apartment.name) }
+  }
 
   numbers = number_parts(plan)
   network = Network(find_feeders(plan, numbers))

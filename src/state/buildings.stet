@@ -55,6 +55,15 @@ fn State.layout_of(self, building: Str) -> Layout {
 
 pub fn State.set_plan(edit self, edit tx: Tx, superintendent: Superintendent, plan: Plan) {
   claim if succeeds { @is_triaged(old self, superintendent.building, tx.now) }
+  claim if succeeds { @plans.row(superintendent.building) == some(plan) }
+
+  // The reports of an apartment that's in the plan are left alone.
+  claim every tap: (Text, Text, Text) {
+    identical(@working.row(tap), (old @working).row(tap))
+      or (@working.row(tap) is none
+        and tap.0 == superintendent.building
+        and not plan.apartments.any(it => it.name == tap.1))
+  }
 
   (building, layout) = (superintendent.building, Layout.of(plan))
   @keep_apartments(building, layout)
@@ -66,6 +75,10 @@ pub fn State.set_plan(edit self, edit tx: Tx, superintendent: Superintendent, pl
 // Removes the reports about apartments and parts that a new plan doesn't have.
 fn State.forget_dropped(edit self, building: Str, layout: Layout) {
   claim @follows_from(old self, building)
+  claim every tap: (Text, Text, Text) {
+    identical(@working.row(tap), (old @working).row(tap))
+      or (@working.row(tap) is none and tap.0 == building and not layout.has_apartment(tap.1))
+  }
 
   for tap in @working.all().under(building).keys() {
     if not layout.has_apartment(tap.1) { @working.remove(tap) }

@@ -51,6 +51,12 @@ pub fn State.report(
   level: Level,
 ) -> Text? {
   claim if succeeds { @is_triaged(old self, tenant.building, tx.now) }
+  claim @keeps_standing_reports(old self, tx.now)
+
+  // It's refused only at the day's limit, and otherwise it's saved as it was given.
+  claim fails == (old self).is_at_limit(tenant, tx.now)
+  claim if succeeds { @has_heard(old self, tenant, service, level, tx.now, result) }
+  claim if succeeds and level is :working { @has_seen_working(tenant, service, tx.now) }
 
   @count_report(tx, tenant)
   id: Text? = match level {
@@ -68,6 +74,16 @@ pub fn State.report(
 // change that at any moment. A second answer to a check replaces the first.
 pub fn State.answer(edit self, edit tx: Tx, tenant: Tenant, id: Str, check: Check, answer: Answer) {
   claim if succeeds { @is_triaged(old self, tenant.building, tx.now) }
+  claim @keeps_standing_reports(old self, tx.now)
+  claim if succeeds {
+    @has_answer(old self, (tenant.building, id), Answered { check, answer })
+  }
+
+  // A "yes" that shows service working is a report of it.
+  claim if succeeds and answer is :yes and check is not :shutoff {
+    @complaints.row((tenant.building, id)) is some(complaint)
+      and @has_seen_working(tenant, checks.tried_service(check) else complaint.service, tx.now)
+  }
 
   var complaint = @own_complaint(tenant, id)
   if complaint.status is not :open {
@@ -104,6 +120,9 @@ pub fn State.answer(edit self, edit tx: Tx, tenant: Tenant, id: Str, check: Chec
 
 fn State.report_working(edit self, tx: Tx, tenant: Tenant, service: Service) -> Text? {
   claim @follows_from(old self, tenant.building)
+  claim @keeps_standing_reports(old self, tx.now)
+  claim @has_heard(old self, tenant, service, :working, tx.now, result)
+  claim @has_seen_working(tenant, service, tx.now)
 
   @add_sighting(tenant.tap(service), tx.now)
   (key, _) = try @complaints.find(it => it.open, tenant.tap(service))
@@ -119,6 +138,15 @@ fn State.report_trouble(
   symptom: Symptom,
 ) -> Text {
   claim @follows_from(old self, tenant.building)
+  claim @keeps_standing_reports(old self, tx.now)
+  claim @has_heard(
+    old self,
+    tenant,
+    service,
+    if symptom is :weak { :weak } else { :out },
+    tx.now,
+    result,
+  )
 
   @take_back_sightings(tenant.tap(service), tx.now)
   if @complaints.find(it => it.open, tenant.tap(service)) is some((key, complaint)) {
@@ -142,10 +170,14 @@ fn State.report_trouble(
 }
 
 fn State.add_sighting(edit self, tap: (Text, Text, Text), now: Moment) {
+  claim @keeps_standing_reports(old self, now)
+
   if not @working.update(tap, it => it.add(now)) { @working.insert(tap, Sightings.of(now)) }
 }
 
 fn State.take_back_sightings(edit self, tap: (Text, Text, Text), now: Moment) {
+  claim @keeps_standing_reports(old self, now)
+
   _ = @working.update(tap, it => it.take_back(now))
 }
 
@@ -170,4 +202,88 @@ fn State.count_report(edit self, tx: Tx, tenant: Tenant) {
       fail error.new(429, "You have sent too many reports today.", code: "too_many_reports")
     }
   })
+}
+
+spec fn State.is_at_limit(self, tenant: Tenant, now: Moment) -> Bool {
+  @tenancies.row((tenant.building, tenant.apartment)) is some(tenancy)
+    and tenancy.last_report_day == now.seconds().floor_div(86_400)
+    and tenancy.reports_that_day >= 200
+}
+
+spec fn State.keeps_standing_reports(self, before: State, now: Moment) -> Bool {
+  every tap: (Text, Text, Text) {
+    if before.working.row(tap) is some(was) {
+      @working.row(tap) is some(seen)
+        and if was.last_standing(now) is some(stood) {
+          seen.last_standing(now) is some(at) and at >= stood
+        }
+    }
+  }
+}
+
+spec fn State.has_seen_working(self, tenant: Tenant, service: Service, now: Moment) -> Bool {
+  @working.row(tenant.tap(service)) is some(seen) and shows_since(seen, now)
+}
+
+// `id` is the apartment's open complaint about the service if it had one, and otherwise a new one
+// if there's trouble. That complaint now says what the tenant did.
+spec fn State.has_heard(
+  self,
+  before: State,
+  tenant: Tenant,
+  service: Service,
+  level: Level,
+  now: Moment,
+  id: Text?,
+) -> Bool {
+  (every earlier: Text {
+    if before.complaints.row((tenant.building, earlier)) is some(was)
+        and was.is_open_at(tenant, service) {
+      id == some(earlier)
+    }
+  })
+    and match id {
+      none => level is :working
+      some(found) => @complaints.row((tenant.building, found)) is some(complaint)
+        and complaint.is_updated(
+          before.complaints.row((tenant.building, found)),
+          tenant,
+          service,
+          level,
+          now,
+        )
+    }
+}
+
+spec fn Complaint.is_open_at(self, tenant: Tenant, service: Service) -> Bool {
+  @status is :open and @apartment == tenant.apartment and @service == service
+}
+
+spec fn Complaint.is_updated(
+  self,
+  before: Complaint?,
+  tenant: Tenant,
+  service: Service,
+  level: Level,
+  now: Moment,
+) -> Bool {
+  (before is none or (before is some(was) and was.is_open_at(tenant, service)))
+    and if level is :working {
+      before is some(was)
+        and self == Complaint { ..was, status: :working_again, incident: @incident }
+    } else {
+      @is_open_at(tenant, service)
+        and @tenant == (before?.tenant else tenant.user_id)
+        and (@symptom is :weak) == (level is :weak)
+        and @reported_at == now
+        and @answers.is_empty()
+    }
+}
+
+// The answer is the complaint's last, in place of any earlier one to that check.
+spec fn State.has_answer(self, before: State, key: (Text, Text), given: Answered) -> Bool {
+  before.complaints.row(key) is some(was)
+    and @complaints.row(key) is some(complaint)
+    and complaint.answers == was.answers.filter(it => it.check != given.check) + [given]
+    and complaint == Complaint { ..was, answers: complaint.answers, incident: complaint.incident }
 }

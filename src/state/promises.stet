@@ -101,6 +101,9 @@ spec fn State.agrees_on(self, other: State, building: Str) -> Bool {
 // What each edit of one building keeps true on its way to triage.
 spec fn State.follows_from(self, before: State, building: Str) -> Bool {
   (every other: Text { other == building or @agrees_on(before, other) })
+    and (every key: (Text, Text) {
+      before.complaints.row(key) is none or @complaints.row(key) is not none
+    })
     and if before.files_every_complaint() { @files_every_complaint() }
 }
 

@@ -78,7 +78,9 @@ pub State is saved_state.Stored {
       seen.last_standing(tx.now) is some(at) and at >= stood
     })
 
-    tx.guard_rule("a report that has stood for 30 minutes is never taken back", reports_stand)
+    kept_reports_stand =
+      tx.keeps_rule("a report that has stood for 30 minutes is never taken back", reports_stand)
+    proved require kept_reports_stand
 
     none_lost = complaints.all_changes(before.complaints, (_, _, now) => now is not none)
     kept_none_lost = tx.keeps_rule("a complaint is never removed", none_lost)
