@@ -15,6 +15,10 @@ pub fn State.superintendent(self, caller: SignedIn<Text>, building: Str) -> Supe
 // Stands for the right to speak for one apartment.
 pub check Tenant { building: Text, apartment: Text, user_id: Text }
 
+spec fn State.houses(self, tenant: Tenant) -> Bool {
+  @tenancies.row((tenant.building, tenant.apartment))?.user_id == some(tenant.user_id)
+}
+
 pub fn State.tenant(self, caller: SignedIn<Text>, building: Str) -> Tenant {
   claim if succeeds {
     result.user_id == caller.id

@@ -52,6 +52,9 @@ pub fn State.report(
 ) -> Text? {
   claim if succeeds { @is_triaged(old self, tenant.building, tx.now) }
   claim @keeps_standing_reports(old self, tx.now)
+  claim if (old self).open_complaints_have_tenants() and (old self).houses(tenant) {
+    @open_complaints_have_tenants()
+  }
 
   // It's refused only at the day's limit, and otherwise it's saved as it was given.
   claim fails == (old self).is_at_limit(tenant, tx.now)
@@ -75,6 +78,10 @@ pub fn State.report(
 pub fn State.answer(edit self, edit tx: Tx, tenant: Tenant, id: Str, check: Check, answer: Answer) {
   claim if succeeds { @is_triaged(old self, tenant.building, tx.now) }
   claim @keeps_standing_reports(old self, tx.now)
+  claim if (old self).open_complaints_have_tenants() and (old self).houses(tenant) {
+    @open_complaints_have_tenants()
+  }
+
   claim if succeeds {
     @has_answer(old self, (tenant.building, id), Answered { check, answer })
   }
@@ -121,6 +128,10 @@ pub fn State.answer(edit self, edit tx: Tx, tenant: Tenant, id: Str, check: Chec
 fn State.report_working(edit self, tx: Tx, tenant: Tenant, service: Service) -> Text? {
   claim @follows_from(old self, tenant.building)
   claim @keeps_standing_reports(old self, tx.now)
+  claim if (old self).open_complaints_have_tenants() and (old self).houses(tenant) {
+    @open_complaints_have_tenants()
+  }
+
   claim @has_heard(old self, tenant, service, :working, tx.now, result)
   claim @has_seen_working(tenant, service, tx.now)
 
@@ -139,6 +150,10 @@ fn State.report_trouble(
 ) -> Text {
   claim @follows_from(old self, tenant.building)
   claim @keeps_standing_reports(old self, tx.now)
+  claim if (old self).open_complaints_have_tenants() and (old self).houses(tenant) {
+    @open_complaints_have_tenants()
+  }
+
   claim @has_heard(
     old self,
     tenant,
@@ -185,6 +200,28 @@ fn State.close_complaint(edit self, key: (Text, Text), status: Status) {
   claim if status is not :open { @follows_from(old self, key.0) }
 
   _ = @complaints.update(key, complaint => { complaint.status = status })
+}
+
+fn State.close_complaints(edit self, building: Str, keys: [(Text, Text)], status: Status) {
+  proved require status is not :open and every key in keys { key.0 == building }
+  claim @follows_from(old self, building)
+  claim @has_closed(old self, keys)
+
+  for done, key in keys {
+    invariant @follows_from(old self, building)
+    invariant @has_closed(old self, keys[..done])
+
+    @close_complaint(key, status)
+  }
+}
+
+// None of these is open, and any complaint that is hasn't changed.
+spec fn State.has_closed(self, before: State, keys: [(Text, Text)]) -> Bool {
+  every key: (Text, Text) {
+    if @complaints.row(key) is some(complaint) and complaint.status is :open {
+      before.complaints.row(key) == some(complaint) and not keys.has(key)
+    }
+  }
 }
 
 // Complaints are kept for good, so this stops one tenant from filling the server.

@@ -13,6 +13,15 @@ spec fn State.files_every_complaint(self) -> Bool {
   }
 }
 
+// So a new tenant never inherits the last one's complaint.
+pub spec fn State.open_complaints_have_tenants(self) -> Bool {
+  every key: (Text, Text) {
+    if @complaints.row(key) is some(complaint) and complaint.status is :open {
+      @tenancies.row((key.0, complaint.apartment))?.user_id == some(complaint.tenant)
+    }
+  }
+}
+
 // None of the building's open incidents blames a part that the saved reports have cleared.
 spec fn State.blames_fairly(self, building: Str, now: Moment) -> Bool {
   opaque
@@ -115,6 +124,7 @@ spec fn State.is_triaged(self, before: State, building: Str, now: Moment) -> Boo
 
 pub proof fn a_new_server_keeps_its_promises(building: Str, now: Moment) {
   claim State {}.files_every_complaint() and State {}.blames_fairly(building, now)
+  claim State {}.open_complaints_have_tenants()
 }
 
 // So a building's blame is still fair between its changes, unless the clock is set back.

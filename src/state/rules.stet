@@ -101,6 +101,10 @@ pub State is saved_state.Stored {
 
     // Only a test that breaks a rule on purpose skips these.
     if not tx.skips_proof {
+      proved require if before.open_complaints_have_tenants() {
+        after.open_complaints_have_tenants()
+      }
+
       proved require if before.files_every_complaint() { after.files_every_complaint() }
       proved require if before.files_every_complaint() {
         every building: Text {

@@ -75,19 +75,27 @@ pub fn State.tenants(self, superintendent: Superintendent) -> List<(Text, Tenanc
 // Their complaints are closed, since the next tenant can neither see nor answer for them.
 pub fn State.remove_tenant(edit self, edit tx: Tx, superintendent: Superintendent, user_id: Str) {
   claim if succeeds { @is_triaged(old self, superintendent.building, tx.now) }
+  claim if (old self).open_complaints_have_tenants() { @open_complaints_have_tenants() }
 
   building = superintendent.building
   (home, _) = error.found(@tenancies.find(it => it.user_and_building, (user_id, building)))
   @tenancies.remove(home)
-  for key in @complaints.all_by(it => it.open).under(home).keys() {
-    invariant @follows_from(old self, building)
-
-    prove key.0 == building
-    @close_complaint(key, :moved_out)
-  }
-
+  @close_complaints(building, @open_complaints_at(home), :moved_out)
   @triage(edit tx, building)
   tx.withhold_stored_responses(user_id)
+}
+
+fn State.open_complaints_at(self, home: (Text, Text)) -> List<(Text, Text)> {
+  claim every key in result { key.0 == home.0 }
+  claim every id: Text {
+    if @complaints.row((home.0, id)) is some(complaint)
+        and complaint.status is :open
+        and complaint.apartment == home.1 {
+      result.has((home.0, id))
+    }
+  }
+
+  @complaints.all_by(it => it.open).under(home).keys()
 }
 
 // A new plan has to keep every apartment that has a tenant. Codes for those that it drops end.

@@ -190,6 +190,7 @@ fn Survey.blame(self, cause: Cause) -> Blame {
 // Diagnoses the building's open complaints afresh, and leaves one open incident for each fault.
 fn State.triage(edit self, edit tx: Tx, building: Str) {
   claim @is_triaged(old self, building, tx.now)
+  claim if (old self).open_complaints_have_tenants() { @open_complaints_have_tenants() }
   claim @has_only_regrouped(old self, building)
 
   survey = @survey(building, tx.now)

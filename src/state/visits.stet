@@ -5,6 +5,7 @@ part of state
 // a riser can't close an incident that has since grown to take in the boiler.
 pub fn State.resolve(edit self, edit tx: Tx, superintendent: Superintendent, id: Str, part: Text?) {
   claim if succeeds { @is_triaged(old self, superintendent.building, tx.now) }
+  claim if (old self).open_complaints_have_tenants() { @open_complaints_have_tenants() }
 
   key = (superintendent.building, id)
   incident = error.found(@incidents.get(key))
@@ -16,13 +17,8 @@ pub fn State.resolve(edit self, edit tx: Tx, superintendent: Superintendent, id:
     fail error.conflict("That isn't the part that the incident blames now.", code: "other_part")
   }
 
-  for complaint in @complaints.all_with_key(it => it.open_in_incident, key).keys() {
-    invariant @follows_from(old self, superintendent.building)
-
-    prove complaint.0 == superintendent.building
-    @close_complaint(complaint, :resolved)
-  }
-
+  open = @complaints.all_with_key(it => it.open_in_incident, key).keys()
+  @close_complaints(superintendent.building, open, :resolved)
   @triage(edit tx, superintendent.building)
 }
 
