@@ -13,6 +13,7 @@ import ./routes/accounts
 import ./routes/buildings
 import ./routes/complaints
 import ./routes/incidents
+import ./routes/privacy
 import ./routes/tenants
 import ./routes/volunteers
 import ./state/state { database, review_when_due }

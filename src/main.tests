@@ -78,6 +78,24 @@ test "a tenant can't tell which neighbor complained, or of what" {
   })
 }
 
+// The proofs in privacy.stet don't reach a list's pages, its cursors or the ids that are given out.
+test "a tenant's pages don't show that a neighbor's complaints came in between" {
+  set_time_limit(5m)
+  two_worlds.run(with_server, worlds => {
+    sam = new_superintendent()
+    (bo, ann) = (sam.new_tenant("1A"), sam.new_tenant("2A"))
+    _ = cold_spell(bo, is_mended: true)
+    _ = worlds.secretly(owner: ann.client, outsiders: [bo.client], () => {
+      _ = ann.report("heat", "out")
+      ann.report("heat", "working")
+    })
+
+    for _ in 0..2 { _ = cold_spell(bo, is_mended: true) }
+    next = bo.get("/my/complaints?limit=2").text_at("next")
+    expect bo.get("/my/complaints?limit=2&from={next}").int_at("complaints.size") == 1
+  })
+}
+
 test "a tenant can't tell how a neighbor answered a check" {
   set_time_limit(5m)
   two_worlds.run(with_server, worlds => {

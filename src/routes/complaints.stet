@@ -1,11 +1,12 @@
-// What a tenant sends and sees.
+// What a tenant sends and sees. Each handler only calls a function that makes its reply, which
+// privacy.stet has a proof about, so put any new logic there.
 import json { Json }
 import server/http { Request, Response, SignedIn }
 import server/verbs { Verbs }
 import ../logic/checks { Answer, Answered, Check, Verdict }
 import ../logic/diagnosis { Symptom }
 import ../logic/plan { Service }
-import ../state/state { database, GuidedComplaint, Level, Status }
+import ../state/state { database, GuidedComplaint, Level, State, Status }
 import ./paging { Paging }
 
 pub fn add_routes(edit router: http.Router<Text>) {
@@ -15,10 +16,10 @@ pub fn add_routes(edit router: http.Router<Text>) {
   router.write("POST /buildings/:building/my/complaints/:id/answers", add_answer)
 }
 
-data Question { check: Check, text: Text, answers: List<Answer> }
+pub data Question { check: Check, text: Text, answers: List<Answer> }
 
 // This has no incident, since even its id would show when a neighbor complained.
-data ComplaintView {
+pub data ComplaintView {
   id: Text,
   service: Service,
   symptom: Symptom,
@@ -71,10 +72,32 @@ fn list_complaints(
   paging: Paging,
 ) -> ComplaintList {
   now = Clock.now()
-  database.read(request, state => {
-    page = state.guided_complaints(state.tenant(caller, building), paging.from, paging.limit, now)
-    ComplaintList { complaints: page.items.map(own => view(own)), next: page.next }
-  })
+  database.read(request, state => list_reply(state, caller, building, paging, now))
+}
+
+fn list_reply(
+  state: State,
+  caller: SignedIn<Text>,
+  building: Str,
+  paging: Paging,
+  now: Moment,
+) -> ComplaintList {
+  // It shows each complaint just as asking for that one would.
+  claim if succeeds {
+    every item in result.complaints {
+      item == complaint_reply(state, caller, building, item.id, now)
+    }
+  }
+
+  tenant = state.tenant(caller, building)
+  page = state.guided_complaints(tenant, paging.from, paging.limit, now)
+  prove every own in page.items { view(own).id == own.id }
+  prove every own in page.items { state.guided_complaint(tenant, own.id, now) == own }
+  prove every own in page.items {
+    complaint_reply(state, caller, building, own.id, now) == view(own)
+  }
+
+  ComplaintList { complaints: page.items.map(own => view(own)), next: page.next }
 }
 
 fn show_complaint(
@@ -84,10 +107,17 @@ fn show_complaint(
   id: Str,
 ) -> ComplaintView {
   now = Clock.now()
-  database.read(
-    request,
-    state => view(state.guided_complaint(state.tenant(caller, building), id, now)),
-  )
+  database.read(request, state => complaint_reply(state, caller, building, id, now))
+}
+
+pub fn complaint_reply(
+  state: State,
+  caller: SignedIn<Text>,
+  building: Str,
+  id: Str,
+  now: Moment,
+) -> ComplaintView {
+  view(state.guided_complaint(state.tenant(caller, building), id, now))
 }
 
 data NewAnswer is Json { check: Check, answer: Answer }

@@ -1,9 +1,10 @@
 // Volunteering, and being asked to try a tap. A volunteer answers with an ordinary report.
+// As in complaints.stet, each handler only calls a function that privacy.stet has a proof about.
 import json { Json }
 import server/http { Request, Response, SignedIn }
 import server/verbs { Verbs }
 import ../logic/plan { Service }
-import ../state/state { database, Home }
+import ../state/state { database, Home, State }
 
 pub fn add_routes(edit router: http.Router<Text>) {
   router.read("GET /buildings/:building/my/home", show_home)
@@ -17,8 +18,8 @@ table request_text(service: Service) -> Str {
   :power      => "Please try a light, and report how it is."
 }
 
-data TapRequest { service: Service, text: Text }
-data HomeView { apartment: Text, is_volunteer: Bool, please_try: TapRequest? }
+pub data TapRequest { service: Service, text: Text }
+pub data HomeView { apartment: Text, is_volunteer: Bool, please_try: TapRequest? }
 HomeView is Json { writes_null = true }
 
 fn view(home: Home) -> HomeView {
@@ -29,7 +30,11 @@ fn view(home: Home) -> HomeView {
 
 fn show_home(caller: SignedIn<Text>, request: Request, building: Str) -> HomeView {
   now = Clock.now()
-  database.read(request, state => view(state.home(state.tenant(caller, building), now)))
+  database.read(request, state => home_reply(state, caller, building, now))
+}
+
+pub fn home_reply(state: State, caller: SignedIn<Text>, building: Str, now: Moment) -> HomeView {
+  view(state.home(state.tenant(caller, building), now))
 }
 
 data Volunteering is Json { is_volunteer: Bool }

@@ -34,6 +34,13 @@ pub fn State.guided_complaints(
     every item in result.items { item.complaint.tenant == tenant.user_id }
   }
 
+  claim if succeeds {
+    every item in result.items {
+      @complaints.row((tenant.building, item.id)) == some(item.complaint)
+        and item == @guided_complaint(tenant, item.id, now)
+    }
+  }
+
   rows = @complaints.all_with_key(it => it.tenant, (tenant.building, tenant.user_id))
   ids = rows.reversed().page(cursor, limit, (key, _) => key.1)
   var items = List<GuidedComplaint>()
@@ -65,4 +72,26 @@ fn State.guidance(self, tenant: Tenant, complaint: Complaint, now: Moment) -> Gu
 
 fn State.has_open_complaint(self, tenant: Tenant, service: Service) -> Bool {
   @complaints.count_by(it => it.open, tenant.tap(service)) > 0
+}
+
+// The two agree on this user's tenancies and complaints. All else may differ, even the plan and the
+// incident that each of those complaints is in.
+pub spec fn State.has_same_rows_of(self, other: State, user_id: Str) -> Bool {
+  every key: (Text, Text) {
+    @tenancy_of(user_id, key) == other.tenancy_of(user_id, key)
+      and @complaint_of(user_id, key) == other.complaint_of(user_id, key)
+  }
+}
+
+spec fn State.tenancy_of(self, user_id: Str, home: (Text, Text)) -> Tenancy? {
+  if @tenancies.row(home) is some(tenancy) and tenancy.user_id == user_id {
+    some(tenancy)
+  } else {
+    none
+  }
+}
+
+spec fn State.complaint_of(self, user_id: Str, key: (Text, Text)) -> Complaint? {
+  complaint = try @complaints.row(key)
+  if complaint.tenant == user_id { some(Complaint { ..complaint, incident: "" }) } else { none }
 }
