@@ -1,12 +1,14 @@
 // What a tenant sends and sees. Each handler only calls a function that makes its reply, which
 // privacy.stet has a proof about, so put any new logic there.
+import error
 import json { Json }
 import server/http { Request, Response, SignedIn }
+import server/saved_state { Tx }
 import server/verbs { Verbs }
 import ../logic/checks { Answer, Answered, Check, Verdict }
 import ../logic/diagnosis { Symptom }
 import ../logic/plan { Service }
-import ../state/state { database, GuidedComplaint, Level, State, Status }
+import ../state/state { database, Guidance, GuidedComplaint, Level, State, Status }
 import ./paging { Paging }
 
 pub fn add_routes(edit router: http.Router<Text>) {
@@ -48,18 +50,46 @@ fn view(own: GuidedComplaint) -> ComplaintView {
   }
 }
 
-data Report is Json { service: Service, level: Level }
-data Reported { complaint: ComplaintView? }
+pub data Report is Json { service: Service, level: Level }
+pub data Reported { complaint: ComplaintView? }
 Reported is Json { writes_null = true }
 
 fn report(caller: SignedIn<Text>, request: Request, building: Str, sent: Report) -> Response {
   database.write(request, caller, (state, tx) => {
-    tenant = state.tenant(caller, building)
-    id = state.report(edit tx, tenant, sent.service, sent.level)
-    http.json_of(200, Reported {
-      complaint: id.map(it => view(state.guided_complaint(tenant, it, tx.now))),
-    })
+    http.json_of(200, report_reply(edit state, edit tx, caller, building, sent))
   })
+}
+
+pub fn report_reply(
+  edit state: State,
+  edit tx: Tx,
+  caller: SignedIn<Text>,
+  building: Str,
+  sent: Report,
+) -> Reported {
+  // These serve the proof in privacy.stet, as do `answer_reply`'s.
+  claim if (old state).open_complaints_have_tenants() {
+    succeeds == (report_refusal(old state, caller, building, tx.now) is none)
+      and if fails refusal {
+        identical(report_refusal(old state, caller, building, tx.now), some(refusal))
+      }
+  }
+
+  claim if succeeds {
+    state.has_heard(
+      old state,
+      (old state).tenant(caller, building),
+      sent.service,
+      sent.level,
+      tx.now,
+      result.complaint?.id,
+    ) and if result.complaint is some(shown) { is_shown(shown, state, building, shown.id) }
+  }
+
+  tenant = state.tenant(caller, building)
+  id = state.report(edit tx, tenant, sent.service, sent.level)
+    else return Reported { complaint: none }
+  Reported { complaint: view(state.guided_complaint(tenant, id, tx.now)) }
 }
 
 data ComplaintList { complaints: List<ComplaintView>, next: Text? }
@@ -120,7 +150,7 @@ pub fn complaint_reply(
   view(state.guided_complaint(state.tenant(caller, building), id, now))
 }
 
-data NewAnswer is Json { check: Check, answer: Answer }
+pub data NewAnswer is Json { check: Check, answer: Answer }
 
 fn add_answer(
   caller: SignedIn<Text>,
@@ -130,8 +160,63 @@ fn add_answer(
   sent: NewAnswer,
 ) -> Response {
   database.write(request, caller, (state, tx) => {
-    tenant = state.tenant(caller, building)
-    state.answer(edit tx, tenant, id, sent.check, sent.answer)
-    http.json_of(200, view(state.guided_complaint(tenant, id, tx.now)))
+    http.json_of(200, answer_reply(edit state, edit tx, caller, building, id, sent))
   })
+}
+
+pub fn answer_reply(
+  edit state: State,
+  edit tx: Tx,
+  caller: SignedIn<Text>,
+  building: Str,
+  id: Str,
+  sent: NewAnswer,
+) -> ComplaintView {
+  claim succeeds == (answer_refusal(old state, caller, building, id, sent, tx.now) is none)
+  claim if fails refusal {
+    identical(answer_refusal(old state, caller, building, id, sent, tx.now), some(refusal))
+  }
+
+  claim if succeeds {
+    state.has_answer(old state, (building, id), Answered { check: sent.check, answer: sent.answer })
+      and state.complaint_at(building, id)?.tenant == some(caller.id)
+      and is_shown(result, state, building, id)
+  }
+
+  tenant = state.tenant(caller, building)
+  state.answer(edit tx, tenant, id, sent.check, sent.answer)
+  view(state.guided_complaint(tenant, id, tx.now))
+}
+
+// The rest of this file is only for those claims.
+pub fn report_refusal(
+  state: State,
+  caller: SignedIn<Text>,
+  building: Str,
+  now: Moment,
+) -> error.Error? {
+  state.check_limit(state.tenant(caller, building), now) catch refusal { return refusal }
+  none
+}
+
+pub fn answer_refusal(
+  state: State,
+  caller: SignedIn<Text>,
+  building: Str,
+  id: Str,
+  sent: NewAnswer,
+  now: Moment,
+) -> error.Error? {
+  given = Answered { check: sent.check, answer: sent.answer }
+  _ = state.check_answer(state.tenant(caller, building), id, given, now) catch refusal {
+    return refusal
+  }
+
+  none
+}
+
+// The reply is the view of that complaint, with some guidance or other.
+pub spec fn is_shown(reply: ComplaintView, state: State, building: Str, id: Text) -> Bool {
+  state.complaint_at(building, id) is some(complaint)
+    and any guidance: Guidance? { reply == view(GuidedComplaint { id, complaint, guidance }) }
 }

@@ -37,7 +37,7 @@ pub fn home_reply(state: State, caller: SignedIn<Text>, building: Str, now: Mome
   view(state.home(state.tenant(caller, building), now))
 }
 
-data Volunteering is Json { is_volunteer: Bool }
+pub data Volunteering is Json { is_volunteer: Bool }
 
 fn set_volunteering(
   caller: SignedIn<Text>,
@@ -46,8 +46,18 @@ fn set_volunteering(
   sent: Volunteering,
 ) -> Response {
   database.write(request, caller, (state, tx) => {
-    tenant = state.tenant(caller, building)
-    state.set_volunteering(tenant, sent.is_volunteer)
-    http.json_of(200, view(state.home(tenant, tx.now)))
+    http.json_of(200, volunteering_reply(edit state, caller, building, sent, tx.now))
   })
+}
+
+pub fn volunteering_reply(
+  edit state: State,
+  caller: SignedIn<Text>,
+  building: Str,
+  sent: Volunteering,
+  now: Moment,
+) -> HomeView {
+  tenant = state.tenant(caller, building)
+  state.set_volunteering(tenant, sent.is_volunteer)
+  view(state.home(tenant, now))
 }

@@ -26,6 +26,13 @@ pub fn State.tenant(self, caller: SignedIn<Text>, building: Str) -> Tenant {
       and @tenancies.row((building, result.apartment))?.user_id == some(caller.id)
   }
 
+  // Whoever lives in the building is admitted, for the one apartment that they have.
+  claim every apartment: Text {
+    if @tenancies.row((building, apartment))?.user_id == some(caller.id) {
+      succeeds and result.apartment == apartment
+    }
+  }
+
   (home, _) = error.found(@tenancies.find(it => it.user_and_building, (caller.id, building)))
   Tenant { building, apartment: home.1, user_id: caller.id }
 }

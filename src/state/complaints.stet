@@ -58,9 +58,11 @@ pub fn State.report(
 
   // It's refused only at the day's limit, and otherwise it's saved as it was given.
   claim fails == (old self).is_at_limit(tenant, tx.now)
+  claim if fails refusal { identical(refusal, too_many_reports()) }
   claim if succeeds { @has_heard(old self, tenant, service, level, tx.now, result) }
   claim if succeeds and level is :working { @has_seen_working(tenant, service, tx.now) }
 
+  @check_limit(tenant, tx.now)
   @count_report(tx, tenant)
   id: Text? = match level {
     :working => @report_working(tx, tenant, service)
@@ -82,6 +84,12 @@ pub fn State.answer(edit self, edit tx: Tx, tenant: Tenant, id: Str, check: Chec
     @open_complaints_have_tenants()
   }
 
+  claim succeeds == (old self).check_answer(tenant, id, Answered { check, answer }, tx.now) succeeds
+  claim if fails refusal {
+    (old self).check_answer(tenant, id, Answered { check, answer }, tx.now) fails expected
+      and identical(refusal, expected)
+  }
+
   claim if succeeds {
     @has_answer(old self, (tenant.building, id), Answered { check, answer })
   }
@@ -92,14 +100,7 @@ pub fn State.answer(edit self, edit tx: Tx, tenant: Tenant, id: Str, check: Chec
       and @has_seen_working(tenant, checks.tried_service(check) else complaint.service, tx.now)
   }
 
-  var complaint = @own_complaint(tenant, id)
-  if complaint.status is not :open {
-    fail error.conflict("That complaint is closed.", code: "closed")
-  }
-
-  tried = checks.tried_service(check)
-  error.check(tried != some(complaint.service), "That check isn't for this complaint.")
-  error.check(check.answers().has(answer), "That isn't one of the check's answers.")
+  var complaint = @check_answer(tenant, id, Answered { check, answer }, tx.now)
   @count_report(tx, tenant)
 
   // Another outlet that works shows that the service reaches the apartment.
@@ -112,7 +113,7 @@ pub fn State.answer(edit self, edit tx: Tx, tenant: Tenant, id: Str, check: Chec
   complaint.answers.push(Answered { check, answer })
   @complaints.put((tenant.building, id), complaint)
   prove @follows_from(old self, tenant.building)
-  if tried is some(service) {
+  if checks.tried_service(check) is some(service) {
     match answer {
       :yes => _ = @report_working(tx, tenant, service)
       :barely => _ = @report_trouble(edit tx, tenant, service, :weak)
@@ -123,6 +124,26 @@ pub fn State.answer(edit self, edit tx: Tx, tenant: Tenant, id: Str, check: Chec
 
   prove @follows_from(old self, tenant.building)
   @triage(edit tx, tenant.building)
+}
+
+// Returns the complaint, if the tenant may give this answer about it.
+pub fn State.check_answer(
+  self,
+  tenant: Tenant,
+  id: Str,
+  given: Answered,
+  now: Moment,
+) -> Complaint {
+  complaint = @own_complaint(tenant, id)
+  if complaint.status is not :open {
+    fail error.conflict("That complaint is closed.", code: "closed")
+  }
+
+  tried = checks.tried_service(given.check)
+  error.check(tried != some(complaint.service), "That check isn't for this complaint.")
+  error.check(given.check.answers().has(given.answer), "That isn't one of the check's answers.")
+  @check_limit(tenant, now)
+  complaint
 }
 
 fn State.report_working(edit self, tx: Tx, tenant: Tenant, service: Service) -> Text? {
@@ -225,21 +246,28 @@ spec fn State.has_closed(self, before: State, keys: [(Text, Text)]) -> Bool {
 }
 
 // Complaints are kept for good, so this stops one tenant from filling the server.
-fn State.count_report(edit self, tx: Tx, tenant: Tenant) {
-  today = tx.now.seconds().floor_div(86_400)
-  _ = @tenancies.update((tenant.building, tenant.apartment), tenancy => {
-    tenancy.reports_that_day = if tenancy.last_report_day == today {
-      tenancy.reports_that_day + 1
-    } else {
-      1
-    }
+pub fn State.check_limit(self, tenant: Tenant, now: Moment) {
+  tenancy = @tenancies.get((tenant.building, tenant.apartment)) else return
+  if tenancy.reports_on(day_of(now)) >= max_reports_per_day { fail too_many_reports() }
+}
 
+fn too_many_reports() -> error.Error {
+  error.new(429, "You have sent too many reports today.", code: "too_many_reports")
+}
+
+fn State.count_report(edit self, tx: Tx, tenant: Tenant) {
+  today = day_of(tx.now)
+  _ = @tenancies.update((tenant.building, tenant.apartment), tenancy => {
+    tenancy.reports_that_day = tenancy.reports_on(today) + 1
     tenancy.last_report_day = today
-    if tenancy.reports_that_day > max_reports_per_day {
-      fail error.new(429, "You have sent too many reports today.", code: "too_many_reports")
-    }
   })
 }
+
+fn Tenancy.reports_on(self, day: Int) -> Int {
+  if @last_report_day == day { @reports_that_day } else { 0 }
+}
+
+fn day_of(at: Moment) -> Int { at.seconds().floor_div(86_400) }
 
 spec fn State.is_at_limit(self, tenant: Tenant, now: Moment) -> Bool {
   @tenancies.row((tenant.building, tenant.apartment)) is some(tenancy)
@@ -264,7 +292,7 @@ spec fn State.has_seen_working(self, tenant: Tenant, service: Service, now: Mome
 
 // `id` is the apartment's open complaint about the service if it had one, and otherwise a new one
 // if there's trouble. That complaint now says what the tenant did.
-spec fn State.has_heard(
+pub spec fn State.has_heard(
   self,
   before: State,
   tenant: Tenant,
@@ -318,7 +346,7 @@ spec fn Complaint.is_updated(
 }
 
 // The answer is the complaint's last, in place of any earlier one to that check.
-spec fn State.has_answer(self, before: State, key: (Text, Text), given: Answered) -> Bool {
+pub spec fn State.has_answer(self, before: State, key: (Text, Text), given: Answered) -> Bool {
   before.complaints.row(key) is some(was)
     and @complaints.row(key) is some(complaint)
     and complaint.answers == was.answers.filter(it => it.check != given.check) + [given]

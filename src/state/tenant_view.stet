@@ -16,6 +16,10 @@ fn State.own_complaint(self, tenant: Tenant, id: Str) -> Complaint {
 
 pub fn State.guided_complaint(self, tenant: Tenant, id: Str, now: Moment) -> GuidedComplaint {
   claim if succeeds { result.complaint.tenant == tenant.user_id }
+  claim succeeds == (@complaints.row((tenant.building, id))?.tenant == some(tenant.user_id))
+  claim if succeeds {
+    result.id == id and @complaints.row((tenant.building, id)) == some(result.complaint)
+  }
 
   complaint = @own_complaint(tenant, id)
   guidance = if complaint.status is :open { some(@guidance(tenant, complaint, now)) } else { none }
@@ -94,4 +98,8 @@ spec fn State.tenancy_of(self, user_id: Str, home: (Text, Text)) -> Tenancy? {
 spec fn State.complaint_of(self, user_id: Str, key: (Text, Text)) -> Complaint? {
   complaint = try @complaints.row(key)
   if complaint.tenant == user_id { some(Complaint { ..complaint, incident: "" }) } else { none }
+}
+
+pub spec fn State.complaint_at(self, building: Str, id: Str) -> Complaint? {
+  @complaints.row((building, id))
 }
