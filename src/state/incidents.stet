@@ -8,6 +8,10 @@ pub data Finding {
 }
 
 pub fn State.finding(self, superintendent: Superintendent, id: Str) -> Finding {
+  claim if succeeds {
+    result.id == id and @incidents.row((superintendent.building, id)) == some(result.incident)
+  }
+
   incident = error.found(@incidents.get((superintendent.building, id)))
   open = @complaints.all_with_key(it => it.open_in_incident, (superintendent.building, id))
   Finding {
@@ -21,13 +25,32 @@ pub fn State.finding(self, superintendent: Superintendent, id: Str) -> Finding {
 // placed yet, and local ones. Within those, the part that feeds the most apartments comes first,
 // and then the oldest incident.
 pub fn State.rounds(self, superintendent: Superintendent) -> List<Finding> {
+  // He's only sent to an open incident, with the blame that was saved.
+  claim if succeeds {
+    every finding in result {
+      @incidents.row((superintendent.building, finding.id)) == some(finding.incident)
+        and finding.incident.ended_at is none
+    }
+  }
+
   layout = @layout_of(superintendent.building)
   counts = layout.apartments_fed()
   var fed = Map<Text, Int>()
   for part, name in layout.part_names { fed[name] = counts[part] }
 
   open = @incidents.all_with_key(it => it.open, superintendent.building).keys()
-  open.map(key => @finding(superintendent, key.1)).sorted_by(finding => {
+  prove every key in open { key.0 == superintendent.building and @is_open(key.0, key.1) }
+  var findings = List<Finding>()
+  for key in open {
+    invariant every finding in findings {
+      @incidents.row((superintendent.building, finding.id)) == some(finding.incident)
+        and finding.incident.ended_at is none
+    }
+
+    findings.push(@finding(superintendent, key.1))
+  }
+
+  findings.sorted_by(finding => {
     match finding.incident.blame {
       :outage(part) => (0, -(fed.get(part) else panic("triage follows each new plan")))
       :partial(part) => (1, -(fed.get(part) else panic("triage follows each new plan")))

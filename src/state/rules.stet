@@ -181,8 +181,8 @@ fn State.blames_complaints_fairly(self, signs: Signs) -> Bool {
   })
 }
 
-// This goes by the saved names, and deliberately shares no logic with the diagnosis. So it also
-// covers the code that gathers the evidence and saves the result, which the proofs don't.
+// This goes by the saved names, and deliberately shares no logic with the diagnosis or with
+// promises.stet. Unlike the proofs, it assumes nothing of the rows that older releases saved.
 fn State.signs_of_service(self, building: Str, now: Moment) -> Signs {
   plan = @plan_of(building)
   var working = List<(Text, Moment)>(), weak = List<(Text, Moment)>()

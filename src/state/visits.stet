@@ -32,6 +32,9 @@ pub fn State.inspect(
   is_working: Bool,
 ) {
   claim if succeeds { @is_triaged(old self, superintendent.building, tx.now) }
+  claim if succeeds and is_working {
+    @inspections.row((superintendent.building, part)) == some(tx.now)
+  }
 
   building = superintendent.building
   _ = error.check_field("part", @layout_of(building).number_of(part), "isn't in the plan")
