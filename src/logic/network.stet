@@ -39,6 +39,7 @@ fn mark_sources(feeders: [List<Int>], part: Int) -> List<Bool> {
   var marks = List.filled(feeders.size, false), waiting: List<Int> = [part]
   marks[part] = true
   while waiting.pop() is some(next) {
+    // A part is marked as soon as it starts to wait, so none waits twice.
     invariant marks.size == feeders.size and marks[part] and are_marked(waiting, marks)
 
     // A marked part is either still waiting, or has had its feeders marked. So none is missed.

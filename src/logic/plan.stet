@@ -1,7 +1,7 @@
 // A building as its superintendent describes it.
 import error
 import json { Json }
-import ./network { Network, feeds_follows_every_link }
+import ./network { Network }
 
 // What a building, a part or an apartment is called.
 pub type Name = Text where not it.is_blank() and it.size <= 80, "must have 1 to 80 bytes"
@@ -214,12 +214,7 @@ proof fn network_follows_chain(
   require plan.is_chain(chain)
   claim network.feeds(chain[0], chain[chain.size - 1])
 
-  last = chain[chain.size - 1]
-  feeds_follows_every_link(network, last, last)
-  if chain.size > 1 {
-    network_follows_chain(network, plan, numbers, chain[1..])
-    feeds_follows_every_link(network, last, chain[1])
-  }
+  if chain.size > 1 { network_follows_chain(network, plan, numbers, chain[1..]) }
 }
 
 fn look_up(numbers: Map<Text, Int>, name: Str, field: Str) -> Int {

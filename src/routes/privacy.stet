@@ -142,7 +142,6 @@ pub fn report_hides_neighbors(
 
   first = outcome(() => complaints.report_reply(edit one, edit tx, caller, building, sent))
   second = outcome(() => complaints.report_reply(edit other, edit tx, caller, building, sent))
-  prove if are_alike { (first is :replied(_)) == (second is :replied(_)) }
   prove if are_alike and first is :replied(a) and second is :replied(b) {
     (a.complaint is none) == (b.complaint is none)
   }

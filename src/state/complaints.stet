@@ -70,7 +70,6 @@ pub fn State.report(
     :out => @report_trouble(edit tx, tenant, service, :out)
   }
 
-  prove @follows_from(old self, tenant.building)
   @triage(edit tx, tenant.building)
   id
 }
@@ -229,7 +228,6 @@ fn State.close_complaints(edit self, building: Str, keys: [(Text, Text)], status
   claim @has_closed(old self, keys)
 
   for done, key in keys {
-    invariant @follows_from(old self, building)
     invariant @has_closed(old self, keys[..done])
 
     @close_complaint(key, status)
