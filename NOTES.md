@@ -39,6 +39,8 @@
 - A part needs all of the parts that feed it. Describe twin boilers that back each other up as one part.
 - A shared part is blamed only if it could explain complaints from two or more apartments.
 - A complaint goes to the part that explains the most complaints, and in a tie the furthest downstream.
+- A complaint of no service isn't put on a part with a fresh working report downstream, even as a
+  partial fault.
 - A part seen working after a complaint was made stays cleared of that complaint, even once the report
   is stale. Reporting the trouble again starts over, and clears the complaint's answers.
 - Weak service can be blamed on a part that works for others, while the weak complaints outnumber the

@@ -74,16 +74,69 @@ rules, and the open questions.
 
 ## How sure the rules are
 
-| Rule | Proved | Checked on every change | Only tested |
-|-|-|-|-|
-| No total outage is blamed on a part with a fresh report of service downstream | The diagnosis never does it, for any evidence that it's given, and its idea of downstream misses no chain of links | What's saved obeys it, by a separate check that starts from the stored plan and reports | That a part that has really failed is found, and the order of visits |
-| A report of working service that has stood for 30 minutes keeps earlier complaints of no service off the parts that feed it | A word of trouble takes back just the reports under 30 minutes old, and a new report doesn't push out one that has stood. The diagnosis never puts such a complaint on a part with a later report downstream, for any evidence that it's given | No report that has stood is taken back, unless a plan drops its apartment. No complaint of no service is saved on a part with a later or a fresh report downstream, even as a partial fault | That each report and answer is recorded and reaches the diagnosis, and how weak complaints are weighed |
-| Every complaint belongs to exactly one incident | No route or job removes a complaint, or leaves one without an incident that's open while it is. The grouping puts each in one group, together just when the same part is blamed, and gives no incident to two groups | Each complaint's one incident exists, and is open while the complaint is | Which incident carries on, and the record of merges and splits |
-| Tenants never see a neighbor's answers | The two functions that give a tenant complaints return only that tenant's | | That no reply shows more. Neighbors' answers do shape the verdict, the question and the request to try a tap |
-| Only the right people see or change a building | The two functions that admit callers admit only a building's superintendent to run it, and only an apartment's tenant to speak for it | Plans, invitations, inspections, tenancies and tenants' words are changed only by those who may | That each route asks for the right one, and that codes expire |
-| Only volunteers are asked to try a tap for others | The function that picks a tap picks none for anyone else | Nobody is volunteered by someone else | That the tap is worth trying |
+A rule that's *checked* is tested by the store at every change, which saves nothing if it's broken.
+*Downstream* means by any chain of links in the saved plan.
 
-The proofs cover calls that return, and take the store's word for what it saves. Tests also run
-generated buildings and histories against a plain model, and complaints that arrive together through
-crashes and disk faults. test/largest.py runs the largest plan, and slow/full_building.sh runs it with
-4,000 open complaints, where the slowest request took 150 to 250 ms.
+**No total outage is blamed on a part with a fresh report of service downstream.**
+- Proved, for every route and job: no open incident blames a total outage on a part that has a fresh
+  working report, inspection or open weak complaint downstream. No open complaint of no service is on
+  a part with a fresh working report or inspection downstream, even as a partial fault. That's about
+  the saved rows, so it covers gathering the evidence, the diagnosis and saving the result. The
+  superintendent's rounds have only open incidents, as they were saved.
+- Checked: the same of the saved rows, by code that shares no logic with the diagnosis.
+- Only tested: that a part that has really failed is found, that the saved blame is on a part that
+  feeds the apartment, the order of visits, and turning the rounds into a reply.
+
+**A report that has stood for 30 minutes keeps earlier complaints of no service off the parts that
+feed it.**
+- Proved: a report of working service, a "yes" that shows it and an inspection are each saved. A word
+  of trouble takes back just the reports under 30 minutes old. No route or job takes back a tenant's
+  report that has stood, unless a plan drops its apartment. None leaves an open complaint of no service
+  on a part with a later report or inspection downstream.
+- Checked: those last two.
+- Only tested: that a word of trouble touches no other tap's fresh reports, withdrawing an
+  inspection, and how weak complaints are weighed.
+
+**Every complaint belongs to exactly one incident.**
+- Proved, for every route and job: no complaint is removed, and each has one incident, which exists
+  and is open while the complaint is. A tenant's report of trouble opens or renews the apartment's one
+  complaint, unless they're at the day's limit or the store refuses the change. The grouping puts two
+  complaints together just when the same part is blamed.
+- Checked: the first sentence, and that no incident is removed.
+- Only tested: which incident carries on, the record of merges and splits, which complaints a
+  resolution closes, and the superintendent's lists of complaints.
+
+**Tenants never see a neighbor's answers.**
+- Proved: take any two states that share just one tenant's own tenancies and complaints. Reading a
+  complaint or their home, reporting, answering and volunteering get the same reply or refusal in
+  both, apart from the verdict, which question is asked and which tap is to be tried. Their list
+  shows each complaint as reading it would. An open complaint is always its apartment's present
+  tenant's.
+- Checked: nobody else changes what a tenant's complaint says.
+- Only tested: the pages and cursors of that list, the id in the reply to a report, `GET /buildings`,
+  headers, that one request leaves nothing of a neighbor's in a tenant's rows for the next, and that
+  each handler sends just the reply that's proved. Pairs of servers that differ in a neighbor's
+  complaints, answers, working reports, volunteering or times have to reply alike, byte for byte.
+- Neither: how long a reply takes. What the verdict, the question and the tap may give away isn't limited.
+
+**Only the right people see or change a building.**
+- Proved: the two functions that admit callers admit just a building's superintendent to run it, and
+  just an apartment's tenant to speak for it.
+- Checked: plans, invitations, inspections, tenancies and tenants' words are changed only by those who may.
+- Only tested: that each route asks for the right one, and that codes expire.
+
+**Only volunteers are asked to try a tap for others.**
+- Proved: the function that picks a tap picks none for anyone else.
+- Checked: nobody is volunteered by someone else.
+- Only tested: that the tap is worth trying.
+
+The proofs cover calls that return, and take the store's word for what it saves. Those about saved
+rows (src/state/promises.stet) show that a new server starts out right and that each change keeps it
+so. They take it that an older release's data was right too, and that the clock isn't set back, which
+could make a stale report fresh again.
+
+Tests also run generated buildings and histories against a plain model, and complaints that arrive
+together through crashes and disk faults. The histories have reports, answers about other outlets,
+shutoffs and the other tap, inspections and their withdrawal, resolutions, new plans, and tenants who
+are removed and replaced. test/largest.py runs the largest plan, and slow/full_building.sh runs it with
+4,000 open complaints, where the slowest request has taken 100 to 250 ms, depending on the machine.
