@@ -259,3 +259,38 @@ test "weak complaints are weighed against each apartment's latest word" {
     expect findings(sam) == ["partial of riser A [1A,2A]"]
   })
 }
+
+test "weak service rules out a total outage for 30 minutes, even if its complaint is closed" {
+  with_server(() => {
+    sam = new_superintendent()
+    (ann, bo, cy) = riser_a_tenants(sam)
+    id = cy.report("hot_water", "weak").text_at("complaint.id")
+    _ = cy.answer(id, "shutoff", "yes")
+    for tenant in [ann, bo] { _ = tenant.complain() }
+    expect findings(sam) == ["local [3A]", "partial of riser A [1A,2A]"]
+
+    if each(false, true) {
+      sam.remove_tenant("3A")
+    } else {
+      path = "/incidents/{incident_of(sam, id).text_at("id")}/resolve"
+      expect sam.post(path, "\{}").status() == 204
+    }
+
+    wait(29m)
+    expect findings(sam) == ["partial of riser A [1A,2A]"]
+    wait(2m)
+    expect findings(sam) == ["outage of riser A [1A,2A]"]
+  })
+}
+
+test "a report of no service takes back one of weak service, even if that was resolved" {
+  with_server(() => {
+    sam = new_superintendent()
+    (ann, bo, _) = riser_a_tenants(sam)
+    for tenant in [ann, bo] { _ = tenant.report("hot_water", "weak") }
+    incident = sam.get("/incidents").text_at("incidents.0.id")
+    expect sam.post("/incidents/{incident}/resolve", `{"part":"riser A"}`).status() == 204
+    for tenant in [ann, bo] { _ = tenant.complain() }
+    expect findings(sam) == ["outage of riser A [1A,2A]"]
+  })
+}
