@@ -109,7 +109,7 @@ type Step =
   | inspect(Number)
   | withdraw_inspection(Number)
   | remove_tenant(Number)  // The apartment is empty until its next report.
-  | resolve_first
+  | resolve(Number)        // An incident, by its place in the rounds.
   | replan(Shape)
   | wait_ten_minutes
   | wait_half_an_hour
@@ -134,6 +134,7 @@ type Model {
   shape: Shape,
   words: Map<(Int, Tapped), (Level, Moment)> = Map(),
   reports: List<(Int, Tapped, Moment)> = [],
+  trouble: Map<(Int, Tapped), (Level, Moment)> = Map(),  // The latest report of it on each tap.
   open: List<Grievance> = [],
   inspections: List<(Int, Moment)> = [],
   complaints: Map<Text, Text> = Map(),  // Who made each.
@@ -161,6 +162,13 @@ fn Model.shows_working(self, part: Int, now: Moment) -> Bool {
         and now - at < 30m
         and @shape.reaches(part, @shape.supply(apartment, tapped))
     })
+}
+
+// What has become of the complaint, or of its tenant, makes no difference.
+fn Model.shows_weak(self, part: Int, now: Moment) -> Bool {
+  @trouble.any(((apartment, tapped), (level, at)) => {
+    level is :weak and now - at < 30m and @feeds(part, apartment, tapped)
+  })
 }
 
 fn Model.hear(edit self, apartment: Int, tapped: Tapped, level: Level, now: Moment) {
@@ -221,7 +229,9 @@ fn Model.check_blame(self, grievance: Grievance, blame: Blame, now: Moment) {
       or parts.all(part => not @is_shared(part) or @is_cleared(part, grievance))
     expect blame == if is_local { :local } else { :unknown }
   } else {
-    expect suspects.any(part => blame.part() == some("{part}"))
+    part = suspects.first_where(it => blame.part() == some("{it}")) else panic("it's no suspect")
+    has_weak_complaint = @open.any(it => it.is_weak and it.incident == grievance.incident)
+    expect (blame is :partial(_)) == (has_weak_complaint or @shows_weak(part, now))
   }
 }
 
@@ -273,6 +283,7 @@ fn Model.note_report(
 
   complaint = id else panic("trouble is kept as a complaint")
   @open.retain(it => it.apartment != apartment or it.tapped != tapped)
+  @trouble[(apartment, tapped)] = (level, now)
   @complaints[complaint] = @tenant(apartment)
   @open.push(Grievance { apartment, tapped, id: complaint, is_weak: level is :weak, at: now })
 }
@@ -378,14 +389,15 @@ fn take_step(edit world: World, edit model: Model, step: Step) {
       world.change("sam", (state, tx) => state.remove_tenant(edit tx, sam(), leaver))
       model.close(:moved_out, it => it.apartment == apartment)
     }
-    :resolve_first => {
+    :resolve(place) => {
       rounds = world.state.rounds(sam())
-      first = rounds.first() else return
-      resolved = world.state.all_complaints_in(first.id).map(row => row.0)
+      if rounds.is_empty() { return }
+      chosen = rounds[place % rounds.size]
+      resolved = world.state.all_complaints_in(chosen.id).map(row => row.0)
       model.close(:resolved, it => resolved.has(it.id))
       world.change(
         "sam",
-        (state, tx) => state.resolve(edit tx, sam(), first.id, first.incident.blame.part()),
+        (state, tx) => state.resolve(edit tx, sam(), chosen.id, chosen.incident.blame.part()),
       )
     }
     :replan(shape) => {
@@ -439,6 +451,7 @@ fn check_history(shape: Shape, steps: [Step]) {
       }
     }
 
+    for edit grievance in model.open { grievance.incident = world.complaint(grievance.id).incident }
     for grievance in model.open {
       complaint = world.complaint(grievance.id)
       expect complaint.status is :open
@@ -446,7 +459,6 @@ fn check_history(shape: Shape, steps: [Step]) {
       model.check_blame(grievance, blame, world.now)
     }
 
-    for edit grievance in model.open { grievance.incident = world.complaint(grievance.id).incident }
     for id, closing in model.closed {
       expect (world.complaint(id).status, world.complaint(id).incident) == closing
     }
@@ -535,6 +547,21 @@ test "the blame follows inspections that are withdrawn, and tenants who are remo
   })
 
   check_history(shape, opening + later)
+}
+
+// Few histories close a weak complaint while it's all that makes a fault partial.
+test "however a weak complaint ends, a fault is partial for just as long as it's fresh" (
+  shape: Shape,
+  next: Step,
+) {
+  set_time_limit(120s)
+  opening: List<Step> = [
+    :finds_shutoff(0, :hot, :weak),
+    :report(1, :hot, :out),
+    :report(2, :hot, :out),
+  ]
+  closing = each(Step.resolve(1), Step.remove_tenant(0), Step.report(0, :hot, :working))
+  check_history(shape, opening + [closing, next] + List.filled(3, Step.wait_ten_minutes))
 }
 
 test "a history can use up a tenant's reports for the day" {
