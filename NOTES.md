@@ -56,7 +56,8 @@
   id follows most of its complaints, and in a tie the older incident carries on.
 - An apartment has one open complaint for each service. It stays open until the tenant reports that
   it works, the superintendent resolves its incident, or the tenant is removed.
-- A closed complaint stays in the incident that it was closed in, and is no longer evidence.
+- A closed complaint stays in the incident that it was closed in. Its report of weak service still
+  rules out a total outage while that's fresh, unless the apartment reports no service at that tap.
 - Answering a check about another service is a report on it, so it can open or close a complaint.
 - Every volunteer whose tap could clear a part is asked, until someone clears it or they complain.
 

@@ -79,7 +79,7 @@ A rule that's *checked* is tested by the store at every change, which saves noth
 
 **No total outage is blamed on a part with a fresh report of service downstream.**
 - Proved, for every route and job: no open incident blames a total outage on a part that has a fresh
-  working report, inspection or open weak complaint downstream. No open complaint of no service is on
+  working report, inspection or report of weak service downstream. No open complaint of no service is on
   a part with a fresh working report or inspection downstream, even as a partial fault. That's about
   the saved rows, so it covers gathering the evidence, the diagnosis and saving the result. The
   superintendent's rounds have only open incidents, as they were saved.

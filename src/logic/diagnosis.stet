@@ -25,11 +25,15 @@ pub data Working {
   is_latest_word: Bool = true,  // False if it stood, but the apartment has had trouble since.
 }
 
+// A report that some service got through a part. Its complaint may have been closed since.
+pub data Weak { part: Int, at: Moment }
+
 pub data Evidence {
   network: Network,
   apartments_fed: List<Int>,  // by part
   troubles: List<Trouble>,
   working: List<Working>,
+  weak: List<Weak>,
   now: Moment,
 }
 
@@ -109,11 +113,8 @@ spec fn works_downstream(evidence: Evidence, part: Int) -> Bool {
 }
 
 spec fn is_weak_downstream(evidence: Evidence, part: Int) -> Bool {
-  any trouble in evidence.troubles {
-    trouble.symptom is :weak
-      and evidence.now - trouble.at < 30m
-      and trouble.supply is some(supply)
-      and evidence.network.feeds(part, supply)
+  any report in evidence.weak {
+    evidence.now - report.at < 30m and evidence.network.feeds(part, report.part)
   }
 }
 
@@ -239,14 +240,12 @@ fn Evidence.partial_parts(self, blamed: [Int?]) -> List<Bool> {
     }
   }
 
-  var is_partial = List.filled(@network.size(), false)
+  var is_partial = List.filled_by(@network.size(), part => {
+    @weak.any(report => is_fresh(report.at, @now) and @network.feeds(part, report.part))
+  })
+
   for i, trouble in @troubles {
-    if trouble.symptom is :out { continue }
-    if blamed[i] is some(part) { is_partial[part] = true }
-    if not is_fresh(trouble.at, @now) { continue }
-    for part in 0..is_partial.size {
-      if @is_downstream(trouble, part) { is_partial[part] = true }
-    }
+    if trouble.symptom is :weak and blamed[i] is some(part) { is_partial[part] = true }
   }
 
   is_partial
@@ -266,8 +265,7 @@ fn Evidence.is_local(self, standings: [Standing], trouble: Trouble) -> Bool {
 // When the diagnosis may next change with no new evidence, because a report stops being fresh.
 pub fn Evidence.next_expiry(self) -> Moment? {
   if @troubles.is_empty() { return none }
-  weak = @troubles.filter(trouble => trouble.symptom is :weak)
-  times = @working.map(report => report.at) + weak.map(trouble => trouble.at)
+  times = @working.map(report => report.at) + @weak.map(report => report.at)
   (try times.filter(at => is_fresh(at, @now)).min()) + freshness
 }
 

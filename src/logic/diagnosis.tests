@@ -23,6 +23,9 @@ fn causes(troubles: [Trouble], working: [Working] = [], now: Int = 10) -> List<C
     apartments_fed: [6, 6, 6, 3, 3],
     troubles,
     working,
+    weak: troubles
+      .filter(it => it.symptom is :weak)
+      .filter_map(it => it.supply.map(part => Weak { part, at: it.at })),
     now: minute(now),
   })
 }

@@ -1,7 +1,7 @@
-// One apartment's reports that one service works. A report can be taken back while it's fresh, and
-// after that it stands.
+// One apartment's reports that one service works, or is weak. A report that it works can be taken
+// back while it's fresh, and after that it stands.
 import server/store
-import ./diagnosis { is_fresh }
+import ./diagnosis { is_fresh, Symptom }
 
 pub type Sightings {
   // The last that had stood when the apartment last spoke.
@@ -12,6 +12,9 @@ pub type Sightings {
 
   // Whether no word of trouble has followed them.
   pub readonly is_latest_word: Bool = false,
+
+  // When it last reported trouble, if that was weak service. This outlasts the complaint.
+  pub readonly weak_at: Moment? = none,
 }
 
 pub Sightings is store.Row {
@@ -20,6 +23,8 @@ pub Sightings is store.Row {
   // Version 1 was just the time of the latest word, if that was "working".
   fn upgrade(take old: Moment) -> Sightings { Sightings.of(old) }
 }
+
+pub fn Sightings.new() -> Sightings { Sightings {} }
 
 pub fn Sightings.of(at: Moment) -> Sightings { Sightings { recent: [at], is_latest_word: true } }
 
@@ -51,7 +56,18 @@ pub fn Sightings.add(edit self, now: Moment) {
   @is_latest_word = true
 }
 
-// Call this for a word of trouble.
+// Call this for a report of weak service, or of none.
+pub fn Sightings.add_trouble(edit self, symptom: Symptom, now: Moment) {
+  claim @weak_at == if symptom is :weak { some(now) } else { none }
+  claim every since: Moment {
+    shows_since(self, since) == has_stood_since(old self, since, now)
+  }
+
+  @take_back(now)
+  @weak_at = if symptom is :weak { some(now) } else { none }
+}
+
+// Call this for any other word of trouble.
 pub fn Sightings.take_back(edit self, now: Moment) {
   // Just the reports that have stood are left.
   claim every since: Moment {

@@ -183,7 +183,7 @@ fn State.report_trouble(
     result,
   )
 
-  @take_back_sightings(tenant.tap(service), tx.now)
+  @add_trouble(tenant.tap(service), symptom, tx.now)
   if @complaints.find(it => it.open, tenant.tap(service)) is some((key, complaint)) {
     // The checks start again, since what they found earlier may no longer be the cause.
     @complaints.put(key, Complaint { ..complaint, symptom, reported_at: tx.now, answers: [] })
@@ -208,6 +208,14 @@ fn State.add_sighting(edit self, tap: (Text, Text, Text), now: Moment) {
   claim @keeps_standing_reports(old self, now)
 
   if not @working.update(tap, it => it.add(now)) { @working.insert(tap, Sightings.of(now)) }
+}
+
+fn State.add_trouble(edit self, tap: (Text, Text, Text), symptom: Symptom, now: Moment) {
+  claim @keeps_standing_reports(old self, now)
+
+  var seen = @working.get(tap) else Sightings()
+  seen.add_trouble(symptom, now)
+  @working.put(tap, seen)
 }
 
 fn State.take_back_sightings(edit self, tap: (Text, Text, Text), now: Moment) {

@@ -80,8 +80,20 @@ spec fn State.has_worked_since(self, building: Str, part: Str, since: Moment) ->
       })
 }
 
-// The same, for an open complaint of weak service.
+// The same, for weak service, whether or not its complaint is still open.
 spec fn State.has_been_weak_since(self, building: Str, part: Str, since: Moment) -> Bool {
+  @has_weak_tap_since(building, part, since) or @has_weak_complaint_since(building, part, since)
+}
+
+spec fn State.has_weak_tap_since(self, building: Str, part: Str, since: Moment) -> Bool {
+  @plans.row(building) is some(plan) and any apartment: Text, service: Service {
+    @working.row((building, apartment, service.name))?.weak_at is some(at)
+      and at >= since
+      and plan.feeds_tap(part, apartment, service)
+  }
+}
+
+spec fn State.has_weak_complaint_since(self, building: Str, part: Str, since: Moment) -> Bool {
   @plans.row(building) is some(plan) and any id: Text {
     @complaints.row((building, id)) is some(complaint)
       and complaint.status is :open

@@ -190,7 +190,9 @@ fn State.signs_of_service(self, building: Str, now: Moment) -> Signs {
     for service in Service.all {
       part = apartment.supply(service) else continue
       tap = (building, apartment.name, service.name)
-      if @working.get(tap)?.last() is some(at) { working.push((part, at)) }
+      seen = @working.get(tap)
+      if seen?.last() is some(at) { working.push((part, at)) }
+      if seen?.weak_at is some(at) { weak.push((part, at)) }
       if @complaints.find(it => it.open, tap) is some((_, complaint))
           and complaint.symptom is :weak {
         weak.push((part, complaint.reported_at))

@@ -20,7 +20,7 @@ import server/jobs
 import server/saved_state { Tx }
 import server/store
 import ../logic/checks { Answer, Answered, Check, Verdict }
-import ../logic/diagnosis { Cause, Evidence, Symptom, Trouble, Working }
+import ../logic/diagnosis { Cause, Evidence, Symptom, Trouble, Weak, Working }
 import ../logic/grouping { Move, has_no_repeats }
 import ../logic/plan { Layout, Name, Plan, Service }
 import ../logic/sightings { Sightings, shows_since }
@@ -34,7 +34,7 @@ pub type State {
     store.Table(),
   tenancies: store.Table<(Text, Text), Tenancy, store.InMemory, TenancyIndexes> = store.Table(),
 
-  // When a service was reported working, by building, apartment and service.
+  // When a service was reported working or weak, by building, apartment and service.
   working: store.Table<(Text, Text, Text), Sightings> = store.Table(),
 
   // When the superintendent last found a part working, by building and part.

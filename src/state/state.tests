@@ -120,16 +120,18 @@ test "an outage can't be blamed on a part with fresh service downstream" {
   rule = "no outage is blamed on a part with fresh service downstream"
   blamed = Incident { blame: :outage("boiler"), opened_at: Moment.epoch() }
   (age, expected) = each((29m, rule), (30m, ""))
-  is_weak = each(false, true)
+  sign = each("working", "weak complaint", "weak tap")
   found = broken_rule("ann", state => {
     state.incidents.put(("b", "i"), blamed)
     at = Moment.epoch() - age
-    if is_weak {
+    if sign == "weak complaint" {
       state.complaints.put(("b", "c"), Complaint {
         ..cold_shower(),
         symptom: :weak,
         reported_at: at,
       })
+    } else if sign == "weak tap" {
+      state.add_trouble(("b", "1A", "heat"), :weak, at)
     } else {
       state.working.put(("b", "1A", "heat"), Sightings.of(at))
     }

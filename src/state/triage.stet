@@ -61,6 +61,7 @@ fn State.survey(self, building: Str, now: Moment) -> Survey {
     apartments_fed: layout.apartments_fed(),
     troubles,
     working: @working_taps(building, layout) + @working_parts(building, layout),
+    weak: @weak_taps(building, layout) + weak_complaints(troubles),
     now,
   }
 
@@ -103,6 +104,34 @@ spec fn has_report(working: [Working], supply: Int?, seen: Sightings) -> Bool {
       any report in working { report.part == part and report.at >= since }
     }
   }
+}
+
+fn State.weak_taps(self, building: Str, layout: Layout) -> List<Weak> {
+  claim every apartment: Text, service: Service {
+    if @working.row((building, apartment, service.name))?.weak_at is some(at)
+        and layout.supply(apartment, service) is some(part) {
+      result.has(Weak { part, at })
+    }
+  }
+
+  @working.all().under(building).to_list().filter_map((((_, apartment, service), seen)) => {
+    at = try seen.weak_at
+    Weak { part: try layout.supply(apartment, service_named(service)), at }
+  })
+}
+
+// Older releases saved weak service only as a complaint.
+fn weak_complaints(troubles: [Trouble]) -> List<Weak> {
+  claim every trouble in troubles {
+    if trouble.symptom is :weak and trouble.supply is some(part) {
+      result.has(Weak { part, at: trouble.at })
+    }
+  }
+
+  troubles.filter_map(trouble => {
+    if trouble.symptom is :out { return none }
+    Weak { part: try trouble.supply, at: trouble.at }
+  })
 }
 
 fn State.working_parts(self, building: Str, layout: Layout) -> List<Working> {
@@ -154,11 +183,8 @@ spec fn Survey.has_all_evidence(self, state: State, building: Str) -> Bool {
     })
     and every part in 0..@layout.part_names.size, since: Moment {
       if state.has_been_weak_since(building, @layout.part_names[part], since) {
-        any trouble in @evidence.troubles {
-          trouble.symptom is :weak
-            and trouble.at >= since
-            and trouble.supply is some(supply)
-            and @evidence.network.feeds(part, supply)
+        any report in @evidence.weak {
+          report.at >= since and @evidence.network.feeds(part, report.part)
         }
       }
     }
