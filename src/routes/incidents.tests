@@ -294,3 +294,32 @@ test "a report of no service takes back one of weak service, even if that was re
     expect findings(sam) == ["outage of riser A [1A,2A]"]
   })
 }
+
+test "resolving one apartment's fault can't close a neighbor's complaint" {
+  with_server(() => {
+    sam = new_superintendent()
+    (ann, bo, _) = riser_a_tenants(sam)
+    visited = incident_of(sam, bo.complain()).text_at("id")
+
+    // While he's mending 2A's tap, 1A complains. Then 2A says that hers works again.
+    id = ann.complain()
+    _ = bo.report("hot_water", "working")
+    expect sam.post("/incidents/{visited}/resolve", "\{}").status() == 409
+    expect ann.get("/my/complaints/{id}").text_at("status") == "open"
+    expect findings(sam) == ["local [1A]"]
+  })
+}
+
+test "an incident goes back to being its first apartment's, if the others leave it" {
+  with_server(() => {
+    sam = new_superintendent()
+    (ann, bo, cy) = riser_a_tenants(sam)
+    id = bo.complain()
+    visited = incident_of(sam, id).text_at("id")
+    other = ann.complain()
+    _ = cy.report("hot_water", "working")
+    expect sam.post("/incidents/{visited}/resolve", "\{}").status() == 204
+    expect bo.get("/my/complaints/{id}").text_at("status") == "resolved"
+    expect ann.get("/my/complaints/{other}").text_at("status") == "open"
+  })
+}
