@@ -140,6 +140,7 @@ type Model {
   complaints: Map<Text, Text> = Map(),  // Who made each.
   closed: Map<Text, (Status, Text)> = Map(),  // How each was closed, and in which incident.
   tenants: List<Text?> = List.filled_by(5, i => some("tenant {i}")),  // by apartment
+  alone: Map<Text, Text> = Map(),  // The complaint that each incident has had while it had no part.
   sent: Map<(Text, Int), Int> = Map(),  // by tenant and day
 }
 
@@ -457,6 +458,11 @@ fn check_history(shape: Shape, steps: [Step]) {
       expect complaint.status is :open
       blame = world.state.finding(sam(), complaint.incident).incident.blame
       model.check_blame(grievance, blame, world.now)
+
+      // With no part, the id is all that says what he mended, however long ago he read it.
+      if blame.part() is none {
+        expect model.alone.get_or_insert(complaint.incident, grievance.id) == grievance.id
+      }
     }
 
     for id, closing in model.closed {
