@@ -54,6 +54,8 @@
 **Incidents and complaints**
 - Each complaint opens an incident, which may be merged at once. In a merge or a split, an incident's
   id follows most of its complaints, and in a tie the older incident carries on.
+- While an incident blames no part, it only ever has the complaint that it was opened for. So
+  resolving it can't close another apartment's, however long ago it was read.
 - An apartment has one open complaint for each service. It stays open until the tenant reports that
   it works, the superintendent resolves its incident, or the tenant is removed.
 - A closed complaint stays in the incident that it was closed in. Its report of weak service still

@@ -197,7 +197,7 @@ fn State.report_trouble(
     service,
     symptom,
     reported_at: tx.now,
-    incident: @open_incident(edit tx, tenant.building),  // Triage may merge it at once.
+    incident: @open_incident(edit tx, tenant.building, id),  // Triage may merge it at once.
   }
 
   @complaints.insert((tenant.building, id), complaint)

@@ -14,6 +14,7 @@ pub fn Blame.part(self) -> Text? {
 pub data Incident {
   blame: Blame = :unknown,
   opened_at: Moment,
+  opened_for: Text? = none,  // Its first complaint. Older releases didn't save that.
   split_from: Text? = none,
   ended_at: Moment? = none,  // An incident ends when it has no open complaints left.
   merged_into: Text? = none,
@@ -253,7 +254,7 @@ fn State.regroup(edit self, edit tx: Tx, building: Str, survey: Survey) {
   groups = grouping.group(causes)
   moves = grouping.moves(survey.complaints.map(complaint => complaint.incident), groups)
 
-  incident_of = @choose_incidents(edit tx, building, moves)
+  incident_of = @choose_incidents(edit tx, building, moves, survey.ids, blames)
   @set_blames(building, incident_of, blames)
   @assign(building, survey.ids, groups, incident_of)
   @end_other_incidents(tx, building, moves, incident_of)
@@ -289,7 +290,14 @@ spec fn State.is_open(self, building: Str, id: Str) -> Bool {
 }
 
 // Returns each group's incident, which is a new one if the group has split off.
-fn State.choose_incidents(edit self, edit tx: Tx, building: Str, moves: [Move]) -> Map<Int, Text> {
+fn State.choose_incidents(
+  edit self,
+  edit tx: Tx,
+  building: Str,
+  moves: [Move],
+  ids: [Text],
+  blames: [Blame],
+) -> Map<Int, Text> {
   claim every key: (Text, Text) {
     if key.0 != building or (old @incidents).row(key) is not none {
       @incidents.row(key) == (old @incidents).row(key)
@@ -300,13 +308,26 @@ fn State.choose_incidents(edit self, edit tx: Tx, building: Str, moves: [Move]) 
     has_no_repeats(result) and every _, id in result { @is_open(building, id) }
   }
 
-  var incident_of = grouping.carry_on(moves)
+  allowed = moves.filter(move => {
+    incident = @incidents.get((building, move.incident)) else panic("a complaint's incident exists")
+    blames[move.group].part() is not none or incident.may_hold_alone(ids[move.group])
+  })
+
+  var incident_of = grouping.carry_on(allowed)
   for move in moves {
     if incident_of.has(move.group) { continue }
-    incident_of[move.group] = @open_incident(edit tx, building, split_from: move.incident)
+    incident_of[move.group] =
+      @open_incident(edit tx, building, ids[move.group], split_from: move.incident)
   }
 
   incident_of
+}
+
+// An incident with no part is resolved by its id alone, which the superintendent may have read long
+// before. So whenever it has no part, it has to be about the same complaint. `id` is one that's in
+// it now.
+fn Incident.may_hold_alone(self, id: Str) -> Bool {
+  @blame.part() is none or @opened_for == some(id)
 }
 
 // This and `assign` leave a row alone if it's right, since most are, and each edit is journaled.
@@ -421,9 +442,15 @@ fn State.open_incident(
   edit self,
   edit tx: Tx,
   building: Str,
+  complaint: Str,
   take split_from: Text? = none,
 ) -> Text {
   id = tx.new_id()
-  @incidents.insert((building, id), Incident { opened_at: tx.now, split_from })
+  @incidents.insert((building, id), Incident {
+    opened_at: tx.now,
+    opened_for: complaint,
+    split_from,
+  })
+
   id
 }
