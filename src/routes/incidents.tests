@@ -323,3 +323,19 @@ test "an incident goes back to being its first apartment's, if the others leave 
     expect ann.get("/my/complaints/{other}").text_at("status") == "open"
   })
 }
+
+test "splitting and merging the same complaints again saves no more incidents" {
+  with_server(() => {
+    sam = new_superintendent()
+    for apartment in ["1A", "2A", "1B", "2B"] { _ = sam.new_tenant(apartment).complain() }
+    boiler = sam.get("/incidents").text_at("incidents.0.id")
+    for _ in 0..10 {
+      expect sam.post("/inspections", `{"part":"riser B","is_working":true}`).status() == 204
+      expect findings(sam) == ["local [1B]", "local [2B]", "outage of riser A [1A,2A]"]
+      expect sam.post("/inspections", `{"part":"riser B","is_working":false}`).status() == 204
+      expect sam.get("/incidents/{boiler}").json_at("apartments") == `["1A","1B","2A","2B"]`
+    }
+
+    expect stored_rows("incidents").size == 4
+  })
+}
