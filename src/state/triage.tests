@@ -486,6 +486,11 @@ fn check_history(shape: Shape, steps: [Step]) {
     }
 
     expect found.sorted() == model.complaints.keys().sorted()
+
+    // What's kept for good grows with the complaints, and not with the merges and splits. Beside
+    // its own, a complaint may have given an incident to each of the five parts, and a resolution
+    // may have closed one.
+    expect world.state.incidents.size() <= 7 * model.complaints.size
   }
 }
 
@@ -568,6 +573,34 @@ test "however a weak complaint ends, a fault is partial for just as long as it's
   ]
   closing = each(Step.resolve(1), Step.remove_tenant(0), Step.report(0, :hot, :working))
   check_history(shape, opening + [closing, next] + List.filled(3, Step.wait_ten_minutes))
+}
+
+// What anyone can do over and over, without a new complaint.
+type Flip = inspect(Number) | replan(Shape) | other_outlet(Number)
+
+// Few histories merge and split often enough to show what that leaves behind.
+test "evidence that comes and goes leaves no more incidents each time" (
+  shape: Shape,
+  first: Flip,
+  second: Flip,
+) {
+  set_time_limit(120s)
+  var there = List<Step>(), back = List<Step>()
+  for flip in [first, second] {
+    (step, undo): (Step, Step) = match flip {
+      :inspect(part) => (:inspect(part), :withdraw_inspection(part))
+      :replan(other) => (:replan(other), :replan(shape))
+      :other_outlet(apartment) =>
+        (:answer_other_outlet(apartment, :hot, :yes), :answer_other_outlet(apartment, :hot, :no))
+    }
+
+    there.push(step)
+    back.push(undo)
+  }
+
+  var steps = List.filled_by(5, i => Step.report(Number(i), :hot, :out))
+  for _ in 0..12 { steps.extend(there + back) }
+  check_history(shape, steps)
 }
 
 test "a history can use up a tenant's reports for the day" {
