@@ -54,6 +54,8 @@
 **Incidents and complaints**
 - Each complaint opens an incident, which may be merged at once. In a merge or a split, an incident's
   id follows most of its complaints, and in a tie the older incident carries on.
+- A merge can be undone: complaints that split off may go back to a merged incident that was opened
+  for one of them. It's then open again, and shows just the latest split. A closed one stays closed.
 - While an incident blames no part, it only ever has the complaint that it was opened for. So
   resolving it can't close another apartment's, however long ago it was read.
 - An apartment has one open complaint for each service. It stays open until the tenant reports that

@@ -339,3 +339,30 @@ test "splitting and merging the same complaints again saves no more incidents" {
     expect stored_rows("incidents").size == 4
   })
 }
+
+test "a merged incident can open again, and a closed one can't" {
+  with_server(() => {
+    sam = new_superintendent()
+    (ann, bo, cy) = riser_a_tenants(sam)
+    id = ann.complain()
+    riser = incident_of(sam, id).text_at("id")
+    for tenant in [bo, cy] { _ = tenant.complain() }
+    _ = ann.answer(id, "shutoff", "yes")
+    alone = incident_of(sam, id).text_at("id")
+    _ = ann.answer(id, "shutoff", "no")
+    expect sam.get("/incidents/{alone}").text_at("merged_into") == riser
+
+    _ = ann.answer(id, "shutoff", "yes")
+    again = incident_of(sam, id)
+    expect again.text_at("id") == alone and again.text_at("status") == "open"
+    expect again.text_at("split_from") == riser and again.json_at("merged_into") == "null"
+
+    // The riser's incident was opened for Ann too.
+    expect sam.post("/incidents/{riser}/resolve", `{"part":"riser A"}`).status() == 204
+    _ = ann.complain()
+    for tenant in [bo, cy] { _ = tenant.complain() }
+    _ = ann.answer(id, "shutoff", "yes")
+    expect findings(sam) == ["local [1A]", "outage of riser A [2A,3A]"]
+    expect sam.get("/incidents/{riser}").text_at("status") == "closed"
+  })
+}

@@ -20,11 +20,17 @@ pub data Incident {
   merged_into: Text? = none,
 }
 
-data IncidentIndexes { open: store.Index<Text> }  // by building
+fn Incident.is_merged(self) -> Bool { @ended_at is not none and @merged_into is not none }
+
+data IncidentIndexes {
+  open: store.Index<Text>,            // by building
+  merged: store.Index<(Text, Text)>,  // by building and the complaint that it was opened for
+}
 
 IncidentIndexes is store.Indexes<(Text, Text), Incident> {
   fn add_keys(edit self, key: (Text, Text), incident: Incident) {
     if incident.ended_at is none { @open.add(key.0) }
+    if incident.is_merged() and incident.opened_for is some(id) { @merged.add((key.0, id)) }
   }
 }
 
@@ -289,7 +295,7 @@ spec fn State.is_open(self, building: Str, id: Str) -> Bool {
   @incidents.row((building, id)) is some(incident) and incident.ended_at is none
 }
 
-// Returns each group's incident, which is a new one if the group has split off.
+// Returns each group's incident, which wasn't open before if the group has split off.
 fn State.choose_incidents(
   edit self,
   edit tx: Tx,
@@ -299,8 +305,10 @@ fn State.choose_incidents(
   blames: [Blame],
 ) -> Map<Int, Text> {
   claim every key: (Text, Text) {
-    if key.0 != building or (old @incidents).row(key) is not none {
+    if key.0 != building or (old self).is_open(key.0, key.1) {
       @incidents.row(key) == (old @incidents).row(key)
+    } else {
+      (old @incidents).row(key) is none or @incidents.row(key) is not none
     }
   }
 
@@ -316,11 +324,27 @@ fn State.choose_incidents(
   var incident_of = grouping.carry_on(allowed)
   for move in moves {
     if incident_of.has(move.group) { continue }
-    incident_of[move.group] =
-      @open_incident(edit tx, building, ids[move.group], split_from: move.incident)
+    incident_of[move.group] = @split_off(edit tx, building, ids[move.group], move.incident)
   }
 
   incident_of
+}
+
+// Returns an incident for a group that has left `from`. That's one that was merged away, if the
+// group's first complaint has one, since evidence can come and go and incidents are kept for good.
+fn State.split_off(edit self, edit tx: Tx, building: Str, complaint: Str, from: Str) -> Text {
+  claim @is_open(building, result) and not (old self).is_open(building, result)
+  claim @incidents.differs_only_at(old @incidents, (building, result))
+
+  merged = @incidents.all_with_key(it => it.merged, (building, complaint)).keys()
+  key = merged.first() else return @open_incident(edit tx, building, complaint, split_from: from)
+  _ = @incidents.update(key, incident => {
+    incident.split_from = from
+    incident.ended_at = none
+    incident.merged_into = none
+  })
+
+  key.1
 }
 
 // An incident with no part is resolved by its id alone, which the superintendent may have read long
