@@ -102,7 +102,8 @@ feed it.**
   and is open while the complaint is. A tenant's report of trouble opens or renews the apartment's one
   complaint, unless they're at the day's limit or the store refuses the change. The grouping puts two
   complaints together just when the same part is blamed.
-- Checked: the first sentence, and that no incident is removed.
+- Checked: the first sentence, and that no incident is removed. A complaint is closed only by its
+  tenant or the superintendent, and never changes after that.
 - Only tested: which incident carries on, the record of merges and splits, which complaints a
   resolution closes, and the superintendent's lists of complaints.
 

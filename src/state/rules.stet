@@ -71,6 +71,20 @@ pub State is saved_state.Stored {
 
     tx.guard_rule("only its tenant speaks for an apartment", own_reports and own_complaints)
 
+    // To its tenant, a complaint that's wrongly closed is as good as lost.
+    rightly_closed = complaints.all_changes(before.complaints, (key, was, now) => {
+      complaint = now else return true
+      if was is some(earlier) and earlier.status is not :open { return complaint == earlier }
+      match complaint.status {
+        :open => true
+        :working_again => complaint.tenant == tx.user_id
+        :resolved => after.is_run_by(key.0, tx.user_id)
+        :moved_out => not after.is_home_of(key.0, complaint.apartment, complaint.tenant)
+      }
+    })
+
+    tx.guard_rule("its tenant or superintendent closes a complaint, for good", rightly_closed)
+
     // Reports go only with their apartment, when a plan drops it.
     reports_stand = working.all_changes(before.working, ((building, apartment, _), was, now) => {
       stood = was?.last_standing(tx.now) else return true

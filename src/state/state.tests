@@ -107,6 +107,27 @@ test "a complaint is never removed" {
     == "a complaint is never removed"
 }
 
+const closing_rule = "its tenant or superintendent closes a complaint, for good"
+
+test "a neighbor can't close a complaint, and nobody can give a false reason" {
+  (user_id, status) = (each("ann", "sam", "eve"), each(Status.all))
+  is_allowed = status is :open or (user_id, status) is ("ann", :working_again) | ("sam", :resolved)
+  closed = Complaint { ..cold_shower(), status }
+  expect broken_rule(user_id, state => state.complaints.put(("b", "c"), closed))
+    == if is_allowed { "" } else { closing_rule }
+}
+
+test "a closed complaint can't be opened again, or moved" {
+  closed = Complaint { ..cold_shower(), status: :resolved }
+  var before = sample()
+  before.complaints.put(("b", "c"), closed)
+  before.incidents.put(("b", "j"), Incident { opened_at: Moment.epoch() })
+  var after = copy before, tx = saved_state.fake_tx("sam", Moment.epoch())
+  after.complaints.put(("b", "c"), each(cold_shower(), Complaint { ..closed, incident: "j" }))
+  saved_state.run_rules(before, after, edit tx)
+  expect tx.broken_rule is some(rule) and "{rule.text()}" == closing_rule
+}
+
 test "a complaint can't be left without an incident" {
   rule = "every complaint is in an incident, which is open while it is"
   strayed = Complaint { ..cold_shower(), incident: "nowhere" }
