@@ -89,12 +89,13 @@ A rule that's *checked* is tested by the store at every change, which saves noth
 
 **A report that has stood for 30 minutes keeps earlier complaints of no service off the parts that
 feed it.**
-- Proved: a report of working service, a "yes" that shows it and an inspection are each saved. A word
-  of trouble takes back just the reports under 30 minutes old. No route or job takes back a tenant's
+- Proved: a report of working service, a "yes" that shows it and an inspection are each saved. A report
+  or answer of weak service or none takes back just that tap's reports under 30 minutes old, and no
+  report or answer touches another tap's. No route or job takes back a tenant's
   report that has stood, unless a plan drops its apartment. None leaves an open complaint of no service
   on a part with a later report or inspection downstream.
 - Checked: those last two.
-- Only tested: that a word of trouble touches no other tap's fresh reports, withdrawing an
+- Only tested: that "no" or "skip" about another outlet takes a fresh report back, withdrawing an
   inspection, and how weak complaints are weighed.
 
 **Every complaint belongs to exactly one incident.**

@@ -34,7 +34,7 @@ pub spec fn shows_since(sightings: Sightings, since: Moment) -> Bool {
 }
 
 // The same, for a report that has stood for 30 minutes.
-spec fn has_stood_since(sightings: Sightings, since: Moment, now: Moment) -> Bool {
+pub spec fn has_stood_since(sightings: Sightings, since: Moment, now: Moment) -> Bool {
   (sightings.stood is some(at) and at >= since)
     or any at in sightings.recent { at >= since and now - at >= 30m }
 }

@@ -61,6 +61,11 @@ pub fn State.report(
   claim if fails refusal { identical(refusal, too_many_reports()) }
   claim if succeeds { @has_heard(old self, tenant, service, level, tx.now, result) }
   claim if succeeds and level is :working { @has_seen_working(tenant, service, tx.now) }
+  claim if succeeds and level is not :working {
+    @has_seen_trouble(old self, tenant.tap(service), level is :weak, tx.now)
+  }
+
+  claim @working.differs_only_at(old @working, tenant.tap(service))
 
   @check_limit(tenant, tx.now)
   @count_report(tx, tenant)
@@ -97,6 +102,17 @@ pub fn State.answer(edit self, edit tx: Tx, tenant: Tenant, id: Str, check: Chec
   claim if succeeds and answer is :yes and check is not :shutoff {
     @complaints.row((tenant.building, id)) is some(complaint)
       and @has_seen_working(tenant, checks.tried_service(check) else complaint.service, tx.now)
+  }
+
+  // An answer that another service is weak or out is a report of that.
+  claim if succeeds and answer is :barely | :no and checks.tried_service(check) is some(service) {
+    @has_seen_trouble(old self, tenant.tap(service), answer is :barely, tx.now)
+  }
+
+  // It speaks for no tap but the one that it's about, and a valve speaks for none.
+  claim if check is :shutoff { identical(@working, old @working) }
+  claim if (old @complaints).row((tenant.building, id)) is some(was) {
+    @working.differs_only_at(old @working, tenant.tap(checks.tried_service(check) else was.service))
   }
 
   var complaint = @check_answer(tenant, id, Answered { check, answer }, tx.now)
@@ -154,6 +170,7 @@ fn State.report_working(edit self, tx: Tx, tenant: Tenant, service: Service) -> 
 
   claim @has_heard(old self, tenant, service, :working, tx.now, result)
   claim @has_seen_working(tenant, service, tx.now)
+  claim @working.differs_only_at(old @working, tenant.tap(service))
 
   @add_sighting(tenant.tap(service), tx.now)
   (key, _) = try @complaints.find(it => it.open, tenant.tap(service))
@@ -182,6 +199,9 @@ fn State.report_trouble(
     tx.now,
     result,
   )
+
+  claim @has_seen_trouble(old self, tenant.tap(service), symptom is :weak, tx.now)
+  claim @working.differs_only_at(old @working, tenant.tap(service))
 
   @add_trouble(tenant.tap(service), symptom, tx.now)
   if @complaints.find(it => it.open, tenant.tap(service)) is some((key, complaint)) {
@@ -294,6 +314,22 @@ spec fn State.keeps_standing_reports(self, before: State, now: Moment) -> Bool {
 
 spec fn State.has_seen_working(self, tenant: Tenant, service: Service, now: Moment) -> Bool {
   @working.row(tenant.tap(service)) is some(seen) and shows_since(seen, now)
+}
+
+// The tap is left with just the reports of working service that had stood, and any of weak service.
+spec fn State.has_seen_trouble(
+  self,
+  before: State,
+  tap: (Text, Text, Text),
+  is_weak: Bool,
+  now: Moment,
+) -> Bool {
+  @working.row(tap) is some(seen)
+    and seen.weak_at == (if is_weak { some(now) } else { none })
+    and every since: Moment {
+      shows_since(seen, since)
+        == (before.working.row(tap) is some(was) and has_stood_since(was, since, now))
+    }
 }
 
 // `id` is the apartment's open complaint about the service if it had one, and otherwise a new one

@@ -23,7 +23,7 @@ import ../logic/checks { Answer, Answered, Check, Verdict }
 import ../logic/diagnosis { Cause, Evidence, Symptom, Trouble, Weak, Working }
 import ../logic/grouping { Move, has_no_repeats }
 import ../logic/plan { Layout, Name, Plan, Service }
-import ../logic/sightings { Sightings, shows_since }
+import ../logic/sightings { has_stood_since, Sightings, shows_since }
 
 pub type State {
   buildings: store.Table<Text, Building, store.InMemory, BuildingIndexes> = store.Table(),
