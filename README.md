@@ -82,7 +82,7 @@ A rule that's *checked* is tested by the store at every change, which saves noth
   working report, inspection or report of weak service downstream. No open complaint of no service is on
   a part with a fresh working report or inspection downstream, even as a partial fault. That's about
   the saved rows, so it covers gathering the evidence, the diagnosis and saving the result. The
-  superintendent's rounds have only open incidents, as they were saved.
+  superintendent's rounds have all of the open incidents and no others, as they were saved.
 - Checked: the same of the saved rows, by code that shares no logic with the diagnosis.
 - Only tested: that a part that has really failed is found, that the saved blame is on a part that
   feeds the apartment, the order of visits, and turning the rounds into a reply.
@@ -102,11 +102,13 @@ feed it.**
 - Proved, for every route and job: no complaint is removed, and each has one incident, which exists
   and is open while the complaint is. A tenant's report of trouble opens or renews the apartment's one
   complaint, unless they're at the day's limit or the store refuses the change. The grouping puts two
-  complaints together just when the same part is blamed.
+  complaints together just when the same part is blamed. Resolving an open incident, with the part
+  that it blames, closes its open complaints and no others.
 - Checked: the first sentence, and that no incident is removed. A complaint is closed only by its
   tenant or the superintendent, and never changes after that.
-- Only tested: which incident carries on, the record of merges and splits, which complaints a
-  resolution closes, and the superintendent's lists of complaints.
+- Only tested: which incident carries on, that one with no part is always about the same complaint,
+  the record of merges and splits, that repeating them saves no more incidents, and the
+  superintendent's lists of complaints.
 
 **Tenants never see a neighbor's answers.**
 - Proved: take any two states that share just one tenant's own tenancies and complaints. Reading a

@@ -253,20 +253,22 @@ fn State.close_complaint(edit self, key: (Text, Text), status: Status) {
 fn State.close_complaints(edit self, building: Str, keys: [(Text, Text)], status: Status) {
   proved require status is not :open and every key in keys { key.0 == building }
   claim @follows_from(old self, building)
-  claim @has_closed(old self, keys)
+  claim @has_closed(old self, keys, status)
 
   for done, key in keys {
-    invariant @has_closed(old self, keys[..done])
+    invariant @has_closed(old self, keys[..done], status)
 
     @close_complaint(key, status)
   }
 }
 
-// None of these is open, and any complaint that is hasn't changed.
-spec fn State.has_closed(self, before: State, keys: [(Text, Text)]) -> Bool {
+// These have that status, and nothing else about any complaint has changed.
+spec fn State.has_closed(self, before: State, keys: [(Text, Text)], status: Status) -> Bool {
   every key: (Text, Text) {
-    if @complaints.row(key) is some(complaint) and complaint.status is :open {
-      before.complaints.row(key) == some(complaint) and not keys.has(key)
+    if keys.has(key) and before.complaints.row(key) is some(was) {
+      @complaints.row(key) == some(Complaint { ..was, status })
+    } else {
+      @complaints.row(key) == before.complaints.row(key)
     }
   }
 }

@@ -33,6 +33,15 @@ pub fn State.rounds(self, superintendent: Superintendent) -> List<Finding> {
     }
   }
 
+  // No open incident is left out.
+  claim if succeeds {
+    every id: Text {
+      if @is_open(superintendent.building, id) {
+        any finding in result { finding.id == id }
+      }
+    }
+  }
+
   layout = @layout_of(superintendent.building)
   counts = layout.apartments_fed()
   var fed = Map<Text, Int>()
@@ -41,7 +50,8 @@ pub fn State.rounds(self, superintendent: Superintendent) -> List<Finding> {
   open = @incidents.all_with_key(it => it.open, superintendent.building).keys()
   prove every key in open { key.0 == superintendent.building and @is_open(key.0, key.1) }
   var findings = List<Finding>()
-  for key in open {
+  for done, key in open {
+    invariant findings.size == done and every i in 0..done { findings[i].id == open[i].1 }
     invariant every finding in findings {
       @incidents.row((superintendent.building, finding.id)) == some(finding.incident)
         and finding.incident.ended_at is none

@@ -7,6 +7,20 @@ pub fn State.resolve(edit self, edit tx: Tx, superintendent: Superintendent, id:
   claim if succeeds { @is_triaged(old self, superintendent.building, tx.now) }
   claim if (old self).open_complaints_have_tenants() { @open_complaints_have_tenants() }
 
+  // He names an open incident and its part. That closes its open complaints, and no others.
+  claim succeeds
+    == ((old self).is_open(superintendent.building, id)
+      and (old @incidents).row((superintendent.building, id))?.blame.part() == part)
+  claim if succeeds {
+    every other: (Text, Text) {
+      if (old @complaints).row(other) is some(was) {
+        is_mended =
+          other.0 == superintendent.building and was.incident == id and was.status is :open
+        @complaints.row(other)?.status == some(if is_mended { Status.resolved } else { was.status })
+      }
+    }
+  }
+
   key = (superintendent.building, id)
   incident = error.found(@incidents.get(key))
   if incident.ended_at is not none {
