@@ -275,7 +275,7 @@ spec fn State.has_closed(self, before: State, keys: [(Text, Text)], status: Stat
 
 // Complaints are kept for good, so this stops one tenant from filling the server.
 pub fn State.check_limit(self, tenant: Tenant, now: Moment) {
-  tenancy = @tenancies.get((tenant.building, tenant.apartment)) else return
+  tenancy = @tenancies.get((tenant.building, tenant.apartment)) else panic("a Tenant has a tenancy")
   if tenancy.reports_on(day_of(now)) >= max_reports_per_day { fail too_many_reports() }
 }
 
