@@ -1,5 +1,6 @@
 // These tests break each rule on purpose. The routes never do, so nothing else would notice if a
 // rule were weakened or removed.
+import runtime
 import ../logic/plan { Apartment, Part }
 
 // A building "b", whose superintendent is Sam. Ann lives in 1A, and there's a code for 2A.
@@ -229,4 +230,61 @@ test "nobody is volunteered by someone else" {
   (user_id, rule) = each(("ann", ""), ("sam", "nobody is volunteered by someone else"))
   willing = Tenancy { user_id: "ann", is_volunteer: true }
   expect broken_rule(user_id, state => state.tenancies.put(("b", "1A"), willing)) == rule
+}
+
+fn part_name(number: Int) -> Name { Name("part {number}".pad_end(80, '-')) }
+
+// The parts form one chain, with every tap at its far end, as in test/largest.py.
+fn largest_plan(apartment_kind: Str) -> Plan {
+  parts = List.filled_by(500, i => Part {
+    name: part_name(i),
+    fed_by: List.filled_by(min(i, 8), j => part_name(i - 1 - j)),
+  })
+
+  last = part_name(499)
+  apartments = List.filled_by(1_000, i => Apartment {
+    name: Name("{apartment_kind} {i}"),
+    hot_water: last,
+    cold_water: last,
+    heat: last,
+    power: last,
+  })
+
+  Plan { parts, apartments }
+}
+
+// Every tap was reported working `age` ago, which a script can't wait for.
+fn largest_building(age: Duration) -> State {
+  var state = State {}
+  plan = largest_plan("apartment")
+  state.buildings.put("b", Building { name: "Tower", superintendent: "sam" })
+  state.plans.put("b", plan)
+  for apartment in plan.apartments {
+    for service in Service.all {
+      state.working.put(("b", apartment.name, service.name), Sightings.of(Moment.epoch() - age))
+    }
+  }
+
+  state
+}
+
+// The work that the rules do to check a plan that renames every apartment.
+fn steps_to_rename(before: State) -> Int {
+  var after = copy before, tx = saved_state.fake_tx("sam", Moment.epoch())
+  after.set_plan(edit tx, Superintendent { building: "b" }, largest_plan("flat"))
+  began = steps_so_far()
+  saved_state.run_rules(before, after, edit tx)
+  expect tx.broken_rule is none
+  steps_so_far() - began
+}
+
+// Unlike a time, this is the same on every machine.
+fn steps_so_far() -> Int {
+  runtime.read(:test_steps) else panic("a test counts its steps")
+}
+
+// Every building's writes wait for this one.
+test "dropping apartments isn't ten times the work once their reports have stood" {
+  set_time_limit(120s)
+  expect steps_to_rename(largest_building(24h)) < 10 * steps_to_rename(largest_building(1m))
 }
