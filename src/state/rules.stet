@@ -88,7 +88,7 @@ pub State is saved_state.Stored {
     // Reports go only with their apartment, when a plan drops it.
     reports_stand = working.all_changes(before.working, ((building, apartment, _), was, now) => {
       stood = was?.last_standing(tx.now) else return true
-      seen = now else return not after.plan_of(building).apartments.any(it => it.name == apartment)
+      seen = now else return not after.has_apartment(building, apartment)
       seen.last_standing(tx.now) is some(at) and at >= stood
     })
 
@@ -138,6 +138,12 @@ pub State is saved_state.Stored {
 
 fn State.is_run_by(self, building: Str, user_id: Str) -> Bool {
   @buildings.get(building) is some(row) and row.superintendent == user_id
+}
+
+// This is asked for each row of a dropped apartment, so it mustn't copy the plan.
+fn State.has_apartment(self, building: Str, apartment: Str) -> Bool {
+  @plans.read(building, plan => plan.apartments.any(it => it.name == apartment))
+    else panic("every building has a plan")
 }
 
 fn State.is_home_of(self, building: Str, apartment: Str, user_id: Str) -> Bool {
