@@ -57,7 +57,7 @@ pub State is saved_state.Stored {
     tx.guard_rule("nobody is volunteered by someone else", own_choice)
 
     own_reports = working.all_changes(before.working, ((building, apartment, _), _, now) => {
-      is_cleanup = now is none and not tenancies.has((building, apartment))
+      is_cleanup = now is none and not before.tenancies.has((building, apartment))
       after.is_home_of(building, apartment, tx.user_id)
         or (is_cleanup and after.is_run_by(building, tx.user_id))
     })

@@ -91,6 +91,15 @@ test "only its tenant speaks for an apartment" {
   ) == rule
 }
 
+test "removing a tenant can't remove their fresh reports" {
+  found = broken_rule("sam", state => {
+    state.tenancies.remove(("b", "1A"))
+    state.working.remove(("b", "1A", "cold_water"))
+  })
+
+  expect found == "only its tenant speaks for an apartment"
+}
+
 test "a report that has stood can't be removed, backdated or replaced by a fresh one" {
   (service, rule) = each(
     ("cold_water", ""),
