@@ -2,13 +2,33 @@
 
 ## Open questions about the spec
 
-1. **Should an old complaint of weak service stay out of a new outage too?** It doesn't always, since
+1. **Who may add a building?** Anyone who signs up, today. One account's 100 largest plans take 80 MB
+   of memory, and one address may make 600 accounts an hour. A superintendent can also reset a tenant's
+   daily limit, by inviting them again. Nothing can be deleted, and a full server refuses everyone's
+   complaints. The alternative is to approve each superintendent.
+2. **Should he be sent to a part for just one apartment?** He can be. Say riser A is dead, and a tap
+   on riser B has worked since. Later 3A and 1B complain. The boiler could explain both, but 3A goes to
+   riser A, which explains more. So he's sent first to an outage of the boiler with 1B alone. The
+   alternative is to count each complaint for one part only, which would leave 1B `unknown`.
+3. **What should follow a repair that he hasn't resolved yet?** The first "working" from a tenant, or
+   his own inspection, clears the part. Its other complaints split off, as local or onto parts
+   downstream, and he has to resolve each. The alternative is to ask those tenants to try again.
+4. **Should an old complaint of weak service stay out of a new outage too?** It doesn't always, since
    weak complaints are weighed against each apartment's latest word. Say 1A is weak on Monday, and only
    2A reports working. If 2A is out on Tuesday, nobody's latest word is "working", so both go in one
    partial fault, and resolving that closes 1A's complaint.
-2. **Should an old inspection stand, as a tenant's report does?** It doesn't. Say the boiler is found
+5. **Should an old inspection stand, as a tenant's report does?** It doesn't. Say the boiler is found
    working on Monday, which makes 1A's complaint local. If it's found dead on Tuesday, Monday's finding
    is withdrawn, so 1A can be put in the boiler's incident and closed with it.
+6. **Is listing a part in `also_suspect` blaming it?** It's taken not to be. A part is listed even with
+   a fresh working report downstream, if that came before the complaints.
+7. **Should "skip" take back a "yes" about another outlet?** It does, for 30 minutes, though it isn't a
+   word of trouble. A "skip" about another service takes nothing back.
+8. **Must a wrong clock be survived?** It isn't. If it runs a day fast and is put right, a report of
+   working service from that time makes every complaint on its parts local for the day. Until it
+   catches up, gaps between a tenant's complaint ids show that others on the server have been active.
+9. **How far does privacy go?** A superintendent who lives in the building sees every answer. And a
+   tenant's replies are slower when the building has more reports: by about 50 µs for 28 of them.
 
 ## Rules that must always hold
 
@@ -24,6 +44,8 @@
 5. I'm only asked to try a tap for my neighbors if I volunteered.
 6. If I report no service, and a neighbor's later report that hers works has stood for 30 minutes,
    nothing she says afterwards puts my complaint on a part that feeds that tap.
+7. My complaint isn't closed by resolving a fault that the superintendent read as a neighbor's alone.
+   While an incident blames no part, it only ever has the complaint that it was opened for.
 
 ## Other rules
 
@@ -53,21 +75,20 @@
 
 **Incidents and complaints**
 - Each complaint opens an incident, which may be merged at once. In a merge or a split, an incident's
-  id follows most of its complaints, and in a tie the older incident carries on.
+  id follows most of its complaints, and in a tie the older incident carries on. But it never follows
+  a complaint that's left alone, unless it was opened for that one.
 - A merge can be undone: complaints that split off may go back to a merged incident that was opened
   for one of them. It's then open again, and shows just the latest split. A closed one stays closed.
-- While an incident blames no part, it only ever has the complaint that it was opened for. So
-  resolving it can't close another apartment's, however long ago it was read.
 - An apartment has one open complaint for each service. It stays open until the tenant reports that
   it works, the superintendent resolves its incident, or the tenant is removed.
 - A closed complaint stays in the incident that it was closed in. Its report of weak service still
   rules out a total outage while that's fresh, unless the apartment reports no service at that tap.
 - Answering a check about another service is a report on it, so it can open or close a complaint.
-- Every volunteer whose tap could clear a part is asked, until someone clears it or they complain.
+- A volunteer is asked to try a service that a neighbor has complained of, if that tap could clear a
+  part, until someone clears it or they complain of that service too.
 
 **People**
 - An apartment has one account at a time, and an account has one apartment in a building.
 - A code works once, for seven days, and a new code for the apartment ends the old one.
 - A new tenant doesn't see the last one's complaints. A plan can't drop an apartment that has a tenant.
-- The superintendent sees every answer, even if he also lives in the building.
 - Accounts, buildings and complaints can't be deleted, and a building can't change superintendent.

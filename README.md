@@ -55,7 +55,7 @@ first, and takes `?limit=` and `?from=`, which is the last page's `next`.
 | `POST /invitations` `{apartment}` | Returns a `code` to hand to its tenant |
 | `GET /tenants`, `DELETE /tenants/ID` | Lists tenants, and removes one |
 | `GET /incidents` | The part to `visit_first`, and the open incidents in order. A `cause` is `outage`, `partial`, `unknown` or `local` |
-| `GET /incidents/ID` | One incident, even if it's `merged` or `closed`, and the parts to `also_suspect` |
+| `GET /incidents/ID` | One incident, even if it's `merged` or `closed`, and the parts to `also_suspect`. A split may open a merged one again |
 | `POST /incidents/ID/resolve` `{part}` | Closes its complaints. Send the `part` that it showed, if any. If that has changed, you get 409 |
 | `POST /inspections` `{part, is_working}` | Says that a part is delivering full service, or takes that back |
 | `GET /complaints` | Every complaint, with its answers and its incident. `?incident=ID` narrows it |
@@ -84,8 +84,9 @@ A rule that's *checked* is tested by the store at every change, which saves noth
   the saved rows, so it covers gathering the evidence, the diagnosis and saving the result. The
   superintendent's rounds have all of the open incidents and no others, as they were saved.
 - Checked: the same of the saved rows, by code that shares no logic with the diagnosis.
-- Only tested: that a part that has really failed is found, that the saved blame is on a part that
-  feeds the apartment, the order of visits, and turning the rounds into a reply.
+- Only tested: that a saved report of weak service outlasts its complaint, that a part that has really
+  failed is found, that the saved blame is on a part that feeds the apartment, the order of visits,
+  and turning the rounds into a reply.
 
 **A report that has stood for 30 minutes keeps earlier complaints of no service off the parts that
 feed it.**
@@ -106,9 +107,11 @@ feed it.**
   that it blames, closes its open complaints and no others.
 - Checked: the first sentence, and that no incident is removed. A complaint is closed only by its
   tenant or the superintendent, and never changes after that.
-- Only tested: which incident carries on, that one with no part is always about the same complaint,
-  the record of merges and splits, that repeating them saves no more incidents, and the
-  superintendent's lists of complaints.
+- Only tested: which incident carries on, the record of merges and splits, that repeating them doesn't
+  go on saving incidents, and the superintendent's lists of complaints.
+
+**Resolving one apartment's fault never closes a neighbor's complaint.**
+- Only tested: that an incident with no part is always about the same complaint.
 
 **Tenants never see a neighbor's answers.**
 - Proved: take any two states that share just one tenant's own tenancies and complaints. Reading a
