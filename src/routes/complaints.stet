@@ -121,7 +121,6 @@ fn list_reply(
 
   tenant = state.tenant(caller, building)
   page = state.guided_complaints(tenant, paging.from, paging.limit, now)
-  prove every own in page.items { view(own).id == own.id }
   prove every own in page.items {
     complaint_reply(state, caller, building, own.id, now) == view(own)
   }

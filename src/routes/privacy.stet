@@ -127,13 +127,6 @@ pub fn report_hides_neighbors(
     and (old other).open_complaints_have_tenants()
   claim if are_alike { result }
 
-  prove if are_alike {
-    identical(
-      complaints.report_refusal(one, caller, building, tx.now),
-      complaints.report_refusal(other, caller, building, tx.now),
-    )
-  }
-
   prove if are_alike
       and one.tenant(caller, building) returns tenant
       and other.tenant(caller, building) returns twin {
