@@ -2,33 +2,20 @@
 
 ## Open questions about the spec
 
-1. **Who may add a building?** Anyone who signs up, today. One account's 100 largest plans take 80 MB
-   of memory, and one address may make 600 accounts an hour. A superintendent can also reset a tenant's
-   daily limit, by inviting them again. Nothing can be deleted, and a full server refuses everyone's
-   complaints. The alternative is to approve each superintendent.
-2. **Should he be sent to a part for just one apartment?** He can be. Say riser A is dead, and a tap
+1. **Should he be sent to a part for just one apartment?** He can be. Say riser A is dead, and a tap
    on riser B has worked since. Later 3A and 1B complain. The boiler could explain both, but 3A goes to
    riser A, which explains more. So he's sent first to an outage of the boiler with 1B alone. The
    alternative is to count each complaint for one part only, which would leave 1B `unknown`.
-3. **What should follow a repair that he hasn't resolved yet?** The first "working" from a tenant, or
+2. **What should follow a repair that he hasn't resolved yet?** The first "working" from a tenant, or
    his own inspection, clears the part. Its other complaints split off, as local or onto parts
-   downstream, and he has to resolve each. The alternative is to ask those tenants to try again.
-4. **Should an old complaint of weak service stay out of a new outage too?** It doesn't always, since
+   downstream, and he has to resolve each. The owner will settle this in a ticket of its own.
+3. **Should an old complaint of weak service stay out of a new outage too?** It doesn't always, since
    weak complaints are weighed against each apartment's latest word. Say 1A is weak on Monday, and only
    2A reports working. If 2A is out on Tuesday, nobody's latest word is "working", so both go in one
    partial fault, and resolving that closes 1A's complaint.
-5. **Should an old inspection stand, as a tenant's report does?** It doesn't. Say the boiler is found
+4. **Should an old inspection stand, as a tenant's report does?** It doesn't. Say the boiler is found
    working on Monday, which makes 1A's complaint local. If it's found dead on Tuesday, Monday's finding
    is withdrawn, so 1A can be put in the boiler's incident and closed with it.
-6. **Is listing a part in `also_suspect` blaming it?** It's taken not to be. A part is listed even with
-   a fresh working report downstream, if that came before the complaints.
-7. **Should "skip" take back a "yes" about another outlet?** It does, for 30 minutes, though it isn't a
-   word of trouble. A "skip" about another service takes nothing back.
-8. **Must a wrong clock be survived?** It isn't. If it runs a day fast and is put right, a report of
-   working service from that time makes every complaint on its parts local for the day. Until it
-   catches up, gaps between a tenant's complaint ids show that others on the server have been active.
-9. **How far does privacy go?** A superintendent who lives in the building sees every answer. And a
-   tenant's replies are slower when the building has more reports: by about 50 µs for 28 of them.
 
 ## Rules that must always hold
 
@@ -46,6 +33,7 @@
    nothing she says afterwards puts my complaint on a part that feeds that tap.
 7. My complaint isn't closed by resolving a fault that the superintendent read as a neighbor's alone.
    While an incident blames no part, it only ever has the complaint that it was opened for.
+8. Where a key is set, nobody adds a building without it.
 
 ## Other rules
 
@@ -54,7 +42,8 @@
 - One that has stood for 30 minutes or more can't be taken back. It goes on clearing the complaints
   made before it, even the apartment's own, whatever that apartment says later.
 - A word of trouble takes back the apartment's reports on that service that are under 30 minutes old,
-  and no older ones. Answering "no" or "skip" about another outlet does the same.
+  and no older ones. Answering "no" or "skip" about another outlet does the same, so "skip" takes back
+  a fresh "yes". A "skip" about another service takes nothing back.
 - An apartment's reports outlast its tenant, and go only when a plan drops the apartment.
 
 **Blame**
@@ -71,6 +60,8 @@
 - An inspection that finds a part working counts as a working tap there, and replaces the last of that
   part. One that doesn't withdraws it, however old it is, which leaves none. It overrules no tenant.
 - A complaint is local if the tenant's checks found it, or every shared part that feeds it is cleared.
+- Listing a part in `also_suspect` isn't blaming it. A part is listed even with a fresh working report
+  downstream, if that came before the complaints.
 - Total outages are visited before partial ones, then the part that feeds most, then the oldest.
 
 **Incidents and complaints**

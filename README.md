@@ -72,6 +72,15 @@ A plan may have 1,000 apartments and 500 parts, each fed directly by up to 8 oth
 run 100 buildings, and a tenant may send 200 reports and answers in a UTC day. NOTES.md has the finer
 rules, and the open questions.
 
+## Limits
+
+- **The server's clock has to be right.** If it runs a day fast and is put right, a report of working
+  service from that time makes every complaint on its parts local for the day. Until it catches up,
+  gaps between a tenant's complaint ids show that others on the server have been active.
+- **A superintendent who lives in the building** sees all of his neighbors' answers.
+- **The time that a reply takes can give something away.** A tenant's replies are slower when the
+  building has more reports: by about 50 µs for 28 of them.
+
 ## How sure the rules are
 
 A rule that's *checked* is tested by the store at every change, which saves nothing if it's broken.
