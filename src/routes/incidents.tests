@@ -366,3 +366,49 @@ test "a merged incident can open again, and a closed one can't" {
     expect sam.get("/incidents/{riser}").text_at("status") == "closed"
   })
 }
+
+// The part to visit first, or "null".
+fn first_visit(sam: Person) -> Text {
+  sam.get("/incidents").json_at("visit_first").replace(`"`, "")
+}
+
+fn riser_b_tenants(sam: Person) -> (Person, Person, Person) {
+  (sam.new_tenant("1B"), sam.new_tenant("2B"), sam.new_tenant("3B"))
+}
+
+test "a complaint that's put on a riser doesn't count for the boiler too" {
+  with_server(() => {
+    sam = new_superintendent()
+    ((ann, bo, cy), (di, ed, flo)) = (riser_a_tenants(sam), riser_b_tenants(sam))
+    for tenant in [ann, bo] { _ = tenant.complain() }
+    wait(5m)
+    _ = ed.report("hot_water", "working")
+    wait(55m)
+    (third, id) = (cy.complain(), di.complain())
+    expect findings(sam) == ["outage of riser A [1A,2A,3A]", "unknown [1B]"]
+    expect first_visit(sam) == "riser A"
+    expect di.get("/my/complaints/{id}").text_at("verdict") == "unsure"
+
+    riser = incident_of(sam, third).body
+    _ = flo.complain()
+    expect findings(sam) == ["outage of riser A [1A,2A,3A]", "outage of riser B [1B,3B]"]
+    expect incident_of(sam, third).body == riser
+
+    _ = ed.complain()
+    expect findings(sam) == ["outage of boiler [1B,2B,3A,3B]", "outage of riser A [1A,2A]"]
+    expect first_visit(sam) == "boiler"
+  })
+}
+
+test "of two parts that tie, the first in the plan takes the complaints that they share" {
+  with_server(() => {
+    sam = new_superintendent()
+    plan = elm_court.replace(`"fed_by":["main"]`, `"fed_by":["main","panel"]`)
+    expect sam.put("/plan", plan).status() == 204
+    for apartment in ["1A", "2A", "3A"] { _ = sam.new_tenant(apartment).complain() }
+    _ = sam.new_tenant("1B").report("cold_water", "weak")
+    _ = sam.new_tenant("2B").report("power", "out")
+    expect findings(sam) == ["partial of main [1A,1B,2A,3A]", "unknown [2B]"]
+    expect first_visit(sam) == "main"
+  })
+}
