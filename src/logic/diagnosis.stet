@@ -87,6 +87,16 @@ pub fn diagnose(evidence: Evidence) -> List<Cause> {
     if result[i].part() is some(part) { evidence.is_downstream(evidence.troubles[i], part) }
   }
 
+  // No part is blamed for just one apartment's troubles.
+  claim every i in 0..result.size {
+    if result[i].part() is some(part) {
+      any j in 0..result.size {
+        result[j].part() == some(part)
+          and evidence.troubles[j].apartment != evidence.troubles[i].apartment
+      }
+    }
+  }
+
   standings = evidence.standings()
   blamed = evidence.troubles.map(trouble => evidence.likeliest_part(standings, trouble))
   is_partial = evidence.partial_parts(blamed)

@@ -133,6 +133,9 @@ pub State is saved_state.Stored {
 
     stays_cleared = changed.all(signs => after.blames_complaints_fairly(signs))
     tx.guard_rule("a cleared part isn't blamed for a complaint of no service", stays_cleared)
+
+    is_shared = changed.all(signs => after.blames_parts_for_several(signs.building))
+    tx.guard_rule("a part is blamed only for two or more apartments", is_shared)
   }
 }
 
@@ -198,6 +201,14 @@ fn State.blames_complaints_fairly(self, signs: Signs) -> Bool {
     part = @incidents.get((signs.building, complaint.incident))?.blame.part() else return true
     worked_at = signs.last_working.get(part) else return true
     worked_at < complaint.reported_at and not signs.is_working(part)
+  })
+}
+
+fn State.blames_parts_for_several(self, building: Str) -> Bool {
+  @incidents.all_with_key(it => it.open, building).to_list().all(((key, incident)) => {
+    if incident.blame.part() is none { return true }
+    open = @complaints.all_with_key(it => it.open_in_incident, key).values()
+    open.any(complaint => complaint.apartment != open[0].apartment)
   })
 }
 

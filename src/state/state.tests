@@ -5,18 +5,24 @@ import ../logic/plan { Apartment, Part }
 
 // A building "b", whose superintendent is Sam. Ann lives in 1A, and there's a code for 2A.
 // Ann has made the complaint "c", which is in the incident "i". She said 30 minutes ago that her
-// power works, and 29 minutes ago that her cold water does.
+// power works, and 29 minutes ago that her cold water does. Di, in 1B, made the complaint "d" of
+// weak service an hour ago, which is in "i" too.
 fn sample() -> State {
   var state = State {}
   state.buildings.put("b", Building { name: "Elm Court", superintendent: "sam" })
   state.plans.put("b", Plan {
     parts: [Part { name: "boiler" }, Part { name: "riser", fed_by: ["boiler"] }],
-    apartments: [Apartment { name: "1A", hot_water: "riser", heat: "riser" }],
+    apartments: [
+      Apartment { name: "1A", hot_water: "riser", heat: "riser" },
+      Apartment { name: "1B", hot_water: "riser" },
+    ],
   })
 
   state.tenancies.put(("b", "1A"), Tenancy { user_id: "ann" })
+  state.tenancies.put(("b", "1B"), Tenancy { user_id: "di" })
   state.invitations.put(("b", "2A"), Invitation { code_hash: [0; 32], expires_at: Moment.epoch() })
   state.complaints.put(("b", "c"), cold_shower())
+  state.complaints.put(("b", "d"), lukewarm_shower())
   state.incidents.put(("b", "i"), Incident { opened_at: Moment.epoch() })
   state.working.put(("b", "1A", "power"), Sightings.of(Moment.epoch() - 30m))
   state.working.put(("b", "1A", "cold_water"), Sightings.of(Moment.epoch() - 29m))
@@ -31,6 +37,16 @@ fn cold_shower() -> Complaint {
     symptom: :out,
     reported_at: Moment.epoch(),
     incident: "i",
+  }
+}
+
+fn lukewarm_shower() -> Complaint {
+  Complaint {
+    ..cold_shower(),
+    tenant: "di",
+    apartment: "1B",
+    symptom: :weak,
+    reported_at: Moment.epoch() - 1h,
   }
 }
 
@@ -213,6 +229,19 @@ test "a part is cleared by its latest report, and not by one upstream of it" {
   var tx = saved_state.fake_tx("sam", Moment.epoch() + 2h)
   saved_state.run_rules(before, after, edit tx)
   expect (tx.broken_rule is none) == (blamed == "riser" and riser_age == 3h)
+}
+
+test "a part can't be blamed for one apartment, however many complaints it has" {
+  blamed = Incident { blame: each(:outage("riser"), :partial("riser")), opened_at: Moment.epoch() }
+  (status, rule) =
+    each((Status.open, ""), (Status.resolved, "a part is blamed only for two or more apartments"))
+  var before = sample()
+  before.complaints.put(("b", "e"), Complaint { ..cold_shower(), service: :heat })
+  var after = copy before, tx = saved_state.fake_tx("sam", Moment.epoch())
+  after.incidents.put(("b", "i"), blamed)
+  after.complaints.put(("b", "d"), Complaint { ..lukewarm_shower(), status })
+  saved_state.run_rules(before, after, edit tx)
+  expect rule == if tx.broken_rule is some(broken) { "{broken.text()}" } else { "" }
 }
 
 test "only its superintendent inspects a building's parts" {

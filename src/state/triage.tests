@@ -194,8 +194,8 @@ fn Model.is_cleared(self, part: Int, of: Grievance) -> Bool {
     or @reports.any(((apartment, tapped, at)) => at >= of.at and @feeds(part, apartment, tapped))
 }
 
-fn Model.is_mostly_weak(self, part: Int) -> Bool {
-  weak = @open.filter(it => {
+fn Model.is_mostly_weak(self, part: Int, unplaced: [Grievance]) -> Bool {
+  weak = unplaced.filter(it => {
     it.is_weak and not it.is_inside() and @feeds(part, it.apartment, it.tapped)
   })
 
@@ -207,33 +207,53 @@ fn Model.is_mostly_weak(self, part: Int) -> Bool {
   weak.size > working and not @was_inspected(part, since)
 }
 
-fn Model.could_explain(self, part: Int, it: Grievance, now: Moment) -> Bool {
-  if it.is_inside() or not @feeds(part, it.apartment, it.tapped) { return false }
-  if it.is_weak { return not @is_cleared(part, it) or @is_mostly_weak(part) }
-  not @is_cleared(part, it) and not @shows_working(part, now)
+fn Model.explained_by(self, part: Int, unplaced: [Grievance], now: Moment) -> List<Grievance> {
+  unplaced.filter(it => {
+    if it.is_inside() or not @feeds(part, it.apartment, it.tapped) { return false }
+    if it.is_weak {
+      return not @is_cleared(part, it) or @is_mostly_weak(part, unplaced)
+    }
+
+    not @is_cleared(part, it) and not @shows_working(part, now)
+  })
+}
+
+const all_five = [0, 1, 2, 3, 4]
+
+fn count_apartments(grievances: [Grievance]) -> Int {
+  Set.of(grievances.map(it => it.apartment)).size
+}
+
+// The part that each complaint is put on, if any, by its id.
+fn Model.placings(self, now: Moment) -> Map<Text, Int> {
+  var placed = Map<Text, Int>()
+  loop {
+    unplaced = @open.filter(it => not placed.has(it.id))
+    shared = all_five.filter(part => count_apartments(@explained_by(part, unplaced, now)) >= 2)
+    best = shared.max_by(part => {
+      upstream = all_five.count(source => @shape.reaches(source, part))
+      (@explained_by(part, unplaced, now).size, upstream, -part)
+    }) else return placed
+
+    for it in @explained_by(best, unplaced, now) { placed[it.id] = best }
+  }
 }
 
 fn Model.is_shared(self, part: Int) -> Bool {
-  [0, 1, 2, 3, 4].count(apartment => Tapped.all.any(tapped => @feeds(part, apartment, tapped))) > 1
+  all_five.count(apartment => Tapped.all.any(tapped => @feeds(part, apartment, tapped))) > 1
 }
 
-// The model doesn't choose among the parts that may be blamed.
-fn Model.check_blame(self, grievance: Grievance, blame: Blame, now: Moment) {
-  parts = [0, 1, 2, 3, 4].filter(part => @feeds(part, grievance.apartment, grievance.tapped))
-  suspects = parts.filter(part => {
-    @could_explain(part, grievance, now)
-      and @open.any(it => it.apartment != grievance.apartment and @could_explain(part, it, now))
-  })
-
-  if suspects.is_empty() {
-    is_local = grievance.is_inside()
-      or parts.all(part => not @is_shared(part) or @is_cleared(part, grievance))
-    expect blame == if is_local { :local } else { :unknown }
-  } else {
-    part = suspects.first_where(it => blame.part() == some("{it}")) else panic("it's no suspect")
-    has_weak_complaint = @open.any(it => it.is_weak and it.incident == grievance.incident)
-    expect (blame is :partial(_)) == (has_weak_complaint or @shows_weak(part, now))
+fn Model.blame(self, grievance: Grievance, placed: Map<Text, Int>, now: Moment) -> Blame {
+  if placed.get(grievance.id) is some(part) {
+    has_weak_complaint = @open.any(it => it.is_weak and placed.get(it.id) == some(part))
+    is_partial = has_weak_complaint or @shows_weak(part, now)
+    return if is_partial { :partial("{part}") } else { :outage("{part}") }
   }
+
+  parts = all_five.filter(part => @feeds(part, grievance.apartment, grievance.tapped))
+  is_local =
+    grievance.is_inside() or parts.all(part => not @is_shared(part) or @is_cleared(part, grievance))
+  if is_local { :local } else { :unknown }
 }
 
 // Counts a report or an answer that's about to be sent. Returns false if it should be refused.
@@ -446,18 +466,19 @@ fn check_history(shape: Shape, steps: [Step]) {
     blamed = rounds.filter_map(finding => finding.incident.blame.part())
     expect Set.of(blamed).size == blamed.size
     for finding in rounds {
-      expect finding.apartments.size >= 1
+      expect finding.apartments.size >= if finding.incident.blame.part() is none { 1 } else { 2 }
       if finding.incident.blame is :outage(part) {
         expect not model.shows_working(part.to_int() else panic("parts are numbered"), world.now)
       }
     }
 
     for edit grievance in model.open { grievance.incident = world.complaint(grievance.id).incident }
+    placed = model.placings(world.now)
     for grievance in model.open {
       complaint = world.complaint(grievance.id)
       expect complaint.status is :open
       blame = world.state.finding(sam(), complaint.incident).incident.blame
-      model.check_blame(grievance, blame, world.now)
+      expect blame == model.blame(grievance, placed, world.now)
 
       // With no part, the id is all that says what he mended, however long ago he read it.
       if blame.part() is none {
@@ -499,6 +520,42 @@ test "through any history, no cleared part is blamed and no complaint is lost" (
   steps: List<Step>,
 ) {
   set_time_limit(120s)
+  check_history(shape, steps)
+}
+
+// A building whose parts are mostly linked, so that several could explain the same complaint.
+fn linked_shape(edit rng: random.Rng) -> Shape {
+  var shape = Shape { links: [], hot: [0; 5], cold: [0; 5] }
+  for part in 1..5 {
+    for _ in 0..1 + rng.below(2) {
+      shape.links.push((Number(rng.below(part + 1)), Number(part)))
+    }
+  }
+
+  for apartment in 0..5 {
+    shape.hot[apartment] = Number(2 + rng.below(3))
+    shape.cold[apartment] = Number(rng.below(5))
+  }
+
+  shape
+}
+
+// Few histories have enough open complaints, old and new, for parts to compete for them.
+test "when faults overlap, each complaint goes to the part that the model picks" (seed: u64) {
+  set_time_limit(120s)
+  var rng = random.new(seed), steps = List<Step>()
+  shape = linked_shape(edit rng)
+  weak_in_ten = rng.below(11)
+  for _ in 0..24 {
+    (number, tapped) = (Number(rng.below(5)), Tapped.all[rng.below(2)])
+    steps.push(match rng.below(12) {
+      0 => :inspect(number)
+      1 => :wait_half_an_hour
+      2..=4 => :report(number, tapped, :working)
+      else => :report(number, tapped, if rng.below(10) < weak_in_ten { :weak } else { :out })
+    })
+  }
+
   check_history(shape, steps)
 }
 
