@@ -2,18 +2,14 @@
 
 ## Open questions about the spec
 
-1. **Should he be sent to a part for just one apartment?** He can be. Say riser A is dead, and a tap
-   on riser B has worked since. Later 3A and 1B complain. The boiler could explain both, but 3A goes to
-   riser A, which explains more. So he's sent first to an outage of the boiler with 1B alone. The
-   alternative is to count each complaint for one part only, which would leave 1B `unknown`.
-2. **What should follow a repair that he hasn't resolved yet?** The first "working" from a tenant, or
+1. **What should follow a repair that he hasn't resolved yet?** The first "working" from a tenant, or
    his own inspection, clears the part. Its other complaints split off, as local or onto parts
    downstream, and he has to resolve each. The owner will settle this in a ticket of its own.
-3. **Should an old complaint of weak service stay out of a new outage too?** It doesn't always, since
+2. **Should an old complaint of weak service stay out of a new outage too?** It doesn't always, since
    weak complaints are weighed against each apartment's latest word. Say 1A is weak on Monday, and only
    2A reports working. If 2A is out on Tuesday, nobody's latest word is "working", so both go in one
    partial fault, and resolving that closes 1A's complaint.
-4. **Should an old inspection stand, as a tenant's report does?** It doesn't. Say the boiler is found
+3. **Should an old inspection stand, as a tenant's report does?** It doesn't. Say the boiler is found
    working on Monday, which makes 1A's complaint local. If it's found dead on Tuesday, Monday's finding
    is withdrawn, so 1A can be put in the boiler's incident and closed with it.
 
@@ -34,6 +30,7 @@
 7. My complaint isn't closed by resolving a fault that the superintendent read as a neighbor's alone.
    While an incident blames no part, it only ever has the complaint that it was opened for.
 8. Where a key is set, nobody adds a building without it.
+9. I'm never sent to a shared part unless its incident has open complaints from two or more apartments.
 
 ## Other rules
 
@@ -48,15 +45,17 @@
 
 **Blame**
 - A part needs all of the parts that feed it. Describe twin boilers that back each other up as one part.
-- A shared part is blamed only if it could explain complaints from two or more apartments.
-- A complaint goes to the part that explains the most complaints, and in a tie the furthest downstream.
+- Each complaint counts for one part only. Of the parts that could explain unplaced complaints from two
+  or more apartments, the one that explains the most takes them, and that's repeated until none is left.
+- A tie goes to the furthest downstream, which is the part that depends on the most others, and then
+  to the first in the plan.
 - A complaint of no service isn't put on a part with a fresh working report downstream, even as a
   partial fault.
 - A part seen working after a complaint was made stays cleared of that complaint, even once the report
   is stale. Reporting the trouble again starts over, and clears the complaint's answers.
 - Weak service can be blamed on a part that works for others, while the weak complaints outnumber the
-  working reports since the first of them. Only an apartment's latest word on a service is counted.
-  An inspection there or downstream overrules that.
+  working reports since the first of them. Only an apartment's latest word on a service is counted,
+  and only complaints that no part has taken yet. An inspection there or downstream overrules that.
 - An inspection that finds a part working counts as a working tap there, and replaces the last of that
   part. One that doesn't withdraws it, however old it is, which leaves none. It overrules no tenant.
 - A complaint is local if the tenant's checks found it, or every shared part that feeds it is cleared.

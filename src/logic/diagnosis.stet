@@ -98,7 +98,7 @@ pub fn diagnose(evidence: Evidence) -> List<Cause> {
   }
 
   standings = evidence.standings()
-  blamed = evidence.troubles.map(trouble => evidence.likeliest_part(standings, trouble))
+  blamed = evidence.place(standings)
   is_partial = evidence.partial_parts(blamed)
   var causes = List<Cause>()
   for done, trouble in evidence.troubles {
@@ -129,12 +129,7 @@ spec fn is_weak_downstream(evidence: Evidence, part: Int) -> Bool {
 }
 
 // What the evidence says about one part.
-data Standing {
-  last_working: Moment?,
-  is_mostly_weak: Bool,
-  depth: Int,
-  support: Int = 0,  // How many troubles it could explain, or 0 if they're all in one apartment.
-}
+data Standing { last_working: Moment?, depth: Int }
 
 fn Evidence.standings(self) -> List<Standing> {
   claim result.size == @network.size()
@@ -157,18 +152,7 @@ spec fn knows_reports(evidence: Evidence, part: Int, standing: Standing) -> Bool
 fn Evidence.standing(self, part: Int) -> Standing {
   claim knows_reports(self, part, result)
 
-  var standing = Standing {
-    last_working: @last_working(part),
-    is_mostly_weak: @is_mostly_weak(part),
-    depth: @network.depth(part),
-  }
-
-  first = @troubles.first_where(it => @could_explain(part, standing, it)) else return standing
-  if @troubles.any(it => @could_explain(part, standing, it) and it.apartment != first.apartment) {
-    standing.support = @troubles.count(it => @could_explain(part, standing, it))
-  }
-
-  standing
+  Standing { last_working: @last_working(part), depth: @network.depth(part) }
 }
 
 // When service was last seen working at this part, or downstream of it.
@@ -185,55 +169,121 @@ fn Evidence.last_working(self, part: Int) -> Moment? {
   latest
 }
 
-// A failing pump may starve only the top floors. So weak service can be blamed on a part that works
-// for others, if the complaints outnumber them and the superintendent hasn't found it sound since.
-// Only an apartment's latest word says that it still works for them.
-fn Evidence.is_mostly_weak(self, part: Int) -> Bool {
-  times = @troubles.filter_map(trouble => {
-    is_counted =
-      trouble.symptom is :weak and not trouble.is_inside and @is_downstream(trouble, part)
-    if is_counted { some(trouble.at) } else { none }
-  })
-
-  since = times.min() else return false
-  reports = @working.filter(report => {
-    report.is_latest_word and report.at >= since and @network.feeds(part, report.part)
-  })
-
-  times.size > reports.size and not reports.any(report => report.is_inspection)
-}
-
 // A part that worked after a complaint was made stays cleared of it, however old that report gets.
 // Otherwise two unrelated faults would turn into a failed boiler every half hour.
 fn has_worked_since(last_working: Moment?, since: Moment) -> Bool {
   last_working is some(at) and at >= since
 }
 
+// Whether the part could be behind this trouble, if enough others agree.
 fn Evidence.could_explain(self, part: Int, standing: Standing, trouble: Trouble) -> Bool {
   if trouble.is_inside or not @is_downstream(trouble, part) { return false }
-  is_cleared = has_worked_since(standing.last_working, trouble.at)
   match trouble.symptom {
-    :out => not is_cleared and not (standing.last_working is some(at) and is_fresh(at, @now))
-    :weak => not is_cleared or standing.is_mostly_weak
+    :out => not has_worked_since(standing.last_working, trouble.at)
+      and not (standing.last_working is some(at) and is_fresh(at, @now))
+    :weak => true
   }
 }
 
-// The part that explains the most troubles. Of those that tie, it's the furthest downstream.
-fn Evidence.likeliest_part(self, standings: [Standing], trouble: Trouble) -> Int? {
-  claim if result is some(part) {
-    0 <= part < standings.size and @could_explain(part, standings[part], trouble)
-  }
+// Returns the part that each trouble is put on, if any. The part that explains the most takes them,
+// and the rest are weighed again without those. A tie goes to the furthest downstream, and then to
+// the first in the plan.
+fn Evidence.place(self, standings: [Standing]) -> List<Int?> {
+  claim result.size == @troubles.size
 
-  var best: Int? = none, best_rank = (0, 0)
-  for part, standing in standings {
-    rank = (standing.support, standing.depth)
-    if standing.support > 0 and rank > best_rank and @could_explain(part, standing, trouble) {
-      best = part
-      best_rank = rank
+  var shortlists = @shortlists(standings), blamed = List<Int?>.filled(@troubles.size, none)
+  loop {
+    var best: Int? = none, best_rank = (0, 0), taken = List<Int>()
+    for part, edit shortlist in shortlists {
+      explained = shortlist.explained(@troubles, blamed)
+      rank = (explained.size, standings[part].depth)
+      if rank > best_rank and span_apartments(@troubles, explained) {
+        (best, best_rank, taken) = (some(part), rank, explained)
+      }
+    }
+
+    if best is none { return blamed }
+    for number in taken { blamed[number] = best }
+  }
+}
+
+// Whether the troubles with these numbers come from two or more apartments.
+fn span_apartments(troubles: [Trouble], numbers: [Int]) -> Bool {
+  numbers.any(number => troubles[number].apartment != troubles[numbers[0]].apartment)
+}
+
+// The numbers of the troubles that one part could explain, and the reports to weigh them against.
+// It's kept from one turn to the next, since there may be as many turns as parts.
+data Shortlist {
+  uncleared: List<Int> = [],
+  cleared_weak: List<Int> = [],  // The part has worked since these. The earliest is last.
+  working: List<Moment> = [],    // When each tap's latest word was that it works, in order.
+  last_inspected: Moment? = none,
+}
+
+fn Evidence.shortlists(self, standings: [Standing]) -> List<Shortlist> {
+  latest_first = List
+    .filled_by(@troubles.size, number => number)
+    .sorted_by(number => @troubles[number].at)
+    .reversed()
+  reports = @working.filter(report => report.is_latest_word).sorted_by(report => report.at)
+  List.filled_by(standings.size, part => @shortlist(part, standings[part], latest_first, reports))
+}
+
+fn Evidence.shortlist(
+  self,
+  part: Int,
+  standing: Standing,
+  latest_first: [Int],
+  reports: [Working],
+) -> Shortlist {
+  var shortlist = Shortlist {}
+  for number in latest_first {
+    trouble = @troubles[number]
+    if not @could_explain(part, standing, trouble) { continue }
+    if has_worked_since(standing.last_working, trouble.at) {
+      shortlist.cleared_weak.push(number)
+    } else {
+      shortlist.uncleared.push(number)
     }
   }
 
-  best
+  if shortlist.cleared_weak.is_empty() { return shortlist }
+  for report in reports {
+    if not @network.feeds(part, report.part) { continue }
+    if report.is_inspection {
+      shortlist.last_inspected = report.at
+    } else {
+      shortlist.working.push(report.at)
+    }
+  }
+
+  shortlist
+}
+
+// The unplaced troubles that the part would take.
+fn Shortlist.explained(edit self, troubles: [Trouble], blamed: [Int?]) -> List<Int> {
+  @uncleared.retain(number => blamed[number] is none)
+  if @is_mostly_weak(troubles, blamed) { @uncleared + @cleared_weak } else { @uncleared }
+}
+
+// A failing pump may starve only the top floors. So weak service can be blamed on a part that works
+// for others, if the complaints outnumber them and the superintendent hasn't found it sound since.
+// This drops the placed troubles from `cleared_weak`, and all of them if it returns true.
+fn Shortlist.is_mostly_weak(edit self, troubles: [Trouble], blamed: [Int?]) -> Bool {
+  while @cleared_weak.last() is some(number) and blamed[number] is not none {
+    _ = @cleared_weak.pop()
+  }
+
+  since = troubles[@cleared_weak.last() else return false].at
+  if has_worked_since(@last_inspected, since) { return false }
+  working = @working.size - @working.partition_point(at => at < since)
+  newer = @uncleared.filter(number => troubles[number].symptom is :weak)
+
+  // A part that's outvoted even with the placed ones needn't go through its list at every turn.
+  if newer.size + @cleared_weak.size <= working { return false }
+  @cleared_weak.retain(number => blamed[number] is none)
+  newer.size + @cleared_weak.size > working
 }
 
 // For each part, whether weak service is blamed on it, or has just been reported downstream of it.

@@ -95,6 +95,17 @@ test "weak service is blamed on a part until it's outvoted or inspected" {
     == [:local, :local]
 }
 
+test "a weak complaint that one part has taken has no vote on another" {
+  // The main takes the cold water and the hot, and leaves the panel two against two.
+  cold = ["1A", "2A", "3A"].map(apartment => out(apartment, water_main, 60))
+  power = [weak("1A", panel), weak("2A", panel)]
+  expect causes(
+    cold + power + [weak("1B", riser_b, 60)],
+    [works(panel, 5), works(panel, 6)],
+    now: 61,
+  ) == List.filled(3, Cause.partial(water_main)) + [:local, :local, :partial(water_main)]
+}
+
 test "a report that trouble has followed still clears a part, but outvotes no weak complaint" {
   followed = Working { ..works(riser_a, 5), is_latest_word: false }
   troubles = [weak("1A", riser_a), weak("2A", riser_a)]
