@@ -412,3 +412,26 @@ test "of two parts that tie, the first in the plan takes the complaints that the
     expect first_visit(sam) == "main"
   })
 }
+
+test "an old weak complaint stays out of a new outage, unless a second apartment is weak" {
+  with_server(() => {
+    sam = new_superintendent()
+    ((ann, bo, cy), (di, ed, flo)) = (riser_a_tenants(sam), riser_b_tenants(sam))
+    id = ann.report("hot_water", "weak").text_at("complaint.id")
+    wait(5m)
+    _ = bo.report("hot_water", "working")
+    wait(24h - 5m)
+    for tenant in [bo, cy, di, ed, flo] { _ = tenant.complain() }
+    expect findings(sam) == ["local [1A]", "outage of boiler [1B,2A,2B,3A,3B]"]
+
+    if each(false, true) {
+      _ = flo.report("hot_water", "weak")
+      expect findings(sam) == ["partial of boiler [1A,1B,2A,2B,3A,3B]"]
+    } else {
+      outage = sam.get("/incidents").text_at("incidents.0.id")
+      expect sam.post("/incidents/{outage}/resolve", `{"part":"boiler"}`).status() == 204
+      expect ann.get("/my/complaints/{id}").text_at("status") == "open"
+      expect findings(sam) == ["local [1A]"]
+    }
+  })
+}
