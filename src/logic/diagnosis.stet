@@ -97,6 +97,17 @@ pub fn diagnose(evidence: Evidence) -> List<Cause> {
     }
   }
 
+  // Weak service is put on a part that has worked since only with a neighbor's weak service.
+  claim every i in 0..result.size {
+    if result[i].part() is some(part) and is_cleared(evidence, part, evidence.troubles[i]) {
+      any j in 0..result.size {
+        result[j].part() == some(part)
+          and evidence.troubles[j].symptom is :weak
+          and evidence.troubles[j].apartment != evidence.troubles[i].apartment
+      }
+    }
+  }
+
   standings = evidence.standings()
   blamed = evidence.place(standings)
   is_partial = evidence.partial_parts(blamed)
@@ -119,6 +130,12 @@ pub fn diagnose(evidence: Evidence) -> List<Cause> {
 spec fn works_downstream(evidence: Evidence, part: Int) -> Bool {
   any report in evidence.working {
     evidence.now - report.at < 30m and evidence.network.feeds(part, report.part)
+  }
+}
+
+spec fn is_cleared(evidence: Evidence, part: Int, trouble: Trouble) -> Bool {
+  any report in evidence.working {
+    report.at >= trouble.at and evidence.network.feeds(part, report.part)
   }
 }
 

@@ -204,7 +204,7 @@ fn Model.is_mostly_weak(self, part: Int, unplaced: [Grievance]) -> Bool {
     level is :working and at >= since and @feeds(part, apartment, tapped)
   })
 
-  weak.size > working and not @was_inspected(part, since)
+  count_apartments(weak) >= 2 and weak.size > working and not @was_inspected(part, since)
 }
 
 fn Model.explained_by(self, part: Int, unplaced: [Grievance], now: Moment) -> List<Grievance> {
