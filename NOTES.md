@@ -5,11 +5,7 @@
 1. **What should follow a repair that he hasn't resolved yet?** The first "working" from a tenant, or
    his own inspection, clears the part. Its other complaints split off, as local or onto parts
    downstream, and he has to resolve each. The owner will settle this in a ticket of its own.
-2. **Should an old complaint of weak service stay out of a new outage too?** It doesn't always, since
-   weak complaints are weighed against each apartment's latest word. Say 1A is weak on Monday, and only
-   2A reports working. If 2A is out on Tuesday, nobody's latest word is "working", so both go in one
-   partial fault, and resolving that closes 1A's complaint.
-3. **Should an old inspection stand, as a tenant's report does?** It doesn't. Say the boiler is found
+2. **Should an old inspection stand, as a tenant's report does?** It doesn't. Say the boiler is found
    working on Monday, which makes 1A's complaint local. If it's found dead on Tuesday, Monday's finding
    is withdrawn, so 1A can be put in the boiler's incident and closed with it.
 
@@ -53,9 +49,10 @@
   partial fault.
 - A part seen working after a complaint was made stays cleared of that complaint, even once the report
   is stale. Reporting the trouble again starts over, and clears the complaint's answers.
-- Weak service can be blamed on a part that works for others, while the weak complaints outnumber the
-  working reports since the first of them. Only an apartment's latest word on a service is counted,
-  and only complaints that no part has taken yet. An inspection there or downstream overrules that.
+- A weak complaint goes on a part that has worked since only if the weak complaints counted for that
+  part come from two or more apartments, and outnumber the working reports since the first of them.
+  Those are the ones that no part has taken yet, and only an apartment's latest word on a service
+  counts against them. An inspection there or downstream overrules that.
 - An inspection that finds a part working counts as a working tap there, and replaces the last of that
   part. One that doesn't withdraws it, however old it is, which leaves none. It overrules no tenant.
 - A complaint is local if the tenant's checks found it, or every shared part that feeds it is cleared.

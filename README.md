@@ -74,6 +74,9 @@ rules, and the open questions.
 
 ## Limits
 
+- **Two unrelated weak faults may be taken for one.** If two apartments have weak service, and they
+  outnumber those that say it works, a part that feeds both can be blamed, though it has worked since
+  one of them complained. Resolving that closes both complaints.
 - **The server's clock has to be right.** If it runs a day fast and is put right, a report of working
   service from that time makes every complaint on its parts local for the day. Until it catches up,
   gaps between a tenant's complaint ids show that others on the server have been active.

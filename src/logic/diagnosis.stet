@@ -285,8 +285,8 @@ fn Shortlist.explained(edit self, troubles: [Trouble], blamed: [Int?]) -> List<I
 }
 
 // A failing pump may starve only the top floors. So weak service can be blamed on a part that works
-// for others, if the complaints outnumber them and the superintendent hasn't found it sound since.
-// This drops the placed troubles from `cleared_weak`, and all of them if it returns true.
+// for others, if the complaints come from several apartments and outnumber those, and the
+// superintendent hasn't found it sound since. If it's true, `cleared_weak` has none that's placed.
 fn Shortlist.is_mostly_weak(edit self, troubles: [Trouble], blamed: [Int?]) -> Bool {
   while @cleared_weak.last() is some(number) and blamed[number] is not none {
     _ = @cleared_weak.pop()
@@ -300,7 +300,8 @@ fn Shortlist.is_mostly_weak(edit self, troubles: [Trouble], blamed: [Int?]) -> B
   // A part that's outvoted even with the placed ones needn't go through its list at every turn.
   if newer.size + @cleared_weak.size <= working { return false }
   @cleared_weak.retain(number => blamed[number] is none)
-  newer.size + @cleared_weak.size > working
+  weak = newer + @cleared_weak
+  weak.size > working and span_apartments(troubles, weak)
 }
 
 // For each part, whether weak service is blamed on it, or has just been reported downstream of it.

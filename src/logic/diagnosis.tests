@@ -114,3 +114,24 @@ test "a report that trouble has followed still clears a part, but outvotes no we
   expect causes([out("1A", riser_a), out("2A", riser_a)], [followed], now: 60) == [:local, :local]
   expect causes([weak("1A", riser_a)], [followed], now: 60) == [:local]
 }
+
+test "one apartment's weak complaints can't outvote a report, however many it has" {
+  troubles = [
+    weak("1A", riser_a),
+    weak("1A", water_main),
+    out("2A", water_main, 60),
+    out("1B", riser_b, 60),
+  ]
+  expect causes(troubles, [works(riser_a, 5)], now: 61)
+    == [:local, :local, :outage(water_main), :outage(water_main)]
+}
+
+test "a weak complaint that another part has taken is no second apartment" {
+  power = ["1A", "2A", "3A"].map(apartment => out(apartment, panel, 60))
+  cold = [weak("1A", water_main), out("2A", water_main, 60), out("3A", water_main, 60)]
+  hot = weak("1B", riser_b, 60)
+  followed = Working { ..works(water_main, 5), is_latest_word: false }
+  found = causes(power + [out("1B", panel, 60), hot] + cold, [followed], now: 90)
+  expect found[..5] == List.filled(5, Cause.partial(panel))
+  expect found[5..] == [:local, :outage(water_main), :outage(water_main)]
+}
