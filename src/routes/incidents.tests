@@ -435,3 +435,50 @@ test "an old weak complaint stays out of a new outage, unless a second apartment
     }
   })
 }
+
+fn inspect_riser_a(sam: Person, is_working: Bool) {
+  expect sam.post("/inspections", `{"part":"riser A","is_working":` + "{is_working}}").status()
+    == 204
+}
+
+test "Monday's inspection stands when the part is found dead on Tuesday" {
+  (level, cause) = each(("out", "outage"), ("weak", "partial"))
+  with_server(() => {
+    sam = new_superintendent()
+    ((ann, bo, cy), (di, ed, flo)) = (riser_a_tenants(sam), riser_b_tenants(sam))
+    _ = ann.report("hot_water", level)
+    wait(5m)
+    inspect_riser_a(sam, is_working: true)
+    power_loss()
+    start([])
+    wait(24h - 5m)
+    for tenant in [bo, cy, di, ed, flo] { _ = tenant.report("hot_water", level) }
+    wait(5m)
+    inspect_riser_a(sam, is_working: false)
+    expect findings(sam) == ["local [1A]", "{cause} of boiler [1B,2A,2B,3A,3B]"]
+
+    _ = ann.report("hot_water", level)
+    expect findings(sam) == ["{cause} of boiler [1A,1B,2A,2B,3A,3B]"]
+  })
+}
+
+test "an inspection can be withdrawn for 30 minutes, which leaves yesterday's standing" {
+  (age, expected) = each<(Duration, List<Text>)>(
+    (29m, ["local [1A]", "outage of riser A [2A,3A]"]),
+    (30m, ["local [1A]", "local [2A]", "local [3A]"]),
+  )
+  with_server(() => {
+    sam = new_superintendent()
+    (ann, bo, cy) = riser_a_tenants(sam)
+    _ = ann.complain()
+    wait(5m)
+    inspect_riser_a(sam, is_working: true)
+    wait(24h - 5m)
+    for tenant in [bo, cy] { _ = tenant.complain() }
+    wait(5m)
+    inspect_riser_a(sam, is_working: true)
+    wait(age)
+    inspect_riser_a(sam, is_working: false)
+    expect findings(sam) == expected
+  })
+}
