@@ -96,6 +96,23 @@ pub State is saved_state.Stored {
       tx.keeps_rule("a report that has stood for 30 minutes is never taken back", reports_stand)
     proved require kept_reports_stand
 
+    // And inspections go only with their part.
+    inspections_stand = inspections.all_changes(
+      before.inspections,
+      ((building, part), was, now) => {
+        stood = was else return true
+        if tx.now - stood < 30m { return true }
+        at = now else return not after.has_part(building, part)
+        at >= stood and tx.now - at >= 30m
+      },
+    )
+
+    kept_inspections_stand = tx.keeps_rule(
+      "an inspection that has stood for 30 minutes is never withdrawn",
+      inspections_stand,
+    )
+    proved require kept_inspections_stand
+
     none_lost = complaints.all_changes(before.complaints, (_, _, now) => now is not none)
     kept_none_lost = tx.keeps_rule("a complaint is never removed", none_lost)
     proved require kept_none_lost
@@ -146,6 +163,11 @@ fn State.is_run_by(self, building: Str, user_id: Str) -> Bool {
 // This is asked for each row of a dropped apartment, so it mustn't copy the plan.
 fn State.has_apartment(self, building: Str, apartment: Str) -> Bool {
   @plans.read(building, plan => plan.apartments.any(it => it.name == apartment))
+    else panic("every building has a plan")
+}
+
+fn State.has_part(self, building: Str, part: Str) -> Bool {
+  @plans.read(building, plan => plan.parts.any(it => it.name == part))
     else panic("every building has a plan")
 }
 

@@ -128,6 +128,21 @@ test "a report that has stood can't be removed, backdated or replaced by a fresh
   }
 }
 
+test "an inspection that has stood can't be removed, backdated or replaced by a fresh one" {
+  (age, rule) =
+    each((29m, ""), (30m, "an inspection that has stood for 30 minutes is never withdrawn"))
+  var before = sample()
+  before.inspections.put(("b", "boiler"), Moment.epoch() - age)
+  var after = copy before, tx = saved_state.fake_tx("sam", Moment.epoch())
+  match each<Duration?>(none, some(1h), some(0s)) {
+    none => after.inspections.remove(("b", "boiler"))
+    some(other) => after.inspections.put(("b", "boiler"), Moment.epoch() - other)
+  }
+
+  saved_state.run_rules(before, after, edit tx)
+  expect rule == if tx.broken_rule is some(broken) { "{broken.text()}" } else { "" }
+}
+
 test "a complaint is never removed" {
   expect broken_rule("ann", state => state.complaints.remove(("b", "c")))
     == "a complaint is never removed"

@@ -403,7 +403,7 @@ fn take_step(edit world: World, edit model: Model, step: Step) {
     }
     :withdraw_inspection(part) => {
       world.change("sam", (state, tx) => state.inspect(edit tx, sam(), "{part}", false))
-      model.inspections.retain(((seen, _)) => seen != part)
+      model.inspections.retain(((seen, at)) => seen != part or world.now - at >= 30m)
     }
     :remove_tenant(apartment) => {
       leaver = model.tenants[apartment].take() else return
@@ -597,7 +597,12 @@ test "whatever a neighbor goes on to say, just her reports that stood keep a par
 }
 
 // What the superintendent may go on to do.
-type Visit = inspect(Number) | withdraw(Number) | remove(Number) | wait_half_an_hour
+type Visit =
+  | inspect(Number)
+  | withdraw(Number)
+  | remove(Number)
+  | wait_ten_minutes
+  | wait_half_an_hour
 
 // Few histories withdraw an inspection, or remove a tenant, while the blame hangs on it.
 test "the blame follows inspections that are withdrawn, and tenants who are removed" (
@@ -611,6 +616,31 @@ test "the blame follows inspections that are withdrawn, and tenants who are remo
     :inspect(part) => Step.inspect(part)
     :withdraw(part) => Step.withdraw_inspection(part)
     :remove(apartment) => Step.remove_tenant(apartment)
+    :wait_ten_minutes => Step.wait_ten_minutes
+    :wait_half_an_hour => Step.wait_half_an_hour
+  })
+
+  check_history(shape, opening + later)
+}
+
+// What may follow a finding that one part works.
+type Sequel = inspect | withdraw | report(Number, Level) | wait_ten_minutes | wait_half_an_hour
+
+// Few histories are about one part for long enough that some of its findings stand, and some don't.
+test "whatever he goes on to record, just his findings that stood keep a part cleared" (
+  shape: Shape,
+  levels: [Level; 3],
+  sequels: List<Sequel>,
+) {
+  set_time_limit(120s)
+  riser = shape.hot[0]
+  opening = List.filled_by(3, i => Step.report(Number(i), :hot, levels[i]))
+    + [:inspect(riser), :wait_ten_minutes, :wait_ten_minutes]
+  later: List<Step> = sequels.map(sequel => match sequel {
+    :inspect => Step.inspect(riser)
+    :withdraw => Step.withdraw_inspection(riser)
+    :report(apartment, level) => Step.report(apartment, :hot, level)
+    :wait_ten_minutes => Step.wait_ten_minutes
     :wait_half_an_hour => Step.wait_half_an_hour
   })
 
