@@ -5,9 +5,6 @@
 1. **What should follow a repair that he hasn't resolved yet?** The first "working" from a tenant, or
    his own inspection, clears the part. Its other complaints split off, as local or onto parts
    downstream, and he has to resolve each. The owner will settle this in a ticket of its own.
-2. **Should an old inspection stand, as a tenant's report does?** It doesn't. Say the boiler is found
-   working on Monday, which makes 1A's complaint local. If it's found dead on Tuesday, Monday's finding
-   is withdrawn, so 1A can be put in the boiler's incident and closed with it.
 
 ## Rules that must always hold
 
@@ -27,6 +24,8 @@
    While an incident blames no part, it only ever has the complaint that it was opened for.
 8. Where a key is set, nobody adds a building without it.
 9. I'm never sent to a shared part unless its incident has open complaints from two or more apartments.
+10. If I report no service, and a later finding that my riser works has stood for 30 minutes, no
+    further inspection puts my complaint on it or on what feeds it.
 
 ## Other rules
 
@@ -53,8 +52,9 @@
   part come from two or more apartments, and outnumber the working reports since the first of them.
   Those are the ones that no part has taken yet, and only an apartment's latest word on a service
   counts against them. An inspection there or downstream overrules that.
-- An inspection that finds a part working counts as a working tap there, and replaces the last of that
-  part. One that doesn't withdraws it, however old it is, which leaves none. It overrules no tenant.
+- An inspection that finds a part working counts as a working tap there. "Not working" withdraws just
+  that part's findings that are under 30 minutes old, and overrules no tenant. One that has stood goes
+  on counting, against weak complaints too, until a plan drops the part.
 - A complaint is local if the tenant's checks found it, or every shared part that feeds it is cleared.
 - Listing a part in `also_suspect` isn't blaming it. A part is listed even with a fresh working report
   downstream, if that came before the complaints.

@@ -57,7 +57,7 @@ first, and takes `?limit=` and `?from=`, which is the last page's `next`.
 | `GET /incidents` | The part to `visit_first`, and the open incidents in order. A `cause` is `outage`, `partial`, `unknown` or `local` |
 | `GET /incidents/ID` | One incident, even if it's `merged` or `closed`, and the parts to `also_suspect`. A split may open a merged one again |
 | `POST /incidents/ID/resolve` `{part}` | Closes its complaints. Send the `part` that it showed, if any. If that has changed, you get 409 |
-| `POST /inspections` `{part, is_working}` | Says that a part is delivering full service, or takes that back |
+| `POST /inspections` `{part, is_working}` | Says that a part is delivering full service. `false` withdraws that part's findings that are under 30 minutes old |
 | `GET /complaints` | Every complaint, with its answers and its incident. `?incident=ID` narrows it |
 
 | A tenant, under `/buildings/ID/my` | |

@@ -1,10 +1,10 @@
-// One apartment's reports that one service works, or is weak. A report that it works can be taken
-// back while it's fresh, and after that it stands.
+// One apartment's reports that one service works or is weak, or the superintendent's that one part
+// works. A report that it works can be taken back while it's fresh, and after that it stands.
 import server/store
 import ./diagnosis { is_fresh, Symptom }
 
 pub type Sightings {
-  // The last that had stood when the apartment last spoke.
+  // The last that had stood when the latest word came.
   stood: Moment? = none,
 
   // Those that were fresh then. Any of them may yet be the last to stand.

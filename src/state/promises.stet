@@ -65,7 +65,7 @@ spec fn State.may_have_cut_off(
 }
 
 // Whether service has been reported working at that moment or later, at the part or downstream of
-// it, by a tenant who hasn't taken that back or by the superintendent.
+// it, by a tenant or the superintendent, who hasn't taken that back.
 spec fn State.has_worked_since(self, building: Str, part: Str, since: Moment) -> Bool {
   @plans.row(building) is some(plan)
     and ((any apartment: Text, service: Service {
@@ -74,8 +74,8 @@ spec fn State.has_worked_since(self, building: Str, part: Str, since: Moment) ->
         and plan.feeds_tap(part, apartment, service)
     })
       or any inspected: Text {
-        @inspections.row((building, inspected)) is some(at)
-          and at >= since
+        @inspections.row((building, inspected)) is some(seen)
+          and shows_since(seen, since)
           and plan.feeds(part, inspected)
       })
 }
@@ -113,7 +113,7 @@ spec fn State.agrees_on(self, other: State, building: Str) -> Bool {
       )
     })
     and every name: Text {
-      @inspections.row((building, name)) == other.inspections.row((building, name))
+      identical(@inspections.row((building, name)), other.inspections.row((building, name)))
         and @complaints.row((building, name)) == other.complaints.row((building, name))
         and @incidents.row((building, name)) == other.incidents.row((building, name))
     }

@@ -100,10 +100,9 @@ pub State is saved_state.Stored {
     inspections_stand = inspections.all_changes(
       before.inspections,
       ((building, part), was, now) => {
-        stood = was else return true
-        if tx.now - stood < 30m { return true }
-        at = now else return not after.has_part(building, part)
-        at >= stood and tx.now - at >= 30m
+        stood = was?.last_standing(tx.now) else return true
+        seen = now else return not after.has_part(building, part)
+        seen.last_standing(tx.now) is some(at) and at >= stood
       },
     )
 
@@ -253,7 +252,9 @@ fn State.signs_of_service(self, building: Str, now: Moment) -> Signs {
     }
   }
 
-  for ((_, part), at) in @inspections.all().under(building).to_list() { working.push((part, at)) }
+  for ((_, part), seen) in @inspections.all().under(building).to_list() {
+    if seen.last() is some(at) { working.push((part, at)) }
+  }
 
   Signs {
     building,

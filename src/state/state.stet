@@ -37,8 +37,8 @@ pub type State {
   // When a service was reported working or weak, by building, apartment and service.
   working: store.Table<(Text, Text, Text), Sightings> = store.Table(),
 
-  // When the superintendent last found a part working, by building and part.
-  inspections: store.Table<(Text, Text), Moment> = store.Table(),
+  // When the superintendent found a part working, by building and part.
+  inspections: store.Table<(Text, Text), Sightings> = store.Table(),
 
   // By building and id.
   complaints: store.Table<(Text, Text), Complaint, store.InMemory, ComplaintIndexes> =

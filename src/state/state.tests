@@ -132,11 +132,11 @@ test "an inspection that has stood can't be removed, backdated or replaced by a 
   (age, rule) =
     each((29m, ""), (30m, "an inspection that has stood for 30 minutes is never withdrawn"))
   var before = sample()
-  before.inspections.put(("b", "boiler"), Moment.epoch() - age)
+  before.inspections.put(("b", "boiler"), Sightings.of(Moment.epoch() - age))
   var after = copy before, tx = saved_state.fake_tx("sam", Moment.epoch())
   match each<Duration?>(none, some(1h), some(0s)) {
     none => after.inspections.remove(("b", "boiler"))
-    some(other) => after.inspections.put(("b", "boiler"), Moment.epoch() - other)
+    some(other) => after.inspections.put(("b", "boiler"), Sightings.of(Moment.epoch() - other))
   }
 
   saved_state.run_rules(before, after, edit tx)
@@ -239,8 +239,8 @@ test "a part is cleared by its latest report, and not by one upstream of it" {
   before = sample()
   var after = copy before
   after.incidents.put(("b", "i"), Incident { blame: :outage(blamed), opened_at: Moment.epoch() })
-  after.inspections.put(("b", "boiler"), Moment.epoch() + 2h - boiler_age)
-  after.inspections.put(("b", "riser"), Moment.epoch() + 2h - riser_age)
+  after.inspections.put(("b", "boiler"), Sightings.of(Moment.epoch() + 2h - boiler_age))
+  after.inspections.put(("b", "riser"), Sightings.of(Moment.epoch() + 2h - riser_age))
   var tx = saved_state.fake_tx("sam", Moment.epoch() + 2h)
   saved_state.run_rules(before, after, edit tx)
   expect (tx.broken_rule is none) == (blamed == "riser" and riser_age == 3h)
@@ -262,8 +262,10 @@ test "a part can't be blamed for one apartment, however many complaints it has" 
 test "only its superintendent inspects a building's parts" {
   (user_id, rule) =
     each(("sam", ""), ("ann", "only its superintendent inspects a building's parts"))
-  expect broken_rule(user_id, state => state.inspections.put(("b", "riser"), Moment.epoch()))
-    == rule
+  expect broken_rule(
+    user_id,
+    state => state.inspections.put(("b", "riser"), Sightings.of(Moment.epoch())),
+  ) == rule
 }
 
 test "an outage can't be blamed on a part upstream of one that was just found working" {
@@ -273,7 +275,7 @@ test "an outage can't be blamed on a part upstream of one that was just found wo
       opened_at: Moment.epoch(),
     })
 
-    state.inspections.put(("b", "riser"), Moment.epoch())
+    state.inspections.put(("b", "riser"), Sightings.of(Moment.epoch()))
   })
 
   expect found == "no outage is blamed on a part with fresh service downstream"

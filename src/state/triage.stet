@@ -141,18 +141,19 @@ fn weak_complaints(troubles: [Trouble]) -> List<Weak> {
   })
 }
 
+// A finding that has stood counts against weak complaints too, so each is taken as a latest word.
 fn State.working_parts(self, building: Str, layout: Layout) -> List<Working> {
   claim every name: Text {
-    if @inspections.row((building, name)) is some(at) {
+    if @inspections.row((building, name)) is some(seen) and seen.last() is some(at) {
       any report in result {
         report.at == at and layout.part_names.get(report.part) == some(name)
       }
     }
   }
 
-  @inspections.all().under(building).to_list().map((((_, name), at)) => {
+  @inspections.all().under(building).to_list().filter_map((((_, name), seen)) => {
     part = layout.number_of(name) else panic("an inspection is removed with its part")
-    Working { part, at, is_inspection: true }
+    Working { part, at: try seen.last(), is_inspection: true }
   })
 }
 
