@@ -75,6 +75,8 @@
   part, until someone clears it or they complain of that service too.
 
 **People**
+- The key has to match exactly, and is in no reply or log. A body that's otherwise invalid gets its
+  400 before the key is looked at.
 - An apartment has one account at a time, and an account has one apartment in a building.
 - A code works once, for seven days, and a new code for the apartment ends the old one.
 - A new tenant doesn't see the last one's complaints. A plan can't drop an apartment that has a tenant.

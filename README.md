@@ -12,7 +12,14 @@ which part to visit first.
     tmp/main
 
 It listens on http://127.0.0.1:8080 and keeps its data in data/. `HOST`, `PORT` and `DATA` change
-those. In another shell, this sets up a building and breaks its boiler:
+those.
+
+**Set `BUILDING_KEY` wherever strangers can reach the server,** to a long random text. Adding a building
+then needs that key, and nothing else does. If it's absent or empty, anyone who signs up can add
+buildings until the server is full and refuses every complaint. Those who have the key are trusted
+not to, as are the superintendents of buildings that were added before it was set.
+
+With no key set, and in another shell, this sets up a building and breaks its boiler:
 
 ```sh
 api() { curl -s "127.0.0.1:8080$3" -X "$2" -H "Authorization: Bearer $1" ${4:+--json "$4"}; echo; }
@@ -45,7 +52,7 @@ first, and takes `?limit=` and `?from=`, which is the last page's `next`.
 
 | Anyone signed in | |
 |-|-|
-| `POST /buildings` `{name}` | Adds a building, and makes you its superintendent |
+| `POST /buildings` `{name, key}` | Adds a building, and makes you its superintendent. If `BUILDING_KEY` is set, a missing or wrong `key` gets 403. Otherwise it's ignored |
 | `GET /buildings` | Those that you run or live in |
 | `POST /move-in` `{code}` | Makes you an apartment's tenant |
 

@@ -16,7 +16,7 @@ import ./routes/incidents
 import ./routes/privacy
 import ./routes/tenants
 import ./routes/volunteers
-import ./state/state { database, review_when_due }
+import ./state/state { BuildingKey, database, review_when_due }
 
 fn add_routes(edit router: http.Router<Text>) {
   accounts.add_routes(edit router)
@@ -42,11 +42,12 @@ pub fn main() {
   system.private_file_modes()  // so that this machine's other users can't read what it saves
   host = settings.host("HOST") else "127.0.0.1"
   port = settings.port("PORT") else 8080
+  key = BuildingKey(settings.secret("BUILDING_KEY")?.expose())
   http_config = http.Config { max_body: 65_536, logged_params: ["building"] }
 
   // Check the settings first, since opening the data may upgrade it, and that can't be undone.
   http_config.validate(host)
-  with saved_state.Store = database.open() {
+  with saved_state.Store = database.open(), settings.Given = settings.give(key) {
     cores.each(config.core_count(port), _ => {
       http.serve(
         host,

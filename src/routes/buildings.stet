@@ -1,9 +1,10 @@
 // Adding a building and describing it.
 import json { Json }
+import settings
 import server/http { Created, Reply, Request, Response, SignedIn }
 import server/verbs { Verbs }
 import ../logic/plan { Name, Plan }
-import ../state/state { database, Role }
+import ../state/state { BuildingKey, database, Role }
 
 pub fn add_routes(edit router: http.Router<Text>) {
   router.write("POST /buildings", add_building)
@@ -15,12 +16,15 @@ pub fn add_routes(edit router: http.Router<Text>) {
   })
 }
 
-data NewBuilding is Json { name: Name }
+// `key` may be any JSON, since it's ignored if the server has none.
+data NewBuilding is Json { name: Name, key: json.RawJson? }
 data BuildingView is Json { id: Text, name: Text, role: Role }
 
 fn add_building(caller: SignedIn<Text>, request: Request, new: NewBuilding) -> Response {
+  sent = json.try_decode<Text>(new.key?.text() else "null")
+  holder = settings.Given<BuildingKey>.get().holder(sent)
   database.write(request, caller, (state, tx) => {
-    id = state.add_building(edit tx, new.name)
+    id = state.add_building(edit tx, holder, new.name)
     Created(BuildingView { id, name: new.name, role: :superintendent }).respond()
   })
 }

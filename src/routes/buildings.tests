@@ -1,5 +1,5 @@
-import server/scenarios { anonymous, kill, start }
-import ../scenes { new_superintendent, sign_up, with_server }
+import server/scenarios { anonymous, checkpoint, count_files_containing, kill, start, stored_rows }
+import ../scenes { elm_court, new_superintendent, sign_up, with_server }
 
 with scenarios
 
@@ -10,6 +10,63 @@ test "anyone with an account can add a building" {
     expect added.status() == 201 and added.text_at("name") == "Elm Court"
     expect sam.post("/buildings", `{"name":" "}`).status() == 400
     expect anonymous().post("/buildings", `{"name":"Elm Court"}`).status() == 401
+  })
+}
+
+const keyed = `{"name":"Oak Court","key":"brass-door-1912"}`
+
+test "where a key is set, adding a building needs it, and nothing else does" {
+  with_server(() => {
+    sam = new_superintendent()
+    since = checkpoint()
+    start(["BUILDING_KEY=brass-door-1912"])
+    rows = stored_rows()
+    keys = [`""`, `"brass-door-191"`, `"brass-door-19120"`, `"Brass-door-1912"`, "null", "1912"]
+    for body in [Text(`{"name":"Oak Court"}`)]
+        + keys.map(it => keyed.replace(`"brass-door-1912"`, it)) {
+      refused = sam.client.post("/buildings", body)
+      expect refused.status() == 403 and not refused.contains("brass-door")
+    }
+
+    expect stored_rows() == rows and sam.client.get("/buildings").int_at("buildings.size") == 1
+    expect anonymous().post("/buildings", keyed).status() == 401
+    expect sam.put("/plan", elm_court.replace("3B", "4B")).status() == 204
+    expect sam.new_tenant("4B").report("hot_water", "out").status() == 200
+
+    added = sam.client.post("/buildings", keyed)
+    expect added.status() == 201 and not added.contains("brass-door")
+    expect sam.client.get("/buildings").int_at("buildings.size") == 2
+    for body in [
+      keyed.replace("Oak Court", " "),
+      keyed.replace("}", ""),
+      keyed.replace("key", "kee"),
+    ] {
+      refused = sam.client.post("/buildings", body)
+      expect refused.status() == 400 and not refused.contains("brass-door")
+    }
+
+    expect since.places_reached("brass-door").is_empty()
+      and count_files_containing("brass-door") == 0
+  })
+}
+
+test "a repeat of a request with the key adds no second building" {
+  with_server(() => {
+    start(["BUILDING_KEY=brass-door-1912"])
+    sam = sign_up("sam").with_header("idempotency-key", "4f1c2a9e-7b3d-4e58-9a60-d2c81f5b7e34")
+    expect sam.post("/buildings", keyed).text_at("id")
+      == sam.post("/buildings", keyed).text_at("id")
+    expect sam.get("/buildings").int_at("buildings.size") == 1
+  })
+}
+
+test "where the key is absent or empty, any that's sent is ignored" {
+  with_server(() => {
+    if each(false, true) { start(["BUILDING_KEY="]) }
+    sam = sign_up("sam")
+    for body in [`{"name":"Oak Court"}`, keyed, `{"name":"Oak Court","key":1912}`] {
+      expect sam.post("/buildings", body).status() == 201
+    }
   })
 }
 

@@ -1,6 +1,29 @@
 // Who may do what. A building that isn't the caller's gets 404, as if it didn't exist.
 part of state
 
+// What it takes to add a building. Only a hash is kept, which is none if anyone may add one.
+pub type BuildingKey { hash: [u8; 32]? }
+
+pub fn BuildingKey.new(text: Str?) -> BuildingKey {
+  claim result.hash == text.map(it => sha256.sha256(it))
+
+  BuildingKey { hash: text.map(it => sha256.sha256(it)) }
+}
+
+// Stands for the right to add a building.
+pub check KeyHolder {}
+
+pub fn BuildingKey.holder(self, sent: Str?) -> KeyHolder {
+  claim succeeds == (@hash is none or (sent is some(text) and @hash == some(sha256.sha256(text))))
+
+  hash = @hash else return KeyHolder {}
+  if sent is some(text) and sha256.constant_time_eq(sha256.sha256(text), hash) {
+    return KeyHolder {}
+  }
+
+  fail error.forbidden("Adding a building needs this server's key.", code: "wrong_key")
+}
+
 // Stands for the right to run one building.
 pub check Superintendent { building: Text }
 

@@ -13,7 +13,7 @@ BuildingIndexes is store.Indexes<Text, Building> {
 }
 
 // Whoever adds a building is its superintendent. Returns its id.
-pub fn State.add_building(edit self, edit tx: Tx, name: Name) -> Text {
+pub fn State.add_building(edit self, edit tx: Tx, _: KeyHolder, name: Name) -> Text {
   if @buildings.count_by(it => it.superintendent, tx.user_id) >= max_buildings_per_superintendent {
     fail error.conflict("You have too many buildings.", code: "too_many_buildings")
   }

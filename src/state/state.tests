@@ -70,8 +70,8 @@ test "a building can't be taken over or removed" {
 
 test "a superintendent has at most 100 buildings" {
   var state = State {}, tx = saved_state.fake_tx("sam", Moment.epoch())
-  for _ in 0..100 { _ = state.add_building(edit tx, "Elm Court") }
-  expect state.add_building(edit tx, "One more") fails error.Error { status: 409, .. }
+  for _ in 0..100 { _ = state.add_building(edit tx, KeyHolder {}, "Elm Court") }
+  expect state.add_building(edit tx, KeyHolder {}, "One more") fails error.Error { status: 409, .. }
 }
 
 test "only its superintendent changes a building's plan" {
