@@ -64,6 +64,8 @@
 - Each complaint opens an incident, which may be merged at once. In a merge or a split, an incident's
   id follows most of its complaints, and in a tie the older incident carries on. But it never follows
   a complaint that's left alone, unless it was opened for that one.
+- When a release changes the rules of blame, its first start applies them to the open complaints,
+  before it answers anyone.
 - A merge can be undone: complaints that split off may go back to a merged incident that was opened
   for one of them. It's then open again, and shows just the latest split. A closed one stays closed.
 - An apartment has one open complaint for each service. It stays open until the tenant reports that

@@ -1,6 +1,9 @@
 // Decides what each open complaint is blamed on, from all that's known about a building.
 import ./network { Network }
 
+// Raise this if the same evidence gets another diagnosis, so that the saved incidents are reviewed.
+pub const version = 1
+
 pub const freshness = 30m
 
 pub fn is_fresh(at: Moment, now: Moment) -> Bool { now - at < freshness }

@@ -17,6 +17,7 @@ pub State is saved_state.Stored {
       complaints,
       incidents,
       reviews: _,
+      triaged_by: _,
     } = after
 
     keeps_superintendent = buildings.all_changes(before.buildings, (_, was, now) => {

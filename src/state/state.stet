@@ -17,6 +17,7 @@ import error
 import sha256
 import server/http { SignedIn }
 import server/jobs
+import server/rules
 import server/saved_state { Tx }
 import server/store
 import ../logic/checks { Answer, Answered, Check, Verdict }
@@ -47,6 +48,9 @@ pub type State {
 
   // When each building is next due for triage.
   reviews: store.Table<Text, Moment, store.InMemory, ReviewIndexes> = store.Table(),
+
+  // The version of the diagnosis that the open incidents follow.
+  triaged_by: Int = 0,
 }
 
 pub State is store.Tables

@@ -46,6 +46,24 @@ pub fn review_when_due() {
   jobs.when_due(database, state => state.reviews.times(it => it.due), State.triage)
 }
 
+// Call this before serving, since the saved blame may follow an older release's rules. If it's cut
+// short, the next start does it again.
+pub fn review_after_upgrade() {
+  if database.state().triaged_by == diagnosis.version { return }
+  open = database.state().incidents.all_by(it => it.open).keys()
+  for building in Set.of(open.map(key => key.0)) {
+    database.change(rules.no_caller(), (state, tx) => {
+      tx.allow_when_full()
+      state.triage(edit tx, building)
+    })
+  }
+
+  database.change(rules.no_caller(), (state, tx) => {
+    tx.allow_when_full()
+    state.triaged_by = diagnosis.version
+  })
+}
+
 // A building as it stands. The evidence has a trouble for each complaint, in the same order.
 data Survey { layout: Layout, ids: List<Text>, complaints: List<Complaint>, evidence: Evidence }
 
