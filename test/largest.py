@@ -2,6 +2,7 @@
 """Runs the largest plan that the limits allow through the built server, and prints how long it took.
 
 The parts form one long chain, and every tap is at its far end, so each part feeds every tap.
+Then half of them become risers, each with a fault of its own.
 TENANTS says how many apartments complain about all four services. slow/full_building.sh fills them all.
 """
 import http.client
@@ -101,6 +102,18 @@ try:
     assert len(rounds()["incidents"]) == 4 * len(others)
     read_everything()
     call("merge", sam, "POST", f"{at}/inspections", {"part": part(499), "is_working": False})
+
+    # With the chain cleared, each riser takes a turn of the diagnosis.
+    risers = {
+        "parts": plan["parts"][:250] + [{"name": part(i), "fed_by": [part(249)]} for i in range(250, 500)],
+        "apartments": [{"name": apartment(i), **{s: part(250 + i // 4) for s in SERVICES}} for i in range(1000)],
+    }
+    call("set plan", sam, "PUT", f"{at}/plan", risers)
+    call("split to risers", sam, "POST", f"{at}/inspections", {"part": part(249), "is_working": True})
+    assert sorted(it["part"] for it in rounds()["incidents"]) == [part(250 + i) for i in range(TENANTS // 4)]
+    call("answer on a riser", others[0], "POST", f"{at}/my/complaints/{own}/answers", {"check": "shutoff", "answer": "no"})
+    call("merge", sam, "POST", f"{at}/inspections", {"part": part(249), "is_working": False})
+    call("set plan", sam, "PUT", f"{at}/plan", plan)
 
     server = restart(server)
     [incident] = rounds()["incidents"]
