@@ -206,29 +206,100 @@ fn Evidence.could_explain(self, part: Int, standing: Standing, trouble: Trouble)
 }
 
 // Returns the part that each trouble is put on, if any. The part that explains the most takes them,
-// and the rest are weighed again without those. A tie goes to the furthest downstream, and then to
-// the first in the plan.
+// and the rest are weighed again without those.
 fn Evidence.place(self, standings: [Standing]) -> List<Int?> {
-  claim result.size == @troubles.size
+  claim @is_well_placed(standings, result)
 
   var shortlists = @shortlists(standings), blamed = List<Int?>.filled(@troubles.size, none)
   loop {
-    var best: Int? = none, best_rank = (0, 0), taken = List<Int>()
-    for part, edit shortlist in shortlists {
-      explained = shortlist.explained(@troubles, blamed)
-      rank = (explained.size, standings[part].depth)
-      if rank > best_rank and span_apartments(@troubles, explained) {
-        (best, best_rank, taken) = (some(part), rank, explained)
+    invariant @are_sound(standings, shortlists) and @is_well_placed(standings, blamed)
+
+    (part, taken) = @likeliest_part(standings, edit shortlists, blamed) else return blamed
+    spec before = blamed
+    for done, number in taken {
+      invariant blamed.size == before.size and every i in 0..blamed.size {
+        blamed[i] == if taken[..done].has(i) { some(part) } else { before[i] }
       }
+
+      blamed[number] = part
+    }
+  }
+}
+
+// Each trouble is on a part that could explain it, along with a neighbor's. That one is weak, if
+// the part has worked since.
+spec fn Evidence.is_well_placed(self, standings: [Standing], blamed: [Int?]) -> Bool {
+  blamed.size == @troubles.size and every i, trouble in @troubles {
+    if blamed[i] is some(part) {
+      0 <= part < standings.size
+        and @could_explain(part, standings[part], trouble)
+        and any j, other in @troubles {
+          blamed[j] == some(part) and backs_up(other, trouble, standings[part])
+        }
+    }
+  }
+}
+
+spec fn backs_up(other: Trouble, trouble: Trouble, standing: Standing) -> Bool {
+  other.apartment != trouble.apartment
+    and (other.symptom is :weak or not has_worked_since(standing.last_working, trouble.at))
+}
+
+// The part that explains the most unplaced troubles, and their numbers. Of those that tie, it's the
+// furthest downstream, and then the first in the plan.
+fn Evidence.likeliest_part(
+  self,
+  standings: [Standing],
+  edit shortlists: List<Shortlist>,
+  blamed: [Int?],
+) -> (Int, List<Int>)? {
+  proved require @are_sound(standings, shortlists) and blamed.size == @troubles.size
+  claim @are_sound(standings, shortlists)
+  claim if result is some((part, taken)) {
+    0 <= part < standings.size and @may_take(part, standings[part], taken, blamed)
+  }
+
+  var best: (Int, List<Int>)? = none, best_rank = (0, 0)
+  for part, standing in standings {
+    invariant @are_sound(standings, shortlists)
+    invariant if best is some((found, taken)) {
+      0 <= found < standings.size and @may_take(found, standings[found], taken, blamed)
     }
 
-    if best is none { return blamed }
-    for number in taken { blamed[number] = best }
+    explained = shortlists[part].explained(@troubles, blamed)
+    rank = (explained.size, standing.depth)
+    if rank > best_rank and span_apartments(@troubles, explained) {
+      prove @may_take(part, standing, explained, blamed)
+      best = (part, explained)
+      best_rank = rank
+    }
+  }
+
+  best
+}
+
+spec fn Evidence.may_take(
+  self,
+  part: Int,
+  standing: Standing,
+  taken: [Int],
+  blamed: [Int?],
+) -> Bool {
+  (every i in taken { 0 <= i < @troubles.size and blamed[i] is none }) and every i in taken {
+    @could_explain(part, standing, @troubles[i])
+      and any j in taken { backs_up(@troubles[j], @troubles[i], standing) }
   }
 }
 
 // Whether the troubles with these numbers come from two or more apartments.
 fn span_apartments(troubles: [Trouble], numbers: [Int]) -> Bool {
+  proved require every number in numbers { 0 <= number < troubles.size }
+  claim if result {
+    every apartment: Text {
+      any number in numbers { troubles[number].apartment != apartment }
+    }
+  }
+
   numbers.any(number => troubles[number].apartment != troubles[numbers[0]].apartment)
 }
 
@@ -241,11 +312,29 @@ data Shortlist {
   last_inspected: Moment? = none,
 }
 
+spec fn Evidence.are_sound(self, standings: [Standing], shortlists: [Shortlist]) -> Bool {
+  shortlists.size == standings.size
+    and every part, shortlist in shortlists { @is_sound(part, standings[part], shortlist) }
+}
+
+spec fn Evidence.is_sound(self, part: Int, standing: Standing, shortlist: Shortlist) -> Bool {
+  (every i in shortlist.uncleared {
+    0 <= i < @troubles.size
+      and @could_explain(part, standing, @troubles[i])
+      and not has_worked_since(standing.last_working, @troubles[i].at)
+  })
+    and every i in shortlist.cleared_weak {
+      0 <= i < @troubles.size
+        and @could_explain(part, standing, @troubles[i])
+        and @troubles[i].symptom is :weak
+    }
+}
+
 fn Evidence.shortlists(self, standings: [Standing]) -> List<Shortlist> {
-  latest_first = List
-    .filled_by(@troubles.size, number => number)
-    .sorted_by(number => @troubles[number].at)
-    .reversed()
+  claim @are_sound(standings, result)
+
+  numbers = List.filled_by(@troubles.size, number => number)
+  latest_first = numbers.sorted_by(number => @troubles[number].at).reversed()
   reports = @working.filter(report => report.is_latest_word).sorted_by(report => report.at)
   List.filled_by(standings.size, part => @shortlist(part, standings[part], latest_first, reports))
 }
@@ -257,8 +346,12 @@ fn Evidence.shortlist(
   latest_first: [Int],
   reports: [Working],
 ) -> Shortlist {
+  claim @is_sound(part, standing, result)
+
   var shortlist = Shortlist {}
   for number in latest_first {
+    invariant @is_sound(part, standing, shortlist)
+
     trouble = @troubles[number]
     if not @could_explain(part, standing, trouble) { continue }
     if has_worked_since(standing.last_working, trouble.at) {
@@ -283,14 +376,50 @@ fn Evidence.shortlist(
 
 // The unplaced troubles that the part would take.
 fn Shortlist.explained(edit self, troubles: [Trouble], blamed: [Int?]) -> List<Int> {
+  proved require @is_about(troubles) and blamed.size == troubles.size
+  claim @is_within(old self)
+  claim every i in result {
+    blamed[i] is none and (@uncleared.has(i) or @cleared_weak.has(i))
+  }
+
+  claim every i in result {
+    @uncleared.has(i) or any j in result {
+      troubles[j].symptom is :weak and troubles[j].apartment != troubles[i].apartment
+    }
+  }
+
   @uncleared.retain(number => blamed[number] is none)
   if @is_mostly_weak(troubles, blamed) { @uncleared + @cleared_weak } else { @uncleared }
 }
 
+spec fn Shortlist.is_about(self, troubles: [Trouble]) -> Bool {
+  (every i in @uncleared { 0 <= i < troubles.size })
+    and every i in @cleared_weak { 0 <= i < troubles.size and troubles[i].symptom is :weak }
+}
+
+spec fn Shortlist.is_within(self, earlier: Shortlist) -> Bool {
+  (every i in @uncleared { earlier.uncleared.has(i) })
+    and every i in @cleared_weak { earlier.cleared_weak.has(i) }
+}
+
 // A failing pump may starve only the top floors. So weak service can be blamed on a part that works
 // for others, if the complaints come from several apartments and outnumber those, and the
-// superintendent hasn't found it sound since. If it's true, `cleared_weak` has none that's placed.
+// superintendent hasn't found it sound since.
 fn Shortlist.is_mostly_weak(edit self, troubles: [Trouble], blamed: [Int?]) -> Bool {
+  proved require @is_about(troubles) and blamed.size == troubles.size
+  claim @is_within(old self) and @uncleared == old @uncleared
+  claim if result {
+    every i in @cleared_weak { blamed[i] is none }
+  }
+
+  claim if result {
+    every apartment: Text {
+      (any j in @cleared_weak { troubles[j].apartment != apartment }) or any j in @uncleared {
+        troubles[j].symptom is :weak and troubles[j].apartment != apartment
+      }
+    }
+  }
+
   while @cleared_weak.last() is some(number) and blamed[number] is not none {
     _ = @cleared_weak.pop()
   }

@@ -92,6 +92,10 @@ pub fn Layout.of(plan: Plan) -> Layout {
     every apartment in plan.apartments { result.has_apartment(apartment.name) }
   }
 
+  claim if succeeds {
+    every part in plan.parts { result.part_names.has(part.name) }
+  }
+
   numbers = number_parts(plan)
   network = Network(find_feeders(plan, numbers))
   if network.find_loop() is some(number) { refuse("parts[{number}].fed_by", "makes a loop") }

@@ -65,6 +65,14 @@ pub fn State.set_plan(edit self, edit tx: Tx, superintendent: Superintendent, pl
         and not plan.apartments.any(it => it.name == tap.1))
   }
 
+  // And so are the inspections of a part.
+  claim every key: (Text, Text) {
+    identical(@inspections.row(key), (old @inspections).row(key))
+      or (@inspections.row(key) is none
+        and key.0 == superintendent.building
+        and not plan.parts.any(it => it.name == key.1))
+  }
+
   (building, layout) = (superintendent.building, Layout.of(plan))
   @keep_apartments(building, layout)
   @forget_dropped(building, layout)
@@ -78,6 +86,11 @@ fn State.forget_dropped(edit self, building: Str, layout: Layout) {
   claim every tap: (Text, Text, Text) {
     identical(@working.row(tap), (old @working).row(tap))
       or (@working.row(tap) is none and tap.0 == building and not layout.has_apartment(tap.1))
+  }
+
+  claim every key: (Text, Text) {
+    identical(@inspections.row(key), (old @inspections).row(key))
+      or (@inspections.row(key) is none and key.0 == building and not layout.part_names.has(key.1))
   }
 
   for tap in @working.all().under(building).keys() {
