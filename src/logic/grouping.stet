@@ -6,7 +6,9 @@ import ./diagnosis { Cause }
 pub fn group(causes: [Cause]) -> List<Int> {
   claim result.size == causes.size
   claim every i in 0..causes.size {
-    0 <= result[i] <= i and causes[result[i]].part() == causes[i].part()
+    0 <= result[i] <= i
+      and result[result[i]] == result[i]
+      and causes[result[i]].part() == causes[i].part()
   }
 
   // Two complaints are together just when the same shared part is blamed for both.
@@ -50,7 +52,7 @@ pub data Move { incident: Text, group: Int, count: Int }
 // tie those from the older incident, whose id sorts first.
 pub fn moves(incidents: [Text], groups: [Int]) -> List<Move> {
   require incidents.size == groups.size
-  claim every move in result { incidents.has(move.incident) }
+  claim every move in result { incidents.has(move.incident) and groups.has(move.group) }
 
   var counts = Map<(Text, Int), Int>()
   for number, incident in incidents { counts.increment((incident, groups[number])) }
@@ -63,7 +65,9 @@ pub fn moves(incidents: [Text], groups: [Int]) -> List<Move> {
 // incident that gets no group has been merged.
 pub fn carry_on(largest_first: [Move]) -> Map<Int, Text> {
   claim has_no_repeats(result)
-  claim every _, incident in result { largest_first.any(move => move.incident == incident) }
+  claim every group, incident in result {
+    largest_first.any(move => move.incident == incident and move.group == group)
+  }
 
   var kept = Map<Int, Text>(), taken = Set<Text>()
   for move in largest_first {

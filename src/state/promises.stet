@@ -42,6 +42,28 @@ spec fn State.blames_fairly(self, building: Str, now: Moment) -> Bool {
     }
 }
 
+// Each of the building's open incidents that blames a part has open complaints from two apartments.
+spec fn State.blames_only_for_several(self, building: Str) -> Bool {
+  opaque
+  every id: Text {
+    if @is_open(building, id) and @incidents.row((building, id))?.blame.part() is not none {
+      @has_two_apartments(building, id)
+    }
+  }
+}
+
+spec fn State.has_two_apartments(self, building: Str, incident: Str) -> Bool {
+  any first_id: Text, second_id: Text {
+    @complaints.row((building, first_id)) is some(first)
+      and @complaints.row((building, second_id)) is some(second)
+      and first.status is :open
+      and second.status is :open
+      and first.incident == incident
+      and second.incident == incident
+      and first.apartment != second.apartment
+  }
+}
+
 // A total outage needs there to be no fresh sign of any service downstream.
 spec fn State.may_be_dead(self, building: Str, part: Str, now: Moment) -> Bool {
   every at: Moment {
@@ -131,12 +153,14 @@ spec fn State.follows_from(self, before: State, building: Str) -> Bool {
 // What's true once triage has run.
 spec fn State.is_triaged(self, before: State, building: Str, now: Moment) -> Bool {
   @follows_from(before, building)
-    and if before.files_every_complaint() { @blames_fairly(building, now) }
+    and if before.files_every_complaint() {
+      @blames_fairly(building, now) and @blames_only_for_several(building)
+    }
 }
 
 pub proof fn a_new_server_keeps_its_promises(building: Str, now: Moment) {
   claim State {}.files_every_complaint() and State {}.blames_fairly(building, now)
-  claim State {}.open_complaints_have_tenants()
+  claim State {}.open_complaints_have_tenants() and State {}.blames_only_for_several(building)
 }
 
 // So a building's blame is still fair between its changes, unless the clock is set back.

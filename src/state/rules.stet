@@ -142,6 +142,12 @@ pub State is saved_state.Stored {
           after.agrees_on(before, building) or after.blames_fairly(building, tx.now)
         }
       }
+
+      proved require if before.files_every_complaint() {
+        every building: Text {
+          if before.blames_only_for_several(building) { after.blames_only_for_several(building) }
+        }
+      }
     }
 
     changed = changed_buildings(before, after).map(it => after.signs_of_service(it, tx.now))

@@ -96,8 +96,8 @@ fn State.survey(self, building: Str, now: Moment) -> Survey {
 fn State.open_complaints(self, building: Str) -> (List<Text>, List<Complaint>) {
   claim @are_open_complaints(building, result.0, result.1)
 
-  open = @complaints.all_by(it => it.open).under(building).to_list()
-  (open.map(((key, _)) => key.1), open.map(row => row.1))
+  open = @complaints.all_by(it => it.open).under(building).to_map()
+  (open.keys().map(key => key.1), open.values())
 }
 
 fn State.working_taps(self, building: Str, layout: Layout) -> List<Working> {
@@ -175,7 +175,7 @@ fn State.working_parts(self, building: Str, layout: Layout) -> List<Working> {
   })
 }
 
-// They're all of the building's open complaints, and no others.
+// They're all of the building's open complaints, once each, and no others.
 spec fn State.are_open_complaints(
   self,
   building: Str,
@@ -185,6 +185,9 @@ spec fn State.are_open_complaints(
   ids.size == complaints.size
     and (every i in 0..ids.size {
       @complaints.row((building, ids[i])) == some(complaints[i]) and complaints[i].status is :open
+    })
+    and (every i in 0..ids.size {
+      every j in 0..i { ids[j] != ids[i] }
     })
     and every id: Text {
       if @complaints.row((building, id)) is some(complaint) and complaint.status is :open {
@@ -199,6 +202,7 @@ spec fn Survey.has_all_evidence(self, state: State, building: Str) -> Bool {
     and (every i, complaint in @complaints {
       @evidence.troubles[i].symptom == complaint.symptom
         and @evidence.troubles[i].at == complaint.reported_at
+        and @evidence.troubles[i].apartment == complaint.apartment
     })
     and (every part in 0..@layout.part_names.size, since: Moment {
       if state.has_worked_since(building, @layout.part_names[part], since) {
@@ -261,6 +265,7 @@ fn State.regroup(edit self, edit tx: Tx, building: Str, survey: Survey) {
     @files_every_complaint() and @blames_fairly(building, tx.now)
   }
 
+  claim if (old self).files_every_complaint() { @blames_only_for_several(building) }
   claim @has_only_regrouped(old self, building)
 
   causes = diagnosis.diagnose(survey.evidence)
@@ -277,12 +282,33 @@ fn State.regroup(edit self, edit tx: Tx, building: Str, survey: Survey) {
 
   spec before = self
   groups = grouping.group(causes)
+  prove every i in 0..groups.size {
+    if blames[i].part() is not none {
+      any j in 0..groups.size {
+        groups[j] == groups[i] and survey.complaints[j].apartment != survey.complaints[i].apartment
+      }
+    }
+  }
+
   moves = grouping.moves(survey.complaints.map(complaint => complaint.incident), groups)
 
   incident_of = @choose_incidents(edit tx, building, moves, survey.ids, blames)
   @set_blames(building, incident_of, blames)
   @assign(building, survey.ids, groups, incident_of)
   @end_other_incidents(tx, building, moves, incident_of)
+
+  // A part's group has its first complaint, and a neighbor's.
+  prove every group, _ in incident_of { 0 <= group < groups.size and groups[group] == group }
+  prove every i, id in survey.ids {
+    @complaints.row((building, id)) is some(complaint)
+      and complaint.status is :open
+      and complaint.apartment == survey.complaints[i].apartment
+      and incident_of.get(groups[i]) == some(complaint.incident)
+  }
+
+  prove every group, id in incident_of {
+    if blames[group].part() is not none { @has_two_apartments(building, id) }
+  }
 
   // The evidence is as it was.
   prove @has_only_regrouped(before, building)
@@ -334,6 +360,8 @@ fn State.choose_incidents(
   claim if every move in moves { (old self).is_open(building, move.incident) } {
     has_no_repeats(result) and every _, id in result { @is_open(building, id) }
   }
+
+  claim every group, _ in result { moves.any(move => move.group == group) }
 
   allowed = moves.filter(move => {
     incident = @incidents.get((building, move.incident)) else panic("a complaint's incident exists")
