@@ -135,3 +135,14 @@ test "a weak complaint that another part has taken is no second apartment" {
   expect found[..5] == List.filled(5, Cause.partial(panel))
   expect found[5..] == [:local, :outage(water_main), :outage(water_main)]
 }
+
+test "the vote on weak service starts from the first complaint that's still unplaced" {
+  // The panel takes 1B, whose hot water needs the main too.
+  (taken_at, first_report, expected) =
+    each((0, 5, Cause.partial(water_main)), (0, 10, Cause.local), (12, 14, Cause.local))
+  power = ["1A", "2A", "3A"].map(apartment => out(apartment, panel))
+  cold = [weak("1A", water_main, 10), weak("2A", water_main, 10)]
+  reports = [works(water_main, first_report), works(water_main, 15)]
+  expect causes(power + [weak("1B", riser_b, taken_at)] + cold, reports, now: 20)
+    == List.filled(4, Cause.partial(panel)) + [expected, expected]
+}
