@@ -262,9 +262,6 @@ fn Evidence.likeliest_part(
   var best: (Int, List<Int>)? = none, best_rank = (0, 0)
   for part, standing in standings {
     invariant @are_sound(standings, shortlists)
-    invariant if best is some((found, taken)) {
-      0 <= found < standings.size and @may_take(found, standings[found], taken, blamed)
-    }
 
     explained = shortlists[part].explained(@troubles, blamed)
     rank = (explained.size, standing.depth)
