@@ -81,9 +81,9 @@ rules, and the open questions.
 
 ## Limits
 
-- **Two unrelated weak faults may be taken for one.** If two apartments have weak service, and they
-  outnumber those that say it works, a part that feeds both can be blamed, though it has worked since
-  one of them complained. Resolving that closes both complaints.
+- **Two unrelated weak faults may be taken for one.** If two apartments have weak service, and their
+  complaints outnumber the reports that it works, a part that feeds both can be blamed, though it has
+  worked since. Resolving that closes both complaints.
 - **The server's clock has to be right.** If it runs a day fast and is put right, a report of working
   service from that time makes every complaint on its parts local for the day. Until it catches up,
   gaps between a tenant's complaint ids show that others on the server have been active.
@@ -107,16 +107,29 @@ A rule that's *checked* is tested by the store at every change, which saves noth
   failed is found, that the saved blame is on a part that feeds the apartment, the order of visits,
   and turning the rounds into a reply.
 
-**A report that has stood for 30 minutes keeps earlier complaints of no service off the parts that
-feed it.**
+**A report or an inspection that has stood for 30 minutes keeps earlier complaints of no service off
+the parts that feed it.**
 - Proved: a report of working service, a "yes" that shows it and an inspection are each saved. A report
   or answer of weak service or none takes back just that tap's reports under 30 minutes old, and no
-  report or answer touches another tap's. No route or job takes back a tenant's
-  report that has stood, unless a plan drops its apartment. None leaves an open complaint of no service
-  on a part with a later report or inspection downstream.
+  report or answer touches another tap's. "Not working" withdraws just that part's findings under 30
+  minutes old. No route or job takes back a report or a finding that has stood, unless a plan drops
+  its apartment or part. None leaves an open complaint of no service on a part with a later report or
+  inspection downstream.
 - Checked: those last two.
-- Only tested: that "no" or "skip" about another outlet takes a fresh report back, withdrawing an
-  inspection, and how weak complaints are weighed.
+- Only tested: that "no" or "skip" about another outlet takes a fresh report back.
+
+**He's never sent to a shared part for one apartment.**
+- Proved, for every route and job: an open incident that blames a part has open complaints from two
+  or more apartments.
+- Checked: the same.
+- Only tested: that the part that explains the most takes them, how ties go, and that no part is left
+  that could explain two apartments' unplaced complaints.
+
+**One apartment's old weak complaint doesn't join a new outage.**
+- Proved: the diagnosis puts a weak complaint on a part that has worked since only along with another
+  apartment's weak complaint.
+- Only tested: that the same holds of the saved incidents, that the weak complaints outnumber the
+  working reports, and that an inspection overrules them.
 
 **Every complaint belongs to exactly one incident.**
 - Proved, for every route and job: no complaint is removed, and each has one incident, which exists
@@ -151,6 +164,12 @@ feed it.**
 - Checked: plans, invitations, inspections, tenancies and tenants' words are changed only by those who may.
 - Only tested: that each route asks for the right one, and that codes expire.
 
+**Where a key is set, nobody adds a building without it.**
+- Proved: the function that tests the key passes just a text with the same SHA-256 hash, or anyone if
+  there's no key. The function that adds a building can't be called without its result.
+- Only tested: that the key comes from `BUILDING_KEY`, that a refusal saves nothing, and that the key
+  is in no reply, log or file.
+
 **Only volunteers are asked to try a tap for others.**
 - Proved: the function that picks a tap picks none for anyone else.
 - Checked: nobody is volunteered by someone else.
@@ -159,7 +178,8 @@ feed it.**
 The proofs cover calls that return, and take the store's word for what it saves. Those about saved
 rows (src/state/promises.stet) show that a new server starts out right and that each change keeps it
 so. They take it that an older release's data was right too, and that the clock isn't set back, which
-could make a stale report fresh again.
+could make a stale report fresh again. That the first start after an upgrade keeps the old inspections,
+and places the open complaints by today's rules, is only tested, by test/upgrade.py.
 
 Tests also run generated buildings and histories against a plain model, and complaints that arrive
 together through crashes and disk faults. The histories have reports, answers about other outlets,
