@@ -2,9 +2,10 @@
 
 ## Open questions about the spec
 
-1. **What should follow a repair that he hasn't resolved yet?** The first "working" from a tenant, or
-   his own inspection, clears the part. Its other complaints split off, as local or onto parts
-   downstream, and he has to resolve each. The owner will settle this in a ticket of its own.
+1. **Should my "no" outlast the recovery that asked me?** A recovery can end, and a neighbor's
+   "working" start another with the same id, part and cause, so his `resolve` can't say which he read.
+   For now rule 11 covers both: I wait and am asked again, but until he records another repair of that
+   incident, resolving it with the cause `recovering` closes only the others, and my complaint leaves.
 
 ## Rules that must always hold
 
@@ -13,19 +14,23 @@
    but not a partial one.
 2. My complaint is never lost or counted twice. It belongs to exactly one incident, through all merges
    and splits.
-3. My neighbors never see my answers. They may have the verdict, the question and the request to try
-   a tap, even where my state can be guessed from those, and nothing more.
+3. My neighbors never see my answers. They may have the verdict, the question, the request to try a
+   tap and the superintendent's `back_at`, even where my state can be guessed from those, and nothing more.
 4. Only my building's superintendent sees its incidents or changes its plan, and only someone he let
    in can speak for an apartment.
 5. I'm only asked to try a tap for my neighbors if I volunteered.
 6. If I report no service, and a neighbor's later report that hers works has stood for 30 minutes,
    nothing she says afterwards puts my complaint on a part that feeds that tap.
 7. My complaint isn't closed by resolving a fault that the superintendent read as a neighbor's alone.
-   While an incident blames no part, it only ever has the complaint that it was opened for.
+   While an incident has no part, it only ever has the complaint that it was opened for.
 8. Where a key is set, nobody adds a building without it.
 9. I'm never sent to a shared part unless its incident has open complaints from two or more apartments.
 10. If I report no service, and a later finding that my riser works has stood for 30 minutes, no
     further inspection puts my complaint on it or on what feeds it.
+11. If I'm asked whether it's back and say no, resolving that recovery with its `cause` doesn't close
+    my complaint, unless he has since recorded another repair.
+12. A waiting complaint never sends the superintendent anywhere, and neither a repair nor the passing
+    of time closes it.
 
 ## Other rules
 
@@ -60,10 +65,36 @@
   downstream, if that came before the complaints.
 - Total outages are visited before partial ones, then the part that feeds most, then the oldest.
 
+**Recoveries**
+- An incident that blames a part starts to recover when he records a repair, or when a tenant closes
+  her complaint in it by any report that it works. Other working reports and inspections split it.
+- It keeps its id and part, and its open complaints wait. That isn't blame, and doesn't put them on the
+  part. It's listed last, oldest incident first, may have one apartment, and has no `also_suspect`.
+- Waiting complaints count toward no part, and no volunteer is asked for them. Their reports of weak
+  service still rule out a total outage.
+- A tenant who closes a waiting complaint makes the recovery due at once, unless it's due already.
+  Another repair sets a new due time and empties `not_back`. It's still the same recovery, with the
+  same beginning and the same `back`.
+- Until it's due, a new or repeated complaint on a tap that the part feeds waits there too. Of several,
+  it waits in the one due last, and then in the oldest incident.
+- Once it's due, each waiting complaint is asked `is_it_back`, even if it has answered before. A "no",
+  or trouble reported again, makes it leave, and its apartment is in `not_back` while it's open. New
+  complaints don't wait there, so the part may get a second incident.
+- Any open complaint takes "yes", which is a report that it works, and "no". A "no" is saved with the
+  other answers, and isn't a report. It moves the complaint only while that's being asked.
+- A complaint also leaves if its tenant's checks find it local, or a new plan doesn't have the part feed
+  it. One that leaves is placed like any other, and doesn't come back if that's undone.
+- A recovery ends, and all of its complaints leave, when he records that very part as not working, or
+  when two apartments are in `not_back` and nothing since it began shows the part working. With no
+  repair recorded, it also ends two hours after it began, or as soon as nothing since then shows the
+  part working. What shows that is a working report or inspection, there or downstream in the present
+  plan, that hasn't been taken back.
+- An incident that's closed or merged while it's recovering keeps that cause, `back_at` and its lists.
+
 **Incidents and complaints**
 - Each complaint opens an incident, which may be merged at once. In a merge or a split, an incident's
-  id follows most of its complaints, and in a tie the older incident carries on. But it never follows
-  a complaint that's left alone, unless it was opened for that one.
+  id follows most of its complaints, and in a tie the older incident carries on. But it stays with any
+  that wait in it, and never follows a complaint that's left alone, unless it was opened for that one.
 - When a release changes the rules of blame, its first start applies them to the open complaints,
   before it answers anyone.
 - A merge can be undone: complaints that split off may go back to a merged incident that was opened
