@@ -20,7 +20,8 @@ fn set_up_customer(name: Str) -> Customer {
   // Two complaints make an outage, which is resolved. Then they make another, which stays open.
   for person in [tenant, leaver] { _ = person.complain() }
   incident = superintendent.get("/incidents").text_at("incidents.0.id")
-  expect superintendent.post("/incidents/{incident}/resolve", `{"part":"riser A"}`).status() == 204
+  resolution = `{"part":"riser A","cause":"outage"}`
+  expect superintendent.post("/incidents/{incident}/resolve", resolution).status() == 204
   for person in [tenant, leaver] {
     id = person.complain()
     expect person.answer(id, "other_outlet", "no").status() == 200

@@ -6,7 +6,7 @@ import server/verbs { Verbs }
 import ../logic/checks { Answered }
 import ../logic/diagnosis { Symptom }
 import ../logic/plan { Name, Service }
-import ../state/state { database, Finding, Status }
+import ../state/state { cause_name, CauseName, database, Finding, Status }
 import ./paging { Paging }
 
 pub fn add_routes(edit router: http.Router<Text>) {
@@ -18,12 +18,11 @@ pub fn add_routes(edit router: http.Router<Text>) {
 }
 
 type IncidentStatus = open | merged | closed
-type CauseView = outage | partial | local | unknown
 
 data IncidentView {
   id: Text,
   status: IncidentStatus,
-  cause: CauseView,
+  cause: CauseName,
   part: Text?,
   apartments: List<Text>,
   opened_at: Moment,
@@ -43,12 +42,7 @@ fn view(finding: Finding) -> IncidentView {
       (some(_), some(_)) => :merged
       (some(_), none) => :closed
     },
-    cause: match incident.blame {
-      :outage(_) => :outage
-      :partial(_) => :partial
-      :local => :local
-      :unknown => :unknown
-    },
+    cause: cause_name(incident.blame),
     part: incident.blame.part(),
     apartments: finding.apartments,
     opened_at: incident.opened_at,
@@ -127,7 +121,7 @@ fn list_complaints(
   ComplaintRecords { complaints, next: page.next }
 }
 
-data Resolution is Json { part: Text? }
+data Resolution is Json { part: Text?, cause: CauseName? }
 
 fn resolve(
   caller: SignedIn<Text>,
@@ -137,7 +131,7 @@ fn resolve(
   sent: Resolution,
 ) -> Response {
   database.write(request, caller, (state, tx) => {
-    state.resolve(edit tx, state.superintendent(caller, building), id, sent.part)
+    state.resolve(edit tx, state.superintendent(caller, building), id, sent.part, sent.cause)
     http.empty(204)
   })
 }

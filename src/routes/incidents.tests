@@ -119,6 +119,23 @@ test "resolving an incident closes its complaints, unless its blame has moved" {
   })
 }
 
+test "resolving with a cause is refused if the incident's is different" {
+  with_server(() => {
+    sam = new_superintendent()
+    (ann, bo, _) = riser_a_tenants(sam)
+    (id, _) = (ann.complain(), bo.complain())
+    path = "/incidents/{incident_of(sam, id).text_at("id")}/resolve"
+
+    _ = bo.report("hot_water", "weak")
+    expect sam.post(path, `{"part":"riser A","cause":"leak"}`).status() == 400
+    refusal = sam.post(path, `{"part":"riser A","cause":"outage"}`)
+    expect refusal.status() == 409 and refusal.text_at("error") == "other_cause"
+    expect findings(sam) == ["partial of riser A [1A,2A]"]
+    expect sam.post(path, `{"part":"riser A","cause":"partial"}`).status() == 204
+    expect findings(sam).is_empty()
+  })
+}
+
 test "finding the boiler sound sends the superintendent on to the risers" {
   with_server(() => {
     sam = new_superintendent()

@@ -11,6 +11,16 @@ pub fn Blame.part(self) -> Text? {
   }
 }
 
+// A blame without its part, as the superintendent reads and sends it.
+pub type CauseName = outage | partial | local | unknown
+
+pub table cause_name(blame: Blame) -> CauseName {
+  :outage(_)  => :outage
+  :partial(_) => :partial
+  :local      => :local
+  :unknown    => :unknown
+}
+
 pub data Incident {
   blame: Blame = :unknown,
   opened_at: Moment,

@@ -2,15 +2,26 @@
 part of state
 
 // Closes the incident's open complaints. `part` is what it blamed when he read it, so that mending
-// a riser can't close an incident that has since grown to take in the boiler.
-pub fn State.resolve(edit self, edit tx: Tx, superintendent: Superintendent, id: Str, part: Text?) {
+// a riser can't close an incident that has since grown to take in the boiler. He may send
+// the `cause` that he read too.
+pub fn State.resolve(
+  edit self,
+  edit tx: Tx,
+  superintendent: Superintendent,
+  id: Str,
+  part: Text?,
+  cause: CauseName? = none,
+) {
   claim if succeeds { @is_triaged(old self, superintendent.building, tx.now) }
   claim if (old self).open_complaints_have_tenants() { @open_complaints_have_tenants() }
 
-  // He names an open incident and its part. That closes its open complaints, and no others.
+  // He names an open incident, its part and any cause. That closes its open complaints, and no
+  // others.
   claim succeeds
-    == ((old self).is_open(superintendent.building, id)
-      and (old @incidents).row((superintendent.building, id))?.blame.part() == part)
+    == ((old @incidents).row((superintendent.building, id)) is some(was)
+      and was.ended_at is none
+      and was.blame.part() == part
+      and (cause is none or cause == some(cause_name(was.blame))))
   claim if succeeds {
     every other: (Text, Text) {
       if (old @complaints).row(other) is some(was) {
@@ -29,6 +40,10 @@ pub fn State.resolve(edit self, edit tx: Tx, superintendent: Superintendent, id:
 
   if incident.blame.part() != part {
     fail error.conflict("That isn't the part that the incident blames now.", code: "other_part")
+  }
+
+  if cause is some(sent) and sent != cause_name(incident.blame) {
+    fail error.conflict("That isn't the incident's cause now.", code: "other_cause")
   }
 
   open = @complaints.all_with_key(it => it.open_in_incident, key).keys()
