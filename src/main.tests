@@ -17,10 +17,12 @@ fn set_up_customer(name: Str) -> Customer {
   expect superintendent.put("/plan", plan).status() == 204
   (tenant, leaver) = (superintendent.new_tenant("1A", name), superintendent.new_tenant("2A", name))
 
-  // Two complaints make an outage, which is resolved. Then they make another, which stays open.
+  // Two complaints make an outage, which is repaired and resolved. The next one stays open.
   for person in [tenant, leaver] { _ = person.complain() }
   incident = superintendent.get("/incidents").text_at("incidents.0.id")
-  resolution = `{"part":"riser A","cause":"outage"}`
+  repair = `{"part":"riser A","back_in_minutes":30}`
+  expect superintendent.post("/incidents/{incident}/repair", repair).status() == 204
+  resolution = `{"part":"riser A","cause":"recovering"}`
   expect superintendent.post("/incidents/{incident}/resolve", resolution).status() == 204
   for person in [tenant, leaver] {
     id = person.complain()

@@ -7,7 +7,7 @@ pub type Answer = yes | barely | no | skip
 pub data Answered { check: Check, answer: Answer }
 
 // The answer to "is it just my apartment?".
-pub type Verdict = just_you | shared | unsure
+pub type Verdict = just_you | shared | unsure | recovering
 
 pub table tried_service(check: Check) -> Service? {
   :other_outlet or :shutoff => none
@@ -54,6 +54,7 @@ pub fn next_check(verdict: Verdict, worth_trying: [Service], answers: [Answered]
     :just_you => [:shutoff, :other_outlet]
     :unsure => [Check.other_outlet] + tries + [Check.shutoff]
     :shared => tries + [Check.other_outlet]  // A valve of their own wouldn't explain the neighbors.
+    :recovering => []
   }
 
   order.first_where(check => not answers.any(it => it.check == check))

@@ -18,7 +18,11 @@ pub data Trouble {
   symptom: Symptom,
   at: Moment,
   is_inside: Bool = false,  // The tenant's own checks found the fault in the apartment.
+  waits_in: Text? = none,   // A recovering incident.
 }
+
+// Whether it may count toward a part.
+fn Trouble.counts(self) -> Bool { not @is_inside and @waits_in is none }
 
 // A report that service was working normally at a part.
 pub data Working {
@@ -45,11 +49,12 @@ pub type Cause =
   | partial(Int)  // This part is failing, but some service gets through.
   | local
   | unknown
+  | waiting(Text)  // It's not diagnosed while it waits in this incident.
 
 pub fn Cause.part(self) -> Int? {
   match self {
     :outage(part) | :partial(part) => part
-    :local | :unknown => none
+    :local | :unknown | :waiting(_) => none
   }
 }
 
@@ -123,7 +128,10 @@ pub fn diagnose(evidence: Evidence) -> List<Cause> {
 
     causes.push(match blamed[done] {
       some(part) => if is_partial[part] { :partial(part) } else { :outage(part) }
-      none => if evidence.is_local(standings, trouble) { :local } else { :unknown }
+      none => match trouble.waits_in {
+        some(incident) => :waiting(incident)
+        none => if evidence.is_local(standings, trouble) { :local } else { :unknown }
+      }
     })
   }
 
@@ -197,7 +205,7 @@ fn has_worked_since(last_working: Moment?, since: Moment) -> Bool {
 
 // Whether the part could be behind this trouble, if enough others agree.
 fn Evidence.could_explain(self, part: Int, standing: Standing, trouble: Trouble) -> Bool {
-  if trouble.is_inside or not @is_downstream(trouble, part) { return false }
+  if not trouble.counts() or not @is_downstream(trouble, part) { return false }
   match trouble.symptom {
     :out => not has_worked_since(standing.last_working, trouble.at)
       and not (standing.last_working is some(at) and is_fresh(at, @now))
@@ -487,7 +495,7 @@ pub fn Evidence.suspects(self, incident: [Trouble]) -> List<Int> {
   since = incident.map(trouble => trouble.at).min() else return []
   var suspects = List<Int>()
   for part in 0..@network.size() {
-    feeds_all = incident.all(trouble => not trouble.is_inside and @is_downstream(trouble, part))
+    feeds_all = incident.all(trouble => trouble.counts() and @is_downstream(trouble, part))
     if feeds_all and @is_in_doubt(part, since) { suspects.push(part) }
   }
 
@@ -510,7 +518,7 @@ pub fn Evidence.could_settle(self, supply: Int, troubles: [Trouble]) -> Bool {
   for part in 0..@network.size() {
     if not @network.feeds(part, supply) { continue }
     times = troubles.filter_map(trouble => {
-      if not trouble.is_inside and @is_downstream(trouble, part) { some(trouble.at) } else { none }
+      if trouble.counts() and @is_downstream(trouble, part) { some(trouble.at) } else { none }
     })
 
     if times.max() is some(latest) and @is_in_doubt(part, latest) { return true }

@@ -2,6 +2,15 @@
 // they were in carries on as which group. Complaints are numbered from 0.
 import ./diagnosis { Cause }
 
+// What holds a group together.
+type Bond = part(Int) | recovery(Text)
+
+table bond(cause: Cause) -> Bond? {
+  :outage(part) or :partial(part) => :part(part)
+  :waiting(incident)              => :recovery(incident)
+  :local or :unknown              => none
+}
+
 // Returns each complaint's group, which is the number of the first complaint in it.
 pub fn group(causes: [Cause]) -> List<Int> {
   claim result.size == causes.size
@@ -11,32 +20,34 @@ pub fn group(causes: [Cause]) -> List<Int> {
       and causes[result[i]].part() == causes[i].part()
   }
 
-  // Two complaints are together just when the same shared part is blamed for both.
+  // Two complaints are together just when the same shared part is blamed for both, or they wait in
+  // the same incident.
   claim every i in 0..causes.size {
     every j in 0..i {
       (result[i] == result[j])
-        == (causes[i].part() is not none and causes[i].part() == causes[j].part())
+        == ((causes[i].part() is not none and causes[i].part() == causes[j].part())
+          or (causes[i] is :waiting(_) and causes[i] == causes[j]))
     }
   }
 
-  var first_for_part = Map<Int, Int>(), groups = List<Int>()
+  var first_with = Map<Bond, Int>(), groups = List<Int>()
   for number, cause in causes {
     invariant groups.size == number
-    invariant every part, first in first_for_part {
-      0 <= first < number and causes[first].part() == some(part)
+    invariant every shared, first in first_with {
+      0 <= first < number and bond(causes[first]) == some(shared)
     }
 
     invariant every i in 0..number {
-      if causes[i].part() is some(part) {
-        first_for_part.get(part) == some(groups[i])
+      if bond(causes[i]) is some(shared) {
+        first_with.get(shared) == some(groups[i])
       } else {
         groups[i] == i
       }
     }
 
-    if cause.part() is some(part) {
-      if not first_for_part.has(part) { first_for_part[part] = number }
-      groups.push(first_for_part.get(part) else panic("it was just added"))
+    if bond(cause) is some(shared) {
+      if not first_with.has(shared) { first_with[shared] = number }
+      groups.push(first_with.get(shared) else panic("it was just added"))
     } else {
       groups.push(number)
     }
@@ -62,15 +73,15 @@ pub fn moves(incidents: [Text], groups: [Int]) -> List<Move> {
 }
 
 // Returns the incident that carries on as each group. A group that gets none has split off, and an
-// incident that gets no group has been merged.
-pub fn carry_on(largest_first: [Move]) -> Map<Int, Text> {
+// incident that gets no group has been merged. Earlier moves have first pick.
+pub fn carry_on(in_order: [Move]) -> Map<Int, Text> {
   claim has_no_repeats(result)
   claim every group, incident in result {
-    largest_first.any(move => move.incident == incident and move.group == group)
+    in_order.any(move => move.incident == incident and move.group == group)
   }
 
   var kept = Map<Int, Text>(), taken = Set<Text>()
-  for move in largest_first {
+  for move in in_order {
     invariant every _, incident in kept { taken.has(incident) }
 
     if not kept.has(move.group) and not taken.has(move.incident) {

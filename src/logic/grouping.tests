@@ -1,4 +1,5 @@
 expect group([:outage(3), :local, :outage(4), :outage(3), :local, :unknown]) == [0, 1, 2, 0, 4, 5]
+expect group([:waiting("a"), :outage(0), :waiting("b"), :waiting("a")]) == [0, 1, 2, 0]
 
 fn kept(incidents: [Text], groups: [Int]) -> Map<Int, Text> { carry_on(moves(incidents, groups)) }
 

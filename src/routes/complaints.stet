@@ -29,6 +29,7 @@ pub data ComplaintView {
   status: Status,
   answers: List<Answered>,
   verdict: Verdict?,
+  back_at: Moment?,
   question: Question?,
 }
 
@@ -44,6 +45,7 @@ fn view(own: GuidedComplaint) -> ComplaintView {
     status: complaint.status,
     answers: complaint.answers,
     verdict: own.guidance?.verdict,
+    back_at: own.guidance?.back_at,
     question: own.guidance?.next_check.map(check => {
       Question { check, text: checks.question(check, complaint.service), answers: check.answers() }
     }),

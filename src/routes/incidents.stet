@@ -6,6 +6,7 @@ import server/verbs { Verbs }
 import ../logic/checks { Answered }
 import ../logic/diagnosis { Symptom }
 import ../logic/plan { Name, Service }
+import ../logic/recovery { Minutes }
 import ../state/state { cause_name, CauseName, database, Finding, Status }
 import ./paging { Paging }
 
@@ -13,6 +14,7 @@ pub fn add_routes(edit router: http.Router<Text>) {
   router.read("GET /buildings/:building/incidents", list_incidents)
   router.read("GET /buildings/:building/incidents/:id", show_incident)
   router.read("GET /buildings/:building/complaints", list_complaints)
+  router.write("POST /buildings/:building/incidents/:id/repair", repair)
   router.write("POST /buildings/:building/incidents/:id/resolve", resolve)
   router.write("POST /buildings/:building/inspections", inspect)
 }
@@ -29,6 +31,7 @@ data IncidentView {
   ended_at: Moment?,
   split_from: Text?,
   merged_into: Text?,
+  back_at: Moment?,
 }
 
 IncidentView is Json { writes_null = true }
@@ -43,12 +46,13 @@ fn view(finding: Finding) -> IncidentView {
       (some(_), none) => :closed
     },
     cause: cause_name(incident.blame),
-    part: incident.blame.part(),
+    part: incident.blame.shown_part(),
     apartments: finding.apartments,
     opened_at: incident.opened_at,
     ended_at: incident.ended_at,
     split_from: incident.split_from,
     merged_into: incident.merged_into,
+    back_at: finding.progress?.due_at,
   }
 }
 
@@ -57,8 +61,11 @@ Rounds is Json { writes_null = true }
 
 fn list_incidents(caller: SignedIn<Text>, request: Request, building: Str) -> Rounds {
   database.read(request, state => {
-    incidents = state.rounds(state.superintendent(caller, building)).map(finding => view(finding))
-    Rounds { visit_first: incidents.first()?.part, incidents }
+    findings = state.rounds(state.superintendent(caller, building))
+    Rounds {
+      visit_first: findings.first()?.incident.blame.part(),
+      incidents: findings.map(finding => view(finding)),
+    }
   })
 }
 
@@ -119,6 +126,22 @@ fn list_complaints(
   })
 
   ComplaintRecords { complaints, next: page.next }
+}
+
+data NewRepair is Json { part: Text, back_in_minutes: Minutes = 0 }
+
+fn repair(
+  caller: SignedIn<Text>,
+  request: Request,
+  building: Str,
+  id: Str,
+  sent: NewRepair,
+) -> Response {
+  database.write(request, caller, (state, tx) => {
+    superintendent = state.superintendent(caller, building)
+    state.repair(edit tx, superintendent, id, sent.part, sent.back_in_minutes)
+    http.empty(204)
+  })
 }
 
 data Resolution is Json { part: Text?, cause: CauseName? }

@@ -1,3 +1,4 @@
+import json
 import server/scenarios { Reply, power_loss, start, stored_rows, wait }
 import ../scenes { elm_court, new_superintendent, Person, with_server }
 
@@ -497,5 +498,149 @@ test "an inspection can be withdrawn for 30 minutes, which leaves yesterday's st
     wait(age)
     inspect_riser_a(sam, is_working: false)
     expect findings(sam) == expected
+  })
+}
+
+// Moves a tenant into each of these apartments, who has no hot water.
+fn all_out(sam: Person, apartments: [Str]) -> Map<Text, Sufferer> {
+  var found = Map<Text, Sufferer>()
+  for apartment in apartments {
+    tenant = sam.new_tenant(apartment)
+    found[apartment] = Sufferer { tenant, complaint: tenant.complain() }
+  }
+
+  found
+}
+
+const all_six = ["1A", "2A", "3A", "1B", "2B", "3B"]
+
+data Sufferer { tenant: Person, complaint: Text }
+
+fn Sufferer.reads(self) -> Reply { @tenant.get("/my/complaints/{@complaint}") }
+
+// The verdict and any question, or the status once the complaint is closed.
+fn Sufferer.is_told(self) -> Text {
+  own = @reads()
+  if own.text_at("status") != "open" { return own.text_at("status") }
+  question = if own.json_at("question") == "null" {
+    ""
+  } else {
+    ", {own.text_at("question.check")}"
+  }
+
+  own.text_at("verdict") + question
+}
+
+fn first_incident(sam: Person) -> Text { sam.get("/incidents").text_at("incidents.0.id") }
+
+// Returns when service should be back, as JSON.
+fn record_repair(sam: Person, incident: Str, part: Str, minutes: Int = 0) -> Text {
+  body = json.object().put("part", part).put("back_in_minutes", minutes).finish()
+  expect sam.post("/incidents/{incident}/repair", body).status() == 204
+  sam.get("/incidents/{incident}").json_at("back_at")
+}
+
+test "after a repair the complaints wait, through a restart, and he's sent nowhere" {
+  with_server(() => {
+    sam = new_superintendent()
+    people = all_out(sam, ["1A", "2A", "1B", "2B"])
+    (boiler, volunteer) = (first_incident(sam), sam.new_tenant("3B"))
+    volunteer.volunteer(true)
+    expect volunteer.get("/my/home").json_at("please_try") != "null"
+    expect sam.get("/incidents/{boiler}").json_at("back_at") == "null"
+    expect people["1A"].reads().json_at("back_at") == "null"
+
+    wait(10m)
+    back_at = record_repair(sam, boiler, "boiler", minutes: 50)
+    expect back_at.starts_with(`"2027-03-01T10:00:`)
+    power_loss()
+    start([])
+    expect findings(sam) == ["recovering of boiler [1A,1B,2A,2B]"] and first_visit(sam) == "null"
+    expect sam.get("/incidents/{boiler}").json_at("also_suspect") == "[]"
+    expect volunteer.get("/my/home").json_at("please_try") == "null"
+    for _, it in people {
+      expect it.is_told() == "recovering" and it.reads().json_at("back_at") == back_at
+    }
+
+    later = record_repair(sam, boiler, "boiler", minutes: 1_440)
+    expect later.starts_with(`"2027-03-02T09:10:`)
+      and people["1A"].reads().json_at("back_at") == later
+    expect sam.post("/incidents/{boiler}/resolve", `{"part":"boiler"}`).status() == 204
+    expect people.all((_, it) => it.is_told() == "resolved")
+    expect people["1A"].reads().json_at("back_at") == "null"
+  })
+}
+
+test "recoveries are listed last, and the oldest incident first" {
+  with_server(() => {
+    sam = new_superintendent()
+    people = all_out(sam, ["1A", "2A"])
+    riser = first_incident(sam)
+    for _, it in people { _ = it.tenant.report("power", "out") }
+    _ = sam.post("/inspections", `{"part":"main","is_working":true}`)
+    _ = record_repair(sam, first_incident(sam), "panel")
+    expect first_visit(sam) == "riser A"
+    _ = record_repair(sam, riser, "riser A")
+    _ = people["1A"].tenant.report("heat", "out")
+    rounds = sam.get("/incidents")
+    expect [0, 1, 2].map(i => rounds.json_at("incidents.{i}.part"))
+      == ["null", `"riser A"`, `"panel"`]
+  })
+}
+
+test "a complaint stops waiting if a new plan doesn't have the part feed it" {
+  with_server(() => {
+    sam = new_superintendent()
+    people = all_out(sam, ["1A", "1B", "2B"])
+    wait(5m)
+    _ = sam.new_tenant("3A").report("hot_water", "working")
+    expect findings(sam) == ["local [1A]", "outage of riser B [1B,2B]"]
+    riser = first_incident(sam)
+    _ = record_repair(sam, riser, "riser B", minutes: 60)
+    moved = elm_court.replace(`"2B","hot_water":"riser B"`, `"2B","hot_water":"riser A"`)
+    expect sam.put("/plan", moved).status() == 204
+    expect findings(sam) == ["local [1A]", "local [2B]", "recovering of riser B [1B]"]
+    expect incident_of(sam, people["1B"].complaint).text_at("id") == riser
+
+    expect sam.put("/plan", elm_court.replace("riser B", "riser C")).status() == 204
+    expect findings(sam) == ["local [1A]", "outage of riser C [1B,2B]"]
+  })
+}
+
+test "a complaint stops waiting if its tenant's checks find it local, and doesn't go back" {
+  with_server(() => {
+    sam = new_superintendent()
+    ann = all_out(sam, ["1A", "2A"])["1A"]
+    riser = first_incident(sam)
+    _ = record_repair(sam, riser, "riser A", minutes: 60)
+    _ = ann.tenant.answer(ann.complaint, "shutoff", "yes")
+    expect findings(sam) == ["local [1A]", "recovering of riser A [2A]"]
+    _ = ann.tenant.answer(ann.complaint, "shutoff", "no")
+    expect findings(sam) == ["recovering of riser A [2A]", "unknown [1A]"]
+    expect sam.get("/incidents/{riser}").text_at("cause") == "recovering"
+  })
+}
+
+test "a repair is refused unless he names an open incident's part, and a time within a day" {
+  with_server(() => {
+    sam = new_superintendent()
+    ann = all_out(sam, ["1A", "1B"])["1A"].tenant
+    (boiler, before) = (first_incident(sam), sam.get("/incidents").body)
+    path = "/incidents/{boiler}/repair"
+    expect ann.post(path, `{"part":"boiler"}`).status() == 404
+    expect sam.post("/incidents/nothing/repair", `{"part":"boiler"}`).status() == 404
+    expect sam.post(path, `{"part":"riser A"}`).status() == 409
+    expect sam.post(path, "\{}").status() == 400
+    for minutes in ["-1", "1.5", "1441"] {
+      expect sam.post(path, `{"part":"boiler","back_in_minutes":` + "{minutes}}").status() == 400
+    }
+
+    expect sam.get("/incidents").body == before
+
+    local = incident_of(sam, ann.report("heat", "out").text_at("complaint.id"))
+    expect local.text_at("cause") == "local"
+    expect sam.post("/incidents/{local.text_at("id")}/repair", `{"part":"boiler"}`).status() == 409
+    expect sam.post("/incidents/{boiler}/resolve", `{"part":"boiler"}`).status() == 204
+    expect sam.post(path, `{"part":"boiler"}`).status() == 409
   })
 }

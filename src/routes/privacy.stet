@@ -16,10 +16,14 @@ fn outcome<T>(reply: fn() -> T fails error.Error) -> Outcome<T> {
   :replied(reply() catch refusal { return :refused(refusal) })
 }
 
-// They may differ in the verdict, and in which question is asked.
+// They may differ in the verdict, when service is expected back, and which question is asked.
 spec fn same_complaint(first: ComplaintView, second: ComplaintView) -> Bool {
-  first == ComplaintView { ..second, verdict: first.verdict, question: first.question }
-    and if first.question?.check == second.question?.check { first.question == second.question }
+  first == ComplaintView {
+    ..second,
+    verdict: first.verdict,
+    back_at: first.back_at,
+    question: first.question,
+  } and if first.question?.check == second.question?.check { first.question == second.question }
 }
 
 // They may differ in which tap is to be tried, if the tenant volunteered.

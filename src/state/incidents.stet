@@ -5,7 +5,10 @@ pub data Finding {
   id: Text,
   incident: Incident,
   apartments: List<Text>,  // Those with an open complaint in it.
+  progress: Progress?,     // If it's recovering.
 }
+
+pub data Progress { due_at: Moment }
 
 pub fn State.finding(self, superintendent: Superintendent, id: Str) -> Finding {
   claim if succeeds {
@@ -18,12 +21,21 @@ pub fn State.finding(self, superintendent: Superintendent, id: Str) -> Finding {
     id,
     incident,
     apartments: Set.of(open.values().map(it => it.apartment)).keys().sorted(),
+    progress: if incident.blame is :recovering(_) {
+      some(@progress(superintendent.building, id))
+    } else {
+      none
+    },
   }
 }
 
+fn State.progress(self, building: Str, id: Str) -> Progress {
+  Progress { due_at: @recovery_of((building, id)).due_at() }
+}
+
 // The open incidents, in the order to visit them: total outages, partial ones, faults that aren't
-// placed yet, and local ones. Within those, the part that feeds the most apartments comes first,
-// and then the oldest incident.
+// placed yet, local ones, and last those that are recovering. Of the blamed parts, the one that
+// feeds the most apartments comes first. Otherwise the oldest incident does.
 pub fn State.rounds(self, superintendent: Superintendent) -> List<Finding> {
   // He's only sent to an open incident, with the blame that was saved.
   claim if succeeds {
@@ -66,6 +78,7 @@ pub fn State.rounds(self, superintendent: Superintendent) -> List<Finding> {
       :partial(part) => (1, -(fed.get(part) else panic("triage follows each new plan")))
       :unknown => (2, 0)
       :local => (3, 0)
+      :recovering(_) => (4, 0)
     }
   })
 }
@@ -77,6 +90,7 @@ pub fn State.other_suspects(
   finding: Finding,
   now: Moment,
 ) -> List<Text> {
+  if finding.incident.blame is :recovering(_) { return [] }
   survey = @survey(superintendent.building, now)
   suspects = survey.evidence.suspects(survey.troubles_in(finding.id))
   names = suspects.map(part => survey.layout.part_names[part])

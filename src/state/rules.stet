@@ -16,6 +16,7 @@ pub State is saved_state.Stored {
       inspections,
       complaints,
       incidents,
+      recoveries: _,
       reviews: _,
       triaged_by: _,
     } = after

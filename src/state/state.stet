@@ -5,6 +5,7 @@ part buildings
 part complaints
 part incidents
 part promises
+part recoveries
 part rules
 part tenant_view
 part tenants
@@ -24,6 +25,7 @@ import ../logic/checks { Answer, Answered, Check, Verdict }
 import ../logic/diagnosis { Cause, Evidence, Symptom, Trouble, Weak, Working }
 import ../logic/grouping { Move, has_no_repeats }
 import ../logic/plan { Layout, Name, Plan, Service }
+import ../logic/recovery { Minutes, Recovery, Repair }
 import ../logic/sightings { has_stood_since, Sightings, shows_since }
 
 pub type State {
@@ -45,6 +47,9 @@ pub type State {
   complaints: store.Table<(Text, Text), Complaint, store.InMemory, ComplaintIndexes> =
     store.Table(),
   incidents: store.Table<(Text, Text), Incident, store.InMemory, IncidentIndexes> = store.Table(),
+
+  // The latest recovery of each incident that has had one, by building and incident.
+  recoveries: store.Table<(Text, Text), Recovery> = store.Table(),
 
   // When each building is next due for triage.
   reviews: store.Table<Text, Moment, store.InMemory, ReviewIndexes> = store.Table(),

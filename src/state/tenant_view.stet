@@ -1,8 +1,9 @@
 // All that a tenant can read about complaints: their own, and the guidance on each.
 part of state
 
-// Whatever the neighbors said reaches a tenant only as these cases, which hold no data.
-pub data Guidance { verdict: Verdict, next_check: Check? }
+// Whatever the neighbors said reaches a tenant only as these cases, which hold no data. The time is
+// the superintendent's.
+pub data Guidance { verdict: Verdict, next_check: Check?, back_at: Moment? = none }
 
 // A closed complaint has no guidance.
 pub data GuidedComplaint { id: Text, complaint: Complaint, guidance: Guidance? }
@@ -59,6 +60,10 @@ fn State.guidance(self, tenant: Tenant, complaint: Complaint, now: Moment) -> Gu
     :outage(_) | :partial(_) => :shared
     :local => :just_you
     :unknown => :unsure
+    :recovering(_) => {
+      back_at = @recovery_of((tenant.building, complaint.incident)).expected_at(now)
+      return Guidance { verdict: :recovering, next_check: none, back_at }
+    }
   }
 
   // There's no need to ask about a part that anyone has seen working lately, or since the

@@ -2,23 +2,30 @@
 part of state
 
 // A diagnosis.Cause with its part's name, since parts get new numbers when the plan changes.
-pub type Blame = outage(Text) | partial(Text) | local | unknown
+pub type Blame = outage(Text) | partial(Text) | local | unknown | recovering(Text)
 
+// The part that's blamed, which a recovering one isn't.
 pub fn Blame.part(self) -> Text? {
   match self {
     :outage(part) | :partial(part) => part
-    :local | :unknown => none
+    :local | :unknown | :recovering(_) => none
   }
 }
 
+// The part that the superintendent reads, and sends back.
+pub fn Blame.shown_part(self) -> Text? {
+  if self is :recovering(part) { some(part) } else { @part() }
+}
+
 // A blame without its part, as the superintendent reads and sends it.
-pub type CauseName = outage | partial | local | unknown
+pub type CauseName = outage | partial | local | unknown | recovering
 
 pub table cause_name(blame: Blame) -> CauseName {
-  :outage(_)  => :outage
-  :partial(_) => :partial
-  :local      => :local
-  :unknown    => :unknown
+  :outage(_)     => :outage
+  :partial(_)    => :partial
+  :local         => :local
+  :unknown       => :unknown
+  :recovering(_) => :recovering
 }
 
 pub data Incident {
@@ -34,12 +41,14 @@ fn Incident.is_merged(self) -> Bool { @ended_at is not none and @merged_into is 
 
 data IncidentIndexes {
   open: store.Index<Text>,            // by building
+  recovering: store.Index<Text>,      // the open ones, by building
   merged: store.Index<(Text, Text)>,  // by building and the complaint that it was opened for
 }
 
 IncidentIndexes is store.Indexes<(Text, Text), Incident> {
   fn add_keys(edit self, key: (Text, Text), incident: Incident) {
     if incident.ended_at is none { @open.add(key.0) }
+    if incident.ended_at is none and incident.blame is :recovering(_) { @recovering.add(key.0) }
     if incident.is_merged() and incident.opened_for is some(id) { @merged.add((key.0, id)) }
   }
 }
@@ -75,7 +84,13 @@ pub fn review_after_upgrade() {
 }
 
 // A building as it stands. The evidence has a trouble for each complaint, in the same order.
-data Survey { layout: Layout, ids: List<Text>, complaints: List<Complaint>, evidence: Evidence }
+data Survey {
+  layout: Layout,
+  ids: List<Text>,
+  complaints: List<Complaint>,
+  recoveries: Map<Text, Ongoing>,
+  evidence: Evidence,
+}
 
 fn State.survey(self, building: Str, now: Moment) -> Survey {
   claim @are_open_complaints(building, result.ids, result.complaints)
@@ -83,12 +98,14 @@ fn State.survey(self, building: Str, now: Moment) -> Survey {
 
   layout = @layout_of(building)
   (ids, complaints) = @open_complaints(building)
+  recoveries = @ongoing_recoveries(building, layout)
   troubles = complaints.map(complaint => Trouble {
     apartment: complaint.apartment,
     supply: layout.supply(complaint.apartment, complaint.service),
     symptom: complaint.symptom,
     at: complaint.reported_at,
     is_inside: checks.is_inside(complaint.answers),
+    waits_in: place_to_wait(recoveries, layout, complaint),
   })
 
   evidence = Evidence {
@@ -100,7 +117,7 @@ fn State.survey(self, building: Str, now: Moment) -> Survey {
     now,
   }
 
-  Survey { layout, ids, complaints, evidence }
+  Survey { layout, ids, complaints, recoveries, evidence }
 }
 
 fn State.open_complaints(self, building: Str) -> (List<Text>, List<Complaint>) {
@@ -250,6 +267,10 @@ fn Survey.blame(self, cause: Cause) -> Blame {
     :partial(part) => :partial(@layout.part_names[part])
     :local => :local
     :unknown => :unknown
+    :waiting(incident) => {
+      ongoing = @recoveries.get(incident) else panic("nothing waits in a recovery that has ended")
+      :recovering(@layout.part_names[ongoing.part])
+    }
   }
 }
 
@@ -302,7 +323,7 @@ fn State.regroup(edit self, edit tx: Tx, building: Str, survey: Survey) {
 
   moves = grouping.moves(survey.complaints.map(complaint => complaint.incident), groups)
 
-  incident_of = @choose_incidents(edit tx, building, moves, survey.ids, blames)
+  incident_of = @choose_incidents(edit tx, building, moves, survey.ids, causes)
   @set_blames(building, incident_of, blames)
   @assign(building, survey.ids, groups, incident_of)
   @end_other_incidents(tx, building, moves, incident_of)
@@ -357,7 +378,7 @@ fn State.choose_incidents(
   building: Str,
   moves: [Move],
   ids: [Text],
-  blames: [Blame],
+  causes: [Cause],
 ) -> Map<Int, Text> {
   claim every key: (Text, Text) {
     if key.0 != building or (old self).is_open(key.0, key.1) {
@@ -373,12 +394,14 @@ fn State.choose_incidents(
 
   claim every group, _ in result { moves.any(move => move.group == group) }
 
+  // A recovering incident stays with the complaints that wait in it, however many have left.
+  staying = moves.filter(move => causes[move.group] == :waiting(move.incident))
   allowed = moves.filter(move => {
     incident = @incidents.get((building, move.incident)) else panic("a complaint's incident exists")
-    blames[move.group].part() is not none or incident.may_hold_alone(ids[move.group])
+    causes[move.group].part() is not none or incident.may_hold_alone(ids[move.group])
   })
 
-  var incident_of = grouping.carry_on(allowed)
+  var incident_of = grouping.carry_on(staying + allowed)
   for move in moves {
     if incident_of.has(move.group) { continue }
     incident_of[move.group] = @split_off(edit tx, building, ids[move.group], move.incident)
@@ -408,7 +431,7 @@ fn State.split_off(edit self, edit tx: Tx, building: Str, complaint: Str, from: 
 // before. So whenever it has no part, it has to be about the same complaint. `id` is one that's in
 // it now.
 fn Incident.may_hold_alone(self, id: Str) -> Bool {
-  @blame.part() is none or @opened_for == some(id)
+  @blame.shown_part() is none or @opened_for == some(id)
 }
 
 // This and `assign` leave a row alone if it's right, since most are, and each edit is journaled.

@@ -108,8 +108,9 @@ type Step =
   | answer_about(Number, Tapped, Level)  // A check on the complaint about the other tap.
   | inspect(Number)
   | withdraw_inspection(Number)
-  | remove_tenant(Number)  // The apartment is empty until its next report.
-  | resolve(Number)        // An incident, by its place in the rounds.
+  | remove_tenant(Number)   // The apartment is empty until its next report.
+  | resolve(Number)         // An incident, by its place in the rounds.
+  | repair(Number, Number)  // The same, and how many times ten minutes it will take.
   | replan(Shape)
   | wait_ten_minutes
   | wait_half_an_hour
@@ -124,7 +125,11 @@ data Grievance {
   other_outlet_works: Bool = false,
   is_shut_off: Bool = false,
   incident: Text = "",  // Where it was after the last step.
+  waits_in: Text? = none,
 }
+
+// A recovery that hasn't ended.
+data Mending { part: Int, due: Moment }
 
 fn Grievance.is_inside(self) -> Bool { @other_outlet_works or @is_shut_off }
 
@@ -142,6 +147,7 @@ type Model {
   tenants: List<Text?> = List.filled_by(5, i => some("tenant {i}")),  // by apartment
   alone: Map<Text, Text> = Map(),  // The complaint that each incident has had while it had no part.
   sent: Map<(Text, Int), Int> = Map(),  // by tenant and day
+  mendings: Map<Text, Mending> = Map(),  // by incident
 }
 
 fn Model.tenant(self, apartment: Int) -> Text {
@@ -228,7 +234,7 @@ fn count_apartments(grievances: [Grievance]) -> Int {
 fn Model.placings(self, now: Moment) -> Map<Text, Int> {
   var placed = Map<Text, Int>()
   loop {
-    unplaced = @open.filter(it => not placed.has(it.id))
+    unplaced = @open.filter(it => not placed.has(it.id) and it.waits_in is none)
     shared = all_five.filter(part => count_apartments(@explained_by(part, unplaced, now)) >= 2)
     best = shared.max_by(part => {
       upstream = all_five.count(source => @shape.reaches(source, part))
@@ -244,6 +250,7 @@ fn Model.is_shared(self, part: Int) -> Bool {
 }
 
 fn Model.blame(self, grievance: Grievance, placed: Map<Text, Int>, now: Moment) -> Blame {
+  if grievance.waits_in is some(id) { return :recovering("{@mendings[id].part}") }
   if placed.get(grievance.id) is some(part) {
     has_weak_complaint = @open.any(it => it.is_weak and placed.get(it.id) == some(part))
     is_partial = has_weak_complaint or @shows_weak(part, now)
@@ -254,6 +261,39 @@ fn Model.blame(self, grievance: Grievance, placed: Map<Text, Int>, now: Moment) 
   is_local =
     grievance.is_inside() or parts.all(part => not @is_shared(part) or @is_cleared(part, grievance))
   if is_local { :local } else { :unknown }
+}
+
+fn Model.start_mending(edit self, incident: Str, part: Int, now: Moment) {
+  @mendings[incident] = Mending { part, due: now }
+  for edit it in @open {
+    if it.incident == incident { it.waits_in = incident }
+  }
+}
+
+// Lets go of the complaints that no longer wait, and of the recoveries that have none left.
+fn Model.release(edit self) {
+  for i in 0..@open.size {
+    it = @open[i]
+    mending = @mendings[it.waits_in else continue]
+    if it.is_inside() or not @feeds(mending.part, it.apartment, it.tapped) {
+      @open[i].waits_in = none
+    }
+  }
+
+  waited_in = @open.filter_map(it => it.waits_in)
+  @mendings.retain((id, _) => waited_in.has(id))
+}
+
+fn Model.progress(self, incident: Str) -> Progress? {
+  Progress { due_at: (try @mendings.get(incident)).due }
+}
+
+fn Mending.guidance(self, now: Moment) -> Guidance {
+  Guidance {
+    verdict: :recovering,
+    next_check: none,
+    back_at: if now < @due { some(@due) } else { none },
+  }
 }
 
 // Counts a report or an answer that's about to be sent. Returns false if it should be refused.
@@ -303,10 +343,18 @@ fn Model.note_report(
   }
 
   complaint = id else panic("trouble is kept as a complaint")
+  waits_in = @open.first_where(it => it.id == complaint)?.waits_in
   @open.retain(it => it.apartment != apartment or it.tapped != tapped)
   @trouble[(apartment, tapped)] = (level, now)
   @complaints[complaint] = @tenant(apartment)
-  @open.push(Grievance { apartment, tapped, id: complaint, is_weak: level is :weak, at: now })
+  @open.push(Grievance {
+    apartment,
+    tapped,
+    id: complaint,
+    is_weak: level is :weak,
+    at: now,
+    waits_in,
+  })
 }
 
 // Answers a check on the apartment's complaint about this tap. Returns false if there's no such
@@ -418,8 +466,21 @@ fn take_step(edit world: World, edit model: Model, step: Step) {
       model.close(:resolved, it => resolved.has(it.id))
       world.change(
         "sam",
-        (state, tx) => state.resolve(edit tx, sam(), chosen.id, chosen.incident.blame.part()),
+        (state, tx) => state.resolve(edit tx, sam(), chosen.id, chosen.incident.blame.shown_part()),
       )
+    }
+    :repair(place, tens) => {
+      with_parts =
+        world.state.rounds(sam()).filter(it => it.incident.blame.shown_part() is not none)
+      if with_parts.is_empty() { return }
+      chosen = with_parts[place % with_parts.size]
+      part = chosen.incident.blame.shown_part() else panic("it has one")
+      world.change("sam", (state, tx) => state.repair(edit tx, sam(), chosen.id, part, 10 * tens))
+      if not model.mendings.has(chosen.id) {
+        model.start_mending(chosen.id, part.to_int() else panic("parts are numbered"), world.now)
+      }
+
+      model.mendings[chosen.id].due = world.now + 10m * tens
     }
     :replan(shape) => {
       world.change("sam", (state, tx) => state.set_plan(edit tx, sam(), shape.plan()))
@@ -461,12 +522,14 @@ fn check_history(shape: Shape, steps: [Step]) {
   var world = World(shape), model = Model { shape }
   for step in steps {
     take_step(edit world, edit model, step)
+    model.release()
 
     rounds = world.state.rounds(sam())
     blamed = rounds.filter_map(finding => finding.incident.blame.part())
     expect Set.of(blamed).size == blamed.size
     for finding in rounds {
       expect finding.apartments.size >= if finding.incident.blame.part() is none { 1 } else { 2 }
+      expect finding.progress == model.progress(finding.id)
       if finding.incident.blame is :outage(part) {
         expect not model.shows_working(part.to_int() else panic("parts are numbered"), world.now)
       }
@@ -480,8 +543,15 @@ fn check_history(shape: Shape, steps: [Step]) {
       blame = world.state.finding(sam(), complaint.incident).incident.blame
       expect blame == model.blame(grievance, placed, world.now)
 
+      if grievance.waits_in is some(id) {
+        expect complaint.incident == id
+        told =
+          world.state.guided_complaint(world.resident(grievance.apartment), grievance.id, world.now)
+        expect told.guidance == model.mendings[id].guidance(world.now)
+      }
+
       // With no part, the id is all that says what he mended, however long ago he read it.
-      if blame.part() is none {
+      if blame.shown_part() is none {
         expect model.alone.get_or_insert(complaint.incident, grievance.id) == grievance.id
       }
     }
@@ -553,6 +623,30 @@ test "when faults overlap, each complaint goes to the part that the model picks"
       1 => :wait_half_an_hour
       2..=4 => :report(number, tapped, :working)
       else => :report(number, tapped, if rng.below(10) < weak_in_ten { :weak } else { :out })
+    })
+  }
+
+  check_history(shape, steps)
+}
+
+// Few histories have a recovery for long, or several at once.
+test "when parts are mended, each complaint waits for as long as the model says" (seed: u64) {
+  set_time_limit(120s)
+  var rng = random.new(seed)
+  shape = linked_shape(edit rng)
+  var steps = List.filled_by(5, i => Step.report(Number(i), :hot, :out))
+  for _ in 0..24 {
+    (number, tapped) = (Number(rng.below(5)), Tapped.all[rng.below(4) / 3])
+    steps.push(match rng.below(14) {
+      0..=2 => :repair(number, Number(rng.below(2) * rng.below(5)))
+      3 => :resolve(number)
+      4 => :inspect(number)
+      5 => :withdraw_inspection(number)
+      6 => :answer_shutoff(number, tapped, Reply.all[rng.below(2)])
+      7 => :answer_about(number, tapped, Level.all[rng.below(3)])
+      8 => if rng.below(2) == 0 { :replan(linked_shape(edit rng)) } else { :remove_tenant(number) }
+      9 => :wait_half_an_hour
+      else => :report(number, tapped, Level.all[rng.below(3)])
     })
   }
 

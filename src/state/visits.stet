@@ -20,7 +20,7 @@ pub fn State.resolve(
   claim succeeds
     == ((old @incidents).row((superintendent.building, id)) is some(was)
       and was.ended_at is none
-      and was.blame.part() == part
+      and was.blame.shown_part() == part
       and (cause is none or cause == some(cause_name(was.blame))))
   claim if succeeds {
     every other: (Text, Text) {
@@ -32,16 +32,8 @@ pub fn State.resolve(
     }
   }
 
-  key = (superintendent.building, id)
-  incident = error.found(@incidents.get(key))
-  if incident.ended_at is not none {
-    fail error.conflict("That incident has been merged or closed.", code: "ended")
-  }
-
-  if incident.blame.part() != part {
-    fail error.conflict("That isn't the part that the incident blames now.", code: "other_part")
-  }
-
+  key = (superintendent.building, Text(id))
+  incident = @incident_as_read(key, part)
   if cause is some(sent) and sent != cause_name(incident.blame) {
     fail error.conflict("That isn't the incident's cause now.", code: "other_cause")
   }
@@ -49,6 +41,20 @@ pub fn State.resolve(
   open = @complaints.all_with_key(it => it.open_in_incident, key).keys()
   @close_complaints(superintendent.building, open, :resolved)
   @triage(edit tx, superintendent.building)
+}
+
+// Returns the incident, if it's still open and has the part that he read.
+fn State.incident_as_read(self, key: (Text, Text), part: Text?) -> Incident {
+  incident = error.found(@incidents.get(key))
+  if incident.ended_at is not none {
+    fail error.conflict("That incident has been merged or closed.", code: "ended")
+  }
+
+  if incident.blame.shown_part() != part {
+    fail error.conflict("That isn't the part that the incident blames now.", code: "other_part")
+  }
+
+  incident
 }
 
 // A part that he finds delivering full service counts as a working tap there. If he finds that it

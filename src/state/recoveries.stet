@@ -1,0 +1,55 @@
+// Incidents that are recovering. A complaint waits for as long as it's in one, and each triage asks
+// here which of them still do.
+part of state
+
+// The incident starts to recover, or gets a new due time if it's recovering already.
+pub fn State.repair(
+  edit self,
+  edit tx: Tx,
+  superintendent: Superintendent,
+  id: Str,
+  part: Str,
+  back_in: Minutes,
+) {
+  claim if succeeds { @is_triaged(old self, superintendent.building, tx.now) }
+  claim if (old self).open_complaints_have_tenants() { @open_complaints_have_tenants() }
+
+  key = (superintendent.building, Text(id))
+  incident = @incident_as_read(key, Text(part))
+  repair = Repair { recorded_at: tx.now, back_at: tx.now + 1m * back_in }
+  if incident.blame is :recovering(_) {
+    @recoveries.put(key, Recovery { ..@recovery_of(key), repair })
+  } else {
+    @incidents.put(key, Incident { ..incident, blame: :recovering(part) })
+    @recoveries.put(key, Recovery { began_at: tx.now, repair })
+  }
+
+  @triage(edit tx, superintendent.building)
+}
+
+fn State.recovery_of(self, incident: (Text, Text)) -> Recovery {
+  @recoveries.get(incident) else panic("a recovering incident has a recovery")
+}
+
+// A recovery that hasn't ended, and the number of its part.
+data Ongoing { part: Int, recovery: Recovery }
+
+// They're by incident, and the oldest comes first.
+fn State.ongoing_recoveries(self, building: Str, layout: Layout) -> Map<Text, Ongoing> {
+  var found = Map<Text, Ongoing>()
+  for (key, incident) in @incidents.all_with_key(it => it.recovering, building).to_list() {
+    :recovering(name) = incident.blame else panic("the index has just those")
+    part = layout.number_of(name) else continue  // A new plan has dropped it.
+    found[key.1] = Ongoing { part, recovery: @recovery_of(key) }
+  }
+
+  found
+}
+
+// The incident that an open complaint is to wait in, if any.
+fn place_to_wait(recoveries: Map<Text, Ongoing>, layout: Layout, complaint: Complaint) -> Text? {
+  own = try recoveries.get(complaint.incident)
+  supply = try layout.supply(complaint.apartment, complaint.service)
+  stays = layout.network.feeds(own.part, supply) and not checks.is_inside(complaint.answers)
+  if stays { some(complaint.incident) } else { none }
+}
