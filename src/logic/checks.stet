@@ -2,7 +2,15 @@
 import ./plan { Service }
 
 // A `try_` check asks about another service, which shares a part with the one that has failed.
-pub type Check = other_outlet | shutoff | try_hot_water | try_cold_water | try_heat | try_power
+pub type Check =
+  | other_outlet
+  | shutoff
+  | try_hot_water
+  | try_cold_water
+  | try_heat
+  | try_power
+  | is_it_back
+
 pub type Answer = yes | barely | no | skip
 pub data Answered { check: Check, answer: Answer }
 
@@ -10,14 +18,15 @@ pub data Answered { check: Check, answer: Answer }
 pub type Verdict = just_you | shared | unsure | recovering
 
 pub table tried_service(check: Check) -> Service? {
-  :other_outlet or :shutoff => none
-  :try_hot_water            => :hot_water
-  :try_cold_water           => :cold_water
-  :try_heat                 => :heat
-  :try_power                => :power
+  :other_outlet or :shutoff or :is_it_back => none
+  :try_hot_water                           => :hot_water
+  :try_cold_water                          => :cold_water
+  :try_heat                                => :heat
+  :try_power                               => :power
 }
 
 pub fn Check.answers(self) -> List<Answer> {
+  if self is :is_it_back { return [:yes, :no] }
   if tried_service(self) is none { [:yes, :no, :skip] } else { [:yes, :barely, :no, :skip] }
 }
 
@@ -34,6 +43,10 @@ pub table question(check: Check, service: Service) -> Str {
   :try_cold_water | _                         => "Does your cold tap run?"
   :try_heat       | _                         => "Are your radiators warm? Skip this if the heating isn't meant to be on."
   :try_power      | _                         => "Do your lights work?"
+  :is_it_back     | :hot_water                => "Let a hot tap run for a minute. Is your hot water back to normal?"
+  :is_it_back     | :cold_water               => "Is your cold water back to normal?"
+  :is_it_back     | :heat                     => "Is your heat back to normal?"
+  :is_it_back     | :power                    => "Is your power back to normal?"
 }
 
 // Whether the tenant's own answers put the fault in their apartment.
@@ -54,7 +67,7 @@ pub fn next_check(verdict: Verdict, worth_trying: [Service], answers: [Answered]
     :just_you => [:shutoff, :other_outlet]
     :unsure => [Check.other_outlet] + tries + [Check.shutoff]
     :shared => tries + [Check.other_outlet]  // A valve of their own wouldn't explain the neighbors.
-    :recovering => []
+    :recovering => []  // It's the recovery that asks `is_it_back`, as often as it needs to.
   }
 
   order.first_where(check => not answers.any(it => it.check == check))

@@ -6,12 +6,31 @@ pub data Repair { recorded_at: Moment, back_at: Moment }
 
 pub data Recovery {
   began_at: Moment,
-  repair: Repair,  // The superintendent's latest.
+  repair: Repair,                // The superintendent's latest.
+  confirmed_at: Moment? = none,  // When a tenant first closed a complaint in it, since that repair.
+  back: Set<Text> = Set(),       // The apartments whose tenants closed a complaint in it.
+  // The complaints that left with trouble, which may be closed by now.
+  not_back: Set<Text> = Set(),
 }
 
-pub fn Recovery.due_at(self) -> Moment { @repair.back_at }
+pub fn Recovery.record_repair(edit self, repair: Repair) {
+  @repair = repair
+  @confirmed_at = none
+  @not_back = Set()
+}
 
-// When its tenants are told to expect their service, which is none once it's due.
+// The apartment's tenant has closed a complaint that was waiting.
+pub fn Recovery.confirm(edit self, apartment: Str, now: Moment) {
+  @confirmed_at = @confirmed_at else now
+  @back.add(apartment)
+}
+
+pub fn Recovery.due_at(self) -> Moment { min(@repair.back_at, @confirmed_at else @repair.back_at) }
+
+// When its tenants are told to expect their service, which is none once it's due. That's never the
+// time of a neighbor's report, even if `now` is earlier.
 pub fn Recovery.expected_at(self, now: Moment) -> Moment? {
-  if now < @repair.back_at { some(@repair.back_at) } else { none }
+  if @confirmed_at is none and now < @repair.back_at { some(@repair.back_at) } else { none }
 }
+
+pub fn Recovery.is_due(self, now: Moment) -> Bool { @expected_at(now) is none }

@@ -32,6 +32,8 @@ data IncidentView {
   split_from: Text?,
   merged_into: Text?,
   back_at: Moment?,
+  back: List<Text>?,
+  not_back: List<Text>?,
 }
 
 IncidentView is Json { writes_null = true }
@@ -53,6 +55,8 @@ fn view(finding: Finding) -> IncidentView {
     split_from: incident.split_from,
     merged_into: incident.merged_into,
     back_at: finding.progress?.due_at,
+    back: finding.progress?.back,
+    not_back: finding.progress?.not_back,
   }
 }
 

@@ -547,7 +547,8 @@ test "after a repair the complaints wait, through a restart, and he's sent nowhe
     (boiler, volunteer) = (first_incident(sam), sam.new_tenant("3B"))
     volunteer.volunteer(true)
     expect volunteer.get("/my/home").json_at("please_try") != "null"
-    expect sam.get("/incidents/{boiler}").json_at("back_at") == "null"
+    outage = sam.get("/incidents/{boiler}")
+    expect ["back_at", "back", "not_back"].all(field => outage.json_at(field) == "null")
     expect people["1A"].reads().json_at("back_at") == "null"
 
     wait(10m)
@@ -642,5 +643,73 @@ test "a repair is refused unless he names an open incident's part, and a time wi
     expect sam.post("/incidents/{local.text_at("id")}/repair", `{"part":"boiler"}`).status() == 409
     expect sam.post("/incidents/{boiler}/resolve", `{"part":"boiler"}`).status() == 204
     expect sam.post(path, `{"part":"boiler"}`).status() == 409
+  })
+}
+
+fn Sufferer.says(self, answer: Str) -> Reply { @tenant.answer(@complaint, "is_it_back", answer) }
+
+// A recovery's two lists.
+fn progress(sam: Person, incident: Str) -> Text {
+  shown = sam.get("/incidents/{incident}")
+  "back {shown.json_at("back")}, not {shown.json_at("not_back")}".replace(`"`, "")
+}
+
+const asked = "recovering, is_it_back"
+
+test "once a repair is due each tenant is asked, and one who still has trouble leaves" {
+  with_server(() => {
+    sam = new_superintendent()
+    people = all_out(sam, ["1A", "2A", "1B", "2B"])
+    boiler = first_incident(sam)
+    back_at = record_repair(sam, boiler, "boiler", minutes: 50)
+    wait(49m)
+    expect people.all((_, it) => it.is_told() == "recovering")
+    wait(1m)
+    expect people.all((_, it) => it.is_told() == asked and it.reads().json_at("back_at") == "null")
+
+    ann = people["1A"]
+    expect ann.reads().json_at("question.answers") == `["yes","no"]`
+    for answer in ["skip", "barely"] { expect ann.says(answer).status() == 400 }
+    _ = ann.tenant.answer(ann.complaint, "shutoff", "no")
+    reported_at = ann.reads().text_at("reported_at")
+    if each(false, true) {
+      left = ann.says("no")
+      expect left.text_at("reported_at") == reported_at and left.int_at("answers.size") == 2
+    } else {
+      _ = ann.tenant.complain()
+      expect ann.reads().text_at("reported_at") > reported_at
+        and ann.reads().int_at("answers.size") == 0
+    }
+
+    expect findings(sam) == ["recovering of boiler [1B,2A,2B]", "unknown [1A]"]
+    expect people["2B"].says("yes").text_at("status") == "working_again"
+    expect progress(sam, boiler) == "back [2B], not [1A]"
+    expect sam.get("/incidents/{boiler}").json_at("back_at") == back_at
+
+    // Any open complaint takes a yes, and hers is no longer in the recovery.
+    expect ann.says("yes").text_at("status") == "working_again"
+    expect progress(sam, boiler) == "back [2B], not []"
+    for apartment in ["2A", "1B"] { _ = people[apartment].says("yes") }
+    expect sam.get("/incidents/{boiler}").text_at("status") == "closed"
+    expect progress(sam, boiler) == "back [1B,2A,2B], not []"
+  })
+}
+
+test "a tenant whose service is back early has the others asked, until he gives another time" {
+  with_server(() => {
+    sam = new_superintendent()
+    people = all_out(sam, ["1A", "2A", "1B", "2B"])
+    boiler = first_incident(sam)
+    _ = record_repair(sam, boiler, "boiler", minutes: 60)
+    wait(30m)
+    _ = people["2B"].tenant.report("hot_water", "working")
+    expect ["1A", "2A", "1B"].all(it => people[it].is_told() == asked)
+    expect sam.get("/incidents/{boiler}").text_at("back_at").starts_with("2027-03-01T09:30:")
+
+    _ = people["1A"].says("no")
+    expect progress(sam, boiler) == "back [2B], not [1A]"
+    _ = record_repair(sam, boiler, "boiler", minutes: 10)
+    expect progress(sam, boiler) == "back [2B], not []" and people["2A"].is_told() == "recovering"
+    expect findings(sam) == ["recovering of boiler [1B,2A]", "unknown [1A]"]
   })
 }

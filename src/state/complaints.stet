@@ -128,6 +128,14 @@ pub fn State.answer(edit self, edit tx: Tx, tenant: Tenant, id: Str, check: Chec
   complaint.answers.push(Answered { check, answer })
   @complaints.put((tenant.building, id), complaint)
   prove @follows_from(old self, tenant.building)
+  if check is :is_it_back {
+    if answer is :yes {
+      _ = @report_working(tx, tenant, complaint.service)
+    } else {
+      @note_not_back(tenant.building, id, complaint, tx.now)
+    }
+  }
+
   if checks.tried_service(check) is some(service) {
     match answer {
       :yes => _ = @report_working(tx, tenant, service)
@@ -173,8 +181,9 @@ fn State.report_working(edit self, tx: Tx, tenant: Tenant, service: Service) -> 
   claim @working.differs_only_at(old @working, tenant.tap(service))
 
   @add_sighting(tenant.tap(service), tx.now)
-  (key, _) = try @complaints.find(it => it.open, tenant.tap(service))
+  (key, complaint) = try @complaints.find(it => it.open, tenant.tap(service))
   @close_complaint(key, :working_again)
+  @note_back(tenant.building, complaint, tx.now)
   key.1
 }
 
@@ -207,6 +216,7 @@ fn State.report_trouble(
   if @complaints.find(it => it.open, tenant.tap(service)) is some((key, complaint)) {
     // The checks start again, since what they found earlier may no longer be the cause.
     @complaints.put(key, Complaint { ..complaint, symptom, reported_at: tx.now, answers: [] })
+    @note_not_back(tenant.building, key.1, complaint, tx.now)
     return key.1
   }
 
@@ -389,10 +399,22 @@ spec fn Complaint.is_updated(
     }
 }
 
-// The answer is the complaint's last, in place of any earlier one to that check.
+// The answer is the complaint's last, in place of any earlier one to that check. Only "it's back"
+// closes it.
 pub spec fn State.has_answer(self, before: State, key: (Text, Text), given: Answered) -> Bool {
   before.complaints.row(key) is some(was)
     and @complaints.row(key) is some(complaint)
     and complaint.answers == was.answers.filter(it => it.check != given.check) + [given]
-    and complaint == Complaint { ..was, answers: complaint.answers, incident: complaint.incident }
+    and complaint.status
+      == (if given.check is :is_it_back and given.answer is :yes {
+        Status.working_again
+      } else {
+        was.status
+      })
+    and complaint == Complaint {
+      ..was,
+      answers: complaint.answers,
+      status: complaint.status,
+      incident: complaint.incident,
+    }
 }

@@ -8,7 +8,7 @@ pub data Finding {
   progress: Progress?,     // If it's recovering.
 }
 
-pub data Progress { due_at: Moment }
+pub data Progress { due_at: Moment, back: List<Text>, not_back: List<Text> }
 
 pub fn State.finding(self, superintendent: Superintendent, id: Str) -> Finding {
   claim if succeeds {
@@ -30,7 +30,12 @@ pub fn State.finding(self, superintendent: Superintendent, id: Str) -> Finding {
 }
 
 fn State.progress(self, building: Str, id: Str) -> Progress {
-  Progress { due_at: @recovery_of((building, id)).due_at() }
+  recovery = @recovery_of((building, id))
+  Progress {
+    due_at: recovery.due_at(),
+    back: recovery.back.keys().sorted(),
+    not_back: @not_back(building, recovery),
+  }
 }
 
 // The open incidents, in the order to visit them: total outages, partial ones, faults that aren't

@@ -18,13 +18,41 @@ pub fn State.repair(
   incident = @incident_as_read(key, Text(part))
   repair = Repair { recorded_at: tx.now, back_at: tx.now + 1m * back_in }
   if incident.blame is :recovering(_) {
-    @recoveries.put(key, Recovery { ..@recovery_of(key), repair })
+    _ = @recoveries.update(key, it => it.record_repair(repair))
   } else {
     @incidents.put(key, Incident { ..incident, blame: :recovering(part) })
     @recoveries.put(key, Recovery { began_at: tx.now, repair })
   }
 
   @triage(edit tx, superintendent.building)
+}
+
+// Call this when a tenant closes her complaint by saying that it works.
+fn State.note_back(edit self, building: Str, complaint: Complaint, now: Moment) {
+  key = (Text(building), complaint.incident)
+  if @incidents.get(key)?.blame is some(:recovering(_)) {
+    _ = @recoveries.update(key, it => it.confirm(complaint.apartment, now))
+  }
+}
+
+// Call this when a tenant says that her trouble is still there. If she's being asked whether it's
+// back, the next triage has her complaint leave.
+fn State.note_not_back(edit self, building: Str, id: Str, complaint: Complaint, now: Moment) {
+  key = (Text(building), complaint.incident)
+  if @incidents.get(key)?.blame is some(:recovering(_)) and @recovery_of(key).is_due(now) {
+    _ = @recoveries.update(key, it => { it.not_back.add(id) })
+  }
+}
+
+// The apartments that are not back, in order.
+fn State.not_back(self, building: Str, recovery: Recovery) -> List<Text> {
+  var apartments = Set<Text>()
+  for id in recovery.not_back {
+    complaint = @complaints.get((building, id)) else panic("a complaint is never removed")
+    if complaint.status is :open { apartments.add(complaint.apartment) }
+  }
+
+  apartments.keys().sorted()
 }
 
 fn State.recovery_of(self, incident: (Text, Text)) -> Recovery {
@@ -47,9 +75,16 @@ fn State.ongoing_recoveries(self, building: Str, layout: Layout) -> Map<Text, On
 }
 
 // The incident that an open complaint is to wait in, if any.
-fn place_to_wait(recoveries: Map<Text, Ongoing>, layout: Layout, complaint: Complaint) -> Text? {
+fn place_to_wait(
+  recoveries: Map<Text, Ongoing>,
+  layout: Layout,
+  id: Str,
+  complaint: Complaint,
+) -> Text? {
   own = try recoveries.get(complaint.incident)
   supply = try layout.supply(complaint.apartment, complaint.service)
-  stays = layout.network.feeds(own.part, supply) and not checks.is_inside(complaint.answers)
+  stays = layout.network.feeds(own.part, supply)
+    and not checks.is_inside(complaint.answers)
+    and not own.recovery.not_back.has(id)
   if stays { some(complaint.incident) } else { none }
 }

@@ -62,7 +62,8 @@ fn State.guidance(self, tenant: Tenant, complaint: Complaint, now: Moment) -> Gu
     :unknown => :unsure
     :recovering(_) => {
       back_at = @recovery_of((tenant.building, complaint.incident)).expected_at(now)
-      return Guidance { verdict: :recovering, next_check: none, back_at }
+      next_check: Check? = if back_at is none { some(:is_it_back) } else { none }
+      return Guidance { verdict: :recovering, next_check, back_at }
     }
   }
 

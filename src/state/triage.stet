@@ -99,13 +99,16 @@ fn State.survey(self, building: Str, now: Moment) -> Survey {
   layout = @layout_of(building)
   (ids, complaints) = @open_complaints(building)
   recoveries = @ongoing_recoveries(building, layout)
-  troubles = complaints.map(complaint => Trouble {
-    apartment: complaint.apartment,
-    supply: layout.supply(complaint.apartment, complaint.service),
-    symptom: complaint.symptom,
-    at: complaint.reported_at,
-    is_inside: checks.is_inside(complaint.answers),
-    waits_in: place_to_wait(recoveries, layout, complaint),
+  troubles = List.filled_by(complaints.size, number => {
+    complaint = complaints[number]
+    Trouble {
+      apartment: complaint.apartment,
+      supply: layout.supply(complaint.apartment, complaint.service),
+      symptom: complaint.symptom,
+      at: complaint.reported_at,
+      is_inside: checks.is_inside(complaint.answers),
+      waits_in: place_to_wait(recoveries, layout, ids[number], complaint),
+    }
   })
 
   evidence = Evidence {

@@ -106,6 +106,7 @@ type Step =
   | finds_shutoff(Number, Tapped, Level)  // Reports, and then answers the check if it's trouble.
   | answer_shutoff(Number, Tapped, Reply)
   | answer_about(Number, Tapped, Level)  // A check on the complaint about the other tap.
+  | say_if_back(Number, Tapped, Bool)
   | inspect(Number)
   | withdraw_inspection(Number)
   | remove_tenant(Number)   // The apartment is empty until its next report.
@@ -129,7 +130,12 @@ data Grievance {
 }
 
 // A recovery that hasn't ended.
-data Mending { part: Int, due: Moment }
+data Mending {
+  part: Int,
+  due: Moment,
+  back: Set<Int> = Set(),       // apartments
+  not_back: Set<Text> = Set(),  // complaints
+}
 
 fn Grievance.is_inside(self) -> Bool { @other_outlet_works or @is_shut_off }
 
@@ -285,13 +291,36 @@ fn Model.release(edit self) {
 }
 
 fn Model.progress(self, incident: Str) -> Progress? {
-  Progress { due_at: (try @mendings.get(incident)).due }
+  mending = try @mendings.get(incident)
+  not_back = all_five.filter(
+    apartment => @open.any(it => it.apartment == apartment and mending.not_back.has(it.id))
+  )
+  Progress {
+    due_at: mending.due,
+    back: all_five.filter(apartment => mending.back.has(apartment)).map(it => "{it}"),
+    not_back: not_back.map(it => "{it}"),
+  }
+}
+
+fn Model.hear_back(edit self, apartment: Int, tapped: Tapped, now: Moment) {
+  own = @open.first_where(it => it.apartment == apartment and it.tapped == tapped) else return
+  edit mending = @mendings[own.waits_in else return]
+  mending.due = min(mending.due, now)
+  mending.back.add(apartment)
+}
+
+fn Model.hear_not_back(edit self, apartment: Int, tapped: Tapped, now: Moment) {
+  edit own = @open.first_where(it => it.apartment == apartment and it.tapped == tapped) else return
+  edit mending = @mendings[own.waits_in else return]
+  if now < mending.due { return }
+  mending.not_back.add(own.id)
+  own.waits_in = none
 }
 
 fn Mending.guidance(self, now: Moment) -> Guidance {
   Guidance {
     verdict: :recovering,
-    next_check: none,
+    next_check: if now < @due { none } else { some(:is_it_back) },
     back_at: if now < @due { some(@due) } else { none },
   }
 }
@@ -339,10 +368,12 @@ fn Model.note_report(
 ) {
   @hear(apartment, tapped, level, now)
   if level is :working {
+    @hear_back(apartment, tapped, now)
     return @close(:working_again, it => it.apartment == apartment and it.tapped == tapped)
   }
 
   complaint = id else panic("trouble is kept as a complaint")
+  @hear_not_back(apartment, tapped, now)
   waits_in = @open.first_where(it => it.id == complaint)?.waits_in
   @open.retain(it => it.apartment != apartment or it.tapped != tapped)
   @trouble[(apartment, tapped)] = (level, now)
@@ -427,6 +458,22 @@ fn answer_about(
   model.note_report(apartment, tapped, level, opened.map(((key, _)) => key.1), world.now)
 }
 
+fn say_if_back(
+  edit world: World,
+  edit model: Model,
+  apartment: Int,
+  tapped: Tapped,
+  is_back: Bool,
+) {
+  answer: Answer = if is_back { :yes } else { :no }
+  if not send_answer(edit world, edit model, apartment, tapped, :is_it_back, answer) { return }
+  if is_back {
+    model.note_report(apartment, tapped, :working, none, world.now)
+  } else {
+    model.hear_not_back(apartment, tapped, world.now)
+  }
+}
+
 fn take_step(edit world: World, edit model: Model, step: Step) {
   match step {
     :report(apartment, tapped, level) =>
@@ -445,6 +492,8 @@ fn take_step(edit world: World, edit model: Model, step: Step) {
       answer_shutoff(edit world, edit model, apartment, tapped, reply)
     :answer_about(apartment, tapped, level) =>
       answer_about(edit world, edit model, apartment, tapped, level)
+    :say_if_back(apartment, tapped, is_back) =>
+      say_if_back(edit world, edit model, apartment, tapped, is_back)
     :inspect(part) => {
       world.change("sam", (state, tx) => state.inspect(edit tx, sam(), "{part}", true))
       model.inspections.push((part, world.now))
@@ -481,6 +530,7 @@ fn take_step(edit world: World, edit model: Model, step: Step) {
       }
 
       model.mendings[chosen.id].due = world.now + 10m * tens
+      model.mendings[chosen.id].not_back = Set()
     }
     :replan(shape) => {
       world.change("sam", (state, tx) => state.set_plan(edit tx, sam(), shape.plan()))
@@ -637,7 +687,7 @@ test "when parts are mended, each complaint waits for as long as the model says"
   var steps = List.filled_by(5, i => Step.report(Number(i), :hot, :out))
   for _ in 0..24 {
     (number, tapped) = (Number(rng.below(5)), Tapped.all[rng.below(4) / 3])
-    steps.push(match rng.below(14) {
+    steps.push(match rng.below(18) {
       0..=2 => :repair(number, Number(rng.below(2) * rng.below(5)))
       3 => :resolve(number)
       4 => :inspect(number)
@@ -646,6 +696,7 @@ test "when parts are mended, each complaint waits for as long as the model says"
       7 => :answer_about(number, tapped, Level.all[rng.below(3)])
       8 => if rng.below(2) == 0 { :replan(linked_shape(edit rng)) } else { :remove_tenant(number) }
       9 => :wait_half_an_hour
+      10..=13 => :say_if_back(number, tapped, rng.below(4) == 0)
       else => :report(number, tapped, Level.all[rng.below(3)])
     })
   }
