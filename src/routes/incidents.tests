@@ -713,3 +713,70 @@ test "a tenant whose service is back early has the others asked, until he gives 
     expect findings(sam) == ["recovering of boiler [1B,2A]", "unknown [1A]"]
   })
 }
+
+test "until a repair is due, new and repeated complaints wait too, and a no moves nothing" {
+  with_server(() => {
+    sam = new_superintendent()
+    var people = all_out(sam, ["1A", "2A", "1B", "2B"])
+    boiler = first_incident(sam)
+    wait(10m)
+    back_at = record_repair(sam, boiler, "boiler", minutes: 50)
+    wait(10m)
+    people["3A"] = all_out(sam, ["3A"])["3A"]
+    _ = people["1A"].tenant.complain()
+    expect people["2A"].says("no").status() == 200
+    expect findings(sam) == ["recovering of boiler [1A,1B,2A,2B,3A]"]
+    expect progress(sam, boiler) == "back [], not []"
+    expect people.all(
+      (_, it) => it.is_told() == "recovering" and it.reads().json_at("back_at") == back_at
+    )
+
+    power_loss()
+    start([])
+    if each(false, true) {
+      wait(10m)
+      _ = people["2B"].tenant.report("hot_water", "working")
+      expect people.all((apartment, it) => apartment == "2B" or it.is_told() == asked)
+    } else {
+      wait(40m)
+      expect people.all((_, it) => it.is_told() == asked)
+      _ = all_out(sam, ["3B"])
+      expect findings(sam) == ["recovering of boiler [1A,1B,2A,2B,3A]", "unknown [3B]"]
+    }
+  })
+}
+
+test "a complaint waits for the part that's due last, if that feeds it" {
+  (minutes, part) = each((30, "riser A"), (90, "boiler"))
+  with_server(() => {
+    sam = new_superintendent()
+    ann = all_out(sam, ["1A", "2A"])["1A"]
+    _ = record_repair(sam, first_incident(sam), "riser A", minutes: 60)
+    plan = elm_court.replace(`"3B","hot_water":"riser B"`, `"3B","hot_water":"boiler"`)
+    expect sam.put("/plan", plan).status() == 204
+    _ = all_out(sam, ["1B", "3B"])
+    _ = record_repair(sam, first_incident(sam), "boiler", minutes)
+
+    cy = sam.new_tenant("3A")
+    dark = cy.report("power", "out")
+    expect dark.text_at("complaint.verdict") == "unsure"
+      and dark.json_at("complaint.back_at") == "null"
+    _ = cy.answer(dark.text_at("complaint.id"), "try_hot_water", "no")
+    expect incident_of(sam, cy.get("/my/complaints").text_at("complaints.0.id")).text_at("part")
+      == part
+    expect incident_of(sam, ann.complaint).text_at("part") == "riser A"
+    expect incident_of(sam, ann.tenant.complain()).text_at("part") == part
+  })
+}
+
+test "once a repair is due, new complaints can give its part a second incident" {
+  with_server(() => {
+    sam = new_superintendent()
+    _ = all_out(sam, ["1A", "1B"])
+    boiler = first_incident(sam)
+    _ = record_repair(sam, boiler, "boiler")
+    _ = all_out(sam, ["2A", "3A", "2B"])
+    expect findings(sam) == ["outage of boiler [2A,2B,3A]", "recovering of boiler [1A,1B]"]
+    expect first_visit(sam) == "boiler" and first_incident(sam) != boiler
+  })
+}

@@ -75,7 +75,7 @@ pub fn State.report(
     :out => @report_trouble(edit tx, tenant, service, :out)
   }
 
-  @triage(edit tx, tenant.building)
+  @triage(edit tx, tenant.building, reported: if level is :working { none } else { id })
   id
 }
 
@@ -136,17 +136,18 @@ pub fn State.answer(edit self, edit tx: Tx, tenant: Tenant, id: Str, check: Chec
     }
   }
 
+  var reported: Text? = none
   if checks.tried_service(check) is some(service) {
     match answer {
       :yes => _ = @report_working(tx, tenant, service)
-      :barely => _ = @report_trouble(edit tx, tenant, service, :weak)
-      :no => _ = @report_trouble(edit tx, tenant, service, :out)
+      :barely => reported = @report_trouble(edit tx, tenant, service, :weak)
+      :no => reported = @report_trouble(edit tx, tenant, service, :out)
       :skip => {}
     }
   }
 
   prove @follows_from(old self, tenant.building)
-  @triage(edit tx, tenant.building)
+  @triage(edit tx, tenant.building, reported)
 }
 
 // Returns the complaint, if the tenant may give this answer about it.

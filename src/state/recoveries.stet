@@ -74,8 +74,8 @@ fn State.ongoing_recoveries(self, building: Str, layout: Layout) -> Map<Text, On
   found
 }
 
-// The incident that an open complaint is to wait in, if any.
-fn place_to_wait(
+// The complaint's own incident, if it's to go on waiting there.
+fn recovery_to_stay_in(
   recoveries: Map<Text, Ongoing>,
   layout: Layout,
   id: Str,
@@ -87,4 +87,21 @@ fn place_to_wait(
     and not checks.is_inside(complaint.answers)
     and not own.recovery.not_back.has(id)
   if stays { some(complaint.incident) } else { none }
+}
+
+// Where a complaint that has just been made or repeated waits, if a part that feeds it isn't due
+// yet. Of several, that's the one due last, and then the oldest.
+fn recovery_to_join(
+  recoveries: Map<Text, Ongoing>,
+  layout: Layout,
+  complaint: Complaint,
+  now: Moment,
+) -> Text? {
+  supply = try layout.supply(complaint.apartment, complaint.service)
+  expected = recoveries.filter_map((incident, ongoing) => {
+    if not layout.network.feeds(ongoing.part, supply) { return none }
+    (incident, try ongoing.recovery.expected_at(now))
+  })
+
+  expected.max_by(((_, at)) => at)?.0
 }

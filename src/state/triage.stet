@@ -62,8 +62,10 @@ ReviewIndexes is store.Indexes<Text, Moment> {
 // Runs for as long as the server does. A late review only delays the blame, and never misplaces it,
 // since a report that goes stale can't clear anything new.
 pub fn review_when_due() {
-  jobs.when_due(database, state => state.reviews.times(it => it.due), State.triage)
+  jobs.when_due(database, state => state.reviews.times(it => it.due), State.review)
 }
+
+fn State.review(edit self, edit tx: Tx, building: Str) { @triage(edit tx, building) }
 
 // Call this before serving, since the saved blame may follow an older release's rules. If it's cut
 // short, the next start does it again.
@@ -92,7 +94,8 @@ data Survey {
   evidence: Evidence,
 }
 
-fn State.survey(self, building: Str, now: Moment) -> Survey {
+// `reported` is a complaint that has just been made or repeated.
+fn State.survey(self, building: Str, now: Moment, reported: Text? = none) -> Survey {
   claim @are_open_complaints(building, result.ids, result.complaints)
   claim result.has_all_evidence(self, building) and result.evidence.now == now
 
@@ -100,14 +103,20 @@ fn State.survey(self, building: Str, now: Moment) -> Survey {
   (ids, complaints) = @open_complaints(building)
   recoveries = @ongoing_recoveries(building, layout)
   troubles = List.filled_by(complaints.size, number => {
-    complaint = complaints[number]
+    (id, complaint) = (ids[number], complaints[number])
+    joined = if reported == some(id) {
+      recovery_to_join(recoveries, layout, complaint, now)
+    } else {
+      none
+    }
+
     Trouble {
       apartment: complaint.apartment,
       supply: layout.supply(complaint.apartment, complaint.service),
       symptom: complaint.symptom,
       at: complaint.reported_at,
       is_inside: checks.is_inside(complaint.answers),
-      waits_in: place_to_wait(recoveries, layout, ids[number], complaint),
+      waits_in: joined else recovery_to_stay_in(recoveries, layout, id, complaint),
     }
   })
 
@@ -278,12 +287,13 @@ fn Survey.blame(self, cause: Cause) -> Blame {
 }
 
 // Diagnoses the building's open complaints afresh, and leaves one open incident for each fault.
-fn State.triage(edit self, edit tx: Tx, building: Str) {
+// `reported` is a complaint that this change made or repeated.
+fn State.triage(edit self, edit tx: Tx, building: Str, reported: Text? = none) {
   claim @is_triaged(old self, building, tx.now)
   claim if (old self).open_complaints_have_tenants() { @open_complaints_have_tenants() }
   claim @has_only_regrouped(old self, building)
 
-  survey = @survey(building, tx.now)
+  survey = @survey(building, tx.now, reported)
   match survey.evidence.next_expiry() {
     some(at) => @reviews.put(building, at)
     none => @reviews.remove(building)

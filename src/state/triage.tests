@@ -302,6 +302,13 @@ fn Model.progress(self, incident: Str) -> Progress? {
   }
 }
 
+// Of the recoveries that aren't due, and whose part feeds the tap. An older id sorts first.
+fn Model.last_due(self, apartment: Int, tapped: Tapped, now: Moment) -> Text? {
+  ids = @mendings.keys()
+    .filter(id => now < @mendings[id].due and @feeds(@mendings[id].part, apartment, tapped))
+  ids.sorted_by(id => (now - @mendings[id].due, id[..])).first()
+}
+
 fn Model.hear_back(edit self, apartment: Int, tapped: Tapped, now: Moment) {
   own = @open.first_where(it => it.apartment == apartment and it.tapped == tapped) else return
   edit mending = @mendings[own.waits_in else return]
@@ -374,7 +381,7 @@ fn Model.note_report(
 
   complaint = id else panic("trouble is kept as a complaint")
   @hear_not_back(apartment, tapped, now)
-  waits_in = @open.first_where(it => it.id == complaint)?.waits_in
+  waits_in = @last_due(apartment, tapped, now)
   @open.retain(it => it.apartment != apartment or it.tapped != tapped)
   @trouble[(apartment, tapped)] = (level, now)
   @complaints[complaint] = @tenant(apartment)
