@@ -10,6 +10,7 @@ pub data Recovery {
   confirmed_at: Moment? = none,  // When a tenant first closed a complaint in it, since that repair.
   back: Set<Text> = Set(),       // The apartments whose tenants closed a complaint in it.
   // The complaints that left with trouble, which may be closed by now.
+  is_called_off: Bool = false,   // by the superintendent
   not_back: Set<Text> = Set(),
 }
 
@@ -34,3 +35,9 @@ pub fn Recovery.expected_at(self, now: Moment) -> Moment? {
 }
 
 pub fn Recovery.is_due(self, now: Moment) -> Bool { @expected_at(now) is none }
+
+// Whether its waiting complaints all have to leave. `has_worked` is whether any report or
+// inspection since it began shows the part working.
+pub fn Recovery.has_ended(self, apartments_not_back: Int, has_worked: Bool) -> Bool {
+  @is_called_off or (apartments_not_back >= 2 and not has_worked)
+}

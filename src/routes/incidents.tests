@@ -780,3 +780,62 @@ test "once a repair is due, new complaints can give its part a second incident" 
     expect first_visit(sam) == "boiler" and first_incident(sam) != boiler
   })
 }
+
+const boiler_recovering = `{"part":"boiler","cause":"recovering"}`
+
+test "two apartments that aren't back end a recovery, and another repair asks everyone again" {
+  with_server(() => {
+    sam = new_superintendent()
+    people = all_out(sam, all_six)
+    boiler = first_incident(sam)
+    expect sam.post("/incidents/{boiler}/repair", `{"part":"boiler"}`).status() == 204
+    _ = people["1A"].says("no")
+    expect findings(sam) == ["recovering of boiler [1B,2A,2B,3A,3B]", "unknown [1A]"]
+    _ = people["2A"].says("no")
+    expect findings(sam) == ["outage of boiler [1A,1B,2A,2B,3A,3B]"]
+    expect first_incident(sam) == boiler and first_visit(sam) == "boiler"
+    expect progress(sam, boiler) == "back null, not null"
+
+    expect sam.post("/incidents/{boiler}/resolve", boiler_recovering).status() == 409
+    expect findings(sam) == ["outage of boiler [1A,1B,2A,2B,3A,3B]"]
+    _ = record_repair(sam, boiler, "boiler")
+    expect people.all((_, it) => it.is_told() == asked)
+      and progress(sam, boiler) == "back [], not []"
+    expect sam.post("/incidents/{boiler}/resolve", boiler_recovering).status() == 204
+    expect people.all((_, it) => it.is_told() == "resolved")
+  })
+}
+
+test "a part that's seen working goes on recovering, until that's taken back" {
+  with_server(() => {
+    sam = new_superintendent()
+    people = all_out(sam, all_six)
+    _ = record_repair(sam, first_incident(sam), "boiler")
+    inspect_riser_a(sam, is_working: true)
+    for apartment in ["1B", "2B"] { _ = people[apartment].says("no") }
+    expect findings(sam) == ["outage of riser B [1B,2B]", "recovering of boiler [1A,2A,3A,3B]"]
+    inspect_riser_a(sam, is_working: false)
+    expect findings(sam) == ["outage of boiler [1A,1B,2A,2B,3A,3B]"]
+  })
+}
+
+test "an old local fault stays out of a recovery, which ends if he finds the part dead" {
+  with_server(() => {
+    sam = new_superintendent()
+    (ann, bo) = (all_out(sam, ["1A"])["1A"], sam.new_tenant("2A"))
+    wait(5m)
+    _ = bo.report("hot_water", "working")
+    wait(24h - 5m)
+    _ = bo.complain()
+    _ = all_out(sam, ["3A", "1B", "2B", "3B"])
+    boiler = first_incident(sam)
+    _ = record_repair(sam, boiler, "boiler")
+    expect ann.is_told() == "just_you, shutoff"
+
+    inspect_riser_a(sam, is_working: false)
+    expect findings(sam) == ["local [1A]", "recovering of boiler [1B,2A,2B,3A,3B]"]
+    expect sam.post("/inspections", `{"part":"boiler","is_working":false}`).status() == 204
+    expect findings(sam) == ["local [1A]", "outage of boiler [1B,2A,2B,3A,3B]"]
+    expect first_incident(sam) == boiler
+  })
+}

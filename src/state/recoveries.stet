@@ -44,6 +44,15 @@ fn State.note_not_back(edit self, building: Str, id: Str, complaint: Complaint, 
   }
 }
 
+// The next triage ends each recovery of this part.
+fn State.call_off_recoveries(edit self, building: Str, part: Str) {
+  for (key, incident) in @incidents.all_with_key(it => it.recovering, building).to_list() {
+    if incident.blame == :recovering(part) {
+      _ = @recoveries.update(key, it => { it.is_called_off = true })
+    }
+  }
+}
+
 // The apartments that are not back, in order.
 fn State.not_back(self, building: Str, recovery: Recovery) -> List<Text> {
   var apartments = Set<Text>()
@@ -63,12 +72,22 @@ fn State.recovery_of(self, incident: (Text, Text)) -> Recovery {
 data Ongoing { part: Int, recovery: Recovery }
 
 // They're by incident, and the oldest comes first.
-fn State.ongoing_recoveries(self, building: Str, layout: Layout) -> Map<Text, Ongoing> {
+fn State.ongoing_recoveries(
+  self,
+  building: Str,
+  layout: Layout,
+  working: [Working],
+) -> Map<Text, Ongoing> {
   var found = Map<Text, Ongoing>()
   for (key, incident) in @incidents.all_with_key(it => it.recovering, building).to_list() {
     :recovering(name) = incident.blame else panic("the index has just those")
     part = layout.number_of(name) else continue  // A new plan has dropped it.
-    found[key.1] = Ongoing { part, recovery: @recovery_of(key) }
+    recovery = @recovery_of(key)
+    has_worked =
+      working.any(it => it.at >= recovery.began_at and layout.network.feeds(part, it.part))
+    if not recovery.has_ended(@not_back(building, recovery).size, has_worked) {
+      found[key.1] = Ongoing { part, recovery }
+    }
   }
 
   found

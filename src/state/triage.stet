@@ -101,7 +101,8 @@ fn State.survey(self, building: Str, now: Moment, reported: Text? = none) -> Sur
 
   layout = @layout_of(building)
   (ids, complaints) = @open_complaints(building)
-  recoveries = @ongoing_recoveries(building, layout)
+  working = @working_taps(building, layout) + @working_parts(building, layout)
+  recoveries = @ongoing_recoveries(building, layout, working)
   troubles = List.filled_by(complaints.size, number => {
     (id, complaint) = (ids[number], complaints[number])
     joined = if reported == some(id) {
@@ -124,7 +125,7 @@ fn State.survey(self, building: Str, now: Moment, reported: Text? = none) -> Sur
     network: layout.network,
     apartments_fed: layout.apartments_fed(),
     troubles,
-    working: @working_taps(building, layout) + @working_parts(building, layout),
+    working,
     weak: @weak_taps(building, layout) + weak_complaints(troubles),
     now,
   }

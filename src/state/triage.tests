@@ -132,6 +132,7 @@ data Grievance {
 // A recovery that hasn't ended.
 data Mending {
   part: Int,
+  began: Moment,
   due: Moment,
   back: Set<Int> = Set(),       // apartments
   not_back: Set<Text> = Set(),  // complaints
@@ -201,10 +202,12 @@ fn Model.was_inspected(self, part: Int, since: Moment) -> Bool {
   @inspections.any(((seen, at)) => at >= since and @shape.reaches(part, seen))
 }
 
-fn Model.is_cleared(self, part: Int, of: Grievance) -> Bool {
-  @was_inspected(part, of.at)
-    or @reports.any(((apartment, tapped, at)) => at >= of.at and @feeds(part, apartment, tapped))
+fn Model.has_worked(self, part: Int, since: Moment) -> Bool {
+  @was_inspected(part, since)
+    or @reports.any(((apartment, tapped, at)) => at >= since and @feeds(part, apartment, tapped))
 }
+
+fn Model.is_cleared(self, part: Int, of: Grievance) -> Bool { @has_worked(part, of.at) }
 
 fn Model.is_mostly_weak(self, part: Int, unplaced: [Grievance]) -> Bool {
   weak = unplaced.filter(it => {
@@ -270,20 +273,27 @@ fn Model.blame(self, grievance: Grievance, placed: Map<Text, Int>, now: Moment) 
 }
 
 fn Model.start_mending(edit self, incident: Str, part: Int, now: Moment) {
-  @mendings[incident] = Mending { part, due: now }
+  @mendings[incident] = Mending { part, began: now, due: now }
   for edit it in @open {
     if it.incident == incident { it.waits_in = incident }
   }
 }
 
+fn Model.has_ended(self, mending: Mending) -> Bool {
+  not_back = @open.filter(it => mending.not_back.has(it.id))
+  count_apartments(not_back) >= 2 and not @has_worked(mending.part, mending.began)
+}
+
 // Lets go of the complaints that no longer wait, and of the recoveries that have none left.
 fn Model.release(edit self) {
+  ended = @mendings.keys().filter(id => @has_ended(@mendings[id]))
+  @mendings.retain((id, _) => not ended.has(id))
   for i in 0..@open.size {
     it = @open[i]
-    mending = @mendings[it.waits_in else continue]
-    if it.is_inside() or not @feeds(mending.part, it.apartment, it.tapped) {
-      @open[i].waits_in = none
-    }
+    stays = @mendings.get(it.waits_in else continue) is some(mending)
+      and not it.is_inside()
+      and @feeds(mending.part, it.apartment, it.tapped)
+    if not stays { @open[i].waits_in = none }
   }
 
   waited_in = @open.filter_map(it => it.waits_in)
@@ -508,6 +518,7 @@ fn take_step(edit world: World, edit model: Model, step: Step) {
     :withdraw_inspection(part) => {
       world.change("sam", (state, tx) => state.inspect(edit tx, sam(), "{part}", false))
       model.inspections.retain(((seen, at)) => seen != part or world.now - at >= 30m)
+      model.mendings.retain((_, mending) => mending.part != part)
     }
     :remove_tenant(apartment) => {
       leaver = model.tenants[apartment].take() else return
@@ -709,6 +720,28 @@ test "when parts are mended, each complaint waits for as long as the model says"
   }
 
   check_history(shape, steps)
+}
+
+// A history never has two changes at one moment.
+test "of two recoveries that are due together, a new complaint waits in the older incident" {
+  var world = World(Shape { links: [(0, 1)], hot: [1, 1, 1, 0, 0], cold: [0; 5] })
+  var incidents = List<Text>()
+  for (part, apartments) in each([("0", [3, 4]), ("1", [0, 1])], [("1", [0, 1]), ("0", [3, 4])]) {
+    for apartment in apartments { _ = world.report(apartment, :hot, :out) }
+    id = world.state.rounds(sam())[0].id
+    world.change("sam", (state, tx) => state.repair(edit tx, sam(), id, part, 0))
+    incidents.push(id)
+  }
+
+  now = world.now
+  for (id, incident) in world.state.rounds(sam()).map(it => (it.id, it.incident)).reversed() {
+    world.now = now
+    part = incident.blame.shown_part() else panic("it's recovering")
+    world.change("sam", (state, tx) => state.repair(edit tx, sam(), id, part, 60))
+  }
+
+  complaint = world.report(2, :hot, :out) else panic("trouble is kept as a complaint")
+  expect incidents[0] != incidents[1] and world.complaint(complaint).incident == incidents[0]
 }
 
 // What one neighbor may go on to say about her hot water.

@@ -58,7 +58,7 @@ fn State.incident_as_read(self, key: (Text, Text), part: Text?) -> Incident {
 }
 
 // A part that he finds delivering full service counts as a working tap there. If he finds that it
-// isn't, that withdraws his fresh findings about it.
+// isn't, that withdraws his fresh findings about it, and ends its recoveries.
 pub fn State.inspect(
   edit self,
   edit tx: Tx,
@@ -85,6 +85,7 @@ pub fn State.inspect(
   _ = error.check_field("part", @layout_of(building).number_of(part), "isn't in the plan")
   if not is_working {
     _ = @inspections.update((building, part), it => it.take_back(now))
+    @call_off_recoveries(building, part)
   } else if not @inspections.update((building, part), it => it.add(now)) {
     @inspections.insert((building, part), Sightings.of(now))
   }
