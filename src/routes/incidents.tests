@@ -324,6 +324,12 @@ test "resolving one apartment's fault can't close a neighbor's complaint" {
     _ = bo.report("hot_water", "working")
     expect sam.post("/incidents/{visited}/resolve", "\{}").status() == 409
     expect ann.get("/my/complaints/{id}").text_at("status") == "open"
+    expect findings(sam) == ["recovering of riser A [1A]"]
+
+    // Nor can it once the recovery has lapsed, and 1A's fault is her own.
+    wait(2h)
+    expect sam.post("/incidents/{visited}/resolve", "\{}").status() == 409
+    expect ann.get("/my/complaints/{id}").text_at("status") == "open"
     expect findings(sam) == ["local [1A]"]
   })
 }
@@ -837,5 +843,91 @@ test "an old local fault stays out of a recovery, which ends if he finds the par
     expect sam.post("/inspections", `{"part":"boiler","is_working":false}`).status() == 204
     expect findings(sam) == ["local [1A]", "outage of boiler [1B,2A,2B,3A,3B]"]
     expect first_incident(sam) == boiler
+  })
+}
+
+fn Sufferer.says_it_works(self) {
+  expect @tenant.report("hot_water", "working").status() == 200
+}
+
+test "when one tenant's service is back the others are asked, and he's sent nowhere" {
+  with_server(() => {
+    sam = new_superintendent()
+    people = all_out(sam, all_six)
+    boiler = first_incident(sam)
+    wait(30m)
+    people["1A"].says_it_works()
+    expect findings(sam) == ["recovering of boiler [1B,2A,2B,3A,3B]"]
+    expect first_incident(sam) == boiler and first_visit(sam) == "null"
+    expect progress(sam, boiler) == "back [1A], not []"
+    expect sam.get("/incidents/{boiler}").text_at("back_at").starts_with("2027-03-01T09:30:")
+    expect people["2B"].is_told() == asked and people["2B"].reads().json_at("back_at") == "null"
+
+    expect people["2B"].says("yes").text_at("status") == "working_again"
+    expect progress(sam, boiler) == "back [1A,2B], not []"
+    expect sam.post("/incidents/{boiler}/resolve", boiler_recovering).status() == 204
+    expect ["2A", "3A", "1B", "3B"].all(it => people[it].is_told() == "resolved")
+  })
+}
+
+test "tenants who aren't back are placed afresh, and resolving the recovery leaves them open" {
+  with_server(() => {
+    sam = new_superintendent()
+    people = all_out(sam, all_six)
+    boiler = first_incident(sam)
+    wait(30m)
+    people["1A"].says_it_works()
+    for apartment in ["1B", "2B", "2A"] { _ = people[apartment].says("no") }
+    left: List<Text> = ["local [2A]", "outage of riser B [1B,2B]"]
+    expect findings(sam) == left + ["recovering of boiler [3A,3B]"]
+    expect first_visit(sam) == "riser B"
+      and sam.get("/incidents").text_at("incidents.2.id") == boiler
+    expect progress(sam, boiler) == "back [1A], not [1B,2A,2B]"
+
+    expect sam.post("/incidents/{boiler}/resolve", boiler_recovering).status() == 204
+    expect findings(sam) == left and ["3A", "3B"].all(it => people[it].is_told() == "resolved")
+  })
+}
+
+// 1A, 1B and 2B have no hot water, and five minutes later 1A's is back.
+fn one_is_back(sam: Person) -> Map<Text, Sufferer> {
+  people = all_out(sam, ["1A", "1B", "2B"])
+  wait(5m)
+  people["1A"].says_it_works()
+  people
+}
+
+test "with no repair, a recovery lapses after two hours, even across a restart" {
+  with_server(() => {
+    sam = new_superintendent()
+    _ = one_is_back(sam)
+    wait(1h)
+    power_loss()
+    start([])
+    wait(59m)
+    expect findings(sam) == ["recovering of boiler [1B,2B]"]
+    wait(1m)
+    expect findings(sam) == ["outage of riser B [1B,2B]"]
+  })
+}
+
+test "once he records a repair, a recovery doesn't lapse" {
+  with_server(() => {
+    sam = new_superintendent()
+    _ = one_is_back(sam)
+    wait(55m)
+    _ = record_repair(sam, first_incident(sam), "boiler")
+    wait(24h * 7)
+    expect findings(sam) == ["recovering of boiler [1B,2B]"]
+  })
+}
+
+test "with no repair, a recovery ends when the report that began it is taken back" {
+  with_server(() => {
+    sam = new_superintendent()
+    people = one_is_back(sam)
+    wait(15m)
+    _ = people["1A"].tenant.complain()
+    expect findings(sam) == ["outage of boiler [1A,1B,2B]"]
   })
 }

@@ -15,24 +15,31 @@ pub fn State.repair(
   claim if (old self).open_complaints_have_tenants() { @open_complaints_have_tenants() }
 
   key = (superintendent.building, Text(id))
-  incident = @incident_as_read(key, Text(part))
+  _ = @incident_as_read(key, Text(part))
   repair = Repair { recorded_at: tx.now, back_at: tx.now + 1m * back_in }
-  if incident.blame is :recovering(_) {
-    _ = @recoveries.update(key, it => it.record_repair(repair))
-  } else {
-    @incidents.put(key, Incident { ..incident, blame: :recovering(part) })
-    @recoveries.put(key, Recovery { began_at: tx.now, repair })
-  }
-
+  @recover(key, tx.now, it => it.record_repair(repair))
   @triage(edit tx, superintendent.building)
 }
 
 // Call this when a tenant closes her complaint by saying that it works.
 fn State.note_back(edit self, building: Str, complaint: Complaint, now: Moment) {
-  key = (Text(building), complaint.incident)
-  if @incidents.get(key)?.blame is some(:recovering(_)) {
-    _ = @recoveries.update(key, it => it.confirm(complaint.apartment, now))
+  @recover((building, complaint.incident), now, it => it.confirm(complaint.apartment, now))
+}
+
+// Edits the incident's recovery, which begins now if it blames a part. With no part, it has none.
+fn State.recover(edit self, key: (Text, Text), now: Moment, change: fn(edit Recovery)) {
+  incident = @incidents.get(key) else panic("a complaint's incident exists")
+  var recovery = match incident.blame {
+    :local | :unknown => return
+    :recovering(_) => @recovery_of(key)
+    :outage(part) | :partial(part) => {
+      @incidents.put(key, Incident { ..incident, blame: :recovering(part) })
+      Recovery { began_at: now }
+    }
   }
+
+  change(edit recovery)
+  @recoveries.put(key, recovery)
 }
 
 // Call this when a tenant says that her trouble is still there. If she's being asked whether it's
@@ -77,6 +84,7 @@ fn State.ongoing_recoveries(
   building: Str,
   layout: Layout,
   working: [Working],
+  now: Moment,
 ) -> Map<Text, Ongoing> {
   var found = Map<Text, Ongoing>()
   for (key, incident) in @incidents.all_with_key(it => it.recovering, building).to_list() {
@@ -85,7 +93,7 @@ fn State.ongoing_recoveries(
     recovery = @recovery_of(key)
     has_worked =
       working.any(it => it.at >= recovery.began_at and layout.network.feeds(part, it.part))
-    if not recovery.has_ended(@not_back(building, recovery).size, has_worked) {
+    if not recovery.has_ended(@not_back(building, recovery).size, has_worked, now) {
       found[key.1] = Ongoing { part, recovery }
     }
   }

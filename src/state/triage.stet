@@ -60,7 +60,7 @@ ReviewIndexes is store.Indexes<Text, Moment> {
 }
 
 // Runs for as long as the server does. A late review only delays the blame, and never misplaces it,
-// since a report that goes stale can't clear anything new.
+// since neither a report that goes stale nor a recovery that lapses can clear anything new.
 pub fn review_when_due() {
   jobs.when_due(database, state => state.reviews.times(it => it.due), State.review)
 }
@@ -102,7 +102,7 @@ fn State.survey(self, building: Str, now: Moment, reported: Text? = none) -> Sur
   layout = @layout_of(building)
   (ids, complaints) = @open_complaints(building)
   working = @working_taps(building, layout) + @working_parts(building, layout)
-  recoveries = @ongoing_recoveries(building, layout, working)
+  recoveries = @ongoing_recoveries(building, layout, working, now)
   troubles = List.filled_by(complaints.size, number => {
     (id, complaint) = (ids[number], complaints[number])
     joined = if reported == some(id) {
@@ -274,6 +274,13 @@ fn Survey.troubles_in(self, incident: Str) -> List<Trouble> {
   found
 }
 
+// When the incidents may next change with nothing new said.
+fn Survey.next_review(self) -> Moment? {
+  var times = @recoveries.filter_map((_, ongoing) => ongoing.recovery.lapses_at())
+  if @evidence.next_expiry() is some(at) { times.push(at) }
+  times.min()
+}
+
 fn Survey.blame(self, cause: Cause) -> Blame {
   match cause {
     :outage(part) => :outage(@layout.part_names[part])
@@ -295,7 +302,7 @@ fn State.triage(edit self, edit tx: Tx, building: Str, reported: Text? = none) {
   claim @has_only_regrouped(old self, building)
 
   survey = @survey(building, tx.now, reported)
-  match survey.evidence.next_expiry() {
+  match survey.next_review() {
     some(at) => @reviews.put(building, at)
     none => @reviews.remove(building)
   }

@@ -115,6 +115,7 @@ type Step =
   | replan(Shape)
   | wait_ten_minutes
   | wait_half_an_hour
+  | wait_ninety_minutes
 
 // An open complaint.
 data Grievance {
@@ -126,6 +127,7 @@ data Grievance {
   other_outlet_works: Bool = false,
   is_shut_off: Bool = false,
   incident: Text = "",  // Where it was after the last step.
+  blamed: Int? = none,  // And the part that it was put on then.
   waits_in: Text? = none,
 }
 
@@ -134,6 +136,7 @@ data Mending {
   part: Int,
   began: Moment,
   due: Moment,
+  is_repaired: Bool = false,
   back: Set<Int> = Set(),       // apartments
   not_back: Set<Text> = Set(),  // complaints
 }
@@ -279,14 +282,16 @@ fn Model.start_mending(edit self, incident: Str, part: Int, now: Moment) {
   }
 }
 
-fn Model.has_ended(self, mending: Mending) -> Bool {
+fn Model.has_ended(self, mending: Mending, now: Moment) -> Bool {
   not_back = @open.filter(it => mending.not_back.has(it.id))
-  count_apartments(not_back) >= 2 and not @has_worked(mending.part, mending.began)
+  has_worked = @has_worked(mending.part, mending.began)
+  if count_apartments(not_back) >= 2 and not has_worked { return true }
+  not mending.is_repaired and (now - mending.began >= 2h or not has_worked)
 }
 
 // Lets go of the complaints that no longer wait, and of the recoveries that have none left.
-fn Model.release(edit self) {
-  ended = @mendings.keys().filter(id => @has_ended(@mendings[id]))
+fn Model.release(edit self, now: Moment) {
+  ended = @mendings.keys().filter(id => @has_ended(@mendings[id], now))
   @mendings.retain((id, _) => not ended.has(id))
   for i in 0..@open.size {
     it = @open[i]
@@ -321,7 +326,8 @@ fn Model.last_due(self, apartment: Int, tapped: Tapped, now: Moment) -> Text? {
 
 fn Model.hear_back(edit self, apartment: Int, tapped: Tapped, now: Moment) {
   own = @open.first_where(it => it.apartment == apartment and it.tapped == tapped) else return
-  edit mending = @mendings[own.waits_in else return]
+  if own.blamed is some(part) { @start_mending(own.incident, part, now) }
+  edit mending = @mendings.get(own.incident) else return
   mending.due = min(mending.due, now)
   mending.back.add(apartment)
 }
@@ -549,6 +555,7 @@ fn take_step(edit world: World, edit model: Model, step: Step) {
 
       model.mendings[chosen.id].due = world.now + 10m * tens
       model.mendings[chosen.id].not_back = Set()
+      model.mendings[chosen.id].is_repaired = true
     }
     :replan(shape) => {
       world.change("sam", (state, tx) => state.set_plan(edit tx, sam(), shape.plan()))
@@ -556,6 +563,7 @@ fn take_step(edit world: World, edit model: Model, step: Step) {
     }
     :wait_ten_minutes => world.now += 10m
     :wait_half_an_hour => world.now += 30m
+    :wait_ninety_minutes => world.now += 90m
   }
 
   if world.state.reviews.get("b") is some(due) and due <= world.now {
@@ -590,7 +598,7 @@ fn check_history(shape: Shape, steps: [Step]) {
   var world = World(shape), model = Model { shape }
   for step in steps {
     take_step(edit world, edit model, step)
-    model.release()
+    model.release(world.now)
 
     rounds = world.state.rounds(sam())
     blamed = rounds.filter_map(finding => finding.incident.blame.part())
@@ -603,8 +611,12 @@ fn check_history(shape: Shape, steps: [Step]) {
       }
     }
 
-    for edit grievance in model.open { grievance.incident = world.complaint(grievance.id).incident }
     placed = model.placings(world.now)
+    for edit grievance in model.open {
+      grievance.incident = world.complaint(grievance.id).incident
+      grievance.blamed = placed.get(grievance.id)
+    }
+
     for grievance in model.open {
       complaint = world.complaint(grievance.id)
       expect complaint.status is :open
@@ -705,7 +717,7 @@ test "when parts are mended, each complaint waits for as long as the model says"
   var steps = List.filled_by(5, i => Step.report(Number(i), :hot, :out))
   for _ in 0..24 {
     (number, tapped) = (Number(rng.below(5)), Tapped.all[rng.below(4) / 3])
-    steps.push(match rng.below(18) {
+    steps.push(match rng.below(19) {
       0..=2 => :repair(number, Number(rng.below(2) * rng.below(5)))
       3 => :resolve(number)
       4 => :inspect(number)
@@ -714,7 +726,8 @@ test "when parts are mended, each complaint waits for as long as the model says"
       7 => :answer_about(number, tapped, Level.all[rng.below(3)])
       8 => if rng.below(2) == 0 { :replan(linked_shape(edit rng)) } else { :remove_tenant(number) }
       9 => :wait_half_an_hour
-      10..=13 => :say_if_back(number, tapped, rng.below(4) == 0)
+      10 => :wait_ninety_minutes
+      11..=14 => :say_if_back(number, tapped, rng.below(4) == 0)
       else => :report(number, tapped, Level.all[rng.below(3)])
     })
   }
