@@ -11,6 +11,10 @@ pub data Recovery {
   back: Set<Text> = Set(),       // The apartments whose tenants closed a complaint in it.
   // The complaints that left with trouble, which may be closed by now.
   is_called_off: Bool = false,   // by the superintendent
+
+  // The complaints whose tenants were asked and said no, since the incident's last repair. It's
+  // handed on to the incident's next recovery, which he can't tell from this one as he resolves it.
+  said_no: Set<Text> = Set(),
   not_back: Set<Text> = Set(),
 }
 
@@ -18,6 +22,7 @@ pub fn Recovery.record_repair(edit self, repair: Repair) {
   @repair = repair
   @confirmed_at = none
   @not_back = Set()
+  @said_no = Set()
 }
 
 // The apartment's tenant has closed a complaint in it.

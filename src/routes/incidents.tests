@@ -931,3 +931,24 @@ test "with no repair, a recovery ends when the report that began it is taken bac
     expect findings(sam) == ["outage of boiler [1A,1B,2B]"]
   })
 }
+
+test "my no keeps my complaint open, even if a neighbor starts the same incident recovering again" {
+  is_repaired_again = each(false, true)
+  with_server(() => {
+    sam = new_superintendent()
+    people = all_out(sam, all_six)
+    boiler = first_incident(sam)
+    _ = record_repair(sam, boiler, "boiler")
+
+    // He reads that it's recovering. Before he resolves it, that recovery ends and another begins.
+    for apartment in ["1A", "2A"] { _ = people[apartment].says("no") }
+    people["3B"].says_it_works()
+    expect findings(sam) == ["recovering of boiler [1A,1B,2A,2B,3A]"]
+    expect progress(sam, boiler) == "back [3B], not []" and people["1A"].is_told() == asked
+
+    if is_repaired_again { _ = record_repair(sam, boiler, "boiler") }
+    expect sam.post("/incidents/{boiler}/resolve", boiler_recovering).status() == 204
+    expect ["3A", "1B", "2B"].all(it => people[it].is_told() == "resolved")
+    expect findings(sam) == if is_repaired_again { [] } else { ["outage of riser A [1A,2A]"] }
+  })
+}

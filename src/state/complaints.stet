@@ -132,7 +132,7 @@ pub fn State.answer(edit self, edit tx: Tx, tenant: Tenant, id: Str, check: Chec
     if answer is :yes {
       _ = @report_working(tx, tenant, complaint.service)
     } else {
-      @note_not_back(tenant.building, id, complaint, tx.now)
+      @note_not_back(tenant.building, id, complaint, is_answer: true, tx.now)
     }
   }
 
@@ -217,7 +217,7 @@ fn State.report_trouble(
   if @complaints.find(it => it.open, tenant.tap(service)) is some((key, complaint)) {
     // The checks start again, since what they found earlier may no longer be the cause.
     @complaints.put(key, Complaint { ..complaint, symptom, reported_at: tx.now, answers: [] })
-    @note_not_back(tenant.building, key.1, complaint, tx.now)
+    @note_not_back(tenant.building, key.1, complaint, is_answer: false, tx.now)
     return key.1
   }
 

@@ -34,7 +34,7 @@ fn State.recover(edit self, key: (Text, Text), now: Moment, change: fn(edit Reco
     :recovering(_) => @recovery_of(key)
     :outage(part) | :partial(part) => {
       @incidents.put(key, Incident { ..incident, blame: :recovering(part) })
-      Recovery { began_at: now }
+      Recovery { began_at: now, said_no: @recoveries.get(key)?.said_no else Set() }
     }
   }
 
@@ -42,21 +42,33 @@ fn State.recover(edit self, key: (Text, Text), now: Moment, change: fn(edit Reco
   @recoveries.put(key, recovery)
 }
 
-// Call this when a tenant says that her trouble is still there. If she's being asked whether it's
-// back, the next triage has her complaint leave.
-fn State.note_not_back(edit self, building: Str, id: Str, complaint: Complaint, now: Moment) {
+// Call this when a tenant says that her trouble is still there, by a "no" or by another report. If
+// she's being asked whether it's back, the next triage has her complaint leave.
+fn State.note_not_back(
+  edit self,
+  building: Str,
+  id: Str,
+  complaint: Complaint,
+  is_answer: Bool,
+  now: Moment,
+) {
   key = (Text(building), complaint.incident)
   if @incidents.get(key)?.blame is some(:recovering(_)) and @recovery_of(key).is_due(now) {
-    _ = @recoveries.update(key, it => { it.not_back.add(id) })
+    _ = @recoveries.update(key, it => {
+      it.not_back.add(id)
+      if is_answer { it.said_no.add(id) }
+    })
   }
 }
 
-// The next triage ends each recovery of this part.
+// The next triage ends it, and has any complaints that are still open leave.
+fn State.call_off_recovery(edit self, incident: (Text, Text)) {
+  _ = @recoveries.update(incident, it => { it.is_called_off = true })
+}
+
 fn State.call_off_recoveries(edit self, building: Str, part: Str) {
   for (key, incident) in @incidents.all_with_key(it => it.recovering, building).to_list() {
-    if incident.blame == :recovering(part) {
-      _ = @recoveries.update(key, it => { it.is_called_off = true })
-    }
+    if incident.blame == :recovering(part) { @call_off_recovery(key) }
   }
 }
 
@@ -131,4 +143,9 @@ fn recovery_to_join(
   })
 
   expected.max_by(((_, at)) => at)?.0
+}
+
+// Whether a "no" to this incident's question is on record for the complaint.
+spec fn State.has_said_no(self, complaint: (Text, Text), incident: Str) -> Bool {
+  @recoveries.row((complaint.0, incident)) is some(recovery) and recovery.said_no.has(complaint.1)
 }

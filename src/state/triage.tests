@@ -109,9 +109,10 @@ type Step =
   | say_if_back(Number, Tapped, Bool)
   | inspect(Number)
   | withdraw_inspection(Number)
-  | remove_tenant(Number)   // The apartment is empty until its next report.
-  | resolve(Number)         // An incident, by its place in the rounds.
-  | repair(Number, Number)  // The same, and how many times ten minutes it will take.
+  | remove_tenant(Number)     // The apartment is empty until its next report.
+  | resolve_recovery(Number)  // With its cause.
+  | resolve(Number)           // An incident, by its place in the rounds.
+  | repair(Number, Number)    // The same, and how many times ten minutes it will take.
   | replan(Shape)
   | wait_ten_minutes
   | wait_half_an_hour
@@ -158,6 +159,7 @@ type Model {
   alone: Map<Text, Text> = Map(),  // The complaint that each incident has had while it had no part.
   sent: Map<(Text, Int), Int> = Map(),  // by tenant and day
   mendings: Map<Text, Mending> = Map(),  // by incident
+  noes: List<(Text, Text)> = [],  // Which incident asked, and about which complaint.
 }
 
 fn Model.tenant(self, apartment: Int) -> Text {
@@ -377,6 +379,7 @@ fn send_report(
   id = world.report(apartment, tapped, level)
   expect level is :working or id is not none
   model.note_report(apartment, tapped, level, id, world.now)
+  model.release(world.now)  // A step may go on to make another change.
   id
 }
 
@@ -493,6 +496,13 @@ fn say_if_back(
   if is_back {
     model.note_report(apartment, tapped, :working, none, world.now)
   } else {
+    for it in model.open {
+      is_asked = it.waits_in is some(id) and world.now >= model.mendings[id].due
+      if is_asked and it.apartment == apartment and it.tapped == tapped {
+        model.noes.push((it.incident, it.id))
+      }
+    }
+
     model.hear_not_back(apartment, tapped, world.now)
   }
 }
@@ -542,6 +552,14 @@ fn take_step(edit world: World, edit model: Model, step: Step) {
         (state, tx) => state.resolve(edit tx, sam(), chosen.id, chosen.incident.blame.shown_part()),
       )
     }
+    :resolve_recovery(place) => {
+      if model.mendings.is_empty() { return }
+      id = model.mendings.keys()[place % model.mendings.size]
+      (part, noes) = ("{model.mendings[id].part}", model.noes)
+      world.change("sam", (state, tx) => state.resolve(edit tx, sam(), id, part, :recovering))
+      model.close(:resolved, it => it.incident == id and not noes.has((id, it.id)))
+      _ = model.mendings.swap_remove(id)
+    }
     :repair(place, tens) => {
       with_parts =
         world.state.rounds(sam()).filter(it => it.incident.blame.shown_part() is not none)
@@ -556,6 +574,7 @@ fn take_step(edit world: World, edit model: Model, step: Step) {
       model.mendings[chosen.id].due = world.now + 10m * tens
       model.mendings[chosen.id].not_back = Set()
       model.mendings[chosen.id].is_repaired = true
+      model.noes.retain(((incident, _)) => incident != chosen.id)
     }
     :replan(shape) => {
       world.change("sam", (state, tx) => state.set_plan(edit tx, sam(), shape.plan()))
@@ -719,7 +738,7 @@ test "when parts are mended, each complaint waits for as long as the model says"
     (number, tapped) = (Number(rng.below(5)), Tapped.all[rng.below(4) / 3])
     steps.push(match rng.below(19) {
       0..=2 => :repair(number, Number(rng.below(2) * rng.below(5)))
-      3 => :resolve(number)
+      3 => if rng.below(2) == 0 { :resolve(number) } else { :resolve_recovery(number) }
       4 => :inspect(number)
       5 => :withdraw_inspection(number)
       6 => :answer_shutoff(number, tapped, Reply.all[rng.below(2)])
@@ -733,6 +752,18 @@ test "when parts are mended, each complaint waits for as long as the model says"
   }
 
   check_history(shape, steps)
+}
+
+// Few histories have one incident recover twice.
+test "when a recovery ends and another begins, a no still counts until the next repair" (
+  shape: Shape,
+  between: Step,
+  last: Step,
+) {
+  set_time_limit(120s)
+  opening = List.filled_by(5, i => Step.report(Number(i), :hot, :out))
+    + [:repair(0, 0), :say_if_back(0, :hot, false), :say_if_back(1, :hot, false)]
+  check_history(shape, opening + [between, :report(2, :hot, :working), last, :resolve_recovery(0)])
 }
 
 // A history never has two changes at one moment.

@@ -16,7 +16,7 @@ pub fn State.resolve(
   claim if (old self).open_complaints_have_tenants() { @open_complaints_have_tenants() }
 
   // He names an open incident, its part and any cause. That closes its open complaints, and no
-  // others.
+  // others. The cause `recovering` spares those whose tenants have said that it isn't back.
   claim succeeds
     == ((old @incidents).row((superintendent.building, id)) is some(was)
       and was.ended_at is none
@@ -27,7 +27,9 @@ pub fn State.resolve(
       if (old @complaints).row(other) is some(was) {
         is_mended =
           other.0 == superintendent.building and was.incident == id and was.status is :open
-        @complaints.row(other)?.status == some(if is_mended { Status.resolved } else { was.status })
+        is_spared = cause is some(:recovering) and (old self).has_said_no(other, id)
+        @complaints.row(other)?.status
+          == some(if is_mended and not is_spared { Status.resolved } else { was.status })
       }
     }
   }
@@ -38,7 +40,13 @@ pub fn State.resolve(
     fail error.conflict("That isn't the incident's cause now.", code: "other_cause")
   }
 
-  open = @complaints.all_with_key(it => it.open_in_incident, key).keys()
+  var open = @complaints.all_with_key(it => it.open_in_incident, key).keys()
+  if cause is some(:recovering) {
+    said_no = @recovery_of(key).said_no
+    open.retain(complaint => not said_no.has(complaint.1))
+    @call_off_recovery(key)
+  }
+
   @close_complaints(superintendent.building, open, :resolved)
   @triage(edit tx, superintendent.building)
 }
