@@ -9,13 +9,12 @@ pub data Recovery {
   repair: Repair? = none,        // The superintendent's latest, if he has recorded any.
   confirmed_at: Moment? = none,  // When a tenant first closed a complaint in it, since that repair.
   back: Set<Text> = Set(),       // The apartments whose tenants closed a complaint in it.
-  // The complaints that left with trouble, which may be closed by now.
+  not_back: Set<Text> = Set(),   // The complaints that left with trouble. Some may be closed now.
   is_called_off: Bool = false,   // by the superintendent
 
   // The complaints whose tenants were asked and said no, since the incident's last repair. It's
   // handed on to the incident's next recovery, which he can't tell from this one as he resolves it.
   said_no: Set<Text> = Set(),
-  not_back: Set<Text> = Set(),
 }
 
 pub fn Recovery.record_repair(edit self, repair: Repair) {

@@ -16,7 +16,7 @@ pub State is saved_state.Stored {
       inspections,
       complaints,
       incidents,
-      recoveries: _,
+      recoveries,
       reviews: _,
       triaged_by: _,
     } = after
@@ -113,6 +113,22 @@ pub State is saved_state.Stored {
       inspections_stand,
     )
     proved require kept_inspections_stand
+
+    // Tenants are shown a repair's time, so it mustn't come from a neighbor.
+    own_repairs = recoveries.all_changes(before.recoveries, (key, was, now) => {
+      now?.repair is none or now?.repair == was?.repair or after.is_run_by(key.0, tx.user_id)
+    })
+
+    tx.guard_rule("only its superintendent records a building's repairs", own_repairs)
+
+    noes_stand = recoveries.all_changes(before.recoveries, (_, was, now) => {
+      earlier = was else return true
+      recovery = now else return false
+      recovery.repair?.recorded_at == some(tx.now) or recovery.said_no.has_all(earlier.said_no)
+    })
+
+    kept_noes_stand = tx.keeps_rule("only a repair clears an answer that it isn't back", noes_stand)
+    proved require kept_noes_stand
 
     none_lost = complaints.all_changes(before.complaints, (_, _, now) => now is not none)
     kept_none_lost = tx.keeps_rule("a complaint is never removed", none_lost)

@@ -281,6 +281,42 @@ test "an outage can't be blamed on a part upstream of one that was just found wo
   expect found == "no outage is blamed on a part with fresh service downstream"
 }
 
+test "only its superintendent records a building's repairs" {
+  (user_id, rule) =
+    each(("sam", ""), ("ann", "only its superintendent records a building's repairs"))
+  var recovery = Recovery { began_at: Moment.epoch() }
+  expect broken_rule(user_id, state => state.recoveries.put(("b", "i"), recovery)) == ""
+  recovery.record_repair(Repair { recorded_at: Moment.epoch(), back_at: Moment.epoch() + 1h })
+  expect broken_rule(user_id, state => state.recoveries.put(("b", "i"), recovery)) == rule
+}
+
+test "only a repair clears an answer that it isn't back" {
+  earlier = Repair { recorded_at: Moment.epoch() - 1h, back_at: Moment.epoch() }
+  recovery = Recovery {
+    began_at: earlier.recorded_at,
+    repair: earlier,
+    said_no: Set.of([Text("c")]),
+  }
+
+  var before = sample()
+  before.recoveries.put(("b", "i"), recovery)
+  var after = copy before, tx = saved_state.fake_tx("sam", Moment.epoch())
+  way = each("removed", "forgotten", "repaired")
+  _ = after.recoveries.update(("b", "i"), it => { it.said_no = Set() })
+  if way == "removed" { after.recoveries.remove(("b", "i")) }
+  if way == "repaired" {
+    _ = after.recoveries.update(("b", "i"), it => it.record_repair(Repair {
+      ..earlier,
+      recorded_at: tx.now,
+    }))
+  }
+
+  saved_state.run_rules(before, after, edit tx)
+  found = if tx.broken_rule is some(broken) { "{broken.text()}" } else { "" }
+  expect found
+    == if way == "repaired" { "" } else { "only a repair clears an answer that it isn't back" }
+}
+
 test "nobody is volunteered by someone else" {
   (user_id, rule) = each(("ann", ""), ("sam", "nobody is volunteered by someone else"))
   willing = Tenancy { user_id: "ann", is_volunteer: true }
