@@ -22,8 +22,7 @@ fn set_up_customer(name: Str) -> Customer {
   incident = superintendent.get("/incidents").text_at("incidents.0.id")
   repair = `{"part":"riser A","back_in_minutes":30}`
   expect superintendent.post("/incidents/{incident}/repair", repair).status() == 204
-  resolution = `{"part":"riser A","cause":"recovering"}`
-  expect superintendent.post("/incidents/{incident}/resolve", resolution).status() == 204
+  expect superintendent.post("/incidents/{incident}/resolve", `{"part":"riser A"}`).status() == 204
   for person in [tenant, leaver] {
     id = person.complain()
     expect person.answer(id, "other_outlet", "no").status() == 200
@@ -32,6 +31,11 @@ fn set_up_customer(name: Str) -> Customer {
 
   radiator = tenant.report("heat", "weak").text_at("complaint.id")
   expect tenant.answer(radiator, "try_hot_water", "barely").status() == 200
+
+  // A fault with no part is resolved by its cause.
+  _ = tenant.report("power", "out")
+  alone = superintendent.get("/incidents").text_at("incidents.1.id")
+  expect superintendent.post("/incidents/{alone}/resolve", `{"cause":"unknown"}`).status() == 204
 
   // Without a removal to copy, the access test would try that route on the tenants that it needs.
   _ = superintendent.new_tenant("3A", name)
@@ -179,6 +183,28 @@ test "a tenant can't tell when a neighbor complained, or said that it works" {
   })
 }
 
+test "a waiting tenant can't tell who said that it's back or isn't, or when" {
+  set_time_limit(5m)
+  two_worlds.run(with_server, worlds => {
+    sam = new_superintendent()
+    (outsiders, ann, di) = (guided_neighbors(sam), sam.new_tenant("2A"), sam.new_tenant("3A"))
+    (anns, dis) = (ann.complain(), di.complain())
+    riser = sam.get("/incidents").text_at("incidents.0.id")
+    repair = `{"part":"riser A","back_in_minutes":60}`
+    expect sam.post("/incidents/{riser}/repair", repair).status() == 204
+    _ = worlds.secretly_either(
+      owner: sam.client,
+      outsiders,
+      () => {
+        wait(20m)
+        _ = ann.answer(anns, "is_it_back", "yes")
+        di.answer(dis, "is_it_back", "no")
+      },
+      () => di.answer(dis, "is_it_back", "yes"),
+    )
+  })
+}
+
 fn cold_spell(tenant: Person, is_mended: Bool) -> Reply {
   complaint = tenant.report("hot_water", "out")
   if is_mended { tenant.report("hot_water", "working") } else { complaint }
@@ -208,5 +234,35 @@ test "complaints that arrive together end up in one incident, whatever fails" {
     expect sam.get("/complaints?incident={rounds.text_at("incidents.0.id")}")
         .int_at("complaints.size")
       == 3
+  })
+}
+
+// Whichever comes first, her complaint is closed only if he resolved it before she answered.
+test "a no that races a yes and his resolving is never overruled, whatever fails" {
+  set_time_limit(5m)
+  with_server(() => {
+    sam = new_superintendent()
+    people = ["1A", "2A", "1B"].map(apartment => sam.new_tenant(apartment))
+    ids = people.map(tenant => tenant.complain())
+    path = "/incidents/{sam.get("/incidents").text_at("incidents.0.id")}"
+    expect sam.post("{path}/repair", `{"part":"boiler"}`).status() == 204
+    replies = simulate(() => tasks.map_index(3, i => match i {
+      0 => people[0].answer(ids[0], "is_it_back", "no")
+      1 => people[1].answer(ids[1], "is_it_back", "yes")
+      else => sam.post("{path}/resolve", `{"part":"boiler","cause":"recovering"}`)
+    }))
+
+    hers = people[0].get("/my/complaints/{ids[0]}")
+    has_said_no = hers.int_at("answers.size") == 1
+    expect has_said_no or replies[0].end is not :status(200)
+    if has_said_no {
+      expect hers.text_at("status") == "open" and hers.text_at("verdict") != "recovering"
+    }
+
+    if replies[2].end is :status(204) {
+      expect people[2].get("/my/complaints/{ids[2]}").text_at("status") == "resolved"
+    }
+
+    expect sam.get("/incidents").json_at("visit_first") == "null"
   })
 }
