@@ -1,5 +1,5 @@
 #!/bin/sh
-# Has all 1,000 apartments complain, which takes a few minutes. PROGRAM is the built server's full path.
+# Has all 1,000 apartments complain, which takes a quarter of an hour. PROGRAM is the built server's full path.
 set -e
 script=$(cd "$(dirname "$0")/../test" && pwd)/largest.py
 folder=$(mktemp -d)

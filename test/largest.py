@@ -2,7 +2,7 @@
 """Runs the largest plan that the limits allow through the built server, and prints how long it took.
 
 The parts form one long chain, and every tap is at its far end, so each part feeds every tap.
-Then half of them become risers, each with a fault of its own.
+Then half of them become risers, each with a fault of its own. Both kinds are then repaired.
 TENANTS says how many apartments complain about all four services. slow/full_building.sh fills them all.
 """
 import http.client
@@ -112,14 +112,48 @@ try:
     call("split to risers", sam, "POST", f"{at}/inspections", {"part": part(249), "is_working": True})
     assert sorted(it["part"] for it in rounds()["incidents"]) == [part(250 + i) for i in range(TENANTS // 4)]
     call("answer on a riser", others[0], "POST", f"{at}/my/complaints/{own}/answers", {"check": "shutoff", "answer": "no"})
+
+    # Every riser recovers at once, and then they end one by one.
+    for it in rounds()["incidents"]:
+        call("repair a riser", sam, "POST", f"{at}/incidents/{it['id']}/repair", {"part": it["part"], "back_in_minutes": 60})
+    assert rounds()["visit_first"] is None
+    call("report to a recovery", others[0], "POST", f"{at}/my/reports", {"service": "heat", "level": "out"})
+    read_everything()
     call("merge", sam, "POST", f"{at}/inspections", {"part": part(249), "is_working": False})
     call("set plan", sam, "PUT", f"{at}/plan", plan)
+    for it in rounds()["incidents"]:
+        call("end a recovery", sam, "POST", f"{at}/inspections", {"part": it["part"], "is_working": False})
+
+    # One recovery has every complaint, until he finds the part dead.
+    [incident] = rounds()["incidents"]
+    path = f"{at}/incidents/{incident['id']}"
+    call("repair", sam, "POST", f"{path}/repair", {"part": part(499)})
+    assert all(it["question"]["check"] == "is_it_back" for it in read_everything())
+    call("end a recovery", sam, "POST", f"{at}/inspections", {"part": part(499), "is_working": False})
+    assert rounds()["visit_first"] == part(499)
 
     server = restart(server)
     [incident] = rounds()["incidents"]
     assert len(incident["apartments"]) == len(others)
-    call("resolve", sam, "POST", f"{at}/incidents/{incident['id']}/resolve", {"part": part(499)})
+    call("resolve", sam, "POST", f"{path}/resolve", {"part": part(499)})
     assert rounds()["incidents"] == []
+
+    # In the next outage, each tenant says that one service is back and another isn't.
+    complaints = [
+        [call("report", tenant, "POST", f"{at}/my/reports", {"service": s, "level": "out"})["complaint"]["id"] for s in SERVICES]
+        for tenant in others
+    ]
+    path = f"{at}/incidents/{rounds()['incidents'][0]['id']}"
+    for tenant, ids in zip(others, complaints):
+        for own, answer in zip(ids, ["yes", "no"]):
+            call("is it back", tenant, "POST", f"{at}/my/complaints/{own}/answers", {"check": "is_it_back", "answer": answer})
+
+    server = restart(server)
+    read_everything()
+    recovery = rounds()["incidents"][-1]
+    assert recovery["apartments"] == recovery["back"] == recovery["not_back"] and len(recovery["back"]) == len(others)
+    call("resolve a recovery", sam, "POST", f"{path}/resolve", {"part": part(499), "cause": "recovering"})
+    assert [it["cause"] for it in rounds()["incidents"]] == ["local"] * len(others)
 
     server.terminate()
     assert server.wait(30) == 0, "the server didn't stop cleanly"
