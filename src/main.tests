@@ -17,11 +17,9 @@ fn set_up_customer(name: Str) -> Customer {
   expect superintendent.put("/plan", plan).status() == 204
   (tenant, leaver) = (superintendent.new_tenant("1A", name), superintendent.new_tenant("2A", name))
 
-  // Two complaints make an outage, which is repaired and resolved. The next one stays open.
+  // Two complaints make an outage, which is resolved. Then they make another, which stays open.
   for person in [tenant, leaver] { _ = person.complain() }
   incident = superintendent.get("/incidents").text_at("incidents.0.id")
-  repair = `{"part":"riser A","back_in_minutes":30}`
-  expect superintendent.post("/incidents/{incident}/repair", repair).status() == 204
   expect superintendent.post("/incidents/{incident}/resolve", `{"part":"riser A"}`).status() == 204
   for person in [tenant, leaver] {
     id = person.complain()
@@ -36,6 +34,12 @@ fn set_up_customer(name: Str) -> Customer {
   _ = tenant.report("power", "out")
   alone = superintendent.get("/incidents").text_at("incidents.1.id")
   expect superintendent.post("/incidents/{alone}/resolve", `{"cause":"unknown"}`).status() == 204
+
+  // The riser is repaired, and one of its complaints leaves.
+  riser = superintendent.get("/incidents").text_at("incidents.0.id")
+  repair = `{"part":"riser A","back_in_minutes":0}`
+  expect superintendent.post("/incidents/{riser}/repair", repair).status() == 204
+  expect tenant.answer(radiator, "is_it_back", "no").status() == 200
 
   // Without a removal to copy, the access test would try that route on the tenants that it needs.
   _ = superintendent.new_tenant("3A", name)
