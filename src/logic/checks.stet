@@ -57,6 +57,8 @@ pub fn is_inside(answers: [Answered]) -> Bool {
 // The neighbors' answers come in through the verdict, and through `worth_trying`, which has the
 // other services that could clear a part that nobody has cleared yet.
 pub fn next_check(verdict: Verdict, worth_trying: [Service], answers: [Answered]) -> Check? {
+  claim result is not some(:is_it_back)
+
   // Nothing is asked twice.
   claim if result is some(check) { not answers.any(it => it.check == check) }
 

@@ -95,6 +95,11 @@ pub fn diagnose(evidence: Evidence) -> List<Cause> {
     if result[i].part() is some(part) { evidence.is_downstream(evidence.troubles[i], part) }
   }
 
+  // A trouble that waits is put on no part, so it isn't one of the two that the next claim needs.
+  claim every i in 0..result.size {
+    if evidence.troubles[i].waits_in is some(incident) { result[i] == :waiting(incident) }
+  }
+
   // No part is blamed for just one apartment's troubles.
   claim every i in 0..result.size {
     if result[i].part() is some(part) {
@@ -124,6 +129,10 @@ pub fn diagnose(evidence: Evidence) -> List<Cause> {
     invariant causes.size == done
     invariant every i in 0..done {
       causes[i].part() == blamed[i] and if causes[i] is :outage(part) { not is_partial[part] }
+    }
+
+    invariant every i in 0..done {
+      if evidence.troubles[i].waits_in is some(incident) { causes[i] == :waiting(incident) }
     }
 
     causes.push(match blamed[done] {

@@ -104,6 +104,14 @@ pub fn State.answer(edit self, edit tx: Tx, tenant: Tenant, id: Str, check: Chec
       and @has_seen_working(tenant, checks.tried_service(check) else complaint.service, tx.now)
   }
 
+  // A "no" from a tenant who's being asked whether it's back goes on record, for `resolve` to heed.
+  claim if succeeds and check is :is_it_back and answer is :no {
+    (old @complaints).row((tenant.building, id)) is some(was)
+      and if (old self).is_asked(tenant.building, was, tx.now) {
+        @has_said_no((tenant.building, id), was.incident)
+      }
+  }
+
   // An answer that another service is weak or out is a report of that.
   claim if succeeds and answer is :barely | :no and checks.tried_service(check) is some(service) {
     @has_seen_trouble(old self, tenant.tap(service), answer is :barely, tx.now)
@@ -117,37 +125,83 @@ pub fn State.answer(edit self, edit tx: Tx, tenant: Tenant, id: Str, check: Chec
 
   var complaint = @check_answer(tenant, id, Answered { check, answer }, tx.now)
   @count_report(tx, tenant)
-
-  // Another outlet that works shows that the service reaches the apartment.
-  if check is :other_outlet {
-    tap = tenant.tap(complaint.service)
-    if answer is :yes { @add_sighting(tap, tx.now) } else { @take_back_sightings(tap, tx.now) }
-  }
-
   complaint.answers.retain(it => it.check != check)
   complaint.answers.push(Answered { check, answer })
   @complaints.put((tenant.building, id), complaint)
   prove @follows_from(old self, tenant.building)
-  if check is :is_it_back {
-    if answer is :yes {
-      _ = @report_working(tx, tenant, complaint.service)
-    } else {
-      @note_not_back(tenant.building, id, complaint, is_answer: true, tx.now)
-    }
+  reported = @act_on(edit tx, tenant, id, complaint, check, answer)
+  prove @follows_from(old self, tenant.building)
+  @triage(edit tx, tenant.building, reported)
+}
+
+// Does what follows from an answer that has just been saved. Returns any complaint about another
+// service that this made or repeated.
+fn State.act_on(
+  edit self,
+  edit tx: Tx,
+  tenant: Tenant,
+  id: Str,
+  complaint: Complaint,
+  check: Check,
+  answer: Answer,
+) -> Text? {
+  proved require @complaints.row((tenant.building, id)) == some(complaint)
+  proved require checks.tried_service(check) != some(complaint.service)
+
+  // These serve `answer`'s claims.
+  spec tried = checks.tried_service(check) else complaint.service
+  claim @follows_from(old self, tenant.building)
+  claim @keeps_standing_reports(old self, tx.now)
+  claim if (old self).open_complaints_have_tenants() and (old self).houses(tenant) {
+    @open_complaints_have_tenants()
   }
 
-  var reported: Text? = none
+  claim @complaints.row((tenant.building, id)) == some(
+    if check is :is_it_back and answer is :yes {
+      Complaint { ..complaint, status: :working_again }
+    } else {
+      complaint
+    }
+  )
+  claim if answer is :yes and check is not :shutoff { @has_seen_working(tenant, tried, tx.now) }
+  claim if check is :is_it_back
+      and answer is :no
+      and (old self).is_asked(tenant.building, complaint, tx.now) {
+    @has_said_no((tenant.building, id), complaint.incident)
+  }
+
+  claim if answer is :barely | :no and checks.tried_service(check) is not none {
+    @has_seen_trouble(old self, tenant.tap(tried), answer is :barely, tx.now)
+  }
+
+  claim if check is :shutoff { identical(@working, old @working) }
+  claim @working.differs_only_at(old @working, tenant.tap(tried))
+
   if checks.tried_service(check) is some(service) {
     match answer {
       :yes => _ = @report_working(tx, tenant, service)
-      :barely => reported = @report_trouble(edit tx, tenant, service, :weak)
-      :no => reported = @report_trouble(edit tx, tenant, service, :out)
+      :barely => return @report_trouble(edit tx, tenant, service, :weak)
+      :no => return @report_trouble(edit tx, tenant, service, :out)
       :skip => {}
     }
+
+    return none
   }
 
-  prove @follows_from(old self, tenant.building)
-  @triage(edit tx, tenant.building, reported)
+  tap = tenant.tap(complaint.service)
+  match (check, answer) {
+    // Another outlet that works shows that the service reaches the apartment.
+    (:other_outlet, :yes) => @add_sighting(tap, tx.now)
+    (:other_outlet, _) => @take_back_sightings(tap, tx.now)
+    (:is_it_back, :yes) => {
+      @add_sighting(tap, tx.now)
+      @close_as_working(tenant.building, id, complaint, tx.now)
+    }
+    (:is_it_back, _) => @note_not_back(tenant.building, id, complaint, is_answer: true, tx.now)
+    else => {}
+  }
+
+  none
 }
 
 // Returns the complaint, if the tenant may give this answer about it.
@@ -183,9 +237,17 @@ fn State.report_working(edit self, tx: Tx, tenant: Tenant, service: Service) -> 
 
   @add_sighting(tenant.tap(service), tx.now)
   (key, complaint) = try @complaints.find(it => it.open, tenant.tap(service))
-  @close_complaint(key, :working_again)
-  @note_back(tenant.building, complaint, tx.now)
+  @close_as_working(tenant.building, key.1, complaint, tx.now)
   key.1
+}
+
+// That starts its incident recovering if it blames a part, and makes its recovery due.
+fn State.close_as_working(edit self, building: Str, id: Str, complaint: Complaint, now: Moment) {
+  claim @follows_from(old self, building)
+  claim if (old self).open_complaints_have_tenants() { @open_complaints_have_tenants() }
+
+  @close_complaint((building, id), :working_again)
+  @recover((building, complaint.incident), now, it => it.confirm(complaint.apartment, now))
 }
 
 fn State.report_trouble(

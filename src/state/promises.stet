@@ -174,3 +174,10 @@ pub proof fn fair_blame_stays_fair(
   require earlier.blames_fairly(building, then), later.agrees_on(earlier, building), then <= now
   claim later.blames_fairly(building, now)
 }
+
+// And a change to one building leaves no other's part blamed for one apartment.
+proof fn shared_blame_stays_shared(earlier: State, later: State, building: Str) {
+  claim if earlier.blames_only_for_several(building) and later.agrees_on(earlier, building) {
+    later.blames_only_for_several(building)
+  }
+}

@@ -14,16 +14,19 @@ pub fn State.repair(
   claim if succeeds { @is_triaged(old self, superintendent.building, tx.now) }
   claim if (old self).open_complaints_have_tenants() { @open_complaints_have_tenants() }
 
+  // He names an open incident and its part, as he would to resolve it. That closes no complaint.
+  claim succeeds
+    == ((old @incidents).row((superintendent.building, id)) is some(was)
+      and was.ended_at is none
+      and was.blame.shown_part() is some(shown)
+      and shown == part)
+  claim @has_same_statuses(old self)
+
   key = (superintendent.building, Text(id))
   _ = @incident_as_read(key, Text(part))
   repair = Repair { recorded_at: tx.now, back_at: tx.now + 1m * back_in }
   @recover(key, tx.now, it => it.record_repair(repair))
   @triage(edit tx, superintendent.building)
-}
-
-// Call this when a tenant closes her complaint by saying that it works.
-fn State.note_back(edit self, building: Str, complaint: Complaint, now: Moment) {
-  @recover((building, complaint.incident), now, it => it.confirm(complaint.apartment, now))
 }
 
 // Edits the incident's recovery, which begins now if it blames a part. With no part, it has none.
@@ -148,4 +151,19 @@ fn recovery_to_join(
 // Whether a "no" to this incident's question is on record for the complaint.
 spec fn State.has_said_no(self, complaint: (Text, Text), incident: Str) -> Bool {
   @recoveries.row((complaint.0, incident)) is some(recovery) and recovery.said_no.has(complaint.1)
+}
+
+// Whether the complaint's tenant is being asked if it's back.
+spec fn State.is_asked(self, building: Str, complaint: Complaint, now: Moment) -> Bool {
+  @incidents.row((building, complaint.incident))?.blame is some(:recovering(_))
+    and @recoveries.row((building, complaint.incident)) is some(recovery)
+    and (recovery.confirmed_at is not none
+      or not (recovery.repair is some(repair) and now < repair.back_at))
+}
+
+// No complaint has been opened or closed.
+spec fn State.has_same_statuses(self, before: State) -> Bool {
+  every key: (Text, Text) {
+    @complaints.row(key)?.status == before.complaints.row(key)?.status
+  }
 }

@@ -160,6 +160,14 @@ pub State is saved_state.Stored {
         }
       }
 
+      prove every building: Text {
+        if before.blames_only_for_several(building) and after.agrees_on(before, building) {
+          after.blames_only_for_several(building)
+        }
+      } by {
+        shared_blame_stays_shared(before, after, building)
+      }
+
       proved require if before.files_every_complaint() {
         every building: Text {
           if before.blames_only_for_several(building) { after.blames_only_for_several(building) }

@@ -54,6 +54,13 @@ pub fn State.guided_complaints(
 }
 
 fn State.guidance(self, tenant: Tenant, complaint: Complaint, now: Moment) -> Guidance {
+  claim (result.next_check is some(:is_it_back)) == @is_asked(tenant.building, complaint, now)
+
+  // The only time that a tenant is given is the one that the superintendent recorded.
+  claim if result.back_at is some(at) {
+    @recoveries.row((tenant.building, complaint.incident))?.repair?.back_at == some(at)
+  }
+
   incident = @incidents.get((tenant.building, complaint.incident))
     else panic("a complaint's incident exists")
   verdict: Verdict = match incident.blame {

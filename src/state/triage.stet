@@ -65,7 +65,12 @@ pub fn review_when_due() {
   jobs.when_due(database, state => state.reviews.times(it => it.due), State.review)
 }
 
-fn State.review(edit self, edit tx: Tx, building: Str) { @triage(edit tx, building) }
+// This is all that the passing of time does.
+fn State.review(edit self, edit tx: Tx, building: Str) {
+  claim @has_same_statuses(old self)
+
+  @triage(edit tx, building)
+}
 
 // Call this before serving, since the saved blame may follow an older release's rules. If it's cut
 // short, the next start does it again.
