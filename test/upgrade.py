@@ -33,8 +33,8 @@ def expect_findings(token, building, expected):
 
 shutil.copytree(os.path.join(os.path.dirname(__file__), "old_data"), "data")
 
-# The second start reads what the first has upgraded.
-for _ in range(2):
+# The second start reads what the first has upgraded, and repairs an old incident for the third.
+for start in range(3):
     server = subprocess.Popen([os.environ["PROGRAM"]], stdout=subprocess.PIPE, stderr=open("log", "a"))
     try:
         assert server.stdout.readline(), "the server didn't start"
@@ -44,7 +44,13 @@ for _ in range(2):
         # Saving the plan again has the blame worked out afresh, from the old inspection.
         call(sam, "PUT", f"{second}/plan", call(sam, "GET", f"{second}/plan"))
         expect_findings(sam, second, [("local", None, ["1A"]), ("local", None, ["2A"])])
-        expect_findings(sam, first, [("outage", "main", ["1A", "1B", "2A"]), ("unknown", None, ["2B"])])
+        if start < 2:
+            expect_findings(sam, first, [("outage", "main", ["1A", "1B", "2A"]), ("unknown", None, ["2B"])])
+        if start == 1:
+            outage = call(sam, "GET", f"{first}/incidents")["incidents"][0]["id"]
+            call(sam, "POST", f"{first}/incidents/{outage}/repair", {"part": "main"})
+        if start == 2:
+            expect_findings(sam, first, [("unknown", None, ["2B"]), ("recovering", "main", ["1A", "1B", "2A"])])
     finally:
         server.kill()
         server.wait()
