@@ -4,7 +4,7 @@ An HTTP service that combines tenants' answers to tell a local fault from a fail
 circuit or boiler. A superintendent describes what feeds each apartment. Tenants report trouble and
 are led through simple checks, and volunteers may be asked to try a tap. Complaints with one cause
 are merged into one incident, and split again if the evidence changes. The superintendent is told
-which part to visit first.
+which part to visit first. After a repair, the tenants are asked whether their service is back.
 
 ## Running it
 
@@ -43,6 +43,20 @@ done
 api $sam GET $b/incidents    # {"visit_first":"boiler", …}
 ```
 
+Then Sam mends it, and the last tenant's hot water comes back early:
+
+```sh
+incident=$b/incidents/$(api $sam GET $b/incidents | grep -o '"id":"[^"]*' | cut -d'"' -f4)
+api $sam POST $incident/repair '{"part": "boiler", "back_in_minutes": 45}'
+api $tenant GET $b/my/complaints    # … "verdict":"recovering","back_at":"…","question":null …
+
+api $tenant POST $b/my/reports '{"service": "hot_water", "level": "working"}'
+api $sam GET $incident              # … "apartments":["1A"], … "back":["1B"],"not_back":[] …
+
+# 1A is now being asked `is_it_back`. If she hasn't said no, this closes her complaint.
+api $sam POST $incident/resolve '{"part": "boiler", "cause": "recovering"}'
+```
+
 ## The API
 
 Bodies are JSON. `POST /join` and `POST /login` take `{name, password}` and return a `token`, which
@@ -61,19 +75,26 @@ first, and takes `?limit=` and `?from=`, which is the last page's `next`.
 | `PUT /plan`, `GET /plan` | The `parts`, each with what it's `fed_by`, and the `apartments`, each with the part that brings it `hot_water`, `cold_water`, `heat` and `power`. Leave out a service that no shared part brings |
 | `POST /invitations` `{apartment}` | Returns a `code` to hand to its tenant |
 | `GET /tenants`, `DELETE /tenants/ID` | Lists tenants, and removes one |
-| `GET /incidents` | The part to `visit_first`, and the open incidents in order. A `cause` is `outage`, `partial`, `unknown` or `local` |
+| `GET /incidents` | The part to `visit_first`, and the open incidents in order. A `cause` is `outage`, `partial`, `unknown`, `local` or `recovering` |
 | `GET /incidents/ID` | One incident, even if it's `merged` or `closed`, and the parts to `also_suspect`. A split may open a merged one again |
-| `POST /incidents/ID/resolve` `{part}` | Closes its complaints. Send the `part` that it showed, if any. If that has changed, you get 409 |
-| `POST /inspections` `{part, is_working}` | Says that a part is delivering full service. `false` withdraws that part's findings that are under 30 minutes old |
+| `POST /incidents/ID/repair` `{part, back_in_minutes}` | Starts it recovering, or sets a new due time. The minutes are 0 (the default) to 1,440. If `part` isn't the one that it shows, you get 409 |
+| `POST /incidents/ID/resolve` `{part, cause}` | Closes its complaints. Send the `part` that it showed, if any, and its `cause` if you like. If either has changed, you get 409. The cause `recovering` never closes a complaint that has answered no since your last repair of it |
+| `POST /inspections` `{part, is_working}` | Says that a part is delivering full service. `false` withdraws that part's findings that are under 30 minutes old, and ends its recoveries |
 | `GET /complaints` | Every complaint, with its answers and its incident. `?incident=ID` narrows it |
 
 | A tenant, under `/buildings/ID/my` | |
 |-|-|
 | `POST /reports` `{service, level}` | A level of `out` or `weak` opens or renews a complaint, and `working` closes it. Volunteers answer this way too. Reporting trouble takes back a `working` that's under 30 minutes old |
-| `GET /complaints`, `GET /complaints/ID` | Your own. An open one has a `verdict` of `just_you`, `shared` or `unsure`, and may have a `question` |
+| `GET /complaints`, `GET /complaints/ID` | Your own. An open one has a `verdict` of `just_you`, `shared`, `unsure` or `recovering`, and may have a `question` or a `back_at` |
 | `POST /complaints/ID/answers` `{check, answer}` | Answers a question, and returns the complaint with the next one |
 | `PUT /volunteering` `{is_volunteer}` | Says whether you're willing to try a tap |
 | `GET /home` | Your apartment, and in `please_try` any tap that you're asked to try. Nothing is pushed, so poll this |
+
+An incident that blames a part starts *recovering* when he records a repair, or when a tenant closes her
+complaint in it by saying that it works. Its open complaints then *wait*, and send him nowhere. Until
+it's due, their tenants see `back_at`, and after that they're asked `is_it_back`. A `yes` closes the
+complaint, and a `no` has it diagnosed afresh. The incident shows its due time as `back_at`, and the
+apartments that are `back` and `not_back`. On other incidents those three are null.
 
 A plan may have 1,000 apartments and 500 parts, each fed directly by up to 8 others. An account may
 run 100 buildings, and a tenant may send 200 reports and answers in a UTC day. NOTES.md has the finer
@@ -84,6 +105,9 @@ rules, and the open questions.
 - **Two unrelated weak faults may be taken for one.** If two apartments have weak service, and their
   complaints outnumber the reports that it works, a part that feeds both can be blamed, though it has
   worked since. Resolving that closes both complaints.
+- **A volunteer's report before he records a repair still splits the incident.** She has no complaint
+  to close, so nothing starts to recover, and he may be sent to healthy parts downstream.
+- **A second fault downstream goes unseen until the recovery is due.** Its complaints wait with the rest.
 - **The server's clock has to be right.** If it runs a day fast and is put right, a report of working
   service from that time makes every complaint on its parts local for the day. Until it catches up,
   gaps between a tenant's complaint ids show that others on the server have been active.
@@ -94,7 +118,8 @@ rules, and the open questions.
 ## How sure the rules are
 
 A rule that's *checked* is tested by the store at every change, which saves nothing if it's broken.
-*Downstream* means by any chain of links in the saved plan.
+*Downstream* means by any chain of links in the saved plan. A recovering incident blames no part, and
+a complaint that waits in one isn't *on* its part.
 
 **No total outage is blamed on a part with a fresh report of service downstream.**
 - Proved, for every route and job: no open incident blames a total outage on a part that has a fresh
@@ -135,8 +160,9 @@ the parts that feed it.**
 - Proved, for every route and job: no complaint is removed, and each has one incident, which exists
   and is open while the complaint is. A tenant's report of trouble opens or renews the apartment's one
   complaint, unless they're at the day's limit or the store refuses the change. The grouping puts two
-  complaints together just when the same part is blamed. Resolving an open incident, with the part
-  that it blames, closes its open complaints and no others.
+  complaints together just when the same part is blamed, or they wait in the same incident. Resolving
+  an open incident, with the part and any cause that it shows, closes its open complaints and no others.
+  The one exception is a "no" that's on record, as below.
 - Checked: the first sentence, and that no incident is removed. A complaint is closed only by its
   tenant or the superintendent, and never changes after that.
 - Only tested: which incident carries on, the record of merges and splits, that repeating them doesn't
@@ -145,10 +171,26 @@ the parts that feed it.**
 **Resolving one apartment's fault never closes a neighbor's complaint.**
 - Only tested: that an incident with no part is always about the same complaint.
 
+**If I'm asked whether it's back and say no, resolving that recovery with its cause doesn't close my
+complaint, unless he has since recorded another repair.**
+- Proved: a "no" from a tenant who's being asked goes on that incident's record. No route or job takes it
+  off, except at the moment that a repair of that incident is recorded. Resolving with the cause
+  `recovering` is refused if the incident isn't, and otherwise closes no complaint that's on its record.
+- Checked: the second sentence, and that only the superintendent records a repair.
+- Only tested: that the complaint leaves, and where it goes.
+
+**A waiting complaint never sends him anywhere, and neither a repair nor time closes it.**
+- Proved: the diagnosis puts a complaint that it's told is waiting on no part, so it isn't one of the two
+  apartments that a part needs. Recording a repair opens and closes no complaint, and nor does the
+  review that runs as time passes.
+- Only tested: which complaints wait and where, when a recovery is due and when it ends, `back` and
+  `not_back`, that it's never `visit_first`, and that no volunteer is asked for it.
+
 **Tenants never see a neighbor's answers.**
 - Proved: take any two states that share just one tenant's own tenancies and complaints. Reading a
   complaint or their home, reporting, answering and volunteering get the same reply or refusal in
-  both, apart from the verdict, which question is asked and which tap is to be tried. Their list
+  both, apart from the verdict, `back_at`, which question is asked and which tap is to be tried. A
+  `back_at` is always the time in the recorded repair, and never that of a neighbor's report. Their list
   shows each complaint as reading it would. An open complaint is always its apartment's present
   tenant's.
 - Checked: nobody else changes what a tenant's complaint says.
@@ -183,6 +225,7 @@ and places the open complaints by today's rules, is only tested, by test/upgrade
 
 Tests also run generated buildings and histories against a plain model, and complaints that arrive
 together through crashes and disk faults. The histories have reports, answers about other outlets,
-shutoffs and the other tap, inspections and their withdrawal, resolutions, new plans, and tenants who
-are removed and replaced. test/largest.py runs the largest plan, and slow/full_building.sh runs it with
-4,000 open complaints, where the slowest request has taken 100 to 250 ms, depending on the machine.
+shutoffs and the other tap, inspections and their withdrawal, repairs, answers to `is_it_back`,
+resolutions, new plans, and tenants who are removed and replaced. test/largest.py runs the largest plan,
+and slow/full_building.sh runs it with 4,000 open complaints, where the slowest request has taken 100 to
+250 ms, depending on the machine.
