@@ -2,10 +2,13 @@
 
 ## Open questions about the spec
 
-1. **Should my "no" outlast the recovery that asked me?** A recovery can end, and a neighbor's
-   "working" start another with the same id, part and cause, so his `resolve` can't say which he read.
-   For now rule 11 covers both: I wait and am asked again, but until he records another repair of that
-   incident, resolving it with the cause `recovering` closes only the others, and my complaint leaves.
+1. **Should my complaint open again if I've said that it works since he resolved it?** For now it does,
+   since it was the resolve that closed it. That's so even if I've made a newer complaint in between,
+   and closed that one myself, which stays closed. My report still clears the parts that feed me, so the
+   old complaint is usually `local`, until I say again that it works.
+2. **What should he get when none of the complaints can open again?** Rules 2 and 4 keep one closed if its
+   apartment has another open for that service, or its tenant has gone. If that's all of them, for now he
+   gets 204, and the incident closes again at once, for good.
 
 ## Rules that must always hold
 
@@ -31,6 +34,8 @@
     my complaint, unless he has since recorded another repair.
 12. A waiting complaint never sends the superintendent anywhere, and neither a repair nor the passing
     of time closes it.
+13. If I closed my complaint by saying that it works, nobody opens it again.
+14. Reopening never closes a complaint.
 
 ## Other rules
 
@@ -82,6 +87,8 @@
   complaints don't wait there, so the part may get a second incident.
 - Any open complaint takes "yes", which is a report that it works, and "no". A "no" is saved with the
   other answers, and isn't a report. It moves the complaint only while that's being asked.
+- A "no" lasts until his next repair of that incident, even if the recovery that asked ends and another
+  begins. She then waits and is asked again, but resolving with `recovering` has her complaint leave.
 - A complaint also leaves if its tenant's checks find it local, or a new plan doesn't have the part feed
   it. One that leaves is placed like any other, and doesn't come back if that's undone.
 - A recovery ends, and all of its complaints leave, when he records that very part as not working, or
@@ -98,14 +105,30 @@
 - When a release changes the rules of blame, its first start applies them to the open complaints,
   before it answers anyone.
 - A merge can be undone: complaints that split off may go back to a merged incident that was opened
-  for one of them. It's then open again, and shows just the latest split. A closed one stays closed.
+  for one of them. It's then open again, and shows just the latest split.
 - An apartment has one open complaint for each service. It stays open until the tenant reports that
   it works, the superintendent resolves its incident, or the tenant is removed.
 - A closed complaint stays in the incident that it was closed in. Its report of weak service still
-  rules out a total outage while that's fresh, unless the apartment reports no service at that tap.
+  rules out a total outage while that's fresh, unless the apartment reports no service at that tap and
+  the weak complaint stays closed.
 - Answering a check about another service is a report on it, so it can open or close a complaint.
 - A volunteer is asked to try a service that a neighbor has complained of, if that tap could clear a
   part, until someone clears it or they complain of that service too.
+
+**Reopening**
+- For under 24 hours, he can undo the resolve that closed an incident. Nothing else opens a closed
+  complaint or a closed incident. A resolve that spares a "no" leaves the incident open or merged, so it
+  can't be undone.
+- The complaints that it closed open again as they were, and are placed by today's evidence. So the
+  incident may at once be merged, split or given another cause.
+- A complaint stays `resolved`, for good, if its apartment then has another open for that service, or its
+  tenant no longer lives there.
+- It isn't a report. It takes nothing back, counts toward no daily limit, and has no complaint join a
+  recovery, not even one that was made while the recovery was closed.
+- A recovery goes on where it was, and its time has run meanwhile. It ends at once if he has recorded
+  its part as not working since the resolve.
+- Older releases didn't record a resolve. An incident that one of them closed counts as resolved at its
+  `ended_at` if it has `resolved` complaints, and reopening it opens all of those.
 
 **People**
 - The key has to match exactly, and is in no reply or log. A body that's otherwise invalid gets its
