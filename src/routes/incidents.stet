@@ -16,6 +16,7 @@ pub fn add_routes(edit router: http.Router<Text>) {
   router.read("GET /buildings/:building/complaints", list_complaints)
   router.write("POST /buildings/:building/incidents/:id/repair", repair)
   router.write("POST /buildings/:building/incidents/:id/resolve", resolve)
+  router.write("POST /buildings/:building/incidents/:id/reopen", reopen)
   router.write("POST /buildings/:building/inspections", inspect)
 }
 
@@ -159,6 +160,13 @@ fn resolve(
 ) -> Response {
   database.write(request, caller, (state, tx) => {
     state.resolve(edit tx, state.superintendent(caller, building), id, sent.part, sent.cause)
+    http.empty(204)
+  })
+}
+
+fn reopen(caller: SignedIn<Text>, request: Request, building: Str, id: Str) -> Response {
+  database.write(request, caller, (state, tx) => {
+    state.reopen(edit tx, state.superintendent(caller, building), id)
     http.empty(204)
   })
 }

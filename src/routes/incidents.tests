@@ -364,7 +364,7 @@ test "splitting and merging the same complaints again saves no more incidents" {
   })
 }
 
-test "a merged incident can open again, and a closed one can't" {
+test "a split can open a merged incident again, but not a closed one" {
   with_server(() => {
     sam = new_superintendent()
     (ann, bo, cy) = riser_a_tenants(sam)
@@ -950,5 +950,201 @@ test "my no keeps my complaint open, even if a neighbor starts the same incident
     expect sam.post("/incidents/{boiler}/resolve", boiler_recovering).status() == 204
     expect ["3A", "1B", "2B"].all(it => people[it].is_told() == "resolved")
     expect findings(sam) == if is_repaired_again { [] } else { ["outage of riser A [1A,2A]"] }
+  })
+}
+
+fn send_reopen(sam: Person, incident: Str) -> Reply { sam.post("/incidents/{incident}/reopen", "") }
+
+// Resolves the incident that's listed first, with the part and the cause that it shows.
+fn resolve_first(sam: Person) -> Text {
+  rounds = sam.get("/incidents")
+  (part, cause) = (rounds.json_at("incidents.0.part"), rounds.json_at("incidents.0.cause"))
+  id = rounds.text_at("incidents.0.id")
+  expect sam.post("/incidents/{id}/resolve", "\{\"part\":{part},\"cause\":{cause}}").status() == 204
+  id
+}
+
+test "a resolve can be undone, even after a restart" {
+  with_server(() => {
+    sam = new_superintendent()
+    people = all_out(sam, all_six)
+    (rounds, hers) = (sam.get("/incidents").body, people["2B"].reads().body)
+    wait(10m)
+    boiler = resolve_first(sam)
+    power_loss()
+    start([])
+    wait(10m)
+    expect send_reopen(sam, boiler).status() == 204
+    expect findings(sam) == ["outage of boiler [1A,1B,2A,2B,3A,3B]"]
+    expect first_incident(sam) == boiler and first_visit(sam) == "boiler"
+    expect sam.get("/incidents/{boiler}").json_at("ended_at") == "null"
+
+    own = people["2B"].reads()
+    expect own.text_at("status") == "open" and own.text_at("verdict") == "shared"
+    expect own.text_at("reported_at").starts_with("2027-03-01T09:00:")
+    expect own.body == hers and sam.get("/incidents").body == rounds
+  })
+}
+
+test "a reopened complaint keeps its answers" {
+  with_server(() => {
+    sam = new_superintendent()
+    ann = all_out(sam, ["1A"])["1A"]
+    _ = ann.tenant.answer(ann.complaint, "shutoff", "yes")
+    alone = resolve_first(sam)
+    expect sam.post("/incidents/{alone}/reopen", "\{}").status() == 204
+    expect findings(sam) == ["local [1A]"] and first_incident(sam) == alone
+    expect ann.reads().json_at("answers") == `[{"check":"shutoff","answer":"yes"}]`
+    expect ann.is_told() == "just_you"
+  })
+}
+
+test "a reopened incident takes in a newer one, which can't be reopened" {
+  with_server(() => {
+    sam = new_superintendent()
+    _ = all_out(sam, ["1A", "2A", "1B", "2B"])
+    wait(10m)
+    boiler = resolve_first(sam)
+    wait(10m)
+    _ = all_out(sam, ["3A"])
+    newer = first_incident(sam)
+    expect findings(sam) == ["unknown [3A]"]
+    wait(10m)
+    expect send_reopen(sam, boiler).status() == 204
+    expect findings(sam) == ["outage of boiler [1A,1B,2A,2B,3A]"] and first_incident(sam) == boiler
+    merged = sam.get("/incidents/{newer}")
+    expect merged.text_at("status") == "merged" and merged.text_at("merged_into") == boiler
+    expect send_reopen(sam, newer).status() == 409
+  })
+}
+
+test "a reopened incident is split by what's been seen since the resolve" {
+  with_server(() => {
+    sam = new_superintendent()
+    _ = all_out(sam, ["1A", "2A", "1B"])
+    boiler = resolve_first(sam)
+    _ = sam.new_tenant("2B").report("hot_water", "working")
+    wait(each(1m, 1h))
+    expect send_reopen(sam, boiler).status() == 204
+    expect findings(sam) == ["local [1B]", "outage of riser A [1A,2A]"]
+    expect first_incident(sam) == boiler
+  })
+}
+
+test "he has 24 hours from each resolve" {
+  is_late = each(true, false)
+  with_server(() => {
+    sam = new_superintendent()
+    people = all_out(sam, ["1A", "1B"])
+    wait(10m)
+    boiler = resolve_first(sam)
+    if is_late {
+      wait(24h)
+      refused = send_reopen(sam, boiler)
+      expect refused.status() == 409 and refused.text_at("error") == "too_late"
+      expect findings(sam) == [] and people.all((_, it) => it.is_told() == "resolved")
+      return
+    }
+
+    for _ in 0..2 {
+      wait(24h - 1m)
+      expect send_reopen(sam, boiler).status() == 204
+      expect findings(sam) == ["outage of boiler [1A,1B]"]
+      wait(21m)
+      expect resolve_first(sam) == boiler
+    }
+  })
+}
+
+test "only he reopens an incident, and only once for each resolve" {
+  with_server(() => {
+    sam = new_superintendent()
+    people = all_out(sam, ["1A", "1B"])
+    expect send_reopen(sam, first_incident(sam)).status() == 409
+    boiler = resolve_first(sam)
+    expect send_reopen(people["1A"].tenant, boiler).status() == 404
+    expect send_reopen(sam, "unknown").status() == 404
+    expect people.all((_, it) => it.is_told() == "resolved")
+    expect send_reopen(sam, boiler).status() == 204
+    again = send_reopen(sam, boiler)
+    expect again.status() == 409 and again.text_at("error") == "not_resolved"
+  })
+}
+
+test "an incident that closed in another way can't be reopened, even if it was once resolved" {
+  (was_resolved, status) = (each(false, true), each("working_again", "moved_out"))
+  with_server(() => {
+    sam = new_superintendent()
+    ann = all_out(sam, ["1A"])["1A"]
+    alone = first_incident(sam)
+    if was_resolved { expect send_reopen(sam, resolve_first(sam)).status() == 204 }
+    if status == "moved_out" { sam.remove_tenant("1A") } else { ann.says_it_works() }
+    expect send_reopen(sam, alone).status() == 409
+    expect sam.get("/incidents/{alone}").text_at("status") == "closed"
+    expect sam.get("/complaints").text_at("complaints.0.status") == status
+  })
+}
+
+test "a tenant who has complained again keeps just her newer complaint open" {
+  with_server(() => {
+    sam = new_superintendent()
+    ann = all_out(sam, ["1A", "2A", "1B"])["1A"]
+    boiler = resolve_first(sam)
+    newer = Sufferer { ..ann, complaint: ann.tenant.complain() }
+    expect send_reopen(sam, boiler).status() == 204
+    expect findings(sam) == ["outage of boiler [1A,1B,2A]"] and first_incident(sam) == boiler
+    expect ann.is_told() == "resolved" and newer.reads().text_at("verdict") == "shared"
+
+    // The next resolve doesn't close the older one, so undoing that doesn't open it.
+    newer.says_it_works()
+    expect sam.post("/incidents/{boiler}/resolve", `{"part":"boiler"}`).status() == 204
+    expect send_reopen(sam, boiler).status() == 204
+    expect ann.is_told() == "resolved" and newer.is_told() == "working_again"
+  })
+}
+
+test "the complaint of a tenant who has gone stays closed" {
+  is_replaced = each(false, true)
+  with_server(() => {
+    sam = new_superintendent()
+    gone = all_out(sam, ["1A", "2A", "1B"])["1A"]
+    boiler = resolve_first(sam)
+    sam.remove_tenant("1A")
+    if is_replaced { _ = sam.new_tenant("1A", "newcomer") }
+    expect send_reopen(sam, boiler).status() == 204
+    expect findings(sam) == ["outage of boiler [1B,2A]"]
+    listed = sam.get("/complaints")
+    expect listed.text_at("complaints.2.id") == gone.complaint
+      and listed.text_at("complaints.2.status") == "resolved"
+  })
+}
+
+test "if none of its complaints can open, a reopened incident closes again for good" {
+  with_server(() => {
+    sam = new_superintendent()
+    people = all_out(sam, ["1A", "1B"])
+    boiler = resolve_first(sam)
+    for _, it in people { _ = it.tenant.complain() }
+    rounds = sam.get("/incidents").body
+    expect send_reopen(sam, boiler).status() == 204
+    expect sam.get("/incidents").body == rounds
+    expect sam.get("/incidents/{boiler}").text_at("status") == "closed"
+    expect send_reopen(sam, boiler).status() == 409
+  })
+}
+
+test "a report that it works outlasts reopening, and doesn't keep a resolved complaint closed" {
+  has_complained_again = each(false, true)
+  with_server(() => {
+    sam = new_superintendent()
+    ann = all_out(sam, ["1A", "1B", "2B"])["1A"]
+    boiler = resolve_first(sam)
+    if has_complained_again { _ = ann.tenant.complain() }
+    ann.says_it_works()
+    expect send_reopen(sam, boiler).status() == 204
+    expect findings(sam) == ["local [1A]", "outage of riser B [1B,2B]"]
+    expect ann.reads().text_at("verdict") == "just_you"
+    newest = ann.tenant.get("/my/complaints").text_at("complaints.0.status")
+    expect newest == if has_complained_again { "working_again" } else { "open" }
   })
 }

@@ -17,6 +17,7 @@ pub State is saved_state.Stored {
       complaints,
       incidents,
       recoveries,
+      resolutions,
       reviews: _,
       triaged_by: _,
     } = after
@@ -76,7 +77,11 @@ pub State is saved_state.Stored {
     // To its tenant, a complaint that's wrongly closed is as good as lost.
     rightly_closed = complaints.all_changes(before.complaints, (key, was, now) => {
       complaint = now else return true
-      if was is some(earlier) and earlier.status is not :open { return complaint == earlier }
+      if was is some(earlier) and earlier.status is not :open {
+        return complaint == earlier
+          or (complaint.status is :open and before.may_reopen(key, earlier, tx.user_id, tx.now))
+      }
+
       match complaint.status {
         :open => true
         :working_again => complaint.tenant == tx.user_id
@@ -85,7 +90,14 @@ pub State is saved_state.Stored {
       }
     })
 
-    tx.guard_rule("its tenant or superintendent closes a complaint, for good", rightly_closed)
+    tx.guard_rule(
+      "its tenant or superintendent closes a complaint, and only undoing a resolve opens it",
+      rightly_closed,
+    )
+
+    own_resolutions =
+      resolutions.all_changes(before.resolutions, (key, _, _) => after.is_run_by(key.0, tx.user_id))
+    tx.guard_rule("only its superintendent resolves or reopens an incident", own_resolutions)
 
     // Reports go only with their apartment, when a plan drops it.
     reports_stand = working.all_changes(before.working, ((building, apartment, _), was, now) => {
@@ -204,6 +216,21 @@ fn State.has_part(self, building: Str, part: Str) -> Bool {
 
 fn State.is_home_of(self, building: Str, apartment: Str, user_id: Str) -> Bool {
   @tenancies.get((building, apartment)) is some(tenancy) and tenancy.user_id == user_id
+}
+
+// This is asked for each complaint that's reopened, so it mustn't copy the resolution.
+fn State.may_reopen(
+  self,
+  key: (Text, Text),
+  complaint: Complaint,
+  user_id: Str,
+  now: Moment,
+) -> Bool {
+  is_recent = @resolutions.read((key.0, complaint.incident), resolution => {
+    resolution.complaints.has(key.1) and now - resolution.at < 24h
+  })
+
+  complaint.status is :resolved and is_recent == some(true) and @is_run_by(key.0, user_id)
 }
 
 // The complaint without the fields that others may change.

@@ -6,6 +6,7 @@ part complaints
 part incidents
 part promises
 part recoveries
+part resolutions
 part rules
 part tenant_view
 part tenants
@@ -50,6 +51,9 @@ pub type State {
 
   // The latest recovery of each incident that has had one, by building and incident.
   recoveries: store.Table<(Text, Text), Recovery> = store.Table(),
+
+  // For each incident that was closed by a resolve, and still is, by building and incident.
+  resolutions: store.Table<(Text, Text), Resolution> = store.Table(),
 
   // When each building is next due for triage.
   reviews: store.Table<Text, Moment, store.InMemory, ReviewIndexes> = store.Table(),

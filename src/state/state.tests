@@ -148,7 +148,8 @@ test "a complaint is never removed" {
     == "a complaint is never removed"
 }
 
-const closing_rule = "its tenant or superintendent closes a complaint, for good"
+const closing_rule =
+  "its tenant or superintendent closes a complaint, and only undoing a resolve opens it"
 
 test "a neighbor can't close a complaint, and nobody can give a false reason" {
   (user_id, status) = (each("ann", "sam", "eve"), each(Status.all))
@@ -158,7 +159,7 @@ test "a neighbor can't close a complaint, and nobody can give a false reason" {
     == if is_allowed { "" } else { closing_rule }
 }
 
-test "a closed complaint can't be opened again, or moved" {
+test "with no resolve to undo, a closed complaint can't be opened again, or moved" {
   closed = Complaint { ..cold_shower(), status: :resolved }
   var before = sample()
   before.complaints.put(("b", "c"), closed)
@@ -167,6 +168,28 @@ test "a closed complaint can't be opened again, or moved" {
   after.complaints.put(("b", "c"), each(cold_shower(), Complaint { ..closed, incident: "j" }))
   saved_state.run_rules(before, after, edit tx)
   expect tx.broken_rule is some(rule) and "{rule.text()}" == closing_rule
+}
+
+test "only he opens a complaint again, within 24 hours of the resolve that closed it" {
+  (user_id, age) = (each("sam", "ann"), each(24h - 1ms, 24h))
+  (status, listed) = (each(Status.resolved, Status.working_again, Status.moved_out), each("c", "d"))
+  var before = sample()
+  before.complaints.put(("b", "c"), Complaint { ..cold_shower(), status })
+  resolution = Resolution { at: Moment.epoch() - age, complaints: Set.of([Text(listed)]) }
+  before.resolutions.put(("b", "i"), resolution)
+  var after = copy before, tx = saved_state.fake_tx(user_id, Moment.epoch())
+  after.complaints.put(("b", "c"), cold_shower())
+  saved_state.run_rules(before, after, edit tx)
+  found = if tx.broken_rule is some(broken) { "{broken.text()}" } else { "" }
+  is_allowed = user_id == "sam" and age < 24h and status is :resolved and listed == "c"
+  expect found == if is_allowed { "" } else { closing_rule }
+}
+
+test "only its superintendent resolves or reopens an incident" {
+  (user_id, rule) =
+    each(("sam", ""), ("ann", "only its superintendent resolves or reopens an incident"))
+  resolution = Resolution { at: Moment.epoch(), complaints: Set() }
+  expect broken_rule(user_id, state => state.resolutions.put(("b", "i"), resolution)) == rule
 }
 
 test "a complaint can't be left without an incident" {

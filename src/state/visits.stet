@@ -40,14 +40,20 @@ pub fn State.resolve(
     fail error.conflict("That isn't the incident's cause now.", code: "other_cause")
   }
 
-  var open = @complaints.all_with_key(it => it.open_in_incident, key).keys()
+  open = @complaints.all_with_key(it => it.open_in_incident, key).keys()
+  var closed = copy open
   if cause is some(:recovering) {
     said_no = @recovery_of(key).said_no
-    open.retain(complaint => not said_no.has(complaint.1))
+    closed.retain(complaint => not said_no.has(complaint.1))
     @call_off_recovery(key)
   }
 
-  @close_complaints(superintendent.building, open, :resolved)
+  // If any is spared, the incident stays open or is merged, and there's nothing to reopen.
+  if closed.size == open.size {
+    @resolutions.put(key, Resolution { at: tx.now, complaints: Set.of(closed.map(it => it.1)) })
+  }
+
+  @close_complaints(superintendent.building, closed, :resolved)
   @triage(edit tx, superintendent.building)
 }
 
