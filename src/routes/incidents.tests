@@ -1148,3 +1148,95 @@ test "a report that it works outlasts reopening, and doesn't keep a resolved com
     expect newest == if has_complained_again { "working_again" } else { "open" }
   })
 }
+
+test "a reopened recovery goes on, with its time and its lists" {
+  has_no = each(false, true)
+  with_server(() => {
+    sam = new_superintendent()
+    people = all_out(sam, all_six)
+    boiler = first_incident(sam)
+    wait(10m)
+    back_at = record_repair(sam, boiler, "boiler")
+    wait(5m)
+    _ = people["1A"].says("yes")
+    if has_no { _ = people["3B"].says("no") }
+    wait(5m)
+    expect sam.post("/incidents/{boiler}/resolve", boiler_recovering).status() == 204
+    wait(40m)
+    expect send_reopen(sam, boiler).status() == 204
+    if has_no {
+      expect findings(sam) == ["recovering of boiler [1B,2A,2B,3A]", "unknown [3B]"]
+      expect progress(sam, boiler) == "back [1A], not [3B]"
+    } else {
+      expect findings(sam) == ["recovering of boiler [1B,2A,2B,3A,3B]"]
+      expect progress(sam, boiler) == "back [1A], not []" and people["3B"].is_told() == asked
+    }
+
+    expect ["2A", "3A", "1B", "2B"].all(it => people[it].is_told() == asked)
+    expect back_at.starts_with(`"2027-03-01T09:10:`)
+      and sam.get("/incidents/{boiler}").json_at("back_at") == back_at
+    expect first_visit(sam) == "null" and people["1A"].is_told() == "working_again"
+  })
+}
+
+test "a reopened recovery that isn't due takes just the complaints that come after" {
+  with_server(() => {
+    sam = new_superintendent()
+    ann = all_out(sam, ["1A", "1B"])["1A"]
+    back_at = record_repair(sam, first_incident(sam), "boiler", minutes: 60)
+    boiler = resolve_first(sam)
+    _ = all_out(sam, ["2A"])
+    expect send_reopen(sam, boiler).status() == 204
+    _ = all_out(sam, ["2B"])
+    expect findings(sam) == ["recovering of boiler [1A,1B,2B]", "unknown [2A]"]
+    expect ann.is_told() == "recovering" and ann.reads().json_at("back_at") == back_at
+  })
+}
+
+test "a recovery with no repair lapses when it would have, however long it was closed" {
+  closed_for = each(1h, 3h)
+  with_server(() => {
+    sam = new_superintendent()
+    _ = one_is_back(sam)
+    boiler = resolve_first(sam)
+    wait(closed_for)
+    expect send_reopen(sam, boiler).status() == 204
+    if closed_for == 1h {
+      wait(59m)
+      expect findings(sam) == ["recovering of boiler [1B,2B]"]
+      wait(1m)
+    }
+
+    expect findings(sam) == ["outage of riser B [1B,2B]"]
+  })
+}
+
+test "reopening doesn't bring back the recovery of a part that he has since found dead" {
+  (part, cause) = each(("boiler", "outage"), ("riser A", "recovering"))
+  with_server(() => {
+    sam = new_superintendent()
+    _ = all_out(sam, ["1A", "1B"])
+    _ = record_repair(sam, first_incident(sam), "boiler")
+    boiler = resolve_first(sam)
+    inspection = json.object().put("part", part).put("is_working", false).finish()
+    expect sam.post("/inspections", inspection).status() == 204
+    expect send_reopen(sam, boiler).status() == 204
+    expect findings(sam) == ["{cause} of boiler [1A,1B]"] and first_incident(sam) == boiler
+  })
+}
+
+test "a resolve that spared a no can't be undone, even with a later one" {
+  with_server(() => {
+    sam = new_superintendent()
+    people = all_out(sam, all_six)
+    boiler = first_incident(sam)
+    _ = record_repair(sam, boiler, "boiler")
+    for apartment in ["1A", "2A"] { _ = people[apartment].says("no") }
+    people["3B"].says_it_works()
+    expect resolve_first(sam) == boiler and send_reopen(sam, boiler).status() == 409
+
+    expect resolve_first(sam) == boiler and send_reopen(sam, boiler).status() == 204
+    expect findings(sam) == ["outage of riser A [1A,2A]"]
+    expect ["3A", "1B", "2B"].all(it => people[it].is_told() == "resolved")
+  })
+}

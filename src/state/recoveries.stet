@@ -69,9 +69,10 @@ fn State.call_off_recovery(edit self, incident: (Text, Text)) {
   _ = @recoveries.update(incident, it => { it.is_called_off = true })
 }
 
+// That includes those of closed incidents, so that reopening one doesn't bring its recovery back.
 fn State.call_off_recoveries(edit self, building: Str, part: Str) {
-  for (key, incident) in @incidents.all_with_key(it => it.recovering, building).to_list() {
-    if incident.blame == :recovering(part) { @call_off_recovery(key) }
+  for key in @incidents.all_with_key(it => it.recovering_part, (building, part)).keys() {
+    if not @recovery_of(key).is_called_off { @call_off_recovery(key) }
   }
 }
 

@@ -43,6 +43,9 @@ data IncidentIndexes {
   open: store.Index<Text>,            // by building
   recovering: store.Index<Text>,      // the open ones, by building
   merged: store.Index<(Text, Text)>,  // by building and the complaint that it was opened for
+
+  // The recovering ones, by building and part, even if they've ended.
+  recovering_part: store.Index<(Text, Text)>,
 }
 
 IncidentIndexes is store.Indexes<(Text, Text), Incident> {
@@ -50,6 +53,7 @@ IncidentIndexes is store.Indexes<(Text, Text), Incident> {
     if incident.ended_at is none { @open.add(key.0) }
     if incident.ended_at is none and incident.blame is :recovering(_) { @recovering.add(key.0) }
     if incident.is_merged() and incident.opened_for is some(id) { @merged.add((key.0, id)) }
+    if incident.blame is :recovering(part) { @recovering_part.add((key.0, part)) }
   }
 }
 

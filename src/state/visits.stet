@@ -45,11 +45,13 @@ pub fn State.resolve(
   if cause is some(:recovering) {
     said_no = @recovery_of(key).said_no
     closed.retain(complaint => not said_no.has(complaint.1))
-    @call_off_recovery(key)
   }
 
-  // If any is spared, the incident stays open or is merged, and there's nothing to reopen.
-  if closed.size == open.size {
+  // Any that are spared have to leave, and keep the incident open or have it merged. Otherwise it
+  // closes, and any recovery is left as it was, in case he reopens it.
+  if closed.size < open.size {
+    @call_off_recovery(key)
+  } else {
     @resolutions.put(key, Resolution { at: tx.now, complaints: Set.of(closed.map(it => it.1)) })
   }
 
