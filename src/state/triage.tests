@@ -87,6 +87,10 @@ fn World.report(edit self, apartment: Int, tapped: Tapped, level: Level) -> Text
   id
 }
 
+fn World.reopen(edit self, id: Str) {
+  @change("sam", (state, tx) => state.reopen(edit tx, sam(), id))
+}
+
 fn World.move_in(edit self, apartment: Int, user_id: Str) {
   var code = ""
   @change("sam", (state, tx) => { code = state.invite(edit tx, sam(), "{apartment}") })
@@ -113,10 +117,12 @@ type Step =
   | resolve_recovery(Number)  // With its cause.
   | resolve(Number)           // An incident, by its place in the rounds.
   | repair(Number, Number)    // The same, and how many times ten minutes it will take.
+  | reopen(Number)            // An incident that he has resolved, counting back from the last.
   | replan(Shape)
   | wait_ten_minutes
   | wait_half_an_hour
   | wait_ninety_minutes
+  | wait_half_a_day
 
 // An open complaint.
 data Grievance {
@@ -142,6 +148,9 @@ data Mending {
   not_back: Set<Text> = Set(),  // complaints
 }
 
+// What a resolve took away, if it closed its incident.
+data Shelved { at: Moment, grievances: List<Grievance>, mending: Mending? }
+
 fn Grievance.is_inside(self) -> Bool { @other_outlet_works or @is_shut_off }
 
 // What has been said, and by when: the latest word on each tap, every report of working service
@@ -160,6 +169,8 @@ type Model {
   sent: Map<(Text, Int), Int> = Map(),  // by tenant and day
   mendings: Map<Text, Mending> = Map(),  // by incident
   noes: List<(Text, Text)> = [],  // Which incident asked, and about which complaint.
+  resolves: List<Text> = [],  // The incident of each.
+  shelved: Map<Text, Shelved> = Map(),  // by incident
 }
 
 fn Model.tenant(self, apartment: Int) -> Text {
@@ -174,6 +185,32 @@ fn Model.close(edit self, status: Status, is_closed: fn(Grievance) -> Bool) {
   @open.retain(it => not is_closed(it))
 }
 
+fn Model.resolve(edit self, incident: Str, now: Moment, is_spared: fn(Grievance) -> Bool) {
+  grievances = @open.filter(it => it.incident == incident)
+  mending = @mendings.swap_remove(incident)
+  if not grievances.any(it => is_spared(it)) {
+    @shelved[incident] = Shelved { at: now, grievances, mending }
+  }
+
+  @resolves.push(incident)
+  @close(:resolved, it => it.incident == incident and not is_spared(it))
+}
+
+// Returns false if it should be refused.
+fn Model.reopen(edit self, incident: Str, now: Moment) -> Bool {
+  shelved = @shelved.swap_remove(incident) else return false
+  if now - shelved.at >= 24h { return false }
+  if shelved.mending is some(mending) { @mendings[incident] = mending }
+  for it in shelved.grievances {
+    has_another = @open.any(other => other.apartment == it.apartment and other.tapped == it.tapped)
+    if has_another or @tenants[it.apartment] != @complaints.get(it.id) { continue }
+    _ = @closed.swap_remove(it.id)
+    @open.push(it)
+  }
+
+  true
+}
+
 fn Model.shows_working(self, part: Int, now: Moment) -> Bool {
   @inspections.any(((seen, at)) => now - at < 30m and @shape.reaches(part, seen))
     or @words.any(((apartment, tapped), (level, at)) => {
@@ -183,11 +220,13 @@ fn Model.shows_working(self, part: Int, now: Moment) -> Bool {
     })
 }
 
-// What has become of the complaint, or of its tenant, makes no difference.
+// What has become of the complaint, or of its tenant, makes no difference. One that's reopened
+// counts even if it's no longer the latest report.
 fn Model.shows_weak(self, part: Int, now: Moment) -> Bool {
-  @trouble.any(((apartment, tapped), (level, at)) => {
-    level is :weak and now - at < 30m and @feeds(part, apartment, tapped)
-  })
+  @open.any(it => it.is_weak and now - it.at < 30m and @feeds(part, it.apartment, it.tapped))
+    or @trouble.any(((apartment, tapped), (level, at)) => {
+      level is :weak and now - at < 30m and @feeds(part, apartment, tapped)
+    })
 }
 
 fn Model.hear(edit self, apartment: Int, tapped: Tapped, level: Level, now: Moment) {
@@ -535,6 +574,9 @@ fn take_step(edit world: World, edit model: Model, step: Step) {
       world.change("sam", (state, tx) => state.inspect(edit tx, sam(), "{part}", false))
       model.inspections.retain(((seen, at)) => seen != part or world.now - at >= 30m)
       model.mendings.retain((_, mending) => mending.part != part)
+      for id in model.shelved.keys() {
+        if model.shelved[id].mending?.part == some(Int(part)) { model.shelved[id].mending = none }
+      }
     }
     :remove_tenant(apartment) => {
       leaver = model.tenants[apartment].take() else return
@@ -545,20 +587,28 @@ fn take_step(edit world: World, edit model: Model, step: Step) {
       rounds = world.state.rounds(sam())
       if rounds.is_empty() { return }
       chosen = rounds[place % rounds.size]
-      resolved = world.state.all_complaints_in(chosen.id).map(row => row.0)
-      model.close(:resolved, it => resolved.has(it.id))
       world.change(
         "sam",
         (state, tx) => state.resolve(edit tx, sam(), chosen.id, chosen.incident.blame.shown_part()),
       )
+
+      model.resolve(chosen.id, world.now, _ => false)
     }
     :resolve_recovery(place) => {
       if model.mendings.is_empty() { return }
       id = model.mendings.keys()[place % model.mendings.size]
       (part, noes) = ("{model.mendings[id].part}", model.noes)
       world.change("sam", (state, tx) => state.resolve(edit tx, sam(), id, part, :recovering))
-      model.close(:resolved, it => it.incident == id and not noes.has((id, it.id)))
-      _ = model.mendings.swap_remove(id)
+      model.resolve(id, world.now, it => noes.has((id, it.id)))
+    }
+    :reopen(back) => {
+      if model.resolves.is_empty() { return }
+      id = model.resolves.reversed()[back % model.resolves.size]
+      if model.reopen(id, world.now + 1ms) {
+        world.reopen(id)
+      } else {
+        expect world.reopen(id) fails error.Error { status: 409, .. }
+      }
     }
     :repair(place, tens) => {
       with_parts =
@@ -583,6 +633,7 @@ fn take_step(edit world: World, edit model: Model, step: Step) {
     :wait_ten_minutes => world.now += 10m
     :wait_half_an_hour => world.now += 30m
     :wait_ninety_minutes => world.now += 90m
+    :wait_half_a_day => world.now += 12h
   }
 
   if world.state.reviews.get("b") is some(due) and due <= world.now {
@@ -754,6 +805,70 @@ test "when parts are mended, each complaint waits for as long as the model says"
   check_history(shape, steps)
 }
 
+// Few histories undo a resolve, after something has happened to its tenants or its part.
+test "when resolves are undone, just the complaints that the model says open again" (seed: u64) {
+  set_time_limit(120s)
+  var rng = random.new(seed)
+  shape = linked_shape(edit rng)
+  var steps = List.filled_by(5, i => Step.report(Number(i), :hot, :out))
+  for _ in 0..24 {
+    (number, tapped) = (Number(rng.below(5)), Tapped.all[rng.below(4) / 3])
+    steps.push(match rng.below(22) {
+      0..=2 => :resolve(number)
+      3 | 4 => :resolve_recovery(number)
+      5..=9 => :reopen(Number(rng.below(2) * rng.below(5)))
+      10 | 11 => :repair(number, Number(rng.below(2) * rng.below(5)))
+      12 => if rng.below(3) == 0 { :inspect(number) } else { :withdraw_inspection(number) }
+      13 => :answer_shutoff(number, tapped, Reply.all[rng.below(2)])
+      14 => if rng.below(2) == 0 { :replan(linked_shape(edit rng)) } else { :remove_tenant(number) }
+      15 => if rng.below(2) == 0 { :wait_half_an_hour } else { :wait_ninety_minutes }
+      16 => :wait_half_a_day
+      17 | 18 => :say_if_back(number, tapped, rng.below(4) == 0)
+      else => :report(number, tapped, Level.all[rng.below(3)])
+    })
+  }
+
+  check_history(shape, steps)
+}
+
+test "whatever happens while a recovery is closed, it goes on by the usual rules" (
+  shape: Shape,
+  before: Step,
+  between: [Step; 2],
+  after: Step,
+) {
+  set_time_limit(120s)
+  opening = List.filled_by(5, i => Step.report(Number(i), :hot, :out))
+    + [each(Step.repair(0, 2), Step.report(0, :hot, :working)), before, :resolve_recovery(0)]
+  check_history(shape, opening + [between[0], between[1], :reopen(0), after])
+}
+
+test "a resolve can be undone until the last moment of its 24 hours" {
+  var world = World(Shape { links: [], hot: [0; 5], cold: [0; 5] })
+  _ = world.report(0, :hot, :out)
+  id = world.state.rounds(sam())[0].id
+  world.change("sam", (state, tx) => state.resolve(edit tx, sam(), id, none))
+  world.now += 24h - 1ms  // A change comes a moment later.
+  expect world.reopen(id) fails error.Error { status: 409, .. }
+  world.now -= 1ms
+  world.reopen(id)
+}
+
+test "resolving and reopening over and over leaves no more incidents each time" (
+  shape: Shape,
+  place: Number,
+  between: Flip,
+) {
+  set_time_limit(120s)
+  (step, undo) = between.steps(shape)
+  var steps = List.filled_by(5, i => Step.report(Number(i), :hot, :out))
+  for _ in 0..12 {
+    steps.extend([Step.resolve(place), step, Step.reopen(0), undo])
+  }
+
+  check_history(shape, steps)
+}
+
 // Few histories have one incident recover twice.
 test "when a recovery ends and another begins, a no still counts until the next repair" (
   shape: Shape,
@@ -894,6 +1009,16 @@ test "however a weak complaint ends, a fault is partial for just as long as it's
 // What anyone can do over and over, without a new complaint.
 type Flip = inspect(Number) | replan(Shape) | other_outlet(Number)
 
+// The step, and the one that undoes it.
+fn Flip.steps(self, shape: Shape) -> (Step, Step) {
+  match self {
+    :inspect(part) => (:inspect(part), :withdraw_inspection(part))
+    :replan(other) => (:replan(other), :replan(shape))
+    :other_outlet(apartment) =>
+      (:answer_other_outlet(apartment, :hot, :yes), :answer_other_outlet(apartment, :hot, :no))
+  }
+}
+
 // Few histories merge and split often enough to show what that leaves behind.
 test "evidence that comes and goes leaves no more incidents each time" (
   shape: Shape,
@@ -903,13 +1028,7 @@ test "evidence that comes and goes leaves no more incidents each time" (
   set_time_limit(120s)
   var there = List<Step>(), back = List<Step>()
   for flip in [first, second] {
-    (step, undo): (Step, Step) = match flip {
-      :inspect(part) => (:inspect(part), :withdraw_inspection(part))
-      :replan(other) => (:replan(other), :replan(shape))
-      :other_outlet(apartment) =>
-        (:answer_other_outlet(apartment, :hot, :yes), :answer_other_outlet(apartment, :hot, :no))
-    }
-
+    (step, undo) = flip.steps(shape)
     there.push(step)
     back.push(undo)
   }
