@@ -270,3 +270,35 @@ test "a no that races a yes and his resolving is never overruled, whatever fails
     expect sam.get("/incidents").json_at("visit_first") == "null"
   })
 }
+
+// Whichever comes first, Ann has one open complaint, and Bo's stays closed if he closed it.
+test "reopening that races the tenants' reports loses and doubles nothing, whatever fails" {
+  set_time_limit(5m)
+  with_server(() => {
+    sam = new_superintendent()
+    (ann, bo, cy) = (sam.new_tenant("1A"), sam.new_tenant("2A"), sam.new_tenant("1B"))
+    (_, bos, cys) = (ann.complain(), bo.complain(), cy.complain())
+    path = "/incidents/{sam.get("/incidents").text_at("incidents.0.id")}"
+    expect sam.post("{path}/resolve", `{"part":"boiler"}`).status() == 204
+    replies = simulate(() => tasks.map_index(4, i => match i {
+      0 => ann.report("hot_water", "out")
+      1 => bo.answer(bos, "is_it_back", "yes")
+      else => sam.post("{path}/reopen", "")
+    }))
+
+    // He sends it again, in case both were cut off. Just one of the three takes effect.
+    undone = replies[2..] + [sam.post("{path}/reopen", "")]
+    expect undone.count(reply => reply.end is :status(204)) <= 1
+    expect cy.get("/my/complaints/{cys}").text_at("status") == "open"
+
+    anns = ann.get("/my/complaints")
+    statuses =
+      List.filled_by(anns.int_at("complaints.size"), i => anns.text_at("complaints.{i}.status"))
+    expect statuses == ["open"] or statuses == ["open", "resolved"]
+
+    his = bo.get("/my/complaints/{bos}")
+    has_said_yes = his.int_at("answers.size") == 1
+    expect has_said_yes or replies[1].end is not :status(200)
+    expect his.text_at("status") == if has_said_yes { "working_again" } else { "open" }
+  })
+}

@@ -95,6 +95,18 @@ pub State is saved_state.Stored {
       rightly_closed,
     )
 
+    // A merged incident isn't closed, and a split may open it.
+    stays_closed = incidents.all_changes(before.incidents, (key, was, now) => {
+      (earlier, incident) = (was else return true, now else return true)
+      if earlier.ended_at is none or earlier.is_merged() { return true }
+      incident == earlier
+        or (before.resolutions.get(key) is some(resolution)
+          and tx.now - resolution.at < 24h
+          and not resolutions.has(key))
+    })
+
+    tx.guard_rule("a closed incident opens only when its resolve is undone", stays_closed)
+
     own_resolutions =
       resolutions.all_changes(before.resolutions, (key, _, _) => after.is_run_by(key.0, tx.user_id))
     tx.guard_rule("only its superintendent resolves or reopens an incident", own_resolutions)

@@ -185,6 +185,24 @@ test "only he opens a complaint again, within 24 hours of the resolve that close
   expect found == if is_allowed { "" } else { closing_rule }
 }
 
+test "a closed incident opens only by using up a resolve that's under 24 hours old" {
+  (age, is_used_up) = (each<Duration?>(none, some(24h - 1ms), some(24h)), each(false, true))
+  var before = sample()
+  before.incidents.put(("b", "j"), Incident { opened_at: Moment.epoch(), ended_at: Moment.epoch() })
+  if age is some(ago) {
+    before.resolutions.put(("b", "j"), Resolution { at: Moment.epoch() - ago, complaints: Set() })
+  }
+
+  var after = copy before, tx = saved_state.fake_tx("sam", Moment.epoch())
+  after.incidents.put(("b", "j"), Incident { opened_at: Moment.epoch() })
+  if is_used_up { after.resolutions.remove(("b", "j")) }
+  saved_state.run_rules(before, after, edit tx)
+  found = if tx.broken_rule is some(broken) { "{broken.text()}" } else { "" }
+  is_allowed = age == some(24h - 1ms) and is_used_up
+  expect found
+    == if is_allowed { "" } else { "a closed incident opens only when its resolve is undone" }
+}
+
 test "only its superintendent resolves or reopens an incident" {
   (user_id, rule) =
     each(("sam", ""), ("ann", "only its superintendent resolves or reopens an incident"))
