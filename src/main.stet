@@ -16,7 +16,9 @@ import ./routes/incidents
 import ./routes/privacy
 import ./routes/tenants
 import ./routes/volunteers
-import ./state/state { BuildingKey, database, review_after_upgrade, review_when_due }
+import ./state/state {
+  BuildingKey, database, record_old_resolves, review_after_upgrade, review_when_due,
+}
 
 fn add_routes(edit router: http.Router<Text>) {
   accounts.add_routes(edit router)
@@ -48,6 +50,7 @@ pub fn main() {
   // Check the settings first, since opening the data may upgrade it, and that can't be undone.
   http_config.validate(host)
   with saved_state.Store = database.open(), settings.Given = settings.give(key) {
+    record_old_resolves()
     review_after_upgrade()
     cores.each(config.core_count(port), _ => {
       http.serve(

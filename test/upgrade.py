@@ -33,7 +33,8 @@ def expect_findings(token, building, expected):
 
 shutil.copytree(os.path.join(os.path.dirname(__file__), "old_data"), "data")
 
-# The second start reads what the first has upgraded, and repairs an old incident for the third.
+# The second start reads what the first has upgraded, and repairs and resolves an old incident for the
+# third to reopen.
 for start in range(3):
     server = subprocess.Popen([os.environ["PROGRAM"]], stdout=subprocess.PIPE, stderr=open("log", "a"))
     try:
@@ -49,7 +50,10 @@ for start in range(3):
         if start == 1:
             outage = call(sam, "GET", f"{first}/incidents")["incidents"][0]["id"]
             call(sam, "POST", f"{first}/incidents/{outage}/repair", {"part": "main"})
+            call(sam, "POST", f"{first}/incidents/{outage}/resolve", {"part": "main", "cause": "recovering"})
         if start == 2:
+            expect_findings(sam, first, [("unknown", None, ["2B"])])
+            call(sam, "POST", f"{first}/incidents/{outage}/reopen")
             expect_findings(sam, first, [("unknown", None, ["2B"]), ("recovering", "main", ["1A", "1B", "2A"])])
     finally:
         server.kill()

@@ -20,6 +20,7 @@ pub State is saved_state.Stored {
       resolutions,
       reviews: _,
       triaged_by: _,
+      has_old_resolves,
     } = after
 
     keeps_superintendent = buildings.all_changes(before.buildings, (_, was, now) => {
@@ -107,8 +108,12 @@ pub State is saved_state.Stored {
 
     tx.guard_rule("a closed incident opens only when its resolve is undone", stays_closed)
 
-    own_resolutions =
-      resolutions.all_changes(before.resolutions, (key, _, _) => after.is_run_by(key.0, tx.user_id))
+    is_upgrade = has_old_resolves and not before.has_old_resolves
+    own_resolutions = is_upgrade
+      or resolutions.all_changes(
+        before.resolutions,
+        (key, _, _) => after.is_run_by(key.0, tx.user_id),
+      )
     tx.guard_rule("only its superintendent resolves or reopens an incident", own_resolutions)
 
     // Reports go only with their apartment, when a plan drops it.

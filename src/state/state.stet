@@ -60,6 +60,9 @@ pub type State {
 
   // The version of the diagnosis that the open incidents follow.
   triaged_by: Int = 0,
+
+  // Whether `resolutions` has been filled in for the releases that didn't keep it.
+  has_old_resolves: Bool = false,
 }
 
 pub State is store.Tables
