@@ -2,7 +2,8 @@
 """Runs the largest plan that the limits allow through the built server, and prints how long it took.
 
 The parts form one long chain, and every tap is at its far end, so each part feeds every tap.
-Then half of them become risers, each with a fault of its own. Both kinds are then repaired.
+Then half of them become risers, each with a fault of its own. Both kinds are then repaired,
+and an outage and a recovery are resolved and reopened.
 TENANTS says how many apartments complain about all four services. slow/full_building.sh fills them all.
 """
 import http.client
@@ -138,6 +139,11 @@ try:
     call("resolve", sam, "POST", f"{path}/resolve", {"part": part(499)})
     assert rounds()["incidents"] == []
 
+    server = restart(server)
+    call("reopen", sam, "POST", f"{path}/reopen")
+    assert rounds()["incidents"] == [incident]
+    call("resolve", sam, "POST", f"{path}/resolve", {"part": part(499)})
+
     # In the next outage, each tenant says that one service is back and another isn't.
     complaints = [
         [call("report", tenant, "POST", f"{at}/my/reports", {"service": s, "level": "out"})["complaint"]["id"] for s in SERVICES]
@@ -154,6 +160,8 @@ try:
     assert recovery["apartments"] == recovery["back"] == recovery["not_back"] and len(recovery["back"]) == len(others)
     call("resolve a recovery", sam, "POST", f"{path}/resolve", {"part": part(499), "cause": "recovering"})
     assert [it["cause"] for it in rounds()["incidents"]] == ["local"] * len(others)
+    call("reopen a recovery", sam, "POST", f"{path}/reopen")
+    assert rounds()["incidents"][-1] == recovery
 
     server.terminate()
     assert server.wait(30) == 0, "the server didn't stop cleanly"
