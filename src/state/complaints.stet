@@ -318,6 +318,8 @@ fn State.take_back_sightings(edit self, tap: (Text, Text, Text), now: Moment) {
 }
 
 fn State.close_complaint(edit self, key: (Text, Text), status: Status) {
+  proved require status is :working_again
+    or @complaints.row(key)?.status is not some(:working_again)
   claim if status is not :open { @follows_from(old self, key.0) }
 
   _ = @complaints.update(key, complaint => { complaint.status = status })
@@ -325,18 +327,19 @@ fn State.close_complaint(edit self, key: (Text, Text), status: Status) {
 
 fn State.close_complaints(edit self, building: Str, keys: [(Text, Text)], status: Status) {
   proved require status is not :open and every key in keys { key.0 == building }
+  proved require every key in keys { @complaints.row(key)?.status is not some(:working_again) }
   claim @follows_from(old self, building)
-  claim @has_closed(old self, keys, status)
+  claim @has_given_status(old self, keys, status)
 
   for done, key in keys {
-    invariant @has_closed(old self, keys[..done], status)
+    invariant @has_given_status(old self, keys[..done], status)
 
     @close_complaint(key, status)
   }
 }
 
 // These have that status, and nothing else about any complaint has changed.
-spec fn State.has_closed(self, before: State, keys: [(Text, Text)], status: Status) -> Bool {
+spec fn State.has_given_status(self, before: State, keys: [(Text, Text)], status: Status) -> Bool {
   every key: (Text, Text) {
     if keys.has(key) and before.complaints.row(key) is some(was) {
       @complaints.row(key) == some(Complaint { ..was, status })

@@ -147,6 +147,11 @@ spec fn State.follows_from(self, before: State, building: Str) -> Bool {
     and (every key: (Text, Text) {
       before.complaints.row(key) is none or @complaints.row(key) is not none
     })
+    and (every key: (Text, Text) {
+      if before.complaints.row(key)?.status is some(:working_again) {
+        @complaints.row(key)?.status is some(:working_again)
+      }
+    })
     and if before.files_every_complaint() { @files_every_complaint() }
 }
 

@@ -9,6 +9,39 @@ data Resolution { at: Moment, complaints: Set<Text> }
 // Opens the incident, and the complaints that its resolve closed. Triage then treats them like any
 // others, but not as new reports.
 pub fn State.reopen(edit self, edit tx: Tx, superintendent: Superintendent, id: Str) {
+  claim if succeeds { @is_triaged(old self, superintendent.building, tx.now) }
+  claim if (old self).open_complaints_have_tenants() { @open_complaints_have_tenants() }
+
+  // He has 24 hours, and one undo, for each resolve that closed an incident.
+  spec undone = (old @resolutions).row((superintendent.building, id))
+  claim succeeds
+    == ((old @incidents).row((superintendent.building, id)) is not none
+      and undone is some(resolution)
+      and tx.now - resolution.at < 24h)
+  claim if succeeds { @resolutions.row((superintendent.building, id)) is none }
+  claim if fails { identical(self, old self) }
+
+  // No complaint is closed, and none is reworded. It isn't a report.
+  claim every other: (Text, Text) {
+    if (old @complaints).row(other) is some(was) {
+      @complaints.row(other) is some(complaint)
+        and complaint.words() == was.words()
+        and (complaint.status is :open or complaint.status == was.status)
+    }
+  }
+
+  claim identical(@working, old @working) and identical(@tenancies, old @tenancies)
+
+  // Just the complaints that the resolve closed are opened, apart from those that can't be.
+  claim if succeeds and undone is some(resolution) {
+    every other: (Text, Text) {
+      if (old @complaints).row(other) is some(was) and was.status is not :open {
+        (@complaints.row(other)?.status == some(Status.open))
+          == (old self).is_to_reopen(other, (superintendent.building, id), resolution)
+      }
+    }
+  }
+
   key = (superintendent.building, Text(id))
   incident = error.found(@incidents.get(key))
   resolution = @resolutions.get(key)
@@ -17,30 +50,71 @@ pub fn State.reopen(edit self, edit tx: Tx, superintendent: Superintendent, id: 
     fail error.conflict("That incident was resolved 24 hours ago or more.", code: "too_late")
   }
 
+  reopened = @complaints_to_reopen(key, resolution)
   @resolutions.remove(key)
   @incidents.put(key, Incident { ..incident, ended_at: none })
-  for complaint in @complaints_to_reopen(key, resolution) {
+  for done, complaint in reopened {
+    invariant @has_given_status(old self, reopened[..done], :open)
+
     _ = @complaints.update(complaint, it => { it.status = :open })
   }
 
   @triage(edit tx, superintendent.building)
 }
 
-// One stays closed if a newer one has taken its place, or its tenant can no longer answer for it.
 fn State.complaints_to_reopen(
   self,
   incident: (Text, Text),
   resolution: Resolution,
 ) -> List<(Text, Text)> {
-  rows = @complaints.all_with_key(it => it.incident, incident).to_list()
-  rows.filter_map(((key, complaint)) => {
-    tap = (key.0, complaint.apartment, complaint.service.name)
-    may_open = resolution.complaints.has(key.1)
-      and complaint.status is :resolved
-      and @complaints.find(it => it.open, tap) is none
-      and @is_home_of(key.0, complaint.apartment, complaint.tenant)
-    if may_open { some(key) } else { none }
-  })
+  claim every key: (Text, Text) { result.has(key) == @is_to_reopen(key, incident, resolution) }
+
+  var found = List<(Text, Text)>()
+  keys = @complaints.all_with_key(it => it.incident, incident).keys()
+  for done, key in keys {
+    invariant every other: (Text, Text) {
+      found.has(other) == (keys[..done].has(other) and @is_to_reopen(other, incident, resolution))
+    }
+
+    complaint = @complaints.get(key) else panic("the index has just found it")
+    is_undone = resolution.complaints.has(key.1) and complaint.status is :resolved
+    if is_undone and @has_room_for(key.0, complaint) { found.push(key) }
+  }
+
+  found
+}
+
+// A complaint stays closed if its tenant can no longer answer for it, or another has taken its
+// place.
+fn State.has_room_for(self, building: Str, complaint: Complaint) -> Bool {
+  claim result == @could_be_open(building, complaint)
+
+  tap = (Text(building), complaint.apartment, Text(complaint.service.name))
+  @is_home_of(building, complaint.apartment, complaint.tenant)
+    and @complaints.find(it => it.open, tap) is none
+}
+
+spec fn State.is_to_reopen(
+  self,
+  key: (Text, Text),
+  incident: (Text, Text),
+  resolution: Resolution,
+) -> Bool {
+  @complaints.row(key) is some(complaint)
+    and (key.0, complaint.incident) == incident
+    and resolution.complaints.has(key.1)
+    and complaint.status is :resolved
+    and @could_be_open(key.0, complaint)
+}
+
+spec fn State.could_be_open(self, building: Str, complaint: Complaint) -> Bool {
+  @tenancies.row((building, complaint.apartment))?.user_id == some(complaint.tenant)
+    and not any id: Text {
+      @complaints.row((building, id)) is some(other)
+        and other.status is :open
+        and other.apartment == complaint.apartment
+        and other.service == complaint.service
+    }
 }
 
 // Call this before serving, so that a resolve from just before an upgrade can be undone too.

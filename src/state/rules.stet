@@ -75,6 +75,14 @@ pub State is saved_state.Stored {
 
     tx.guard_rule("only its tenant speaks for an apartment", own_reports and own_complaints)
 
+    own_closings_stand = complaints.all_changes(before.complaints, (_, was, now) => {
+      was?.status is not some(:working_again) or now?.status is some(:working_again)
+    })
+
+    kept_own_closings_stand =
+      tx.keeps_rule("a complaint that its tenant closed is never opened again", own_closings_stand)
+    proved require kept_own_closings_stand
+
     // To its tenant, a complaint that's wrongly closed is as good as lost.
     rightly_closed = complaints.all_changes(before.complaints, (key, was, now) => {
       complaint = now else return true

@@ -181,8 +181,11 @@ test "only he opens a complaint again, within 24 hours of the resolve that close
   after.complaints.put(("b", "c"), cold_shower())
   saved_state.run_rules(before, after, edit tx)
   found = if tx.broken_rule is some(broken) { "{broken.text()}" } else { "" }
-  is_allowed = user_id == "sam" and age < 24h and status is :resolved and listed == "c"
-  expect found == if is_allowed { "" } else { closing_rule }
+  expect found == match status {
+    :working_again => "a complaint that its tenant closed is never opened again"
+    :resolved if user_id == "sam" and age < 24h and listed == "c" => ""
+    else => closing_rule
+  }
 }
 
 test "a closed incident opens only by using up a resolve that's under 24 hours old" {

@@ -86,7 +86,10 @@ pub fn State.remove_tenant(edit self, edit tx: Tx, superintendent: Superintenden
 }
 
 fn State.open_complaints_at(self, home: (Text, Text)) -> List<(Text, Text)> {
-  claim every key in result { key.0 == home.0 }
+  claim every key in result {
+    key.0 == home.0 and @complaints.row(key)?.status is some(:open)
+  }
+
   claim every id: Text {
     if @complaints.row((home.0, id)) is some(complaint)
         and complaint.status is :open

@@ -34,6 +34,22 @@ pub fn State.resolve(
     }
   }
 
+  // Unless it spares any, it records when it closed them, and which, for `reopen`.
+  claim if (old self).spares_any((superintendent.building, id), cause) {
+    identical(@resolutions, old @resolutions)
+  }
+
+  claim if succeeds and not (old self).spares_any((superintendent.building, id), cause) {
+    @resolutions.row((superintendent.building, id)) is some(resolution)
+      and resolution.at == tx.now
+      and every other: Text {
+        resolution.complaints.has(other)
+          == ((old @complaints).row((superintendent.building, other)) is some(was)
+            and was.incident == id
+            and was.status is :open)
+      }
+  }
+
   key = (superintendent.building, Text(id))
   incident = @incident_as_read(key, part)
   if cause is some(sent) and sent != cause_name(incident.blame) {
@@ -41,22 +57,42 @@ pub fn State.resolve(
   }
 
   open = @complaints.all_with_key(it => it.open_in_incident, key).keys()
-  var closed = copy open
-  if cause is some(:recovering) {
-    said_no = @recovery_of(key).said_no
-    closed.retain(complaint => not said_no.has(complaint.1))
-  }
+  spared = if cause is some(:recovering) { @recovery_of(key).said_no } else { Set<Text>() }
+  closed = open.filter(complaint => not spared.has(complaint.1))
 
   // Any that are spared have to leave, and keep the incident open or have it merged. Otherwise it
   // closes, and any recovery is left as it was, in case he reopens it.
-  if closed.size < open.size {
+  if open.any(complaint => spared.has(complaint.1)) {
     @call_off_recovery(key)
   } else {
     @resolutions.put(key, Resolution { at: tx.now, complaints: Set.of(closed.map(it => it.1)) })
   }
 
+  prove every complaint in open {
+    complaint.0 == key.0
+      and @complaints.row((key.0, complaint.1)) is some(row)
+      and row.incident == id
+      and row.status is :open
+  }
+
+  prove open.any(complaint => spared.has(complaint.1)) == (old self).spares_any(key, cause)
+  prove if not (old self).spares_any(key, cause) {
+    every other: Text {
+      Set.of(closed.map(it => it.1)).has(other) == open.has((key.0, other))
+    }
+  }
+
   @close_complaints(superintendent.building, closed, :resolved)
   @triage(edit tx, superintendent.building)
+}
+
+spec fn State.spares_any(self, incident: (Text, Text), cause: CauseName?) -> Bool {
+  cause is some(:recovering) and any id: Text {
+    @complaints.row((incident.0, id)) is some(complaint)
+      and complaint.incident == incident.1
+      and complaint.status is :open
+      and @has_said_no((incident.0, id), incident.1)
+  }
 }
 
 // Returns the incident, if it's still open and has the part that he read.
