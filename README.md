@@ -55,6 +55,9 @@ api $sam GET $incident              # … "apartments":["1A"], … "back":["1B"]
 
 # 1A is now being asked `is_it_back`. If she hasn't said no, this closes her complaint.
 api $sam POST $incident/resolve '{"part": "boiler", "cause": "recovering"}'
+
+# If that was too hasty, he has 24 hours to undo it. She's then asked again.
+api $sam POST $incident/reopen
 ```
 
 ## The API
@@ -79,6 +82,7 @@ first, and takes `?limit=` and `?from=`, which is the last page's `next`.
 | `GET /incidents/ID` | One incident, even if it's `merged` or `closed`, and the parts to `also_suspect`. A split may open a merged one again |
 | `POST /incidents/ID/repair` `{part, back_in_minutes}` | Starts it recovering, or sets a new due time. The minutes are 0 (the default) to 1,440. If `part` isn't the one that it shows, you get 409 |
 | `POST /incidents/ID/resolve` `{part, cause}` | Closes its complaints. Send the `part` that it showed, if any, and its `cause` if you like. If either has changed, you get 409. The cause `recovering` never closes a complaint that has answered no since your last repair of it |
+| `POST /incidents/ID/reopen` | Undoes the `resolve` that closed it, and needs no body. You get 409 at 24 hours or later, or if it's open, merged or closed in another way. A complaint stays `resolved` if its tenant has gone, or has another open for that service |
 | `POST /inspections` `{part, is_working}` | Says that a part is delivering full service. `false` withdraws that part's findings that are under 30 minutes old, and ends its recoveries |
 | `GET /complaints` | Every complaint, with its answers and its incident. `?incident=ID` narrows it |
 
@@ -164,9 +168,23 @@ the parts that feed it.**
   an open incident, with the part and any cause that it shows, closes its open complaints and no others.
   The one exception is a "no" that's on record, as below.
 - Checked: the first sentence, and that no incident is removed. A complaint is closed only by its
-  tenant or the superintendent, and never changes after that.
+  tenant or the superintendent, and never changes after that, unless he undoes its resolve.
 - Only tested: which incident carries on, the record of merges and splits, that repeating them doesn't
   go on saving incidents, and the superintendent's lists of complaints.
+
+**If I closed my complaint by saying that it works, nobody opens it again.**
+- Proved, for every route and job: a complaint that's `working_again` stays so.
+- Checked: the same.
+
+**Reopening undoes one resolve, and never closes a complaint.**
+- Proved: a resolve that spares no "no" records its time and the complaints that it closes. Reopening
+  works just when the incident has such a record that's under 24 hours old, and uses it up. It opens just
+  the incident's `resolved` complaints on that record whose tenant still lives there, and has none open for
+  that service. It closes no complaint, and changes no symptom, time, answer or report of working service.
+  A refusal changes nothing.
+- Checked: a closed complaint or incident opens only by such a record, and only for the superintendent.
+- Only tested: that an incident has a record only while that resolve has it closed, that it opens with
+  the same id, that its recovery goes on, and the records that are made for an older release's resolves.
 
 **Resolving one apartment's fault never closes a neighbor's complaint.**
 - Only tested: that an incident with no part is always about the same complaint.
@@ -226,6 +244,6 @@ and places the open complaints by today's rules, is only tested, by test/upgrade
 Tests also run generated buildings and histories against a plain model, and complaints that arrive
 together through crashes and disk faults. The histories have reports, answers about other outlets,
 shutoffs and the other tap, inspections and their withdrawal, repairs, answers to `is_it_back`,
-resolutions, new plans, and tenants who are removed and replaced. test/largest.py runs the largest plan,
-and slow/full_building.sh runs it with 4,000 open complaints, where the slowest request has taken 100 to
-250 ms, depending on the machine.
+resolutions and their undoing, new plans, and tenants who are removed and replaced. test/largest.py runs
+the largest plan, and slow/full_building.sh runs it with 4,000 open complaints, where the slowest request
+has taken 100 to 250 ms, depending on the machine.
