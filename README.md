@@ -81,7 +81,7 @@ first, and takes `?limit=` and `?from=`, which is the last page's `next`.
 | `GET /incidents` | The part to `visit_first`, and the open incidents in order. A `cause` is `outage`, `partial`, `unknown`, `local` or `recovering` |
 | `GET /incidents/ID` | One incident, even if it's `merged` or `closed`, and the parts to `also_suspect`. A split may open a merged one again |
 | `POST /incidents/ID/repair` `{part, back_in_minutes}` | Starts it recovering, or sets a new due time. The minutes are 0 (the default) to 1,440. If `part` isn't the one that it shows, you get 409 |
-| `POST /incidents/ID/resolve` `{part, cause}` | Closes its complaints. Send the `part` that it showed, if any, and its `cause` if you like. If either has changed, you get 409. The cause `recovering` never closes a complaint that has answered no since your last repair of it |
+| `POST /incidents/ID/resolve` `{part, cause}` | Closes its complaints. Send the `part` that it showed, if any, and its `cause` if you like. If either has changed, you get 409. The cause `recovering` spares a complaint whose tenant was asked `is_it_back` in this incident and said no, since your last repair of it |
 | `POST /incidents/ID/reopen` | Undoes the `resolve` that closed it, and needs no body. You get 409 at 24 hours or later, or if it's open, merged or closed in another way. A complaint stays `resolved` if its tenant has gone, or has another open for that service |
 | `POST /inspections` `{part, is_working}` | Says that a part is delivering full service. `false` withdraws that part's findings that are under 30 minutes old, and ends its recoveries |
 | `GET /complaints` | Every complaint, with its answers and its incident. `?incident=ID` narrows it |
@@ -125,16 +125,20 @@ A rule that's *checked* is tested by the store at every change, which saves noth
 *Downstream* means by any chain of links in the saved plan. A recovering incident blames no part, and
 a complaint that waits in one isn't *on* its part.
 
+A report or an inspection is *fresh* for 30 minutes, and after that it has *stood*. While it's fresh it
+can be taken back, and then it counts for none of these rules. A tenant takes back a report of working
+service by reporting trouble, or by answering "no" or "skip" about another outlet.
+
 **No total outage is blamed on a part with a fresh report of service downstream.**
 - Proved, for every route and job: no open incident blames a total outage on a part that has a fresh
   working report, inspection or report of weak service downstream. No open complaint of no service is on
   a part with a fresh working report or inspection downstream, even as a partial fault. That's about
   the saved rows, so it covers gathering the evidence, the diagnosis and saving the result. The
-  superintendent's rounds have all of the open incidents and no others, as they were saved.
-- Checked: the same of the saved rows, by code that shares no logic with the diagnosis.
+  superintendent's list has all of the open incidents and no others, as they were saved.
+- Checked: those two rules on blame, by code that shares no logic with the diagnosis.
 - Only tested: that a saved report of weak service outlasts its complaint, that a part that has really
   failed is found, that the saved blame is on a part that feeds the apartment, the order of visits,
-  and turning the rounds into a reply.
+  and turning his list into a reply.
 
 **A report or an inspection that has stood for 30 minutes keeps earlier complaints of no service off
 the parts that feed it.**
@@ -144,7 +148,7 @@ the parts that feed it.**
   minutes old. No route or job takes back a report or a finding that has stood, unless a plan drops
   its apartment or part. None leaves an open complaint of no service on a part with a later report or
   inspection downstream.
-- Checked: those last two.
+- Checked: that nothing that has stood is taken back, and that no such complaint is on such a part.
 - Only tested: that "no" or "skip" about another outlet takes a fresh report back.
 
 **He's never sent to a shared part for one apartment.**
@@ -166,25 +170,28 @@ the parts that feed it.**
   complaint, unless they're at the day's limit or the store refuses the change. The grouping puts two
   complaints together just when the same part is blamed, or they wait in the same incident. Resolving
   an open incident, with the part and any cause that it shows, closes its open complaints and no others.
-  The one exception is a "no" that's on record, as below.
-- Checked: the first sentence, and that no incident is removed. A complaint is closed only by its
-  tenant or the superintendent, and never changes after that, unless he undoes its resolve.
+  The one exception is a tenant who has said that it isn't back, as below.
+- Checked: no complaint or incident is removed, and an open complaint's incident is open. A complaint is
+  closed only by its tenant or the superintendent, and never changes after that, unless he undoes its resolve.
 - Only tested: which incident carries on, the record of merges and splits, that repeating them doesn't
   go on saving incidents, and the superintendent's lists of complaints.
 
 **If I closed my complaint by saying that it works, nobody opens it again.**
 - Proved, for every route and job: a complaint that's `working_again` stays so.
 - Checked: the same.
+- Not covered: if he resolved my complaint first, he can reopen it, even if I've since said that it works.
 
 **Reopening undoes one resolve, and never closes a complaint.**
-- Proved: a resolve that spares no "no" records its time and the complaints that it closes. Reopening
-  works just when the incident has such a record that's under 24 hours old, and uses it up. It opens just
-  the incident's `resolved` complaints on that record whose tenant still lives there, and has none open for
-  that service. It closes no complaint, and changes no symptom, time, answer or report of working service.
-  A refusal changes nothing.
+- Proved: a resolve that closes all of an incident's open complaints records which they were, and when.
+  Reopening works just when the incident has such a record that's under 24 hours old, and uses it up. It
+  opens just those complaints, apart from any whose tenant has gone or has another open for that service.
+  It closes no complaint, and changes no symptom, time, answer or report of working service. A refusal
+  changes nothing.
 - Checked: a closed complaint or incident opens only by such a record, and only for the superintendent.
-- Only tested: that an incident has a record only while that resolve has it closed, that it opens with
-  the same id, that its recovery goes on, and the records that are made for an older release's resolves.
+- Only tested: that the record is kept until he uses it, and that only an incident closed by a resolve has
+  one. Also that the incident opens with the same id, that its recovery goes on, and undoing a resolve
+  from an older release.
+- Not covered: a resolve that leaves a complaint open, because its tenant said no, can't be undone.
 
 **Resolving one apartment's fault never closes a neighbor's complaint.**
 - Only tested: that an incident with no part is always about the same complaint.
@@ -194,8 +201,11 @@ complaint, unless he has since recorded another repair.**
 - Proved: a "no" from a tenant who's being asked goes on that incident's record. No route or job takes it
   off, except at the moment that a repair of that incident is recorded. Resolving with the cause
   `recovering` is refused if the incident isn't, and otherwise closes no complaint that's on its record.
-- Checked: the second sentence, and that only the superintendent records a repair.
+- Checked: only a repair takes a "no" off the record, and only the superintendent records a repair.
 - Only tested: that the complaint leaves, and where it goes.
+- Not covered: my "no" counts only in the incident that asked me. If a merge or a split moves my complaint
+  to another, resolving that one's recovery closes it, even for the same part and with no new repair
+  (bug 1 in REVIEWS.md). Nor does a "no" count before I'm asked, or reporting the trouble again.
 
 **A waiting complaint never sends him anywhere, and neither a repair nor time closes it.**
 - Proved: the diagnosis puts a complaint that it's told is waiting on no part, so it isn't one of the two
@@ -207,15 +217,15 @@ complaint, unless he has since recorded another repair.**
 **Tenants never see a neighbor's answers.**
 - Proved: take any two states that share just one tenant's own tenancies and complaints. Reading a
   complaint or their home, reporting, answering and volunteering get the same reply or refusal in
-  both, apart from the verdict, `back_at`, which question is asked and which tap is to be tried. A
-  `back_at` is always the time in the recorded repair, and never that of a neighbor's report. Their list
-  shows each complaint as reading it would. An open complaint is always its apartment's present
-  tenant's.
+  both, apart from the verdict, `back_at`, which question is asked and which tap is to be tried. The
+  function that picks a tenant's `back_at` gives only the time in the recorded repair. Their list shows
+  each complaint as reading it would. An open complaint is always its apartment's present tenant's.
 - Checked: nobody else changes what a tenant's complaint says.
 - Only tested: the pages and cursors of that list, the id in the reply to a report, `GET /buildings`,
-  headers, that one request leaves nothing of a neighbor's in a tenant's rows for the next, and that
-  each handler sends just the reply that's proved. Pairs of servers that differ in a neighbor's
-  complaints, answers, working reports, volunteering or times have to reply alike, byte for byte.
+  headers, that the reply has the `back_at` that was picked, that one request leaves nothing of a
+  neighbor's in a tenant's rows for the next, and that each handler sends just the reply that's proved.
+  Pairs of servers that differ in a neighbor's complaints, answers, working reports, volunteering or
+  times have to reply alike, byte for byte.
 - Neither: how long a reply takes. What the verdict, the question and the tap may give away isn't limited.
 
 **Only the right people see or change a building.**
