@@ -87,3 +87,60 @@ Each of these follows NOTES.md or README.md, was seen, and could hurt someone.
 
 I didn't try the limits on a wrong clock, a resident superintendent or the time of a reply, which you've
 already accepted.
+
+## 2027-01-07, of 4e2d663
+
+A second look at the same code, in the same building. **I found no new bug.** The two above are still open.
+
+### For the owner to decide
+
+Each of these was seen, and could hurt someone. NOTES.md allows them, though the last is a close call.
+
+1. **Renaming a part forgets what he knew of it.** On Monday 1A is out, and he finds riser A working. On
+   Tuesday the other five are out, and 1A is still `local`. He saves the plan with "riser A" called "east
+   riser", and 1A joins the boiler's outage, where a resolve would close her unmended. Likewise, changing
+   "boiler" to "Boiler" during a repair of 600 minutes ends the recovery, and sends him back there. Both
+   get 204 and no warning. Should a plan be able to rename a part?
+2. **One old weak complaint hides a failing pump.** On Monday 1A is weak, and he finds riser A working. On
+   Tuesday 2A, 3A, 2B and 3B are weak, and then 1B reports working. He's sent to a `partial` fault of each
+   riser. Without Monday's complaint it's the boiler, by four to one. Should an inspection overrule just the
+   complaints that came before it?
+3. **A tenant who said no isn't asked after his second repair.** All six are out, he records a repair, and
+   1A says no. He records another, and 1B says yes. The other four are asked `is_it_back`, but 1A is asked
+   about another tap. She says that it's normal, since her water is back. Her complaint stays open, and he's
+   shown a `local` fault that isn't there.
+4. **A fault upstream of a recovery sends him to a healthy part.** 1A and 2A are out, and he records a
+   repair of riser A with 600 minutes. The boiler fails, and the other four report out. 3A waits, and he's
+   sent to an `outage` of riser B. README.md's limit names only a second fault downstream.
+5. **A complaint never gets too old to count.** 1A is out, and nobody says anything for three weeks. Then 1B
+   is out. She's told `shared`, and he's sent to an `outage` of the boiler. SPEC.md speaks of "recent answers".
+6. **A small correction of the clock can clear a real outage for good.** 3A reports working, the clock steps
+   back 30 seconds, and 10 seconds later 1A and 2A report out. An hour later both are still `local`. A report
+   and a complaint in the same millisecond tie in the same way. You accepted the limit on a wrong clock, but
+   README.md's example is a whole day.
+7. **A volunteer isn't asked about a new outage that joins an old complaint.** On Monday 1A is out, and
+   3B, who volunteers, reports working. On Tuesday 2A and 3A are out. He's sent to riser A with nothing in
+   `also_suspect`, and 3B isn't asked, though nobody has seen the boiler work for a day. NOTES.md has her
+   asked "until someone clears it". Should Monday's report count as that?
+
+### What else I tried, and found nothing
+
+- Upgrades straight from four older releases (fea9390, 489a399, 8a1887e and ce779e0), with 80 generated
+  buildings each, and then 12,800 more random steps. Every complaint came through as it was, and verdicts,
+  incidents and pages agreed after each step. Each old release then refuses the upgraded data.
+- Six tenants and three of his requests at once, with removals, moves in, new plans, repairs and reopenings.
+  In about 39,000 replies, through 80 kills and retries by idempotency key, no accepted complaint was lost,
+  none that its tenant closed opened again, and nothing got a 5xx.
+- The largest building on the real clock. Its 3,996 complaints merged within a second of an inspection going
+  stale. With 48 callers polling it and reporting, every request succeeded, and another building's reports
+  took under a second.
+- A simulated full disk while a review is due. Reports get 507, and the blame catches up once there's room.
+  Also a server that's down as a recovery lapses, and a clock set back an hour during a recovery.
+- Filling a 64 MB server. A stranger's 4,300 logins and logouts saved no idempotency keys. Two tenants' 137,000
+  keys got them 507, but another building's reports still worked, and so did removing them.
+- A `BUILDING_KEY` that's a space, ends in a newline, isn't UTF-8, or reads as `null` or a number.
+- README.md's two examples as written, odd queries, cursors and bodies, a superintendent who is a tenant of his
+  own building and of another, and a tenant who changes apartment before a reopening.
+- The largest plan with 80-byte Cyrillic names. It's taken as UTF-8, and gets 413 if they're all `\u` escapes.
+
+I didn't try what the time of a reply gives away.
