@@ -1240,3 +1240,69 @@ test "a resolve that spared a no can't be undone, even with a later one" {
     expect ["3A", "1B", "2B"].all(it => people[it].is_told() == "resolved")
   })
 }
+
+// All six are out at 9:00, the boiler is repaired at 9:10, and at 9:15 1A says that it's back.
+fn mended_for_a_while(sam: Person) -> Map<Text, Sufferer> {
+  people = all_out(sam, all_six)
+  wait(10m)
+  _ = record_repair(sam, first_incident(sam), "boiler")
+  wait(5m)
+  _ = people["1A"].says("yes")
+  people
+}
+
+test "a boiler that fails again is found from its tenants' noes, even after a restart" {
+  with_server(() => {
+    sam = new_superintendent()
+    people = mended_for_a_while(sam)
+    bo = people["2A"]
+    _ = bo.tenant.answer(bo.complaint, "shutoff", "no")
+    wait(45m)
+    _ = people["1A"].tenant.complain()
+    for apartment in all_six[1..] { _ = people[apartment].says("no") }
+    if each(false, true) {
+      power_loss()
+      start([])
+      expect sam.put("/plan", elm_court).status() == 204  // The blame is worked out afresh.
+    }
+
+    expect findings(sam) == ["outage of boiler [1A,1B,2A,2B,3A,3B]"]
+    expect first_visit(sam) == "boiler" and bo.reads().text_at("verdict") == "shared"
+    expect bo.reads().text_at("reported_at").starts_with("2027-03-01T09:00:")
+    expect bo.reads().text_at("answers.0.check") == "shutoff"
+  })
+}
+
+test "a no counts from that moment only if no fresh report shows the part working" {
+  (delay, cause) = each((29m, "local"), (30m, "unknown"))
+  with_server(() => {
+    sam = new_superintendent()
+    bo = mended_for_a_while(sam)["2A"]
+    expected: List<Text> = ["{cause} [2A]", "recovering of boiler [1B,2B,3A,3B]"]
+    wait(delay)
+    _ = bo.says("no")
+    expect findings(sam) == expected.sorted()
+    wait(1h)
+    expect findings(sam) == expected.sorted()
+
+    // She's no longer being asked.
+    _ = bo.says("no")
+    expect findings(sam) == expected.sorted()
+  })
+}
+
+test "once a no counts from that moment, what was cleared before is asked about again" {
+  with_server(() => {
+    sam = new_superintendent()
+    (people, volunteer) = (all_out(sam, ["1A", "2A", "1B"]), sam.new_tenant("3B"))
+    volunteer.volunteer(true)
+    _ = people["1A"].says("yes")
+    wait(45m)
+    bo = people["2A"]
+    _ = bo.says("no")
+    _ = bo.tenant.answer(bo.complaint, "other_outlet", "no")
+    expect bo.is_told() == "unsure, try_cold_water"
+    expect volunteer.get("/my/home").text_at("please_try.service") == "hot_water"
+    expect incident_of(sam, bo.complaint).json_at("also_suspect") == `["riser A","boiler","main"]`
+  })
+}
