@@ -130,7 +130,8 @@ data Grievance {
   tapped: Tapped,
   id: Text,
   is_weak: Bool,
-  at: Moment,
+  reported_at: Moment,
+  at: Moment,  // When it counts from.
   other_outlet_works: Bool = false,
   is_shut_off: Bool = false,
   incident: Text = "",  // Where it was after the last step.
@@ -223,7 +224,7 @@ fn Model.shows_working(self, part: Int, now: Moment) -> Bool {
 // What has become of the complaint, or of its tenant, makes no difference. One that's reopened
 // counts even if it's no longer the latest report.
 fn Model.shows_weak(self, part: Int, now: Moment) -> Bool {
-  @open.any(it => it.is_weak and now - it.at < 30m and @feeds(part, it.apartment, it.tapped))
+  @open.any(it => it.is_weak and now - it.reported_at < 30m and @feeds(part, it.apartment, it.tapped))
     or @trouble.any(((apartment, tapped), (level, at)) => {
       level is :weak and now - at < 30m and @feeds(part, apartment, tapped)
     })
@@ -374,11 +375,13 @@ fn Model.hear_back(edit self, apartment: Int, tapped: Tapped, now: Moment) {
 }
 
 fn Model.hear_not_back(edit self, apartment: Int, tapped: Tapped, now: Moment) {
+  working_parts = all_five.filter(part => @shows_working(part, now))
   edit own = @open.first_where(it => it.apartment == apartment and it.tapped == tapped) else return
   edit mending = @mendings[own.waits_in else return]
   if now < mending.due { return }
   mending.not_back.add(own.id)
   own.waits_in = none
+  if not working_parts.has(mending.part) { own.at = now }
 }
 
 fn Mending.guidance(self, now: Moment) -> Guidance {
@@ -448,6 +451,7 @@ fn Model.note_report(
     tapped,
     id: complaint,
     is_weak: level is :weak,
+    reported_at: now,
     at: now,
     waits_in,
   })
@@ -1069,27 +1073,30 @@ test "a history can use up a tenant's reports for the day" {
   )
 }
 
-// A diagnosis that never blamed anything would pass the tests above.
-test "when one part fails and everyone reports truly, it's found" (
-  shape: Shape,
-  failed: Number,
-  seed: u64,
-) {
-  var world = World(shape), taps = List<(Int, Tapped)>(), rng = random.new(seed)
+fn shuffled_taps(edit rng: random.Rng) -> List<(Int, Tapped)> {
+  var taps = List<(Int, Tapped)>()
   for apartment in 0..5 {
     taps.extend([(apartment, Tapped.hot), (apartment, Tapped.cold)])
   }
 
   rng.shuffle(edit taps)
+  taps
+}
 
+// Everyone reports truly on each tap. Returns the apartments that are affected.
+fn World.break_part(edit self, shape: Shape, failed: Int, edit rng: random.Rng) -> Set<Text> {
   var affected = Set<Text>()
-  for (apartment, tapped) in taps {
+  for (apartment, tapped) in shuffled_taps(edit rng) {
     is_out = shape.reaches(failed, shape.supply(apartment, tapped))
-    _ = world.report(apartment, tapped, if is_out { :out } else { :working })
+    _ = @report(apartment, tapped, if is_out { :out } else { :working })
     if is_out { affected.add("{apartment}") }
   }
 
-  rounds = world.state.rounds(sam())
+  affected
+}
+
+fn World.expect_found(self, failed: Int, affected: Set<Text>) {
+  rounds = @state.rounds(sam())
   if affected.size < 2 {
     expect rounds.all(finding => finding.incident.blame.part() is none)
     return
@@ -1099,5 +1106,66 @@ test "when one part fails and everyone reports truly, it's found" (
   expect rounds.size == 1 and rounds[0].apartments == affected.keys().sorted()
   expect rounds[0].incident.blame is :outage(_)
   expect rounds[0].incident.blame == :outage("{failed}")
-    or world.state.other_suspects(sam(), rounds[0], world.now).has("{failed}")
+    or @state.other_suspects(sam(), rounds[0], @now).has("{failed}")
+}
+
+// A diagnosis that never blamed anything would pass the tests above.
+test "when one part fails and everyone reports truly, it's found" (
+  shape: Shape,
+  failed: Number,
+  seed: u64,
+) {
+  var world = World(shape), rng = random.new(seed)
+  affected = world.break_part(shape, failed, edit rng)
+  world.expect_found(failed, affected)
+}
+
+test "when a mended part fails again and everyone answers truly, it's found each time" (
+  shape: Shape,
+  failed: Number,
+  seed: u64,
+) {
+  set_time_limit(120s)
+  var world = World(shape), rng = random.new(seed)
+  affected = world.break_part(shape, failed, edit rng)
+  if affected.size < 2 { return }
+  for _ in 0..2 {
+    outage = world.state.rounds(sam())[0]
+    part = outage.incident.blame.part() else panic("it was found")
+    world.change("sam", (state, tx) => state.repair(edit tx, sam(), outage.id, part, 0))
+    taps = shuffled_taps(edit rng)
+      .filter(((apartment, tapped)) => shape.reaches(failed, shape.supply(apartment, tapped)))
+    for (apartment, tapped) in taps {
+      if rng.below(3) == 0 { _ = world.report(apartment, tapped, :working) }
+    }
+
+    if rng.below(3) == 0 {
+      world.change("sam", (state, tx) => state.inspect(edit tx, sam(), part, true))
+    }
+
+    world.now += 30m
+    for (apartment, tapped) in taps {
+      tap = world.resident(apartment).tap(tapped.service())
+      match world.state.complaints.find(it => it.open, tap) {
+        some((key, _)) => world.answer(apartment, key.1, :is_it_back, :no)
+        none => _ = world.report(apartment, tapped, :out)
+      }
+    }
+
+    world.expect_found(failed, affected)
+  }
+}
+
+// Few histories have a weak complaint that leaves a recovery, beside an outage that it can't join.
+test "a no about weak service isn't a fresh report of it" {
+  var world = World(Shape { links: [(0, 2), (1, 2)], hot: [2, 2, 1, 1, 1], cold: [0; 5] })
+  for apartment in 0..2 { _ = world.report(apartment, :hot, :weak) }
+  id = world.state.rounds(sam())[0].id
+  world.change("sam", (state, tx) => state.repair(edit tx, sam(), id, "2", 0))
+  world.now += 1h
+  for apartment in 2..5 { _ = world.report(apartment, :hot, :out) }
+  for apartment in 3..5 { _ = world.report(apartment, :cold, :out) }
+  world.answer(0, world.listed_for(0)[0], :is_it_back, :no)
+  expect world.state.rounds(sam()).map(it => it.incident.blame)
+    == [:outage("0"), :partial("1"), :recovering("2")]
 }
