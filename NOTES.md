@@ -23,13 +23,14 @@
    in can speak for an apartment.
 5. I'm only asked to try a tap for my neighbors if I volunteered.
 6. If I report no service, and a neighbor's later report that hers works has stood for 30 minutes,
-   nothing she says afterwards puts my complaint on a part that feeds that tap.
+   nothing she says afterwards puts my complaint on a part that feeds that tap. Only my own word does:
+   another report, or a "no" that redates my complaint.
 7. My complaint isn't closed by resolving a fault that the superintendent read as a neighbor's alone.
    While an incident has no part, it only ever has the complaint that it was opened for.
 8. Where a key is set, nobody adds a building without it.
 9. I'm never sent to a shared part unless its incident has open complaints from two or more apartments.
 10. If I report no service, and a later finding that my riser works has stood for 30 minutes, no
-    further inspection puts my complaint on it or on what feeds it.
+    further inspection puts my complaint on it or on what feeds it. Only my own word does, as in rule 6.
 11. If I'm asked whether it's back and say no, resolving that recovery with its `cause` doesn't close
     my complaint, unless he has since recorded another repair.
 12. A waiting complaint never sends the superintendent anywhere, and neither a repair nor the passing
@@ -87,6 +88,10 @@
   complaints don't wait there, so the part may get a second incident.
 - Any open complaint takes "yes", which is a report that it works, and "no". A "no" is saved with the
   other answers, and isn't a report. It moves the complaint only while that's being asked.
+- A "no" also *redates* the complaint if she's being asked, and no fresh report or inspection shows the
+  recovering part working. It then counts as made at that moment, for blame, her questions, volunteers and
+  `also_suspect`. That's settled as she answers, even if the fresh report is later taken back. Its
+  `reported_at` stays, and a weak one isn't a fresh report of weak service.
 - A "no" lasts until his next repair of that incident, even if the recovery that asked ends and another
   begins. She then waits and is asked again, but resolving with `recovering` has her complaint leave.
 - A complaint also leaves if its tenant's checks find it local, or a new plan doesn't have the part feed

@@ -16,7 +16,7 @@ pub data Trouble {
   apartment: Text,
   supply: Int?,  // The part that brings the service to the apartment.
   symptom: Symptom,
-  at: Moment,
+  at: Moment,               // When it counts from.
   is_inside: Bool = false,  // The tenant's own checks found the fault in the apartment.
   waits_in: Text? = none,   // A recovering incident.
 }

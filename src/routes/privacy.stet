@@ -150,7 +150,7 @@ pub fn report_hides_neighbors(
       and b.complaint is some(y) {
     one.complaint_at(building, x.id) is some(saved)
       and other.complaint_at(building, y.id) is some(twin)
-      and saved == Complaint { ..twin, incident: saved.incident }
+      and saved == Complaint { ..twin, redated_at: saved.redated_at, incident: saved.incident }
   }
 
   proof_only(agree(first, second, same_report))

@@ -12,11 +12,15 @@ pub data Complaint {
   apartment: Text,
   service: Service,
   symptom: Symptom,
-  reported_at: Moment,  // When the tenant last reported it.
+  reported_at: Moment,         // When the tenant last reported it.
+  redated_at: Moment? = none,  // When a later "no" had it count afresh. No reply shows this.
   answers: List<Answered> = [],
   status: Status = :open,
   incident: Text,  // A closed complaint stays in the incident that it was closed in.
 }
+
+// It's placed as if it had been made then.
+fn Complaint.counts_from(self) -> Moment { @redated_at else @reported_at }
 
 data ComplaintIndexes {
   open: store.Index<(Text, Text, Text)>,  // building, apartment and service
@@ -127,6 +131,11 @@ pub fn State.answer(edit self, edit tx: Tx, tenant: Tenant, id: Str, check: Chec
   @count_report(tx, tenant)
   complaint.answers.retain(it => it.check != check)
   complaint.answers.push(Answered { check, answer })
+  is_not_back = check is :is_it_back and answer is :no
+  if is_not_back and @may_have_failed_again(tenant.building, complaint, tx.now) {
+    complaint.redated_at = tx.now
+  }
+
   @complaints.put((tenant.building, id), complaint)
   prove @follows_from(old self, tenant.building)
   reported = @act_on(edit tx, tenant, id, complaint, check, answer)
@@ -278,7 +287,14 @@ fn State.report_trouble(
   @add_trouble(tenant.tap(service), symptom, tx.now)
   if @complaints.find(it => it.open, tenant.tap(service)) is some((key, complaint)) {
     // The checks start again, since what they found earlier may no longer be the cause.
-    @complaints.put(key, Complaint { ..complaint, symptom, reported_at: tx.now, answers: [] })
+    @complaints.put(key, Complaint {
+      ..complaint,
+      symptom,
+      reported_at: tx.now,
+      redated_at: none,
+      answers: [],
+    })
+
     @note_not_back(tenant.building, key.1, complaint, is_answer: false, tx.now)
     return key.1
   }
@@ -461,6 +477,7 @@ spec fn Complaint.is_updated(
         and @tenant == (before?.tenant else tenant.user_id)
         and (@symptom is :weak) == (level is :weak)
         and @reported_at == now
+        and @redated_at is none
         and @answers.is_empty()
     }
 }
@@ -479,6 +496,7 @@ pub spec fn State.has_answer(self, before: State, key: (Text, Text), given: Answ
       })
     and complaint == Complaint {
       ..was,
+      redated_at: complaint.redated_at,
       answers: complaint.answers,
       status: complaint.status,
       incident: complaint.incident,

@@ -37,7 +37,7 @@ spec fn State.blames_fairly(self, building: Str, now: Moment) -> Bool {
           and complaint.status is :open
           and complaint.symptom is :out
           and @incidents.row((building, complaint.incident))?.blame.part() is some(part) {
-        @may_have_cut_off(building, part, complaint.reported_at, now)
+        @may_have_cut_off(building, part, complaint.counts_from(), now)
       }
     }
 }
@@ -78,11 +78,11 @@ spec fn State.may_have_cut_off(
   self,
   building: Str,
   part: Str,
-  reported_at: Moment,
+  counts_from: Moment,
   now: Moment,
 ) -> Bool {
   every at: Moment {
-    if at >= reported_at or now - at < 30m { not @has_worked_since(building, part, at) }
+    if at >= counts_from or now - at < 30m { not @has_worked_since(building, part, at) }
   }
 }
 

@@ -55,13 +55,32 @@ fn State.note_not_back(
   is_answer: Bool,
   now: Moment,
 ) {
+  if @part_asked_about(building, complaint, now) is none { return }
+  _ = @recoveries.update((building, complaint.incident), it => {
+    it.not_back.add(id)
+    if is_answer { it.said_no.add(id) }
+  })
+}
+
+// The part that's recovering, if the complaint's tenant is being asked whether it's back.
+fn State.part_asked_about(self, building: Str, complaint: Complaint, now: Moment) -> Text? {
   key = (Text(building), complaint.incident)
-  if @incidents.get(key)?.blame is some(:recovering(_)) and @recovery_of(key).is_due(now) {
-    _ = @recoveries.update(key, it => {
-      it.not_back.add(id)
-      if is_answer { it.said_no.add(id) }
-    })
-  }
+  some(:recovering(part)) = @incidents.get(key)?.blame else return none
+  if @recovery_of(key).is_due(now) { some(part) } else { none }
+}
+
+// Whether its tenant is being asked about a part that nothing fresh shows working.
+fn State.may_have_failed_again(self, building: Str, complaint: Complaint, now: Moment) -> Bool {
+  name = @part_asked_about(building, complaint, now) else return false
+  layout = @layout_of(building)
+  part = layout.number_of(name) else panic("triage follows each new plan")
+  not (@last_working(building, layout, part) is some(at) and diagnosis.is_fresh(at, now))
+}
+
+// The latest report or inspection that shows this part working.
+fn State.last_working(self, building: Str, layout: Layout, part: Int) -> Moment? {
+  working = @working_taps(building, layout) + @working_parts(building, layout)
+  working.filter(it => layout.network.feeds(part, it.part)).map(it => it.at).max()
 }
 
 // The next triage ends it, and has any complaints that are still open leave.

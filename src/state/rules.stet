@@ -305,7 +305,7 @@ fn State.blames_complaints_fairly(self, signs: Signs) -> Bool {
     if complaint.symptom is :weak { return true }
     part = @incidents.get((signs.building, complaint.incident))?.blame.part() else return true
     worked_at = signs.last_working.get(part) else return true
-    worked_at < complaint.reported_at and not signs.is_working(part)
+    worked_at < complaint.counts_from() and not signs.is_working(part)
   })
 }
 

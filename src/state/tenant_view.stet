@@ -77,7 +77,7 @@ fn State.guidance(self, tenant: Tenant, complaint: Complaint, now: Moment) -> Gu
   // There's no need to ask about a part that anyone has seen working lately, or since the
   // complaint.
   survey = @survey(tenant.building, now)
-  since = min(complaint.reported_at, now - diagnosis.freshness)
+  since = min(complaint.counts_from(), now - diagnosis.freshness)
   worth_trying = Service.all.filter(service => {
     failed = survey.layout.supply(tenant.apartment, complaint.service) else return false
     other = survey.layout.supply(tenant.apartment, service) else return false
@@ -91,8 +91,8 @@ fn State.has_open_complaint(self, tenant: Tenant, service: Service) -> Bool {
   @complaints.count_by(it => it.open, tenant.tap(service)) > 0
 }
 
-// The two agree on this user's tenancies and complaints. All else may differ, even the plan and the
-// incident that each of those complaints is in.
+// The two agree on this user's tenancies and complaints. All else may differ, even the plan, the
+// incident that each of those complaints is in, and whether a "no" redated it.
 pub spec fn State.has_same_rows_of(self, other: State, user_id: Str) -> Bool {
   every key: (Text, Text) {
     @tenancy_of(user_id, key) == other.tenancy_of(user_id, key)
@@ -110,7 +110,11 @@ spec fn State.tenancy_of(self, user_id: Str, home: (Text, Text)) -> Tenancy? {
 
 spec fn State.complaint_of(self, user_id: Str, key: (Text, Text)) -> Complaint? {
   complaint = try @complaints.row(key)
-  if complaint.tenant == user_id { some(Complaint { ..complaint, incident: "" }) } else { none }
+  if complaint.tenant == user_id {
+    some(Complaint { ..complaint, redated_at: none, incident: "" })
+  } else {
+    none
+  }
 }
 
 pub spec fn State.complaint_at(self, building: Str, id: Str) -> Complaint? {

@@ -124,7 +124,7 @@ fn State.survey(self, building: Str, now: Moment, reported: Text? = none) -> Sur
       apartment: complaint.apartment,
       supply: layout.supply(complaint.apartment, complaint.service),
       symptom: complaint.symptom,
-      at: complaint.reported_at,
+      at: complaint.counts_from(),
       is_inside: checks.is_inside(complaint.answers),
       waits_in: joined else recovery_to_stay_in(recoveries, layout, id, complaint),
     }
@@ -135,7 +135,7 @@ fn State.survey(self, building: Str, now: Moment, reported: Text? = none) -> Sur
     apartments_fed: layout.apartments_fed(),
     troubles,
     working,
-    weak: @weak_taps(building, layout) + weak_complaints(troubles),
+    weak: @weak_taps(building, layout) + weak_complaints(complaints, layout),
     now,
   }
 
@@ -195,16 +195,16 @@ fn State.weak_taps(self, building: Str, layout: Layout) -> List<Weak> {
 }
 
 // Older releases saved weak service only as a complaint.
-fn weak_complaints(troubles: [Trouble]) -> List<Weak> {
-  claim every trouble in troubles {
-    if trouble.symptom is :weak and trouble.supply is some(part) {
-      result.has(Weak { part, at: trouble.at })
+fn weak_complaints(complaints: [Complaint], layout: Layout) -> List<Weak> {
+  claim every it in complaints {
+    if it.symptom is :weak and layout.supply(it.apartment, it.service) is some(part) {
+      result.has(Weak { part, at: it.reported_at })
     }
   }
 
-  troubles.filter_map(trouble => {
-    if trouble.symptom is :out { return none }
-    Weak { part: try trouble.supply, at: trouble.at }
+  complaints.filter_map(it => {
+    if it.symptom is :out { return none }
+    Weak { part: try layout.supply(it.apartment, it.service), at: it.reported_at }
   })
 }
 
@@ -250,7 +250,7 @@ spec fn Survey.has_all_evidence(self, state: State, building: Str) -> Bool {
   @evidence.troubles.size == @complaints.size
     and (every i, complaint in @complaints {
       @evidence.troubles[i].symptom == complaint.symptom
-        and @evidence.troubles[i].at == complaint.reported_at
+        and @evidence.troubles[i].at == complaint.counts_from()
         and @evidence.troubles[i].apartment == complaint.apartment
     })
     and (every part in 0..@layout.part_names.size, since: Moment {
@@ -337,7 +337,7 @@ fn State.regroup(edit self, edit tx: Tx, building: Str, survey: Survey) {
 
   prove every i, complaint in survey.complaints {
     if complaint.symptom is :out and blames[i].part() is some(part) {
-      @may_have_cut_off(building, part, complaint.reported_at, tx.now)
+      @may_have_cut_off(building, part, complaint.counts_from(), tx.now)
     }
   }
 

@@ -224,7 +224,9 @@ fn Model.shows_working(self, part: Int, now: Moment) -> Bool {
 // What has become of the complaint, or of its tenant, makes no difference. One that's reopened
 // counts even if it's no longer the latest report.
 fn Model.shows_weak(self, part: Int, now: Moment) -> Bool {
-  @open.any(it => it.is_weak and now - it.reported_at < 30m and @feeds(part, it.apartment, it.tapped))
+  @open.any(
+    it => it.is_weak and now - it.reported_at < 30m and @feeds(part, it.apartment, it.tapped)
+  )
     or @trouble.any(((apartment, tapped), (level, at)) => {
       level is :weak and now - at < 30m and @feeds(part, apartment, tapped)
     })

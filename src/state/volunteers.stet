@@ -36,8 +36,8 @@ fn State.service_to_try(self, tenant: Tenant, now: Moment) -> Service? {
 fn Survey.troubles_from_start(self, service: Service) -> List<Trouble> {
   var starts = Map<Text, Moment>()
   for complaint in @complaints {
-    edit start = starts.get_or_insert(complaint.incident, complaint.reported_at)
-    start = min(start, complaint.reported_at)
+    edit start = starts.get_or_insert(complaint.incident, complaint.counts_from())
+    start = min(start, complaint.counts_from())
   }
 
   var found = List<Trouble>()
