@@ -1306,3 +1306,63 @@ test "once a no counts from that moment, what was cleared before is asked about 
     expect incident_of(sam, bo.complaint).json_at("also_suspect") == `["riser A","boiler","main"]`
   })
 }
+
+test "my no stays with my complaint through merges, until another repair" {
+  is_repaired_again = each(false, true)
+  with_server(() => {
+    sam = new_superintendent()
+    people = all_out(sam, ["1A", "1B"])
+    _ = record_repair(sam, first_incident(sam), "boiler")
+    _ = people["1A"].says("no")
+    bo = all_out(sam, ["2A"])["2A"]
+    _ = people["1B"].says("no")
+    expect findings(sam) == ["outage of boiler [1A,1B,2A]"]
+
+    boiler = first_incident(sam)
+    if is_repaired_again { _ = record_repair(sam, boiler, "boiler") }
+    power_loss()
+    start([])
+    bo.says_it_works()
+    expect sam.post("/incidents/{boiler}/resolve", boiler_recovering).status() == 204
+    expect findings(sam) == if is_repaired_again { [] } else { ["local [1A]", "unknown [1B]"] }
+  })
+}
+
+test "reporting the trouble again is a no, but only once I'm asked" {
+  minutes = each(0, 60)
+  with_server(() => {
+    sam = new_superintendent()
+    people = all_out(sam, all_six)
+    boiler = first_incident(sam)
+    _ = record_repair(sam, boiler, "boiler", minutes)
+    for apartment in ["1A", "2A"] { _ = people[apartment].tenant.complain() }
+    people["3B"].says_it_works()
+    expect sam.post("/incidents/{boiler}/resolve", boiler_recovering).status() == 204
+    expect ["3A", "1B", "2B"].all(it => people[it].is_told() == "resolved")
+    expect findings(sam) == if minutes == 0 { ["outage of riser A [1A,2A]"] } else { [] }
+  })
+}
+
+test "a repair in any incident ends my no, if its part feeds my tap" {
+  (service, part) = each(("cold_water", "main"), ("power", "panel"))
+  is_closed_meanwhile = each(false, true)
+  with_server(() => {
+    sam = new_superintendent()
+    for apartment in ["3A", "3B"] { _ = sam.new_tenant(apartment).report(service, "out") }
+    other = first_incident(sam)
+    _ = record_repair(sam, other, part)
+
+    people = all_out(sam, ["1A", "2A", "1B"])
+    boiler = first_incident(sam)
+    _ = record_repair(sam, boiler, "boiler")
+    for apartment in ["1A", "2A"] { _ = people[apartment].says("no") }
+    if is_closed_meanwhile { expect resolve_first(sam) == boiler }
+    _ = record_repair(sam, other, part)
+    if is_closed_meanwhile { expect send_reopen(sam, boiler).status() == 204 }
+
+    people["1B"].says_it_works()
+    expect sam.post("/incidents/{boiler}/resolve", boiler_recovering).status() == 204
+    expect people["1A"].reads().text_at("status")
+      == if part == "main" { "resolved" } else { "open" }
+  })
+}
