@@ -169,7 +169,7 @@ type Model {
   alone: Map<Text, Text> = Map(),  // The complaint that each incident has had while it had no part.
   sent: Map<(Text, Int), Int> = Map(),  // by tenant and day
   mendings: Map<Text, Mending> = Map(),  // by incident
-  noes: List<(Text, Text)> = [],  // Which incident asked, and about which complaint.
+  noes: Map<Text, (Int, Tapped)> = Map(),  // The tap of each complaint that has one.
   resolves: List<Text> = [],  // The incident of each.
   shelved: Map<Text, Shelved> = Map(),  // by incident
 }
@@ -382,6 +382,7 @@ fn Model.hear_not_back(edit self, apartment: Int, tapped: Tapped, now: Moment) {
   edit mending = @mendings[own.waits_in else return]
   if now < mending.due { return }
   mending.not_back.add(own.id)
+  @noes[own.id] = (apartment, tapped)
   own.waits_in = none
   if not working_parts.has(mending.part) { own.at = now }
 }
@@ -541,13 +542,6 @@ fn say_if_back(
   if is_back {
     model.note_report(apartment, tapped, :working, none, world.now)
   } else {
-    for it in model.open {
-      is_asked = it.waits_in is some(id) and world.now >= model.mendings[id].due
-      if is_asked and it.apartment == apartment and it.tapped == tapped {
-        model.noes.push((it.incident, it.id))
-      }
-    }
-
     model.hear_not_back(apartment, tapped, world.now)
   }
 }
@@ -605,7 +599,7 @@ fn take_step(edit world: World, edit model: Model, step: Step) {
       id = model.mendings.keys()[place % model.mendings.size]
       (part, noes) = ("{model.mendings[id].part}", model.noes)
       world.change("sam", (state, tx) => state.resolve(edit tx, sam(), id, part, :recovering))
-      model.resolve(id, world.now, it => noes.has((id, it.id)))
+      model.resolve(id, world.now, it => noes.has(it.id))
     }
     :reopen(back) => {
       if model.resolves.is_empty() { return }
@@ -623,14 +617,16 @@ fn take_step(edit world: World, edit model: Model, step: Step) {
       chosen = with_parts[place % with_parts.size]
       part = chosen.incident.blame.shown_part() else panic("it has one")
       world.change("sam", (state, tx) => state.repair(edit tx, sam(), chosen.id, part, 10 * tens))
-      if not model.mendings.has(chosen.id) {
-        model.start_mending(chosen.id, part.to_int() else panic("parts are numbered"), world.now)
-      }
+      number = part.to_int() else panic("parts are numbered")
+      if not model.mendings.has(chosen.id) { model.start_mending(chosen.id, number, world.now) }
 
       model.mendings[chosen.id].due = world.now + 10m * tens
       model.mendings[chosen.id].not_back = Set()
       model.mendings[chosen.id].is_repaired = true
-      model.noes.retain(((incident, _)) => incident != chosen.id)
+      shape = model.shape
+      model.noes.retain((_, (apartment, tapped)) => {
+        not shape.reaches(number, shape.supply(apartment, tapped))
+      })
     }
     :replan(shape) => {
       world.change("sam", (state, tx) => state.set_plan(edit tx, sam(), shape.plan()))
@@ -908,6 +904,32 @@ test "when a recovery ends and another begins, a no still counts until the next 
   opening = List.filled_by(5, i => Step.report(Number(i), :hot, :out))
     + [:repair(0, 0), :say_if_back(0, :hot, false), :say_if_back(1, :hot, false)]
   check_history(shape, opening + [between, :report(2, :hot, :working), last, :resolve_recovery(0)])
+}
+
+// Few histories move a complaint with a no to another incident, which then recovers.
+test "wherever a complaint goes, its no lasts until a repair of a part that feeds it" (seed: u64) {
+  set_time_limit(120s)
+  var rng = random.new(seed)
+  shape = linked_shape(edit rng)
+  var steps = List.filled_by(3, i => Step.report(Number(i), :hot, :out)) + [:repair(0, 0)]
+  for _ in 0..4 {
+    for _ in 0..6 {
+      (number, tapped) = (Number(rng.below(5)), Tapped.all[rng.below(4) / 3])
+      steps.push(match rng.below(10) {
+        0 => :repair(number, 0)
+        1 => :wait_half_an_hour
+        2..=5 => :say_if_back(number, tapped, false)
+        else => :report(number, tapped, :out)
+      })
+    }
+
+    neighbor = Number(rng.below(5))
+    steps.push(:report(neighbor, :hot, :working))
+    steps.push(:resolve_recovery(Number(rng.below(5))))
+    steps.push(:report(neighbor, :hot, :out))
+  }
+
+  check_history(shape, steps)
 }
 
 // A history never has two changes at one moment.
