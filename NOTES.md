@@ -31,8 +31,8 @@
 9. I'm never sent to a shared part unless its incident has open complaints from two or more apartments.
 10. If I report no service, and a later finding that my riser works has stood for 30 minutes, no
     further inspection puts my complaint on it or on what feeds it. Only my own word does, as in rule 6.
-11. If I'm asked whether it's back and say no, resolving that recovery with its `cause` doesn't close
-    my complaint, unless he has since recorded another repair.
+11. If I'm asked whether it's back and say that it isn't, no resolve with the cause `recovering` closes
+    my complaint, until he records a repair of a part that feeds my tap.
 12. A waiting complaint never sends the superintendent anywhere, and neither a repair nor the passing
     of time closes it.
 13. If I closed my complaint by saying that it works, nobody opens it again.
@@ -92,8 +92,11 @@
   recovering part working. It then counts as made at that moment, for blame, her questions, volunteers and
   `also_suspect`. That's settled as she answers, even if the fresh report is later taken back. Its
   `reported_at` stays, and a weak one isn't a fresh report of weak service.
-- A "no" lasts until his next repair of that incident, even if the recovery that asked ends and another
-  begins. She then waits and is asked again, but resolving with `recovering` has her complaint leave.
+- For rule 11, a "no" is that answer or trouble reported again, while she's being asked. It stays with her
+  complaint through merges, splits and reopening. If another recovery begins, she waits and is asked again,
+  but resolving with `recovering` has her complaint leave.
+- A repair in any incident ends that "no", if the plan then has its part feed her tap. That's so even
+  while her complaint is closed.
 - A complaint also leaves if its tenant's checks find it local, or a new plan doesn't have the part feed
   it. One that leaves is placed like any other, and doesn't come back if that's undone.
 - A recovery ends, and all of its complaints leave, when he records that very part as not working, or

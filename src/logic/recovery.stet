@@ -12,8 +12,7 @@ pub data Recovery {
   not_back: Set<Text> = Set(),   // The complaints that left with trouble. Some may be closed now.
   is_called_off: Bool = false,   // by the superintendent
 
-  // The complaints whose tenants were asked and said no, since the incident's last repair. It's
-  // handed on to the incident's next recovery, which he can't tell from this one as he resolves it.
+  // Where older releases kept the complaints whose tenants said no. Only the upgrade reads it.
   said_no: Set<Text> = Set(),
 }
 
@@ -21,7 +20,6 @@ pub fn Recovery.record_repair(edit self, repair: Repair) {
   @repair = repair
   @confirmed_at = none
   @not_back = Set()
-  @said_no = Set()
 }
 
 // The apartment's tenant has closed a complaint in it.

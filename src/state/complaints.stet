@@ -112,7 +112,7 @@ pub fn State.answer(edit self, edit tx: Tx, tenant: Tenant, id: Str, check: Chec
   claim if succeeds and check is :is_it_back and answer is :no {
     (old @complaints).row((tenant.building, id)) is some(was)
       and if (old self).is_asked(tenant.building, was, tx.now) {
-        @has_said_no((tenant.building, id), was.incident)
+        @has_said_no((tenant.building, id))
       }
   }
 
@@ -176,7 +176,7 @@ fn State.act_on(
   claim if check is :is_it_back
       and answer is :no
       and (old self).is_asked(tenant.building, complaint, tx.now) {
-    @has_said_no((tenant.building, id), complaint.incident)
+    @has_said_no((tenant.building, id))
   }
 
   claim if answer is :barely | :no and checks.tried_service(check) is not none {
@@ -206,7 +206,7 @@ fn State.act_on(
       @add_sighting(tap, tx.now)
       @close_as_working(tenant.building, id, complaint, tx.now)
     }
-    (:is_it_back, _) => @note_not_back(tenant.building, id, complaint, is_answer: true, tx.now)
+    (:is_it_back, _) => @note_not_back(tenant.building, id, complaint, tx.now)
     else => {}
   }
 
@@ -295,7 +295,7 @@ fn State.report_trouble(
       answers: [],
     })
 
-    @note_not_back(tenant.building, key.1, complaint, is_answer: false, tx.now)
+    @note_not_back(tenant.building, key.1, complaint, tx.now)
     return key.1
   }
 

@@ -2,6 +2,14 @@
 // here which of them still do.
 part of state
 
+data RecoveryIndexes { repaired: store.Index<(Text, Moment)> }  // by building and when recorded
+
+RecoveryIndexes is store.Indexes<(Text, Text), Recovery> {
+  fn add_keys(edit self, key: (Text, Text), recovery: Recovery) {
+    if recovery.repair is some(repair) { @repaired.add((key.0, repair.recorded_at)) }
+  }
+}
+
 // The incident starts to recover, or gets a new due time if it's recovering already.
 pub fn State.repair(
   edit self,
@@ -26,7 +34,22 @@ pub fn State.repair(
   _ = @incident_as_read(key, Text(part))
   repair = Repair { recorded_at: tx.now, back_at: tx.now + 1m * back_in }
   @recover(key, tx.now, it => it.record_repair(repair))
+  layout = @layout_of(superintendent.building)
+  number = layout.number_of(part) else panic("triage follows each new plan")
+  @forget_noes(superintendent.building, layout, number)
   @triage(edit tx, superintendent.building)
+}
+
+// That includes those of closed complaints, so that reopening one doesn't bring its "no" back.
+fn State.forget_noes(edit self, building: Str, layout: Layout, repaired: Int) {
+  for key in @noes.all().under(building).keys() {
+    complaint = @complaints.get(key) else panic("a complaint is never removed")
+    if complaint.is_fed_by(layout, repaired) { @noes.remove(key) }
+  }
+}
+
+fn Complaint.is_fed_by(self, layout: Layout, part: Int) -> Bool {
+  layout.supply(@apartment, @service) is some(supply) and layout.network.feeds(part, supply)
 }
 
 // Edits the incident's recovery, which begins now if it blames a part. With no part, it has none.
@@ -37,7 +60,7 @@ fn State.recover(edit self, key: (Text, Text), now: Moment, change: fn(edit Reco
     :recovering(_) => @recovery_of(key)
     :outage(part) | :partial(part) => {
       @incidents.put(key, Incident { ..incident, blame: :recovering(part) })
-      Recovery { began_at: now, said_no: @recoveries.get(key)?.said_no else Set() }
+      Recovery { began_at: now }
     }
   }
 
@@ -46,20 +69,12 @@ fn State.recover(edit self, key: (Text, Text), now: Moment, change: fn(edit Reco
 }
 
 // Call this when a tenant says that her trouble is still there, by a "no" or by another report. If
-// she's being asked whether it's back, the next triage has her complaint leave.
-fn State.note_not_back(
-  edit self,
-  building: Str,
-  id: Str,
-  complaint: Complaint,
-  is_answer: Bool,
-  now: Moment,
-) {
+// she's being asked whether it's back, either is her "no", and the next triage has her complaint
+// leave.
+fn State.note_not_back(edit self, building: Str, id: Str, complaint: Complaint, now: Moment) {
   if @part_asked_about(building, complaint, now) is none { return }
-  _ = @recoveries.update((building, complaint.incident), it => {
-    it.not_back.add(id)
-    if is_answer { it.said_no.add(id) }
-  })
+  _ = @recoveries.update((building, complaint.incident), it => { it.not_back.add(id) })
+  @noes.put((building, id), ())
 }
 
 // The part that's recovering, if the complaint's tenant is being asked whether it's back.
@@ -144,8 +159,7 @@ fn recovery_to_stay_in(
   complaint: Complaint,
 ) -> Text? {
   own = try recoveries.get(complaint.incident)
-  supply = try layout.supply(complaint.apartment, complaint.service)
-  stays = layout.network.feeds(own.part, supply)
+  stays = complaint.is_fed_by(layout, own.part)
     and not checks.is_inside(complaint.answers)
     and not own.recovery.not_back.has(id)
   if stays { some(complaint.incident) } else { none }
@@ -168,9 +182,9 @@ fn recovery_to_join(
   expected.max_by(((_, at)) => at)?.0
 }
 
-// Whether a "no" to this incident's question is on record for the complaint.
-spec fn State.has_said_no(self, complaint: (Text, Text), incident: Str) -> Bool {
-  @recoveries.row((complaint.0, incident)) is some(recovery) and recovery.said_no.has(complaint.1)
+// Whether a "no" is on record for the complaint.
+spec fn State.has_said_no(self, complaint: (Text, Text)) -> Bool {
+  @noes.row(complaint) is not none
 }
 
 // Whether the complaint's tenant is being asked if it's back.

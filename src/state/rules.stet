@@ -17,6 +17,7 @@ pub State is saved_state.Stored {
       complaints,
       incidents,
       recoveries,
+      noes,
       resolutions,
       reviews: _,
       triaged_by: _,
@@ -158,10 +159,14 @@ pub State is saved_state.Stored {
 
     tx.guard_rule("only its superintendent records a building's repairs", own_repairs)
 
-    noes_stand = recoveries.all_changes(before.recoveries, (_, was, now) => {
-      earlier = was else return true
-      recovery = now else return false
-      recovery.repair?.recorded_at == some(tx.now) or recovery.said_no.has_all(earlier.said_no)
+    own_noes = noes.all_changes(before.noes, (key, _, now) => {
+      now is none or complaints.get(key)?.tenant == some(tx.user_id)
+    })
+
+    tx.guard_rule("only its tenant says that a complaint isn't mended", own_noes)
+
+    noes_stand = noes.all_changes(before.noes, (key, _, now) => {
+      now is not none or recoveries.count_by(it => it.repaired, (key.0, tx.now)) > 0
     })
 
     kept_noes_stand = tx.keeps_rule("only a repair clears an answer that it isn't back", noes_stand)

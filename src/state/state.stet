@@ -50,7 +50,11 @@ pub type State {
   incidents: store.Table<(Text, Text), Incident, store.InMemory, IncidentIndexes> = store.Table(),
 
   // The latest recovery of each incident that has had one, by building and incident.
-  recoveries: store.Table<(Text, Text), Recovery> = store.Table(),
+  recoveries: store.Table<(Text, Text), Recovery, store.InMemory, RecoveryIndexes> = store.Table(),
+
+  // The complaints whose tenants were asked, and said that it isn't back, since the last repair of
+  // a part that feeds them. By building and complaint, which may be closed.
+  noes: store.Table<(Text, Text), ()> = store.Table(),
 
   // For each incident that was closed by a resolve, and still is, by building and incident.
   resolutions: store.Table<(Text, Text), Resolution> = store.Table(),

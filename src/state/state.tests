@@ -334,31 +334,29 @@ test "only its superintendent records a building's repairs" {
   expect broken_rule(user_id, state => state.recoveries.put(("b", "i"), recovery)) == rule
 }
 
+test "only its tenant says that a complaint isn't mended" {
+  (user_id, rule) = each(("ann", ""), ("di", "only its tenant says that a complaint isn't mended"))
+  expect broken_rule(user_id, state => state.noes.put(("b", "c"), ())) == rule
+}
+
 test "only a repair clears an answer that it isn't back" {
   earlier = Repair { recorded_at: Moment.epoch() - 1h, back_at: Moment.epoch() }
-  recovery = Recovery {
-    began_at: earlier.recorded_at,
-    repair: earlier,
-    said_no: Set.of([Text("c")]),
-  }
-
-  var before = sample()
+  var recovery = Recovery { began_at: earlier.recorded_at, repair: earlier }, before = sample()
+  before.buildings.put("other", Building { name: "Oak Court", superintendent: "sam" })
   before.recoveries.put(("b", "i"), recovery)
+  before.noes.put(("b", "c"), ())
   var after = copy before, tx = saved_state.fake_tx("sam", Moment.epoch())
-  way = each("removed", "forgotten", "repaired")
-  _ = after.recoveries.update(("b", "i"), it => { it.said_no = Set() })
-  if way == "removed" { after.recoveries.remove(("b", "i")) }
-  if way == "repaired" {
-    _ = after.recoveries.update(("b", "i"), it => it.record_repair(Repair {
-      ..earlier,
-      recorded_at: tx.now,
-    }))
+  after.noes.remove(("b", "c"))
+  repaired = each<Text?>(none, some("other"), some("b"))
+  if repaired is some(building) {
+    recovery.record_repair(Repair { ..earlier, recorded_at: tx.now })
+    after.recoveries.put((building, "i"), recovery)
   }
 
   saved_state.run_rules(before, after, edit tx)
   found = if tx.broken_rule is some(broken) { "{broken.text()}" } else { "" }
   expect found
-    == if way == "repaired" { "" } else { "only a repair clears an answer that it isn't back" }
+    == if repaired == some("b") { "" } else { "only a repair clears an answer that it isn't back" }
 }
 
 test "nobody is volunteered by someone else" {

@@ -27,7 +27,7 @@ pub fn State.resolve(
       if (old @complaints).row(other) is some(was) {
         is_mended =
           other.0 == superintendent.building and was.incident == id and was.status is :open
-        is_spared = cause is some(:recovering) and (old self).has_said_no(other, id)
+        is_spared = cause is some(:recovering) and (old self).has_said_no(other)
         @complaints.row(other)?.status
           == some(if is_mended and not is_spared { Status.resolved } else { was.status })
       }
@@ -57,12 +57,13 @@ pub fn State.resolve(
   }
 
   open = @complaints.all_with_key(it => it.open_in_incident, key).keys()
-  spared = if cause is some(:recovering) { @recovery_of(key).said_no } else { Set<Text>() }
-  closed = open.filter(complaint => not spared.has(complaint.1))
+  heeds_noes = cause is some(:recovering)
+  closed = open.filter(complaint => not (heeds_noes and @noes.has(complaint)))
+  is_any_spared = heeds_noes and open.any(complaint => @noes.has(complaint))
 
   // Any that are spared have to leave, and keep the incident open or have it merged. Otherwise it
   // closes, and any recovery is left as it was, in case he reopens it.
-  if open.any(complaint => spared.has(complaint.1)) {
+  if is_any_spared {
     @call_off_recovery(key)
   } else {
     @resolutions.put(key, Resolution { at: tx.now, complaints: Set.of(closed.map(it => it.1)) })
@@ -75,7 +76,7 @@ pub fn State.resolve(
       and row.status is :open
   }
 
-  prove open.any(complaint => spared.has(complaint.1)) == (old self).spares_any(key, cause)
+  prove is_any_spared == (old self).spares_any(key, cause)
   prove if not (old self).spares_any(key, cause) {
     every other: Text {
       Set.of(closed.map(it => it.1)).has(other) == open.has((key.0, other))
@@ -91,7 +92,7 @@ spec fn State.spares_any(self, incident: (Text, Text), cause: CauseName?) -> Boo
     @complaints.row((incident.0, id)) is some(complaint)
       and complaint.incident == incident.1
       and complaint.status is :open
-      and @has_said_no((incident.0, id), incident.1)
+      and @has_said_no((incident.0, id))
   }
 }
 
