@@ -97,6 +97,8 @@
   but resolving with `recovering` has her complaint leave.
 - A repair in any incident ends that "no", if the plan then has its part feed her tap. That's so even
   while her complaint is closed.
+- An older release's noes are kept, and so is each complaint in a `not_back`, as a "no". They had no time,
+  so one is dropped only if its complaint now waits in another incident, and has done so through a repair.
 - A complaint also leaves if its tenant's checks find it local, or a new plan doesn't have the part feed
   it. One that leaves is placed like any other, and doesn't come back if that's undone.
 - A recovery ends, and all of its complaints leave, when he records that very part as not working, or

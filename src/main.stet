@@ -17,7 +17,8 @@ import ./routes/privacy
 import ./routes/tenants
 import ./routes/volunteers
 import ./state/state {
-  BuildingKey, database, record_old_resolves, review_after_upgrade, review_when_due,
+  BuildingKey, database, record_old_noes, record_old_resolves, review_after_upgrade,
+  review_when_due,
 }
 
 fn add_routes(edit router: http.Router<Text>) {
@@ -51,6 +52,7 @@ pub fn main() {
   http_config.validate(host)
   with saved_state.Store = database.open(), settings.Given = settings.give(key) {
     record_old_resolves()
+    record_old_noes()
     review_after_upgrade()
     cores.each(config.core_count(port), _ => {
       http.serve(

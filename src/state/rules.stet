@@ -22,6 +22,7 @@ pub State is saved_state.Stored {
       reviews: _,
       triaged_by: _,
       has_old_resolves,
+      has_old_noes,
     } = after
 
     keeps_superintendent = buildings.all_changes(before.buildings, (_, was, now) => {
@@ -159,7 +160,8 @@ pub State is saved_state.Stored {
 
     tx.guard_rule("only its superintendent records a building's repairs", own_repairs)
 
-    own_noes = noes.all_changes(before.noes, (key, _, now) => {
+    are_old_noes = has_old_noes and not before.has_old_noes
+    own_noes = are_old_noes or noes.all_changes(before.noes, (key, _, now) => {
       now is none or complaints.get(key)?.tenant == some(tx.user_id)
     })
 

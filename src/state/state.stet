@@ -67,6 +67,9 @@ pub type State {
 
   // Whether `resolutions` has been filled in for the releases that didn't keep it.
   has_old_resolves: Bool = false,
+
+  // The same, for `noes`.
+  has_old_noes: Bool = false,
 }
 
 pub State is store.Tables
