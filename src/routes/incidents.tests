@@ -1120,11 +1120,12 @@ test "the complaint of a tenant who has gone stays closed" {
 }
 
 test "if none of its complaints can open, a reopened incident closes again for good" {
+  level = each("out", "working")
   with_server(() => {
     sam = new_superintendent()
     people = all_out(sam, ["1A", "1B"])
     boiler = resolve_first(sam)
-    for _, it in people { _ = it.tenant.complain() }
+    for _, it in people { _ = it.tenant.report("hot_water", level) }
     rounds = sam.get("/incidents").body
     expect send_reopen(sam, boiler).status() == 204
     expect sam.get("/incidents").body == rounds
@@ -1133,19 +1134,39 @@ test "if none of its complaints can open, a reopened incident closes again for g
   })
 }
 
-test "a report that it works outlasts reopening, and doesn't keep a resolved complaint closed" {
-  has_complained_again = each(false, true)
+test "reopening leaves my complaint closed if I've since said that it works" {
+  (has_complained_again, delay) = (each(false, true), each(0s, 2h))
   with_server(() => {
     sam = new_superintendent()
-    ann = all_out(sam, ["1A", "1B", "2B"])["1A"]
+    ann = all_out(sam, all_six)["1A"]
     boiler = resolve_first(sam)
     if has_complained_again { _ = ann.tenant.complain() }
     ann.says_it_works()
+    wait(delay)
     expect send_reopen(sam, boiler).status() == 204
-    expect findings(sam) == ["local [1A]", "outage of riser B [1B,2B]"]
-    expect ann.reads().text_at("verdict") == "just_you"
+    expect findings(sam) == ["local [2A]", "local [3A]", "outage of riser B [1B,2B,3B]"]
+    expect ann.is_told() == "resolved"
     newest = ann.tenant.get("/my/complaints").text_at("complaints.0.status")
-    expect newest == if has_complained_again { "working_again" } else { "open" }
+    expect newest == if has_complained_again { "working_again" } else { "resolved" }
+  })
+}
+
+test "my complaint reopens if my word that it works came before, was taken back or was of another tap" {
+  way = each("before", "taken back", "another tap")
+  with_server(() => {
+    sam = new_superintendent()
+    ann = all_out(sam, ["1A"])["1A"]
+    if way == "before" { _ = ann.tenant.answer(ann.complaint, "other_outlet", "yes") }
+    alone = resolve_first(sam)
+    if way == "another tap" { _ = ann.tenant.report("cold_water", "working") }
+    if way == "taken back" {
+      ann.says_it_works()
+      _ = ann.tenant.complain()
+      _ = resolve_first(sam)
+    }
+
+    expect send_reopen(sam, alone).status() == 204
+    expect ann.reads().text_at("status") == "open"
   })
 }
 
