@@ -42,6 +42,15 @@ pub fn State.reopen(edit self, edit tx: Tx, superintendent: Superintendent, id: 
     }
   }
 
+  // A complaint stays closed if its tap has worked since the resolve, by its apartment's own word.
+  claim every other: (Text, Text) {
+    if undone is some(resolution)
+        and (old @complaints).row(other) is some(was)
+        and (old self).has_tap_worked_since(other.0, was, resolution.at) {
+      @complaints.row(other)?.status == some(was.status)
+    }
+  }
+
   key = (superintendent.building, Text(id))
   incident = error.found(@incidents.get(key))
   resolution = @resolutions.get(key)
@@ -105,6 +114,11 @@ spec fn State.is_to_reopen(
     and resolution.complaints.has(key.1)
     and complaint.status is :resolved
     and @could_be_open(key.0, complaint)
+}
+
+spec fn State.has_tap_worked_since(self, building: Str, complaint: Complaint, since: Moment) -> Bool {
+  @working.row((building, complaint.apartment, complaint.service.name)) is some(seen)
+    and shows_since(seen, since)
 }
 
 spec fn State.could_be_open(self, building: Str, complaint: Complaint) -> Bool {
