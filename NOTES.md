@@ -2,13 +2,7 @@
 
 ## Open questions about the spec
 
-1. **Should my complaint open again if I've said that it works since he resolved it?** For now it does,
-   since it was the resolve that closed it. That's so even if I've made a newer complaint in between,
-   and closed that one myself, which stays closed. My report still clears the parts that feed me, so the
-   old complaint is usually `local`, until I say again that it works.
-2. **What should he get when none of the complaints can open again?** Rules 2 and 4 keep one closed if its
-   apartment has another open for that service, or its tenant has gone. If that's all of them, for now he
-   gets 204, and the incident closes again at once, for good.
+None.
 
 ## Rules that must always hold
 
@@ -37,6 +31,8 @@
     of time closes it.
 13. If I closed my complaint by saying that it works, nobody opens it again.
 14. Reopening never closes a complaint.
+15. If I've said that it works since he resolved my complaint, and haven't taken that back, reopening
+    leaves it closed.
 
 ## Other rules
 
@@ -132,7 +128,8 @@
 - The complaints that it closed open again as they were, and are placed by today's evidence. So the
   incident may at once be merged, split or given another cause.
 - A complaint stays `resolved`, for good, if its apartment then has another open for that service, or its
-  tenant no longer lives there.
+  tenant no longer lives there, or by rule 15. A report at the very moment of the resolve counts as later.
+- If none can open, he gets 204, and the incident closes again at once, for good.
 - It isn't a report. It takes nothing back, counts toward no daily limit, and has no complaint join a
   recovery, not even one that was made while the recovery was closed.
 - A recovery goes on where it was, and its time has run meanwhile. It ends at once if he has recorded

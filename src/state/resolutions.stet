@@ -87,10 +87,19 @@ fn State.complaints_to_reopen(
 
     complaint = @complaints.get(key) else panic("the index has just found it")
     is_undone = resolution.complaints.has(key.1) and complaint.status is :resolved
-    if is_undone and @has_room_for(key.0, complaint) { found.push(key) }
+    is_mended = @is_mended_since(key.0, complaint, resolution.at)
+    if is_undone and not is_mended and @has_room_for(key.0, complaint) { found.push(key) }
   }
 
   found
+}
+
+// Whether its apartment has reported that service working since then, and hasn't taken that back.
+fn State.is_mended_since(self, building: Str, complaint: Complaint, since: Moment) -> Bool {
+  claim result == @has_tap_worked_since(building, complaint, since)
+
+  seen = @working.get((building, complaint.apartment, complaint.service.name))
+  seen?.last() is some(at) and at >= since
 }
 
 // A complaint stays closed if its tenant can no longer answer for it, or another has taken its
@@ -113,10 +122,16 @@ spec fn State.is_to_reopen(
     and (key.0, complaint.incident) == incident
     and resolution.complaints.has(key.1)
     and complaint.status is :resolved
+    and not @has_tap_worked_since(key.0, complaint, resolution.at)
     and @could_be_open(key.0, complaint)
 }
 
-spec fn State.has_tap_worked_since(self, building: Str, complaint: Complaint, since: Moment) -> Bool {
+spec fn State.has_tap_worked_since(
+  self,
+  building: Str,
+  complaint: Complaint,
+  since: Moment,
+) -> Bool {
   @working.row((building, complaint.apartment, complaint.service.name)) is some(seen)
     and shows_since(seen, since)
 }

@@ -204,7 +204,8 @@ fn Model.reopen(edit self, incident: Str, now: Moment) -> Bool {
   if shelved.mending is some(mending) { @mendings[incident] = mending }
   for it in shelved.grievances {
     has_another = @open.any(other => other.apartment == it.apartment and other.tapped == it.tapped)
-    works = @reports.any(((who, tap, at)) => who == it.apartment and tap == it.tapped and at > shelved.at)
+    works =
+      @reports.any(((who, tap, at)) => who == it.apartment and tap == it.tapped and at > shelved.at)
     if works or has_another or @tenants[it.apartment] != @complaints.get(it.id) { continue }
     _ = @closed.swap_remove(it.id)
     @open.push(it)
