@@ -1387,3 +1387,21 @@ test "a repair in any incident ends my no, if its part feeds my tap" {
       == if part == "main" { "resolved" } else { "open" }
   })
 }
+
+test "one old weak complaint, and an inspection after it, don't hide a failing boiler" {
+  with_server(() => {
+    sam = new_superintendent()
+    ((ann, bo, cy), (di, ed, flo)) = (riser_a_tenants(sam), riser_b_tenants(sam))
+    _ = ann.report("hot_water", "weak")
+    wait(5m)
+    inspect_riser_a(sam, is_working: true)
+    wait(24h - 5m)
+    for tenant in [bo, cy, ed, flo] { _ = tenant.report("hot_water", "weak") }
+    _ = di.report("hot_water", "working")
+    expect findings(sam) == ["local [1A]", "partial of boiler [2A,2B,3A,3B]"]
+
+    expect sam.post("/inspections", `{"part":"boiler","is_working":true}`).status() == 204
+    expect findings(sam)
+      == ["local [1A]", "partial of riser A [2A,3A]", "partial of riser B [2B,3B]"]
+  })
+}
