@@ -260,7 +260,7 @@ fn Model.is_cleared(self, part: Int, of: Grievance) -> Bool { @has_worked(part, 
 
 fn Model.is_mostly_weak(self, part: Int, unplaced: [Grievance]) -> Bool {
   weak = unplaced.filter(it => {
-    it.is_weak and not it.is_inside() and @feeds(part, it.apartment, it.tapped)
+    it.is_weak and not it.is_inside() and @feeds(part, it.apartment, it.tapped) and not @was_inspected(part, it.at)
   })
 
   since = weak.map(it => it.at).min() else return false
@@ -268,12 +268,13 @@ fn Model.is_mostly_weak(self, part: Int, unplaced: [Grievance]) -> Bool {
     level is :working and at >= since and @feeds(part, apartment, tapped)
   })
 
-  count_apartments(weak) >= 2 and weak.size > working and not @was_inspected(part, since)
+  count_apartments(weak) >= 2 and weak.size > working
 }
 
 fn Model.explained_by(self, part: Int, unplaced: [Grievance], now: Moment) -> List<Grievance> {
   unplaced.filter(it => {
     if it.is_inside() or not @feeds(part, it.apartment, it.tapped) { return false }
+    if @was_inspected(part, it.at) { return false }
     if it.is_weak {
       return not @is_cleared(part, it) or @is_mostly_weak(part, unplaced)
     }
