@@ -58,7 +58,9 @@ None.
 - A weak complaint goes on a part that has worked since only if the weak complaints counted for that
   part come from two or more apartments, and outnumber the working reports since the first of them.
   Those are the ones that no part has taken yet, and only an apartment's latest word on a service
-  counts against them. An inspection there or downstream overrules that.
+  counts against them.
+- An inspection at a part or downstream overrules the weak complaints that came before it. Those aren't
+  counted for that part at all, and later ones are weighed as if those weren't there.
 - An inspection that finds a part working counts as a working tap there. "Not working" withdraws just
   that part's findings that are under 30 minutes old, and overrules no tenant. One that has stood goes
   on counting, against weak complaints too, until a plan drops the part.

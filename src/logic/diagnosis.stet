@@ -2,7 +2,7 @@
 import ./network { Network }
 
 // Raise this if the same evidence gets another diagnosis, so that the saved incidents are reviewed.
-pub const version = 1
+pub const version = 2
 
 pub const freshness = 30m
 
@@ -323,7 +323,6 @@ data Shortlist {
   uncleared: List<Int> = [],
   cleared_weak: List<Int> = [],  // The part has worked since these. The earliest is last.
   working: List<Moment> = [],    // When each tap's latest word was that it works, in order.
-  last_inspected: Moment? = none,
 }
 
 spec fn Evidence.are_sound(self, standings: [Standing], shortlists: [Shortlist]) -> Bool {
@@ -376,15 +375,20 @@ fn Evidence.shortlist(
   }
 
   if shortlist.cleared_weak.is_empty() { return shortlist }
+  var last_inspected: Moment? = none
   for report in reports {
     if not @network.feeds(part, report.part) { continue }
     if report.is_inspection {
-      shortlist.last_inspected = report.at
+      last_inspected = report.at
     } else {
       shortlist.working.push(report.at)
     }
   }
 
+  // An inspection overrules those that came before it, which then have no vote at all.
+  shortlist.cleared_weak.retain(
+    number => not has_worked_since(last_inspected, @troubles[number].at)
+  )
   shortlist
 }
 
@@ -417,8 +421,7 @@ spec fn Shortlist.is_within(self, earlier: Shortlist) -> Bool {
 }
 
 // A failing pump may starve only the top floors. So weak service can be blamed on a part that works
-// for others, if the complaints come from several apartments and outnumber those, and the
-// superintendent hasn't found it sound since.
+// for others, if the complaints come from several apartments and outnumber those.
 fn Shortlist.is_mostly_weak(edit self, troubles: [Trouble], blamed: [Int?]) -> Bool {
   proved require @is_about(troubles) and blamed.size == troubles.size
   claim @is_within(old self) and @uncleared == old @uncleared
@@ -439,7 +442,6 @@ fn Shortlist.is_mostly_weak(edit self, troubles: [Trouble], blamed: [Int?]) -> B
   }
 
   since = troubles[@cleared_weak.last() else return false].at
-  if has_worked_since(@last_inspected, since) { return false }
   working = @working.size - @working.partition_point(at => at < since)
   newer = @uncleared.filter(number => troubles[number].symptom is :weak)
 

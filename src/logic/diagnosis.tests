@@ -149,11 +149,15 @@ test "the vote on weak service starts from the first complaint that's still unpl
     == List.filled(4, Cause.partial(panel)) + [expected, expected]
 }
 
-test "a weak complaint that an inspection has overruled makes no difference to the others" (seed: u64) {
+test "a weak complaint that an inspection has overruled makes no difference to the others" (
+  seed: u64,
+) {
   var rng = random.new(seed), troubles = List<Trouble>(), working = List<Working>()
   for _ in 0..2 + rng.below(6) {
     (apartment, supply, at) = ("{rng.below(6)}", rng.below(5), rng.below(60))
-    troubles.push(if rng.below(4) == 0 { out(apartment, supply, at) } else { weak(apartment, supply, at) })
+    troubles.push(
+      if rng.below(4) == 0 { out(apartment, supply, at) } else { weak(apartment, supply, at) }
+    )
   }
 
   for _ in 0..rng.below(3) { working.push(works(rng.below(5), rng.below(60))) }
@@ -162,5 +166,6 @@ test "a weak complaint that an inspection has overruled makes no difference to t
   (supply, at) = (rng.below(5), rng.below(30))
   overruled = weak("{rng.below(6)}", supply, at)
   working.push(Working { ..works(supply, at + rng.below(10)), is_inspection: true })
-  expect causes(troubles + [overruled], working, now: 60) == causes(troubles, working, now: 60) + [:local]
+  expect causes(troubles + [overruled], working, now: 60)
+    == causes(troubles, working, now: 60) + [:local]
 }

@@ -260,7 +260,10 @@ fn Model.is_cleared(self, part: Int, of: Grievance) -> Bool { @has_worked(part, 
 
 fn Model.is_mostly_weak(self, part: Int, unplaced: [Grievance]) -> Bool {
   weak = unplaced.filter(it => {
-    it.is_weak and not it.is_inside() and @feeds(part, it.apartment, it.tapped) and not @was_inspected(part, it.at)
+    it.is_weak
+      and not it.is_inside()
+      and @feeds(part, it.apartment, it.tapped)
+      and not @was_inspected(part, it.at)
   })
 
   since = weak.map(it => it.at).min() else return false
