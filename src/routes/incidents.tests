@@ -1405,3 +1405,58 @@ test "one old weak complaint, and an inspection after it, don't hide a failing b
       == ["local [1A]", "partial of riser A [2A,3A]", "partial of riser B [2B,3B]"]
   })
 }
+
+test "after another repair, a tenant who said no is asked again" {
+  minutes = each(0, 60)
+  with_server(() => {
+    sam = new_superintendent()
+    people = all_out(sam, all_six)
+    (boiler, ann) = (first_incident(sam), people["1A"])
+    _ = record_repair(sam, boiler, "boiler")
+    _ = ann.says("no")
+    alone = incident_of(sam, ann.complaint)
+    expect alone.text_at("cause") == "unknown"
+
+    _ = record_repair(sam, boiler, "boiler", minutes)
+    expect findings(sam) == ["recovering of boiler [1A,1B,2A,2B,3A,3B]"]
+    expect sam.get("/incidents/{alone.text_at("id")}").text_at("merged_into") == boiler
+    wait(1m * minutes)
+    expect people.all((_, it) => it.is_told() == asked)
+    for apartment in ["1B", "1A"] { _ = people[apartment].says("yes") }
+    expect progress(sam, boiler) == "back [1A,1B], not []"
+    expect findings(sam) == ["recovering of boiler [2A,2B,3A,3B]"]
+  })
+}
+
+test "another repair doesn't bring back a complaint that its part has been cleared of" {
+  is_riser_out = each(false, true)
+  with_server(() => {
+    sam = new_superintendent()
+    people = all_out(sam, all_six)
+    boiler = first_incident(sam)
+    people["1A"].says_it_works()
+    _ = people["1B"].says("no")
+    if is_riser_out { _ = people["2B"].says("no") }
+    _ = record_repair(sam, boiler, "boiler")
+    left: Text = if is_riser_out { "outage of riser B [1B,2B]" } else { "unknown [1B]" }
+    expect findings(sam).has(left)
+    expect sam.post("/incidents/{boiler}/resolve", boiler_recovering).status() == 204
+    expect findings(sam) == [left]
+  })
+}
+
+test "another repair leaves alone a complaint that has been placed, or was never asked" {
+  (neighbor, left) = each(("2A", "outage of riser A [1A,2A]"), ("3B", "unknown [3B]"))
+  with_server(() => {
+    sam = new_superintendent()
+    ann = all_out(sam, ["1A", "1B", "2B"])["1A"]
+    boiler = first_incident(sam)
+    _ = record_repair(sam, boiler, "boiler")
+    _ = ann.says("no")
+    if neighbor == "3B" { _ = ann.tenant.answer(ann.complaint, "shutoff", "yes") }
+    _ = all_out(sam, [neighbor])
+    before = findings(sam)
+    _ = record_repair(sam, boiler, "boiler")
+    expect before.has(left) and findings(sam) == before
+  })
+}
