@@ -332,6 +332,20 @@ fn Model.start_mending(edit self, incident: Str, part: Int, now: Moment) {
   }
 }
 
+// Each `unknown` complaint that wasn't back waits again, if the part could still be behind it.
+fn Model.recall(edit self, incident: Str, now: Moment) {
+  mending = @mendings[incident]
+  for i in 0..@open.size {
+    it = @open[i]
+    is_recalled = mending.not_back.has(it.id)
+      and it.blamed is none
+      and @blame(it, Map(), now) is :unknown
+      and @feeds(mending.part, it.apartment, it.tapped)
+      and not @is_cleared(mending.part, it)
+    if is_recalled { @open[i].waits_in = incident }
+  }
+}
+
 fn Model.has_ended(self, mending: Mending, now: Moment) -> Bool {
   not_back = @open.filter(it => mending.not_back.has(it.id))
   has_worked = @has_worked(mending.part, mending.began)
@@ -626,6 +640,7 @@ fn take_step(edit world: World, edit model: Model, step: Step) {
       number = part.to_int() else panic("parts are numbered")
       if not model.mendings.has(chosen.id) { model.start_mending(chosen.id, number, world.now) }
 
+      model.recall(chosen.id, world.now)
       model.mendings[chosen.id].due = world.now + 10m * tens
       model.mendings[chosen.id].not_back = Set()
       model.mendings[chosen.id].is_repaired = true
@@ -1184,6 +1199,37 @@ test "when a mended part fails again and everyone answers truly, it's found each
 
     world.expect_found(failed, affected)
   }
+}
+
+test "however many repairs it takes, each tenant is asked after the last, and no fault is left" (
+  shape: Shape,
+  failed: Number,
+  seed: u64,
+) {
+  set_time_limit(120s)
+  var world = World(shape), rng = random.new(seed)
+  if world.break_part(shape, failed, edit rng).size < 2 { return }
+  outage = world.state.rounds(sam())[0]
+  part = outage.incident.blame.part() else panic("it was found")
+  complaints = world.state.all_complaints_in(outage.id).map(((id, complaint)) => {
+    (complaint.apartment.to_int() else panic("apartments are numbered"), id)
+  })
+
+  world.change("sam", (state, tx) => state.repair(edit tx, sam(), outage.id, part, 0))
+  for _ in 0..1 + rng.below(3) {
+    world.now += 20m * rng.below(3)
+    (apartment, id) = complaints[rng.below(complaints.size)]
+    world.answer(apartment, id, :is_it_back, :no)
+    world.change("sam", (state, tx) => state.repair(edit tx, sam(), outage.id, part, 0))
+  }
+
+  for (apartment, id) in complaints {
+    told = world.state.guided_complaint(world.resident(apartment), id, world.now)
+    expect told.guidance?.next_check is some(:is_it_back)
+    world.answer(apartment, id, :is_it_back, :yes)
+  }
+
+  expect world.state.rounds(sam()).is_empty()
 }
 
 // Few histories have a weak complaint that leaves a recovery, beside an outage that it can't join.
