@@ -79,6 +79,9 @@ None.
 - A tenant who closes a waiting complaint makes the recovery due at once, unless it's due already.
   Another repair sets a new due time and empties `not_back`. It's still the same recovery, with the
   same beginning and the same `back`.
+- That repair has each `unknown` complaint in `not_back` wait there again, if the part feeds it and hasn't
+  been seen working since it was made or redated. An earlier report doesn't stop that, even a fresh one.
+  The others stay where they are.
 - Until it's due, a new or repeated complaint on a tap that the part feeds waits there too. Of several,
   it waits in the one due last, and then in the oldest incident.
 - Once it's due, each waiting complaint is asked `is_it_back`, even if it has answered before. A "no",

@@ -208,7 +208,7 @@ fn Evidence.last_working(self, part: Int) -> Moment? {
 
 // A part that worked after a complaint was made stays cleared of it, however old that report gets.
 // Otherwise two unrelated faults would turn into a failed boiler every half hour.
-fn has_worked_since(last_working: Moment?, since: Moment) -> Bool {
+pub fn has_worked_since(last_working: Moment?, since: Moment) -> Bool {
   last_working is some(at) and at >= since
 }
 

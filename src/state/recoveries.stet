@@ -31,13 +31,38 @@ pub fn State.repair(
   claim @has_same_statuses(old self)
 
   key = (superintendent.building, Text(id))
-  _ = @incident_as_read(key, Text(part))
-  repair = Repair { recorded_at: tx.now, back_at: tx.now + 1m * back_in }
-  @recover(key, tx.now, it => it.record_repair(repair))
+  incident = @incident_as_read(key, Text(part))
   layout = @layout_of(superintendent.building)
   number = layout.number_of(part) else panic("triage follows each new plan")
+  recalled = if incident.blame is :recovering(_) {
+    @to_recall(key, layout, number)
+  } else {
+    Map<Text, Text>()
+  }
+
+  repair = Repair { recorded_at: tx.now, back_at: tx.now + 1m * back_in }
+  @recover(key, tx.now, it => it.record_repair(repair))
   @forget_noes(superintendent.building, layout, number)
-  @triage(edit tx, superintendent.building)
+  @triage(edit tx, superintendent.building, recalled: recalled)
+}
+
+// The complaints that weren't back, and are to wait in this incident again, since nothing else
+// explains them and its part still could. Each leads to the incident's id.
+fn State.to_recall(self, incident: (Text, Text), layout: Layout, part: Int) -> Map<Text, Text> {
+  building = incident.0
+  last_working = @last_working(building, layout, part)
+  var recalled = Map<Text, Text>()
+  for id in @recovery_of(incident).not_back {
+    complaint = @complaints.get((building, id)) else panic("a complaint is never removed")
+    is_unknown = complaint.status is :open
+      and @incidents.get((building, complaint.incident))?.blame is some(:unknown)
+    is_cleared = diagnosis.has_worked_since(last_working, complaint.counts_from())
+    if is_unknown and complaint.is_fed_by(layout, part) and not is_cleared {
+      recalled[id] = incident.1
+    }
+  }
+
+  recalled
 }
 
 // That includes those of closed complaints, so that reopening one doesn't bring its "no" back.

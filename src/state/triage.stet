@@ -103,8 +103,14 @@ data Survey {
   evidence: Evidence,
 }
 
-// `reported` is a complaint that has just been made or repeated.
-fn State.survey(self, building: Str, now: Moment, reported: Text? = none) -> Survey {
+// `reported` and `recalled` are as for `triage`.
+fn State.survey(
+  self,
+  building: Str,
+  now: Moment,
+  reported: Text? = none,
+  recalled: Map<Text, Text> = Map(),
+) -> Survey {
   claim @are_open_complaints(building, result.ids, result.complaints)
   claim result.has_all_evidence(self, building) and result.evidence.now == now
 
@@ -114,10 +120,10 @@ fn State.survey(self, building: Str, now: Moment, reported: Text? = none) -> Sur
   recoveries = @ongoing_recoveries(building, layout, working, now)
   troubles = List.filled_by(complaints.size, number => {
     (id, complaint) = (ids[number], complaints[number])
-    joined = if reported == some(id) {
+    joined: Text? = if reported == some(id) {
       recovery_to_join(recoveries, layout, complaint, now)
     } else {
-      none
+      recalled.get(id)
     }
 
     Trouble {
@@ -304,13 +310,20 @@ fn Survey.blame(self, cause: Cause) -> Blame {
 }
 
 // Diagnoses the building's open complaints afresh, and leaves one open incident for each fault.
-// `reported` is a complaint that this change made or repeated.
-fn State.triage(edit self, edit tx: Tx, building: Str, reported: Text? = none) {
+// `reported` is a complaint that this change made or repeated. `recalled` has the recovering
+// incident for each complaint that's to wait again.
+fn State.triage(
+  edit self,
+  edit tx: Tx,
+  building: Str,
+  reported: Text? = none,
+  recalled: Map<Text, Text> = Map(),
+) {
   claim @is_triaged(old self, building, tx.now)
   claim if (old self).open_complaints_have_tenants() { @open_complaints_have_tenants() }
   claim @has_only_regrouped(old self, building)
 
-  survey = @survey(building, tx.now, reported)
+  survey = @survey(building, tx.now, reported, recalled)
   match survey.next_review() {
     some(at) => @reviews.put(building, at)
     none => @reviews.remove(building)
