@@ -71,6 +71,9 @@ pub fn State.report(
 
   claim @working.differs_only_at(old @working, tenant.tap(service))
 
+  // Trouble that's reported again while she's being asked whether it's back is her "no".
+  claim if succeeds and level is not :working { @has_heard_no(old self, tenant, service, tx.now) }
+
   @check_limit(tenant, tx.now)
   @count_report(tx, tenant)
   id: Text? = match level {
@@ -116,9 +119,23 @@ pub fn State.answer(edit self, edit tx: Tx, tenant: Tenant, id: Str, check: Chec
       }
   }
 
+  claim @keeps_noes(old self)
+
+  // Only such a "no" redates the complaint, and only if nothing fresh shows the part working.
+  claim if succeeds
+      and (old @complaints).row((tenant.building, id)) is some(was)
+      and @complaints.row((tenant.building, id)) is some(saved)
+      and saved.redated_at != was.redated_at {
+    check is :is_it_back
+      and answer is :no
+      and saved.redated_at == some(tx.now)
+      and (old self).is_asked_with_nothing_fresh(tenant.building, was, tx.now)
+  }
+
   // An answer that another service is weak or out is a report of that.
   claim if succeeds and answer is :barely | :no and checks.tried_service(check) is some(service) {
     @has_seen_trouble(old self, tenant.tap(service), answer is :barely, tx.now)
+      and @has_heard_no(old self, tenant, service, tx.now)
   }
 
   // It speaks for no tap but the one that it's about, and a valve speaks for none.
@@ -181,8 +198,10 @@ fn State.act_on(
 
   claim if answer is :barely | :no and checks.tried_service(check) is not none {
     @has_seen_trouble(old self, tenant.tap(tried), answer is :barely, tx.now)
+      and @has_heard_no(old self, tenant, tried, tx.now)
   }
 
+  claim @keeps_noes(old self)
   claim if check is :shutoff { identical(@working, old @working) }
   claim @working.differs_only_at(old @working, tenant.tap(tried))
 
@@ -282,6 +301,7 @@ fn State.report_trouble(
   )
 
   claim @has_seen_trouble(old self, tenant.tap(service), symptom is :weak, tx.now)
+  claim @has_heard_no(old self, tenant, service, tx.now) and @keeps_noes(old self)
   claim @working.differs_only_at(old @working, tenant.tap(service))
 
   @add_trouble(tenant.tap(service), symptom, tx.now)

@@ -30,6 +30,26 @@ pub fn State.repair(
       and shown == part)
   claim @has_same_statuses(old self)
 
+  // It's recorded, and ends the noes of just the complaints that its part feeds.
+  claim if succeeds {
+    @recoveries.row((superintendent.building, id))?.repair?.recorded_at == some(tx.now)
+      and @recoveries.count_by(it => it.repaired, (superintendent.building, tx.now)) > 0
+  }
+
+  claim every other: (Text, Text) {
+    if other.0 != superintendent.building { @has_said_no(other) == (old self).has_said_no(other) }
+  }
+
+  claim if succeeds
+      and (old self).layout_of(superintendent.building).number_of(part) is some(repaired) {
+    @has_forgotten_noes(
+      old self,
+      superintendent.building,
+      (old self).layout_of(superintendent.building),
+      repaired,
+    )
+  }
+
   key = (superintendent.building, Text(id))
   incident = @incident_as_read(key, Text(part))
   layout = @layout_of(superintendent.building)
@@ -67,7 +87,17 @@ fn State.to_recall(self, incident: (Text, Text), layout: Layout, part: Int) -> M
 
 // That includes those of closed complaints, so that reopening one doesn't bring its "no" back.
 fn State.forget_noes(edit self, building: Str, layout: Layout, repaired: Int) {
-  for key in @noes.all().under(building).keys() {
+  claim @has_forgotten_noes(old self, building, layout, repaired)
+
+  keys = @noes.all().under(building).keys()
+  for done, key in keys {
+    invariant every other: (Text, Text) {
+      is_forgotten = keys[..done].has(other)
+        and @complaints.row(other) is some(it)
+        and it.is_fed_by(layout, repaired)
+      @has_said_no(other) == ((old self).has_said_no(other) and not is_forgotten)
+    }
+
     complaint = @complaints.get(key) else panic("a complaint is never removed")
     if complaint.is_fed_by(layout, repaired) { @noes.remove(key) }
   }
@@ -111,6 +141,8 @@ fn State.part_asked_about(self, building: Str, complaint: Complaint, now: Moment
 
 // Whether its tenant is being asked about a part that nothing fresh shows working.
 fn State.may_have_failed_again(self, building: Str, complaint: Complaint, now: Moment) -> Bool {
+  claim if result { @is_asked_with_nothing_fresh(building, complaint, now) }
+
   name = @part_asked_about(building, complaint, now) else return false
   layout = @layout_of(building)
   part = layout.number_of(name) else panic("triage follows each new plan")
@@ -247,12 +279,64 @@ spec fn State.has_said_no(self, complaint: (Text, Text)) -> Bool {
   @noes.row(complaint) is not none
 }
 
+spec fn State.keeps_noes(self, before: State) -> Bool {
+  every key: (Text, Text) {
+    if before.has_said_no(key) { @has_said_no(key) }
+  }
+}
+
+spec fn State.has_forgotten_noes(
+  self,
+  before: State,
+  building: Str,
+  layout: Layout,
+  repaired: Int,
+) -> Bool {
+  every key: (Text, Text) {
+    is_fed = key.0 == building
+      and before.complaints.row(key) is some(it)
+      and it.is_fed_by(layout, repaired)
+    @has_said_no(key) == (before.has_said_no(key) and not is_fed)
+  }
+}
+
+// If the tenant was being asked about this service, a "no" is now on record.
+spec fn State.has_heard_no(
+  self,
+  before: State,
+  tenant: Tenant,
+  service: Service,
+  now: Moment,
+) -> Bool {
+  every id: Text {
+    if before.complaints.row((tenant.building, id)) is some(was)
+        and was.is_open_at(tenant, service)
+        and before.is_asked(tenant.building, was, now) {
+      @has_said_no((tenant.building, id))
+    }
+  }
+}
+
 // Whether the complaint's tenant is being asked if it's back.
 spec fn State.is_asked(self, building: Str, complaint: Complaint, now: Moment) -> Bool {
   @incidents.row((building, complaint.incident))?.blame is some(:recovering(_))
     and @recoveries.row((building, complaint.incident)) is some(recovery)
     and (recovery.confirmed_at is not none
       or not (recovery.repair is some(repair) and now < repair.back_at))
+}
+
+// She's being asked, and no fresh report or inspection shows the recovering part working.
+spec fn State.is_asked_with_nothing_fresh(
+  self,
+  building: Str,
+  complaint: Complaint,
+  now: Moment,
+) -> Bool {
+  @is_asked(building, complaint, now)
+    and @incidents.row((building, complaint.incident))?.blame is some(:recovering(part))
+    and every at: Moment {
+      if now - at < 30m { not @has_worked_since(building, part, at) }
+    }
 }
 
 // No complaint has been opened or closed.
