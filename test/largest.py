@@ -163,6 +163,16 @@ try:
     call("reopen a recovery", sam, "POST", f"{path}/reopen")
     assert rounds()["incidents"][-1] == recovery
 
+    # All but one report their other two services out again. The part has just worked, so each of
+    # those is unknown, until another repair brings them all back.
+    for tenant in others[1:]:
+        for service in SERVICES[2:]:
+            call("still out", tenant, "POST", f"{at}/my/reports", {"service": service, "level": "out"})
+    assert [it["cause"] for it in rounds()["incidents"]].count("unknown") == 2 * len(others[1:])
+    call("repair again", sam, "POST", f"{path}/repair", {"part": part(499)})
+    assert [it["cause"] for it in rounds()["incidents"]] == ["local"] * len(others) + ["recovering"]
+    assert rounds()["incidents"][-1]["apartments"] == recovery["apartments"]
+
     server.terminate()
     assert server.wait(30) == 0, "the server didn't stop cleanly"
 finally:
