@@ -17,14 +17,14 @@ None.
    in can speak for an apartment.
 5. I'm only asked to try a tap for my neighbors if I volunteered.
 6. If I report no service, and a neighbor's later report that hers works has stood for 30 minutes,
-   nothing she says afterwards puts my complaint on a part that feeds that tap. Only my own word does:
-   another report, or a "no" that redates my complaint.
+   nothing she says afterwards puts my complaint on a part that feeds that tap. That lasts until I
+   report it again, or my "no" redates it.
 7. My complaint isn't closed by resolving a fault that the superintendent read as a neighbor's alone.
    While an incident has no part, it only ever has the complaint that it was opened for.
 8. Where a key is set, nobody adds a building without it.
 9. I'm never sent to a shared part unless its incident has open complaints from two or more apartments.
 10. If I report no service, and a later finding that my riser works has stood for 30 minutes, no
-    further inspection puts my complaint on it or on what feeds it. Only my own word does, as in rule 6.
+    further inspection puts my complaint on it or on what feeds it. That lasts as long as rule 6.
 11. If I'm asked whether it's back and say that it isn't, no resolve with the cause `recovering` closes
     my complaint, until he records a repair of a part that feeds my tap.
 12. A waiting complaint never sends the superintendent anywhere, and neither a repair nor the passing

@@ -81,8 +81,8 @@ first, and takes `?limit=` and `?from=`, which is the last page's `next`.
 | `GET /incidents` | The part to `visit_first`, and the open incidents in order. A `cause` is `outage`, `partial`, `unknown`, `local` or `recovering` |
 | `GET /incidents/ID` | One incident, even if it's `merged` or `closed`, and the parts to `also_suspect`. A split may open a merged one again |
 | `POST /incidents/ID/repair` `{part, back_in_minutes}` | Starts it recovering, or sets a new due time. The minutes are 0 (the default) to 1,440. If `part` isn't the one that it shows, you get 409 |
-| `POST /incidents/ID/resolve` `{part, cause}` | Closes its complaints. Send the `part` that it showed, if any, and its `cause` if you like. If either has changed, you get 409. The cause `recovering` spares a complaint whose tenant was asked `is_it_back` in this incident and said no, since your last repair of it |
-| `POST /incidents/ID/reopen` | Undoes the `resolve` that closed it, and needs no body. You get 409 at 24 hours or later, or if it's open, merged or closed in another way. A complaint stays `resolved` if its tenant has gone, or has another open for that service |
+| `POST /incidents/ID/resolve` `{part, cause}` | Closes its complaints. Send the `part` that it showed, if any, and its `cause` if you like. If either has changed, you get 409. The cause `recovering` spares a complaint whose tenant was asked `is_it_back`, and said no or reported the trouble again, since your last repair of a part that feeds her tap |
+| `POST /incidents/ID/reopen` | Undoes the `resolve` that closed it, and needs no body. You get 409 at 24 hours or later, or if it's open, merged or closed in another way. A complaint stays `resolved` if its tenant has gone, has another open for that service, or has since reported it working and not taken that back |
 | `POST /inspections` `{part, is_working}` | Says that a part is delivering full service. `false` withdraws that part's findings that are under 30 minutes old, and ends its recoveries |
 | `GET /complaints` | Every complaint, with its answers and its incident. `?incident=ID` narrows it |
 
@@ -97,8 +97,10 @@ first, and takes `?limit=` and `?from=`, which is the last page's `next`.
 An incident that blames a part starts *recovering* when he records a repair, or when a tenant closes her
 complaint in it by saying that it works. Its open complaints then *wait*, and send him nowhere. Until
 it's due, their tenants see `back_at`, and after that they're asked `is_it_back`. A `yes` closes the
-complaint, and a `no` has it diagnosed afresh. The incident shows its due time as `back_at`, and the
-apartments that are `back` and `not_back`. On other incidents those three are null.
+complaint, and a `no` has it diagnosed afresh. If nothing fresh shows the part working, it then counts
+from the moment of that `no`, so a part that fails again is found. The incident shows its due time as
+`back_at`, and the apartments that are `back` and `not_back`. On other incidents those three are null.
+Another repair has the `unknown` complaints in `not_back` wait again, unless the part is cleared of them.
 
 A plan may have 1,000 apartments and 500 parts, each fed directly by up to 8 others. An account may
 run 100 buildings, and a tenant may send 200 reports and answers in a UTC day. NOTES.md has the finer
@@ -112,8 +114,16 @@ rules, and the open questions.
 - **A volunteer's report before he records a repair still splits the incident.** She has no complaint
   to close, so nothing starts to recover, and he may be sent to healthy parts downstream.
 - **A second fault downstream goes unseen until the recovery is due.** Its complaints wait with the rest.
-- **The server's clock has to be right.** If it runs a day fast and is put right, a report of working
-  service from that time makes every complaint on its parts local for the day. Until it catches up,
+- **Two late noes with unrelated causes may be taken for one fault.** Once the last report that the part
+  works is 30 minutes old, they look just like a second failure.
+- **He may be sent to a healthy part** if a fault begins upstream of a recovery, or tenants complain while
+  it's closed and he then reopens it. The complaints that wait don't count, so the rest point elsewhere.
+- **Renaming a part loses its inspections and its recovery.** A plan knows a part only by its name.
+- **An open complaint never gets too old to count.** One from weeks ago can make an outage with a new one.
+- **What an older release closed may be reopened wrongly.** For 24 hours after an upgrade from a release
+  without `reopen`, he may get back an incident that its tenants closed, or the recovery of a dead part.
+- **The server's clock has to be right.** Setting it back even by seconds can clear a real outage, since a
+  report of working service then seems to follow the complaints that came after it. Until it catches up,
   gaps between a tenant's complaint ids show that others on the server have been active.
 - **A superintendent who lives in the building** sees all of his neighbors' answers.
 - **The time that a reply takes can give something away.** A tenant's replies are slower when the
@@ -127,7 +137,8 @@ a complaint that waits in one isn't *on* its part.
 
 A report or an inspection is *fresh* for 30 minutes, and after that it has *stood*. While it's fresh it
 can be taken back, and then it counts for none of these rules. A tenant takes back a report of working
-service by reporting trouble, or by answering "no" or "skip" about another outlet.
+service by reporting trouble, or by answering "no" or "skip" about another outlet. A complaint counts
+from when it was last reported, or from a later "no" to `is_it_back` that *redated* it.
 
 **No total outage is blamed on a part with a fresh report of service downstream.**
 - Proved, for every route and job: no open incident blames a total outage on a part that has a fresh
@@ -151,6 +162,12 @@ the parts that feed it.**
 - Checked: that nothing that has stood is taken back, and that no such complaint is on such a part.
 - Only tested: that "no" or "skip" about another outlet takes a fresh report back.
 
+**A "no" redates a complaint only if its tenant is being asked, and nothing fresh shows the part working.**
+- Proved: no other answer redates the complaint that it's about, and the new time is that of the answer.
+  Its `reported_at` and its other answers stay.
+- Only tested: that every such "no" does redate it, that it isn't a report of weak service, and that a part
+  that fails again is found.
+
 **He's never sent to a shared part for one apartment.**
 - Proved, for every route and job: an open incident that blames a part has open complaints from two
   or more apartments.
@@ -162,7 +179,8 @@ the parts that feed it.**
 - Proved: the diagnosis puts a weak complaint on a part that has worked since only along with another
   apartment's weak complaint.
 - Only tested: that the same holds of the saved incidents, that the weak complaints outnumber the
-  working reports, and that an inspection overrules them.
+  working reports, and that an inspection overrules just those that came before it, which then make no
+  difference to the vote.
 
 **Every complaint belongs to exactly one incident.**
 - Proved, for every route and job: no complaint is removed, and each has one incident, which exists
@@ -179,14 +197,19 @@ the parts that feed it.**
 **If I closed my complaint by saying that it works, nobody opens it again.**
 - Proved, for every route and job: a complaint that's `working_again` stays so.
 - Checked: the same.
-- Not covered: if he resolved my complaint first, he can reopen it, even if I've since said that it works.
+
+**If I've said that it works since he resolved my complaint, and haven't taken that back, reopening
+leaves it closed.**
+- Proved: reopening leaves a complaint closed if its apartment has a saved report that its service works,
+  from the moment of the resolve or later.
+- Not covered: my report is lost if he removes me and a plan drops my apartment, even if both then come back.
 
 **Reopening undoes one resolve, and never closes a complaint.**
 - Proved: a resolve that closes all of an incident's open complaints records which they were, and when.
   Reopening works just when the incident has such a record that's under 24 hours old, and uses it up. It
-  opens just those complaints, apart from any whose tenant has gone or has another open for that service.
-  It closes no complaint, and changes no symptom, time, answer or report of working service. A refusal
-  changes nothing.
+  opens just those complaints, apart from any whose tenant has gone, has another open for that service or
+  has said that it works, as above. It closes no complaint, and changes no symptom, time, answer or report
+  of working service. A refusal changes nothing.
 - Checked: a closed complaint or incident opens only by such a record, and only for the superintendent.
 - Only tested: that the record is kept until he uses it, and that only an incident closed by a resolve has
   one. Also that the incident opens with the same id, that its recovery goes on, and undoing a resolve
@@ -196,23 +219,25 @@ the parts that feed it.**
 **Resolving one apartment's fault never closes a neighbor's complaint.**
 - Only tested: that an incident with no part is always about the same complaint.
 
-**If I'm asked whether it's back and say no, resolving that recovery with its cause doesn't close my
-complaint, unless he has since recorded another repair.**
-- Proved: a "no" from a tenant who's being asked goes on that incident's record. No route or job takes it
-  off, except at the moment that a repair of that incident is recorded. Resolving with the cause
-  `recovering` is refused if the incident isn't, and otherwise closes no complaint that's on its record.
-- Checked: only a repair takes a "no" off the record, and only the superintendent records a repair.
-- Only tested: that the complaint leaves, and where it goes.
-- Not covered: my "no" counts only in the incident that asked me. If a merge or a split moves my complaint
-  to another, resolving that one's recovery closes it, even for the same part and with no new repair
-  (bug 1 in REVIEWS.md). Nor does a "no" count before I'm asked, or reporting the trouble again.
+**If I'm asked whether it's back and say that it isn't, no resolve with the cause `recovering` closes my
+complaint, until he records a repair of a part that feeds my tap.**
+- Proved: if a tenant who's being asked answers "no", or reports the trouble again, a "no" goes on her
+  complaint's record. No route or job takes it off, except at the moment that a repair is recorded in her
+  building. A repair takes off just the noes whose taps it finds its part to feed. Resolving with the cause
+  `recovering` is refused if the incident isn't, and otherwise closes no complaint that has a "no".
+- Checked: only its tenant gives a complaint a "no", only a repair in that building takes it off, and only
+  the superintendent records a repair.
+- Only tested: that a part is never found to feed a tap that it doesn't. Also that the complaint leaves,
+  and where it goes.
+- Not covered: what I say before I'm asked, and a resolve that's sent with no cause.
 
 **A waiting complaint never sends him anywhere, and neither a repair nor time closes it.**
 - Proved: the diagnosis puts a complaint that it's told is waiting on no part, so it isn't one of the two
   apartments that a part needs. Recording a repair opens and closes no complaint, and nor does the
   review that runs as time passes.
-- Only tested: which complaints wait and where, when a recovery is due and when it ends, `back` and
-  `not_back`, that it's never `visit_first`, and that no volunteer is asked for it.
+- Only tested: which complaints wait and where, which wait again after another repair, when a recovery is
+  due and when it ends, `back` and `not_back`, that it's never `visit_first`, and that no volunteer is
+  asked for it.
 
 **Tenants never see a neighbor's answers.**
 - Proved: take any two states that share just one tenant's own tenancies and complaints. Reading a
@@ -248,8 +273,8 @@ complaint, unless he has since recorded another repair.**
 The proofs cover calls that return, and take the store's word for what it saves. Those about saved
 rows (src/state/promises.stet) show that a new server starts out right and that each change keeps it
 so. They take it that an older release's data was right too, and that the clock isn't set back, which
-could make a stale report fresh again. That the first start after an upgrade keeps the old inspections,
-and places the open complaints by today's rules, is only tested, by test/upgrade.py.
+could make a stale report fresh again. That the first start after an upgrade keeps the old inspections
+and noes, and places the open complaints by today's rules, is only tested, by test/upgrade.py.
 
 Tests also run generated buildings and histories against a plain model, and complaints that arrive
 together through crashes and disk faults. The histories have reports, answers about other outlets,
