@@ -1,5 +1,6 @@
+import json
 import server/scenarios { anonymous, checkpoint, count_files_containing, kill, start, stored_rows }
-import ../scenes { elm_court, new_superintendent, sign_up, with_server }
+import ../scenes { elm_court, new_superintendent, sign_up, use_code, with_server }
 
 with scenarios
 
@@ -86,5 +87,45 @@ test "a plan that makes no sense is refused, and the old one stays" {
     refused = sam.put("/plan", `{"parts":[],"apartments":[{"name":"1A","heat":"boiler"}]}`)
     expect refused.status() == 400 and refused.text_at("field") == "apartments[0].heat"
     expect sam.get("/plan").int_at("apartments.size") == 6
+  })
+}
+
+// The last part has a name of `name_size` bytes, and is fed by `feeders` of the others.
+fn plan_with(parts: Int = 10, apartments: Int = 1, feeders: Int = 0, name_size: Int = 1) -> Text {
+  fed_by = List.filled_by(feeders, i => json.quote("{i}")).join(",")
+  last = "\{\"name\":\"{"x".repeat(name_size)}\",\"fed_by\":[{fed_by}]}"
+  "\{\"parts\":[{named(parts - 1)},{last}],\"apartments\":[{named(apartments)}]}"
+}
+
+fn named(count: Int) -> Text {
+  List.filled_by(count, i => json.object().put("name", "{i}").finish()).join(",")
+}
+
+test "a plan that's past a limit is refused, and the old one stays" {
+  with_server(() => {
+    sam = new_superintendent()
+    before = sam.get("/plan").body
+    for plan in [
+      plan_with(parts: 501),
+      plan_with(apartments: 1_001),
+      plan_with(feeders: 9),
+      plan_with(name_size: 81),
+    ] {
+      expect sam.put("/plan", plan).status() == 400 and sam.get("/plan").body == before
+    }
+
+    largest = plan_with(parts: 500, apartments: 1_000, feeders: 8, name_size: 80)
+    expect sam.put("/plan", largest).status() == 204
+  })
+}
+
+test "a superintendent who lives in his building has it listed twice" {
+  with_server(() => {
+    sam = new_superintendent()
+    expect use_code(sam.client, sam.invite("1A")).status() == 201
+    listed = sam.client.get("/buildings")
+    expect listed.int_at("buildings.size") == 2
+    expect listed.text_at("buildings.0.id") == listed.text_at("buildings.1.id")
+    expect [0, 1].map(i => listed.text_at("buildings.{i}.role")) == ["superintendent", "tenant"]
   })
 }

@@ -1460,3 +1460,87 @@ test "another repair leaves alone a complaint that has been placed, or was never
     expect before.has(left) and findings(sam) == before
   })
 }
+
+test "a reopened weak complaint rules out a total outage, even if its tap was since reported out" {
+  with_server(() => {
+    sam = new_superintendent()
+    (ann, bo, cy) = riser_a_tenants(sam)
+    id = cy.report("hot_water", "weak").text_at("complaint.id")
+    _ = cy.answer(id, "shutoff", "yes")
+    weak = resolve_first(sam)
+    _ = cy.complain()
+    _ = resolve_first(sam)
+    for tenant in [ann, bo] { _ = tenant.complain() }
+    expect findings(sam) == ["outage of riser A [1A,2A]"]
+
+    wait(10m)
+    expect send_reopen(sam, weak).status() == 204
+    wait(19m)
+    expect findings(sam) == ["local [3A]", "partial of riser A [1A,2A]"]
+    wait(2m)
+    expect findings(sam) == ["local [3A]", "outage of riser A [1A,2A]"]
+  })
+}
+
+test "a no keeps its time if the report that was fresh then is taken back" {
+  with_server(() => {
+    sam = new_superintendent()
+    people = mended_for_a_while(sam)
+    boiler = first_incident(sam)
+    wait(35m)
+    _ = people["1B"].says("yes")
+    wait(5m)
+    _ = people["2A"].says("no")
+    wait(1m)
+    _ = people["1B"].tenant.complain()
+    expect findings(sam) == ["local [2A]", "recovering of boiler [2B,3A,3B]", "unknown [1B]"]
+    expect progress(sam, boiler) == "back [1A,1B], not [2A]"
+  })
+}
+
+test "a resolve with no cause closes a complaint with a no, and undoing it keeps the no" {
+  with_server(() => {
+    sam = new_superintendent()
+    people = all_out(sam, all_six)
+    boiler = first_incident(sam)
+    _ = record_repair(sam, boiler, "boiler")
+    for apartment in ["1A", "2A"] { _ = people[apartment].says("no") }
+    people["3B"].says_it_works()
+    expect sam.post("/incidents/{boiler}/resolve", `{"part":"boiler"}`).status() == 204
+    expect findings(sam) == []
+
+    expect send_reopen(sam, boiler).status() == 204
+    expect findings(sam) == ["recovering of boiler [1A,1B,2A,2B,3A]"]
+    expect sam.post("/incidents/{boiler}/resolve", boiler_recovering).status() == 204
+    expect findings(sam) == ["outage of riser A [1A,2A]"]
+  })
+}
+
+test "trouble that's reported by a check on another complaint is a no too" {
+  with_server(() => {
+    sam = new_superintendent()
+    ann = all_out(sam, all_six)["1A"]
+    boiler = first_incident(sam)
+    _ = record_repair(sam, boiler, "boiler")
+    dark = ann.tenant.report("power", "out").text_at("complaint.id")
+    _ = ann.tenant.answer(dark, "try_hot_water", "no")
+    expect findings(sam)
+      == ["recovering of boiler [1B,2A,2B,3A,3B]", "unknown [1A]", "unknown [1A]"]
+    expect progress(sam, boiler) == "back [], not [1A]"
+  })
+}
+
+test "the superintendent's complaints come in pages, newest first" {
+  with_server(() => {
+    sam = new_superintendent()
+    _ = all_out(sam, ["1A", "2A", "3A"])
+    first = sam.get("/complaints?limit=2")
+    expect first.int_at("complaints.size") == 2
+    expect [0, 1].map(i => first.text_at("complaints.{i}.apartment")) == ["3A", "2A"]
+
+    last = sam.get("/complaints?limit=2&from={first.text_at("next")}")
+    expect last.int_at("complaints.size") == 1 and last.text_at("complaints.0.apartment") == "1A"
+    expect last.json_at("next") == "null"
+    for limit in [0, 201] { expect sam.get("/complaints?limit={limit}").status() == 400 }
+  })
+}
