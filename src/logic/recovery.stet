@@ -1,4 +1,5 @@
 // The time between a part being mended and its tenants saying that their service is back.
+import server/store
 
 pub type Minutes = Int where 0 <= it <= 1_440
 
@@ -9,17 +10,22 @@ pub data Recovery {
   repair: Repair? = none,        // The superintendent's latest, if he has recorded any.
   confirmed_at: Moment? = none,  // When a tenant first closed a complaint in it, since that repair.
   back: Set<Text> = Set(),       // The apartments whose tenants closed a complaint in it.
-  not_back: Set<Text> = Set(),   // The complaints that left with trouble. Some may be closed now.
-  is_called_off: Bool = false,   // by the superintendent
+
+  // The ids of the complaints that left it with a "no", since that repair. Some may be closed now.
+  complaints_not_back: Set<Text> = Set(),
+
+  is_called_off: Bool = false,  // by the superintendent
 
   // Where older releases kept the complaints whose tenants said no. Only the upgrade reads it.
   said_no: Set<Text> = Set(),
 }
 
+pub Recovery is store.Row { complaints_not_back as "not_back" }
+
 pub fn Recovery.record_repair(edit self, repair: Repair) {
   @repair = repair
   @confirmed_at = none
-  @not_back = Set()
+  @complaints_not_back = Set()
 }
 
 // The apartment's tenant has closed a complaint in it.

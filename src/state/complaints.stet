@@ -13,13 +13,13 @@ pub data Complaint {
   service: Service,
   symptom: Symptom,
   reported_at: Moment,         // When the tenant last reported it.
-  redated_at: Moment? = none,  // When a later "no" had it count afresh. No reply shows this.
+  redated_at: Moment? = none,  // When a later "no" had it count afresh (noes.stet).
   answers: List<Answered> = [],
   status: Status = :open,
   incident: Text,  // A closed complaint stays in the incident that it was closed in.
 }
 
-// It's placed as if it had been made then.
+// It's placed as if it had been made then. No reply shows this.
 fn Complaint.counts_from(self) -> Moment { @redated_at else @reported_at }
 
 data ComplaintIndexes {
@@ -148,11 +148,6 @@ pub fn State.answer(edit self, edit tx: Tx, tenant: Tenant, id: Str, check: Chec
   @count_report(tx, tenant)
   complaint.answers.retain(it => it.check != check)
   complaint.answers.push(Answered { check, answer })
-  is_not_back = check is :is_it_back and answer is :no
-  if is_not_back and @may_have_failed_again(tenant.building, complaint, tx.now) {
-    complaint.redated_at = tx.now
-  }
-
   @complaints.put((tenant.building, id), complaint)
   reported = @act_on(edit tx, tenant, id, complaint, check, answer)
   prove @follows_from(old self, tenant.building)
@@ -171,6 +166,7 @@ fn State.act_on(
   answer: Answer,
 ) -> Text? {
   proved require @complaints.row((tenant.building, id)) == some(complaint)
+  proved require complaint.status is :open and check.answers().has(answer)
   proved require checks.tried_service(check) != some(complaint.service)
 
   // These serve `answer`'s claims.
@@ -181,13 +177,16 @@ fn State.act_on(
     @open_complaints_have_tenants()
   }
 
-  claim @complaints.row((tenant.building, id)) == some(
-    if check is :is_it_back and answer is :yes {
-      Complaint { ..complaint, status: :working_again }
+  claim @complaints.row((tenant.building, id)) is some(saved)
+    and if check is :is_it_back and answer is :yes {
+      saved == Complaint { ..complaint, status: :working_again }
     } else {
-      complaint
+      saved == complaint
+        or (check is :is_it_back
+          and saved == Complaint { ..complaint, redated_at: tx.now }
+          and (old self).is_asked_with_nothing_fresh(tenant.building, complaint, tx.now))
     }
-  )
+
   claim if answer is :yes and check is not :shutoff { @has_seen_working(tenant, tried, tx.now) }
   claim if check is :is_it_back
       and answer is :no
@@ -221,10 +220,10 @@ fn State.act_on(
     (:other_outlet, :yes) => @add_sighting(tap, tx.now)
     (:other_outlet, _) => @take_back_sightings(tap, tx.now)
     (:is_it_back, :yes) => {
-      @add_sighting(tap, tx.now)
-      @close_as_working(tenant.building, id, complaint, tx.now)
+      if complaint.apartment != tenant.apartment { panic("see `own_complaints_are_at_home`") }
+      _ = @report_working(tx, tenant, complaint.service)
     }
-    (:is_it_back, _) => @note_not_back(tenant.building, id, complaint, tx.now)
+    (:is_it_back, _) => @answer_no(tenant.building, id, complaint, tx.now)
     else => {}
   }
 
@@ -264,17 +263,12 @@ fn State.report_working(edit self, tx: Tx, tenant: Tenant, service: Service) -> 
 
   @add_sighting(tenant.tap(service), tx.now)
   (key, complaint) = try @complaints.find(it => it.open, tenant.tap(service))
-  @close_as_working(tenant.building, key.1, complaint, tx.now)
+  @close_complaint(key, :working_again)
+
+  // That starts its incident recovering if it blames a part, and makes its recovery due.
+  now = tx.now
+  @recover((tenant.building, complaint.incident), now, it => it.confirm(complaint.apartment, now))
   key.1
-}
-
-// That starts its incident recovering if it blames a part, and makes its recovery due.
-fn State.close_as_working(edit self, building: Str, id: Str, complaint: Complaint, now: Moment) {
-  claim @follows_from(old self, building)
-  claim if (old self).open_complaints_have_tenants() { @open_complaints_have_tenants() }
-
-  @close_complaint((building, id), :working_again)
-  @recover((building, complaint.incident), now, it => it.confirm(complaint.apartment, now))
 }
 
 fn State.report_trouble(
@@ -314,7 +308,7 @@ fn State.report_trouble(
       answers: [],
     })
 
-    @note_not_back(tenant.building, key.1, complaint, tx.now)
+    @record_no(tenant.building, key.1, complaint, tx.now)
     return key.1
   }
 

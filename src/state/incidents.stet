@@ -8,6 +8,7 @@ pub data Finding {
   progress: Progress?,     // If it's recovering.
 }
 
+// The two lists are of apartments.
 pub data Progress { due_at: Moment, back: List<Text>, not_back: List<Text> }
 
 pub fn State.finding(self, superintendent: Superintendent, id: Str) -> Finding {
@@ -34,7 +35,7 @@ fn State.progress(self, building: Str, id: Str) -> Progress {
   Progress {
     due_at: recovery.due_at(),
     back: recovery.back.keys().sorted(),
-    not_back: @not_back(building, recovery),
+    not_back: @apartments_not_back(building, recovery),
   }
 }
 

@@ -22,6 +22,21 @@ pub spec fn State.open_complaints_have_tenants(self) -> Bool {
   }
 }
 
+// And so a tenant's open complaint is the very one that her report on that service would find.
+pub proof fn own_complaints_are_at_home(
+  state: State,
+  caller: SignedIn<Text>,
+  building: Str,
+  id: Str,
+) {
+  require state.open_complaints_have_tenants()
+  claim if state.complaints.row((building, id)) is some(complaint)
+      and complaint.status is :open
+      and complaint.tenant == caller.id {
+    state.tenant(caller, building).apartment == complaint.apartment
+  }
+}
+
 // None of the building's open incidents blames a part that the saved reports have cleared.
 spec fn State.blames_fairly(self, building: Str, now: Moment) -> Bool {
   opaque

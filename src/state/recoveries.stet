@@ -66,43 +66,6 @@ pub fn State.repair(
   @triage(edit tx, superintendent.building, recalled: recalled)
 }
 
-// The complaints that weren't back, and are to wait in this incident again, since nothing else
-// explains them and its part still could. Each leads to the incident's id.
-fn State.to_recall(self, incident: (Text, Text), layout: Layout, part: Int) -> Map<Text, Text> {
-  building = incident.0
-  last_working = @last_working(building, layout, part)
-  var recalled = Map<Text, Text>()
-  for id in @recovery_of(incident).not_back {
-    complaint = @complaints.get((building, id)) else panic("a complaint is never removed")
-    is_unknown = complaint.status is :open
-      and @incidents.get((building, complaint.incident))?.blame is some(:unknown)
-    is_cleared = diagnosis.has_worked_since(last_working, complaint.counts_from())
-    if is_unknown and complaint.is_fed_by(layout, part) and not is_cleared {
-      recalled[id] = incident.1
-    }
-  }
-
-  recalled
-}
-
-// That includes those of closed complaints, so that reopening one doesn't bring its "no" back.
-fn State.forget_noes(edit self, building: Str, layout: Layout, repaired: Int) {
-  claim @has_forgotten_noes(old self, building, layout, repaired)
-
-  keys = @noes.all().under(building).keys()
-  for done, key in keys {
-    invariant every other: (Text, Text) {
-      is_forgotten = keys[..done].has(other)
-        and @complaints.row(other) is some(it)
-        and it.is_fed_by(layout, repaired)
-      @has_said_no(other) == ((old self).has_said_no(other) and not is_forgotten)
-    }
-
-    complaint = @complaints.get(key) else panic("a complaint is never removed")
-    if complaint.is_fed_by(layout, repaired) { @noes.remove(key) }
-  }
-}
-
 fn Complaint.is_fed_by(self, layout: Layout, part: Int) -> Bool {
   layout.supply(@apartment, @service) is some(supply) and layout.network.feeds(part, supply)
 }
@@ -123,32 +86,6 @@ fn State.recover(edit self, key: (Text, Text), now: Moment, change: fn(edit Reco
   @recoveries.put(key, recovery)
 }
 
-// Call this when a tenant says that her trouble is still there, by a "no" or by another report. If
-// she's being asked whether it's back, either is her "no", and the next triage has her complaint
-// leave.
-fn State.note_not_back(edit self, building: Str, id: Str, complaint: Complaint, now: Moment) {
-  if @part_asked_about(building, complaint, now) is none { return }
-  _ = @recoveries.update((building, complaint.incident), it => { it.not_back.add(id) })
-  @noes.put((building, id), ())
-}
-
-// The part that's recovering, if the complaint's tenant is being asked whether it's back.
-fn State.part_asked_about(self, building: Str, complaint: Complaint, now: Moment) -> Text? {
-  key = (Text(building), complaint.incident)
-  some(:recovering(part)) = @incidents.get(key)?.blame else return none
-  if @recovery_of(key).is_due(now) { some(part) } else { none }
-}
-
-// Whether its tenant is being asked about a part that nothing fresh shows working.
-fn State.may_have_failed_again(self, building: Str, complaint: Complaint, now: Moment) -> Bool {
-  claim if result { @is_asked_with_nothing_fresh(building, complaint, now) }
-
-  name = @part_asked_about(building, complaint, now) else return false
-  layout = @layout_of(building)
-  part = layout.number_of(name) else panic("triage follows each new plan")
-  not (@last_working(building, layout, part) is some(at) and diagnosis.is_fresh(at, now))
-}
-
 // The latest report or inspection that shows this part working.
 fn State.last_working(self, building: Str, layout: Layout, part: Int) -> Moment? {
   working = @working_taps(building, layout) + @working_parts(building, layout)
@@ -165,17 +102,6 @@ fn State.call_off_recoveries(edit self, building: Str, part: Str) {
   for key in @incidents.all_with_key(it => it.recovering_part, (building, part)).keys() {
     if not @recovery_of(key).is_called_off { @call_off_recovery(key) }
   }
-}
-
-// The apartments that are not back, in order.
-fn State.not_back(self, building: Str, recovery: Recovery) -> List<Text> {
-  var apartments = Set<Text>()
-  for id in recovery.not_back {
-    complaint = @complaints.get((building, id)) else panic("a complaint is never removed")
-    if complaint.status is :open { apartments.add(complaint.apartment) }
-  }
-
-  apartments.keys().sorted()
 }
 
 fn State.recovery_of(self, incident: (Text, Text)) -> Recovery {
@@ -200,7 +126,7 @@ fn State.ongoing_recoveries(
     recovery = @recovery_of(key)
     has_worked =
       working.any(it => it.at >= recovery.began_at and layout.network.feeds(part, it.part))
-    if not recovery.has_ended(@not_back(building, recovery).size, has_worked, now) {
+    if not recovery.has_ended(@apartments_not_back(building, recovery).size, has_worked, now) {
       found[key.1] = Ongoing { part, recovery }
     }
   }
@@ -218,7 +144,7 @@ fn recovery_to_stay_in(
   own = try recoveries.get(complaint.incident)
   stays = complaint.is_fed_by(layout, own.part)
     and not checks.is_inside(complaint.answers)
-    and not own.recovery.not_back.has(id)
+    and not own.recovery.complaints_not_back.has(id)
   if stays { some(complaint.incident) } else { none }
 }
 
@@ -250,12 +176,12 @@ pub fn record_old_noes() {
   })
 }
 
-// Trouble that was reported again shows only in `not_back`, which a repair emptied too.
+// Trouble that was reported again shows only in `complaints_not_back`. A repair emptied both.
 fn State.old_noes(self) -> List<(Text, Text)> {
   var found = List<(Text, Text)>()
   for row in @recoveries.all() {
     ((building, asker), recovery) = (row.key(), row.value())
-    for id in recovery.said_no.union(recovery.not_back) {
+    for id in recovery.said_no.union(recovery.complaints_not_back) {
       complaint = @complaints.get((building, id)) else panic("a complaint is never removed")
       is_over = complaint.incident != asker and @has_waited_through_repair(building, complaint)
       if complaint.status is :open | :resolved and not is_over { found.push((building, id)) }
@@ -272,71 +198,6 @@ fn State.has_waited_through_repair(self, building: Str, complaint: Complaint) ->
   @incidents.get(key)?.blame is some(:recovering(_))
     and @recoveries.read(key, it => it.repair) is some(some(repair))
     and repair.recorded_at > complaint.reported_at
-}
-
-// Whether a "no" is on record for the complaint.
-spec fn State.has_said_no(self, complaint: (Text, Text)) -> Bool {
-  @noes.row(complaint) is not none
-}
-
-spec fn State.keeps_noes(self, before: State) -> Bool {
-  every key: (Text, Text) {
-    if before.has_said_no(key) { @has_said_no(key) }
-  }
-}
-
-spec fn State.has_forgotten_noes(
-  self,
-  before: State,
-  building: Str,
-  layout: Layout,
-  repaired: Int,
-) -> Bool {
-  every key: (Text, Text) {
-    is_fed = key.0 == building
-      and before.complaints.row(key) is some(it)
-      and it.is_fed_by(layout, repaired)
-    @has_said_no(key) == (before.has_said_no(key) and not is_fed)
-  }
-}
-
-// If the tenant was being asked about this service, a "no" is now on record.
-spec fn State.has_heard_no(
-  self,
-  before: State,
-  tenant: Tenant,
-  service: Service,
-  now: Moment,
-) -> Bool {
-  every id: Text {
-    if before.complaints.row((tenant.building, id)) is some(was)
-        and was.is_open_at(tenant, service)
-        and before.is_asked(tenant.building, was, now) {
-      @has_said_no((tenant.building, id))
-    }
-  }
-}
-
-// Whether the complaint's tenant is being asked if it's back.
-spec fn State.is_asked(self, building: Str, complaint: Complaint, now: Moment) -> Bool {
-  @incidents.row((building, complaint.incident))?.blame is some(:recovering(_))
-    and @recoveries.row((building, complaint.incident)) is some(recovery)
-    and (recovery.confirmed_at is not none
-      or not (recovery.repair is some(repair) and now < repair.back_at))
-}
-
-// She's being asked, and no fresh report or inspection shows the recovering part working.
-spec fn State.is_asked_with_nothing_fresh(
-  self,
-  building: Str,
-  complaint: Complaint,
-  now: Moment,
-) -> Bool {
-  @is_asked(building, complaint, now)
-    and @incidents.row((building, complaint.incident))?.blame is some(:recovering(part))
-    and every at: Moment {
-      if now - at < 30m { not @has_worked_since(building, part, at) }
-    }
 }
 
 // No complaint has been opened or closed.

@@ -4,6 +4,7 @@ part access
 part buildings
 part complaints
 part incidents
+part noes
 part promises
 part recoveries
 part resolutions
@@ -52,8 +53,7 @@ pub type State {
   // The latest recovery of each incident that has had one, by building and incident.
   recoveries: store.Table<(Text, Text), Recovery, store.InMemory, RecoveryIndexes> = store.Table(),
 
-  // The complaints whose tenants were asked, and said that it isn't back, since the last repair of
-  // a part that feeds them. By building and complaint, which may be closed.
+  // The complaints that have a "no" on record (noes.stet), by building and id. Some may be closed.
   noes: store.Table<(Text, Text), ()> = store.Table(),
 
   // For each incident that was closed by a resolve, and still is, by building and incident.

@@ -57,9 +57,8 @@ pub fn State.resolve(
   }
 
   open = @complaints.all_with_key(it => it.open_in_incident, key).keys()
-  heeds_noes = cause is some(:recovering)
-  closed = open.filter(complaint => not (heeds_noes and @noes.has(complaint)))
-  is_any_spared = heeds_noes and open.any(complaint => @noes.has(complaint))
+  closed = open.filter(complaint => not @is_spared(complaint, cause))
+  is_any_spared = open.any(complaint => @is_spared(complaint, cause))
 
   // Any that are spared have to leave, and keep the incident open or have it merged. Otherwise it
   // closes, and any recovery is left as it was, in case he reopens it.
