@@ -189,18 +189,18 @@ spec fn knows_reports(evidence: Evidence, part: Int, standing: Standing) -> Bool
 fn Evidence.standing(self, part: Int) -> Standing {
   claim knows_reports(self, part, result)
 
-  Standing { last_working: @last_working(part), depth: @network.depth(part) }
+  Standing { last_working: last_working(@network, @working, part), depth: @network.depth(part) }
 }
 
 // When service was last seen working at this part, or downstream of it.
-fn Evidence.last_working(self, part: Int) -> Moment? {
-  claim every report in @working {
-    if @network.feeds(part, report.part) { result is some(last) and report.at <= last }
+pub fn last_working(network: Network, working: [Working], part: Int) -> Moment? {
+  claim every report in working {
+    if network.feeds(part, report.part) { result is some(last) and report.at <= last }
   }
 
   var latest: Moment? = none
-  for report in @working {
-    if @network.feeds(part, report.part) { latest = max(report.at, latest else report.at) }
+  for report in working {
+    if network.feeds(part, report.part) { latest = max(report.at, latest else report.at) }
   }
 
   latest
@@ -208,8 +208,8 @@ fn Evidence.last_working(self, part: Int) -> Moment? {
 
 // A part that worked after a complaint was made stays cleared of it, however old that report gets.
 // Otherwise two unrelated faults would turn into a failed boiler every half hour.
-pub fn has_worked_since(last_working: Moment?, since: Moment) -> Bool {
-  last_working is some(at) and at >= since
+pub fn has_worked_since(worked_at: Moment?, since: Moment) -> Bool {
+  worked_at is some(at) and at >= since
 }
 
 // Whether the part could be behind this trouble, if enough others agree.
@@ -497,7 +497,7 @@ pub fn Evidence.next_expiry(self) -> Moment? {
 
 // Whether this is a shared part that nobody has seen working since then.
 pub fn Evidence.is_in_doubt(self, part: Int, since: Moment) -> Bool {
-  @apartments_fed[part] > 1 and not has_worked_since(@last_working(part), since)
+  @apartments_fed[part] > 1 and not has_worked_since(last_working(@network, @working, part), since)
 }
 
 // The shared parts that could be behind all of an incident's troubles, from the nearest to the

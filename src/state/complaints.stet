@@ -22,6 +22,10 @@ pub data Complaint {
 // It's placed as if it had been made then. No reply shows this.
 fn Complaint.counts_from(self) -> Moment { @redated_at else @reported_at }
 
+fn Complaint.is_fed_by(self, layout: Layout, part: Int) -> Bool {
+  layout.supply(@apartment, @service) is some(supply) and layout.network.feeds(part, supply)
+}
+
 data ComplaintIndexes {
   open: store.Index<(Text, Text, Text)>,  // building, apartment and service
   tenant: store.Index<(Text, Text)>,      // building and tenant

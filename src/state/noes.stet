@@ -41,7 +41,8 @@ fn State.may_have_failed_again(self, building: Str, complaint: Complaint, now: M
   name = @part_asked_about(building, complaint, now) else return false
   layout = @layout_of(building)
   part = layout.number_of(name) else panic("triage follows each new plan")
-  not (@last_working(building, layout, part) is some(at) and diagnosis.is_fresh(at, now))
+  worked_at = diagnosis.last_working(layout.network, @working_reports(building, layout), part)
+  not (worked_at is some(at) and diagnosis.is_fresh(at, now))
 }
 
 // Whether a resolve that's sent with this cause has to leave the complaint open.
@@ -64,13 +65,13 @@ fn State.apartments_not_back(self, building: Str, recovery: Recovery) -> List<Te
 // explains them and its part still could. Each leads to the incident's id.
 fn State.to_recall(self, incident: (Text, Text), layout: Layout, part: Int) -> Map<Text, Text> {
   building = incident.0
-  last_working = @last_working(building, layout, part)
+  worked_at = diagnosis.last_working(layout.network, @working_reports(building, layout), part)
   var recalled = Map<Text, Text>()
   for id in @recovery_of(incident).complaints_not_back {
     complaint = @complaints.get((building, id)) else panic("a complaint is never removed")
     is_unknown = complaint.status is :open
       and @incidents.get((building, complaint.incident))?.blame is some(:unknown)
-    is_cleared = diagnosis.has_worked_since(last_working, complaint.counts_from())
+    is_cleared = diagnosis.has_worked_since(worked_at, complaint.counts_from())
     if is_unknown and complaint.is_fed_by(layout, part) and not is_cleared {
       recalled[id] = incident.1
     }

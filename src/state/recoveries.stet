@@ -66,10 +66,6 @@ pub fn State.repair(
   @triage(edit tx, superintendent.building, recalled: recalled)
 }
 
-fn Complaint.is_fed_by(self, layout: Layout, part: Int) -> Bool {
-  layout.supply(@apartment, @service) is some(supply) and layout.network.feeds(part, supply)
-}
-
 // Edits the incident's recovery, which begins now if it blames a part. With no part, it has none.
 fn State.recover(edit self, key: (Text, Text), now: Moment, change: fn(edit Recovery)) {
   incident = @incidents.get(key) else panic("a complaint's incident exists")
@@ -84,12 +80,6 @@ fn State.recover(edit self, key: (Text, Text), now: Moment, change: fn(edit Reco
 
   change(edit recovery)
   @recoveries.put(key, recovery)
-}
-
-// The latest report or inspection that shows this part working.
-fn State.last_working(self, building: Str, layout: Layout, part: Int) -> Moment? {
-  working = @working_taps(building, layout) + @working_parts(building, layout)
-  working.filter(it => layout.network.feeds(part, it.part)).map(it => it.at).max()
 }
 
 // The next triage ends it, and has any complaints that are still open leave.
@@ -124,8 +114,8 @@ fn State.ongoing_recoveries(
     :recovering(name) = incident.blame else panic("the index has just those")
     part = layout.number_of(name) else continue  // A new plan has dropped it.
     recovery = @recovery_of(key)
-    has_worked =
-      working.any(it => it.at >= recovery.began_at and layout.network.feeds(part, it.part))
+    worked_at = diagnosis.last_working(layout.network, working, part)
+    has_worked = diagnosis.has_worked_since(worked_at, recovery.began_at)
     if not recovery.has_ended(@apartments_not_back(building, recovery).size, has_worked, now) {
       found[key.1] = Ongoing { part, recovery }
     }
@@ -156,10 +146,9 @@ fn recovery_to_join(
   complaint: Complaint,
   now: Moment,
 ) -> Text? {
-  supply = try layout.supply(complaint.apartment, complaint.service)
   expected = recoveries.filter_map((incident, ongoing) => {
-    if not layout.network.feeds(ongoing.part, supply) { return none }
-    (incident, try ongoing.recovery.expected_at(now))
+    at = try ongoing.recovery.expected_at(now)
+    if complaint.is_fed_by(layout, ongoing.part) { some((incident, at)) } else { none }
   })
 
   expected.max_by(((_, at)) => at)?.0

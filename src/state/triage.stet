@@ -116,7 +116,7 @@ fn State.survey(
 
   layout = @layout_of(building)
   (ids, complaints) = @open_complaints(building)
-  working = @working_taps(building, layout) + @working_parts(building, layout)
+  working = @working_reports(building, layout)
   recoveries = @ongoing_recoveries(building, layout, working, now)
   troubles = List.filled_by(complaints.size, number => {
     (id, complaint) = (ids[number], complaints[number])
@@ -153,6 +153,11 @@ fn State.open_complaints(self, building: Str) -> (List<Text>, List<Complaint>) {
 
   open = @complaints.all_by(it => it.open).under(building).to_map()
   (open.keys().map(key => key.1), open.values())
+}
+
+// The tenants' reports of working service, and the superintendent's inspections.
+fn State.working_reports(self, building: Str, layout: Layout) -> List<Working> {
+  @working_taps(building, layout) + @working_parts(building, layout)
 }
 
 fn State.working_taps(self, building: Str, layout: Layout) -> List<Working> {
