@@ -1,124 +1,94 @@
-// What a superintendent can read about his building's faults.
+// An incident is one fault, and holds the complaints that are put down to it. triage.stet keeps the
+// incidents in step with the evidence, and rounds.stet shows them to the superintendent.
 part of state
 
-pub data Finding {
-  id: Text,
-  incident: Incident,
-  apartments: List<Text>,  // Those with an open complaint in it.
-  progress: Progress?,     // If it's recovering.
-}
+// A diagnosis.Cause with its part's name, since parts get new numbers when the plan changes.
+pub type Blame = outage(Text) | partial(Text) | local | unknown | recovering(Text)
 
-// The two lists are of apartments.
-pub data Progress { due_at: Moment, back: List<Text>, not_back: List<Text> }
-
-pub fn State.finding(self, superintendent: Superintendent, id: Str) -> Finding {
-  claim if succeeds {
-    result.id == id and @incidents.row((superintendent.building, id)) == some(result.incident)
-  }
-
-  incident = error.found(@incidents.get((superintendent.building, id)))
-  open = @complaints.all_with_key(it => it.open_in_incident, (superintendent.building, id))
-  Finding {
-    id,
-    incident,
-    apartments: Set.of(open.values().map(it => it.apartment)).keys().sorted(),
-    progress: if incident.blame is :recovering(_) {
-      some(@progress(superintendent.building, id))
-    } else {
-      none
-    },
+// The part that's blamed, which a recovering one isn't.
+pub fn Blame.part(self) -> Text? {
+  match self {
+    :outage(part) | :partial(part) => part
+    :local | :unknown | :recovering(_) => none
   }
 }
 
-fn State.progress(self, building: Str, id: Str) -> Progress {
-  recovery = @recovery_of((building, id))
-  Progress {
-    due_at: recovery.due_at(),
-    back: recovery.back.keys().sorted(),
-    not_back: @apartments_not_back(building, recovery),
+// The part that the superintendent reads, and sends back.
+pub fn Blame.shown_part(self) -> Text? {
+  if self is :recovering(part) { some(part) } else { @part() }
+}
+
+// A blame without its part, as the superintendent reads and sends it.
+pub type CauseName = outage | partial | local | unknown | recovering
+
+pub table cause_name(blame: Blame) -> CauseName {
+  :outage(_)     => :outage
+  :partial(_)    => :partial
+  :local         => :local
+  :unknown       => :unknown
+  :recovering(_) => :recovering
+}
+
+pub data Incident {
+  blame: Blame = :unknown,
+  opened_at: Moment,
+  opened_for: Text? = none,  // Its first complaint. Older releases didn't save that.
+  split_from: Text? = none,
+  ended_at: Moment? = none,  // An incident ends when it has no open complaints left.
+  merged_into: Text? = none,
+}
+
+fn Incident.is_merged(self) -> Bool { @ended_at is not none and @merged_into is not none }
+
+data IncidentIndexes {
+  open: store.Index<Text>,            // by building
+  recovering: store.Index<Text>,      // the open ones, by building
+  merged: store.Index<(Text, Text)>,  // by building and the complaint that it was opened for
+
+  // The recovering ones, by building and part, even if they've ended.
+  recovering_part: store.Index<(Text, Text)>,
+}
+
+IncidentIndexes is store.Indexes<(Text, Text), Incident> {
+  fn add_keys(edit self, key: (Text, Text), incident: Incident) {
+    if incident.ended_at is none { @open.add(key.0) }
+    if incident.ended_at is none and incident.blame is :recovering(_) { @recovering.add(key.0) }
+    if incident.is_merged() and incident.opened_for is some(id) { @merged.add((key.0, id)) }
+    if incident.blame is :recovering(part) { @recovering_part.add((key.0, part)) }
   }
 }
 
-// The open incidents, in the order to visit them: total outages, partial ones, faults that aren't
-// placed yet, local ones, and last those that are recovering. Of the blamed parts, the one that
-// feeds the most apartments comes first. Otherwise the oldest incident does.
-pub fn State.rounds(self, superintendent: Superintendent) -> List<Finding> {
-  // He's only sent to an open incident, with the blame that was saved.
-  claim if succeeds {
-    every finding in result {
-      @incidents.row((superintendent.building, finding.id)) == some(finding.incident)
-        and finding.incident.ended_at is none
-    }
-  }
-
-  // No open incident is left out.
-  claim if succeeds {
-    every id: Text {
-      if @is_open(superintendent.building, id) {
-        any finding in result { finding.id == id }
-      }
-    }
-  }
-
-  layout = @layout_of(superintendent.building)
-  counts = layout.apartments_fed()
-  var fed = Map<Text, Int>()
-  for part, name in layout.part_names { fed[name] = counts[part] }
-
-  open = @incidents.all_with_key(it => it.open, superintendent.building).keys()
-  prove every key in open { key.0 == superintendent.building and @is_open(key.0, key.1) }
-  var findings = List<Finding>()
-  for done, key in open {
-    invariant findings.size == done and every i in 0..done { findings[i].id == open[i].1 }
-    invariant every finding in findings {
-      @incidents.row((superintendent.building, finding.id)) == some(finding.incident)
-        and finding.incident.ended_at is none
-    }
-
-    findings.push(@finding(superintendent, key.1))
-  }
-
-  findings.sorted_by(finding => {
-    match finding.incident.blame {
-      :outage(part) => (0, -(fed.get(part) else panic("triage follows each new plan")))
-      :partial(part) => (1, -(fed.get(part) else panic("triage follows each new plan")))
-      :unknown => (2, 0)
-      :local => (3, 0)
-      :recovering(_) => (4, 0)
-    }
+fn State.open_incident(
+  edit self,
+  edit tx: Tx,
+  building: Str,
+  complaint: Str,
+  take split_from: Text? = none,
+) -> Text {
+  id = tx.new_id()
+  @incidents.insert((building, id), Incident {
+    opened_at: tx.now,
+    opened_for: complaint,
+    split_from,
   })
+
+  id
 }
 
-// The other shared parts that could be behind an incident, nearest first.
-pub fn State.other_suspects(
-  self,
-  superintendent: Superintendent,
-  finding: Finding,
-  now: Moment,
-) -> List<Text> {
-  if finding.incident.blame is :recovering(_) { return [] }
-  survey = @survey(superintendent.building, now)
-  suspects = survey.evidence.suspects(survey.troubles_in(finding.id))
-  names = suspects.map(part => survey.layout.part_names[part])
-  names.filter(name => finding.incident.blame.part() != some(name))
-}
-
-// The newest come first. With `incident`, it lists only the complaints that belong to that.
-pub fn State.building_complaints(
-  self,
-  superintendent: Superintendent,
-  incident: Text?,
-  cursor: Str,
-  limit: Int,
-) -> store.Page<(Text, Complaint)> {
-  building = superintendent.building
-  if incident is some(id) {
-    rows = @complaints.all_with_key(it => it.incident, (building, id))
-    return rows.reversed().page(cursor, limit, (key, complaint) => (key.1, complaint))
+// Returns the incident, if it's still open and has the part that he read.
+fn State.incident_as_read(self, key: (Text, Text), part: Text?) -> Incident {
+  incident = error.found(@incidents.get(key))
+  if incident.ended_at is not none {
+    fail error.conflict("That incident has been merged or closed.", code: "ended")
   }
 
-  @complaints.all()
-    .under(building)
-    .reversed()
-    .page(cursor, limit, (key, complaint) => (key.1, complaint))
+  if incident.blame.shown_part() != part {
+    fail error.conflict("That isn't the part that the incident blames now.", code: "other_part")
+  }
+
+  incident
+}
+
+spec fn State.is_open(self, building: Str, id: Str) -> Bool {
+  @incidents.row((building, id)) is some(incident) and incident.ended_at is none
 }

@@ -156,6 +156,13 @@ spec fn State.agrees_on(self, other: State, building: Str) -> Bool {
     }
 }
 
+// No complaint has been opened or closed.
+spec fn State.has_same_statuses(self, before: State) -> Bool {
+  every key: (Text, Text) {
+    @complaints.row(key)?.status == before.complaints.row(key)?.status
+  }
+}
+
 // What each edit of one building keeps true on its way to triage.
 spec fn State.follows_from(self, before: State, building: Str) -> Bool {
   (every other: Text { other == building or @agrees_on(before, other) })

@@ -188,10 +188,3 @@ fn State.has_waited_through_repair(self, building: Str, complaint: Complaint) ->
     and @recoveries.read(key, it => it.repair) is some(some(repair))
     and repair.recorded_at > complaint.reported_at
 }
-
-// No complaint has been opened or closed.
-spec fn State.has_same_statuses(self, before: State) -> Bool {
-  every key: (Text, Text) {
-    @complaints.row(key)?.status == before.complaints.row(key)?.status
-  }
-}

@@ -8,7 +8,10 @@ part noes
 part promises
 part recoveries
 part resolutions
+part reviews
+part rounds
 part rules
+part survey
 part tenant_view
 part tenants
 part triage

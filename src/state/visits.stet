@@ -95,20 +95,6 @@ spec fn State.spares_any(self, incident: (Text, Text), cause: CauseName?) -> Boo
   }
 }
 
-// Returns the incident, if it's still open and has the part that he read.
-fn State.incident_as_read(self, key: (Text, Text), part: Text?) -> Incident {
-  incident = error.found(@incidents.get(key))
-  if incident.ended_at is not none {
-    fail error.conflict("That incident has been merged or closed.", code: "ended")
-  }
-
-  if incident.blame.shown_part() != part {
-    fail error.conflict("That isn't the part that the incident blames now.", code: "other_part")
-  }
-
-  incident
-}
-
 // A part that he finds delivering full service counts as a working tap there. If he finds that it
 // isn't, that withdraws his fresh findings about it, and ends its recoveries.
 pub fn State.inspect(
