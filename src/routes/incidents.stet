@@ -149,14 +149,14 @@ fn repair(
   })
 }
 
-data Resolution is Json { part: Text?, cause: CauseName? }
+data ResolveRequest is Json { part: Text?, cause: CauseName? }
 
 fn resolve(
   caller: SignedIn<Text>,
   request: Request,
   building: Str,
   id: Str,
-  sent: Resolution,
+  sent: ResolveRequest,
 ) -> Response {
   database.write(request, caller, (state, tx) => {
     state.resolve(edit tx, state.superintendent(caller, building), id, sent.part, sent.cause)

@@ -4,6 +4,7 @@ part access
 part buildings
 part complaints
 part incidents
+part inspections
 part noes
 part promises
 part recoveries
@@ -15,7 +16,6 @@ part survey
 part tenant_view
 part tenants
 part triage
-part visits
 part volunteers
 
 import codec
