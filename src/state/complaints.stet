@@ -86,7 +86,7 @@ pub fn State.report(
     :out => @report_trouble(edit tx, tenant, service, :out)
   }
 
-  @triage(edit tx, tenant.building, reported: if level is :working { none } else { id })
+  @triage(edit tx, tenant.building, just_reported(if level is :working { none } else { id }))
   id
 }
 
@@ -155,7 +155,7 @@ pub fn State.answer(edit self, edit tx: Tx, tenant: Tenant, id: Str, check: Chec
   @complaints.put((tenant.building, id), complaint)
   reported = @act_on(edit tx, tenant, id, complaint, check, answer)
   prove @follows_from(old self, tenant.building)
-  @triage(edit tx, tenant.building, reported)
+  @triage(edit tx, tenant.building, just_reported(reported))
 }
 
 // Does what follows from an answer that has just been saved. Returns any complaint about another

@@ -62,18 +62,18 @@ fn State.apartments_not_back(self, building: Str, recovery: Recovery) -> List<Te
 }
 
 // The complaints that weren't back, and are to wait in this incident again, since nothing else
-// explains them and its part still could. Each leads to the incident's id.
-fn State.to_recall(self, incident: (Text, Text), layout: Layout, part: Int) -> Map<Text, Text> {
+// explains them and its part still could.
+fn State.to_recall(self, incident: (Text, Text), layout: Layout, part: Int) -> Arrivals {
   building = incident.0
   worked_at = diagnosis.last_working(layout.network, @working_reports(building, layout), part)
-  var recalled = Map<Text, Text>()
+  var recalled: Arrivals = Map()
   for id in @recovery_of(incident).complaints_not_back {
     complaint = @complaints.get((building, id)) else panic("a complaint is never removed")
     is_unknown = complaint.status is :open
       and @incidents.get((building, complaint.incident))?.blame is some(:unknown)
     is_cleared = diagnosis.has_worked_since(worked_at, complaint.counts_from())
     if is_unknown and complaint.is_fed_by(layout, part) and not is_cleared {
-      recalled[id] = incident.1
+      recalled[id] = :recalled(incident.1)
     }
   }
 

@@ -54,16 +54,13 @@ pub fn State.repair(
   incident = @incident_as_read(key, Text(part))
   layout = @layout_of(superintendent.building)
   number = layout.number_of(part) else panic("triage follows each new plan")
-  recalled = if incident.blame is :recovering(_) {
-    @to_recall(key, layout, number)
-  } else {
-    Map<Text, Text>()
-  }
+  is_repeat = incident.blame is :recovering(_)
+  recalled: Arrivals = if is_repeat { @to_recall(key, layout, number) } else { Map() }
 
   repair = Repair { recorded_at: tx.now, back_at: tx.now + 1m * back_in }
   @recover(key, tx.now, it => it.record_repair(repair))
   @forget_noes(superintendent.building, layout, number)
-  @triage(edit tx, superintendent.building, recalled: recalled)
+  @triage(edit tx, superintendent.building, recalled)
 }
 
 // Edits the incident's recovery, which begins now if it blames a part. With no part, it has none.
@@ -122,6 +119,17 @@ fn State.ongoing_recoveries(
   }
 
   found
+}
+
+// Why a change may have a complaint start to wait in a recovery that it isn't in.
+type Arrival =
+  | reported        // It was made or repeated, and may join a recovery that isn't due.
+  | recalled(Text)  // Another repair has it wait in this incident again.
+
+type Arrivals = Map<Text, Arrival>  // by complaint
+
+fn just_reported(complaint: Text?) -> Arrivals {
+  if complaint is some(id) { Map.of_pairs([(id, Arrival.reported)]) } else { Map() }
 }
 
 // The complaint's own incident, if it's to go on waiting there.

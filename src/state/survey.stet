@@ -10,14 +10,7 @@ data Survey {
   evidence: Evidence,
 }
 
-// `reported` and `recalled` are as for `triage`.
-fn State.survey(
-  self,
-  building: Str,
-  now: Moment,
-  reported: Text? = none,
-  recalled: Map<Text, Text> = Map(),
-) -> Survey {
+fn State.survey(self, building: Str, now: Moment, arrivals: Arrivals = Map()) -> Survey {
   claim @are_open_complaints(building, result.ids, result.complaints)
   claim result.has_all_evidence(self, building) and result.evidence.now == now
 
@@ -27,10 +20,10 @@ fn State.survey(
   recoveries = @ongoing_recoveries(building, layout, working, now)
   troubles = List.filled_by(complaints.size, number => {
     (id, complaint) = (ids[number], complaints[number])
-    joined: Text? = if reported == some(id) {
-      recovery_to_join(recoveries, layout, complaint, now)
-    } else {
-      recalled.get(id)
+    joined: Text? = match arrivals.get(id) {
+      some(:reported) => recovery_to_join(recoveries, layout, complaint, now)
+      some(:recalled(incident)) => incident
+      none => none
     }
 
     Trouble {

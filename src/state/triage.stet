@@ -2,20 +2,12 @@
 part of state
 
 // Diagnoses the building's open complaints afresh, and leaves one open incident for each fault.
-// `reported` is a complaint that this change made or repeated. `recalled` has the recovering
-// incident for each complaint that's to wait again.
-fn State.triage(
-  edit self,
-  edit tx: Tx,
-  building: Str,
-  reported: Text? = none,
-  recalled: Map<Text, Text> = Map(),
-) {
+fn State.triage(edit self, edit tx: Tx, building: Str, arrivals: Arrivals = Map()) {
   claim @is_triaged(old self, building, tx.now)
   claim if (old self).open_complaints_have_tenants() { @open_complaints_have_tenants() }
   claim @has_only_regrouped(old self, building)
 
-  survey = @survey(building, tx.now, reported, recalled)
+  survey = @survey(building, tx.now, arrivals)
   match survey.next_review() {
     some(at) => @reviews.put(building, at)
     none => @reviews.remove(building)
