@@ -16,10 +16,7 @@ import ./routes/incidents
 import ./routes/privacy
 import ./routes/tenants
 import ./routes/volunteers
-import ./state/state {
-  BuildingKey, database, record_old_noes, record_old_resolves, review_after_upgrade,
-  review_when_due,
-}
+import ./state/state { BuildingKey, database, review_when_due, upgrade_saved_data }
 
 fn add_routes(edit router: http.Router<Text>) {
   accounts.add_routes(edit router)
@@ -51,9 +48,7 @@ pub fn main() {
   // Check the settings first, since opening the data may upgrade it, and that can't be undone.
   http_config.validate(host)
   with saved_state.Store = database.open(), settings.Given = settings.give(key) {
-    record_old_resolves()
-    record_old_noes()
-    review_after_upgrade()
+    upgrade_saved_data()
     cores.each(config.core_count(port), _ => {
       http.serve(
         host,

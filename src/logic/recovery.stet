@@ -15,9 +15,7 @@ pub data Recovery {
   complaints_not_back: Set<Text> = Set(),
 
   is_called_off: Bool = false,  // by the superintendent
-
-  // Where older releases kept the complaints whose tenants said no. Only the upgrade reads it.
-  said_no: Set<Text> = Set(),
+  said_no: Set<Text> = Set(),   // Only older releases wrote this (state/upgrades.stet).
 }
 
 pub Recovery is store.Row { complaints_not_back as "not_back" }

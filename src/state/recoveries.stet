@@ -161,38 +161,3 @@ fn recovery_to_join(
 
   expected.max_by(((_, at)) => at)?.0
 }
-
-// Call this before serving, since older releases kept a "no" in the recovery that asked.
-pub fn record_old_noes() {
-  if database.state().has_old_noes { return }
-  complaints = database.state().old_noes()
-  database.change(rules.no_caller(), (state, tx) => {
-    tx.allow_when_full()
-    for key in complaints { state.noes.put(key, ()) }
-    state.has_old_noes = true
-  })
-}
-
-// Trouble that was reported again shows only in `complaints_not_back`. A repair emptied both.
-fn State.old_noes(self) -> List<(Text, Text)> {
-  var found = List<(Text, Text)>()
-  for row in @recoveries.all() {
-    ((building, asker), recovery) = (row.key(), row.value())
-    for id in recovery.said_no.union(recovery.complaints_not_back) {
-      complaint = @complaints.get((building, id)) else panic("a complaint is never removed")
-      is_over = complaint.incident != asker and @has_waited_through_repair(building, complaint)
-      if complaint.status is :open | :resolved and not is_over { found.push((building, id)) }
-    }
-  }
-
-  found
-}
-
-// A "no" had no time. But in those releases a complaint joined a recovery only by being reported,
-// so this shows that a repair followed whatever its tenant said in other incidents.
-fn State.has_waited_through_repair(self, building: Str, complaint: Complaint) -> Bool {
-  key = (Text(building), complaint.incident)
-  @incidents.get(key)?.blame is some(:recovering(_))
-    and @recoveries.read(key, it => it.repair) is some(some(repair))
-    and repair.recorded_at > complaint.reported_at
-}

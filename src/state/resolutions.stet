@@ -240,41 +240,3 @@ spec fn State.could_be_open(self, building: Str, complaint: Complaint) -> Bool {
         and other.service == complaint.service
     }
 }
-
-// Call this before serving, so that a resolve from just before an upgrade can be undone too.
-pub fn record_old_resolves() {
-  if database.state().has_old_resolves { return }
-  closed = database.state().recently_closed(Clock.now())
-  database.change(rules.no_caller(), (state, tx) => {
-    tx.allow_when_full()
-    for (incident, at) in closed { state.record_old_resolve(incident, at) }
-    state.has_old_resolves = true
-  })
-}
-
-// Each incident's key, and when it closed.
-fn State.recently_closed(self, now: Moment) -> List<((Text, Text), Moment)> {
-  var found = List<((Text, Text), Moment)>()
-  for row in @incidents.all() {
-    incident = row.value()
-    at = incident.ended_at else continue
-    if not incident.is_merged() and now - at < time_to_reopen { found.push((row.key(), at)) }
-  }
-
-  found
-}
-
-// This takes all of its resolved complaints to be from the resolve that closed it. That's so unless
-// an earlier one spared a "no", of which nothing was saved.
-fn State.record_old_resolve(edit self, incident: (Text, Text), at: Moment) {
-  rows = @complaints.all_with_key(it => it.incident, incident).to_list()
-  resolved = rows.filter(((_, complaint)) => complaint.status is :resolved)
-  if resolved.is_empty() { return }
-  @resolutions.put(incident, Resolution {
-    at,
-    complaints: Set.of(resolved.map(((key, _)) => key.1)),
-  })
-
-  // Those releases called a recovery off as they resolved it.
-  _ = @recoveries.update(incident, it => { it.is_called_off = false })
-}

@@ -20,21 +20,3 @@ fn State.review(edit self, edit tx: Tx, building: Str) {
 
   @triage(edit tx, building)
 }
-
-// Call this before serving, since the saved blame may follow an older release's rules. If it's cut
-// short, the next start does it again.
-pub fn review_after_upgrade() {
-  if database.state().triaged_by == diagnosis.version { return }
-  open = database.state().incidents.all_by(it => it.open).keys()
-  for building in Set.of(open.map(key => key.0)) {
-    database.change(rules.no_caller(), (state, tx) => {
-      tx.allow_when_full()
-      state.triage(edit tx, building)
-    })
-  }
-
-  database.change(rules.no_caller(), (state, tx) => {
-    tx.allow_when_full()
-    state.triaged_by = diagnosis.version
-  })
-}

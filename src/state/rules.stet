@@ -21,8 +21,8 @@ pub State is saved_state.Stored {
       resolutions,
       reviews: _,
       triaged_by: _,
-      has_old_resolves,
-      has_old_noes,
+      has_old_resolves: _,
+      has_old_noes: _,
     } = after
 
     keeps_superintendent = buildings.all_changes(before.buildings, (_, was, now) => {
@@ -118,8 +118,7 @@ pub State is saved_state.Stored {
 
     tx.guard_rule("a closed incident opens only when its resolve is undone", stays_closed)
 
-    is_upgrade = has_old_resolves and not before.has_old_resolves
-    own_resolutions = is_upgrade
+    own_resolutions = is_recording_old_resolves(before, after)
       or resolutions.all_changes(
         before.resolutions,
         (key, _, _) => after.is_run_by(key.0, tx.user_id),
@@ -160,10 +159,10 @@ pub State is saved_state.Stored {
 
     tx.guard_rule("only its superintendent records a building's repairs", own_repairs)
 
-    are_old_noes = has_old_noes and not before.has_old_noes
-    own_noes = are_old_noes or noes.all_changes(before.noes, (key, _, now) => {
-      now is none or complaints.get(key)?.tenant == some(tx.user_id)
-    })
+    own_noes = is_recording_old_noes(before, after)
+      or noes.all_changes(before.noes, (key, _, now) => {
+        now is none or complaints.get(key)?.tenant == some(tx.user_id)
+      })
 
     tx.guard_rule("only its tenant says that a complaint isn't mended", own_noes)
 

@@ -16,6 +16,7 @@ part survey
 part tenant_view
 part tenants
 part triage
+part upgrades
 part volunteers
 
 import codec
@@ -65,13 +66,9 @@ pub type State {
   // When each building is next due for triage.
   reviews: store.Table<Text, Moment, store.InMemory, ReviewIndexes> = store.Table(),
 
-  // The version of the diagnosis that the open incidents follow.
+  // These say which upgrades have been done, and only upgrades.stet uses them.
   triaged_by: Int = 0,
-
-  // Whether `resolutions` has been filled in for the releases that didn't keep it.
   has_old_resolves: Bool = false,
-
-  // The same, for `noes`.
   has_old_noes: Bool = false,
 }
 
