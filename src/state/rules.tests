@@ -50,10 +50,14 @@ fn lukewarm_shower() -> Complaint {
   }
 }
 
-// Returns the name of the rule that refuses this edit of the sample, or "" if none does.
-fn broken_rule(user_id: Str, make_edit: fn(edit State)) -> Text {
-  before = sample()
-  var after = copy before, tx = saved_state.fake_tx(user_id, Moment.epoch())
+// Returns the name of the rule that refuses this edit, or "" if none does.
+fn broken_rule(
+  user_id: Str,
+  before: State = sample(),
+  now: Moment = Moment.epoch(),
+  make_edit: fn(edit State),
+) -> Text {
+  var after = copy before, tx = saved_state.fake_tx(user_id, now)
   make_edit(edit after)
   saved_state.run_rules(before, after, edit tx)
   if tx.broken_rule is some(rule) { "{rule.text()}" } else { "" }
@@ -133,14 +137,13 @@ test "an inspection that has stood can't be removed, backdated or replaced by a 
     each((29m, ""), (30m, "an inspection that has stood for 30 minutes is never withdrawn"))
   var before = sample()
   before.inspections.put(("b", "boiler"), Sightings.of(Moment.epoch() - age))
-  var after = copy before, tx = saved_state.fake_tx("sam", Moment.epoch())
-  match each<Duration?>(none, some(1h), some(0s)) {
-    none => after.inspections.remove(("b", "boiler"))
-    some(other) => after.inspections.put(("b", "boiler"), Sightings.of(Moment.epoch() - other))
-  }
+  new_age = each<Duration?>(none, some(1h), some(0s))
+  found = broken_rule("sam", before, state => match new_age {
+    none => state.inspections.remove(("b", "boiler"))
+    some(other) => state.inspections.put(("b", "boiler"), Sightings.of(Moment.epoch() - other))
+  })
 
-  saved_state.run_rules(before, after, edit tx)
-  expect rule == if tx.broken_rule is some(broken) { "{broken.text()}" } else { "" }
+  expect found == rule
 }
 
 test "a complaint is never removed" {
@@ -164,10 +167,9 @@ test "with no resolve to undo, a closed complaint can't be opened again, or move
   var before = sample()
   before.complaints.put(("b", "c"), closed)
   before.incidents.put(("b", "j"), Incident { opened_at: Moment.epoch() })
-  var after = copy before, tx = saved_state.fake_tx("sam", Moment.epoch())
-  after.complaints.put(("b", "c"), each(cold_shower(), Complaint { ..closed, incident: "j" }))
-  saved_state.run_rules(before, after, edit tx)
-  expect tx.broken_rule is some(rule) and "{rule.text()}" == closing_rule
+  edited = each(cold_shower(), Complaint { ..closed, incident: "j" })
+  expect broken_rule("sam", before, state => state.complaints.put(("b", "c"), edited))
+    == closing_rule
 }
 
 test "only he opens a complaint again, within 24 hours of the resolve that closed it" {
@@ -177,10 +179,7 @@ test "only he opens a complaint again, within 24 hours of the resolve that close
   before.complaints.put(("b", "c"), Complaint { ..cold_shower(), status })
   resolution = Resolution { at: Moment.epoch() - age, complaints: Set.of([Text(listed)]) }
   before.resolutions.put(("b", "i"), resolution)
-  var after = copy before, tx = saved_state.fake_tx(user_id, Moment.epoch())
-  after.complaints.put(("b", "c"), cold_shower())
-  saved_state.run_rules(before, after, edit tx)
-  found = if tx.broken_rule is some(broken) { "{broken.text()}" } else { "" }
+  found = broken_rule(user_id, before, state => state.complaints.put(("b", "c"), cold_shower()))
   expect found == match status {
     :working_again => "a complaint that its tenant closed is never opened again"
     :resolved if user_id == "sam" and age < 24h and listed == "c" => ""
@@ -196,11 +195,11 @@ test "a closed incident opens only by using up a resolve that's under 24 hours o
     before.resolutions.put(("b", "j"), Resolution { at: Moment.epoch() - ago, complaints: Set() })
   }
 
-  var after = copy before, tx = saved_state.fake_tx("sam", Moment.epoch())
-  after.incidents.put(("b", "j"), Incident { opened_at: Moment.epoch() })
-  if is_used_up { after.resolutions.remove(("b", "j")) }
-  saved_state.run_rules(before, after, edit tx)
-  found = if tx.broken_rule is some(broken) { "{broken.text()}" } else { "" }
+  found = broken_rule("sam", before, state => {
+    state.incidents.put(("b", "j"), Incident { opened_at: Moment.epoch() })
+    if is_used_up { state.resolutions.remove(("b", "j")) }
+  })
+
   is_allowed = age == some(24h - 1ms) and is_used_up
   expect found
     == if is_allowed { "" } else { "a closed incident opens only when its resolve is undone" }
@@ -280,14 +279,14 @@ test "weak service can be put down to a part that works for others" {
 test "a part is cleared by its latest report, and not by one upstream of it" {
   (boiler_age, riser_age) = each((1h, 3h), (3h, 1h))
   blamed = each("boiler", "riser")
-  before = sample()
-  var after = copy before
-  after.incidents.put(("b", "i"), Incident { blame: :outage(blamed), opened_at: Moment.epoch() })
-  after.inspections.put(("b", "boiler"), Sightings.of(Moment.epoch() + 2h - boiler_age))
-  after.inspections.put(("b", "riser"), Sightings.of(Moment.epoch() + 2h - riser_age))
-  var tx = saved_state.fake_tx("sam", Moment.epoch() + 2h)
-  saved_state.run_rules(before, after, edit tx)
-  expect (tx.broken_rule is none) == (blamed == "riser" and riser_age == 3h)
+  now = Moment.epoch() + 2h
+  found = broken_rule("sam", now: now, state => {
+    state.incidents.put(("b", "i"), Incident { blame: :outage(blamed), opened_at: Moment.epoch() })
+    state.inspections.put(("b", "boiler"), Sightings.of(now - boiler_age))
+    state.inspections.put(("b", "riser"), Sightings.of(now - riser_age))
+  })
+
+  expect found == if blamed == "riser" and riser_age == 3h { "" } else { cleared_rule }
 }
 
 test "a part can't be blamed for one apartment, however many complaints it has" {
@@ -296,11 +295,12 @@ test "a part can't be blamed for one apartment, however many complaints it has" 
     each((Status.open, ""), (Status.resolved, "a part is blamed only for two or more apartments"))
   var before = sample()
   before.complaints.put(("b", "e"), Complaint { ..cold_shower(), service: :heat })
-  var after = copy before, tx = saved_state.fake_tx("sam", Moment.epoch())
-  after.incidents.put(("b", "i"), blamed)
-  after.complaints.put(("b", "d"), Complaint { ..lukewarm_shower(), status })
-  saved_state.run_rules(before, after, edit tx)
-  expect rule == if tx.broken_rule is some(broken) { "{broken.text()}" } else { "" }
+  found = broken_rule("sam", before, state => {
+    state.incidents.put(("b", "i"), blamed)
+    state.complaints.put(("b", "d"), Complaint { ..lukewarm_shower(), status })
+  })
+
+  expect found == rule
 }
 
 test "only its superintendent inspects a building's parts" {
@@ -345,16 +345,13 @@ test "only a repair clears an answer that it isn't back" {
   before.buildings.put("other", Building { name: "Oak Court", superintendent: "sam" })
   before.recoveries.put(("b", "i"), recovery)
   before.noes.put(("b", "c"), ())
-  var after = copy before, tx = saved_state.fake_tx("sam", Moment.epoch())
-  after.noes.remove(("b", "c"))
+  recovery.record_repair(Repair { ..earlier, recorded_at: Moment.epoch() })
   repaired = each<Text?>(none, some("other"), some("b"))
-  if repaired is some(building) {
-    recovery.record_repair(Repair { ..earlier, recorded_at: tx.now })
-    after.recoveries.put((building, "i"), recovery)
-  }
+  found = broken_rule("sam", before, state => {
+    state.noes.remove(("b", "c"))
+    if repaired is some(building) { state.recoveries.put((building, "i"), recovery) }
+  })
 
-  saved_state.run_rules(before, after, edit tx)
-  found = if tx.broken_rule is some(broken) { "{broken.text()}" } else { "" }
   expect found
     == if repaired == some("b") { "" } else { "only a repair clears an answer that it isn't back" }
 }
