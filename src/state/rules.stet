@@ -1,5 +1,5 @@
 // The rules that every change has to pass, whichever route or job made it. A change that breaks one
-// saves nothing.
+// saves nothing. One that uses `keeps_rule` is also proved for every route and job.
 part of state
 
 pub State is saved_state.Stored {
@@ -8,189 +8,32 @@ pub State is saved_state.Stored {
   fn rules(before: State, after: State, edit tx: Tx) {
     // A new table won't compile until it's listed here.
     State {
-      buildings,
-      plans,
-      invitations,
-      tenancies,
-      working,
-      inspections,
-      complaints,
-      incidents,
-      recoveries,
-      noes,
-      resolutions,
+      buildings: _,
+      plans: _,
+      invitations: _,
+      tenancies: _,
+      working: _,
+      inspections: _,
+      complaints: _,
+      incidents: _,
+      recoveries: _,
+      noes: _,
+      resolutions: _,
       reviews: _,
       triaged_by: _,
       has_old_resolves: _,
       has_old_noes: _,
     } = after
 
-    keeps_superintendent = buildings.all_changes(before.buildings, (_, was, now) => {
-      now?.superintendent == some(was?.superintendent else tx.user_id)
-    })
+    guard_superintendents_rights(before, after, edit tx)
+    guard_tenants_rights(before, after, edit tx)
+    guard_complaints(before, after, edit tx)
+    guard_evidence(before, after, edit tx)
+    guard_blame(before, after, edit tx)
 
-    tx.guard_rule("a building stays with the superintendent who added it", keeps_superintendent)
-
-    own_plan =
-      plans.all_changes(before.plans, (building, _, _) => after.is_run_by(building, tx.user_id))
-    tx.guard_rule("only its superintendent changes a building's plan", own_plan)
-
-    own_parts =
-      inspections.all_changes(before.inspections, (key, _, _) => after.is_run_by(key.0, tx.user_id))
-    tx.guard_rule("only its superintendent inspects a building's parts", own_parts)
-
-    own_invitations = invitations.all_changes(before.invitations, (home, _, now) => {
-      now is none or after.is_run_by(home.0, tx.user_id)
-    })
-
-    tx.guard_rule("only its superintendent invites a building's tenants", own_invitations)
-
-    was_invited = tenancies.all_changes(before.tenancies, (home, was, now) => {
-      match (was?.user_id, now?.user_id) {
-        (none, some(user_id)) =>
-          user_id == tx.user_id and before.invitations.has(home) and not invitations.has(home)
-        (some(_), none) => after.is_run_by(home.0, tx.user_id)
-        (old_id, new_id) => old_id == new_id
-      }
-    })
-
-    tx.guard_rule("a tenant uses up an invitation, and stays until they're removed", was_invited)
-
-    own_choice = tenancies.all_changes(before.tenancies, (_, _, now) => {
-      now is none or now?.user_id == some(tx.user_id)
-    })
-
-    tx.guard_rule("nobody is volunteered by someone else", own_choice)
-
-    own_reports = working.all_changes(before.working, ((building, apartment, _), _, now) => {
-      is_cleanup = now is none and not before.tenancies.has((building, apartment))
-      after.is_home_of(building, apartment, tx.user_id)
-        or (is_cleanup and after.is_run_by(building, tx.user_id))
-    })
-
-    own_complaints = complaints.all_changes(before.complaints, (key, was, now) => {
-      complaint = now else return true
-      was?.words() == some(complaint.words())
-        or (complaint.tenant == tx.user_id
-          and after.is_home_of(key.0, complaint.apartment, tx.user_id))
-    })
-
-    tx.guard_rule("only its tenant speaks for an apartment", own_reports and own_complaints)
-
-    own_closings_stand = complaints.all_changes(before.complaints, (_, was, now) => {
-      was?.status is not some(:working_again) or now?.status is some(:working_again)
-    })
-
-    kept_own_closings_stand =
-      tx.keeps_rule("a complaint that its tenant closed is never opened again", own_closings_stand)
-    proved require kept_own_closings_stand
-
-    // To its tenant, a complaint that's wrongly closed is as good as lost.
-    rightly_closed = complaints.all_changes(before.complaints, (key, was, now) => {
-      complaint = now else return true
-      if was is some(earlier) and earlier.status is not :open {
-        return complaint == earlier
-          or (complaint.status is :open and before.may_reopen(key, earlier, tx.user_id, tx.now))
-      }
-
-      match complaint.status {
-        :open => true
-        :working_again => complaint.tenant == tx.user_id
-        :resolved => after.is_run_by(key.0, tx.user_id)
-        :moved_out => not after.is_home_of(key.0, complaint.apartment, complaint.tenant)
-      }
-    })
-
-    tx.guard_rule(
-      "its tenant or superintendent closes a complaint, and only undoing a resolve opens it",
-      rightly_closed,
-    )
-
-    // A merged incident isn't closed, and a split may open it.
-    stays_closed = incidents.all_changes(before.incidents, (key, was, now) => {
-      (earlier, incident) = (was else return true, now else return true)
-      if earlier.ended_at is none or earlier.is_merged() { return true }
-      incident == earlier
-        or (before.resolutions.get(key) is some(resolution)
-          and tx.now - resolution.at < 24h
-          and not resolutions.has(key))
-    })
-
-    tx.guard_rule("a closed incident opens only when its resolve is undone", stays_closed)
-
-    own_resolutions = is_recording_old_resolves(before, after)
-      or resolutions.all_changes(
-        before.resolutions,
-        (key, _, _) => after.is_run_by(key.0, tx.user_id),
-      )
-    tx.guard_rule("only its superintendent resolves or reopens an incident", own_resolutions)
-
-    // Reports go only with their apartment, when a plan drops it.
-    reports_stand = working.all_changes(before.working, ((building, apartment, _), was, now) => {
-      stood = was?.last_standing(tx.now) else return true
-      seen = now else return not after.has_apartment(building, apartment)
-      seen.last_standing(tx.now) is some(at) and at >= stood
-    })
-
-    kept_reports_stand =
-      tx.keeps_rule("a report that has stood for 30 minutes is never taken back", reports_stand)
-    proved require kept_reports_stand
-
-    // And inspections go only with their part.
-    inspections_stand = inspections.all_changes(
-      before.inspections,
-      ((building, part), was, now) => {
-        stood = was?.last_standing(tx.now) else return true
-        seen = now else return not after.has_part(building, part)
-        seen.last_standing(tx.now) is some(at) and at >= stood
-      },
-    )
-
-    kept_inspections_stand = tx.keeps_rule(
-      "an inspection that has stood for 30 minutes is never withdrawn",
-      inspections_stand,
-    )
-    proved require kept_inspections_stand
-
-    // Tenants are shown a repair's time, so it mustn't come from a neighbor.
-    own_repairs = recoveries.all_changes(before.recoveries, (key, was, now) => {
-      now?.repair is none or now?.repair == was?.repair or after.is_run_by(key.0, tx.user_id)
-    })
-
-    tx.guard_rule("only its superintendent records a building's repairs", own_repairs)
-
-    own_noes = is_recording_old_noes(before, after)
-      or noes.all_changes(before.noes, (key, _, now) => {
-        now is none or complaints.get(key)?.tenant == some(tx.user_id)
-      })
-
-    tx.guard_rule("only its tenant says that a complaint isn't mended", own_noes)
-
-    noes_stand = noes.all_changes(before.noes, (key, _, now) => {
-      now is not none or recoveries.count_by(it => it.repaired, (key.0, tx.now)) > 0
-    })
-
-    kept_noes_stand = tx.keeps_rule("only a repair clears an answer that it isn't back", noes_stand)
-    proved require kept_noes_stand
-
-    none_lost = complaints.all_changes(before.complaints, (_, _, now) => now is not none)
-    kept_none_lost = tx.keeps_rule("a complaint is never removed", none_lost)
-    proved require kept_none_lost
-
-    // A complaint has one field for its incident, so it can't be in two.
-    in_an_incident = incidents.all_changes(before.incidents, (_, _, now) => now is not none)
-      and complaints.all_changes(before.complaints, (key, _, now) => {
-        complaint = now else return true
-        incidents.get((key.0, complaint.incident)) is some(incident)
-          and (complaint.status is not :open or incident.ended_at is none)
-      })
-      and incidents.all_changes(before.incidents, (key, _, now) => {
-        now?.ended_at is none or complaints.count_by(it => it.open_in_incident, key) == 0
-      })
-
-    tx.guard_rule("every complaint is in an incident, which is open while it is", in_an_incident)
-
-    // Only a test that breaks a rule on purpose skips these.
+    // The rest never runs. It has every route and job prove what promises.stet says, and passes
+    // the `proved require` lines of the functions above on to them too. Only a test that breaks a
+    // rule on purpose skips it.
     if not tx.skips_proof {
       proved require if before.open_complaints_have_tenants() {
         after.open_complaints_have_tenants()
@@ -217,17 +60,204 @@ pub State is saved_state.Stored {
         }
       }
     }
-
-    changed = changed_buildings(before, after).map(it => after.signs_of_service(it, tx.now))
-    is_fair = changed.all(signs => after.blames_outages_fairly(signs))
-    tx.guard_rule("no outage is blamed on a part with fresh service downstream", is_fair)
-
-    stays_cleared = changed.all(signs => after.blames_complaints_fairly(signs))
-    tx.guard_rule("a cleared part isn't blamed for a complaint of no service", stays_cleared)
-
-    is_shared = changed.all(signs => after.blames_parts_for_several(signs.building))
-    tx.guard_rule("a part is blamed only for two or more apartments", is_shared)
   }
+}
+
+// What only a building's superintendent may do.
+fn guard_superintendents_rights(before: State, after: State, edit tx: Tx) {
+  keeps_superintendent = after.buildings.all_changes(before.buildings, (_, was, now) => {
+    now?.superintendent == some(was?.superintendent else tx.user_id)
+  })
+
+  tx.guard_rule("a building stays with the superintendent who added it", keeps_superintendent)
+
+  own_plan =
+    after.plans.all_changes(before.plans, (building, _, _) => after.is_run_by(building, tx.user_id))
+  tx.guard_rule("only its superintendent changes a building's plan", own_plan)
+
+  own_invitations = after.invitations.all_changes(before.invitations, (home, _, now) => {
+    now is none or after.is_run_by(home.0, tx.user_id)
+  })
+
+  tx.guard_rule("only its superintendent invites a building's tenants", own_invitations)
+
+  own_parts = after.inspections.all_changes(
+    before.inspections,
+    (key, _, _) => after.is_run_by(key.0, tx.user_id),
+  )
+  tx.guard_rule("only its superintendent inspects a building's parts", own_parts)
+
+  // Tenants are shown a repair's time, so it mustn't come from a neighbor.
+  own_repairs = after.recoveries.all_changes(before.recoveries, (key, was, now) => {
+    now?.repair is none or now?.repair == was?.repair or after.is_run_by(key.0, tx.user_id)
+  })
+
+  tx.guard_rule("only its superintendent records a building's repairs", own_repairs)
+
+  // upgrades.stet explains the exception.
+  own_resolutions = is_recording_old_resolves(before, after)
+    or after.resolutions.all_changes(
+      before.resolutions,
+      (key, _, _) => after.is_run_by(key.0, tx.user_id),
+    )
+  tx.guard_rule("only its superintendent resolves or reopens an incident", own_resolutions)
+}
+
+// Who may be an apartment's tenant, and what only she may do.
+fn guard_tenants_rights(before: State, after: State, edit tx: Tx) {
+  was_invited = after.tenancies.all_changes(before.tenancies, (home, was, now) => {
+    match (was?.user_id, now?.user_id) {
+      (none, some(user_id)) =>
+        user_id == tx.user_id and before.invitations.has(home) and not after.invitations.has(home)
+      (some(_), none) => after.is_run_by(home.0, tx.user_id)
+      (old_id, new_id) => old_id == new_id
+    }
+  })
+
+  tx.guard_rule("a tenant uses up an invitation, and stays until they're removed", was_invited)
+
+  own_choice = after.tenancies.all_changes(before.tenancies, (_, _, now) => {
+    now is none or now?.user_id == some(tx.user_id)
+  })
+
+  tx.guard_rule("nobody is volunteered by someone else", own_choice)
+
+  own_reports = after.working.all_changes(before.working, ((building, apartment, _), _, now) => {
+    is_cleanup = now is none and not before.tenancies.has((building, apartment))
+    after.is_home_of(building, apartment, tx.user_id)
+      or (is_cleanup and after.is_run_by(building, tx.user_id))
+  })
+
+  own_complaints = after.complaints.all_changes(before.complaints, (key, was, now) => {
+    complaint = now else return true
+    was?.words() == some(complaint.words())
+      or (complaint.tenant == tx.user_id
+        and after.is_home_of(key.0, complaint.apartment, tx.user_id))
+  })
+
+  tx.guard_rule("only its tenant speaks for an apartment", own_reports and own_complaints)
+
+  // upgrades.stet explains the exception.
+  own_noes = is_recording_old_noes(before, after)
+    or after.noes.all_changes(before.noes, (key, _, now) => {
+      now is none or after.complaints.get(key)?.tenant == some(tx.user_id)
+    })
+
+  tx.guard_rule("only its tenant says that a complaint isn't mended", own_noes)
+}
+
+// No complaint is lost, or wrongly closed or opened.
+fn guard_complaints(before: State, after: State, edit tx: Tx) {
+  none_lost = after.complaints.all_changes(before.complaints, (_, _, now) => now is not none)
+  kept_none_lost = tx.keeps_rule("a complaint is never removed", none_lost)
+  proved require kept_none_lost
+
+  // A complaint has one field for its incident, so it can't be in two.
+  in_an_incident = after.incidents.all_changes(before.incidents, (_, _, now) => now is not none)
+    and after.complaints.all_changes(before.complaints, (key, _, now) => {
+      complaint = now else return true
+      after.incidents.get((key.0, complaint.incident)) is some(incident)
+        and (complaint.status is not :open or incident.ended_at is none)
+    })
+    and after.incidents.all_changes(before.incidents, (key, _, now) => {
+      now?.ended_at is none or after.complaints.count_by(it => it.open_in_incident, key) == 0
+    })
+
+  tx.guard_rule("every complaint is in an incident, which is open while it is", in_an_incident)
+
+  own_closings_stand = after.complaints.all_changes(before.complaints, (_, was, now) => {
+    was?.status is not some(:working_again) or now?.status is some(:working_again)
+  })
+
+  kept_own_closings_stand =
+    tx.keeps_rule("a complaint that its tenant closed is never opened again", own_closings_stand)
+  proved require kept_own_closings_stand
+
+  // To its tenant, a complaint that's wrongly closed is as good as lost.
+  rightly_closed = after.complaints.all_changes(before.complaints, (key, was, now) => {
+    complaint = now else return true
+    if was is some(earlier) and earlier.status is not :open {
+      return complaint == earlier
+        or (complaint.status is :open and before.may_reopen(key, earlier, tx.user_id, tx.now))
+    }
+
+    match complaint.status {
+      :open => true
+      :working_again => complaint.tenant == tx.user_id
+      :resolved => after.is_run_by(key.0, tx.user_id)
+      :moved_out => not after.is_home_of(key.0, complaint.apartment, complaint.tenant)
+    }
+  })
+
+  tx.guard_rule(
+    "its tenant or superintendent closes a complaint, and only undoing a resolve opens it",
+    rightly_closed,
+  )
+
+  // A merged incident isn't closed, and a split may open it.
+  stays_closed = after.incidents.all_changes(before.incidents, (key, was, now) => {
+    (earlier, incident) = (was else return true, now else return true)
+    if earlier.ended_at is none or earlier.is_merged() { return true }
+    incident == earlier
+      or (before.resolutions.get(key) is some(resolution)
+        and tx.now - resolution.at < 24h
+        and not after.resolutions.has(key))
+  })
+
+  tx.guard_rule("a closed incident opens only when its resolve is undone", stays_closed)
+}
+
+// What can't be taken back.
+fn guard_evidence(before: State, after: State, edit tx: Tx) {
+  // Reports go only with their apartment, when a plan drops it.
+  reports_stand = after.working.all_changes(
+    before.working,
+    ((building, apartment, _), was, now) => {
+      stood = was?.last_standing(tx.now) else return true
+      seen = now else return not after.has_apartment(building, apartment)
+      seen.last_standing(tx.now) is some(at) and at >= stood
+    },
+  )
+
+  kept_reports_stand =
+    tx.keeps_rule("a report that has stood for 30 minutes is never taken back", reports_stand)
+  proved require kept_reports_stand
+
+  // And inspections go only with their part.
+  inspections_stand = after.inspections.all_changes(
+    before.inspections,
+    ((building, part), was, now) => {
+      stood = was?.last_standing(tx.now) else return true
+      seen = now else return not after.has_part(building, part)
+      seen.last_standing(tx.now) is some(at) and at >= stood
+    },
+  )
+
+  kept_inspections_stand = tx.keeps_rule(
+    "an inspection that has stood for 30 minutes is never withdrawn",
+    inspections_stand,
+  )
+  proved require kept_inspections_stand
+
+  noes_stand = after.noes.all_changes(before.noes, (key, _, now) => {
+    now is not none or after.recoveries.count_by(it => it.repaired, (key.0, tx.now)) > 0
+  })
+
+  kept_noes_stand = tx.keeps_rule("only a repair clears an answer that it isn't back", noes_stand)
+  proved require kept_noes_stand
+}
+
+// No part is blamed against the evidence.
+fn guard_blame(before: State, after: State, edit tx: Tx) {
+  changed = changed_buildings(before, after).map(it => after.signs_of_service(it, tx.now))
+  is_fair = changed.all(signs => after.blames_outages_fairly(signs))
+  tx.guard_rule("no outage is blamed on a part with fresh service downstream", is_fair)
+
+  stays_cleared = changed.all(signs => after.blames_complaints_fairly(signs))
+  tx.guard_rule("a cleared part isn't blamed for a complaint of no service", stays_cleared)
+
+  is_shared = changed.all(signs => after.blames_parts_for_several(signs.building))
+  tx.guard_rule("a part is blamed only for two or more apartments", is_shared)
 }
 
 fn State.is_run_by(self, building: Str, user_id: Str) -> Bool {
