@@ -6,46 +6,26 @@ Then half of them become risers, each with a fault of its own. Both kinds are th
 and an outage and a recovery are resolved and reopened.
 TENANTS says how many apartments complain about all four services. slow/full_building.sh fills them all.
 """
-import http.client
-import json
+import atexit
 import os
-import subprocess
 import time
+
+from server import Server, call
 
 SERVICES = ["hot_water", "cold_water", "heat", "power"]
 TENANTS = int(os.environ.get("TENANTS", "40"))
 slowest = {}
 
 
-def start():
-    server = subprocess.Popen([os.environ["PROGRAM"]], stdout=subprocess.PIPE, stderr=open("log", "a"))
-    assert server.stdout.readline(), "the server didn't start"
-    return server
-
-
-def call(label, token, method, path, body=None):
-    headers = {"content-type": "application/json"}
-    if token:
-        headers["authorization"] = f"Bearer {token}"
-    connection = http.client.HTTPConnection("127.0.0.1", int(os.environ["PORT"]), timeout=60)
+def timed(label, token, method, path, body=None):
     began = time.monotonic()
-    connection.request(method, path, None if body is None else json.dumps(body), headers)
-    response = connection.getresponse()
-    text = response.read()
-    connection.close()
+    reply = call(token, method, path, body)
     slowest[label] = max(slowest.get(label, 0), time.monotonic() - began)
-    assert response.status < 300, (label, response.status, text)
-    return json.loads(text) if text else None
+    return reply
 
 
 def join(name):
-    return call("join", None, "POST", "/join", {"name": name, "password": "a long password"})["token"]
-
-
-def restart(server):
-    server.kill()
-    server.wait()
-    return start()
+    return timed("join", None, "POST", "/join", {"name": name, "password": "a long password"})["token"]
 
 
 def part(number):
@@ -56,126 +36,126 @@ def apartment(number):
     return f"apartment {number}".ljust(80, "-")
 
 
-server = start()
-try:
+def print_times():
+    for label, seconds in slowest.items():
+        print(f"{label}: at most {seconds * 1000:.0f} ms")
+
+
+atexit.register(print_times)  # Even if a step fails.
+with Server() as server:
     sam = join("sam")
-    at = "/buildings/" + call("add building", sam, "POST", "/buildings", {"name": "Tower"})["id"]
+    at = "/buildings/" + timed("add building", sam, "POST", "/buildings", {"name": "Tower"})["id"]
     plan = {
         "parts": [{"name": part(i), "fed_by": [part(j) for j in range(max(0, i - 8), i)]} for i in range(500)],
         "apartments": [{"name": apartment(i), **{s: part(499) for s in SERVICES}} for i in range(1000)],
     }
-    call("set plan", sam, "PUT", f"{at}/plan", plan)
-    assert call("read plan", sam, "GET", f"{at}/plan") == plan
+    timed("set plan", sam, "PUT", f"{at}/plan", plan)
+    assert timed("read plan", sam, "GET", f"{at}/plan") == plan
 
     tenants = []
     for i in range(TENANTS):
         if i == 500:  # One address gets 600 sign-ups an hour, which are counted in memory.
-            server = restart(server)
+            server.restart()
         tenant = join(f"tenant{i}")
         tenants.append(tenant)
-        code = call("invite", sam, "POST", f"{at}/invitations", {"apartment": apartment(i)})["code"]
-        call("move in", tenant, "POST", "/move-in", {"code": code})
+        code = timed("invite", sam, "POST", f"{at}/invitations", {"apartment": apartment(i)})["code"]
+        timed("move in", tenant, "POST", "/move-in", {"code": code})
 
     # The first tenant has no trouble, and volunteers.
     volunteer, others = tenants[0], tenants[1:]
-    call("volunteer", volunteer, "PUT", f"{at}/my/volunteering", {"is_volunteer": True})
+    timed("volunteer", volunteer, "PUT", f"{at}/my/volunteering", {"is_volunteer": True})
     for i, tenant in enumerate(others):
         for service in SERVICES:
-            call("report", tenant, "POST", f"{at}/my/reports", {"service": service, "level": ["out", "weak"][i % 2]})
+            timed("report", tenant, "POST", f"{at}/my/reports", {"service": service, "level": ["out", "weak"][i % 2]})
 
     def rounds():
-        return call("incidents", sam, "GET", f"{at}/incidents")
+        return timed("incidents", sam, "GET", f"{at}/incidents")
 
     def read_everything():
-        call("incident", sam, "GET", f"{at}/incidents/{rounds()['incidents'][0]['id']}")
-        call("complaints", sam, "GET", f"{at}/complaints?limit=200")
-        call("tenants", sam, "GET", f"{at}/tenants")
-        call("home", volunteer, "GET", f"{at}/my/home")
-        return call("own complaints", others[0], "GET", f"{at}/my/complaints")["complaints"]
+        timed("incident", sam, "GET", f"{at}/incidents/{rounds()['incidents'][0]['id']}")
+        timed("complaints", sam, "GET", f"{at}/complaints?limit=200")
+        timed("tenants", sam, "GET", f"{at}/tenants")
+        timed("home", volunteer, "GET", f"{at}/my/home")
+        return timed("own complaints", others[0], "GET", f"{at}/my/complaints")["complaints"]
 
     assert rounds()["visit_first"] == part(499)
     own = read_everything()[0]["id"]
-    call("answer", others[0], "POST", f"{at}/my/complaints/{own}/answers", {"check": "shutoff", "answer": "no"})
-    call("set plan", sam, "PUT", f"{at}/plan", plan)
+    timed("answer", others[0], "POST", f"{at}/my/complaints/{own}/answers", {"check": "shutoff", "answer": "no"})
+    timed("set plan", sam, "PUT", f"{at}/plan", plan)
 
     # One finding splits every complaint off, and taking it back merges them all again.
-    call("split", sam, "POST", f"{at}/inspections", {"part": part(499), "is_working": True})
+    timed("split", sam, "POST", f"{at}/inspections", {"part": part(499), "is_working": True})
     assert len(rounds()["incidents"]) == 4 * len(others)
     read_everything()
-    call("merge", sam, "POST", f"{at}/inspections", {"part": part(499), "is_working": False})
+    timed("merge", sam, "POST", f"{at}/inspections", {"part": part(499), "is_working": False})
 
     # With the chain cleared, each riser takes a turn of the diagnosis.
     risers = {
         "parts": plan["parts"][:250] + [{"name": part(i), "fed_by": [part(249)]} for i in range(250, 500)],
         "apartments": [{"name": apartment(i), **{s: part(250 + i // 4) for s in SERVICES}} for i in range(1000)],
     }
-    call("set plan", sam, "PUT", f"{at}/plan", risers)
-    call("split to risers", sam, "POST", f"{at}/inspections", {"part": part(249), "is_working": True})
+    timed("set plan", sam, "PUT", f"{at}/plan", risers)
+    timed("split to risers", sam, "POST", f"{at}/inspections", {"part": part(249), "is_working": True})
     assert sorted(it["part"] for it in rounds()["incidents"]) == [part(250 + i) for i in range(TENANTS // 4)]
-    call("answer on a riser", others[0], "POST", f"{at}/my/complaints/{own}/answers", {"check": "shutoff", "answer": "no"})
+    timed("answer on a riser", others[0], "POST", f"{at}/my/complaints/{own}/answers", {"check": "shutoff", "answer": "no"})
 
     # Every riser recovers at once, and then they end one by one.
     for it in rounds()["incidents"]:
-        call("repair a riser", sam, "POST", f"{at}/incidents/{it['id']}/repair", {"part": it["part"], "back_in_minutes": 60})
+        timed("repair a riser", sam, "POST", f"{at}/incidents/{it['id']}/repair", {"part": it["part"], "back_in_minutes": 60})
     assert rounds()["visit_first"] is None
-    call("report to a recovery", others[0], "POST", f"{at}/my/reports", {"service": "heat", "level": "out"})
+    timed("report to a recovery", others[0], "POST", f"{at}/my/reports", {"service": "heat", "level": "out"})
     read_everything()
-    call("merge", sam, "POST", f"{at}/inspections", {"part": part(249), "is_working": False})
-    call("set plan", sam, "PUT", f"{at}/plan", plan)
+    timed("merge", sam, "POST", f"{at}/inspections", {"part": part(249), "is_working": False})
+    timed("set plan", sam, "PUT", f"{at}/plan", plan)
     for it in rounds()["incidents"]:
-        call("end a recovery", sam, "POST", f"{at}/inspections", {"part": it["part"], "is_working": False})
+        timed("end a recovery", sam, "POST", f"{at}/inspections", {"part": it["part"], "is_working": False})
 
     # One recovery has every complaint, until he finds the part dead.
     [incident] = rounds()["incidents"]
     path = f"{at}/incidents/{incident['id']}"
-    call("repair", sam, "POST", f"{path}/repair", {"part": part(499)})
+    timed("repair", sam, "POST", f"{path}/repair", {"part": part(499)})
     assert all(it["question"]["check"] == "is_it_back" for it in read_everything())
-    call("end a recovery", sam, "POST", f"{at}/inspections", {"part": part(499), "is_working": False})
+    timed("end a recovery", sam, "POST", f"{at}/inspections", {"part": part(499), "is_working": False})
     assert rounds()["visit_first"] == part(499)
 
-    server = restart(server)
+    server.restart()
     [incident] = rounds()["incidents"]
     assert len(incident["apartments"]) == len(others)
-    call("resolve", sam, "POST", f"{path}/resolve", {"part": part(499)})
+    timed("resolve", sam, "POST", f"{path}/resolve", {"part": part(499)})
     assert rounds()["incidents"] == []
 
-    server = restart(server)
-    call("reopen", sam, "POST", f"{path}/reopen")
+    server.restart()
+    timed("reopen", sam, "POST", f"{path}/reopen")
     assert rounds()["incidents"] == [incident]
-    call("resolve", sam, "POST", f"{path}/resolve", {"part": part(499)})
+    timed("resolve", sam, "POST", f"{path}/resolve", {"part": part(499)})
 
     # In the next outage, each tenant says that one service is back and another isn't.
     complaints = [
-        [call("report", tenant, "POST", f"{at}/my/reports", {"service": s, "level": "out"})["complaint"]["id"] for s in SERVICES]
+        [timed("report", tenant, "POST", f"{at}/my/reports", {"service": s, "level": "out"})["complaint"]["id"] for s in SERVICES]
         for tenant in others
     ]
     path = f"{at}/incidents/{rounds()['incidents'][0]['id']}"
     for tenant, ids in zip(others, complaints):
         for own, answer in zip(ids, ["yes", "no"]):
-            call("is it back", tenant, "POST", f"{at}/my/complaints/{own}/answers", {"check": "is_it_back", "answer": answer})
+            timed("is it back", tenant, "POST", f"{at}/my/complaints/{own}/answers", {"check": "is_it_back", "answer": answer})
 
-    server = restart(server)
+    server.restart()
     read_everything()
     recovery = rounds()["incidents"][-1]
     assert recovery["apartments"] == recovery["back"] == recovery["not_back"] and len(recovery["back"]) == len(others)
-    call("resolve a recovery", sam, "POST", f"{path}/resolve", {"part": part(499), "cause": "recovering"})
+    timed("resolve a recovery", sam, "POST", f"{path}/resolve", {"part": part(499), "cause": "recovering"})
     assert [it["cause"] for it in rounds()["incidents"]] == ["local"] * len(others)
-    call("reopen a recovery", sam, "POST", f"{path}/reopen")
+    timed("reopen a recovery", sam, "POST", f"{path}/reopen")
     assert rounds()["incidents"][-1] == recovery
 
     # All but one report their other two services out again. The part has just worked, so each of
     # those is unknown, until another repair brings them all back.
     for tenant in others[1:]:
         for service in SERVICES[2:]:
-            call("still out", tenant, "POST", f"{at}/my/reports", {"service": service, "level": "out"})
+            timed("still out", tenant, "POST", f"{at}/my/reports", {"service": service, "level": "out"})
     assert [it["cause"] for it in rounds()["incidents"]].count("unknown") == 2 * len(others[1:])
-    call("repair again", sam, "POST", f"{path}/repair", {"part": part(499)})
+    timed("repair again", sam, "POST", f"{path}/repair", {"part": part(499)})
     assert [it["cause"] for it in rounds()["incidents"]] == ["local"] * len(others) + ["recovering"]
     assert rounds()["incidents"][-1]["apartments"] == recovery["apartments"]
 
-    server.terminate()
-    assert server.wait(30) == 0, "the server didn't stop cleanly"
-finally:
-    server.kill()
-    for label, seconds in slowest.items():
-        print(f"{label}: at most {seconds * 1000:.0f} ms")
+    server.stop_cleanly()

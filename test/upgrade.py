@@ -10,25 +10,10 @@ old_noes/ is from that of saved/0007. In each building, 1A, 2A and 1B have no ho
 repaired the boiler. In "merged", 1A and 1B said no, and their complaints moved to another incident.
 "repaired" is the same, with a repair of that one. In "repeated", 1A reported out while she was asked.
 """
-import contextlib
-import http.client
-import json
 import os
 import shutil
-import subprocess
 
-
-def call(token, method, path, body=None):
-    headers = {"content-type": "application/json"}
-    if token:
-        headers["authorization"] = f"Bearer {token}"
-    connection = http.client.HTTPConnection("127.0.0.1", int(os.environ["PORT"]), timeout=60)
-    connection.request(method, path, None if body is None else json.dumps(body), headers)
-    response = connection.getresponse()
-    text = response.read()
-    connection.close()
-    assert response.status < 300, (path, response.status, text)
-    return json.loads(text) if text else None
+from server import Server, call
 
 
 def expect_findings(token, building, expected):
@@ -45,23 +30,12 @@ def use_store(name):
     shutil.copytree(os.path.join(os.path.dirname(__file__), name), "data")
 
 
-@contextlib.contextmanager
-def running_server():
-    server = subprocess.Popen([os.environ["PROGRAM"]], stdout=subprocess.PIPE, stderr=open("log", "a"))
-    try:
-        assert server.stdout.readline(), "the server didn't start"
-        yield
-    finally:
-        server.kill()
-        server.wait()
-
-
 use_store("old_data")
 
 # The second start reads what the first has upgraded, and repairs and resolves an old incident for the
 # third to reopen.
 for start in range(3):
-    with running_server():
+    with Server():
         sam = log_in("sam")
         first, second = [f"/buildings/{it['id']}" for it in call(sam, "GET", "/buildings")["buildings"]]
 
@@ -91,7 +65,7 @@ def boiler_incident(sam, building):
 
 # The first start spares the old noes, until he records a repair. The second doesn't bring them back.
 for start in range(2):
-    with running_server():
+    with Server():
         sam, bo, di = log_in("sam"), log_in("tenant2A"), log_in("tenant1B")
         buildings = {it["name"]: f"/buildings/{it['id']}" for it in call(sam, "GET", "/buildings")["buildings"]}
         for name, apartments in spared.items():
