@@ -1,5 +1,5 @@
 // Helpers for tests that run the real server on a simulated network, disk and clock.
-import json
+import json { Json }
 import server/scenarios { Reply, TestClient, anonymous, as_user }
 import ./main
 
@@ -94,3 +94,82 @@ pub fn Person.volunteer(self, is_volunteer: Bool) {
   body = json.object().put("is_volunteer", is_volunteer).finish()
   expect @put("/my/volunteering", body).status() == 200
 }
+
+// Each open incident's cause, any part that it blames, and its apartments, in alphabetical order.
+pub fn Person.findings(self) -> List<Text> {
+  rounds = @get("/incidents")
+  found = List.filled_by(rounds.int_at("incidents.size"), i => {
+    part = rounds.json_at("incidents.{i}.part")
+    blame = if part == "null" { "" } else { " of {part}" }
+    "{rounds.text_at("incidents.{i}.cause")}{blame} {rounds.json_at("incidents.{i}.apartments")}"
+  })
+
+  found.map(line => line.replace(`"`, "")).sorted()
+}
+
+// The part to visit first, or "null".
+pub fn Person.first_visit(self) -> Text {
+  @get("/incidents").json_at("visit_first").replace(`"`, "")
+}
+
+pub fn Person.first_incident(self) -> Text { @get("/incidents").text_at("incidents.0.id") }
+
+// The incident that a complaint belongs to now.
+pub fn Person.incident_of(self, complaint: Str) -> Reply {
+  listed = @get("/complaints")
+  for i in 0..listed.int_at("complaints.size") {
+    if listed.text_at("complaints.{i}.id") == complaint {
+      return @get("/incidents/{listed.text_at("complaints.{i}.incident")}")
+    }
+  }
+
+  panic("the complaint is lost")
+}
+
+// A recovery's two lists.
+pub fn Person.progress(self, incident: Str) -> Text {
+  shown = @get("/incidents/{incident}")
+  "back {shown.json_at("back")}, not {shown.json_at("not_back")}".replace(`"`, "")
+}
+
+// When a recovery is due, as JSON.
+pub fn Person.back_at(self, incident: Str) -> Text {
+  @get("/incidents/{incident}").json_at("back_at")
+}
+
+pub fn Person.inspect(self, part: Str, is_working: Bool) {
+  body = json.object().put("part", part).put("is_working", is_working).finish()
+  expect @post("/inspections", body).status() == 204
+}
+
+pub fn Person.repair(self, incident: Str, part: Str, minutes: Int = 0) {
+  body = json.object().put("part", part).put("back_in_minutes", minutes).finish()
+  expect @post("/incidents/{incident}/repair", body).status() == 204
+}
+
+// What's none is left out of the body.
+data ResolveRequest is Json { part: Text?, cause: Text? }
+
+// This and `send_reopen` are for calls that may be refused.
+pub fn Person.send_resolve(self, incident: Str, part: Text? = none, cause: Text? = none) -> Reply {
+  @post("/incidents/{incident}/resolve", json.encode(ResolveRequest { part, cause }))
+}
+
+pub fn Person.resolve(self, incident: Str, part: Text? = none, cause: Text? = none) {
+  expect @send_resolve(incident, part, cause).status() == 204
+}
+
+// Resolves the incident that's listed first, with the part and the cause that it shows.
+pub fn Person.resolve_first(self) -> Text {
+  rounds = @get("/incidents")
+  (part, cause) = (rounds.json_at("incidents.0.part"), rounds.json_at("incidents.0.cause"))
+  id = rounds.text_at("incidents.0.id")
+  expect @post("/incidents/{id}/resolve", "\{\"part\":{part},\"cause\":{cause}}").status() == 204
+  id
+}
+
+pub fn Person.send_reopen(self, incident: Str) -> Reply {
+  @post("/incidents/{incident}/reopen", "")
+}
+
+pub fn Person.reopen(self, incident: Str) { expect @send_reopen(incident).status() == 204 }

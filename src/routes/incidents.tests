@@ -1,43 +1,30 @@
-import json
 import server/scenarios { Reply, power_loss, start, stored_rows, wait }
 import ../scenes { elm_court, new_superintendent, Person, with_server }
 
 with scenarios
 
-// The incident that a complaint belongs to now.
-fn incident_of(sam: Person, complaint: Str) -> Reply {
-  listed = sam.get("/complaints")
-  for i in 0..listed.int_at("complaints.size") {
-    if listed.text_at("complaints.{i}.id") == complaint {
-      return sam.get("/incidents/{listed.text_at("complaints.{i}.incident")}")
-    }
-  }
-
-  panic("the complaint is lost")
-}
-
 test "incidents merge and split as evidence arrives" {
   with_server(() => {
     sam = new_superintendent()
     (first, other) = (sam.new_tenant("1A").complain(), sam.new_tenant("1B"))
-    expect incident_of(sam, first).text_at("cause") == "unknown"
-    oldest = incident_of(sam, first).text_at("id")
+    expect sam.incident_of(first).text_at("cause") == "unknown"
+    oldest = sam.incident_of(first).text_at("id")
 
     _ = sam.new_tenant("2A").complain()
-    expect incident_of(sam, first).text_at("part") == "riser A"
+    expect sam.incident_of(first).text_at("part") == "riser A"
     third = other.complain()
-    merged = incident_of(sam, third)
+    merged = sam.incident_of(third)
     expect merged.text_at("id") == oldest and merged.text_at("part") == "boiler"
     expect merged.json_at("apartments") == `["1A","1B","2A"]`
 
     _ = sam.new_tenant("2B").report("hot_water", "working")
-    (riser, alone) = (incident_of(sam, first), incident_of(sam, third))
+    (riser, alone) = (sam.incident_of(first), sam.incident_of(third))
     expect riser.text_at("id") == oldest and riser.text_at("part") == "riser A"
     expect alone.text_at("cause") == "local" and alone.text_at("split_from") == oldest
     expect sam.get("/complaints?incident={oldest}").int_at("complaints.size") == 2
 
     _ = other.report("hot_water", "working")
-    expect incident_of(sam, third).text_at("status") == "closed"
+    expect sam.incident_of(third).text_at("status") == "closed"
   })
 }
 
@@ -46,16 +33,16 @@ test "a corrected plan merges incidents, and a tenant who leaves takes their wor
     sam = new_superintendent()
     expect sam.put("/plan", elm_court.replace(`,"fed_by":["boiler"]`, "")).status() == 204
     (first, second) = (sam.new_tenant("1A").complain(), sam.new_tenant("1B").complain())
-    (older, newer) = (incident_of(sam, first).text_at("id"), incident_of(sam, second).text_at("id"))
+    (older, newer) = (sam.incident_of(first).text_at("id"), sam.incident_of(second).text_at("id"))
     expect older != newer
 
     expect sam.put("/plan", elm_court).status() == 204
     merged = sam.get("/incidents/{newer}")
     expect merged.text_at("status") == "merged" and merged.text_at("merged_into") == older
-    expect incident_of(sam, second).text_at("part") == "boiler"
+    expect sam.incident_of(second).text_at("part") == "boiler"
 
     sam.remove_tenant("1B")
-    expect incident_of(sam, first).text_at("cause") == "unknown"
+    expect sam.incident_of(first).text_at("cause") == "unknown"
   })
 }
 
@@ -69,9 +56,9 @@ test "a part is blamed once the report that cleared it goes stale, even across a
     power_loss()
     start([])
     wait(28m)
-    expect incident_of(sam, id).text_at("cause") == "unknown"
+    expect sam.incident_of(id).text_at("cause") == "unknown"
     wait(2m)
-    expect incident_of(sam, id).text_at("part") == "riser A"
+    expect sam.incident_of(id).text_at("part") == "riser A"
   })
 }
 
@@ -81,8 +68,8 @@ test "the superintendent is sent to the outage that affects the most apartments"
     (ann, bo, cy) = (sam.new_tenant("1A"), sam.new_tenant("2A"), sam.new_tenant("1B"))
     _ = cy.report("heat", "out")
     id = ann.complain()
-    expect sam.get("/incidents").json_at("visit_first") == "null"
-    expect incident_of(sam, id).json_at("also_suspect") == `["riser A","boiler","main"]`
+    expect sam.first_visit() == "null"
+    expect sam.incident_of(id).json_at("also_suspect") == `["riser A","boiler","main"]`
 
     _ = bo.complain()
     for tenant in [ann, cy] { _ = tenant.report("power", "weak") }
@@ -91,10 +78,10 @@ test "the superintendent is sent to the outage that affects the most apartments"
     expect rounds.text_at("visit_first") == "riser A"
       and rounds.text_at("incidents.1.cause") == "partial"
     expect rounds.text_at("incidents.2.cause") == "local" and rounds.int_at("incidents.size") == 3
-    expect incident_of(sam, id).json_at("also_suspect") == `["boiler"]`
+    expect sam.incident_of(id).json_at("also_suspect") == `["boiler"]`
 
     for tenant in [ann, cy] { _ = tenant.report("power", "out") }
-    expect sam.get("/incidents").text_at("visit_first") == "panel"
+    expect sam.first_visit() == "panel"
   })
 }
 
@@ -105,18 +92,16 @@ test "resolving an incident closes its complaints, unless its blame has moved" {
     (id, _) = (ann.complain(), sam.new_tenant("2A").complain())
     unrelated = ann.report("power", "out").text_at("complaint.id")
     _ = ann.report("cold_water", "working")
-    path = "/incidents/{incident_of(sam, id).text_at("id")}/resolve"
+    incident = sam.incident_of(id).text_at("id")
 
     _ = sam.new_tenant("1B").complain()
-    expect sam.post(path, `{"part":"riser A"}`).text_at("error") == "other_part"
-    expect sam.post(path, `{"part":"boiler"}`).status() == 204
-    expect sam.post(path, `{"part":"boiler"}`).text_at("error") == "ended"
+    expect sam.send_resolve(incident, part: "riser A").text_at("error") == "other_part"
+    sam.resolve(incident, part: "boiler")
+    expect sam.send_resolve(incident, part: "boiler").text_at("error") == "ended"
     expect ann.get("/my/complaints/{id}").text_at("status") == "resolved"
-    expect incident_of(sam, id).text_at("status") == "closed"
+    expect sam.incident_of(id).text_at("status") == "closed"
     expect ann.get("/my/complaints/{unrelated}").text_at("status") == "open"
-    expect sam.post("/incidents/{incident_of(sam, unrelated).text_at("id")}/resolve", "\{}")
-        .status()
-      == 204
+    sam.resolve(sam.incident_of(unrelated).text_at("id"))
   })
 }
 
@@ -125,15 +110,15 @@ test "resolving with a cause is refused if the incident's is different" {
     sam = new_superintendent()
     (ann, bo, _) = riser_a_tenants(sam)
     (id, _) = (ann.complain(), bo.complain())
-    path = "/incidents/{incident_of(sam, id).text_at("id")}/resolve"
+    incident = sam.incident_of(id).text_at("id")
 
     _ = bo.report("hot_water", "weak")
-    expect sam.post(path, `{"part":"riser A","cause":"leak"}`).status() == 400
-    refusal = sam.post(path, `{"part":"riser A","cause":"outage"}`)
+    expect sam.send_resolve(incident, part: "riser A", cause: "leak").status() == 400
+    refusal = sam.send_resolve(incident, part: "riser A", cause: "outage")
     expect refusal.status() == 409 and refusal.text_at("error") == "other_cause"
-    expect findings(sam) == ["partial of riser A [1A,2A]"]
-    expect sam.post(path, `{"part":"riser A","cause":"partial"}`).status() == 204
-    expect findings(sam).is_empty()
+    expect sam.findings() == ["partial of riser A [1A,2A]"]
+    sam.resolve(incident, part: "riser A", cause: "partial")
+    expect sam.findings().is_empty()
   })
 }
 
@@ -142,13 +127,13 @@ test "finding the boiler sound sends the superintendent on to the risers" {
     sam = new_superintendent()
     for apartment in ["1A", "2A", "1B", "2B"] { _ = sam.new_tenant(apartment).complain() }
     expect sam.post("/inspections", `{"part":"pump","is_working":true}`).status() == 400
-    expect sam.post("/inspections", `{"part":"boiler","is_working":true}`).status() == 204
+    sam.inspect("boiler", is_working: true)
     rounds = sam.get("/incidents")
     expect rounds.text_at("visit_first") == "riser A"
       and rounds.text_at("incidents.1.part") == "riser B"
 
-    expect sam.post("/inspections", `{"part":"boiler","is_working":false}`).status() == 204
-    expect sam.get("/incidents").text_at("visit_first") == "boiler"
+    sam.inspect("boiler", is_working: false)
+    expect sam.first_visit() == "boiler"
   })
 }
 
@@ -158,24 +143,12 @@ test "reports go with the apartments and parts that a plan drops" {
     _ = sam.new_tenant("3B").report("hot_water", "working")
     if each(false, true) { wait(30m) }  // Even one that has stood.
     sam.remove_tenant("3B")
-    _ = sam.post("/inspections", `{"part":"boiler","is_working":true}`)
+    sam.inspect("boiler", is_working: true)
     expect stored_rows("working").size == 1 and stored_rows("inspections").size == 1
     expect sam.put("/plan", elm_court.replace("3B", "4B").replace("boiler", "heater")).status()
       == 204
     expect stored_rows("working").is_empty() and stored_rows("inspections").is_empty()
   })
-}
-
-// Each open incident's cause, any part that it blames, and its apartments, in alphabetical order.
-fn findings(sam: Person) -> List<Text> {
-  rounds = sam.get("/incidents")
-  found = List.filled_by(rounds.int_at("incidents.size"), i => {
-    part = rounds.json_at("incidents.{i}.part")
-    blame = if part == "null" { "" } else { " of {part}" }
-    "{rounds.text_at("incidents.{i}.cause")}{blame} {rounds.json_at("incidents.{i}.apartments")}"
-  })
-
-  found.map(line => line.replace(`"`, "")).sorted()
 }
 
 fn riser_a_tenants(sam: Person) -> (Person, Person, Person) {
@@ -191,17 +164,17 @@ test "an old local fault stays out of a new outage, and open when that's resolve
     _ = bo.report("hot_water", "working")
     wait(24h - 5m)
     _ = bo.complain()
-    expect findings(sam) == ["local [1A]", "unknown [2A]"]
+    expect sam.findings() == ["local [1A]", "unknown [2A]"]
     expect ann.get("/my/complaints/{id}").text_at("verdict") == "just_you"
-    expect sam.get("/incidents").json_at("visit_first") == "null"
+    expect sam.first_visit() == "null"
 
     power_loss()
     start([])
-    outage = incident_of(sam, di.complain()).text_at("id")
-    expect findings(sam) == ["local [1A]", "outage of boiler [1B,2A]"]
-    expect sam.post("/incidents/{outage}/resolve", `{"part":"boiler"}`).status() == 204
+    outage = sam.incident_of(di.complain()).text_at("id")
+    expect sam.findings() == ["local [1A]", "outage of boiler [1B,2A]"]
+    sam.resolve(outage, part: "boiler")
     expect ann.get("/my/complaints/{id}").text_at("status") == "open"
-    expect findings(sam) == ["local [1A]"]
+    expect sam.findings() == ["local [1A]"]
   })
 }
 
@@ -214,7 +187,7 @@ test "a report of working service can be taken back for 30 minutes" {
     _ = bo.report("hot_water", "working")
     wait(29m)
     _ = bo.complain()
-    expect findings(sam) == ["outage of riser A [1A,2A,3A]"]
+    expect sam.findings() == ["outage of riser A [1A,2A,3A]"]
   })
 }
 
@@ -227,9 +200,9 @@ test "a report that has stood for 30 minutes clears a complaint until that's rep
     _ = bo.report("hot_water", "working")
     wait(30m)
     _ = bo.complain()
-    expect findings(sam) == ["local [1A]", "local [3A]", "unknown [2A]"]
+    expect sam.findings() == ["local [1A]", "local [3A]", "unknown [2A]"]
     _ = cy.complain()
-    expect findings(sam) == ["local [1A]", "outage of riser A [2A,3A]"]
+    expect sam.findings() == ["local [1A]", "outage of riser A [2A,3A]"]
   })
 }
 
@@ -246,7 +219,7 @@ test "taking back today's report leaves yesterday's standing" {
     _ = bo.report("hot_water", "working")
     wait(5m)
     _ = bo.complain()
-    expect findings(sam) == ["local [1A]", "outage of riser A [2A,3A]"]
+    expect sam.findings() == ["local [1A]", "outage of riser A [2A,3A]"]
   })
 }
 
@@ -261,7 +234,7 @@ test "an answer that another tap is normal stands like any other report" {
     _ = bo.answer(id, "other_outlet", "yes")
     wait(24h - 2m)
     for tenant in [bo, cy] { _ = tenant.complain() }
-    expect findings(sam) == ["local [1A]", "outage of riser A [2A,3A]"]
+    expect sam.findings() == ["local [1A]", "outage of riser A [2A,3A]"]
   })
 }
 
@@ -274,7 +247,7 @@ test "weak complaints are weighed against each apartment's latest word" {
     for tenant in [bo, cy] { _ = tenant.report("hot_water", "working") }
     wait(24h - 5m)
     _ = bo.report("hot_water", "weak")
-    expect findings(sam) == ["partial of riser A [1A,2A]"]
+    expect sam.findings() == ["partial of riser A [1A,2A]"]
   })
 }
 
@@ -285,19 +258,18 @@ test "weak service rules out a total outage for 30 minutes, even if its complain
     id = cy.report("hot_water", "weak").text_at("complaint.id")
     _ = cy.answer(id, "shutoff", "yes")
     for tenant in [ann, bo] { _ = tenant.complain() }
-    expect findings(sam) == ["local [3A]", "partial of riser A [1A,2A]"]
+    expect sam.findings() == ["local [3A]", "partial of riser A [1A,2A]"]
 
     if each(false, true) {
       sam.remove_tenant("3A")
     } else {
-      path = "/incidents/{incident_of(sam, id).text_at("id")}/resolve"
-      expect sam.post(path, "\{}").status() == 204
+      sam.resolve(sam.incident_of(id).text_at("id"))
     }
 
     wait(29m)
-    expect findings(sam) == ["partial of riser A [1A,2A]"]
+    expect sam.findings() == ["partial of riser A [1A,2A]"]
     wait(2m)
-    expect findings(sam) == ["outage of riser A [1A,2A]"]
+    expect sam.findings() == ["outage of riser A [1A,2A]"]
   })
 }
 
@@ -306,10 +278,10 @@ test "a report of no service takes back one of weak service, even if that was re
     sam = new_superintendent()
     (ann, bo, _) = riser_a_tenants(sam)
     for tenant in [ann, bo] { _ = tenant.report("hot_water", "weak") }
-    incident = sam.get("/incidents").text_at("incidents.0.id")
-    expect sam.post("/incidents/{incident}/resolve", `{"part":"riser A"}`).status() == 204
+    incident = sam.first_incident()
+    sam.resolve(incident, part: "riser A")
     for tenant in [ann, bo] { _ = tenant.complain() }
-    expect findings(sam) == ["outage of riser A [1A,2A]"]
+    expect sam.findings() == ["outage of riser A [1A,2A]"]
   })
 }
 
@@ -317,20 +289,20 @@ test "resolving one apartment's fault can't close a neighbor's complaint" {
   with_server(() => {
     sam = new_superintendent()
     (ann, bo, _) = riser_a_tenants(sam)
-    visited = incident_of(sam, bo.complain()).text_at("id")
+    visited = sam.incident_of(bo.complain()).text_at("id")
 
     // While he's mending 2A's tap, 1A complains. Then 2A says that hers works again.
     id = ann.complain()
     _ = bo.report("hot_water", "working")
-    expect sam.post("/incidents/{visited}/resolve", "\{}").status() == 409
+    expect sam.send_resolve(visited).status() == 409
     expect ann.get("/my/complaints/{id}").text_at("status") == "open"
-    expect findings(sam) == ["recovering of riser A [1A]"]
+    expect sam.findings() == ["recovering of riser A [1A]"]
 
     // Nor can it once the recovery has lapsed, and 1A's fault is her own.
     wait(2h)
-    expect sam.post("/incidents/{visited}/resolve", "\{}").status() == 409
+    expect sam.send_resolve(visited).status() == 409
     expect ann.get("/my/complaints/{id}").text_at("status") == "open"
-    expect findings(sam) == ["local [1A]"]
+    expect sam.findings() == ["local [1A]"]
   })
 }
 
@@ -339,10 +311,10 @@ test "an incident goes back to being its first apartment's, if the others leave 
     sam = new_superintendent()
     (ann, bo, cy) = riser_a_tenants(sam)
     id = bo.complain()
-    visited = incident_of(sam, id).text_at("id")
+    visited = sam.incident_of(id).text_at("id")
     other = ann.complain()
     _ = cy.report("hot_water", "working")
-    expect sam.post("/incidents/{visited}/resolve", "\{}").status() == 204
+    sam.resolve(visited)
     expect bo.get("/my/complaints/{id}").text_at("status") == "resolved"
     expect ann.get("/my/complaints/{other}").text_at("status") == "open"
   })
@@ -352,11 +324,11 @@ test "splitting and merging the same complaints again saves no more incidents" {
   with_server(() => {
     sam = new_superintendent()
     for apartment in ["1A", "2A", "1B", "2B"] { _ = sam.new_tenant(apartment).complain() }
-    boiler = sam.get("/incidents").text_at("incidents.0.id")
+    boiler = sam.first_incident()
     for _ in 0..10 {
-      expect sam.post("/inspections", `{"part":"riser B","is_working":true}`).status() == 204
-      expect findings(sam) == ["local [1B]", "local [2B]", "outage of riser A [1A,2A]"]
-      expect sam.post("/inspections", `{"part":"riser B","is_working":false}`).status() == 204
+      sam.inspect("riser B", is_working: true)
+      expect sam.findings() == ["local [1B]", "local [2B]", "outage of riser A [1A,2A]"]
+      sam.inspect("riser B", is_working: false)
       expect sam.get("/incidents/{boiler}").json_at("apartments") == `["1A","1B","2A","2B"]`
     }
 
@@ -369,31 +341,26 @@ test "a split can open a merged incident again, but not a closed one" {
     sam = new_superintendent()
     (ann, bo, cy) = riser_a_tenants(sam)
     id = ann.complain()
-    riser = incident_of(sam, id).text_at("id")
+    riser = sam.incident_of(id).text_at("id")
     for tenant in [bo, cy] { _ = tenant.complain() }
     _ = ann.answer(id, "shutoff", "yes")
-    alone = incident_of(sam, id).text_at("id")
+    alone = sam.incident_of(id).text_at("id")
     _ = ann.answer(id, "shutoff", "no")
     expect sam.get("/incidents/{alone}").text_at("merged_into") == riser
 
     _ = ann.answer(id, "shutoff", "yes")
-    again = incident_of(sam, id)
+    again = sam.incident_of(id)
     expect again.text_at("id") == alone and again.text_at("status") == "open"
     expect again.text_at("split_from") == riser and again.json_at("merged_into") == "null"
 
     // The riser's incident was opened for Ann too.
-    expect sam.post("/incidents/{riser}/resolve", `{"part":"riser A"}`).status() == 204
+    sam.resolve(riser, part: "riser A")
     _ = ann.complain()
     for tenant in [bo, cy] { _ = tenant.complain() }
     _ = ann.answer(id, "shutoff", "yes")
-    expect findings(sam) == ["local [1A]", "outage of riser A [2A,3A]"]
+    expect sam.findings() == ["local [1A]", "outage of riser A [2A,3A]"]
     expect sam.get("/incidents/{riser}").text_at("status") == "closed"
   })
-}
-
-// The part to visit first, or "null".
-fn first_visit(sam: Person) -> Text {
-  sam.get("/incidents").json_at("visit_first").replace(`"`, "")
 }
 
 fn riser_b_tenants(sam: Person) -> (Person, Person, Person) {
@@ -409,18 +376,18 @@ test "a complaint that's put on a riser doesn't count for the boiler too" {
     _ = ed.report("hot_water", "working")
     wait(55m)
     (third, id) = (cy.complain(), di.complain())
-    expect findings(sam) == ["outage of riser A [1A,2A,3A]", "unknown [1B]"]
-    expect first_visit(sam) == "riser A"
+    expect sam.findings() == ["outage of riser A [1A,2A,3A]", "unknown [1B]"]
+    expect sam.first_visit() == "riser A"
     expect di.get("/my/complaints/{id}").text_at("verdict") == "unsure"
 
-    riser = incident_of(sam, third).body
+    riser = sam.incident_of(third).body
     _ = flo.complain()
-    expect findings(sam) == ["outage of riser A [1A,2A,3A]", "outage of riser B [1B,3B]"]
-    expect incident_of(sam, third).body == riser
+    expect sam.findings() == ["outage of riser A [1A,2A,3A]", "outage of riser B [1B,3B]"]
+    expect sam.incident_of(third).body == riser
 
     _ = ed.complain()
-    expect findings(sam) == ["outage of boiler [1B,2B,3A,3B]", "outage of riser A [1A,2A]"]
-    expect first_visit(sam) == "boiler"
+    expect sam.findings() == ["outage of boiler [1B,2B,3A,3B]", "outage of riser A [1A,2A]"]
+    expect sam.first_visit() == "boiler"
   })
 }
 
@@ -432,8 +399,8 @@ test "of two parts that tie, the first in the plan takes the complaints that the
     for apartment in ["1A", "2A", "3A"] { _ = sam.new_tenant(apartment).complain() }
     _ = sam.new_tenant("1B").report("cold_water", "weak")
     _ = sam.new_tenant("2B").report("power", "out")
-    expect findings(sam) == ["partial of main [1A,1B,2A,3A]", "unknown [2B]"]
-    expect first_visit(sam) == "main"
+    expect sam.findings() == ["partial of main [1A,1B,2A,3A]", "unknown [2B]"]
+    expect sam.first_visit() == "main"
   })
 }
 
@@ -446,23 +413,18 @@ test "an old weak complaint stays out of a new outage, unless a second apartment
     _ = bo.report("hot_water", "working")
     wait(24h - 5m)
     for tenant in [bo, cy, di, ed, flo] { _ = tenant.complain() }
-    expect findings(sam) == ["local [1A]", "outage of boiler [1B,2A,2B,3A,3B]"]
+    expect sam.findings() == ["local [1A]", "outage of boiler [1B,2A,2B,3A,3B]"]
 
     if each(false, true) {
       _ = flo.report("hot_water", "weak")
-      expect findings(sam) == ["partial of boiler [1A,1B,2A,2B,3A,3B]"]
+      expect sam.findings() == ["partial of boiler [1A,1B,2A,2B,3A,3B]"]
     } else {
-      outage = sam.get("/incidents").text_at("incidents.0.id")
-      expect sam.post("/incidents/{outage}/resolve", `{"part":"boiler"}`).status() == 204
+      outage = sam.first_incident()
+      sam.resolve(outage, part: "boiler")
       expect ann.get("/my/complaints/{id}").text_at("status") == "open"
-      expect findings(sam) == ["local [1A]"]
+      expect sam.findings() == ["local [1A]"]
     }
   })
-}
-
-fn inspect_riser_a(sam: Person, is_working: Bool) {
-  expect sam.post("/inspections", `{"part":"riser A","is_working":` + "{is_working}}").status()
-    == 204
 }
 
 test "Monday's inspection stands when the part is found dead on Tuesday" {
@@ -472,17 +434,17 @@ test "Monday's inspection stands when the part is found dead on Tuesday" {
     ((ann, bo, cy), (di, ed, flo)) = (riser_a_tenants(sam), riser_b_tenants(sam))
     _ = ann.report("hot_water", level)
     wait(5m)
-    inspect_riser_a(sam, is_working: true)
+    sam.inspect("riser A", is_working: true)
     power_loss()
     start([])
     wait(24h - 5m)
     for tenant in [bo, cy, di, ed, flo] { _ = tenant.report("hot_water", level) }
     wait(5m)
-    inspect_riser_a(sam, is_working: false)
-    expect findings(sam) == ["local [1A]", "{cause} of boiler [1B,2A,2B,3A,3B]"]
+    sam.inspect("riser A", is_working: false)
+    expect sam.findings() == ["local [1A]", "{cause} of boiler [1B,2A,2B,3A,3B]"]
 
     _ = ann.report("hot_water", level)
-    expect findings(sam) == ["{cause} of boiler [1A,1B,2A,2B,3A,3B]"]
+    expect sam.findings() == ["{cause} of boiler [1A,1B,2A,2B,3A,3B]"]
   })
 }
 
@@ -496,14 +458,14 @@ test "an inspection can be withdrawn for 30 minutes, which leaves yesterday's st
     (ann, bo, cy) = riser_a_tenants(sam)
     _ = ann.complain()
     wait(5m)
-    inspect_riser_a(sam, is_working: true)
+    sam.inspect("riser A", is_working: true)
     wait(24h - 5m)
     for tenant in [bo, cy] { _ = tenant.complain() }
     wait(5m)
-    inspect_riser_a(sam, is_working: true)
+    sam.inspect("riser A", is_working: true)
     wait(age)
-    inspect_riser_a(sam, is_working: false)
-    expect findings(sam) == expected
+    sam.inspect("riser A", is_working: false)
+    expect sam.findings() == expected
   })
 }
 
@@ -537,20 +499,11 @@ fn Sufferer.is_told(self) -> Text {
   own.text_at("verdict") + question
 }
 
-fn first_incident(sam: Person) -> Text { sam.get("/incidents").text_at("incidents.0.id") }
-
-// Returns when service should be back, as JSON.
-fn record_repair(sam: Person, incident: Str, part: Str, minutes: Int = 0) -> Text {
-  body = json.object().put("part", part).put("back_in_minutes", minutes).finish()
-  expect sam.post("/incidents/{incident}/repair", body).status() == 204
-  sam.get("/incidents/{incident}").json_at("back_at")
-}
-
 test "after a repair the complaints wait, through a restart, and he's sent nowhere" {
   with_server(() => {
     sam = new_superintendent()
     people = all_out(sam, ["1A", "2A", "1B", "2B"])
-    (boiler, volunteer) = (first_incident(sam), sam.new_tenant("3B"))
+    (boiler, volunteer) = (sam.first_incident(), sam.new_tenant("3B"))
     volunteer.volunteer(true)
     expect volunteer.get("/my/home").json_at("please_try") != "null"
     outage = sam.get("/incidents/{boiler}")
@@ -558,21 +511,23 @@ test "after a repair the complaints wait, through a restart, and he's sent nowhe
     expect people["1A"].reads().json_at("back_at") == "null"
 
     wait(10m)
-    back_at = record_repair(sam, boiler, "boiler", minutes: 50)
+    sam.repair(boiler, "boiler", minutes: 50)
+    back_at = sam.back_at(boiler)
     expect back_at.starts_with(`"2027-03-01T10:00:`)
     power_loss()
     start([])
-    expect findings(sam) == ["recovering of boiler [1A,1B,2A,2B]"] and first_visit(sam) == "null"
+    expect sam.findings() == ["recovering of boiler [1A,1B,2A,2B]"] and sam.first_visit() == "null"
     expect sam.get("/incidents/{boiler}").json_at("also_suspect") == "[]"
     expect volunteer.get("/my/home").json_at("please_try") == "null"
     for _, it in people {
       expect it.is_told() == "recovering" and it.reads().json_at("back_at") == back_at
     }
 
-    later = record_repair(sam, boiler, "boiler", minutes: 1_440)
+    sam.repair(boiler, "boiler", minutes: 1_440)
+    later = sam.back_at(boiler)
     expect later.starts_with(`"2027-03-02T09:10:`)
       and people["1A"].reads().json_at("back_at") == later
-    expect sam.post("/incidents/{boiler}/resolve", `{"part":"boiler"}`).status() == 204
+    sam.resolve(boiler, part: "boiler")
     expect people.all((_, it) => it.is_told() == "resolved")
     expect people["1A"].reads().json_at("back_at") == "null"
   })
@@ -582,12 +537,12 @@ test "recoveries are listed last, and the oldest incident first" {
   with_server(() => {
     sam = new_superintendent()
     people = all_out(sam, ["1A", "2A"])
-    riser = first_incident(sam)
+    riser = sam.first_incident()
     for _, it in people { _ = it.tenant.report("power", "out") }
-    _ = sam.post("/inspections", `{"part":"main","is_working":true}`)
-    _ = record_repair(sam, first_incident(sam), "panel")
-    expect first_visit(sam) == "riser A"
-    _ = record_repair(sam, riser, "riser A")
+    sam.inspect("main", is_working: true)
+    sam.repair(sam.first_incident(), "panel")
+    expect sam.first_visit() == "riser A"
+    sam.repair(riser, "riser A")
     _ = people["1A"].tenant.report("heat", "out")
     rounds = sam.get("/incidents")
     expect [0, 1, 2].map(i => rounds.json_at("incidents.{i}.part"))
@@ -601,16 +556,16 @@ test "a complaint stops waiting if a new plan doesn't have the part feed it" {
     people = all_out(sam, ["1A", "1B", "2B"])
     wait(5m)
     _ = sam.new_tenant("3A").report("hot_water", "working")
-    expect findings(sam) == ["local [1A]", "outage of riser B [1B,2B]"]
-    riser = first_incident(sam)
-    _ = record_repair(sam, riser, "riser B", minutes: 60)
+    expect sam.findings() == ["local [1A]", "outage of riser B [1B,2B]"]
+    riser = sam.first_incident()
+    sam.repair(riser, "riser B", minutes: 60)
     moved = elm_court.replace(`"2B","hot_water":"riser B"`, `"2B","hot_water":"riser A"`)
     expect sam.put("/plan", moved).status() == 204
-    expect findings(sam) == ["local [1A]", "local [2B]", "recovering of riser B [1B]"]
-    expect incident_of(sam, people["1B"].complaint).text_at("id") == riser
+    expect sam.findings() == ["local [1A]", "local [2B]", "recovering of riser B [1B]"]
+    expect sam.incident_of(people["1B"].complaint).text_at("id") == riser
 
     expect sam.put("/plan", elm_court.replace("riser B", "riser C")).status() == 204
-    expect findings(sam) == ["local [1A]", "outage of riser C [1B,2B]"]
+    expect sam.findings() == ["local [1A]", "outage of riser C [1B,2B]"]
   })
 }
 
@@ -618,12 +573,12 @@ test "a complaint stops waiting if its tenant's checks find it local, and doesn'
   with_server(() => {
     sam = new_superintendent()
     ann = all_out(sam, ["1A", "2A"])["1A"]
-    riser = first_incident(sam)
-    _ = record_repair(sam, riser, "riser A", minutes: 60)
+    riser = sam.first_incident()
+    sam.repair(riser, "riser A", minutes: 60)
     _ = ann.tenant.answer(ann.complaint, "shutoff", "yes")
-    expect findings(sam) == ["local [1A]", "recovering of riser A [2A]"]
+    expect sam.findings() == ["local [1A]", "recovering of riser A [2A]"]
     _ = ann.tenant.answer(ann.complaint, "shutoff", "no")
-    expect findings(sam) == ["recovering of riser A [2A]", "unknown [1A]"]
+    expect sam.findings() == ["recovering of riser A [2A]", "unknown [1A]"]
     expect sam.get("/incidents/{riser}").text_at("cause") == "recovering"
   })
 }
@@ -632,7 +587,7 @@ test "a repair is refused unless he names an open incident's part, and a time wi
   with_server(() => {
     sam = new_superintendent()
     ann = all_out(sam, ["1A", "1B"])["1A"].tenant
-    (boiler, before) = (first_incident(sam), sam.get("/incidents").body)
+    (boiler, before) = (sam.first_incident(), sam.get("/incidents").body)
     path = "/incidents/{boiler}/repair"
     expect ann.post(path, `{"part":"boiler"}`).status() == 404
     expect sam.post("/incidents/nothing/repair", `{"part":"boiler"}`).status() == 404
@@ -644,21 +599,15 @@ test "a repair is refused unless he names an open incident's part, and a time wi
 
     expect sam.get("/incidents").body == before
 
-    local = incident_of(sam, ann.report("heat", "out").text_at("complaint.id"))
+    local = sam.incident_of(ann.report("heat", "out").text_at("complaint.id"))
     expect local.text_at("cause") == "local"
     expect sam.post("/incidents/{local.text_at("id")}/repair", `{"part":"boiler"}`).status() == 409
-    expect sam.post("/incidents/{boiler}/resolve", `{"part":"boiler"}`).status() == 204
+    sam.resolve(boiler, part: "boiler")
     expect sam.post(path, `{"part":"boiler"}`).status() == 409
   })
 }
 
 fn Sufferer.says(self, answer: Str) -> Reply { @tenant.answer(@complaint, "is_it_back", answer) }
-
-// A recovery's two lists.
-fn progress(sam: Person, incident: Str) -> Text {
-  shown = sam.get("/incidents/{incident}")
-  "back {shown.json_at("back")}, not {shown.json_at("not_back")}".replace(`"`, "")
-}
 
 const asked = "recovering, is_it_back"
 
@@ -666,8 +615,9 @@ test "once a repair is due each tenant is asked, and one who still has trouble l
   with_server(() => {
     sam = new_superintendent()
     people = all_out(sam, ["1A", "2A", "1B", "2B"])
-    boiler = first_incident(sam)
-    back_at = record_repair(sam, boiler, "boiler", minutes: 50)
+    boiler = sam.first_incident()
+    sam.repair(boiler, "boiler", minutes: 50)
+    back_at = sam.back_at(boiler)
     wait(49m)
     expect people.all((_, it) => it.is_told() == "recovering")
     wait(1m)
@@ -687,17 +637,17 @@ test "once a repair is due each tenant is asked, and one who still has trouble l
         and ann.reads().int_at("answers.size") == 0
     }
 
-    expect findings(sam) == ["recovering of boiler [1B,2A,2B]", "unknown [1A]"]
+    expect sam.findings() == ["recovering of boiler [1B,2A,2B]", "unknown [1A]"]
     expect people["2B"].says("yes").text_at("status") == "working_again"
-    expect progress(sam, boiler) == "back [2B], not [1A]"
-    expect sam.get("/incidents/{boiler}").json_at("back_at") == back_at
+    expect sam.progress(boiler) == "back [2B], not [1A]"
+    expect sam.back_at(boiler) == back_at
 
     // Any open complaint takes a yes, and hers is no longer in the recovery.
     expect ann.says("yes").text_at("status") == "working_again"
-    expect progress(sam, boiler) == "back [2B], not []"
+    expect sam.progress(boiler) == "back [2B], not []"
     for apartment in ["2A", "1B"] { _ = people[apartment].says("yes") }
     expect sam.get("/incidents/{boiler}").text_at("status") == "closed"
-    expect progress(sam, boiler) == "back [1B,2A,2B], not []"
+    expect sam.progress(boiler) == "back [1B,2A,2B], not []"
   })
 }
 
@@ -705,18 +655,18 @@ test "a tenant whose service is back early has the others asked, until he gives 
   with_server(() => {
     sam = new_superintendent()
     people = all_out(sam, ["1A", "2A", "1B", "2B"])
-    boiler = first_incident(sam)
-    _ = record_repair(sam, boiler, "boiler", minutes: 60)
+    boiler = sam.first_incident()
+    sam.repair(boiler, "boiler", minutes: 60)
     wait(30m)
     _ = people["2B"].tenant.report("hot_water", "working")
     expect ["1A", "2A", "1B"].all(it => people[it].is_told() == asked)
     expect sam.get("/incidents/{boiler}").text_at("back_at").starts_with("2027-03-01T09:30:")
 
     _ = people["1A"].says("no")
-    expect progress(sam, boiler) == "back [2B], not [1A]"
-    _ = record_repair(sam, boiler, "boiler", minutes: 10)
-    expect progress(sam, boiler) == "back [2B], not []" and people["2A"].is_told() == "recovering"
-    expect findings(sam) == ["recovering of boiler [1B,2A]", "unknown [1A]"]
+    expect sam.progress(boiler) == "back [2B], not [1A]"
+    sam.repair(boiler, "boiler", minutes: 10)
+    expect sam.progress(boiler) == "back [2B], not []" and people["2A"].is_told() == "recovering"
+    expect sam.findings() == ["recovering of boiler [1B,2A]", "unknown [1A]"]
   })
 }
 
@@ -724,15 +674,16 @@ test "until a repair is due, new and repeated complaints wait too, and a no move
   with_server(() => {
     sam = new_superintendent()
     var people = all_out(sam, ["1A", "2A", "1B", "2B"])
-    boiler = first_incident(sam)
+    boiler = sam.first_incident()
     wait(10m)
-    back_at = record_repair(sam, boiler, "boiler", minutes: 50)
+    sam.repair(boiler, "boiler", minutes: 50)
+    back_at = sam.back_at(boiler)
     wait(10m)
     people["3A"] = all_out(sam, ["3A"])["3A"]
     _ = people["1A"].tenant.complain()
     expect people["2A"].says("no").status() == 200
-    expect findings(sam) == ["recovering of boiler [1A,1B,2A,2B,3A]"]
-    expect progress(sam, boiler) == "back [], not []"
+    expect sam.findings() == ["recovering of boiler [1A,1B,2A,2B,3A]"]
+    expect sam.progress(boiler) == "back [], not []"
     expect people.all(
       (_, it) => it.is_told() == "recovering" and it.reads().json_at("back_at") == back_at
     )
@@ -747,7 +698,7 @@ test "until a repair is due, new and repeated complaints wait too, and a no move
       wait(40m)
       expect people.all((_, it) => it.is_told() == asked)
       _ = all_out(sam, ["3B"])
-      expect findings(sam) == ["recovering of boiler [1A,1B,2A,2B,3A]", "unknown [3B]"]
+      expect sam.findings() == ["recovering of boiler [1A,1B,2A,2B,3A]", "unknown [3B]"]
     }
   })
 }
@@ -757,21 +708,21 @@ test "a complaint waits for the part that's due last, if that feeds it" {
   with_server(() => {
     sam = new_superintendent()
     ann = all_out(sam, ["1A", "2A"])["1A"]
-    _ = record_repair(sam, first_incident(sam), "riser A", minutes: 60)
+    sam.repair(sam.first_incident(), "riser A", minutes: 60)
     plan = elm_court.replace(`"3B","hot_water":"riser B"`, `"3B","hot_water":"boiler"`)
     expect sam.put("/plan", plan).status() == 204
     _ = all_out(sam, ["1B", "3B"])
-    _ = record_repair(sam, first_incident(sam), "boiler", minutes)
+    sam.repair(sam.first_incident(), "boiler", minutes)
 
     cy = sam.new_tenant("3A")
     dark = cy.report("power", "out")
     expect dark.text_at("complaint.verdict") == "unsure"
       and dark.json_at("complaint.back_at") == "null"
     _ = cy.answer(dark.text_at("complaint.id"), "try_hot_water", "no")
-    expect incident_of(sam, cy.get("/my/complaints").text_at("complaints.0.id")).text_at("part")
+    expect sam.incident_of(cy.get("/my/complaints").text_at("complaints.0.id")).text_at("part")
       == part
-    expect incident_of(sam, ann.complaint).text_at("part") == "riser A"
-    expect incident_of(sam, ann.tenant.complain()).text_at("part") == part
+    expect sam.incident_of(ann.complaint).text_at("part") == "riser A"
+    expect sam.incident_of(ann.tenant.complain()).text_at("part") == part
   })
 }
 
@@ -779,35 +730,33 @@ test "once a repair is due, new complaints can give its part a second incident" 
   with_server(() => {
     sam = new_superintendent()
     _ = all_out(sam, ["1A", "1B"])
-    boiler = first_incident(sam)
-    _ = record_repair(sam, boiler, "boiler")
+    boiler = sam.first_incident()
+    sam.repair(boiler, "boiler")
     _ = all_out(sam, ["2A", "3A", "2B"])
-    expect findings(sam) == ["outage of boiler [2A,2B,3A]", "recovering of boiler [1A,1B]"]
-    expect first_visit(sam) == "boiler" and first_incident(sam) != boiler
+    expect sam.findings() == ["outage of boiler [2A,2B,3A]", "recovering of boiler [1A,1B]"]
+    expect sam.first_visit() == "boiler" and sam.first_incident() != boiler
   })
 }
-
-const boiler_recovering = `{"part":"boiler","cause":"recovering"}`
 
 test "two apartments that aren't back end a recovery, and another repair asks everyone again" {
   with_server(() => {
     sam = new_superintendent()
     people = all_out(sam, all_six)
-    boiler = first_incident(sam)
+    boiler = sam.first_incident()
     expect sam.post("/incidents/{boiler}/repair", `{"part":"boiler"}`).status() == 204
     _ = people["1A"].says("no")
-    expect findings(sam) == ["recovering of boiler [1B,2A,2B,3A,3B]", "unknown [1A]"]
+    expect sam.findings() == ["recovering of boiler [1B,2A,2B,3A,3B]", "unknown [1A]"]
     _ = people["2A"].says("no")
-    expect findings(sam) == ["outage of boiler [1A,1B,2A,2B,3A,3B]"]
-    expect first_incident(sam) == boiler and first_visit(sam) == "boiler"
-    expect progress(sam, boiler) == "back null, not null"
+    expect sam.findings() == ["outage of boiler [1A,1B,2A,2B,3A,3B]"]
+    expect sam.first_incident() == boiler and sam.first_visit() == "boiler"
+    expect sam.progress(boiler) == "back null, not null"
 
-    expect sam.post("/incidents/{boiler}/resolve", boiler_recovering).status() == 409
-    expect findings(sam) == ["outage of boiler [1A,1B,2A,2B,3A,3B]"]
-    _ = record_repair(sam, boiler, "boiler")
+    expect sam.send_resolve(boiler, part: "boiler", cause: "recovering").status() == 409
+    expect sam.findings() == ["outage of boiler [1A,1B,2A,2B,3A,3B]"]
+    sam.repair(boiler, "boiler")
     expect people.all((_, it) => it.is_told() == asked)
-      and progress(sam, boiler) == "back [], not []"
-    expect sam.post("/incidents/{boiler}/resolve", boiler_recovering).status() == 204
+      and sam.progress(boiler) == "back [], not []"
+    sam.resolve(boiler, part: "boiler", cause: "recovering")
     expect people.all((_, it) => it.is_told() == "resolved")
   })
 }
@@ -816,12 +765,12 @@ test "a part that's seen working goes on recovering, until that's taken back" {
   with_server(() => {
     sam = new_superintendent()
     people = all_out(sam, all_six)
-    _ = record_repair(sam, first_incident(sam), "boiler")
-    inspect_riser_a(sam, is_working: true)
+    sam.repair(sam.first_incident(), "boiler")
+    sam.inspect("riser A", is_working: true)
     for apartment in ["1B", "2B"] { _ = people[apartment].says("no") }
-    expect findings(sam) == ["outage of riser B [1B,2B]", "recovering of boiler [1A,2A,3A,3B]"]
-    inspect_riser_a(sam, is_working: false)
-    expect findings(sam) == ["outage of boiler [1A,1B,2A,2B,3A,3B]"]
+    expect sam.findings() == ["outage of riser B [1B,2B]", "recovering of boiler [1A,2A,3A,3B]"]
+    sam.inspect("riser A", is_working: false)
+    expect sam.findings() == ["outage of boiler [1A,1B,2A,2B,3A,3B]"]
   })
 }
 
@@ -834,15 +783,15 @@ test "an old local fault stays out of a recovery, which ends if he finds the par
     wait(24h - 5m)
     _ = bo.complain()
     _ = all_out(sam, ["3A", "1B", "2B", "3B"])
-    boiler = first_incident(sam)
-    _ = record_repair(sam, boiler, "boiler")
+    boiler = sam.first_incident()
+    sam.repair(boiler, "boiler")
     expect ann.is_told() == "just_you, shutoff"
 
-    inspect_riser_a(sam, is_working: false)
-    expect findings(sam) == ["local [1A]", "recovering of boiler [1B,2A,2B,3A,3B]"]
-    expect sam.post("/inspections", `{"part":"boiler","is_working":false}`).status() == 204
-    expect findings(sam) == ["local [1A]", "outage of boiler [1B,2A,2B,3A,3B]"]
-    expect first_incident(sam) == boiler
+    sam.inspect("riser A", is_working: false)
+    expect sam.findings() == ["local [1A]", "recovering of boiler [1B,2A,2B,3A,3B]"]
+    sam.inspect("boiler", is_working: false)
+    expect sam.findings() == ["local [1A]", "outage of boiler [1B,2A,2B,3A,3B]"]
+    expect sam.first_incident() == boiler
   })
 }
 
@@ -854,18 +803,18 @@ test "when one tenant's service is back the others are asked, and he's sent nowh
   with_server(() => {
     sam = new_superintendent()
     people = all_out(sam, all_six)
-    boiler = first_incident(sam)
+    boiler = sam.first_incident()
     wait(30m)
     people["1A"].says_it_works()
-    expect findings(sam) == ["recovering of boiler [1B,2A,2B,3A,3B]"]
-    expect first_incident(sam) == boiler and first_visit(sam) == "null"
-    expect progress(sam, boiler) == "back [1A], not []"
+    expect sam.findings() == ["recovering of boiler [1B,2A,2B,3A,3B]"]
+    expect sam.first_incident() == boiler and sam.first_visit() == "null"
+    expect sam.progress(boiler) == "back [1A], not []"
     expect sam.get("/incidents/{boiler}").text_at("back_at").starts_with("2027-03-01T09:30:")
     expect people["2B"].is_told() == asked and people["2B"].reads().json_at("back_at") == "null"
 
     expect people["2B"].says("yes").text_at("status") == "working_again"
-    expect progress(sam, boiler) == "back [1A,2B], not []"
-    expect sam.post("/incidents/{boiler}/resolve", boiler_recovering).status() == 204
+    expect sam.progress(boiler) == "back [1A,2B], not []"
+    sam.resolve(boiler, part: "boiler", cause: "recovering")
     expect ["2A", "3A", "1B", "3B"].all(it => people[it].is_told() == "resolved")
   })
 }
@@ -874,18 +823,18 @@ test "tenants who aren't back are placed afresh, and resolving the recovery leav
   with_server(() => {
     sam = new_superintendent()
     people = all_out(sam, all_six)
-    boiler = first_incident(sam)
+    boiler = sam.first_incident()
     wait(30m)
     people["1A"].says_it_works()
     for apartment in ["1B", "2B", "2A"] { _ = people[apartment].says("no") }
     left: List<Text> = ["local [2A]", "outage of riser B [1B,2B]"]
-    expect findings(sam) == left + ["recovering of boiler [3A,3B]"]
-    expect first_visit(sam) == "riser B"
+    expect sam.findings() == left + ["recovering of boiler [3A,3B]"]
+    expect sam.first_visit() == "riser B"
       and sam.get("/incidents").text_at("incidents.2.id") == boiler
-    expect progress(sam, boiler) == "back [1A], not [1B,2A,2B]"
+    expect sam.progress(boiler) == "back [1A], not [1B,2A,2B]"
 
-    expect sam.post("/incidents/{boiler}/resolve", boiler_recovering).status() == 204
-    expect findings(sam) == left and ["3A", "3B"].all(it => people[it].is_told() == "resolved")
+    sam.resolve(boiler, part: "boiler", cause: "recovering")
+    expect sam.findings() == left and ["3A", "3B"].all(it => people[it].is_told() == "resolved")
   })
 }
 
@@ -905,9 +854,9 @@ test "with no repair, a recovery lapses after two hours, even across a restart" 
     power_loss()
     start([])
     wait(59m)
-    expect findings(sam) == ["recovering of boiler [1B,2B]"]
+    expect sam.findings() == ["recovering of boiler [1B,2B]"]
     wait(1m)
-    expect findings(sam) == ["outage of riser B [1B,2B]"]
+    expect sam.findings() == ["outage of riser B [1B,2B]"]
   })
 }
 
@@ -916,9 +865,9 @@ test "once he records a repair, a recovery doesn't lapse" {
     sam = new_superintendent()
     _ = one_is_back(sam)
     wait(55m)
-    _ = record_repair(sam, first_incident(sam), "boiler")
+    sam.repair(sam.first_incident(), "boiler")
     wait(24h * 7)
-    expect findings(sam) == ["recovering of boiler [1B,2B]"]
+    expect sam.findings() == ["recovering of boiler [1B,2B]"]
   })
 }
 
@@ -928,7 +877,7 @@ test "with no repair, a recovery ends when the report that began it is taken bac
     people = one_is_back(sam)
     wait(15m)
     _ = people["1A"].tenant.complain()
-    expect findings(sam) == ["outage of boiler [1A,1B,2B]"]
+    expect sam.findings() == ["outage of boiler [1A,1B,2B]"]
   })
 }
 
@@ -937,31 +886,20 @@ test "my no keeps my complaint open, even if a neighbor starts the same incident
   with_server(() => {
     sam = new_superintendent()
     people = all_out(sam, all_six)
-    boiler = first_incident(sam)
-    _ = record_repair(sam, boiler, "boiler")
+    boiler = sam.first_incident()
+    sam.repair(boiler, "boiler")
 
     // He reads that it's recovering. Before he resolves it, that recovery ends and another begins.
     for apartment in ["1A", "2A"] { _ = people[apartment].says("no") }
     people["3B"].says_it_works()
-    expect findings(sam) == ["recovering of boiler [1A,1B,2A,2B,3A]"]
-    expect progress(sam, boiler) == "back [3B], not []" and people["1A"].is_told() == asked
+    expect sam.findings() == ["recovering of boiler [1A,1B,2A,2B,3A]"]
+    expect sam.progress(boiler) == "back [3B], not []" and people["1A"].is_told() == asked
 
-    if is_repaired_again { _ = record_repair(sam, boiler, "boiler") }
-    expect sam.post("/incidents/{boiler}/resolve", boiler_recovering).status() == 204
+    if is_repaired_again { sam.repair(boiler, "boiler") }
+    sam.resolve(boiler, part: "boiler", cause: "recovering")
     expect ["3A", "1B", "2B"].all(it => people[it].is_told() == "resolved")
-    expect findings(sam) == if is_repaired_again { [] } else { ["outage of riser A [1A,2A]"] }
+    expect sam.findings() == if is_repaired_again { [] } else { ["outage of riser A [1A,2A]"] }
   })
-}
-
-fn send_reopen(sam: Person, incident: Str) -> Reply { sam.post("/incidents/{incident}/reopen", "") }
-
-// Resolves the incident that's listed first, with the part and the cause that it shows.
-fn resolve_first(sam: Person) -> Text {
-  rounds = sam.get("/incidents")
-  (part, cause) = (rounds.json_at("incidents.0.part"), rounds.json_at("incidents.0.cause"))
-  id = rounds.text_at("incidents.0.id")
-  expect sam.post("/incidents/{id}/resolve", "\{\"part\":{part},\"cause\":{cause}}").status() == 204
-  id
 }
 
 test "a resolve can be undone, even after a restart" {
@@ -970,13 +908,13 @@ test "a resolve can be undone, even after a restart" {
     people = all_out(sam, all_six)
     (rounds, hers) = (sam.get("/incidents").body, people["2B"].reads().body)
     wait(10m)
-    boiler = resolve_first(sam)
+    boiler = sam.resolve_first()
     power_loss()
     start([])
     wait(10m)
-    expect send_reopen(sam, boiler).status() == 204
-    expect findings(sam) == ["outage of boiler [1A,1B,2A,2B,3A,3B]"]
-    expect first_incident(sam) == boiler and first_visit(sam) == "boiler"
+    sam.reopen(boiler)
+    expect sam.findings() == ["outage of boiler [1A,1B,2A,2B,3A,3B]"]
+    expect sam.first_incident() == boiler and sam.first_visit() == "boiler"
     expect sam.get("/incidents/{boiler}").json_at("ended_at") == "null"
 
     own = people["2B"].reads()
@@ -991,9 +929,9 @@ test "a reopened complaint keeps its answers" {
     sam = new_superintendent()
     ann = all_out(sam, ["1A"])["1A"]
     _ = ann.tenant.answer(ann.complaint, "shutoff", "yes")
-    alone = resolve_first(sam)
+    alone = sam.resolve_first()
     expect sam.post("/incidents/{alone}/reopen", "\{}").status() == 204
-    expect findings(sam) == ["local [1A]"] and first_incident(sam) == alone
+    expect sam.findings() == ["local [1A]"] and sam.first_incident() == alone
     expect ann.reads().json_at("answers") == `[{"check":"shutoff","answer":"yes"}]`
     expect ann.is_told() == "just_you"
   })
@@ -1004,17 +942,18 @@ test "a reopened incident takes in a newer one, which can't be reopened" {
     sam = new_superintendent()
     _ = all_out(sam, ["1A", "2A", "1B", "2B"])
     wait(10m)
-    boiler = resolve_first(sam)
+    boiler = sam.resolve_first()
     wait(10m)
     _ = all_out(sam, ["3A"])
-    newer = first_incident(sam)
-    expect findings(sam) == ["unknown [3A]"]
+    newer = sam.first_incident()
+    expect sam.findings() == ["unknown [3A]"]
     wait(10m)
-    expect send_reopen(sam, boiler).status() == 204
-    expect findings(sam) == ["outage of boiler [1A,1B,2A,2B,3A]"] and first_incident(sam) == boiler
+    sam.reopen(boiler)
+    expect sam.findings() == ["outage of boiler [1A,1B,2A,2B,3A]"]
+      and sam.first_incident() == boiler
     merged = sam.get("/incidents/{newer}")
     expect merged.text_at("status") == "merged" and merged.text_at("merged_into") == boiler
-    expect send_reopen(sam, newer).status() == 409
+    expect sam.send_reopen(newer).status() == 409
   })
 }
 
@@ -1022,12 +961,12 @@ test "a reopened incident is split by what's been seen since the resolve" {
   with_server(() => {
     sam = new_superintendent()
     _ = all_out(sam, ["1A", "2A", "1B"])
-    boiler = resolve_first(sam)
+    boiler = sam.resolve_first()
     _ = sam.new_tenant("2B").report("hot_water", "working")
     wait(each(1m, 1h))
-    expect send_reopen(sam, boiler).status() == 204
-    expect findings(sam) == ["local [1B]", "outage of riser A [1A,2A]"]
-    expect first_incident(sam) == boiler
+    sam.reopen(boiler)
+    expect sam.findings() == ["local [1B]", "outage of riser A [1A,2A]"]
+    expect sam.first_incident() == boiler
   })
 }
 
@@ -1037,21 +976,21 @@ test "he has 24 hours from each resolve" {
     sam = new_superintendent()
     people = all_out(sam, ["1A", "1B"])
     wait(10m)
-    boiler = resolve_first(sam)
+    boiler = sam.resolve_first()
     if is_late {
       wait(24h)
-      refused = send_reopen(sam, boiler)
+      refused = sam.send_reopen(boiler)
       expect refused.status() == 409 and refused.text_at("error") == "too_late"
-      expect findings(sam) == [] and people.all((_, it) => it.is_told() == "resolved")
+      expect sam.findings() == [] and people.all((_, it) => it.is_told() == "resolved")
       return
     }
 
     for _ in 0..2 {
       wait(24h - 1m)
-      expect send_reopen(sam, boiler).status() == 204
-      expect findings(sam) == ["outage of boiler [1A,1B]"]
+      sam.reopen(boiler)
+      expect sam.findings() == ["outage of boiler [1A,1B]"]
       wait(21m)
-      expect resolve_first(sam) == boiler
+      expect sam.resolve_first() == boiler
     }
   })
 }
@@ -1060,13 +999,13 @@ test "only he reopens an incident, and only once for each resolve" {
   with_server(() => {
     sam = new_superintendent()
     people = all_out(sam, ["1A", "1B"])
-    expect send_reopen(sam, first_incident(sam)).status() == 409
-    boiler = resolve_first(sam)
-    expect send_reopen(people["1A"].tenant, boiler).status() == 404
-    expect send_reopen(sam, "unknown").status() == 404
+    expect sam.send_reopen(sam.first_incident()).status() == 409
+    boiler = sam.resolve_first()
+    expect people["1A"].tenant.send_reopen(boiler).status() == 404
+    expect sam.send_reopen("unknown").status() == 404
     expect people.all((_, it) => it.is_told() == "resolved")
-    expect send_reopen(sam, boiler).status() == 204
-    again = send_reopen(sam, boiler)
+    sam.reopen(boiler)
+    again = sam.send_reopen(boiler)
     expect again.status() == 409 and again.text_at("error") == "not_resolved"
   })
 }
@@ -1076,10 +1015,10 @@ test "an incident that closed in another way can't be reopened, even if it was o
   with_server(() => {
     sam = new_superintendent()
     ann = all_out(sam, ["1A"])["1A"]
-    alone = first_incident(sam)
-    if was_resolved { expect send_reopen(sam, resolve_first(sam)).status() == 204 }
+    alone = sam.first_incident()
+    if was_resolved { sam.reopen(sam.resolve_first()) }
     if status == "moved_out" { sam.remove_tenant("1A") } else { ann.says_it_works() }
-    expect send_reopen(sam, alone).status() == 409
+    expect sam.send_reopen(alone).status() == 409
     expect sam.get("/incidents/{alone}").text_at("status") == "closed"
     expect sam.get("/complaints").text_at("complaints.0.status") == status
   })
@@ -1089,16 +1028,16 @@ test "a tenant who has complained again keeps just her newer complaint open" {
   with_server(() => {
     sam = new_superintendent()
     ann = all_out(sam, ["1A", "2A", "1B"])["1A"]
-    boiler = resolve_first(sam)
+    boiler = sam.resolve_first()
     newer = Sufferer { ..ann, complaint: ann.tenant.complain() }
-    expect send_reopen(sam, boiler).status() == 204
-    expect findings(sam) == ["outage of boiler [1A,1B,2A]"] and first_incident(sam) == boiler
+    sam.reopen(boiler)
+    expect sam.findings() == ["outage of boiler [1A,1B,2A]"] and sam.first_incident() == boiler
     expect ann.is_told() == "resolved" and newer.reads().text_at("verdict") == "shared"
 
     // The next resolve doesn't close the older one, so undoing that doesn't open it.
     newer.says_it_works()
-    expect sam.post("/incidents/{boiler}/resolve", `{"part":"boiler"}`).status() == 204
-    expect send_reopen(sam, boiler).status() == 204
+    sam.resolve(boiler, part: "boiler")
+    sam.reopen(boiler)
     expect ann.is_told() == "resolved" and newer.is_told() == "working_again"
   })
 }
@@ -1108,11 +1047,11 @@ test "the complaint of a tenant who has gone stays closed" {
   with_server(() => {
     sam = new_superintendent()
     gone = all_out(sam, ["1A", "2A", "1B"])["1A"]
-    boiler = resolve_first(sam)
+    boiler = sam.resolve_first()
     sam.remove_tenant("1A")
     if is_replaced { _ = sam.new_tenant("1A", "newcomer") }
-    expect send_reopen(sam, boiler).status() == 204
-    expect findings(sam) == ["outage of boiler [1B,2A]"]
+    sam.reopen(boiler)
+    expect sam.findings() == ["outage of boiler [1B,2A]"]
     listed = sam.get("/complaints")
     expect listed.text_at("complaints.2.id") == gone.complaint
       and listed.text_at("complaints.2.status") == "resolved"
@@ -1124,13 +1063,13 @@ test "if none of its complaints can open, a reopened incident closes again for g
   with_server(() => {
     sam = new_superintendent()
     people = all_out(sam, ["1A", "1B"])
-    boiler = resolve_first(sam)
+    boiler = sam.resolve_first()
     for _, it in people { _ = it.tenant.report("hot_water", level) }
     rounds = sam.get("/incidents").body
-    expect send_reopen(sam, boiler).status() == 204
+    sam.reopen(boiler)
     expect sam.get("/incidents").body == rounds
     expect sam.get("/incidents/{boiler}").text_at("status") == "closed"
-    expect send_reopen(sam, boiler).status() == 409
+    expect sam.send_reopen(boiler).status() == 409
   })
 }
 
@@ -1139,12 +1078,12 @@ test "reopening leaves my complaint closed if I've since said that it works" {
   with_server(() => {
     sam = new_superintendent()
     ann = all_out(sam, all_six)["1A"]
-    boiler = resolve_first(sam)
+    boiler = sam.resolve_first()
     if has_complained_again { _ = ann.tenant.complain() }
     ann.says_it_works()
     wait(delay)
-    expect send_reopen(sam, boiler).status() == 204
-    expect findings(sam) == ["local [2A]", "local [3A]", "outage of riser B [1B,2B,3B]"]
+    sam.reopen(boiler)
+    expect sam.findings() == ["local [2A]", "local [3A]", "outage of riser B [1B,2B,3B]"]
     expect ann.is_told() == "resolved"
     newest = ann.tenant.get("/my/complaints").text_at("complaints.0.status")
     expect newest == if has_complained_again { "working_again" } else { "resolved" }
@@ -1157,15 +1096,15 @@ test "my complaint reopens if my word that it works came before, was taken back 
     sam = new_superintendent()
     ann = all_out(sam, ["1A"])["1A"]
     if way == "before" { _ = ann.tenant.answer(ann.complaint, "other_outlet", "yes") }
-    alone = resolve_first(sam)
+    alone = sam.resolve_first()
     if way == "another tap" { _ = ann.tenant.report("cold_water", "working") }
     if way == "taken back" {
       ann.says_it_works()
       _ = ann.tenant.complain()
-      _ = resolve_first(sam)
+      _ = sam.resolve_first()
     }
 
-    expect send_reopen(sam, alone).status() == 204
+    sam.reopen(alone)
     expect ann.reads().text_at("status") == "open"
   })
 }
@@ -1175,28 +1114,28 @@ test "a reopened recovery goes on, with its time and its lists" {
   with_server(() => {
     sam = new_superintendent()
     people = all_out(sam, all_six)
-    boiler = first_incident(sam)
+    boiler = sam.first_incident()
     wait(10m)
-    back_at = record_repair(sam, boiler, "boiler")
+    sam.repair(boiler, "boiler")
+    back_at = sam.back_at(boiler)
     wait(5m)
     _ = people["1A"].says("yes")
     if has_no { _ = people["3B"].says("no") }
     wait(5m)
-    expect sam.post("/incidents/{boiler}/resolve", boiler_recovering).status() == 204
+    sam.resolve(boiler, part: "boiler", cause: "recovering")
     wait(40m)
-    expect send_reopen(sam, boiler).status() == 204
+    sam.reopen(boiler)
     if has_no {
-      expect findings(sam) == ["recovering of boiler [1B,2A,2B,3A]", "unknown [3B]"]
-      expect progress(sam, boiler) == "back [1A], not [3B]"
+      expect sam.findings() == ["recovering of boiler [1B,2A,2B,3A]", "unknown [3B]"]
+      expect sam.progress(boiler) == "back [1A], not [3B]"
     } else {
-      expect findings(sam) == ["recovering of boiler [1B,2A,2B,3A,3B]"]
-      expect progress(sam, boiler) == "back [1A], not []" and people["3B"].is_told() == asked
+      expect sam.findings() == ["recovering of boiler [1B,2A,2B,3A,3B]"]
+      expect sam.progress(boiler) == "back [1A], not []" and people["3B"].is_told() == asked
     }
 
     expect ["2A", "3A", "1B", "2B"].all(it => people[it].is_told() == asked)
-    expect back_at.starts_with(`"2027-03-01T09:10:`)
-      and sam.get("/incidents/{boiler}").json_at("back_at") == back_at
-    expect first_visit(sam) == "null" and people["1A"].is_told() == "working_again"
+    expect back_at.starts_with(`"2027-03-01T09:10:`) and sam.back_at(boiler) == back_at
+    expect sam.first_visit() == "null" and people["1A"].is_told() == "working_again"
   })
 }
 
@@ -1204,12 +1143,13 @@ test "a reopened recovery that isn't due takes just the complaints that come aft
   with_server(() => {
     sam = new_superintendent()
     ann = all_out(sam, ["1A", "1B"])["1A"]
-    back_at = record_repair(sam, first_incident(sam), "boiler", minutes: 60)
-    boiler = resolve_first(sam)
+    sam.repair(sam.first_incident(), "boiler", minutes: 60)
+    back_at = sam.back_at(sam.first_incident())
+    boiler = sam.resolve_first()
     _ = all_out(sam, ["2A"])
-    expect send_reopen(sam, boiler).status() == 204
+    sam.reopen(boiler)
     _ = all_out(sam, ["2B"])
-    expect findings(sam) == ["recovering of boiler [1A,1B,2B]", "unknown [2A]"]
+    expect sam.findings() == ["recovering of boiler [1A,1B,2B]", "unknown [2A]"]
     expect ann.is_told() == "recovering" and ann.reads().json_at("back_at") == back_at
   })
 }
@@ -1219,16 +1159,16 @@ test "a recovery with no repair lapses when it would have, however long it was c
   with_server(() => {
     sam = new_superintendent()
     _ = one_is_back(sam)
-    boiler = resolve_first(sam)
+    boiler = sam.resolve_first()
     wait(closed_for)
-    expect send_reopen(sam, boiler).status() == 204
+    sam.reopen(boiler)
     if closed_for == 1h {
       wait(59m)
-      expect findings(sam) == ["recovering of boiler [1B,2B]"]
+      expect sam.findings() == ["recovering of boiler [1B,2B]"]
       wait(1m)
     }
 
-    expect findings(sam) == ["outage of riser B [1B,2B]"]
+    expect sam.findings() == ["outage of riser B [1B,2B]"]
   })
 }
 
@@ -1237,12 +1177,11 @@ test "reopening doesn't bring back the recovery of a part that he has since foun
   with_server(() => {
     sam = new_superintendent()
     _ = all_out(sam, ["1A", "1B"])
-    _ = record_repair(sam, first_incident(sam), "boiler")
-    boiler = resolve_first(sam)
-    inspection = json.object().put("part", part).put("is_working", false).finish()
-    expect sam.post("/inspections", inspection).status() == 204
-    expect send_reopen(sam, boiler).status() == 204
-    expect findings(sam) == ["{cause} of boiler [1A,1B]"] and first_incident(sam) == boiler
+    sam.repair(sam.first_incident(), "boiler")
+    boiler = sam.resolve_first()
+    sam.inspect(part, is_working: false)
+    sam.reopen(boiler)
+    expect sam.findings() == ["{cause} of boiler [1A,1B]"] and sam.first_incident() == boiler
   })
 }
 
@@ -1250,14 +1189,14 @@ test "a resolve that spared a no can't be undone, even with a later one" {
   with_server(() => {
     sam = new_superintendent()
     people = all_out(sam, all_six)
-    boiler = first_incident(sam)
-    _ = record_repair(sam, boiler, "boiler")
+    boiler = sam.first_incident()
+    sam.repair(boiler, "boiler")
     for apartment in ["1A", "2A"] { _ = people[apartment].says("no") }
     people["3B"].says_it_works()
-    expect resolve_first(sam) == boiler and send_reopen(sam, boiler).status() == 409
+    expect sam.resolve_first() == boiler and sam.send_reopen(boiler).status() == 409
 
-    expect resolve_first(sam) == boiler and send_reopen(sam, boiler).status() == 204
-    expect findings(sam) == ["outage of riser A [1A,2A]"]
+    expect sam.resolve_first() == boiler and sam.send_reopen(boiler).status() == 204
+    expect sam.findings() == ["outage of riser A [1A,2A]"]
     expect ["3A", "1B", "2B"].all(it => people[it].is_told() == "resolved")
   })
 }
@@ -1266,7 +1205,7 @@ test "a resolve that spared a no can't be undone, even with a later one" {
 fn mended_for_a_while(sam: Person) -> Map<Text, Sufferer> {
   people = all_out(sam, all_six)
   wait(10m)
-  _ = record_repair(sam, first_incident(sam), "boiler")
+  sam.repair(sam.first_incident(), "boiler")
   wait(5m)
   _ = people["1A"].says("yes")
   people
@@ -1287,8 +1226,8 @@ test "a boiler that fails again is found from its tenants' noes, even after a re
       expect sam.put("/plan", elm_court).status() == 204  // The blame is worked out afresh.
     }
 
-    expect findings(sam) == ["outage of boiler [1A,1B,2A,2B,3A,3B]"]
-    expect first_visit(sam) == "boiler" and bo.reads().text_at("verdict") == "shared"
+    expect sam.findings() == ["outage of boiler [1A,1B,2A,2B,3A,3B]"]
+    expect sam.first_visit() == "boiler" and bo.reads().text_at("verdict") == "shared"
     expect bo.reads().text_at("reported_at").starts_with("2027-03-01T09:00:")
     expect bo.reads().text_at("answers.0.check") == "shutoff"
   })
@@ -1302,13 +1241,13 @@ test "a no counts from that moment only if no fresh report shows the part workin
     expected: List<Text> = ["{cause} [2A]", "recovering of boiler [1B,2B,3A,3B]"]
     wait(delay)
     _ = bo.says("no")
-    expect findings(sam) == expected.sorted()
+    expect sam.findings() == expected.sorted()
     wait(1h)
-    expect findings(sam) == expected.sorted()
+    expect sam.findings() == expected.sorted()
 
     // She's no longer being asked.
     _ = bo.says("no")
-    expect findings(sam) == expected.sorted()
+    expect sam.findings() == expected.sorted()
   })
 }
 
@@ -1324,7 +1263,7 @@ test "once a no counts from that moment, what was cleared before is asked about 
     _ = bo.tenant.answer(bo.complaint, "other_outlet", "no")
     expect bo.is_told() == "unsure, try_cold_water"
     expect volunteer.get("/my/home").text_at("please_try.service") == "hot_water"
-    expect incident_of(sam, bo.complaint).json_at("also_suspect") == `["riser A","boiler","main"]`
+    expect sam.incident_of(bo.complaint).json_at("also_suspect") == `["riser A","boiler","main"]`
   })
 }
 
@@ -1333,19 +1272,19 @@ test "my no stays with my complaint through merges, until another repair" {
   with_server(() => {
     sam = new_superintendent()
     people = all_out(sam, ["1A", "1B"])
-    _ = record_repair(sam, first_incident(sam), "boiler")
+    sam.repair(sam.first_incident(), "boiler")
     _ = people["1A"].says("no")
     bo = all_out(sam, ["2A"])["2A"]
     _ = people["1B"].says("no")
-    expect findings(sam) == ["outage of boiler [1A,1B,2A]"]
+    expect sam.findings() == ["outage of boiler [1A,1B,2A]"]
 
-    boiler = first_incident(sam)
-    if is_repaired_again { _ = record_repair(sam, boiler, "boiler") }
+    boiler = sam.first_incident()
+    if is_repaired_again { sam.repair(boiler, "boiler") }
     power_loss()
     start([])
     bo.says_it_works()
-    expect sam.post("/incidents/{boiler}/resolve", boiler_recovering).status() == 204
-    expect findings(sam) == if is_repaired_again { [] } else { ["local [1A]", "unknown [1B]"] }
+    sam.resolve(boiler, part: "boiler", cause: "recovering")
+    expect sam.findings() == if is_repaired_again { [] } else { ["local [1A]", "unknown [1B]"] }
   })
 }
 
@@ -1354,13 +1293,13 @@ test "reporting the trouble again is a no, but only once I'm asked" {
   with_server(() => {
     sam = new_superintendent()
     people = all_out(sam, all_six)
-    boiler = first_incident(sam)
-    _ = record_repair(sam, boiler, "boiler", minutes)
+    boiler = sam.first_incident()
+    sam.repair(boiler, "boiler", minutes)
     for apartment in ["1A", "2A"] { _ = people[apartment].tenant.complain() }
     people["3B"].says_it_works()
-    expect sam.post("/incidents/{boiler}/resolve", boiler_recovering).status() == 204
+    sam.resolve(boiler, part: "boiler", cause: "recovering")
     expect ["3A", "1B", "2B"].all(it => people[it].is_told() == "resolved")
-    expect findings(sam) == if minutes == 0 { ["outage of riser A [1A,2A]"] } else { [] }
+    expect sam.findings() == if minutes == 0 { ["outage of riser A [1A,2A]"] } else { [] }
   })
 }
 
@@ -1370,19 +1309,19 @@ test "a repair in any incident ends my no, if its part feeds my tap" {
   with_server(() => {
     sam = new_superintendent()
     for apartment in ["3A", "3B"] { _ = sam.new_tenant(apartment).report(service, "out") }
-    other = first_incident(sam)
-    _ = record_repair(sam, other, part)
+    other = sam.first_incident()
+    sam.repair(other, part)
 
     people = all_out(sam, ["1A", "2A", "1B"])
-    boiler = first_incident(sam)
-    _ = record_repair(sam, boiler, "boiler")
+    boiler = sam.first_incident()
+    sam.repair(boiler, "boiler")
     for apartment in ["1A", "2A"] { _ = people[apartment].says("no") }
-    if is_closed_meanwhile { expect resolve_first(sam) == boiler }
-    _ = record_repair(sam, other, part)
-    if is_closed_meanwhile { expect send_reopen(sam, boiler).status() == 204 }
+    if is_closed_meanwhile { expect sam.resolve_first() == boiler }
+    sam.repair(other, part)
+    if is_closed_meanwhile { sam.reopen(boiler) }
 
     people["1B"].says_it_works()
-    expect sam.post("/incidents/{boiler}/resolve", boiler_recovering).status() == 204
+    sam.resolve(boiler, part: "boiler", cause: "recovering")
     expect people["1A"].reads().text_at("status")
       == if part == "main" { "resolved" } else { "open" }
   })
@@ -1394,14 +1333,14 @@ test "one old weak complaint, and an inspection after it, don't hide a failing b
     ((ann, bo, cy), (di, ed, flo)) = (riser_a_tenants(sam), riser_b_tenants(sam))
     _ = ann.report("hot_water", "weak")
     wait(5m)
-    inspect_riser_a(sam, is_working: true)
+    sam.inspect("riser A", is_working: true)
     wait(24h - 5m)
     for tenant in [bo, cy, ed, flo] { _ = tenant.report("hot_water", "weak") }
     _ = di.report("hot_water", "working")
-    expect findings(sam) == ["local [1A]", "partial of boiler [2A,2B,3A,3B]"]
+    expect sam.findings() == ["local [1A]", "partial of boiler [2A,2B,3A,3B]"]
 
-    expect sam.post("/inspections", `{"part":"boiler","is_working":true}`).status() == 204
-    expect findings(sam)
+    sam.inspect("boiler", is_working: true)
+    expect sam.findings()
       == ["local [1A]", "partial of riser A [2A,3A]", "partial of riser B [2B,3B]"]
   })
 }
@@ -1411,20 +1350,20 @@ test "after another repair, a tenant who said no is asked again" {
   with_server(() => {
     sam = new_superintendent()
     people = all_out(sam, all_six)
-    (boiler, ann) = (first_incident(sam), people["1A"])
-    _ = record_repair(sam, boiler, "boiler")
+    (boiler, ann) = (sam.first_incident(), people["1A"])
+    sam.repair(boiler, "boiler")
     _ = ann.says("no")
-    alone = incident_of(sam, ann.complaint)
+    alone = sam.incident_of(ann.complaint)
     expect alone.text_at("cause") == "unknown"
 
-    _ = record_repair(sam, boiler, "boiler", minutes)
-    expect findings(sam) == ["recovering of boiler [1A,1B,2A,2B,3A,3B]"]
+    sam.repair(boiler, "boiler", minutes)
+    expect sam.findings() == ["recovering of boiler [1A,1B,2A,2B,3A,3B]"]
     expect sam.get("/incidents/{alone.text_at("id")}").text_at("merged_into") == boiler
     wait(1m * minutes)
     expect people.all((_, it) => it.is_told() == asked)
     for apartment in ["1B", "1A"] { _ = people[apartment].says("yes") }
-    expect progress(sam, boiler) == "back [1A,1B], not []"
-    expect findings(sam) == ["recovering of boiler [2A,2B,3A,3B]"]
+    expect sam.progress(boiler) == "back [1A,1B], not []"
+    expect sam.findings() == ["recovering of boiler [2A,2B,3A,3B]"]
   })
 }
 
@@ -1433,15 +1372,15 @@ test "another repair doesn't bring back a complaint that its part has been clear
   with_server(() => {
     sam = new_superintendent()
     people = all_out(sam, all_six)
-    boiler = first_incident(sam)
+    boiler = sam.first_incident()
     people["1A"].says_it_works()
     _ = people["1B"].says("no")
     if is_riser_out { _ = people["2B"].says("no") }
-    _ = record_repair(sam, boiler, "boiler")
+    sam.repair(boiler, "boiler")
     left: Text = if is_riser_out { "outage of riser B [1B,2B]" } else { "unknown [1B]" }
-    expect findings(sam).has(left)
-    expect sam.post("/incidents/{boiler}/resolve", boiler_recovering).status() == 204
-    expect findings(sam) == [left]
+    expect sam.findings().has(left)
+    sam.resolve(boiler, part: "boiler", cause: "recovering")
+    expect sam.findings() == [left]
   })
 }
 
@@ -1450,14 +1389,14 @@ test "another repair leaves alone a complaint that has been placed, or was never
   with_server(() => {
     sam = new_superintendent()
     ann = all_out(sam, ["1A", "1B", "2B"])["1A"]
-    boiler = first_incident(sam)
-    _ = record_repair(sam, boiler, "boiler")
+    boiler = sam.first_incident()
+    sam.repair(boiler, "boiler")
     _ = ann.says("no")
     if neighbor == "3B" { _ = ann.tenant.answer(ann.complaint, "shutoff", "yes") }
     _ = all_out(sam, [neighbor])
-    before = findings(sam)
-    _ = record_repair(sam, boiler, "boiler")
-    expect before.has(left) and findings(sam) == before
+    before = sam.findings()
+    sam.repair(boiler, "boiler")
+    expect before.has(left) and sam.findings() == before
   })
 }
 
@@ -1467,18 +1406,18 @@ test "a reopened weak complaint rules out a total outage, even if its tap was si
     (ann, bo, cy) = riser_a_tenants(sam)
     id = cy.report("hot_water", "weak").text_at("complaint.id")
     _ = cy.answer(id, "shutoff", "yes")
-    weak = resolve_first(sam)
+    weak = sam.resolve_first()
     _ = cy.complain()
-    _ = resolve_first(sam)
+    _ = sam.resolve_first()
     for tenant in [ann, bo] { _ = tenant.complain() }
-    expect findings(sam) == ["outage of riser A [1A,2A]"]
+    expect sam.findings() == ["outage of riser A [1A,2A]"]
 
     wait(10m)
-    expect send_reopen(sam, weak).status() == 204
+    sam.reopen(weak)
     wait(19m)
-    expect findings(sam) == ["local [3A]", "partial of riser A [1A,2A]"]
+    expect sam.findings() == ["local [3A]", "partial of riser A [1A,2A]"]
     wait(2m)
-    expect findings(sam) == ["local [3A]", "outage of riser A [1A,2A]"]
+    expect sam.findings() == ["local [3A]", "outage of riser A [1A,2A]"]
   })
 }
 
@@ -1486,15 +1425,15 @@ test "a no keeps its time if the report that was fresh then is taken back" {
   with_server(() => {
     sam = new_superintendent()
     people = mended_for_a_while(sam)
-    boiler = first_incident(sam)
+    boiler = sam.first_incident()
     wait(35m)
     _ = people["1B"].says("yes")
     wait(5m)
     _ = people["2A"].says("no")
     wait(1m)
     _ = people["1B"].tenant.complain()
-    expect findings(sam) == ["local [2A]", "recovering of boiler [2B,3A,3B]", "unknown [1B]"]
-    expect progress(sam, boiler) == "back [1A,1B], not [2A]"
+    expect sam.findings() == ["local [2A]", "recovering of boiler [2B,3A,3B]", "unknown [1B]"]
+    expect sam.progress(boiler) == "back [1A,1B], not [2A]"
   })
 }
 
@@ -1502,17 +1441,17 @@ test "a resolve with no cause closes a complaint with a no, and undoing it keeps
   with_server(() => {
     sam = new_superintendent()
     people = all_out(sam, all_six)
-    boiler = first_incident(sam)
-    _ = record_repair(sam, boiler, "boiler")
+    boiler = sam.first_incident()
+    sam.repair(boiler, "boiler")
     for apartment in ["1A", "2A"] { _ = people[apartment].says("no") }
     people["3B"].says_it_works()
-    expect sam.post("/incidents/{boiler}/resolve", `{"part":"boiler"}`).status() == 204
-    expect findings(sam) == []
+    sam.resolve(boiler, part: "boiler")
+    expect sam.findings() == []
 
-    expect send_reopen(sam, boiler).status() == 204
-    expect findings(sam) == ["recovering of boiler [1A,1B,2A,2B,3A]"]
-    expect sam.post("/incidents/{boiler}/resolve", boiler_recovering).status() == 204
-    expect findings(sam) == ["outage of riser A [1A,2A]"]
+    sam.reopen(boiler)
+    expect sam.findings() == ["recovering of boiler [1A,1B,2A,2B,3A]"]
+    sam.resolve(boiler, part: "boiler", cause: "recovering")
+    expect sam.findings() == ["outage of riser A [1A,2A]"]
   })
 }
 
@@ -1520,13 +1459,13 @@ test "trouble that's reported by a check on another complaint is a no too" {
   with_server(() => {
     sam = new_superintendent()
     ann = all_out(sam, all_six)["1A"]
-    boiler = first_incident(sam)
-    _ = record_repair(sam, boiler, "boiler")
+    boiler = sam.first_incident()
+    sam.repair(boiler, "boiler")
     dark = ann.tenant.report("power", "out").text_at("complaint.id")
     _ = ann.tenant.answer(dark, "try_hot_water", "no")
-    expect findings(sam)
+    expect sam.findings()
       == ["recovering of boiler [1B,2A,2B,3A,3B]", "unknown [1A]", "unknown [1A]"]
-    expect progress(sam, boiler) == "back [], not [1A]"
+    expect sam.progress(boiler) == "back [], not [1A]"
   })
 }
 
