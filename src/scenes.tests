@@ -1,6 +1,6 @@
 // Helpers for tests that run the real server on a simulated network, disk and clock.
 import json { Json }
-import server/scenarios { Reply, TestClient, anonymous, as_user }
+import server/scenarios { Reply, TestClient, anonymous, as_user, wait }
 import ./main
 
 pub fn with_server(scene: fn()) { scenarios.run(main.main, scene) }
@@ -173,3 +173,76 @@ pub fn Person.send_reopen(self, incident: Str) -> Reply {
 }
 
 pub fn Person.reopen(self, incident: Str) { expect @send_reopen(incident).status() == 204 }
+
+pub const all_six = ["1A", "2A", "3A", "1B", "2B", "3B"]
+
+pub type Tenants = Map<Text, Person>  // by apartment
+
+// Runs a scene in Elm Court, with its superintendent and a tenant in each apartment.
+pub fn with_tenants(scene: fn(Person, Tenants)) {
+  with_server(() => {
+    sam = new_superintendent()
+    var tenants: Tenants = Map()
+    for apartment in all_six { tenants[apartment] = sam.new_tenant(apartment) }
+    scene(sam, tenants)
+  })
+}
+
+// A tenant, and the id of her complaint about hot water.
+pub data Sufferer { tenant: Person, complaint: Text }
+
+// These apartments report in turn that they have no hot water.
+pub fn all_out(tenants: Tenants, apartments: [Str]) -> Map<Text, Sufferer> {
+  var found = Map<Text, Sufferer>()
+  for apartment in apartments {
+    tenant = tenants[apartment]
+    found[apartment] = Sufferer { tenant, complaint: tenant.complain() }
+  }
+
+  found
+}
+
+pub fn Sufferer.reads(self) -> Reply { @tenant.get("/my/complaints/{@complaint}") }
+
+// The verdict and any question, or the status once the complaint is closed.
+pub fn Sufferer.is_told(self) -> Text {
+  own = @reads()
+  if own.text_at("status") != "open" { return own.text_at("status") }
+  question = if own.json_at("question") == "null" {
+    ""
+  } else {
+    ", {own.text_at("question.check")}"
+  }
+
+  own.text_at("verdict") + question
+}
+
+// What a tenant is told while she's being asked whether it's back.
+pub const asked = "recovering, is_it_back"
+
+// Answers `is_it_back`.
+pub fn Sufferer.says(self, answer: Str) -> Reply {
+  @tenant.answer(@complaint, "is_it_back", answer)
+}
+
+pub fn Sufferer.says_it_works(self) {
+  expect @tenant.report("hot_water", "working").status() == 200
+}
+
+// 1A, 1B and 2B have no hot water, and five minutes later 1A's is back.
+pub fn one_is_back(tenants: Tenants) -> Map<Text, Sufferer> {
+  people = all_out(tenants, ["1A", "1B", "2B"])
+  wait(5m)
+  people["1A"].says_it_works()
+  people
+}
+
+// All six are out at 9:00, the boiler is repaired at 9:10, and at 9:15 1A says that it's back.
+pub fn mended_for_a_while(sam: Person, tenants: Tenants) -> Map<Text, Sufferer> {
+  people = all_out(tenants, all_six)
+  wait(10m)
+  sam.repair(sam.first_incident(), "boiler")
+  wait(5m)
+  _ = people["1A"].says("yes")
+  people
+}

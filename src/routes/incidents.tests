@@ -1,38 +1,38 @@
-import server/scenarios { Reply, power_loss, start, stored_rows, wait }
-import ../scenes { elm_court, new_superintendent, Person, with_server }
+import server/scenarios { power_loss, start, stored_rows, wait }
+import ../scenes {
+  all_out, all_six, asked, elm_court, mended_for_a_while, one_is_back, Sufferer, with_tenants,
+}
 
 with scenarios
 
 test "incidents merge and split as evidence arrives" {
-  with_server(() => {
-    sam = new_superintendent()
-    (first, other) = (sam.new_tenant("1A").complain(), sam.new_tenant("1B"))
+  with_tenants((sam, tenants) => {
+    first = tenants["1A"].complain()
     expect sam.incident_of(first).text_at("cause") == "unknown"
     oldest = sam.incident_of(first).text_at("id")
 
-    _ = sam.new_tenant("2A").complain()
+    _ = tenants["2A"].complain()
     expect sam.incident_of(first).text_at("part") == "riser A"
-    third = other.complain()
+    third = tenants["1B"].complain()
     merged = sam.incident_of(third)
     expect merged.text_at("id") == oldest and merged.text_at("part") == "boiler"
     expect merged.json_at("apartments") == `["1A","1B","2A"]`
 
-    _ = sam.new_tenant("2B").report("hot_water", "working")
+    _ = tenants["2B"].report("hot_water", "working")
     (riser, alone) = (sam.incident_of(first), sam.incident_of(third))
     expect riser.text_at("id") == oldest and riser.text_at("part") == "riser A"
     expect alone.text_at("cause") == "local" and alone.text_at("split_from") == oldest
     expect sam.get("/complaints?incident={oldest}").int_at("complaints.size") == 2
 
-    _ = other.report("hot_water", "working")
+    _ = tenants["1B"].report("hot_water", "working")
     expect sam.incident_of(third).text_at("status") == "closed"
   })
 }
 
 test "a corrected plan merges incidents, and a tenant who leaves takes their word with them" {
-  with_server(() => {
-    sam = new_superintendent()
+  with_tenants((sam, tenants) => {
     expect sam.put("/plan", elm_court.replace(`,"fed_by":["boiler"]`, "")).status() == 204
-    (first, second) = (sam.new_tenant("1A").complain(), sam.new_tenant("1B").complain())
+    (first, second) = (tenants["1A"].complain(), tenants["1B"].complain())
     (older, newer) = (sam.incident_of(first).text_at("id"), sam.incident_of(second).text_at("id"))
     expect older != newer
 
@@ -47,12 +47,10 @@ test "a corrected plan merges incidents, and a tenant who leaves takes their wor
 }
 
 test "a part is blamed once the report that cleared it goes stale, even across a restart" {
-  with_server(() => {
-    sam = new_superintendent()
-    (ann, bo, cy) = (sam.new_tenant("1A"), sam.new_tenant("2A"), sam.new_tenant("3A"))
-    _ = cy.report("hot_water", "working")
+  with_tenants((sam, tenants) => {
+    _ = tenants["3A"].report("hot_water", "working")
     wait(1m)
-    (id, _) = (ann.complain(), bo.complain())
+    (id, _) = (tenants["1A"].complain(), tenants["2A"].complain())
     power_loss()
     start([])
     wait(28m)
@@ -63,56 +61,50 @@ test "a part is blamed once the report that cleared it goes stale, even across a
 }
 
 test "the superintendent is sent to the outage that affects the most apartments" {
-  with_server(() => {
-    sam = new_superintendent()
-    (ann, bo, cy) = (sam.new_tenant("1A"), sam.new_tenant("2A"), sam.new_tenant("1B"))
-    _ = cy.report("heat", "out")
-    id = ann.complain()
+  with_tenants((sam, tenants) => {
+    _ = tenants["1B"].report("heat", "out")
+    id = tenants["1A"].complain()
     expect sam.first_visit() == "null"
     expect sam.incident_of(id).json_at("also_suspect") == `["riser A","boiler","main"]`
 
-    _ = bo.complain()
-    for tenant in [ann, cy] { _ = tenant.report("power", "weak") }
-    _ = ann.report("cold_water", "working")
+    _ = tenants["2A"].complain()
+    for apartment in ["1A", "1B"] { _ = tenants[apartment].report("power", "weak") }
+    _ = tenants["1A"].report("cold_water", "working")
     rounds = sam.get("/incidents")
     expect rounds.text_at("visit_first") == "riser A"
       and rounds.text_at("incidents.1.cause") == "partial"
     expect rounds.text_at("incidents.2.cause") == "local" and rounds.int_at("incidents.size") == 3
     expect sam.incident_of(id).json_at("also_suspect") == `["boiler"]`
 
-    for tenant in [ann, cy] { _ = tenant.report("power", "out") }
+    for apartment in ["1A", "1B"] { _ = tenants[apartment].report("power", "out") }
     expect sam.first_visit() == "panel"
   })
 }
 
 test "resolving an incident closes its complaints, unless its blame has moved" {
-  with_server(() => {
-    sam = new_superintendent()
-    ann = sam.new_tenant("1A")
-    (id, _) = (ann.complain(), sam.new_tenant("2A").complain())
-    unrelated = ann.report("power", "out").text_at("complaint.id")
-    _ = ann.report("cold_water", "working")
+  with_tenants((sam, tenants) => {
+    (id, _) = (tenants["1A"].complain(), tenants["2A"].complain())
+    unrelated = tenants["1A"].report("power", "out").text_at("complaint.id")
+    _ = tenants["1A"].report("cold_water", "working")
     incident = sam.incident_of(id).text_at("id")
 
-    _ = sam.new_tenant("1B").complain()
+    _ = tenants["1B"].complain()
     expect sam.send_resolve(incident, part: "riser A").text_at("error") == "other_part"
     sam.resolve(incident, part: "boiler")
     expect sam.send_resolve(incident, part: "boiler").text_at("error") == "ended"
-    expect ann.get("/my/complaints/{id}").text_at("status") == "resolved"
+    expect tenants["1A"].get("/my/complaints/{id}").text_at("status") == "resolved"
     expect sam.incident_of(id).text_at("status") == "closed"
-    expect ann.get("/my/complaints/{unrelated}").text_at("status") == "open"
+    expect tenants["1A"].get("/my/complaints/{unrelated}").text_at("status") == "open"
     sam.resolve(sam.incident_of(unrelated).text_at("id"))
   })
 }
 
 test "resolving with a cause is refused if the incident's is different" {
-  with_server(() => {
-    sam = new_superintendent()
-    (ann, bo, _) = riser_a_tenants(sam)
-    (id, _) = (ann.complain(), bo.complain())
+  with_tenants((sam, tenants) => {
+    (id, _) = (tenants["1A"].complain(), tenants["2A"].complain())
     incident = sam.incident_of(id).text_at("id")
 
-    _ = bo.report("hot_water", "weak")
+    _ = tenants["2A"].report("hot_water", "weak")
     expect sam.send_resolve(incident, part: "riser A", cause: "leak").status() == 400
     refusal = sam.send_resolve(incident, part: "riser A", cause: "outage")
     expect refusal.status() == 409 and refusal.text_at("error") == "other_cause"
@@ -123,9 +115,8 @@ test "resolving with a cause is refused if the incident's is different" {
 }
 
 test "finding the boiler sound sends the superintendent on to the risers" {
-  with_server(() => {
-    sam = new_superintendent()
-    for apartment in ["1A", "2A", "1B", "2B"] { _ = sam.new_tenant(apartment).complain() }
+  with_tenants((sam, tenants) => {
+    _ = all_out(tenants, ["1A", "2A", "1B", "2B"])
     expect sam.post("/inspections", `{"part":"pump","is_working":true}`).status() == 400
     sam.inspect("boiler", is_working: true)
     rounds = sam.get("/incidents")
@@ -138,9 +129,8 @@ test "finding the boiler sound sends the superintendent on to the risers" {
 }
 
 test "reports go with the apartments and parts that a plan drops" {
-  with_server(() => {
-    sam = new_superintendent()
-    _ = sam.new_tenant("3B").report("hot_water", "working")
+  with_tenants((sam, tenants) => {
+    _ = tenants["3B"].report("hot_water", "working")
     if each(false, true) { wait(30m) }  // Even one that has stood.
     sam.remove_tenant("3B")
     sam.inspect("boiler", is_working: true)
@@ -151,113 +141,95 @@ test "reports go with the apartments and parts that a plan drops" {
   })
 }
 
-fn riser_a_tenants(sam: Person) -> (Person, Person, Person) {
-  (sam.new_tenant("1A"), sam.new_tenant("2A"), sam.new_tenant("3A"))
-}
-
 test "an old local fault stays out of a new outage, and open when that's resolved" {
-  with_server(() => {
-    sam = new_superintendent()
-    (ann, bo, di) = (sam.new_tenant("1A"), sam.new_tenant("2A"), sam.new_tenant("1B"))
-    id = ann.complain()
+  with_tenants((sam, tenants) => {
+    id = tenants["1A"].complain()
     wait(5m)
-    _ = bo.report("hot_water", "working")
+    _ = tenants["2A"].report("hot_water", "working")
     wait(24h - 5m)
-    _ = bo.complain()
+    _ = tenants["2A"].complain()
     expect sam.findings() == ["local [1A]", "unknown [2A]"]
-    expect ann.get("/my/complaints/{id}").text_at("verdict") == "just_you"
+    expect tenants["1A"].get("/my/complaints/{id}").text_at("verdict") == "just_you"
     expect sam.first_visit() == "null"
 
     power_loss()
     start([])
-    outage = sam.incident_of(di.complain()).text_at("id")
+    outage = sam.incident_of(tenants["1B"].complain()).text_at("id")
     expect sam.findings() == ["local [1A]", "outage of boiler [1B,2A]"]
     sam.resolve(outage, part: "boiler")
-    expect ann.get("/my/complaints/{id}").text_at("status") == "open"
+    expect tenants["1A"].get("/my/complaints/{id}").text_at("status") == "open"
     expect sam.findings() == ["local [1A]"]
   })
 }
 
 test "a report of working service can be taken back for 30 minutes" {
-  with_server(() => {
-    sam = new_superintendent()
-    (ann, bo, cy) = riser_a_tenants(sam)
-    for tenant in [ann, cy] { _ = tenant.complain() }
+  with_tenants((sam, tenants) => {
+    _ = all_out(tenants, ["1A", "3A"])
     wait(5m)
-    _ = bo.report("hot_water", "working")
+    _ = tenants["2A"].report("hot_water", "working")
     wait(29m)
-    _ = bo.complain()
+    _ = tenants["2A"].complain()
     expect sam.findings() == ["outage of riser A [1A,2A,3A]"]
   })
 }
 
 test "a report that has stood for 30 minutes clears a complaint until that's reported again" {
-  with_server(() => {
-    sam = new_superintendent()
-    (ann, bo, cy) = riser_a_tenants(sam)
-    for tenant in [ann, cy] { _ = tenant.complain() }
+  with_tenants((sam, tenants) => {
+    _ = all_out(tenants, ["1A", "3A"])
     wait(5m)
-    _ = bo.report("hot_water", "working")
+    _ = tenants["2A"].report("hot_water", "working")
     wait(30m)
-    _ = bo.complain()
+    _ = tenants["2A"].complain()
     expect sam.findings() == ["local [1A]", "local [3A]", "unknown [2A]"]
-    _ = cy.complain()
+    _ = tenants["3A"].complain()
     expect sam.findings() == ["local [1A]", "outage of riser A [2A,3A]"]
   })
 }
 
 test "taking back today's report leaves yesterday's standing" {
-  with_server(() => {
-    sam = new_superintendent()
-    (ann, bo, cy) = riser_a_tenants(sam)
-    _ = ann.complain()
+  with_tenants((sam, tenants) => {
+    _ = tenants["1A"].complain()
     wait(5m)
-    _ = bo.report("hot_water", "working")
+    _ = tenants["2A"].report("hot_water", "working")
     wait(24h - 5m)
-    _ = cy.complain()
+    _ = tenants["3A"].complain()
     wait(5m)
-    _ = bo.report("hot_water", "working")
+    _ = tenants["2A"].report("hot_water", "working")
     wait(5m)
-    _ = bo.complain()
+    _ = tenants["2A"].complain()
     expect sam.findings() == ["local [1A]", "outage of riser A [2A,3A]"]
   })
 }
 
 test "an answer that another tap is normal stands like any other report" {
-  with_server(() => {
-    sam = new_superintendent()
-    (ann, bo, cy) = riser_a_tenants(sam)
-    _ = ann.complain()
+  with_tenants((sam, tenants) => {
+    _ = tenants["1A"].complain()
     wait(1m)
-    id = bo.complain()
+    id = tenants["2A"].complain()
     wait(1m)
-    _ = bo.answer(id, "other_outlet", "yes")
+    _ = tenants["2A"].answer(id, "other_outlet", "yes")
     wait(24h - 2m)
-    for tenant in [bo, cy] { _ = tenant.complain() }
+    _ = all_out(tenants, ["2A", "3A"])
     expect sam.findings() == ["local [1A]", "outage of riser A [2A,3A]"]
   })
 }
 
 test "weak complaints are weighed against each apartment's latest word" {
-  with_server(() => {
-    sam = new_superintendent()
-    (ann, bo, cy) = riser_a_tenants(sam)
-    _ = ann.report("hot_water", "weak")
+  with_tenants((sam, tenants) => {
+    _ = tenants["1A"].report("hot_water", "weak")
     wait(5m)
-    for tenant in [bo, cy] { _ = tenant.report("hot_water", "working") }
+    for apartment in ["2A", "3A"] { _ = tenants[apartment].report("hot_water", "working") }
     wait(24h - 5m)
-    _ = bo.report("hot_water", "weak")
+    _ = tenants["2A"].report("hot_water", "weak")
     expect sam.findings() == ["partial of riser A [1A,2A]"]
   })
 }
 
 test "weak service rules out a total outage for 30 minutes, even if its complaint is closed" {
-  with_server(() => {
-    sam = new_superintendent()
-    (ann, bo, cy) = riser_a_tenants(sam)
-    id = cy.report("hot_water", "weak").text_at("complaint.id")
-    _ = cy.answer(id, "shutoff", "yes")
-    for tenant in [ann, bo] { _ = tenant.complain() }
+  with_tenants((sam, tenants) => {
+    id = tenants["3A"].report("hot_water", "weak").text_at("complaint.id")
+    _ = tenants["3A"].answer(id, "shutoff", "yes")
+    _ = all_out(tenants, ["1A", "2A"])
     expect sam.findings() == ["local [3A]", "partial of riser A [1A,2A]"]
 
     if each(false, true) {
@@ -274,56 +246,49 @@ test "weak service rules out a total outage for 30 minutes, even if its complain
 }
 
 test "a report of no service takes back one of weak service, even if that was resolved" {
-  with_server(() => {
-    sam = new_superintendent()
-    (ann, bo, _) = riser_a_tenants(sam)
-    for tenant in [ann, bo] { _ = tenant.report("hot_water", "weak") }
+  with_tenants((sam, tenants) => {
+    for apartment in ["1A", "2A"] { _ = tenants[apartment].report("hot_water", "weak") }
     incident = sam.first_incident()
     sam.resolve(incident, part: "riser A")
-    for tenant in [ann, bo] { _ = tenant.complain() }
+    _ = all_out(tenants, ["1A", "2A"])
     expect sam.findings() == ["outage of riser A [1A,2A]"]
   })
 }
 
 test "resolving one apartment's fault can't close a neighbor's complaint" {
-  with_server(() => {
-    sam = new_superintendent()
-    (ann, bo, _) = riser_a_tenants(sam)
-    visited = sam.incident_of(bo.complain()).text_at("id")
+  with_tenants((sam, tenants) => {
+    visited = sam.incident_of(tenants["2A"].complain()).text_at("id")
 
     // While he's mending 2A's tap, 1A complains. Then 2A says that hers works again.
-    id = ann.complain()
-    _ = bo.report("hot_water", "working")
+    id = tenants["1A"].complain()
+    _ = tenants["2A"].report("hot_water", "working")
     expect sam.send_resolve(visited).status() == 409
-    expect ann.get("/my/complaints/{id}").text_at("status") == "open"
+    expect tenants["1A"].get("/my/complaints/{id}").text_at("status") == "open"
     expect sam.findings() == ["recovering of riser A [1A]"]
 
     // Nor can it once the recovery has lapsed, and 1A's fault is her own.
     wait(2h)
     expect sam.send_resolve(visited).status() == 409
-    expect ann.get("/my/complaints/{id}").text_at("status") == "open"
+    expect tenants["1A"].get("/my/complaints/{id}").text_at("status") == "open"
     expect sam.findings() == ["local [1A]"]
   })
 }
 
 test "an incident goes back to being its first apartment's, if the others leave it" {
-  with_server(() => {
-    sam = new_superintendent()
-    (ann, bo, cy) = riser_a_tenants(sam)
-    id = bo.complain()
+  with_tenants((sam, tenants) => {
+    id = tenants["2A"].complain()
     visited = sam.incident_of(id).text_at("id")
-    other = ann.complain()
-    _ = cy.report("hot_water", "working")
+    other = tenants["1A"].complain()
+    _ = tenants["3A"].report("hot_water", "working")
     sam.resolve(visited)
-    expect bo.get("/my/complaints/{id}").text_at("status") == "resolved"
-    expect ann.get("/my/complaints/{other}").text_at("status") == "open"
+    expect tenants["2A"].get("/my/complaints/{id}").text_at("status") == "resolved"
+    expect tenants["1A"].get("/my/complaints/{other}").text_at("status") == "open"
   })
 }
 
 test "splitting and merging the same complaints again saves no more incidents" {
-  with_server(() => {
-    sam = new_superintendent()
-    for apartment in ["1A", "2A", "1B", "2B"] { _ = sam.new_tenant(apartment).complain() }
+  with_tenants((sam, tenants) => {
+    _ = all_out(tenants, ["1A", "2A", "1B", "2B"])
     boiler = sam.first_incident()
     for _ in 0..10 {
       sam.inspect("riser B", is_working: true)
@@ -337,91 +302,80 @@ test "splitting and merging the same complaints again saves no more incidents" {
 }
 
 test "a split can open a merged incident again, but not a closed one" {
-  with_server(() => {
-    sam = new_superintendent()
-    (ann, bo, cy) = riser_a_tenants(sam)
-    id = ann.complain()
+  with_tenants((sam, tenants) => {
+    id = tenants["1A"].complain()
     riser = sam.incident_of(id).text_at("id")
-    for tenant in [bo, cy] { _ = tenant.complain() }
-    _ = ann.answer(id, "shutoff", "yes")
+    _ = all_out(tenants, ["2A", "3A"])
+    _ = tenants["1A"].answer(id, "shutoff", "yes")
     alone = sam.incident_of(id).text_at("id")
-    _ = ann.answer(id, "shutoff", "no")
+    _ = tenants["1A"].answer(id, "shutoff", "no")
     expect sam.get("/incidents/{alone}").text_at("merged_into") == riser
 
-    _ = ann.answer(id, "shutoff", "yes")
+    _ = tenants["1A"].answer(id, "shutoff", "yes")
     again = sam.incident_of(id)
     expect again.text_at("id") == alone and again.text_at("status") == "open"
     expect again.text_at("split_from") == riser and again.json_at("merged_into") == "null"
 
-    // The riser's incident was opened for Ann too.
+    // The riser's incident was opened for 1A too.
     sam.resolve(riser, part: "riser A")
-    _ = ann.complain()
-    for tenant in [bo, cy] { _ = tenant.complain() }
-    _ = ann.answer(id, "shutoff", "yes")
+    _ = tenants["1A"].complain()
+    _ = all_out(tenants, ["2A", "3A"])
+    _ = tenants["1A"].answer(id, "shutoff", "yes")
     expect sam.findings() == ["local [1A]", "outage of riser A [2A,3A]"]
     expect sam.get("/incidents/{riser}").text_at("status") == "closed"
   })
 }
 
-fn riser_b_tenants(sam: Person) -> (Person, Person, Person) {
-  (sam.new_tenant("1B"), sam.new_tenant("2B"), sam.new_tenant("3B"))
-}
-
 test "a complaint that's put on a riser doesn't count for the boiler too" {
-  with_server(() => {
-    sam = new_superintendent()
-    ((ann, bo, cy), (di, ed, flo)) = (riser_a_tenants(sam), riser_b_tenants(sam))
-    for tenant in [ann, bo] { _ = tenant.complain() }
+  with_tenants((sam, tenants) => {
+    _ = all_out(tenants, ["1A", "2A"])
     wait(5m)
-    _ = ed.report("hot_water", "working")
+    _ = tenants["2B"].report("hot_water", "working")
     wait(55m)
-    (third, id) = (cy.complain(), di.complain())
+    (third, id) = (tenants["3A"].complain(), tenants["1B"].complain())
     expect sam.findings() == ["outage of riser A [1A,2A,3A]", "unknown [1B]"]
     expect sam.first_visit() == "riser A"
-    expect di.get("/my/complaints/{id}").text_at("verdict") == "unsure"
+    expect tenants["1B"].get("/my/complaints/{id}").text_at("verdict") == "unsure"
 
     riser = sam.incident_of(third).body
-    _ = flo.complain()
+    _ = tenants["3B"].complain()
     expect sam.findings() == ["outage of riser A [1A,2A,3A]", "outage of riser B [1B,3B]"]
     expect sam.incident_of(third).body == riser
 
-    _ = ed.complain()
+    _ = tenants["2B"].complain()
     expect sam.findings() == ["outage of boiler [1B,2B,3A,3B]", "outage of riser A [1A,2A]"]
     expect sam.first_visit() == "boiler"
   })
 }
 
 test "of two parts that tie, the first in the plan takes the complaints that they share" {
-  with_server(() => {
-    sam = new_superintendent()
+  with_tenants((sam, tenants) => {
     plan = elm_court.replace(`"fed_by":["main"]`, `"fed_by":["main","panel"]`)
     expect sam.put("/plan", plan).status() == 204
-    for apartment in ["1A", "2A", "3A"] { _ = sam.new_tenant(apartment).complain() }
-    _ = sam.new_tenant("1B").report("cold_water", "weak")
-    _ = sam.new_tenant("2B").report("power", "out")
+    _ = all_out(tenants, ["1A", "2A", "3A"])
+    _ = tenants["1B"].report("cold_water", "weak")
+    _ = tenants["2B"].report("power", "out")
     expect sam.findings() == ["partial of main [1A,1B,2A,3A]", "unknown [2B]"]
     expect sam.first_visit() == "main"
   })
 }
 
 test "an old weak complaint stays out of a new outage, unless a second apartment is weak" {
-  with_server(() => {
-    sam = new_superintendent()
-    ((ann, bo, cy), (di, ed, flo)) = (riser_a_tenants(sam), riser_b_tenants(sam))
-    id = ann.report("hot_water", "weak").text_at("complaint.id")
+  with_tenants((sam, tenants) => {
+    id = tenants["1A"].report("hot_water", "weak").text_at("complaint.id")
     wait(5m)
-    _ = bo.report("hot_water", "working")
+    _ = tenants["2A"].report("hot_water", "working")
     wait(24h - 5m)
-    for tenant in [bo, cy, di, ed, flo] { _ = tenant.complain() }
+    _ = all_out(tenants, ["2A", "3A", "1B", "2B", "3B"])
     expect sam.findings() == ["local [1A]", "outage of boiler [1B,2A,2B,3A,3B]"]
 
     if each(false, true) {
-      _ = flo.report("hot_water", "weak")
+      _ = tenants["3B"].report("hot_water", "weak")
       expect sam.findings() == ["partial of boiler [1A,1B,2A,2B,3A,3B]"]
     } else {
       outage = sam.first_incident()
       sam.resolve(outage, part: "boiler")
-      expect ann.get("/my/complaints/{id}").text_at("status") == "open"
+      expect tenants["1A"].get("/my/complaints/{id}").text_at("status") == "open"
       expect sam.findings() == ["local [1A]"]
     }
   })
@@ -429,21 +383,22 @@ test "an old weak complaint stays out of a new outage, unless a second apartment
 
 test "Monday's inspection stands when the part is found dead on Tuesday" {
   (level, cause) = each(("out", "outage"), ("weak", "partial"))
-  with_server(() => {
-    sam = new_superintendent()
-    ((ann, bo, cy), (di, ed, flo)) = (riser_a_tenants(sam), riser_b_tenants(sam))
-    _ = ann.report("hot_water", level)
+  with_tenants((sam, tenants) => {
+    _ = tenants["1A"].report("hot_water", level)
     wait(5m)
     sam.inspect("riser A", is_working: true)
     power_loss()
     start([])
     wait(24h - 5m)
-    for tenant in [bo, cy, di, ed, flo] { _ = tenant.report("hot_water", level) }
+    for apartment in ["2A", "3A", "1B", "2B", "3B"] {
+      _ = tenants[apartment].report("hot_water", level)
+    }
+
     wait(5m)
     sam.inspect("riser A", is_working: false)
     expect sam.findings() == ["local [1A]", "{cause} of boiler [1B,2A,2B,3A,3B]"]
 
-    _ = ann.report("hot_water", level)
+    _ = tenants["1A"].report("hot_water", level)
     expect sam.findings() == ["{cause} of boiler [1A,1B,2A,2B,3A,3B]"]
   })
 }
@@ -453,14 +408,12 @@ test "an inspection can be withdrawn for 30 minutes, which leaves yesterday's st
     (29m, ["local [1A]", "outage of riser A [2A,3A]"]),
     (30m, ["local [1A]", "local [2A]", "local [3A]"]),
   )
-  with_server(() => {
-    sam = new_superintendent()
-    (ann, bo, cy) = riser_a_tenants(sam)
-    _ = ann.complain()
+  with_tenants((sam, tenants) => {
+    _ = tenants["1A"].complain()
     wait(5m)
     sam.inspect("riser A", is_working: true)
     wait(24h - 5m)
-    for tenant in [bo, cy] { _ = tenant.complain() }
+    _ = all_out(tenants, ["2A", "3A"])
     wait(5m)
     sam.inspect("riser A", is_working: true)
     wait(age)
@@ -469,41 +422,10 @@ test "an inspection can be withdrawn for 30 minutes, which leaves yesterday's st
   })
 }
 
-// Moves a tenant into each of these apartments, who has no hot water.
-fn all_out(sam: Person, apartments: [Str]) -> Map<Text, Sufferer> {
-  var found = Map<Text, Sufferer>()
-  for apartment in apartments {
-    tenant = sam.new_tenant(apartment)
-    found[apartment] = Sufferer { tenant, complaint: tenant.complain() }
-  }
-
-  found
-}
-
-const all_six = ["1A", "2A", "3A", "1B", "2B", "3B"]
-
-data Sufferer { tenant: Person, complaint: Text }
-
-fn Sufferer.reads(self) -> Reply { @tenant.get("/my/complaints/{@complaint}") }
-
-// The verdict and any question, or the status once the complaint is closed.
-fn Sufferer.is_told(self) -> Text {
-  own = @reads()
-  if own.text_at("status") != "open" { return own.text_at("status") }
-  question = if own.json_at("question") == "null" {
-    ""
-  } else {
-    ", {own.text_at("question.check")}"
-  }
-
-  own.text_at("verdict") + question
-}
-
 test "after a repair the complaints wait, through a restart, and he's sent nowhere" {
-  with_server(() => {
-    sam = new_superintendent()
-    people = all_out(sam, ["1A", "2A", "1B", "2B"])
-    (boiler, volunteer) = (sam.first_incident(), sam.new_tenant("3B"))
+  with_tenants((sam, tenants) => {
+    people = all_out(tenants, ["1A", "2A", "1B", "2B"])
+    (boiler, volunteer) = (sam.first_incident(), tenants["3B"])
     volunteer.volunteer(true)
     expect volunteer.get("/my/home").json_at("please_try") != "null"
     outage = sam.get("/incidents/{boiler}")
@@ -534,16 +456,15 @@ test "after a repair the complaints wait, through a restart, and he's sent nowhe
 }
 
 test "recoveries are listed last, and the oldest incident first" {
-  with_server(() => {
-    sam = new_superintendent()
-    people = all_out(sam, ["1A", "2A"])
+  with_tenants((sam, tenants) => {
+    people = all_out(tenants, ["1A", "2A"])
     riser = sam.first_incident()
     for _, it in people { _ = it.tenant.report("power", "out") }
     sam.inspect("main", is_working: true)
     sam.repair(sam.first_incident(), "panel")
     expect sam.first_visit() == "riser A"
     sam.repair(riser, "riser A")
-    _ = people["1A"].tenant.report("heat", "out")
+    _ = tenants["1A"].report("heat", "out")
     rounds = sam.get("/incidents")
     expect [0, 1, 2].map(i => rounds.json_at("incidents.{i}.part"))
       == ["null", `"riser A"`, `"panel"`]
@@ -551,11 +472,10 @@ test "recoveries are listed last, and the oldest incident first" {
 }
 
 test "a complaint stops waiting if a new plan doesn't have the part feed it" {
-  with_server(() => {
-    sam = new_superintendent()
-    people = all_out(sam, ["1A", "1B", "2B"])
+  with_tenants((sam, tenants) => {
+    people = all_out(tenants, ["1A", "1B", "2B"])
     wait(5m)
-    _ = sam.new_tenant("3A").report("hot_water", "working")
+    _ = tenants["3A"].report("hot_water", "working")
     expect sam.findings() == ["local [1A]", "outage of riser B [1B,2B]"]
     riser = sam.first_incident()
     sam.repair(riser, "riser B", minutes: 60)
@@ -570,9 +490,8 @@ test "a complaint stops waiting if a new plan doesn't have the part feed it" {
 }
 
 test "a complaint stops waiting if its tenant's checks find it local, and doesn't go back" {
-  with_server(() => {
-    sam = new_superintendent()
-    ann = all_out(sam, ["1A", "2A"])["1A"]
+  with_tenants((sam, tenants) => {
+    ann = all_out(tenants, ["1A", "2A"])["1A"]
     riser = sam.first_incident()
     sam.repair(riser, "riser A", minutes: 60)
     _ = ann.tenant.answer(ann.complaint, "shutoff", "yes")
@@ -584,9 +503,8 @@ test "a complaint stops waiting if its tenant's checks find it local, and doesn'
 }
 
 test "a repair is refused unless he names an open incident's part, and a time within a day" {
-  with_server(() => {
-    sam = new_superintendent()
-    ann = all_out(sam, ["1A", "1B"])["1A"].tenant
+  with_tenants((sam, tenants) => {
+    ann = all_out(tenants, ["1A", "1B"])["1A"].tenant
     (boiler, before) = (sam.first_incident(), sam.get("/incidents").body)
     path = "/incidents/{boiler}/repair"
     expect ann.post(path, `{"part":"boiler"}`).status() == 404
@@ -607,14 +525,9 @@ test "a repair is refused unless he names an open incident's part, and a time wi
   })
 }
 
-fn Sufferer.says(self, answer: Str) -> Reply { @tenant.answer(@complaint, "is_it_back", answer) }
-
-const asked = "recovering, is_it_back"
-
 test "once a repair is due each tenant is asked, and one who still has trouble leaves" {
-  with_server(() => {
-    sam = new_superintendent()
-    people = all_out(sam, ["1A", "2A", "1B", "2B"])
+  with_tenants((sam, tenants) => {
+    people = all_out(tenants, ["1A", "2A", "1B", "2B"])
     boiler = sam.first_incident()
     sam.repair(boiler, "boiler", minutes: 50)
     back_at = sam.back_at(boiler)
@@ -652,13 +565,12 @@ test "once a repair is due each tenant is asked, and one who still has trouble l
 }
 
 test "a tenant whose service is back early has the others asked, until he gives another time" {
-  with_server(() => {
-    sam = new_superintendent()
-    people = all_out(sam, ["1A", "2A", "1B", "2B"])
+  with_tenants((sam, tenants) => {
+    people = all_out(tenants, ["1A", "2A", "1B", "2B"])
     boiler = sam.first_incident()
     sam.repair(boiler, "boiler", minutes: 60)
     wait(30m)
-    _ = people["2B"].tenant.report("hot_water", "working")
+    _ = tenants["2B"].report("hot_water", "working")
     expect ["1A", "2A", "1B"].all(it => people[it].is_told() == asked)
     expect sam.get("/incidents/{boiler}").text_at("back_at").starts_with("2027-03-01T09:30:")
 
@@ -671,16 +583,15 @@ test "a tenant whose service is back early has the others asked, until he gives 
 }
 
 test "until a repair is due, new and repeated complaints wait too, and a no moves nothing" {
-  with_server(() => {
-    sam = new_superintendent()
-    var people = all_out(sam, ["1A", "2A", "1B", "2B"])
+  with_tenants((sam, tenants) => {
+    var people = all_out(tenants, ["1A", "2A", "1B", "2B"])
     boiler = sam.first_incident()
     wait(10m)
     sam.repair(boiler, "boiler", minutes: 50)
     back_at = sam.back_at(boiler)
     wait(10m)
-    people["3A"] = all_out(sam, ["3A"])["3A"]
-    _ = people["1A"].tenant.complain()
+    people["3A"] = all_out(tenants, ["3A"])["3A"]
+    _ = tenants["1A"].complain()
     expect people["2A"].says("no").status() == 200
     expect sam.findings() == ["recovering of boiler [1A,1B,2A,2B,3A]"]
     expect sam.progress(boiler) == "back [], not []"
@@ -692,12 +603,12 @@ test "until a repair is due, new and repeated complaints wait too, and a no move
     start([])
     if each(false, true) {
       wait(10m)
-      _ = people["2B"].tenant.report("hot_water", "working")
+      _ = tenants["2B"].report("hot_water", "working")
       expect people.all((apartment, it) => apartment == "2B" or it.is_told() == asked)
     } else {
       wait(40m)
       expect people.all((_, it) => it.is_told() == asked)
-      _ = all_out(sam, ["3B"])
+      _ = all_out(tenants, ["3B"])
       expect sam.findings() == ["recovering of boiler [1A,1B,2A,2B,3A]", "unknown [3B]"]
     }
   })
@@ -705,44 +616,42 @@ test "until a repair is due, new and repeated complaints wait too, and a no move
 
 test "a complaint waits for the part that's due last, if that feeds it" {
   (minutes, part) = each((30, "riser A"), (90, "boiler"))
-  with_server(() => {
-    sam = new_superintendent()
-    ann = all_out(sam, ["1A", "2A"])["1A"]
+  with_tenants((sam, tenants) => {
+    ann = all_out(tenants, ["1A", "2A"])["1A"]
     sam.repair(sam.first_incident(), "riser A", minutes: 60)
     plan = elm_court.replace(`"3B","hot_water":"riser B"`, `"3B","hot_water":"boiler"`)
     expect sam.put("/plan", plan).status() == 204
-    _ = all_out(sam, ["1B", "3B"])
+    _ = all_out(tenants, ["1B", "3B"])
     sam.repair(sam.first_incident(), "boiler", minutes)
 
-    cy = sam.new_tenant("3A")
-    dark = cy.report("power", "out")
+    dark = tenants["3A"].report("power", "out")
     expect dark.text_at("complaint.verdict") == "unsure"
       and dark.json_at("complaint.back_at") == "null"
-    _ = cy.answer(dark.text_at("complaint.id"), "try_hot_water", "no")
-    expect sam.incident_of(cy.get("/my/complaints").text_at("complaints.0.id")).text_at("part")
-      == part
+    _ = tenants["3A"].answer(dark.text_at("complaint.id"), "try_hot_water", "no")
+    cold = tenants["3A"].get("/my/complaints").text_at("complaints.0.id")
+    expect sam.incident_of(cold).text_at("part") == part
     expect sam.incident_of(ann.complaint).text_at("part") == "riser A"
     expect sam.incident_of(ann.tenant.complain()).text_at("part") == part
   })
 }
 
 test "once a repair is due, new complaints can give its part a second incident" {
-  with_server(() => {
-    sam = new_superintendent()
-    _ = all_out(sam, ["1A", "1B"])
+  with_tenants((sam, tenants) => {
+    _ = all_out(tenants, ["1A", "1B"])
     boiler = sam.first_incident()
     sam.repair(boiler, "boiler")
-    _ = all_out(sam, ["2A", "3A", "2B"])
+    _ = all_out(tenants, ["2A", "3A", "2B"])
     expect sam.findings() == ["outage of boiler [2A,2B,3A]", "recovering of boiler [1A,1B]"]
     expect sam.first_visit() == "boiler" and sam.first_incident() != boiler
   })
 }
 
 test "two apartments that aren't back end a recovery, and another repair asks everyone again" {
-  with_server(() => {
-    sam = new_superintendent()
-    people = all_out(sam, all_six)
+  with_tenants((sam, tenants) => {
+    people = all_out(tenants, all_six)
     boiler = sam.first_incident()
+
+    // With no minutes, it's due at once.
     expect sam.post("/incidents/{boiler}/repair", `{"part":"boiler"}`).status() == 204
     _ = people["1A"].says("no")
     expect sam.findings() == ["recovering of boiler [1B,2A,2B,3A,3B]", "unknown [1A]"]
@@ -762,9 +671,8 @@ test "two apartments that aren't back end a recovery, and another repair asks ev
 }
 
 test "a part that's seen working goes on recovering, until that's taken back" {
-  with_server(() => {
-    sam = new_superintendent()
-    people = all_out(sam, all_six)
+  with_tenants((sam, tenants) => {
+    people = all_out(tenants, all_six)
     sam.repair(sam.first_incident(), "boiler")
     sam.inspect("riser A", is_working: true)
     for apartment in ["1B", "2B"] { _ = people[apartment].says("no") }
@@ -775,14 +683,12 @@ test "a part that's seen working goes on recovering, until that's taken back" {
 }
 
 test "an old local fault stays out of a recovery, which ends if he finds the part dead" {
-  with_server(() => {
-    sam = new_superintendent()
-    (ann, bo) = (all_out(sam, ["1A"])["1A"], sam.new_tenant("2A"))
+  with_tenants((sam, tenants) => {
+    ann = all_out(tenants, ["1A"])["1A"]
     wait(5m)
-    _ = bo.report("hot_water", "working")
+    _ = tenants["2A"].report("hot_water", "working")
     wait(24h - 5m)
-    _ = bo.complain()
-    _ = all_out(sam, ["3A", "1B", "2B", "3B"])
+    _ = all_out(tenants, ["2A", "3A", "1B", "2B", "3B"])
     boiler = sam.first_incident()
     sam.repair(boiler, "boiler")
     expect ann.is_told() == "just_you, shutoff"
@@ -795,14 +701,9 @@ test "an old local fault stays out of a recovery, which ends if he finds the par
   })
 }
 
-fn Sufferer.says_it_works(self) {
-  expect @tenant.report("hot_water", "working").status() == 200
-}
-
 test "when one tenant's service is back the others are asked, and he's sent nowhere" {
-  with_server(() => {
-    sam = new_superintendent()
-    people = all_out(sam, all_six)
+  with_tenants((sam, tenants) => {
+    people = all_out(tenants, all_six)
     boiler = sam.first_incident()
     wait(30m)
     people["1A"].says_it_works()
@@ -820,9 +721,8 @@ test "when one tenant's service is back the others are asked, and he's sent nowh
 }
 
 test "tenants who aren't back are placed afresh, and resolving the recovery leaves them open" {
-  with_server(() => {
-    sam = new_superintendent()
-    people = all_out(sam, all_six)
+  with_tenants((sam, tenants) => {
+    people = all_out(tenants, all_six)
     boiler = sam.first_incident()
     wait(30m)
     people["1A"].says_it_works()
@@ -838,18 +738,9 @@ test "tenants who aren't back are placed afresh, and resolving the recovery leav
   })
 }
 
-// 1A, 1B and 2B have no hot water, and five minutes later 1A's is back.
-fn one_is_back(sam: Person) -> Map<Text, Sufferer> {
-  people = all_out(sam, ["1A", "1B", "2B"])
-  wait(5m)
-  people["1A"].says_it_works()
-  people
-}
-
 test "with no repair, a recovery lapses after two hours, even across a restart" {
-  with_server(() => {
-    sam = new_superintendent()
-    _ = one_is_back(sam)
+  with_tenants((sam, tenants) => {
+    _ = one_is_back(tenants)
     wait(1h)
     power_loss()
     start([])
@@ -861,9 +752,8 @@ test "with no repair, a recovery lapses after two hours, even across a restart" 
 }
 
 test "once he records a repair, a recovery doesn't lapse" {
-  with_server(() => {
-    sam = new_superintendent()
-    _ = one_is_back(sam)
+  with_tenants((sam, tenants) => {
+    _ = one_is_back(tenants)
     wait(55m)
     sam.repair(sam.first_incident(), "boiler")
     wait(24h * 7)
@@ -872,20 +762,18 @@ test "once he records a repair, a recovery doesn't lapse" {
 }
 
 test "with no repair, a recovery ends when the report that began it is taken back" {
-  with_server(() => {
-    sam = new_superintendent()
-    people = one_is_back(sam)
+  with_tenants((sam, tenants) => {
+    people = one_is_back(tenants)
     wait(15m)
-    _ = people["1A"].tenant.complain()
+    _ = tenants["1A"].complain()
     expect sam.findings() == ["outage of boiler [1A,1B,2B]"]
   })
 }
 
 test "my no keeps my complaint open, even if a neighbor starts the same incident recovering again" {
   is_repaired_again = each(false, true)
-  with_server(() => {
-    sam = new_superintendent()
-    people = all_out(sam, all_six)
+  with_tenants((sam, tenants) => {
+    people = all_out(tenants, all_six)
     boiler = sam.first_incident()
     sam.repair(boiler, "boiler")
 
@@ -903,9 +791,8 @@ test "my no keeps my complaint open, even if a neighbor starts the same incident
 }
 
 test "a resolve can be undone, even after a restart" {
-  with_server(() => {
-    sam = new_superintendent()
-    people = all_out(sam, all_six)
+  with_tenants((sam, tenants) => {
+    people = all_out(tenants, all_six)
     (rounds, hers) = (sam.get("/incidents").body, people["2B"].reads().body)
     wait(10m)
     boiler = sam.resolve_first()
@@ -925,12 +812,11 @@ test "a resolve can be undone, even after a restart" {
 }
 
 test "a reopened complaint keeps its answers" {
-  with_server(() => {
-    sam = new_superintendent()
-    ann = all_out(sam, ["1A"])["1A"]
+  with_tenants((sam, tenants) => {
+    ann = all_out(tenants, ["1A"])["1A"]
     _ = ann.tenant.answer(ann.complaint, "shutoff", "yes")
     alone = sam.resolve_first()
-    expect sam.post("/incidents/{alone}/reopen", "\{}").status() == 204
+    expect sam.post("/incidents/{alone}/reopen", "\{}").status() == 204  // A body is ignored.
     expect sam.findings() == ["local [1A]"] and sam.first_incident() == alone
     expect ann.reads().json_at("answers") == `[{"check":"shutoff","answer":"yes"}]`
     expect ann.is_told() == "just_you"
@@ -938,13 +824,12 @@ test "a reopened complaint keeps its answers" {
 }
 
 test "a reopened incident takes in a newer one, which can't be reopened" {
-  with_server(() => {
-    sam = new_superintendent()
-    _ = all_out(sam, ["1A", "2A", "1B", "2B"])
+  with_tenants((sam, tenants) => {
+    _ = all_out(tenants, ["1A", "2A", "1B", "2B"])
     wait(10m)
     boiler = sam.resolve_first()
     wait(10m)
-    _ = all_out(sam, ["3A"])
+    _ = all_out(tenants, ["3A"])
     newer = sam.first_incident()
     expect sam.findings() == ["unknown [3A]"]
     wait(10m)
@@ -958,11 +843,10 @@ test "a reopened incident takes in a newer one, which can't be reopened" {
 }
 
 test "a reopened incident is split by what's been seen since the resolve" {
-  with_server(() => {
-    sam = new_superintendent()
-    _ = all_out(sam, ["1A", "2A", "1B"])
+  with_tenants((sam, tenants) => {
+    _ = all_out(tenants, ["1A", "2A", "1B"])
     boiler = sam.resolve_first()
-    _ = sam.new_tenant("2B").report("hot_water", "working")
+    _ = tenants["2B"].report("hot_water", "working")
     wait(each(1m, 1h))
     sam.reopen(boiler)
     expect sam.findings() == ["local [1B]", "outage of riser A [1A,2A]"]
@@ -972,9 +856,8 @@ test "a reopened incident is split by what's been seen since the resolve" {
 
 test "he has 24 hours from each resolve" {
   is_late = each(true, false)
-  with_server(() => {
-    sam = new_superintendent()
-    people = all_out(sam, ["1A", "1B"])
+  with_tenants((sam, tenants) => {
+    people = all_out(tenants, ["1A", "1B"])
     wait(10m)
     boiler = sam.resolve_first()
     if is_late {
@@ -996,12 +879,11 @@ test "he has 24 hours from each resolve" {
 }
 
 test "only he reopens an incident, and only once for each resolve" {
-  with_server(() => {
-    sam = new_superintendent()
-    people = all_out(sam, ["1A", "1B"])
+  with_tenants((sam, tenants) => {
+    people = all_out(tenants, ["1A", "1B"])
     expect sam.send_reopen(sam.first_incident()).status() == 409
     boiler = sam.resolve_first()
-    expect people["1A"].tenant.send_reopen(boiler).status() == 404
+    expect tenants["1A"].send_reopen(boiler).status() == 404
     expect sam.send_reopen("unknown").status() == 404
     expect people.all((_, it) => it.is_told() == "resolved")
     sam.reopen(boiler)
@@ -1012,9 +894,8 @@ test "only he reopens an incident, and only once for each resolve" {
 
 test "an incident that closed in another way can't be reopened, even if it was once resolved" {
   (was_resolved, status) = (each(false, true), each("working_again", "moved_out"))
-  with_server(() => {
-    sam = new_superintendent()
-    ann = all_out(sam, ["1A"])["1A"]
+  with_tenants((sam, tenants) => {
+    ann = all_out(tenants, ["1A"])["1A"]
     alone = sam.first_incident()
     if was_resolved { sam.reopen(sam.resolve_first()) }
     if status == "moved_out" { sam.remove_tenant("1A") } else { ann.says_it_works() }
@@ -1025,9 +906,8 @@ test "an incident that closed in another way can't be reopened, even if it was o
 }
 
 test "a tenant who has complained again keeps just her newer complaint open" {
-  with_server(() => {
-    sam = new_superintendent()
-    ann = all_out(sam, ["1A", "2A", "1B"])["1A"]
+  with_tenants((sam, tenants) => {
+    ann = all_out(tenants, ["1A", "2A", "1B"])["1A"]
     boiler = sam.resolve_first()
     newer = Sufferer { ..ann, complaint: ann.tenant.complain() }
     sam.reopen(boiler)
@@ -1044,9 +924,8 @@ test "a tenant who has complained again keeps just her newer complaint open" {
 
 test "the complaint of a tenant who has gone stays closed" {
   is_replaced = each(false, true)
-  with_server(() => {
-    sam = new_superintendent()
-    gone = all_out(sam, ["1A", "2A", "1B"])["1A"]
+  with_tenants((sam, tenants) => {
+    gone = all_out(tenants, ["1A", "2A", "1B"])["1A"]
     boiler = sam.resolve_first()
     sam.remove_tenant("1A")
     if is_replaced { _ = sam.new_tenant("1A", "newcomer") }
@@ -1060,9 +939,8 @@ test "the complaint of a tenant who has gone stays closed" {
 
 test "if none of its complaints can open, a reopened incident closes again for good" {
   level = each("out", "working")
-  with_server(() => {
-    sam = new_superintendent()
-    people = all_out(sam, ["1A", "1B"])
+  with_tenants((sam, tenants) => {
+    people = all_out(tenants, ["1A", "1B"])
     boiler = sam.resolve_first()
     for _, it in people { _ = it.tenant.report("hot_water", level) }
     rounds = sam.get("/incidents").body
@@ -1075,9 +953,8 @@ test "if none of its complaints can open, a reopened incident closes again for g
 
 test "reopening leaves my complaint closed if I've since said that it works" {
   (has_complained_again, delay) = (each(false, true), each(0s, 2h))
-  with_server(() => {
-    sam = new_superintendent()
-    ann = all_out(sam, all_six)["1A"]
+  with_tenants((sam, tenants) => {
+    ann = all_out(tenants, all_six)["1A"]
     boiler = sam.resolve_first()
     if has_complained_again { _ = ann.tenant.complain() }
     ann.says_it_works()
@@ -1092,9 +969,8 @@ test "reopening leaves my complaint closed if I've since said that it works" {
 
 test "my complaint reopens if my word that it works came before, was taken back or was of another tap" {
   way = each("before", "taken back", "another tap")
-  with_server(() => {
-    sam = new_superintendent()
-    ann = all_out(sam, ["1A"])["1A"]
+  with_tenants((sam, tenants) => {
+    ann = all_out(tenants, ["1A"])["1A"]
     if way == "before" { _ = ann.tenant.answer(ann.complaint, "other_outlet", "yes") }
     alone = sam.resolve_first()
     if way == "another tap" { _ = ann.tenant.report("cold_water", "working") }
@@ -1111,9 +987,8 @@ test "my complaint reopens if my word that it works came before, was taken back 
 
 test "a reopened recovery goes on, with its time and its lists" {
   has_no = each(false, true)
-  with_server(() => {
-    sam = new_superintendent()
-    people = all_out(sam, all_six)
+  with_tenants((sam, tenants) => {
+    people = all_out(tenants, all_six)
     boiler = sam.first_incident()
     wait(10m)
     sam.repair(boiler, "boiler")
@@ -1140,15 +1015,14 @@ test "a reopened recovery goes on, with its time and its lists" {
 }
 
 test "a reopened recovery that isn't due takes just the complaints that come after" {
-  with_server(() => {
-    sam = new_superintendent()
-    ann = all_out(sam, ["1A", "1B"])["1A"]
+  with_tenants((sam, tenants) => {
+    ann = all_out(tenants, ["1A", "1B"])["1A"]
     sam.repair(sam.first_incident(), "boiler", minutes: 60)
     back_at = sam.back_at(sam.first_incident())
     boiler = sam.resolve_first()
-    _ = all_out(sam, ["2A"])
+    _ = all_out(tenants, ["2A"])
     sam.reopen(boiler)
-    _ = all_out(sam, ["2B"])
+    _ = all_out(tenants, ["2B"])
     expect sam.findings() == ["recovering of boiler [1A,1B,2B]", "unknown [2A]"]
     expect ann.is_told() == "recovering" and ann.reads().json_at("back_at") == back_at
   })
@@ -1156,9 +1030,8 @@ test "a reopened recovery that isn't due takes just the complaints that come aft
 
 test "a recovery with no repair lapses when it would have, however long it was closed" {
   closed_for = each(1h, 3h)
-  with_server(() => {
-    sam = new_superintendent()
-    _ = one_is_back(sam)
+  with_tenants((sam, tenants) => {
+    _ = one_is_back(tenants)
     boiler = sam.resolve_first()
     wait(closed_for)
     sam.reopen(boiler)
@@ -1174,9 +1047,8 @@ test "a recovery with no repair lapses when it would have, however long it was c
 
 test "reopening doesn't bring back the recovery of a part that he has since found dead" {
   (part, cause) = each(("boiler", "outage"), ("riser A", "recovering"))
-  with_server(() => {
-    sam = new_superintendent()
-    _ = all_out(sam, ["1A", "1B"])
+  with_tenants((sam, tenants) => {
+    _ = all_out(tenants, ["1A", "1B"])
     sam.repair(sam.first_incident(), "boiler")
     boiler = sam.resolve_first()
     sam.inspect(part, is_working: false)
@@ -1186,9 +1058,8 @@ test "reopening doesn't bring back the recovery of a part that he has since foun
 }
 
 test "a resolve that spared a no can't be undone, even with a later one" {
-  with_server(() => {
-    sam = new_superintendent()
-    people = all_out(sam, all_six)
+  with_tenants((sam, tenants) => {
+    people = all_out(tenants, all_six)
     boiler = sam.first_incident()
     sam.repair(boiler, "boiler")
     for apartment in ["1A", "2A"] { _ = people[apartment].says("no") }
@@ -1201,24 +1072,13 @@ test "a resolve that spared a no can't be undone, even with a later one" {
   })
 }
 
-// All six are out at 9:00, the boiler is repaired at 9:10, and at 9:15 1A says that it's back.
-fn mended_for_a_while(sam: Person) -> Map<Text, Sufferer> {
-  people = all_out(sam, all_six)
-  wait(10m)
-  sam.repair(sam.first_incident(), "boiler")
-  wait(5m)
-  _ = people["1A"].says("yes")
-  people
-}
-
 test "a boiler that fails again is found from its tenants' noes, even after a restart" {
-  with_server(() => {
-    sam = new_superintendent()
-    people = mended_for_a_while(sam)
+  with_tenants((sam, tenants) => {
+    people = mended_for_a_while(sam, tenants)
     bo = people["2A"]
     _ = bo.tenant.answer(bo.complaint, "shutoff", "no")
     wait(45m)
-    _ = people["1A"].tenant.complain()
+    _ = tenants["1A"].complain()
     for apartment in all_six[1..] { _ = people[apartment].says("no") }
     if each(false, true) {
       power_loss()
@@ -1235,9 +1095,8 @@ test "a boiler that fails again is found from its tenants' noes, even after a re
 
 test "a no counts from that moment only if no fresh report shows the part working" {
   (delay, cause) = each((29m, "local"), (30m, "unknown"))
-  with_server(() => {
-    sam = new_superintendent()
-    bo = mended_for_a_while(sam)["2A"]
+  with_tenants((sam, tenants) => {
+    bo = mended_for_a_while(sam, tenants)["2A"]
     expected: List<Text> = ["{cause} [2A]", "recovering of boiler [1B,2B,3A,3B]"]
     wait(delay)
     _ = bo.says("no")
@@ -1252,9 +1111,8 @@ test "a no counts from that moment only if no fresh report shows the part workin
 }
 
 test "once a no counts from that moment, what was cleared before is asked about again" {
-  with_server(() => {
-    sam = new_superintendent()
-    (people, volunteer) = (all_out(sam, ["1A", "2A", "1B"]), sam.new_tenant("3B"))
+  with_tenants((sam, tenants) => {
+    (people, volunteer) = (all_out(tenants, ["1A", "2A", "1B"]), tenants["3B"])
     volunteer.volunteer(true)
     _ = people["1A"].says("yes")
     wait(45m)
@@ -1269,12 +1127,11 @@ test "once a no counts from that moment, what was cleared before is asked about 
 
 test "my no stays with my complaint through merges, until another repair" {
   is_repaired_again = each(false, true)
-  with_server(() => {
-    sam = new_superintendent()
-    people = all_out(sam, ["1A", "1B"])
+  with_tenants((sam, tenants) => {
+    people = all_out(tenants, ["1A", "1B"])
     sam.repair(sam.first_incident(), "boiler")
     _ = people["1A"].says("no")
-    bo = all_out(sam, ["2A"])["2A"]
+    bo = all_out(tenants, ["2A"])["2A"]
     _ = people["1B"].says("no")
     expect sam.findings() == ["outage of boiler [1A,1B,2A]"]
 
@@ -1290,12 +1147,11 @@ test "my no stays with my complaint through merges, until another repair" {
 
 test "reporting the trouble again is a no, but only once I'm asked" {
   minutes = each(0, 60)
-  with_server(() => {
-    sam = new_superintendent()
-    people = all_out(sam, all_six)
+  with_tenants((sam, tenants) => {
+    people = all_out(tenants, all_six)
     boiler = sam.first_incident()
     sam.repair(boiler, "boiler", minutes)
-    for apartment in ["1A", "2A"] { _ = people[apartment].tenant.complain() }
+    _ = all_out(tenants, ["1A", "2A"])
     people["3B"].says_it_works()
     sam.resolve(boiler, part: "boiler", cause: "recovering")
     expect ["3A", "1B", "2B"].all(it => people[it].is_told() == "resolved")
@@ -1306,13 +1162,12 @@ test "reporting the trouble again is a no, but only once I'm asked" {
 test "a repair in any incident ends my no, if its part feeds my tap" {
   (service, part) = each(("cold_water", "main"), ("power", "panel"))
   is_closed_meanwhile = each(false, true)
-  with_server(() => {
-    sam = new_superintendent()
-    for apartment in ["3A", "3B"] { _ = sam.new_tenant(apartment).report(service, "out") }
+  with_tenants((sam, tenants) => {
+    for apartment in ["3A", "3B"] { _ = tenants[apartment].report(service, "out") }
     other = sam.first_incident()
     sam.repair(other, part)
 
-    people = all_out(sam, ["1A", "2A", "1B"])
+    people = all_out(tenants, ["1A", "2A", "1B"])
     boiler = sam.first_incident()
     sam.repair(boiler, "boiler")
     for apartment in ["1A", "2A"] { _ = people[apartment].says("no") }
@@ -1328,15 +1183,13 @@ test "a repair in any incident ends my no, if its part feeds my tap" {
 }
 
 test "one old weak complaint, and an inspection after it, don't hide a failing boiler" {
-  with_server(() => {
-    sam = new_superintendent()
-    ((ann, bo, cy), (di, ed, flo)) = (riser_a_tenants(sam), riser_b_tenants(sam))
-    _ = ann.report("hot_water", "weak")
+  with_tenants((sam, tenants) => {
+    _ = tenants["1A"].report("hot_water", "weak")
     wait(5m)
     sam.inspect("riser A", is_working: true)
     wait(24h - 5m)
-    for tenant in [bo, cy, ed, flo] { _ = tenant.report("hot_water", "weak") }
-    _ = di.report("hot_water", "working")
+    for apartment in ["2A", "3A", "2B", "3B"] { _ = tenants[apartment].report("hot_water", "weak") }
+    _ = tenants["1B"].report("hot_water", "working")
     expect sam.findings() == ["local [1A]", "partial of boiler [2A,2B,3A,3B]"]
 
     sam.inspect("boiler", is_working: true)
@@ -1347,9 +1200,8 @@ test "one old weak complaint, and an inspection after it, don't hide a failing b
 
 test "after another repair, a tenant who said no is asked again" {
   minutes = each(0, 60)
-  with_server(() => {
-    sam = new_superintendent()
-    people = all_out(sam, all_six)
+  with_tenants((sam, tenants) => {
+    people = all_out(tenants, all_six)
     (boiler, ann) = (sam.first_incident(), people["1A"])
     sam.repair(boiler, "boiler")
     _ = ann.says("no")
@@ -1369,9 +1221,8 @@ test "after another repair, a tenant who said no is asked again" {
 
 test "another repair doesn't bring back a complaint that its part has been cleared of" {
   is_riser_out = each(false, true)
-  with_server(() => {
-    sam = new_superintendent()
-    people = all_out(sam, all_six)
+  with_tenants((sam, tenants) => {
+    people = all_out(tenants, all_six)
     boiler = sam.first_incident()
     people["1A"].says_it_works()
     _ = people["1B"].says("no")
@@ -1386,14 +1237,13 @@ test "another repair doesn't bring back a complaint that its part has been clear
 
 test "another repair leaves alone a complaint that has been placed, or was never asked" {
   (neighbor, left) = each(("2A", "outage of riser A [1A,2A]"), ("3B", "unknown [3B]"))
-  with_server(() => {
-    sam = new_superintendent()
-    ann = all_out(sam, ["1A", "1B", "2B"])["1A"]
+  with_tenants((sam, tenants) => {
+    ann = all_out(tenants, ["1A", "1B", "2B"])["1A"]
     boiler = sam.first_incident()
     sam.repair(boiler, "boiler")
     _ = ann.says("no")
     if neighbor == "3B" { _ = ann.tenant.answer(ann.complaint, "shutoff", "yes") }
-    _ = all_out(sam, [neighbor])
+    _ = all_out(tenants, [neighbor])
     before = sam.findings()
     sam.repair(boiler, "boiler")
     expect before.has(left) and sam.findings() == before
@@ -1401,15 +1251,13 @@ test "another repair leaves alone a complaint that has been placed, or was never
 }
 
 test "a reopened weak complaint rules out a total outage, even if its tap was since reported out" {
-  with_server(() => {
-    sam = new_superintendent()
-    (ann, bo, cy) = riser_a_tenants(sam)
-    id = cy.report("hot_water", "weak").text_at("complaint.id")
-    _ = cy.answer(id, "shutoff", "yes")
+  with_tenants((sam, tenants) => {
+    id = tenants["3A"].report("hot_water", "weak").text_at("complaint.id")
+    _ = tenants["3A"].answer(id, "shutoff", "yes")
     weak = sam.resolve_first()
-    _ = cy.complain()
+    _ = tenants["3A"].complain()
     _ = sam.resolve_first()
-    for tenant in [ann, bo] { _ = tenant.complain() }
+    _ = all_out(tenants, ["1A", "2A"])
     expect sam.findings() == ["outage of riser A [1A,2A]"]
 
     wait(10m)
@@ -1422,25 +1270,23 @@ test "a reopened weak complaint rules out a total outage, even if its tap was si
 }
 
 test "a no keeps its time if the report that was fresh then is taken back" {
-  with_server(() => {
-    sam = new_superintendent()
-    people = mended_for_a_while(sam)
+  with_tenants((sam, tenants) => {
+    people = mended_for_a_while(sam, tenants)
     boiler = sam.first_incident()
     wait(35m)
     _ = people["1B"].says("yes")
     wait(5m)
     _ = people["2A"].says("no")
     wait(1m)
-    _ = people["1B"].tenant.complain()
+    _ = tenants["1B"].complain()
     expect sam.findings() == ["local [2A]", "recovering of boiler [2B,3A,3B]", "unknown [1B]"]
     expect sam.progress(boiler) == "back [1A,1B], not [2A]"
   })
 }
 
 test "a resolve with no cause closes a complaint with a no, and undoing it keeps the no" {
-  with_server(() => {
-    sam = new_superintendent()
-    people = all_out(sam, all_six)
+  with_tenants((sam, tenants) => {
+    people = all_out(tenants, all_six)
     boiler = sam.first_incident()
     sam.repair(boiler, "boiler")
     for apartment in ["1A", "2A"] { _ = people[apartment].says("no") }
@@ -1456,9 +1302,8 @@ test "a resolve with no cause closes a complaint with a no, and undoing it keeps
 }
 
 test "trouble that's reported by a check on another complaint is a no too" {
-  with_server(() => {
-    sam = new_superintendent()
-    ann = all_out(sam, all_six)["1A"]
+  with_tenants((sam, tenants) => {
+    ann = all_out(tenants, all_six)["1A"]
     boiler = sam.first_incident()
     sam.repair(boiler, "boiler")
     dark = ann.tenant.report("power", "out").text_at("complaint.id")
@@ -1470,9 +1315,8 @@ test "trouble that's reported by a check on another complaint is a no too" {
 }
 
 test "the superintendent's complaints come in pages, newest first" {
-  with_server(() => {
-    sam = new_superintendent()
-    _ = all_out(sam, ["1A", "2A", "3A"])
+  with_tenants((sam, tenants) => {
+    _ = all_out(tenants, ["1A", "2A", "3A"])
     first = sam.get("/complaints?limit=2")
     expect first.int_at("complaints.size") == 2
     expect [0, 1].map(i => first.text_at("complaints.{i}.apartment")) == ["3A", "2A"]
