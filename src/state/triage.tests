@@ -34,6 +34,9 @@ fn Shape.plan(self) -> Plan {
   }
 }
 
+// A part or an apartment is named by its number.
+fn number_of(name: Str) -> Int { name.to_int() else panic("it's named by its number") }
+
 fn Tapped.service(self) -> Service {
   if self is :hot { :hot_water } else { :cold_water }
 }
@@ -62,14 +65,17 @@ fn World.new(shape: Shape) -> World {
   World { state }
 }
 
+// When the next change will be made.
+fn World.next_moment(self) -> Moment { @now + 1ms }
+
 // Makes a change, which has to pass the store's rules. One that fails saves nothing.
 fn World.change(edit self, user_id: Str, make: fn(edit State, edit Tx) fails error.Error) {
-  var after = copy @state, tx = saved_state.fake_tx(user_id, @now + 1ms)
+  var after = copy @state, tx = saved_state.fake_tx(user_id, @next_moment())
   make(edit after, edit tx)
   saved_state.run_rules(@state, after, edit tx)
   expect tx.broken_rule is none
   @state = after
-  @now += 1ms
+  @now = @next_moment()
 }
 
 fn World.answer(edit self, apartment: Int, id: Str, check: Check, answer: Answer) {
@@ -87,6 +93,18 @@ fn World.report(edit self, apartment: Int, tapped: Tapped, level: Level) -> Text
   id
 }
 
+fn World.inspect(edit self, part: Str, is_working: Bool) {
+  @change("sam", (state, tx) => state.inspect(edit tx, sam(), part, is_working))
+}
+
+fn World.repair(edit self, id: Str, part: Str, minutes: Minutes = 0) {
+  @change("sam", (state, tx) => state.repair(edit tx, sam(), id, part, minutes))
+}
+
+fn World.resolve(edit self, id: Str, part: Text?, cause: CauseName? = none) {
+  @change("sam", (state, tx) => state.resolve(edit tx, sam(), id, part, cause))
+}
+
 fn World.reopen(edit self, id: Str) {
   @change("sam", (state, tx) => state.reopen(edit tx, sam(), id))
 }
@@ -95,6 +113,62 @@ fn World.move_in(edit self, apartment: Int, user_id: Str) {
   var code = ""
   @change("sam", (state, tx) => { code = state.invite(edit tx, sam(), "{apartment}") })
   @change(user_id, (state, tx) => { _ = state.move_in(tx, code) })
+}
+
+fn World.remove_tenant(edit self, user_id: Str) {
+  @change("sam", (state, tx) => state.remove_tenant(edit tx, sam(), user_id))
+}
+
+fn World.replan(edit self, shape: Shape) {
+  @change("sam", (state, tx) => state.set_plan(edit tx, sam(), shape.plan()))
+}
+
+// This stands in for the server's job.
+fn World.review_if_due(edit self) {
+  if @state.reviews.get("b") is some(due) and due <= @now {
+    @change("", (state, tx) => state.triage(edit tx, "b"))
+  }
+}
+
+fn World.rounds(self) -> List<Finding> { @state.rounds(sam()) }
+
+// Every incident, open or not, with its id.
+fn World.incidents(self) -> List<(Text, Incident)> {
+  @state.incidents.all().to_list().map(((key, incident)) => (key.1, incident))
+}
+
+// Those on every page of the superintendent's list for the incident.
+fn World.complaints_in(self, incident: Str) -> List<(Text, Complaint)> {
+  var found = List<(Text, Complaint)>(), cursor = ""
+  loop {
+    page = @state.building_complaints(sam(), incident, cursor, 200)
+    found.extend(page.items)
+    cursor = page.next else return found
+  }
+}
+
+// The id of the apartment's open complaint about this tap.
+fn World.open_complaint(self, apartment: Int, tapped: Tapped) -> Text? {
+  (key, _) = try @state.complaints.find(it => it.open, @resident(apartment).tap(tapped.service()))
+  key.1
+}
+
+fn World.guidance(self, apartment: Int, id: Str) -> Guidance? {
+  @state.guided_complaint(@resident(apartment), id, @now).guidance
+}
+
+fn World.complaint(self, id: Str) -> Complaint {
+  @state.complaints.get(("b", id)) else panic("it's lost")
+}
+
+// The ids on every page of the tenant's list.
+fn World.listed_for(self, apartment: Int) -> List<Text> {
+  var found = List<Text>(), cursor = ""
+  loop {
+    page = @state.guided_complaints(@resident(apartment), cursor, 3, @now)
+    found.extend(page.items.map(item => item.id))
+    cursor = page.next else return found
+  }
 }
 
 type Reply = yes | no | skip
@@ -166,7 +240,6 @@ type Model {
   complaints: Map<Text, Text> = Map(),  // Who made each.
   closed: Map<Text, (Status, Text)> = Map(),  // How each was closed, and in which incident.
   tenants: List<Text?> = List.filled_by(5, i => some("tenant {i}")),  // by apartment
-  alone: Map<Text, Text> = Map(),  // The complaint that each incident has had while it had no part.
   sent: Map<(Text, Int), Int> = Map(),  // by tenant and day
   mendings: Map<Text, Mending> = Map(),  // by incident
   noes: Map<Text, (Int, Tapped)> = Map(),  // The tap of each complaint that has one.
@@ -186,15 +259,16 @@ fn Model.close(edit self, status: Status, is_closed: fn(Grievance) -> Bool) {
   @open.retain(it => not is_closed(it))
 }
 
-fn Model.resolve(edit self, incident: Str, now: Moment, is_spared: fn(Grievance) -> Bool) {
+fn Model.resolve(edit self, incident: Str, is_as_recovering: Bool, now: Moment) {
   grievances = @open.filter(it => it.incident == incident)
+  spared = grievances.map(it => it.id).filter(id => is_as_recovering and @noes.has(id))
   mending = @mendings.swap_remove(incident)
-  if not grievances.any(it => is_spared(it)) {
+  if spared.is_empty() {
     @shelved[incident] = Shelved { at: now, grievances, mending }
   }
 
   @resolves.push(incident)
-  @close(:resolved, it => it.incident == incident and not is_spared(it))
+  @close(:resolved, it => it.incident == incident and not spared.has(it.id))
 }
 
 // Returns false if it should be refused.
@@ -418,34 +492,9 @@ fn Mending.guidance(self, now: Moment) -> Guidance {
 // Counts a report or an answer that's about to be sent. Returns false if it should be refused.
 fn Model.may_send(edit self, apartment: Int, now: Moment) -> Bool {
   tenant = @tenant(apartment)
-  edit count = @sent.get_or_insert((tenant, (now + 1ms).seconds() / 86_400), 0)
+  edit count = @sent.get_or_insert((tenant, now.seconds() / 86_400), 0)
   count += 1
   count <= 200
-}
-
-fn send_report(
-  edit world: World,
-  edit model: Model,
-  apartment: Int,
-  tapped: Tapped,
-  level: Level,
-) -> Text? {
-  if model.tenants[apartment] is none {
-    newcomer = "tenant {apartment} from {world.now}"
-    world.move_in(apartment, newcomer)
-    model.tenants[apartment] = newcomer
-  }
-
-  if not model.may_send(apartment, world.now) {
-    expect world.report(apartment, tapped, level) fails error.Error { status: 429, .. }
-    return none
-  }
-
-  id = world.report(apartment, tapped, level)
-  expect level is :working or id is not none
-  model.note_report(apartment, tapped, level, id, world.now)
-  model.release(world.now)  // A step may go on to make another change.
-  id
 }
 
 // `id` is the complaint that the report is about, if there is one.
@@ -480,63 +529,164 @@ fn Model.note_report(
   })
 }
 
-// Answers a check on the apartment's complaint about this tap. Returns false if there's no such
-// complaint, or the answer is refused.
-fn send_answer(
-  edit world: World,
-  edit model: Model,
-  apartment: Int,
-  tapped: Tapped,
-  check: Check,
-  answer: Answer,
-) -> Bool {
-  id = model.open.first_where(it => it.apartment == apartment and it.tapped == tapped)?.id
-    else return false
-  if not model.may_send(apartment, world.now) {
-    expect world.answer(apartment, id, check, answer) fails error.Error { status: 429, .. }
-    return false
-  }
-
-  world.answer(apartment, id, check, answer)
-  true
-}
-
-fn answer_other_outlet(
-  edit world: World,
-  edit model: Model,
-  apartment: Int,
-  tapped: Tapped,
-  reply: Reply,
-) {
-  answer = reply.answer()
-  if not send_answer(edit world, edit model, apartment, tapped, :other_outlet, answer) { return }
-  model.hear(apartment, tapped, if reply is :yes { :working } else { :out }, world.now)
-  for edit it in model.open {
-    if it.apartment == apartment and it.tapped == tapped { it.other_outlet_works = reply is :yes }
+fn Model.note_other_outlet(edit self, apartment: Int, tapped: Tapped, works: Bool, now: Moment) {
+  @hear(apartment, tapped, if works { :working } else { :out }, now)
+  for edit it in @open {
+    if it.apartment == apartment and it.tapped == tapped { it.other_outlet_works = works }
   }
 }
 
 // A valve says nothing of whether the service reaches the apartment, so this isn't a report.
-fn answer_shutoff(
-  edit world: World,
-  edit model: Model,
-  apartment: Int,
-  tapped: Tapped,
-  reply: Reply,
-) {
-  if not send_answer(edit world, edit model, apartment, tapped, :shutoff, reply.answer()) { return }
-  for edit it in model.open {
-    if it.apartment == apartment and it.tapped == tapped { it.is_shut_off = reply is :yes }
+fn Model.note_shutoff(edit self, apartment: Int, tapped: Tapped, is_shut_off: Bool) {
+  for edit it in @open {
+    if it.apartment == apartment and it.tapped == tapped { it.is_shut_off = is_shut_off }
   }
 }
 
-fn answer_about(
-  edit world: World,
-  edit model: Model,
-  apartment: Int,
-  tapped: Tapped,
-  level: Level,
-) {
+fn Model.note_if_back(edit self, apartment: Int, tapped: Tapped, is_back: Bool, now: Moment) {
+  if is_back {
+    @note_report(apartment, tapped, :working, none, now)
+  } else {
+    @hear_not_back(apartment, tapped, now)
+  }
+}
+
+fn Model.move_in(edit self, apartment: Int, tenant: Str) { @tenants[apartment] = Text(tenant) }
+
+fn Model.remove_tenant(edit self, apartment: Int) {
+  @tenants[apartment] = none
+  @close(:moved_out, it => it.apartment == apartment)
+}
+
+fn Model.replan(edit self, shape: Shape) { @shape = shape }
+
+fn Model.inspect(edit self, part: Int, is_working: Bool, now: Moment) {
+  if is_working { return @inspections.push((part, now)) }
+  @inspections.retain(((seen, at)) => seen != part or now - at >= 30m)
+  @mendings.retain((_, mending) => mending.part != part)
+  for id in @shelved.keys() {
+    if @shelved[id].mending?.part == some(part) { @shelved[id].mending = none }
+  }
+}
+
+fn Model.repair(edit self, incident: Str, part: Int, takes: Duration, now: Moment) {
+  if not @mendings.has(incident) { @start_mending(incident, part, now) }
+  @recall(incident, now)
+  @mendings[incident].due = now + takes
+  @mendings[incident].not_back = Set()
+  @mendings[incident].is_repaired = true
+  shape = @shape
+  @noes.retain((_, (apartment, tapped)) => not shape.reaches(part, shape.supply(apartment, tapped)))
+}
+
+// Call this after each step. The model doesn't choose incidents' ids, so it has to be told them.
+fn Model.settle(edit self, now: Moment, incident_of: fn(Str) -> Text) {
+  @release(now)
+  placed = @placings(now)
+  for edit it in @open {
+    it.incident = incident_of(it.id)
+    it.blamed = placed.get(it.id)
+  }
+}
+
+// The real state and the model, which are given the same steps.
+type Run {
+  world: World,
+  model: Model,
+  alone: Map<Text, Text> = Map(),  // The complaint that each incident has had while it had no part.
+}
+
+// After each step, the real state has to agree with the model.
+fn check_history(shape: Shape, steps: [Step]) {
+  var run = Run { world: World(shape), model: Model { shape } }
+  for step in steps {
+    run.take_step(step)
+    run.settle()
+    run.check_rounds()
+    run.check_open_complaints()
+    run.check_none_lost()
+  }
+}
+
+fn Run.take_step(edit self, step: Step) {
+  match step {
+    :report(apartment, tapped, level) => _ = @report(apartment, tapped, level)
+    :other_outlet_works(apartment, tapped) => if @report(apartment, tapped, :out) {
+      @answer_other_outlet(apartment, tapped, :yes)
+    }
+    :answer_other_outlet(apartment, tapped, reply) => @answer_other_outlet(apartment, tapped, reply)
+    :finds_shutoff(apartment, tapped, level) => {
+      _ = @report(apartment, tapped, level)
+      @answer_shutoff(apartment, tapped, :yes)
+    }
+    :answer_shutoff(apartment, tapped, reply) => @answer_shutoff(apartment, tapped, reply)
+    :answer_about(apartment, tapped, level) => @answer_about(apartment, tapped, level)
+    :say_if_back(apartment, tapped, is_back) => @say_if_back(apartment, tapped, is_back)
+    :inspect(part) => @inspect(part, is_working: true)
+    :withdraw_inspection(part) => @inspect(part, is_working: false)
+    :remove_tenant(apartment) => @remove_tenant(apartment)
+    :resolve(place) => @resolve(place)
+    :resolve_recovery(place) => @resolve_recovery(place)
+    :reopen(back) => @reopen(back)
+    :repair(place, tens) => @repair(place, 10 * tens)
+    :replan(shape) => @replan(shape)
+    :wait_ten_minutes => @world.now += 10m
+    :wait_half_an_hour => @world.now += 30m
+    :wait_ninety_minutes => @world.now += 90m
+    :wait_half_a_day => @world.now += 12h
+  }
+}
+
+fn Run.settle(edit self) {
+  @world.review_if_due()
+  @model.settle(@world.now, id => @world.complaint(id).incident)
+}
+
+// Returns false if the report is refused.
+fn Run.report(edit self, apartment: Int, tapped: Tapped, level: Level) -> Bool {
+  if @model.tenants[apartment] is none {
+    newcomer = "tenant {apartment} from {@world.now}"
+    @world.move_in(apartment, newcomer)
+    @model.move_in(apartment, newcomer)
+  }
+
+  if not @model.may_send(apartment, @world.next_moment()) {
+    expect @world.report(apartment, tapped, level) fails error.Error { status: 429, .. }
+    return false
+  }
+
+  id = @world.report(apartment, tapped, level)
+  expect level is :working or id is not none
+  @model.note_report(apartment, tapped, level, id, @world.now)
+  @model.release(@world.now)  // A step may go on to make another change.
+  true
+}
+
+// Answers a check on the apartment's complaint about this tap. Returns false if there's no such
+// complaint, or the answer is refused.
+fn Run.answer(edit self, apartment: Int, tapped: Tapped, check: Check, answer: Answer) -> Bool {
+  id = @model.open.first_where(it => it.apartment == apartment and it.tapped == tapped)?.id
+    else return false
+  if not @model.may_send(apartment, @world.next_moment()) {
+    expect @world.answer(apartment, id, check, answer) fails error.Error { status: 429, .. }
+    return false
+  }
+
+  @world.answer(apartment, id, check, answer)
+  true
+}
+
+fn Run.answer_other_outlet(edit self, apartment: Int, tapped: Tapped, reply: Reply) {
+  if not @answer(apartment, tapped, :other_outlet, reply.answer()) { return }
+  @model.note_other_outlet(apartment, tapped, reply is :yes, @world.now)
+}
+
+fn Run.answer_shutoff(edit self, apartment: Int, tapped: Tapped, reply: Reply) {
+  if not @answer(apartment, tapped, :shutoff, reply.answer()) { return }
+  @model.note_shutoff(apartment, tapped, reply is :yes)
+}
+
+fn Run.answer_about(edit self, apartment: Int, tapped: Tapped, level: Level) {
   check: Check = if tapped is :hot { :try_hot_water } else { :try_cold_water }
   answer: Answer = match level {
     :working => :yes
@@ -544,218 +694,126 @@ fn answer_about(
     :out => :no
   }
 
-  if not send_answer(edit world, edit model, apartment, tapped.other(), check, answer) { return }
-  tap = world.resident(apartment).tap(tapped.service())
-  opened = world.state.complaints.find(it => it.open, tap)
-  model.note_report(apartment, tapped, level, opened.map(((key, _)) => key.1), world.now)
+  if not @answer(apartment, tapped.other(), check, answer) { return }
+  @model.note_report(apartment, tapped, level, @world.open_complaint(apartment, tapped), @world.now)
 }
 
-fn say_if_back(
-  edit world: World,
-  edit model: Model,
-  apartment: Int,
-  tapped: Tapped,
-  is_back: Bool,
-) {
-  answer: Answer = if is_back { :yes } else { :no }
-  if not send_answer(edit world, edit model, apartment, tapped, :is_it_back, answer) { return }
-  if is_back {
-    model.note_report(apartment, tapped, :working, none, world.now)
+fn Run.say_if_back(edit self, apartment: Int, tapped: Tapped, is_back: Bool) {
+  if not @answer(apartment, tapped, :is_it_back, if is_back { :yes } else { :no }) { return }
+  @model.note_if_back(apartment, tapped, is_back, @world.now)
+}
+
+fn Run.inspect(edit self, part: Int, is_working: Bool) {
+  @world.inspect("{part}", is_working)
+  @model.inspect(part, is_working, @world.now)
+}
+
+fn Run.remove_tenant(edit self, apartment: Int) {
+  @world.remove_tenant(@model.tenants[apartment] else return)
+  @model.remove_tenant(apartment)
+}
+
+fn Run.resolve(edit self, place: Int) {
+  chosen = pick(@world.rounds(), place) else return
+  @world.resolve(chosen.id, chosen.incident.blame.shown_part())
+  @model.resolve(chosen.id, is_as_recovering: false, now: @world.now)
+}
+
+fn Run.resolve_recovery(edit self, place: Int) {
+  id = pick(@model.mendings.keys(), place) else return
+  @world.resolve(id, "{@model.mendings[id].part}", :recovering)
+  @model.resolve(id, is_as_recovering: true, now: @world.now)
+}
+
+fn Run.reopen(edit self, back: Int) {
+  id = pick(@model.resolves.reversed(), back) else return
+  if @model.reopen(id, @world.next_moment()) {
+    @world.reopen(id)
   } else {
-    model.hear_not_back(apartment, tapped, world.now)
+    expect @world.reopen(id) fails error.Error { status: 409, .. }
   }
 }
 
-fn take_step(edit world: World, edit model: Model, step: Step) {
-  match step {
-    :report(apartment, tapped, level) =>
-      _ = send_report(edit world, edit model, apartment, tapped, level)
-    :other_outlet_works(apartment, tapped) => {
-      _ = send_report(edit world, edit model, apartment, tapped, :out) else return
-      answer_other_outlet(edit world, edit model, apartment, tapped, :yes)
-    }
-    :answer_other_outlet(apartment, tapped, reply) =>
-      answer_other_outlet(edit world, edit model, apartment, tapped, reply)
-    :finds_shutoff(apartment, tapped, level) => {
-      _ = send_report(edit world, edit model, apartment, tapped, level)
-      answer_shutoff(edit world, edit model, apartment, tapped, :yes)
-    }
-    :answer_shutoff(apartment, tapped, reply) =>
-      answer_shutoff(edit world, edit model, apartment, tapped, reply)
-    :answer_about(apartment, tapped, level) =>
-      answer_about(edit world, edit model, apartment, tapped, level)
-    :say_if_back(apartment, tapped, is_back) =>
-      say_if_back(edit world, edit model, apartment, tapped, is_back)
-    :inspect(part) => {
-      world.change("sam", (state, tx) => state.inspect(edit tx, sam(), "{part}", true))
-      model.inspections.push((part, world.now))
-    }
-    :withdraw_inspection(part) => {
-      world.change("sam", (state, tx) => state.inspect(edit tx, sam(), "{part}", false))
-      model.inspections.retain(((seen, at)) => seen != part or world.now - at >= 30m)
-      model.mendings.retain((_, mending) => mending.part != part)
-      for id in model.shelved.keys() {
-        if model.shelved[id].mending?.part == some(Int(part)) { model.shelved[id].mending = none }
-      }
-    }
-    :remove_tenant(apartment) => {
-      leaver = model.tenants[apartment].take() else return
-      world.change("sam", (state, tx) => state.remove_tenant(edit tx, sam(), leaver))
-      model.close(:moved_out, it => it.apartment == apartment)
-    }
-    :resolve(place) => {
-      rounds = world.state.rounds(sam())
-      if rounds.is_empty() { return }
-      chosen = rounds[place % rounds.size]
-      world.change(
-        "sam",
-        (state, tx) => state.resolve(edit tx, sam(), chosen.id, chosen.incident.blame.shown_part()),
-      )
+fn Run.repair(edit self, place: Int, minutes: Minutes) {
+  with_parts = @world.rounds().filter(it => it.incident.blame.shown_part() is not none)
+  chosen = pick(with_parts, place) else return
+  part = chosen.incident.blame.shown_part() else panic("it has one")
+  @world.repair(chosen.id, part, minutes)
+  @model.repair(chosen.id, number_of(part), 1m * minutes, @world.now)
+}
 
-      model.resolve(chosen.id, world.now, _ => false)
-    }
-    :resolve_recovery(place) => {
-      if model.mendings.is_empty() { return }
-      id = model.mendings.keys()[place % model.mendings.size]
-      (part, noes) = ("{model.mendings[id].part}", model.noes)
-      world.change("sam", (state, tx) => state.resolve(edit tx, sam(), id, part, :recovering))
-      model.resolve(id, world.now, it => noes.has(it.id))
-    }
-    :reopen(back) => {
-      if model.resolves.is_empty() { return }
-      id = model.resolves.reversed()[back % model.resolves.size]
-      if model.reopen(id, world.now + 1ms) {
-        world.reopen(id)
-      } else {
-        expect world.reopen(id) fails error.Error { status: 409, .. }
-      }
-    }
-    :repair(place, tens) => {
-      with_parts =
-        world.state.rounds(sam()).filter(it => it.incident.blame.shown_part() is not none)
-      if with_parts.is_empty() { return }
-      chosen = with_parts[place % with_parts.size]
-      part = chosen.incident.blame.shown_part() else panic("it has one")
-      world.change("sam", (state, tx) => state.repair(edit tx, sam(), chosen.id, part, 10 * tens))
-      number = part.to_int() else panic("parts are numbered")
-      if not model.mendings.has(chosen.id) { model.start_mending(chosen.id, number, world.now) }
+fn Run.replan(edit self, shape: Shape) {
+  @world.replan(shape)
+  @model.replan(shape)
+}
 
-      model.recall(chosen.id, world.now)
-      model.mendings[chosen.id].due = world.now + 10m * tens
-      model.mendings[chosen.id].not_back = Set()
-      model.mendings[chosen.id].is_repaired = true
-      shape = model.shape
-      model.noes.retain((_, (apartment, tapped)) => {
-        not shape.reaches(number, shape.supply(apartment, tapped))
-      })
-    }
-    :replan(shape) => {
-      world.change("sam", (state, tx) => state.set_plan(edit tx, sam(), shape.plan()))
-      model.shape = shape
-    }
-    :wait_ten_minutes => world.now += 10m
-    :wait_half_an_hour => world.now += 30m
-    :wait_ninety_minutes => world.now += 90m
-    :wait_half_a_day => world.now += 12h
-  }
+// A place that's past the end starts again from the first.
+fn pick<T: Copy>(items: [T], place: Int) -> T? {
+  if items.is_empty() { none } else { some(items[place % items.size]) }
+}
 
-  if world.state.reviews.get("b") is some(due) and due <= world.now {
-    world.change("", (state, tx) => state.triage(edit tx, "b"))
+fn Run.check_rounds(self) {
+  rounds = @world.rounds()
+  blamed = rounds.filter_map(finding => finding.incident.blame.part())
+  expect Set.of(blamed).size == blamed.size
+  for finding in rounds {
+    expect finding.apartments.size >= if finding.incident.blame.part() is none { 1 } else { 2 }
+    expect finding.progress == @model.progress(finding.id)
+    if finding.incident.blame is :outage(part) {
+      expect not @model.shows_working(number_of(part), @world.now)
+    }
   }
 }
 
-fn State.all_complaints_in(self, incident: Str) -> List<(Text, Complaint)> {
-  var found = List<(Text, Complaint)>(), cursor = ""
-  loop {
-    page = @building_complaints(sam(), incident, cursor, 200)
-    found.extend(page.items)
-    cursor = page.next else return found
+fn Run.check_open_complaints(edit self) {
+  placed = @model.placings(@world.now)
+  for grievance in @model.open {
+    complaint = @world.complaint(grievance.id)
+    expect complaint.status is :open
+    blame = @world.state.finding(sam(), complaint.incident).incident.blame
+    expect blame == @model.blame(grievance, placed, @world.now)
+
+    if grievance.waits_in is some(id) {
+      expect complaint.incident == id
+      expect @world.guidance(grievance.apartment, grievance.id)
+        == @model.mendings[id].guidance(@world.now)
+    }
+
+    // With no part, the id is all that says what he mended, however long ago he read it.
+    if blame.shown_part() is none {
+      expect @alone.get_or_insert(complaint.incident, grievance.id) == grievance.id
+    }
   }
 }
 
-fn World.complaint(self, id: Str) -> Complaint {
-  @state.complaints.get(("b", id)) else panic("it's lost")
-}
-
-// The ids on every page of the tenant's list.
-fn World.listed_for(self, apartment: Int) -> List<Text> {
-  var found = List<Text>(), cursor = ""
-  loop {
-    page = @state.guided_complaints(@resident(apartment), cursor, 3, @now)
-    found.extend(page.items.map(item => item.id))
-    cursor = page.next else return found
+fn Run.check_none_lost(self) {
+  for id, closing in @model.closed {
+    expect (@world.complaint(id).status, @world.complaint(id).incident) == closing
   }
-}
 
-fn check_history(shape: Shape, steps: [Step]) {
-  var world = World(shape), model = Model { shape }
-  for step in steps {
-    take_step(edit world, edit model, step)
-    model.release(world.now)
-
-    rounds = world.state.rounds(sam())
-    blamed = rounds.filter_map(finding => finding.incident.blame.part())
-    expect Set.of(blamed).size == blamed.size
-    for finding in rounds {
-      expect finding.apartments.size >= if finding.incident.blame.part() is none { 1 } else { 2 }
-      expect finding.progress == model.progress(finding.id)
-      if finding.incident.blame is :outage(part) {
-        expect not model.shows_working(part.to_int() else panic("parts are numbered"), world.now)
-      }
-    }
-
-    placed = model.placings(world.now)
-    for edit grievance in model.open {
-      grievance.incident = world.complaint(grievance.id).incident
-      grievance.blamed = placed.get(grievance.id)
-    }
-
-    for grievance in model.open {
-      complaint = world.complaint(grievance.id)
-      expect complaint.status is :open
-      blame = world.state.finding(sam(), complaint.incident).incident.blame
-      expect blame == model.blame(grievance, placed, world.now)
-
-      if grievance.waits_in is some(id) {
-        expect complaint.incident == id
-        told =
-          world.state.guided_complaint(world.resident(grievance.apartment), grievance.id, world.now)
-        expect told.guidance == model.mendings[id].guidance(world.now)
-      }
-
-      // With no part, the id is all that says what he mended, however long ago he read it.
-      if blame.shown_part() is none {
-        expect model.alone.get_or_insert(complaint.incident, grievance.id) == grievance.id
-      }
-    }
-
-    for id, closing in model.closed {
-      expect (world.complaint(id).status, world.complaint(id).incident) == closing
-    }
-
-    // Each tenant is shown all of their own complaints, and none of the last tenant's.
-    for apartment, tenant in model.tenants {
-      user_id = tenant else continue
-      own = model.complaints.keys().filter(id => model.complaints.get(id) == some(user_id))
-      expect world.listed_for(apartment).sorted() == own.sorted()
-    }
-
-    // Reading every incident, open or not, finds each complaint once.
-    var found = List<Text>()
-    for ((_, id), incident) in world.state.incidents.all().to_list() {
-      for (complaint_id, complaint) in world.state.all_complaints_in(id) {
-        expect complaint.status is not :open or incident.ended_at is none
-        found.push(complaint_id)
-      }
-    }
-
-    expect found.sorted() == model.complaints.keys().sorted()
-
-    // What's kept for good grows with the complaints, and not with the merges and splits. Beside
-    // its own, a complaint may have given an incident to each of the five parts, and a resolution
-    // may have closed one.
-    expect world.state.incidents.size() <= 7 * model.complaints.size
+  // Each tenant is shown all of their own complaints, and none of the last tenant's.
+  for apartment, tenant in @model.tenants {
+    user_id = tenant else continue
+    own = @model.complaints.keys().filter(id => @model.complaints.get(id) == some(user_id))
+    expect @world.listed_for(apartment).sorted() == own.sorted()
   }
+
+  // Reading every incident, open or not, finds each complaint once.
+  incidents = @world.incidents()
+  var found = List<Text>()
+  for (id, incident) in incidents {
+    for (complaint_id, complaint) in @world.complaints_in(id) {
+      expect complaint.status is not :open or incident.ended_at is none
+      found.push(complaint_id)
+    }
+  }
+
+  expect found.sorted() == @model.complaints.keys().sorted()
+
+  // What's kept for good grows with the complaints, and not with the merges and splits. Beside its
+  // own, a complaint may have given an incident to each of the five parts, and a resolution may
+  // have closed one.
+  expect incidents.size <= 7 * @model.complaints.size
 }
 
 test "through any history, no cleared part is blamed and no complaint is lost" (
@@ -869,8 +927,8 @@ test "whatever happens while a recovery is closed, it goes on by the usual rules
 test "a resolve can be undone until the last moment of its 24 hours" {
   var world = World(Shape { links: [], hot: [0; 5], cold: [0; 5] })
   _ = world.report(0, :hot, :out)
-  id = world.state.rounds(sam())[0].id
-  world.change("sam", (state, tx) => state.resolve(edit tx, sam(), id, none))
+  id = world.rounds()[0].id
+  world.resolve(id, none)
   world.now += 24h - 1ms  // A change comes a moment later.
   expect world.reopen(id) fails error.Error { status: 409, .. }
   world.now -= 1ms
@@ -881,9 +939,9 @@ test "a resolve that an older release didn't record can be undone after the upgr
   var world = World(Shape { links: [], hot: [0; 5], cold: [1; 5] })
   for apartment in 0..3 { _ = world.report(apartment, :hot, :out) }
   _ = world.report(0, :hot, :working)
-  before = world.state.rounds(sam())
+  before = world.rounds()
   id = before[0].id
-  world.change("sam", (state, tx) => state.resolve(edit tx, sam(), id, "0", :recovering))
+  world.resolve(id, "0", :recovering)
   recorded = world.state.resolutions.all().to_list()
   world.state.resolutions.clear()
   world.state.call_off_recovery(("b", id))
@@ -897,7 +955,7 @@ test "a resolve that an older release didn't record can be undone after the upgr
 
   expect world.state.resolutions.all().to_list() == recorded
   world.reopen(id)
-  expect world.state.rounds(sam()) == before
+  expect world.rounds() == before
 }
 
 test "resolving and reopening over and over leaves no more incidents each time" (
@@ -959,16 +1017,16 @@ test "of two recoveries that are due together, a new complaint waits in the olde
   var incidents = List<Text>()
   for (part, apartments) in each([("0", [3, 4]), ("1", [0, 1])], [("1", [0, 1]), ("0", [3, 4])]) {
     for apartment in apartments { _ = world.report(apartment, :hot, :out) }
-    id = world.state.rounds(sam())[0].id
-    world.change("sam", (state, tx) => state.repair(edit tx, sam(), id, part, 0))
+    id = world.rounds()[0].id
+    world.repair(id, part)
     incidents.push(id)
   }
 
   now = world.now
-  for (id, incident) in world.state.rounds(sam()).map(it => (it.id, it.incident)).reversed() {
+  for (id, incident) in world.rounds().map(it => (it.id, it.incident)).reversed() {
     world.now = now
     part = incident.blame.shown_part() else panic("it's recovering")
-    world.change("sam", (state, tx) => state.repair(edit tx, sam(), id, part, 60))
+    world.repair(id, part, minutes: 60)
   }
 
   complaint = world.report(2, :hot, :out) else panic("trouble is kept as a complaint")
@@ -1141,7 +1199,7 @@ fn World.break_part(edit self, shape: Shape, failed: Int, edit rng: random.Rng) 
 }
 
 fn World.expect_found(self, failed: Int, affected: Set<Text>) {
-  rounds = @state.rounds(sam())
+  rounds = @rounds()
   if affected.size < 2 {
     expect rounds.all(finding => finding.incident.blame.part() is none)
     return
@@ -1175,24 +1233,21 @@ test "when a mended part fails again and everyone answers truly, it's found each
   affected = world.break_part(shape, failed, edit rng)
   if affected.size < 2 { return }
   for _ in 0..2 {
-    outage = world.state.rounds(sam())[0]
+    outage = world.rounds()[0]
     part = outage.incident.blame.part() else panic("it was found")
-    world.change("sam", (state, tx) => state.repair(edit tx, sam(), outage.id, part, 0))
+    world.repair(outage.id, part)
     taps = shuffled_taps(edit rng)
       .filter(((apartment, tapped)) => shape.reaches(failed, shape.supply(apartment, tapped)))
     for (apartment, tapped) in taps {
       if rng.below(3) == 0 { _ = world.report(apartment, tapped, :working) }
     }
 
-    if rng.below(3) == 0 {
-      world.change("sam", (state, tx) => state.inspect(edit tx, sam(), part, true))
-    }
+    if rng.below(3) == 0 { world.inspect(part, is_working: true) }
 
     world.now += 30m
     for (apartment, tapped) in taps {
-      tap = world.resident(apartment).tap(tapped.service())
-      match world.state.complaints.find(it => it.open, tap) {
-        some((key, _)) => world.answer(apartment, key.1, :is_it_back, :no)
+      match world.open_complaint(apartment, tapped) {
+        some(id) => world.answer(apartment, id, :is_it_back, :no)
         none => _ = world.report(apartment, tapped, :out)
       }
     }
@@ -1209,39 +1264,36 @@ test "however many repairs it takes, each tenant is asked after the last, and no
   set_time_limit(120s)
   var world = World(shape), rng = random.new(seed)
   if world.break_part(shape, failed, edit rng).size < 2 { return }
-  outage = world.state.rounds(sam())[0]
+  outage = world.rounds()[0]
   part = outage.incident.blame.part() else panic("it was found")
-  complaints = world.state.all_complaints_in(outage.id).map(((id, complaint)) => {
-    (complaint.apartment.to_int() else panic("apartments are numbered"), id)
-  })
+  complaints = world.complaints_in(outage.id).map(((id, it)) => (number_of(it.apartment), id))
 
-  world.change("sam", (state, tx) => state.repair(edit tx, sam(), outage.id, part, 0))
+  world.repair(outage.id, part)
   for _ in 0..1 + rng.below(3) {
     world.now += 20m * rng.below(3)
     (apartment, id) = complaints[rng.below(complaints.size)]
     world.answer(apartment, id, :is_it_back, :no)
-    world.change("sam", (state, tx) => state.repair(edit tx, sam(), outage.id, part, 0))
+    world.repair(outage.id, part)
   }
 
   for (apartment, id) in complaints {
-    told = world.state.guided_complaint(world.resident(apartment), id, world.now)
-    expect told.guidance?.next_check is some(:is_it_back)
+    expect world.guidance(apartment, id)?.next_check is some(:is_it_back)
     world.answer(apartment, id, :is_it_back, :yes)
   }
 
-  expect world.state.rounds(sam()).is_empty()
+  expect world.rounds().is_empty()
 }
 
 // Few histories have a weak complaint that leaves a recovery, beside an outage that it can't join.
 test "a no about weak service isn't a fresh report of it" {
   var world = World(Shape { links: [(0, 2), (1, 2)], hot: [2, 2, 1, 1, 1], cold: [0; 5] })
   for apartment in 0..2 { _ = world.report(apartment, :hot, :weak) }
-  id = world.state.rounds(sam())[0].id
-  world.change("sam", (state, tx) => state.repair(edit tx, sam(), id, "2", 0))
+  id = world.rounds()[0].id
+  world.repair(id, "2")
   world.now += 1h
   for apartment in 2..5 { _ = world.report(apartment, :hot, :out) }
   for apartment in 3..5 { _ = world.report(apartment, :cold, :out) }
   world.answer(0, world.listed_for(0)[0], :is_it_back, :no)
-  expect world.state.rounds(sam()).map(it => it.incident.blame)
+  expect world.rounds().map(it => it.incident.blame)
     == [:outage("0"), :partial("1"), :recovering("2")]
 }
