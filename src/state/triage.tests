@@ -816,14 +816,6 @@ fn Run.check_none_lost(self) {
   expect incidents.size <= 7 * @model.complaints.size
 }
 
-test "through any history, no cleared part is blamed and no complaint is lost" (
-  shape: Shape,
-  steps: List<Step>,
-) {
-  set_time_limit(120s)
-  check_history(shape, steps)
-}
-
 // A building whose parts are mostly linked, so that several could explain the same complaint.
 fn linked_shape(edit rng: random.Rng) -> Shape {
   var shape = Shape { links: [], hot: [0; 5], cold: [0; 5] }
@@ -841,75 +833,118 @@ fn linked_shape(edit rng: random.Rng) -> Shape {
   shape
 }
 
+// The first few apartments report that they have no hot water.
+fn all_out(apartments: Int = 5) -> List<Step> {
+  List.filled_by(apartments, i => Step.report(Number(i), :hot, :out))
+}
+
+// The values that a drawn step is made of.
+data Drawn {
+  number: Number,
+  often_zero: Number,
+  tapped: Tapped,  // It's usually hot.
+  either_tap: Tapped,
+  level: Level,
+  yes_or_no: Reply,
+  is_back: Bool,  // It's usually false.
+  shape: Shape,
+}
+
+// For each step, `choices` lists those that it might be, each with its weight.
+fn draw_steps(
+  edit rng: random.Rng,
+  count: Int,
+  choices: fn(Drawn) -> List<(Int, Step)>,
+) -> List<Step> {
+  var steps = List<Step>()
+  for _ in 0..count {
+    drawn = Drawn {
+      number: Number(rng.below(5)),
+      often_zero: Number(rng.below(2) * rng.below(5)),
+      tapped: Tapped.all[rng.below(4) / 3],
+      either_tap: Tapped.all[rng.below(2)],
+      level: Level.all[rng.below(3)],
+      yes_or_no: Reply.all[rng.below(2)],
+      is_back: rng.below(4) == 0,
+      shape: linked_shape(edit rng),
+    }
+
+    hat = choices(drawn).flat_map(((weight, step)) => List.filled(weight, step))
+    steps.push(hat[rng.below(hat.size)])
+  }
+
+  steps
+}
+
+test "through any history, no cleared part is blamed and no complaint is lost" (
+  shape: Shape,
+  steps: List<Step>,
+) {
+  set_time_limit(120s)
+  check_history(shape, steps)
+}
+
 // Few histories have enough open complaints, old and new, for parts to compete for them.
 test "when faults overlap, each complaint goes to the part that the model picks" (seed: u64) {
   set_time_limit(120s)
-  var rng = random.new(seed), steps = List<Step>()
-  shape = linked_shape(edit rng)
+  var rng = random.new(seed)
   weak_in_ten = rng.below(11)
-  for _ in 0..24 {
-    (number, tapped) = (Number(rng.below(5)), Tapped.all[rng.below(2)])
-    steps.push(match rng.below(12) {
-      0 => :inspect(number)
-      1 => :wait_half_an_hour
-      2..=4 => :report(number, tapped, :working)
-      else => :report(number, tapped, if rng.below(10) < weak_in_ten { :weak } else { :out })
-    })
-  }
+  steps = draw_steps(edit rng, 24, it => [
+    (10, :inspect(it.number)),
+    (10, :wait_half_an_hour),
+    (30, :report(it.number, it.either_tap, :working)),
+    (7 * weak_in_ten, :report(it.number, it.either_tap, :weak)),
+    (7 * (10 - weak_in_ten), :report(it.number, it.either_tap, :out)),
+  ])
 
-  check_history(shape, steps)
+  check_history(linked_shape(edit rng), steps)
 }
 
 // Few histories have a recovery for long, or several at once.
 test "when parts are mended, each complaint waits for as long as the model says" (seed: u64) {
   set_time_limit(120s)
   var rng = random.new(seed)
-  shape = linked_shape(edit rng)
-  var steps = List.filled_by(5, i => Step.report(Number(i), :hot, :out))
-  for _ in 0..24 {
-    (number, tapped) = (Number(rng.below(5)), Tapped.all[rng.below(4) / 3])
-    steps.push(match rng.below(19) {
-      0..=2 => :repair(number, Number(rng.below(2) * rng.below(5)))
-      3 => if rng.below(2) == 0 { :resolve(number) } else { :resolve_recovery(number) }
-      4 => :inspect(number)
-      5 => :withdraw_inspection(number)
-      6 => :answer_shutoff(number, tapped, Reply.all[rng.below(2)])
-      7 => :answer_about(number, tapped, Level.all[rng.below(3)])
-      8 => if rng.below(2) == 0 { :replan(linked_shape(edit rng)) } else { :remove_tenant(number) }
-      9 => :wait_half_an_hour
-      10 => :wait_ninety_minutes
-      11..=14 => :say_if_back(number, tapped, rng.below(4) == 0)
-      else => :report(number, tapped, Level.all[rng.below(3)])
-    })
-  }
+  steps = draw_steps(edit rng, 24, it => [
+    (8, :report(it.number, it.tapped, it.level)),
+    (8, :say_if_back(it.number, it.tapped, it.is_back)),
+    (6, :repair(it.number, it.often_zero)),
+    (2, :answer_shutoff(it.number, it.tapped, it.yes_or_no)),
+    (2, :answer_about(it.number, it.tapped, it.level)),
+    (2, :inspect(it.number)),
+    (2, :withdraw_inspection(it.number)),
+    (2, :wait_half_an_hour),
+    (2, :wait_ninety_minutes),
+    (1, :resolve(it.number)),
+    (1, :resolve_recovery(it.number)),
+    (1, :replan(it.shape)),
+    (1, :remove_tenant(it.number)),
+  ])
 
-  check_history(shape, steps)
+  check_history(linked_shape(edit rng), all_out() + steps)
 }
 
 // Few histories undo a resolve, after something has happened to its tenants or its part.
 test "when resolves are undone, just the complaints that the model says open again" (seed: u64) {
   set_time_limit(120s)
   var rng = random.new(seed)
-  shape = linked_shape(edit rng)
-  var steps = List.filled_by(5, i => Step.report(Number(i), :hot, :out))
-  for _ in 0..24 {
-    (number, tapped) = (Number(rng.below(5)), Tapped.all[rng.below(4) / 3])
-    steps.push(match rng.below(22) {
-      0..=2 => :resolve(number)
-      3 | 4 => :resolve_recovery(number)
-      5..=9 => :reopen(Number(rng.below(2) * rng.below(5)))
-      10 | 11 => :repair(number, Number(rng.below(2) * rng.below(5)))
-      12 => if rng.below(3) == 0 { :inspect(number) } else { :withdraw_inspection(number) }
-      13 => :answer_shutoff(number, tapped, Reply.all[rng.below(2)])
-      14 => if rng.below(2) == 0 { :replan(linked_shape(edit rng)) } else { :remove_tenant(number) }
-      15 => if rng.below(2) == 0 { :wait_half_an_hour } else { :wait_ninety_minutes }
-      16 => :wait_half_a_day
-      17 | 18 => :say_if_back(number, tapped, rng.below(4) == 0)
-      else => :report(number, tapped, Level.all[rng.below(3)])
-    })
-  }
+  steps = draw_steps(edit rng, 24, it => [
+    (30, :reopen(it.often_zero)),
+    (18, :resolve(it.number)),
+    (18, :report(it.number, it.tapped, it.level)),
+    (12, :resolve_recovery(it.number)),
+    (12, :repair(it.number, it.often_zero)),
+    (12, :say_if_back(it.number, it.tapped, it.is_back)),
+    (6, :answer_shutoff(it.number, it.tapped, it.yes_or_no)),
+    (6, :wait_half_a_day),
+    (4, :withdraw_inspection(it.number)),
+    (3, :replan(it.shape)),
+    (3, :remove_tenant(it.number)),
+    (3, :wait_half_an_hour),
+    (3, :wait_ninety_minutes),
+    (2, :inspect(it.number)),
+  ])
 
-  check_history(shape, steps)
+  check_history(linked_shape(edit rng), all_out() + steps)
 }
 
 test "whatever happens while a recovery is closed, it goes on by the usual rules" (
@@ -919,7 +954,7 @@ test "whatever happens while a recovery is closed, it goes on by the usual rules
   after: Step,
 ) {
   set_time_limit(120s)
-  opening = List.filled_by(5, i => Step.report(Number(i), :hot, :out))
+  opening = all_out()
     + [each(Step.repair(0, 2), Step.report(0, :hot, :working)), before, :resolve_recovery(0)]
   check_history(shape, opening + [between[0], between[1], :reopen(0), after])
 }
@@ -965,7 +1000,7 @@ test "resolving and reopening over and over leaves no more incidents each time" 
 ) {
   set_time_limit(120s)
   (step, undo) = between.steps(shape)
-  var steps = List.filled_by(5, i => Step.report(Number(i), :hot, :out))
+  var steps = all_out()
   for _ in 0..12 {
     steps.extend([Step.resolve(place), step, Step.reopen(0), undo])
   }
@@ -980,27 +1015,21 @@ test "when a recovery ends and another begins, a no still counts until the next 
   last: Step,
 ) {
   set_time_limit(120s)
-  opening = List.filled_by(5, i => Step.report(Number(i), :hot, :out))
-    + [:repair(0, 0), :say_if_back(0, :hot, false), :say_if_back(1, :hot, false)]
+  opening = all_out() + [:repair(0, 0), :say_if_back(0, :hot, false), :say_if_back(1, :hot, false)]
   check_history(shape, opening + [between, :report(2, :hot, :working), last, :resolve_recovery(0)])
 }
 
 // Few histories move a complaint with a no to another incident, which then recovers.
 test "wherever a complaint goes, its no lasts until a repair of a part that feeds it" (seed: u64) {
   set_time_limit(120s)
-  var rng = random.new(seed)
-  shape = linked_shape(edit rng)
-  var steps = List.filled_by(3, i => Step.report(Number(i), :hot, :out)) + [:repair(0, 0)]
+  var rng = random.new(seed), steps = all_out(apartments: 3) + [:repair(0, 0)]
   for _ in 0..4 {
-    for _ in 0..6 {
-      (number, tapped) = (Number(rng.below(5)), Tapped.all[rng.below(4) / 3])
-      steps.push(match rng.below(10) {
-        0 => :repair(number, 0)
-        1 => :wait_half_an_hour
-        2..=5 => :say_if_back(number, tapped, false)
-        else => :report(number, tapped, :out)
-      })
-    }
+    steps += draw_steps(edit rng, 6, it => [
+      (4, :say_if_back(it.number, it.tapped, false)),
+      (4, :report(it.number, it.tapped, :out)),
+      (1, :repair(it.number, 0)),
+      (1, :wait_half_an_hour),
+    ])
 
     neighbor = Number(rng.below(5))
     steps.push(:report(neighbor, :hot, :working))
@@ -1008,7 +1037,7 @@ test "wherever a complaint goes, its no lasts until a repair of a part that feed
     steps.push(:report(neighbor, :hot, :out))
   }
 
-  check_history(shape, steps)
+  check_history(linked_shape(edit rng), steps)
 }
 
 // A history never has two changes at one moment.
@@ -1163,7 +1192,7 @@ test "evidence that comes and goes leaves no more incidents each time" (
     back.push(undo)
   }
 
-  var steps = List.filled_by(5, i => Step.report(Number(i), :hot, :out))
+  var steps = all_out()
   for _ in 0..12 { steps.extend(there + back) }
   check_history(shape, steps)
 }
