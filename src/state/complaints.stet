@@ -224,7 +224,8 @@ fn State.act_on(
     (:other_outlet, :yes) => @add_sighting(tap, tx.now)
     (:other_outlet, _) => @take_back_sightings(tap, tx.now)
     (:is_it_back, :yes) => {
-      if complaint.apartment != tenant.apartment { panic("see `own_complaints_are_at_home`") }
+      // The report closes this very complaint, as `own_complaints_are_at_home` proves.
+      if complaint.apartment != tenant.apartment { panic("her open complaints are about her home") }
       _ = @report_working(tx, tenant, complaint.service)
     }
     (:is_it_back, _) => @answer_no(tenant.building, id, complaint, tx.now)

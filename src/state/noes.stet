@@ -20,7 +20,7 @@ fn State.answer_no(edit self, building: Str, id: Str, complaint: Complaint, now:
   @record_no(building, id, complaint, now)
 }
 
-// Call this when she reports the trouble again. It does nothing unless she's being asked.
+// This has the first two effects, if she's being asked. Call it when she reports the trouble again.
 fn State.record_no(edit self, building: Str, id: Str, complaint: Complaint, now: Moment) {
   if @part_asked_about(building, complaint, now) is none { return }
   _ = @recoveries.update((building, complaint.incident), it => { it.complaints_not_back.add(id) })

@@ -356,6 +356,26 @@ test "only a repair clears an answer that it isn't back" {
     == if repaired == some("b") { "" } else { "only a repair clears an answer that it isn't back" }
 }
 
+test "an upgrade may fill in only its own table, and only as it sets its marker" {
+  (is_for_noes, was_done) = (each(false, true), each(false, true))
+  var before = sample()
+  before.has_old_resolves = was_done
+  before.has_old_noes = was_done
+  resolution = Resolution { at: Moment.epoch(), complaints: Set() }
+  for fills_noes in [false, true] {
+    found = broken_rule("", before, state => {
+      if is_for_noes { state.has_old_noes = true } else { state.has_old_resolves = true }
+      if fills_noes {
+        state.noes.put(("b", "c"), ())
+      } else {
+        state.resolutions.put(("b", "i"), resolution)
+      }
+    })
+
+    expect (found == "") == (fills_noes == is_for_noes and not was_done)
+  }
+}
+
 test "nobody is volunteered by someone else" {
   (user_id, rule) = each(("ann", ""), ("sam", "nobody is volunteered by someone else"))
   willing = Tenancy { user_id: "ann", is_volunteer: true }
