@@ -1,64 +1,98 @@
 # Is It Just My Apartment
 
-An HTTP service that combines tenants' answers to tell a local fault from a failed shared pipe,
-circuit or boiler. A superintendent describes what feeds each apartment. Tenants report trouble and
-are led through simple checks, and volunteers may be asked to try a tap. Complaints with one cause
-are merged into one incident, and split again if the evidence changes. The superintendent is told
-which part to visit first. After a repair, the tenants are asked whether their service is back.
+When the hot water fails, a superintendent gets ten complaints, and can't tell whether they're one
+problem. This HTTP service tells him. He describes which pipes, circuits and boilers feed each
+apartment, and it calls those *parts*. Tenants report trouble and are led through simple checks, and
+volunteers may be asked to try a tap.
+
+The service puts complaints that have one cause into one *incident*, splits them again if the evidence
+changes, and tells him which part to visit first. It tells each tenant whether it's just her apartment,
+without showing her what her neighbors said. After a repair, it asks the tenants whether their service is back.
 
 ## Running it
 
     stet build
     tmp/main
 
-It listens on http://127.0.0.1:8080 and keeps its data in data/. `HOST`, `PORT` and `DATA` change
-those.
+It listens on http://127.0.0.1:8080 and keeps its data in data/. You can change those by setting `HOST`,
+`PORT` and `DATA`.
 
 **Set `BUILDING_KEY` wherever strangers can reach the server,** to a long random text. Adding a building
 then needs that key, and nothing else does. If it's absent or empty, anyone who signs up can add
 buildings until the server is full and refuses every complaint. Those who have the key are trusted
 not to, as are the superintendents of buildings that were added before it was set.
 
-With no key set, and in another shell, this sets up a building and breaks its boiler:
+**Take a backup before you upgrade,** by stopping the server and copying its data folder. Once a newer
+release has started on the data, an older one refuses it, unless the two save it in the same form.
+
+## An example
+
+Start the server on an empty data folder with no key set, and run this in another shell. It needs curl
+and Python 3. Sam describes a building whose boiler feeds two risers, and a tenant on each riser
+reports that she has no hot water.
 
 ```sh
-api() { curl -s "127.0.0.1:8080$3" -X "$2" -H "Authorization: Bearer $1" ${4:+--json "$4"}; echo; }
-field() { python3 -c "import json, sys; print(json.load(sys.stdin)['$1'])"; }
-sign_up() { curl -s 127.0.0.1:8080/join -d "name=$1&password=a+long+password" | field token; }
+api() { curl -s "127.0.0.1:8080$3" -X "$2" -H "Authorization: Bearer $1" --json "${4-}"; }
+sign_up() { curl -s 127.0.0.1:8080/join -d "name=$1&password=a+long+password" | show token; }
+
+# Prints some fields of a JSON reply.
+show() { python3 -c '
+import json, sys
+reply = json.load(sys.stdin)
+def field(path):
+    value = reply
+    for key in path.split("."): value = value[int(key) if key.isdigit() else key]
+    return value
+print(*map(field, sys.argv[1:]))' "$@"; }
 
 sam=$(sign_up sam)
-b=/buildings/$(api $sam POST /buildings '{"name": "Elm Court"}' | field id)
+b=/buildings/$(api $sam POST /buildings '{"name": "Elm Court"}' | show id)
 api $sam PUT $b/plan '{
   "parts": [{"name": "main"}, {"name": "boiler", "fed_by": ["main"]},
             {"name": "riser A", "fed_by": ["boiler"]}, {"name": "riser B", "fed_by": ["boiler"]}],
   "apartments": [{"name": "1A", "hot_water": "riser A", "cold_water": "main"},
                  {"name": "1B", "hot_water": "riser B", "cold_water": "main"}]}'
 
-for apartment in 1A 1B; do
-  tenant=$(sign_up tenant$apartment)
-  api $tenant POST /move-in "$(api $sam POST $b/invitations "{\"apartment\": \"$apartment\"}")"
-  api $tenant POST $b/my/reports '{"service": "hot_water", "level": "out"}'
-done
+ann=$(sign_up ann) bo=$(sign_up bo)
+api $ann POST /move-in "$(api $sam POST $b/invitations '{"apartment": "1A"}')" > /dev/null
+api $bo POST /move-in "$(api $sam POST $b/invitations '{"apartment": "1B"}')" > /dev/null
 
-api $sam GET $b/incidents    # {"visit_first":"boiler", …}
+api $ann POST $b/my/reports '{"service": "hot_water", "level": "out"}' | show complaint.verdict
+api $bo POST $b/my/reports '{"service": "hot_water", "level": "out"}' | show complaint.verdict
+api $sam GET $b/incidents | show visit_first incidents.0.cause incidents.0.apartments
 ```
 
-Then Sam mends it, and the last tenant's hot water comes back early:
+It prints:
+
+    unsure
+    shared
+    boiler outage ['1A', '1B']
+
+One complaint could have any cause, so Ann is told `unsure`. Bo is on the other riser, so the two complaints
+point to the boiler, and she's told that the fault is `shared`. Sam sees one outage with both
+apartments, and is sent to the boiler.
+
+Now Sam mends it and expects hot water in 45 minutes, but Bo's comes back early. Run this in the same shell.
 
 ```sh
-incident=$b/incidents/$(api $sam GET $b/incidents | grep -o '"id":"[^"]*' | cut -d'"' -f4)
+incident=$b/incidents/$(api $sam GET $b/incidents | show incidents.0.id)
 api $sam POST $incident/repair '{"part": "boiler", "back_in_minutes": 45}'
-api $tenant GET $b/my/complaints    # … "verdict":"recovering","back_at":"…","question":null …
+api $bo POST $b/my/reports '{"service": "hot_water", "level": "working"}' | show complaint.status
+api $ann GET $b/my/complaints | show complaints.0.verdict complaints.0.question.check
 
-api $tenant POST $b/my/reports '{"service": "hot_water", "level": "working"}'
-api $sam GET $incident              # … "apartments":["1A"], … "back":["1B"],"not_back":[] …
-
-# 1A is now being asked `is_it_back`. If she hasn't said no, this closes her complaint.
 api $sam POST $incident/resolve '{"part": "boiler", "cause": "recovering"}'
-
-# If that was too hasty, he has 24 hours to undo it. She's then asked again.
-api $sam POST $incident/reopen
+api $sam GET $incident | show status back
 ```
+
+It prints:
+
+    working_again
+    recovering is_it_back
+    closed ['1B']
+
+Bo's report closes her complaint, and Ann is then asked whether her hot water is back too. She hasn't
+said no, so Sam's resolve closes her complaint and the incident. If that was too hasty, he has 24 hours to
+undo it with `api $sam POST $incident/reopen`.
 
 ## The API
 
@@ -104,7 +138,7 @@ Another repair has the `unknown` complaints in `not_back` wait again, unless the
 
 A plan may have 1,000 apartments and 500 parts, each fed directly by up to 8 others. An account may
 run 100 buildings, and a tenant may send 200 reports and answers in a UTC day. NOTES.md has the finer
-rules, and the open questions.
+rules.
 
 ## Limits
 
@@ -129,156 +163,67 @@ rules, and the open questions.
 - **The time that a reply takes can give something away.** A tenant's replies are slower when the
   building has more reports: by about 50 µs for 28 of them.
 
-## How sure the rules are
+## What is proved, and what is only tested
 
-A rule that's *checked* is tested by the store at every change, which saves nothing if it's broken.
-*Downstream* means by any chain of links in the saved plan. A recovering incident blames no part, and
-a complaint that waits in one isn't *on* its part.
+What's proved holds for every input, and `stet prove` checks it. What's tested holds for the cases that
+`stet test --scripts` tries. A part is *blamed* when it's shown with the cause `outage` or `partial`. A report
+or an inspection is *fresh* for 30 minutes, and if it's taken back in that time, it counts for none of these rules.
 
-A report or an inspection is *fresh* for 30 minutes, and after that it has *stood*. While it's fresh it
-can be taken back, and then it counts for none of these rules. A tenant takes back a report of working
-service by reporting trouble, or by answering "no" or "skip" about another outlet. A complaint counts
-from when it was last reported, or from a later "no" to `is_it_back` that *redated* it.
+**Which part is blamed**
+- It's proved that a total outage is never blamed on a part with a fresh report or inspection that shows any
+  service downstream of it, even weak service.
+- It's proved that a complaint of no service is never put on a part that was seen working downstream, either
+  in the last 30 minutes or since the complaint. A complaint starts over if its tenant reports it again. It
+  may also do so if she answers no when asked whether it's back, and nothing fresh shows the part working.
+- It's proved that once a sign of working service is no longer fresh, nobody can take it back. It goes only if
+  a plan drops its apartment or part.
+- It's proved that a part is blamed only for open complaints from two or more apartments.
+- It's only tested that a part that has really failed is found, that the best of the parts that feed a tap is
+  chosen, and that he's shown the visits in the right order. It's also only tested that a report of weak service
+  outlasts its complaint, and that one old complaint of weak service stays out of a new outage.
 
-**No total outage is blamed on a part with a fresh report of service downstream.**
-- Proved, for every route and job: no open incident blames a total outage on a part that has a fresh
-  working report, inspection or report of weak service downstream. No open complaint of no service is on
-  a part with a fresh working report or inspection downstream, even as a partial fault. That's about
-  the saved rows, so it covers gathering the evidence, the diagnosis and saving the result. The
-  superintendent's list has all of the open incidents and no others, as they were saved.
-- Checked: those two rules on blame, by code that shares no logic with the diagnosis.
-- Only tested: that a saved report of weak service outlasts its complaint, that a part that has really
-  failed is found, that the saved blame is on a part that feeds the apartment, the order of visits,
-  and turning his list into a reply.
+**Complaints and incidents**
+- It's proved that no complaint is ever removed, and that each belongs to exactly one incident, which is open
+  for as long as the complaint is.
+- It's proved that resolving an incident closes no other incident's complaints, and that neither a repair nor
+  the passing of time closes any.
+- It's only tested which incident carries on in a merge or a split, and that an incident with no part is
+  always about the same complaint.
 
-**A report or an inspection that has stood for 30 minutes keeps earlier complaints of no service off
-the parts that feed it.**
-- Proved: a report of working service, a "yes" that shows it and an inspection are each saved. A report
-  or answer of weak service or none takes back just that tap's reports under 30 minutes old, and no
-  report or answer touches another tap's. "Not working" withdraws just that part's findings under 30
-  minutes old. No route or job takes back a report or a finding that has stood, unless a plan drops
-  its apartment or part. None leaves an open complaint of no service on a part with a later report or
-  inspection downstream.
-- Checked: that nothing that has stood is taken back, and that no such complaint is on such a part.
-- Only tested: that "no" or "skip" about another outlet takes a fresh report back.
+**After a repair**
+- It's proved that if a tenant is asked whether it's back, and says no or reports the trouble again, no resolve
+  with the cause `recovering` closes her complaint until he records another repair in her building. It's only
+  tested that the repair has to be of a part that feeds her tap.
+- It's only tested which complaints wait, that those never send him anywhere, and when a recovery is due or ends.
 
-**A "no" redates a complaint only if its tenant is being asked, and nothing fresh shows the part working.**
-- Proved: no other answer redates the complaint that it's about, and the new time is that of the answer.
-  Its `reported_at` and its other answers stay.
-- Only tested: that every such "no" does redate it, that it isn't a report of weak service, and that a part
-  that fails again is found.
+**Reopening**
+- It's proved that reopening closes no complaint, and opens only those that the resolve closed.
+- It's proved that a complaint that its tenant closed is never opened again. One that he resolved stays closed
+  if her apartment has a saved report, from then or later, that the service works.
+- It's only tested that the incident keeps its id, and that its recovery goes on.
 
-**He's never sent to a shared part for one apartment.**
-- Proved, for every route and job: an open incident that blames a part has open complaints from two
-  or more apartments.
-- Checked: the same.
-- Only tested: that the part that explains the most takes them, how ties go, and that no part is left
-  that could explain two apartments' unplaced complaints.
+**Privacy and access**
+- It's proved that a tenant gets the same reply whatever her neighbors have said, when she reads a complaint or
+  her home, reports, answers or volunteers. The exceptions are the verdict, `back_at`, the question, the tap
+  that she's asked to try and a new complaint's id.
+- It's proved that only a volunteer is asked to try a tap. The functions that check for a building's
+  superintendent, an apartment's tenant and the server's key are proved to admit nobody else.
+- It's only tested that each route uses the right check and sends just the reply that's proved, and that lists'
+  pages, ids, headers and later requests give nothing away. It's also only tested that invitation codes expire,
+  and that the key is in no reply, log or file.
 
-**One apartment's old weak complaint doesn't join a new outage.**
-- Proved: the diagnosis puts a weak complaint on a part that has worked since only along with another
-  apartment's weak complaint.
-- Only tested: that the same holds of the saved incidents, that the weak complaints outnumber the
-  working reports, and that an inspection overrules just those that came before it, which then make no
-  difference to the vote.
+**Gaps**
+- A tenant isn't protected by a no that she gives before she's asked, or from a resolve that's sent with no cause.
+- A resolve that leaves a complaint open, because its tenant said no, can't be undone.
+- A tenant's report that it works is lost if he removes her and a plan drops her apartment, even if both then
+  come back before he reopens the incident.
+- Nothing limits what the verdict, the question, the tap or the time that a reply takes may give away.
+- The proofs cover only calls that return. They assume that the store saves what it's given, that an older
+  release's data was right, and that the clock isn't set back. Upgrading that data is only tested.
 
-**Every complaint belongs to exactly one incident.**
-- Proved, for every route and job: no complaint is removed, and each has one incident, which exists
-  and is open while the complaint is. A tenant's report of trouble opens or renews the apartment's one
-  complaint, unless they're at the day's limit or the store refuses the change. The grouping puts two
-  complaints together just when the same part is blamed, or they wait in the same incident. Resolving
-  an open incident, with the part and any cause that it shows, closes its open complaints and no others.
-  The one exception is a tenant who has said that it isn't back, as below.
-- Checked: no complaint or incident is removed, and an open complaint's incident is open. A complaint is
-  closed only by its tenant or the superintendent, and never changes after that, unless he undoes its resolve.
-- Only tested: which incident carries on, the record of merges and splits, that repeating them doesn't
-  go on saving incidents, and the superintendent's lists of complaints.
+The store also checks 21 rules on every change, about who may act, complaints, evidence and blame, and saves
+nothing if one is broken. They're in src/state/rules.stet.
 
-**If I closed my complaint by saying that it works, nobody opens it again.**
-- Proved, for every route and job: a complaint that's `working_again` stays so.
-- Checked: the same.
-
-**If I've said that it works since he resolved my complaint, and haven't taken that back, reopening
-leaves it closed.**
-- Proved: reopening leaves a complaint closed if its apartment has a saved report that its service works,
-  from the moment of the resolve or later.
-- Not covered: my report is lost if he removes me and a plan drops my apartment, even if both then come back.
-
-**Reopening undoes one resolve, and never closes a complaint.**
-- Proved: a resolve that closes all of an incident's open complaints records which they were, and when.
-  Reopening works just when the incident has such a record that's under 24 hours old, and uses it up. It
-  opens just those complaints, apart from any whose tenant has gone, has another open for that service or
-  has said that it works, as above. It closes no complaint, and changes no symptom, time, answer or report
-  of working service. A refusal changes nothing.
-- Checked: a closed complaint or incident opens only by such a record, and only for the superintendent.
-- Only tested: that the record is kept until he uses it, and that only an incident closed by a resolve has
-  one. Also that the incident opens with the same id, that its recovery goes on, and undoing a resolve
-  from an older release.
-- Not covered: a resolve that leaves a complaint open, because its tenant said no, can't be undone.
-
-**Resolving one apartment's fault never closes a neighbor's complaint.**
-- Only tested: that an incident with no part is always about the same complaint.
-
-**If I'm asked whether it's back and say that it isn't, no resolve with the cause `recovering` closes my
-complaint, until he records a repair of a part that feeds my tap.**
-- Proved: if a tenant who's being asked answers "no", or reports the trouble again, a "no" goes on her
-  complaint's record. No route or job takes it off, except at the moment that a repair is recorded in her
-  building. A repair takes off just the noes whose taps it finds its part to feed. Resolving with the cause
-  `recovering` is refused if the incident isn't, and otherwise closes no complaint that has a "no".
-- Checked: only its tenant gives a complaint a "no", only a repair in that building takes it off, and only
-  the superintendent records a repair.
-- Only tested: that a part is never found to feed a tap that it doesn't. Also that the complaint leaves,
-  and where it goes.
-- Not covered: what I say before I'm asked, and a resolve that's sent with no cause.
-
-**A waiting complaint never sends him anywhere, and neither a repair nor time closes it.**
-- Proved: the diagnosis puts a complaint that it's told is waiting on no part, so it isn't one of the two
-  apartments that a part needs. Recording a repair opens and closes no complaint, and nor does the
-  review that runs as time passes.
-- Only tested: which complaints wait and where, which wait again after another repair, when a recovery is
-  due and when it ends, `back` and `not_back`, that it's never `visit_first`, and that no volunteer is
-  asked for it.
-
-**Tenants never see a neighbor's answers.**
-- Proved: take any two states that share just one tenant's own tenancies and complaints. Reading a
-  complaint or their home, reporting, answering and volunteering get the same reply or refusal in
-  both, apart from the verdict, `back_at`, which question is asked and which tap is to be tried. The
-  function that picks a tenant's `back_at` gives only the time in the recorded repair. Their list shows
-  each complaint as reading it would. An open complaint is always its apartment's present tenant's.
-- Checked: nobody else changes what a tenant's complaint says.
-- Only tested: the pages and cursors of that list, the id in the reply to a report, `GET /buildings`,
-  headers, that the reply has the `back_at` that was picked, that one request leaves nothing of a
-  neighbor's in a tenant's rows for the next, and that each handler sends just the reply that's proved.
-  Pairs of servers that differ in a neighbor's complaints, answers, working reports, volunteering or
-  times have to reply alike, byte for byte.
-- Neither: how long a reply takes. What the verdict, the question and the tap may give away isn't limited.
-
-**Only the right people see or change a building.**
-- Proved: the two functions that admit callers admit just a building's superintendent to run it, and
-  just an apartment's tenant to speak for it.
-- Checked: plans, invitations, inspections, tenancies and tenants' words are changed only by those who may.
-- Only tested: that each route asks for the right one, and that codes expire.
-
-**Where a key is set, nobody adds a building without it.**
-- Proved: the function that tests the key passes just a text with the same SHA-256 hash, or anyone if
-  there's no key. The function that adds a building can't be called without its result.
-- Only tested: that the key comes from `BUILDING_KEY`, that a refusal saves nothing, and that the key
-  is in no reply, log or file.
-
-**Only volunteers are asked to try a tap for others.**
-- Proved: the function that picks a tap picks none for anyone else.
-- Checked: nobody is volunteered by someone else.
-- Only tested: that the tap is worth trying.
-
-The proofs cover calls that return, and take the store's word for what it saves. Those about saved
-rows (src/state/promises.stet) show that a new server starts out right and that each change keeps it
-so. They take it that an older release's data was right too, and that the clock isn't set back, which
-could make a stale report fresh again. That the first start after an upgrade keeps the old inspections
-and noes, and places the open complaints by today's rules, is only tested, by test/upgrade.py.
-
-Tests also run generated buildings and histories against a plain model, and complaints that arrive
-together through crashes and disk faults. The histories have reports, answers about other outlets,
-shutoffs and the other tap, inspections and their withdrawal, repairs, answers to `is_it_back`,
-resolutions and their undoing, new plans, and tenants who are removed and replaced. test/largest.py runs
-the largest plan, and slow/full_building.sh runs it with 4,000 open complaints, where the slowest request
-has taken 100 to 250 ms, depending on the machine.
+The tests compare generated buildings and histories with a plain model, and send requests together through
+crashes and disk faults. test/largest.py runs the largest plan. slow/full_building.sh runs it with 4,000 open
+complaints, where the slowest request has taken 100 to 250 ms, depending on the machine.
