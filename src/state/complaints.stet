@@ -154,7 +154,6 @@ pub fn State.answer(edit self, edit tx: Tx, tenant: Tenant, id: Str, check: Chec
   complaint.answers.push(Answered { check, answer })
   @complaints.put((tenant.building, id), complaint)
   reported = @act_on(edit tx, tenant, id, complaint, check, answer)
-  prove @follows_from(old self, tenant.building)
   @triage(edit tx, tenant.building, just_reported(reported))
 }
 
